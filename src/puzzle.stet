@@ -1,0 +1,76 @@
+// The rules of the game. An arrangement is a list of labels, one for each byte, with the rows laid
+// end to end, and a place is an index into it.
+
+// The label of a byte that has been cleared, as by a shift.
+pub const zero = "."
+
+// After a move, place i holds what sources[i] held before it, or zero if that's none.
+pub data Move { name: Text, sources: List<Size?> }
+
+// A place whose goal is none may hold anything. An answer is a list of indexes into `moves`.
+pub data Puzzle { start: List<Text>, goal: List<Text?>, moves: List<Move> }
+
+pub fn Move.apply(self, before: [Text]) -> List<Text> {
+  claim result.size == @sources.size
+  claim every place, source in @sources {
+    result[place] == if source is some(from) { before[from] } else { zero }
+  }
+
+  var after = List<Text>()
+  for source in @sources {
+    after.push(if source is some(from) { before[from] } else { zero })
+  }
+
+  after
+}
+
+// Returns the arrangement that the answer's moves leave.
+pub fn Puzzle.after(self, answer: [Size]) -> List<Text> {
+  claim every place, label in result { traced(self, answer, place) == label }
+
+  var arrangement = copy @start
+  for done, step in answer {
+    invariant every place, label in arrangement { traced(self, answer[..done], place) == label }
+
+    arrangement = @moves[step].apply(arrangement)
+  }
+
+  arrangement
+}
+
+pub fn Puzzle.required_count(self) -> Int { @goal.count(wanted => wanted is not none) }
+
+// Returns how many of the required bytes are in their places.
+pub fn Puzzle.placed_count(self, arrangement: [Text]) -> Int {
+  var placed = 0
+  for place, wanted in @goal {
+    if wanted is some(label) and arrangement[place] == label { placed += 1 }
+  }
+
+  placed
+}
+
+pub fn Puzzle.passes(self, answer: [Size]) -> Bool {
+  claim result == solves(self, answer)
+
+  arrangement = @after(answer)
+  for place, wanted in @goal {
+    if wanted is some(label) and arrangement[place] != label { return false }
+  }
+
+  true
+}
+
+// The answer leaves every required byte in its place.
+pub spec fn solves(puzzle: Puzzle, answer: [Size]) -> Bool {
+  every place, wanted in puzzle.goal { wanted is none or traced(puzzle, answer, place) == wanted }
+}
+
+// Follows one byte backward through the answer, to the label that it started with. It's none if the
+// trail uses a move or a place that the puzzle doesn't have.
+spec fn traced(puzzle: Puzzle, answer: [Size], place: Int) -> Text? {
+  step = answer.last() else return puzzle.start.get(place)
+  move = try puzzle.moves.get(step)
+  source = try move.sources.get(place)
+  if source is some(from) { traced(puzzle, answer[..answer.size - 1], from) } else { zero }
+}
