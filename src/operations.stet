@@ -1,0 +1,102 @@
+// The kinds of move, built in or defined by a teacher, apart from the rows that they're used on.
+
+// Something wrong in a puzzle or an answer, in words for the person who wrote it.
+pub data Mistake { message: Text }
+
+// What follows the rows in a move: nothing, a number of lanes, or a 0 or a 1 for each lane.
+pub type Extra = nothing | count | mask
+
+pub table BuiltIn | usage: Str       | rows: Size | extra: Extra | summary: Str {
+  duplicate       | "copy x y"       | 2          | :nothing     | "x becomes a copy of y"
+  left            | "left x N"       | 1          | :count       | "shift x left by N, bringing in zeros"
+  right           | "right x N"      | 1          | :count       | "shift x right by N, bringing in zeros"
+  rotate          | "rotate x N"     | 1          | :count       | "shift x left by N, wrapping around"
+  align           | "align x y N"    | 2          | :count       | "shift x left by N, bringing in the start of y"
+  blend           | "blend x y MASK" | 2          | :mask        | "x takes y's bytes wherever MASK has a 1"
+  zip_low         | "ziplo x y"      | 2          | :nothing     | "interleave the first halves of x and y into x"
+  zip_high        | "ziphi x y"      | 2          | :nothing     | "interleave the second halves of x and y into x"
+  zip             | "zip x y"        | 2          | :nothing     | "interleave x and y, filling x and then y"
+  unzip           | "unzip x y"      | 2          | :nothing     | "x gets the even lanes of both, and y the odd ones"
+}
+
+// The new contents of one operand. Each source is a lane of the operands laid end to end, as they
+// were before the move, or none for a zero.
+pub data Write { operand: Size, sources: List<Size?> }
+
+pub data Definition { name: Text, operands: List<Text>, writes: List<Write> }
+
+pub type Operation = built_in(BuiltIn) | defined(Definition)
+
+pub fn Operation.find(word: Str, definitions: [Definition]) -> Operation? {
+  if BuiltIn.all.first_where(each => each.usage.cut(' ').0 == word) is some(found) {
+    return :built_in(found)
+  }
+
+  :defined(try definitions.first_where(each => each.name == word))
+}
+
+// Returns how a move of this kind is written, as in "left x N".
+pub fn Operation.usage(self) -> Text {
+  match self {
+    :built_in(kind) => kind.usage
+    :defined(definition) => "{definition.name} {definition.operands.join(" ")}"
+  }
+}
+
+pub fn Operation.operand_count(self) -> Size {
+  match self {
+    :built_in(kind) => kind.rows
+    :defined(definition) => definition.operands.size
+  }
+}
+
+pub fn Operation.extra(self) -> Extra {
+  if self is :built_in(kind) { kind.extra } else { :nothing }
+}
+
+// `extra` is the count or the mask as it's written, and is empty if the operation takes neither.
+pub fn Operation.writes(self, width: Size, extra: Str) -> List<Write> {
+  match self {
+    :built_in(kind) => kind.writes(width, extra)
+    :defined(definition) => definition.writes
+  }
+}
+
+fn BuiltIn.writes(self, width: Size, extra: Str) -> List<Write> {
+  count = if @extra is :count { read_count(extra, width) } else { 0 }
+  if @extra is :mask { check_mask(extra, width) }
+
+  match self {
+    :duplicate => [write(0, width, lane => width + lane)]
+    :left => [write(0, width, lane => if lane + count < width { lane + count } else { none })]
+    :right => [write(0, width, lane => Size.of(lane - count))]
+    :rotate => [write(0, width, lane => (lane + count) % width)]
+    :align => [write(0, width, lane => lane + count)]
+    :blend => [write(0, width, lane => if extra[lane] == '1' { width + lane } else { lane })]
+    :zip_low => [write(0, width, lane => interleaved(lane, width))]
+    :zip_high => [write(0, width, lane => interleaved(width + lane, width))]
+    :zip => [
+      write(0, width, lane => interleaved(lane, width)),
+      write(1, width, lane => interleaved(width + lane, width)),
+    ]
+    :unzip => [write(0, width, lane => 2 * lane), write(1, width, lane => 2 * lane + 1)]
+  }
+}
+
+fn write(operand: Size, width: Size, source: fn(Size) -> Size?) -> Write {
+  Write { operand, sources: List.filled_by(width, lane => source(lane)) }
+}
+
+// Returns the source of one item of the sequence x0 y0 x1 y1 and so on.
+fn interleaved(position: Size, width: Size) -> Size { position / 2 + position % 2 * width }
+
+fn read_count(word: Str, width: Size) -> Size {
+  if word.to_int() is some(count) and 1 <= count < width and word == "{count}" { return count }
+  fail Mistake { message: "expected a count above 0 and below {width}, but found '{word}'" }
+}
+
+fn check_mask(word: Str, width: Size) {
+  if word.size != width or not word.bytes.all(digit => digit is '0' | '1') {
+    fail Mistake { message: "expected a mask of {width} zeros and ones, but found '{word}'" }
+  }
+}
