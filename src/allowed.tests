@@ -1,0 +1,44 @@
+fn moves_of(patterns: [Str], width: Size = 3) -> List<Move> {
+  var allowed = Allowed.new(Grid { rows: ["a", "b", "c"], width })
+  for pattern in patterns { allowed.add(pattern, []) }
+  allowed.moves
+}
+
+fn names_of(patterns: [Str], width: Size = 3) -> Text {
+  moves_of(patterns, width).map(move => move.name).join("; ")
+}
+
+fn refusal(pattern: Str, width: Size = 3) -> Text {
+  _ = moves_of([pattern], width) catch mistake { return mistake.message }
+  "allowed"
+}
+
+test "a move reads and writes the rows that it names, and leaves the others" {
+  expect moves_of(["zip c a"], width: 2)[0].sources == [5, 1, 2, 3, 4, 0]
+  expect moves_of(["right b 1"], width: 2)[0].sources == [0, 1, none, 2, 4, 5]
+}
+
+test "a * stands for each other row, each count or each mask" {
+  expect names_of(["zip * *"]) == "zip a b; zip a c; zip b a; zip b c; zip c a; zip c b"
+  expect names_of(["copy * b"]) == "copy a b; copy c b"
+  expect names_of(["left a *"]) == "left a 1; left a 2"
+  expect names_of(["blend a b *"], width: 2) == "blend a b 01; blend a b 10"
+}
+
+test "a move that two patterns allow is listed once" {
+  expect names_of(["left a 2", "left  a *"]) == "left a 2; left a 1"
+}
+
+test "a row may be read twice, but not written twice" {
+  expect moves_of(["ziplo a a"], width: 2)[0].sources[..2] == [0, 0]
+  expect refusal("zip a a") == "'zip a a' would write to one row twice"
+}
+
+test "a bad pattern is refused" {
+  expect refusal("") == "expected a move to allow"
+  expect refusal("spin a") == "no move is called 'spin'"
+  expect refusal("zip a d") == "no row is called 'd'"
+  expect refusal(each("left a", "left a 1 1")) == "expected 'left x N'"
+  expect refusal("left a *", width: 1) == "'left a *' stands for no move on rows like these"
+  expect refusal("blend a b *", width: each(32, 63, 64, 1000)).contains("too many moves")
+}
