@@ -100,3 +100,28 @@ fn check_mask(word: Str, width: Size) {
     fail Mistake { message: "expected a mask of {width} zeros and ones, but found '{word}'" }
   }
 }
+
+// Reads a row such as "a = r0 g0 b0 .", and returns its name and its words.
+pub fn read_row(text: Str) -> (Text, List<Text>) {
+  (before, after) = text.cut('=')
+  name = before.trim()
+  words = (after else "").words().map(word => "{word}")
+  if words.is_empty() {
+    fail Mistake { message: "expected a row's name, an = and its bytes" }
+  }
+
+  check_name(name)
+  (name, words)
+}
+
+pub fn check_width(words: [Text], width: Size) {
+  if words.size != width {
+    fail Mistake { message: "expected {width.with_noun("byte", "bytes")}, but found {words.size}" }
+  }
+}
+
+fn check_name(name: Str) {
+  if name.is_empty() or not name.bytes.all(c => c.is_letter() or c.is_digit() or c == '_') {
+    fail Mistake { message: "expected a name of letters, digits and _, but found '{name}'" }
+  }
+}

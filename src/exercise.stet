@@ -1,0 +1,162 @@
+// A puzzle as a teacher writes it, in the format that README.md describes.
+import ./allowed { Allowed, Grid }
+import ./operations { Definition, Mistake }
+import ./puzzle { Puzzle, solves, zero }
+
+// In a goal, this marks a place that may hold anything.
+pub const anything = "?"
+
+pub data Exercise {
+  title: Text,
+  notes: List<Text>,
+  grid: Grid,
+  definitions: List<Definition>,
+  patterns: List<Text>,
+  puzzle: Puzzle,
+  solution: List<Size>?,
+}
+
+type Keyword = title | note | start | goal | allow | solution
+
+data Line { number: Int, keyword: Keyword, rest: Str }
+
+pub fn Exercise.parse(text: Str) -> Exercise {
+  // A file whose solution doesn't work is refused.
+  claim if succeeds and result.solution is some(answer) { solves(result.puzzle, answer) }
+
+  lines = split_lines(text)
+  (grid, start) = read_start(lines)
+  goal = read_goal(lines, grid, start)
+  definitions = List<Definition>()
+
+  var moves = Allowed.new(grid)
+  each_line(lines, :allow, pattern => moves.add(pattern, definitions))
+  if moves.moves.is_empty() { fail Mistake { message: "a puzzle needs an 'allow' line" } }
+
+  puzzle = Puzzle { start, goal, moves: moves.moves }
+  solution = read_solution(lines, puzzle)
+  if solution is some(answer) and not puzzle.passes(answer) {
+    fail Mistake { message: "the solution doesn't reach the goal" }
+  }
+
+  Exercise {
+    title: texts_of(lines, :title).join(" "),
+    notes: texts_of(lines, :note),
+    grid,
+    definitions,
+    patterns: texts_of(lines, :allow),
+    puzzle,
+    solution,
+  }
+}
+
+// Reads moves that are separated by semicolons or line breaks.
+pub fn read_answer(puzzle: Puzzle, text: Str) -> List<Size> {
+  var answer = List<Size>()
+  for line in text.trim_prefix(byte_order_mark).lines() {
+    if is_ignored(line) { continue }
+    for written in line.split(';') {
+      name = written.words().list().join(" ")
+      if name.is_empty() { continue }
+      answer.push(puzzle.moves.find_where(move => move.name == name)
+        else fail Mistake { message: "'{name}' isn't one of this puzzle's moves" })
+    }
+  }
+
+  answer
+}
+
+pub fn answer_text(puzzle: Puzzle, answer: [Size]) -> Text {
+  answer.map(step => puzzle.moves[step].name).join("; ")
+}
+
+const byte_order_mark = "\u{feff}"
+
+fn is_ignored(line: Str) -> Bool { line.is_blank() or line.trim_start().starts_with("#") }
+
+fn split_lines(text: Str) -> List<Line> {
+  var lines = List<Line>()
+  for index, line in text.trim_prefix(byte_order_mark).lines() {
+    if is_ignored(line) { continue }
+    number = index + 1
+
+    // A puzzle's text is printed on the terminals of the students who are given it.
+    if line.chars.any(char => char != '\t' and char.is_unsafe_to_print()) {
+      fail Mistake { message: "line {number}: it has a control character" }
+    }
+
+    word = line.words().first() else panic("a line that isn't blank has a word")
+    keyword = Keyword.from_name(word)
+      else fail Mistake { message: "line {number}: a line can't begin with '{word}'" }
+
+    lines.push(Line { number, keyword, rest: line.trim_start()[word.size..].trim() })
+  }
+
+  lines
+}
+
+// Passes on the rest of each line that has this keyword, and adds the line's number to a mistake.
+fn each_line(lines: [Line], keyword: Keyword, handle: fn(Str) fails Mistake) {
+  for line in lines {
+    if line.keyword != keyword { continue }
+    handle(line.rest) catch mistake {
+      fail Mistake { message: "line {line.number}: {mistake.message}" }
+    }
+  }
+}
+
+fn texts_of(lines: [Line], keyword: Keyword) -> List<Text> {
+  lines.filter(line => line.keyword == keyword).map(line => "{line.rest}")
+}
+
+fn read_start(lines: [Line]) -> (Grid, List<Text>) {
+  var rows = List<Text>(), start = List<Text>(), width: Size = 0
+  each_line(lines, :start, text => {
+    (name, labels) = operations.read_row(text)
+    if rows.has(name) { fail Mistake { message: "row {name} has a start already" } }
+    if labels.has(anything) {
+      fail Mistake { message: "only a goal can have a {anything}" }
+    }
+
+    if rows.is_empty() { width = labels.size }
+    operations.check_width(labels, width)
+    rows.push(name)
+    start.append(labels)
+  })
+
+  if rows.is_empty() { fail Mistake { message: "a puzzle needs a 'start' line" } }
+  (Grid { rows, width }, start)
+}
+
+fn read_goal(lines: [Line], grid: Grid, start: [Text]) -> List<Text?> {
+  var goal = List<Text?>.filled(start.size, none), done = Set<Size>()
+  available = Set.of(start)
+  each_line(lines, :goal, text => {
+    (name, labels) = operations.read_row(text)
+    row = grid.rows.find(name) else fail Mistake { message: "no row is called '{name}'" }
+    if not done.add(row) { fail Mistake { message: "row {name} has a goal already" } }
+    operations.check_width(labels, grid.width)
+    for lane, label in labels {
+      if label == anything { continue }
+      if label != zero and not available.has(label) {
+        fail Mistake { message: "'{label}' isn't in the start" }
+      }
+
+      goal[row * grid.width + lane] = label
+    }
+  })
+
+  if goal.all(wanted => wanted is none) {
+    fail Mistake { message: "a puzzle needs a 'goal' line that requires a byte" }
+  }
+
+  goal
+}
+
+// A long solution may take several lines.
+fn read_solution(lines: [Line], puzzle: Puzzle) -> List<Size>? {
+  if not lines.any(line => line.keyword is :solution) { return none }
+  var answer = List<Size>()
+  each_line(lines, :solution, text => answer.append(read_answer(puzzle, text)))
+  answer
+}

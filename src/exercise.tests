@@ -1,0 +1,75 @@
+const sample = """
+  # Lines may come in any order.
+  title Swap the halves
+  note Mind the gap.
+  allow left * *
+  start a = A B C
+  start b = D E .
+  goal a = C ? .
+  allow copy a b
+  solution left a 1
+  solution left a 1
+  """
+
+// Returns what's wrong with the sample once `from` is replaced by `to`.
+fn mistake_with(from: Str, to: Str) -> Text {
+  _ = Exercise.parse(sample.replace(from, to)) catch mistake { return mistake.message }
+  "nothing"
+}
+
+test "a puzzle is read" {
+  exercise = Exercise.parse(sample)
+  expect exercise.title == "Swap the halves" and exercise.notes == ["Mind the gap."]
+  expect exercise.grid == Grid { rows: ["a", "b"], width: 3 }
+  expect exercise.puzzle.start == ["A", "B", "C", "D", "E", "."]
+  expect exercise.puzzle.goal == ["C", none, ".", none, none, none]
+  expect exercise.puzzle.moves.size == 5
+  expect exercise.solution == [0, 0]
+}
+
+test "a file from Windows reads the same" {
+  expect Exercise.parse(byte_order_mark + sample.replace("\n", "\r\n")) == Exercise.parse(sample)
+}
+
+test "a mistake is reported with its line" {
+  expect mistake_with("note", "nite") == "line 3: a line can't begin with 'nite'"
+  expect mistake_with("gap", "\u{1b}[2J") == "line 3: it has a control character"
+  expect mistake_with("D E .", "D E") == "line 6: expected 3 bytes, but found 2"
+  expect mistake_with("D E .", "D E ?") == "line 6: only a goal can have a ?"
+  expect mistake_with("b = D", "a = D") == "line 6: row a has a start already"
+  expect mistake_with("b = D", "b D") == "line 6: expected a row's name, an = and its bytes"
+  expect mistake_with("b = D", "* = D").starts_with("line 6: expected a name")
+  expect mistake_with("a = C", "c = C") == "line 7: no row is called 'c'"
+  expect mistake_with("C ? .", "Z ? .") == "line 7: 'Z' isn't in the start"
+  expect mistake_with("C ? .", "C ? . .") == "line 7: expected 3 bytes, but found 4"
+  expect mistake_with("allow copy a b", "goal a = A B C") == "line 8: row a has a goal already"
+  expect mistake_with("copy a b", "copy a") == "line 8: expected 'copy x y'"
+  expect mistake_with("left * *", "left b *")
+    == "line 9: 'left a 1' isn't one of this puzzle's moves"
+}
+
+test "a puzzle needs a start, a goal and a move" {
+  expect mistake_with("start", "#") == "a puzzle needs a 'start' line"
+  expect mistake_with("C ? .", "? ? ?") == "a puzzle needs a 'goal' line that requires a byte"
+  expect mistake_with("allow", "#") == "a puzzle needs an 'allow' line"
+}
+
+test "a solution that doesn't work is refused" {
+  expect mistake_with("left a 1", "left a 2") == "the solution doesn't reach the goal"
+}
+
+test "an answer may have any spacing, and only the puzzle's moves" {
+  puzzle = Exercise.parse(sample).puzzle
+  answer = read_answer(puzzle, "# mine\n left  b\t2 ;; copy a b\r\n\nleft a 1;")
+  expect answer_text(puzzle, answer) == "left b 2; copy a b; left a 1"
+  expect read_answer(puzzle, each("copy b a", "right a 1", "left a", "left a 3")) fails Mistake {
+    ..,
+  }
+}
+
+test "a damaged file is read or refused, and never panics" (position: u16, new_byte: u8?) {
+  var bytes = copy sample.bytes
+  index = Int(position) % bytes.size
+  if new_byte is some(byte) { bytes[index] = byte } else { bytes.truncate(index) }
+  _ = Exercise.parse(bytes.utf8_lossy()) catch _ { return }
+}
