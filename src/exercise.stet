@@ -16,7 +16,7 @@ pub data Exercise {
   solution: List<Size>?,
 }
 
-type Keyword = title | note | start | goal | allow | solution
+type Keyword = title | note | start | goal | define | allow | solution
 
 data Line { number: Int, keyword: Keyword, rest: Str }
 
@@ -27,7 +27,13 @@ pub fn Exercise.parse(text: Str) -> Exercise {
   lines = split_lines(text)
   (grid, start) = read_start(lines)
   goal = read_goal(lines, grid, start)
-  definitions = List<Definition>()
+
+  var definitions = List<Definition>()
+  each_line(
+    lines,
+    :define,
+    line => definitions.push(Definition.parse(line, grid.width, definitions)),
+  )
 
   var moves = Allowed.new(grid)
   each_line(lines, :allow, pattern => moves.add(pattern, definitions))

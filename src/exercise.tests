@@ -9,6 +9,7 @@ const sample = """
   allow copy a b
   solution left a 1
   solution left a 1
+  define trade x y: y = x2 . y0; x = y1 x0 x0
   """
 
 // Returns what's wrong with the sample once `from` is replaced by `to`.
@@ -25,6 +26,12 @@ test "a puzzle is read" {
   expect exercise.puzzle.goal == ["C", none, ".", none, none, none]
   expect exercise.puzzle.moves.size == 5
   expect exercise.solution == [0, 0]
+}
+
+test "a teacher's move reads every lane before it writes any" {
+  puzzle = Exercise.parse(sample + "\nallow trade * *").puzzle
+  expect puzzle.after(read_answer(puzzle, "trade a b")) == ["E", "A", "A", "C", ".", "D"]
+  expect puzzle.after(read_answer(puzzle, "trade b a")) == [".", ".", "A", "B", "D", "D"]
 }
 
 test "a file from Windows reads the same" {

@@ -1,4 +1,5 @@
 // The kinds of move, built in or defined by a teacher, apart from the rows that they're used on.
+import ./puzzle { zero }
 
 // Something wrong in a puzzle or an answer, in words for the person who wrote it.
 pub data Mistake { message: Text }
@@ -99,6 +100,72 @@ fn check_mask(word: Str, width: Size) {
   if word.size != width or not word.bytes.all(digit => digit is '0' | '1') {
     fail Mistake { message: "expected a mask of {width} zeros and ones, but found '{word}'" }
   }
+}
+
+// Reads a definition such as "trade x y: x = x0 y1; y = y0 x1".
+pub fn Definition.parse(text: Str, width: Size, earlier: [Definition]) -> Definition {
+  (head, some(body)) = text.cut(':') else fail malformed_definition()
+  words = head.words().map(word => "{word}")
+  if words.size < 2 { fail malformed_definition() }
+
+  name = words[0]
+  check_name(name)
+  if Operation.find(name, earlier) is not none {
+    fail Mistake { message: "there's a move called '{name}' already" }
+  }
+
+  operands = copy words[1..]
+  for index, operand in operands {
+    if not operand.bytes.all(c => c.is_letter()) or operands[..index].has(operand) {
+      fail Mistake { message: "each operand needs a name of its own, made of letters" }
+    }
+  }
+
+  var writes = List<Write>()
+  for assignment in body.split(';') {
+    (target, lanes) = read_row(assignment)
+    operand = operands.find(target) else fail Mistake { message: "'{target}' isn't an operand" }
+    if writes.any(write => write.operand == operand) {
+      fail Mistake { message: "'{target}' is written twice" }
+    }
+
+    check_width(lanes, width)
+    writes.push(Write { operand, sources: lanes.map(lane => read_lane(lane, operands, width)) })
+  }
+
+  Definition { name, operands, writes }
+}
+
+fn malformed_definition() -> Mistake {
+  Mistake { message: "expected a name, its operands and a colon, as in 'swap x: x = x1 x0'" }
+}
+
+// Returns what follows the colon in the definition.
+pub fn Definition.body(self) -> Text {
+  @writes
+    .map(write => {
+      lanes = write.sources.map(source => lane_text(source, @operands, write.sources.size))
+      "{@operands[write.operand]} = {lanes.join(" ")}"
+    })
+    .join("; ")
+}
+
+fn read_lane(word: Str, operands: [Text], width: Size) -> Size? {
+  if word == zero { return none }
+  for index, operand in operands {
+    if word.strip_prefix(operand)?.parse_digits(10) is some(lane) and lane < width {
+      return index * width + Int(lane)
+    }
+  }
+
+  first = operands[0]
+  fail Mistake {
+    message: "expected a lane such as {first}0 to {first}{width - 1}, or a period, but found '{word}'",
+  }
+}
+
+fn lane_text(source: Size?, operands: [Text], width: Size) -> Text {
+  if source is some(at) { "{operands[at / width]}{at % width}" } else { zero }
 }
 
 // Reads a row such as "a = r0 g0 b0 .", and returns its name and its words.

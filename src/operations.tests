@@ -35,3 +35,28 @@ test "a bad count or mask is refused" {
   expect written("left", "abcd", extra: each("0", "4", "-1", "+1", "x", "")) fails Mistake { .. }
   expect written("blend", "abcd", "efgh", each("011", "01110", "0121")) fails Mistake { .. }
 }
+
+test "a definition is written as it was read" {
+  definition = Definition.parse("mix x xx: xx = x1 .;x=xx0 x0", 2, [])
+  expect definition.writes
+    == [Write { operand: 1, sources: [1, none] }, Write { operand: 0, sources: [2, 0] }]
+  expect Operation.defined(definition).usage() == "mix x xx"
+  expect definition.body() == "xx = x1 .; x = xx0 x0"
+}
+
+fn refusal(text: Str) -> Text {
+  earlier = Definition.parse("swap x: x = x1 x0", 2, [])
+  _ = Definition.parse(text, 2, [earlier]) catch mistake { return mistake.message }
+  "accepted"
+}
+
+test "a bad definition is refused" {
+  expect refusal(each("f x", "f: x = x0 x1", "")).starts_with("expected a name, its operands")
+  expect refusal("swap x: x = x0 x0") == "there's a move called 'swap' already"
+  expect refusal("copy x: x = x0 x0") == "there's a move called 'copy' already"
+  expect refusal(each("f x x: x = x0 x0", "f x1: x1 = . .")).starts_with("each operand needs")
+  expect refusal("f x: y = x0 x0") == "'y' isn't an operand"
+  expect refusal("f x: x = x0 x0; x = x1 x1") == "'x' is written twice"
+  expect refusal("f x: x = x0") == "expected 2 bytes, but found 1"
+  expect refusal("f x: x = x0 {each("x2", "y0", "x", "x-1")}").starts_with("expected a lane")
+}
