@@ -1,0 +1,169 @@
+// Applies one move to a whole batch of arrangements with vector instructions.
+//
+// An arrangement is a row of bytes, cut into chunks of 16. A batch has one plane for each chunk,
+// which holds that chunk of every arrangement. A move then comes down to a few byte shuffles of
+// whole planes, and each AVX2 instruction works on two arrangements.
+import masks
+
+pub const chunk_size = 16
+
+// A batch of parents and one of children fit in the first-level cache together, up to 128 bytes an
+// arrangement.
+pub const capacity = 128
+
+const plane_size = capacity * chunk_size
+const vector_size = 32
+
+// As in the x86 shuffle instruction, a pick with this bit set gives a zero.
+const no_byte: u8 = 0x80
+
+pub type Slot = Int where 0 <= it < capacity
+type Count = Int where 0 <= it <= capacity
+type Plane = [u8; plane_size]
+type Chunk = [u8; chunk_size]
+
+// The bytes that chunk `to` takes from chunk `from`. The first term for a chunk replaces it, and
+// later ones fill in its gaps.
+data Term { to: Size, from: Size, picks: Chunk, is_first: Bool }
+
+// A move, in the form that a batch uses.
+pub type Shuffle { terms: List<Term> }
+
+// `sources` is as for a Move, and has a whole number of chunks.
+pub fn Shuffle.new(sources: [Size?]) -> Shuffle {
+  require sources.size % chunk_size == 0
+
+  var terms = List<Term>()
+  for to in 0..sources.size / chunk_size {
+    first = terms.size
+    for lane in 0..chunk_size {
+      source = sources[to * chunk_size + lane] else continue
+      from = source / chunk_size
+      at = terms[first..].find_where(term => term.from == from) else terms.size - first
+      if first + at == terms.size { terms.push(empty_term(to, from, is_first: at == 0)) }
+      terms[first + at].picks[lane] = u8(source % chunk_size)
+    }
+
+    if terms.size == first { terms.push(empty_term(to, to, is_first: true)) }
+  }
+
+  Shuffle { terms }
+}
+
+fn empty_term(to: Size, from: Size, is_first: Bool) -> Term {
+  Term { to, from, picks: [no_byte; chunk_size], is_first }
+}
+
+// What the goal asks of one chunk. `required` is 0xff where a byte matters, and 0 elsewhere.
+data ChunkGoal { chunk: Size, wanted: Chunk, required: Chunk }
+
+pub type Goal { chunks: List<ChunkGoal> }
+
+pub fn Goal.new(bytes: [u8?]) -> Goal {
+  require bytes.size % chunk_size == 0
+
+  var chunks = List<ChunkGoal>()
+  for chunk in 0..bytes.size / chunk_size {
+    var goal = ChunkGoal { chunk, wanted: [0; chunk_size], required: [0; chunk_size] }
+    for lane in 0..chunk_size {
+      goal.wanted[lane] = bytes[chunk * chunk_size + lane] else continue
+      goal.required[lane] = 0xff
+    }
+
+    if goal.required.has(0xff) { chunks.push(goal) }
+  }
+
+  Goal { chunks }
+}
+
+pub type Batch { planes: List<Plane>, pub readonly size: Count }
+
+pub fn Batch.new(row_size: Size) -> Batch {
+  require row_size % chunk_size == 0
+
+  Batch { planes: List.filled(row_size / chunk_size, [0; plane_size]), size: 0 }
+}
+
+pub fn Batch.clear(edit self) { @size = 0 }
+
+pub fn Batch.push(edit self, row: [u8]) {
+  require @size < capacity, row.size == @planes.size * chunk_size
+
+  at = @size * chunk_size
+  for chunk, edit plane in @planes {
+    plane[at..at + chunk_size].copy_from(row[chunk * chunk_size..(chunk + 1) * chunk_size])
+  }
+
+  @size += 1
+}
+
+// Makes this batch hold what the shuffle makes of each of the parents.
+pub simd fn Batch.apply(edit self, shuffle: Shuffle, parents: Batch) {
+  @size = parents.size
+  for term in shuffle.terms {
+    if term.is_first {
+      shuffle_plane(parents.planes[term.from], term.picks, @size, 0, edit @planes[term.to])
+    } else {
+      shuffle_plane(parents.planes[term.from], term.picks, @size, 0xff, edit @planes[term.to])
+    }
+  }
+}
+
+// `kept` masks the bytes that `to` has already. If the count is odd, one spare slot is shuffled
+// too.
+inline fn shuffle_plane(from: Plane, picks: Chunk, count: Count, kept: u8, edit to: Plane) {
+  var index = [u8(0); vector_size], is_picked = [u8(0); vector_size]
+  for k in 0..vector_size { index[k] = picks[k & 15] }
+  for k in 0..vector_size {
+    is_picked[k] = if index[k] < no_byte { 0xff } else { 0 }
+  }
+
+  for pair in 0..(count + 1) / 2 {
+    at = pair * vector_size
+    var row = [u8(0); vector_size], picked = [u8(0); vector_size]
+    for k in 0..vector_size { row[k] = from[at + k] }
+    for k in 0..vector_size {
+      picked[k] = row[(k & 16) + Int(index[k] & 15)] & is_picked[k]
+    }
+
+    for k in 0..vector_size { to[at + k] = (to[at + k] & kept) | picked[k] }
+  }
+}
+
+// Returns the first arrangement that has every required byte in its place.
+pub simd fn Batch.find(self, goal: Goal) -> Slot? {
+  // Nearly all of them fail on the first chunk, so the others are only looked at one by one.
+  first = goal.chunks.first() else return if @size > 0 { 0 } else { none }
+  plane = @planes[first.chunk]
+  var wanted = [u8(0); vector_size], required = [u8(0); vector_size]
+  for k in 0..vector_size { wanted[k] = first.wanted[k & 15] }
+  for k in 0..vector_size { required[k] = first.required[k & 15] }
+
+  for pair in 0..(@size + 1) / 2 {
+    at = pair * vector_size
+    right = masks.bitmask_x32(k => plane[at + k] & required[k] == wanted[k])
+    if right & 0xffff == 0xffff and @meets(2 * pair, goal) { return 2 * pair }
+    if right >> 16 == 0xffff and 2 * pair + 1 < @size and @meets(2 * pair + 1, goal) {
+      return 2 * pair + 1
+    }
+  }
+
+  none
+}
+
+inline fn Batch.meets(self, slot: Slot, goal: Goal) -> Bool {
+  for part in goal.chunks {
+    plane = @planes[part.chunk]
+    at = slot * chunk_size
+    right = masks.bitmask_x16(k => plane[at + k] & part.required[k] == part.wanted[k])
+    if right != 0xffff { return false }
+  }
+
+  true
+}
+
+pub inline fn Batch.append_row(self, slot: Slot, edit rows: List<u8>) {
+  for plane in @planes {
+    rows.extend(plane[slot * chunk_size..(slot + 1) * chunk_size])
+  }
+}
