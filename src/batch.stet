@@ -167,3 +167,27 @@ pub inline fn Batch.append_row(self, slot: Slot, edit rows: List<u8>) {
     rows.extend(plane[slot * chunk_size..(slot + 1) * chunk_size])
   }
 }
+
+pub inline fn Batch.has_row(self, slot: Slot, row: [u8]) -> Bool {
+  require row.size == @planes.size * chunk_size
+
+  var difference: u64 = 0
+  for chunk, plane in @planes {
+    difference |= plane.load_le64(slot * chunk_size) ^ row.load_le64(chunk * chunk_size)
+    difference |= plane.load_le64(slot * chunk_size + 8) ^ row.load_le64(chunk * chunk_size + 8)
+  }
+
+  difference == 0
+}
+
+pub inline fn Batch.hash(self, slot: Slot) -> u32 {
+  var hash: u64 = 0
+  for plane in @planes {
+    // The constants keep a chunk of zeros from wiping out the product.
+    low = plane.load_le64(slot * chunk_size) ^ 0x9e37_79b9_7f4a_7c15
+    high = plane.load_le64(slot * chunk_size + 8) ^ hash ^ 0xc2b2_ae3d_27d4_eb4f
+    hash = (low *% high) ^ low.mul_high(high)
+  }
+
+  u32((hash *% 0x9e37_79b9_7f4a_7c15) >> 32)
+}

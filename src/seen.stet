@@ -1,0 +1,107 @@
+// The arrangements that a search has reached, in the order that it reached them, and how.
+import ./batch { Batch, Slot }
+
+// With this many, a hash of 32 bits still has enough for a table that's half empty.
+pub const max_size = 1_000_000_000
+
+const empty: u64 = 0
+const initial_bits = 10
+
+// The arrangement that this one came from, and the move that was made there.
+data Link { parent: u32, move: u32 }
+
+type TableBits = Int where 1 <= it <= 32
+
+// `table` is a hash table with open addressing. An entry has a hash in its top half, and an
+// arrangement's index plus one in its bottom half. So the table can grow without reading any
+// arrangement, and a lookup seldom reads a wrong one. Equal hashes never count as a match by
+// themselves, or the search could skip an arrangement and miss a shorter answer.
+pub type Seen {
+  row_size: Size,
+  rows: List<u8>,
+  links: List<Link>,
+  table: List<u64>,
+  bits: TableBits,
+}
+
+// The start gets index 0.
+pub fn Seen.new(start: [u8]) -> Seen {
+  var seen = Seen {
+    row_size: start.size,
+    rows: [],
+    links: [],
+    table: List.filled(1 << initial_bits, empty),
+    bits: initial_bits,
+  }
+
+  var first = Batch.new(start.size)
+  first.push(start)
+  seen.add_all(first, [0], [0], 0)
+  seen
+}
+
+// Returns about how much memory each arrangement takes.
+pub fn bytes_each(row_size: Size) -> Int { row_size + 32 }
+
+pub fn Seen.size(self) -> Size { @links.size }
+
+pub fn Seen.row(self, index: Size) -> [u8] { @rows[index * @row_size..(index + 1) * @row_size] }
+
+// Returns the moves that lead from the start to this arrangement.
+pub fn Seen.path_to(self, index: Size) -> List<Size> {
+  var path = List<Size>(), at = index
+  while at != 0 {
+    path.push(@links[at].move)
+    at = @links[at].parent
+  }
+
+  path.reverse()
+  path
+}
+
+// Adds the children in these slots, unless they've been seen. `parents` has an index for each slot.
+pub fn Seen.add_all(edit self, children: Batch, slots: [Slot], parents: [u32], move: u32) {
+  require slots.size <= batch.capacity
+
+  if 2 * (@size() + slots.size) > @table.size { @grow() }
+
+  // The table is far larger than the cache, so all of its lines are asked for before any is needed.
+  var hashes = [u32(0); batch.capacity]
+  for i, slot in slots {
+    hashes[i] = children.hash(slot)
+    @table.prefetch(home(hashes[i], @bits))
+  }
+
+  for i, slot in slots {
+    @add(children, slot, hashes[i], Link { parent: parents[slot], move })
+  }
+}
+
+inline fn Seen.add(edit self, children: Batch, slot: Slot, hash: u32, link: Link) {
+  var at = home(hash, @bits)
+  while @table[at] != empty {
+    entry = @table[at]
+    if entry >> 32 == hash and children.has_row(slot, @row(Int(u32.wrap(entry)) - 1)) { return }
+    at = (at + 1) & (@table.size - 1)
+  }
+
+  children.append_row(slot, edit @rows)
+  @links.push(link)
+  @table[at] = (u64(hash) << 32) | u64(u32(@links.size))
+}
+
+// An entry's home comes from the top of its hash, so both tables are gone through in order.
+fn Seen.grow(edit self) {
+  @bits += 1
+  var larger = List.filled(1 << @bits, empty)
+  for entry in @table {
+    if entry == empty { continue }
+    var at = home(u32(entry >> 32), @bits)
+    while larger[at] != empty { at = (at + 1) & (larger.size - 1) }
+    larger[at] = entry
+  }
+
+  @table = larger
+}
+
+inline fn home(hash: u32, bits: TableBits) -> Size { hash >> (32 - bits) }

@@ -1,0 +1,46 @@
+import random
+
+const row_size = 2 * batch.chunk_size
+
+// Returns a row that's all zeros apart from the number, which straddles its two chunks.
+fn row_of(number: Int) -> List<u8> {
+  var row = List.filled(row_size, u8(0))
+  row.store_le32(15, u32(number))
+  row
+}
+
+fn batch_of(numbers: [Int]) -> Batch {
+  var children = Batch.new(row_size)
+  for number in numbers { children.push(row_of(number)) }
+  children
+}
+
+test "it keeps what the built-in Set does, in the same order, as it grows" (seed: u32) {
+  var rng = random.new(seed), seen = Seen.new(row_of(0)), model = Set.of([0])
+  for _ in 0..20 {
+    numbers = List.filled_by(batch.capacity, _ => rng.below(2000))
+    slots = List<Slot>.filled_by(batch.capacity, i => i).filter(_ => rng.chance(0.8))
+    seen.add_all(batch_of(numbers), slots, [0; batch.capacity], 0)
+    for slot in slots { model.add(numbers[slot]) }
+  }
+
+  expect seen.size() == model.size and seen.bits > initial_bits
+  for index, number in model.keys() { expect seen.row(index) == row_of(number) }
+}
+
+test "rows with the same hash are told apart, even at the end of the table" {
+  var seen = Seen.new(row_of(0))
+  children = batch_of([1, 256, 1, 256])
+  for slot in 0..4 {
+    seen.add(children, slot, 0xffff_ffff, Link { parent: 0, move: 0 })
+  }
+
+  expect seen.size() == 3
+}
+
+test "the path to a row is the first one that reached it" {
+  var seen = Seen.new(row_of(0))
+  seen.add_all(batch_of([5, 6]), [0, 1], [0, 0], 7)
+  seen.add_all(batch_of([6, 8]), [0, 1], [1, 2], 9)
+  expect seen.path_to(0).is_empty() and seen.path_to(2) == [7] and seen.path_to(3) == [7, 9]
+}
