@@ -1,0 +1,59 @@
+// Small random puzzles, and a plain search to judge the real one by.
+import random { Rng }
+import ./puzzle { Move, Puzzle, zero }
+
+// Returns a puzzle of up to 5 bytes that matter. They're scattered among as many as 80 places, so
+// that they cross chunks. Labels repeat, moves lose and copy bytes, and the goal may be impossible.
+pub fn random_puzzle(edit rng: Rng) -> Puzzle {
+  size = [5, 16, 17, 40, 80][rng.below(5)]
+  live = rng.sample(List<Size>.filled_by(size, i => i), rng.between(3, 5))
+  var start = List<Text>.filled(size, zero)
+  for index, place in live { start[place] = "b{if rng.chance(0.15) { 0 } else { index }}" }
+
+  moves = List.filled_by(rng.between(2, 4), i => random_move(edit rng, "m{i}", size, live))
+  var puzzle = Puzzle { start, goal: List.filled(size, none), moves }
+  reached = puzzle.after(random_answer(edit rng, puzzle, rng.below(9)))
+  is_scrambled = rng.chance(0.3)
+  for place in live {
+    from = if is_scrambled { live[rng.below(live.size)] } else { place }
+    if rng.chance(0.85) { puzzle.goal[place] = reached[from] }
+  }
+
+  puzzle
+}
+
+fn random_move(edit rng: Rng, name: Str, size: Size, live: [Size]) -> Move {
+  var sources = List<Size?>.filled_by(size, place => place), order = copy live
+  rng.shuffle(edit order)
+  for index, place in live { sources[place] = order[index] }
+  if rng.chance(0.3) {
+    sources[order[0]] = if rng.chance(0.5) { none } else { order[1] }
+  }
+
+  Move { name, sources }
+}
+
+pub fn random_answer(edit rng: Rng, puzzle: Puzzle, length: Size) -> List<Size> {
+  List.filled_by(length, _ => rng.below(puzzle.moves.size))
+}
+
+// Returns the length of a shortest answer, or none if there's no answer. It has no bound, works on
+// labels one arrangement at a time, and rules nothing out early.
+pub fn plain_distance(puzzle: Puzzle, from: [Text]) -> Int? {
+  var level: List<List<Text>> = [copy from], visited = Set.of(level), distance = 0
+  while not level.is_empty() {
+    var next = List<List<Text>>()
+    for arrangement in level {
+      if puzzle.placed_count(arrangement) == puzzle.required_count() { return distance }
+      for move in puzzle.moves {
+        child = move.apply(arrangement)
+        if visited.add(child) { next.push(child) }
+      }
+    }
+
+    level = next
+    distance += 1
+  }
+
+  none
+}
