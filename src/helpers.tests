@@ -1,5 +1,7 @@
 // Small random puzzles, and a plain search to judge the real one by.
 import random { Rng }
+import ./allowed { Grid }
+import ./exercise { Exercise }
 import ./puzzle { Move, Puzzle, zero }
 
 // Returns a puzzle of up to 5 bytes that matter. They're scattered among as many as 80 places, so
@@ -20,6 +22,19 @@ pub fn random_puzzle(edit rng: Rng) -> Puzzle {
   }
 
   puzzle
+}
+
+// Most of those that can be solved come with a solution, which usually wanders.
+pub fn random_exercise(edit rng: Rng) -> Exercise {
+  puzzle = random_puzzle(edit rng)
+  var solution: List<Size>? = none
+  for _ in 0..20 {
+    answer = random_answer(edit rng, puzzle, rng.below(12))
+    if puzzle.passes(answer) { solution = answer }
+  }
+
+  grid = Grid { rows: ["x"], width: puzzle.start.size }
+  Exercise { title: "", notes: [], grid, definitions: [], patterns: [], puzzle, solution }
 }
 
 fn random_move(edit rng: Rng, name: Str, size: Size, live: [Size]) -> Move {

@@ -6,17 +6,26 @@ import ./draw { Painter }
 import ./exercise { Exercise }
 import ./operations { Mistake }
 import ./puzzle
+import ./search { Limit }
+import ./target
+import ./wording
 
 // Puzzles about rearranging bytes with shifts, blends and interleaves.
+data Options {
+  limit: Limit?,  // let a search keep N arrangements (by default, a second or two's worth)
+  command: Command,
+}
+
 type Command =
-  | show(puzzle: cli.File)                                  // draw a puzzle and its moves
-  | check(puzzle: cli.File, moves: List<Text>, AnswerFile)  // draw each step of an answer
+  | show(puzzle: cli.File)  // draw a puzzle, its moves and its target score
+  | check(puzzle: cli.File, moves: List<Text>, AnswerFile)  // draw and score an answer
+  | solve(puzzle: cli.File)  // draw the best answer that's known
 
 data AnswerFile {
   answer: cli.FileOrDash?,  // read moves from FILE, ahead of any on the command line
 }
 
-Command is cli.Cli
+Options is cli.Cli { limit as "--limit N", command as "COMMAND" }
 AnswerFile is cli.Cli { answer as "-a --answer FILE" }
 
 const success: u8 = 0
@@ -24,8 +33,8 @@ const not_solved: u8 = 1
 const bad_input: u8 = 2
 
 fn main() -> u8 {
-  command = cli.read<Command>("shuffle") catch e { return cli.report(e) }
-  run(command) catch failure {
+  options = cli.read<Options>("shuffle") catch e { return cli.report(e) }
+  run(options) catch failure {
     message: Text = match failure {
       Mistake(mistake) => mistake.message
       io.Error(error) => "{error}"
@@ -35,22 +44,28 @@ fn main() -> u8 {
   }
 }
 
-fn run(command: Command) -> u8 {
-  match command {
-    :show(file) => show(load(file))
-    :check(file, moves, options) => {
+fn run(options: Options) -> u8 {
+  match options.command {
+    :show(file) => show(load(file), options)
+    :check(file, moves, saved) => {
       loaded = load(file)
-      check(loaded, read_moves(loaded, moves, options.answer))
+      check(loaded, read_moves(loaded, moves, saved.answer), options)
     }
+    :solve(file) => solve(load(file), options)
   }
 }
 
-fn show(exercise: Exercise) -> u8 {
-  Console.print(Painter.new(exercise, has_color()).introduction())
+fn Options.limit_for(self, exercise: Exercise) -> Limit {
+  @limit else search.default_limit(exercise.puzzle)
+}
+
+fn show(exercise: Exercise, options: Options) -> u8 {
+  Console.print("{Painter.new(exercise, has_color()).introduction()}\n")
+  Console.print(wording.target_text(target.find(exercise, [], options.limit_for(exercise))))
   success
 }
 
-fn check(exercise: Exercise, answer: [Size]) -> u8 {
+fn check(exercise: Exercise, answer: [Size], options: Options) -> u8 {
   claim (result == success) == puzzle.solves(exercise.puzzle, answer)
 
   Console.print("{Painter.new(exercise, has_color()).steps(answer)}\n")
@@ -59,7 +74,21 @@ fn check(exercise: Exercise, answer: [Size]) -> u8 {
     return not_solved
   }
 
-  Console.print("Solved in {answer.size.with_noun("move", "moves")}.")
+  best = target.find(exercise, [], options.limit_for(exercise))
+  Console.print(wording.score_text(best, answer.size))
+  success
+}
+
+fn solve(loaded: Exercise, options: Options) -> u8 {
+  best = target.find(loaded, [], options.limit_for(loaded))
+  answer = best.answer() else {
+    Console.print(wording.target_text(best))
+    return not_solved
+  }
+
+  Console.print("{Painter.new(loaded, has_color()).steps(answer)}\n")
+  Console.print(wording.target_text(best))
+  Console.print("Answer: {exercise.answer_text(loaded.puzzle, answer)}")
   success
 }
 

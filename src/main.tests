@@ -29,6 +29,7 @@ test "show draws the puzzle, in color only on a terminal" with scenarios {
   with_tool(() => {
     shown = run_command("show ends")
     expect shown.exit_code == 0 and shown.stdout.starts_with("Clear the ends\n\nStart\n")
+    expect shown.stdout.ends_with("\n\nTarget: 3 moves, the shortest possible.\n")
     expect not shown.stdout.contains("\u{1b}")
     expect run_command("show ends", has_terminal: true).stdout.contains("\u{1b}")
     expect not run_command("NO_COLOR=1 show ends", has_terminal: true).stdout.contains("\u{1b}")
@@ -40,8 +41,26 @@ test "check draws every step, and passes only a right answer" with scenarios {
     expect run_command("check ends 'left x 1' 'right x 2'").stdout.count("Step") == 2
     expect ending("check ends 'left x 1; right x 2'") == (1, "Not solved.")
     expect ending("check ends") == (1, "Not solved.")
-    expect ending("check ends -a mine 'left x 1'") == (0, "Solved in 3 moves.")
-    expect ending("check ends -a -", "right x 1\nleft x 2\nright x 1") == (0, "Solved in 3 moves.")
+    expect ending("check ends -a mine 'left x 1'")
+      == (0, "Solved in 3 moves, the shortest possible!")
+    expect ending("check ends -a -", "right x 1\nleft x 2\nright x 1")
+      == (0, "Solved in 3 moves, the shortest possible!")
+  })
+}
+
+test "solve draws an answer, or says why it has none" with scenarios {
+  with_tool(() => {
+    expect run_command("solve ends").stdout.count("Step") == 3
+    expect ending("solve ends") == (0, "Answer: left x 1; right x 2; left x 1")
+    expect ending("solve ends --limit 1")
+      == (
+        1,
+        "No target, since no answer is known. The search reached its limit after ruling out fewer than 2 moves.",
+      )
+
+    scenarios.write_file("one-way", ends.replace("allow right x *", ""))
+    expect ending("solve one-way") == (1, "No target: these moves can't reach the goal.")
+    expect run_command("solve ends --limit 0").exit_code == 2
   })
 }
 

@@ -17,7 +17,7 @@ expect() {
 
 printf 'start x = a b\ngoal x = b .\nallow left x 1\n' > tiny.puzzle
 expect 0 'left x 1 makes x = x1 .' show tiny.puzzle
-expect 0 'Solved in 1 move.' check tiny.puzzle 'left x 1'
+expect 0 'Solved in 1 move, the shortest possible!' check tiny.puzzle 'left x 1'
 expect 1 'Not solved' check tiny.puzzle
 expect 2 'no such file or folder' show missing
 expect 0 usage --help

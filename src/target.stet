@@ -1,0 +1,79 @@
+// The score to aim for, which comes from the search and from the teacher's solution.
+import ./exercise { Exercise }
+import ./puzzle { solves }
+import ./search { Limit }
+
+// `at_least` says that the search ruled out every answer with fewer moves than that.
+pub type Target =
+  | shortest(answer: List<Size>)
+  | best_known(answer: List<Size>, at_least: Size)
+  | unknown(at_least: Size)
+  | impossible
+
+pub fn Target.answer(self) -> List<Size>? {
+  match self {
+    :shortest(answer) | :best_known(answer, _) => answer
+    :unknown(_) | :impossible => none
+  }
+}
+
+// Returns the best way on to the goal, for a student who has made the moves in `done`.
+pub fn find(exercise: Exercise, done: [Size], limit: Limit) -> Target {
+  claim if result.answer() is some(rest) { solves(exercise.puzzle, done + rest) }
+
+  puzzle = exercise.puzzle
+  arrangement = puzzle.after(done)
+  known = rest_of_solution(exercise, arrangement)
+  outcome = search.shortest(puzzle, arrangement, limit, below: known?.size).outcome
+  target = combine(outcome, known)
+  if target.answer() is some(rest) and not puzzle.passes(done + rest) {
+    panic("the search's answer doesn't reach the goal")
+  }
+
+  target
+}
+
+fn combine(outcome: search.Outcome, known: List<Size>?) -> Target {
+  // The teacher's answer is only called shortest if the search ruled out every shorter length.
+  claim if result is :shortest(answer) {
+    outcome == :found(answer) or (outcome is :stopped(at_least) and answer.size <= at_least)
+  }
+
+  claim if result is :best_known(_, at_least) { outcome == :stopped(at_least) }
+  claim if result is :unknown(at_least) { outcome == :stopped(at_least) }
+  claim (result is :impossible) == (outcome is :impossible)
+
+  match outcome {
+    :found(answer) => :shortest(answer)
+    :stopped(at_least) => {
+      answer = known else return :unknown(at_least)
+      if answer.size <= at_least { :shortest(answer) } else { :best_known(answer, at_least) }
+    }
+    :impossible => {
+      if known is not none { panic("the search ruled out an answer that works") }
+      :impossible
+    }
+  }
+}
+
+// If the teacher's solution passes through this arrangement, returns its moves after the last time.
+pub fn rest_of_solution(exercise: Exercise, arrangement: [Text]) -> List<Size>? {
+  solution = try exercise.solution
+  var passed = copy exercise.puzzle.start
+  var last: Size? = if passed == arrangement { 0 } else { none }
+  for index, step in solution {
+    passed = exercise.puzzle.moves[step].apply(passed)
+    if passed == arrangement { last = index + 1 }
+  }
+
+  copy solution[(try last)..]
+}
+
+// Says whether a passing answer of this many moves is known to be as short as any.
+pub fn Target.is_shortest(self, length: Size) -> Bool {
+  match self {
+    :shortest(answer) => length <= answer.size
+    :best_known(_, at_least) | :unknown(at_least) => length <= at_least
+    :impossible => panic("the search ruled out an answer that works")
+  }
+}

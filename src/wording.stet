@@ -1,0 +1,29 @@
+// What a student is told about targets and answers.
+import ./target { Target }
+
+pub fn moves(count: Int) -> Text { count.with_noun("move", "moves") }
+
+pub fn target_text(target: Target) -> Text {
+  match target {
+    :shortest(answer) => "Target: {moves(answer.size)}, the shortest possible."
+    :best_known(answer, at_least) =>
+      "Target: {moves(answer.size)}, the best known. {bound(at_least)}"
+    :unknown(at_least) => "No target, since no answer is known. {bound(at_least)}"
+    :impossible => "No target: these moves can't reach the goal."
+  }
+}
+
+// Scores an answer that passes.
+pub fn score_text(target: Target, length: Size) -> Text {
+  solved = "Solved in {moves(length)}"
+  if target.is_shortest(length) { return "{solved}, the shortest possible!" }
+
+  best = target.answer() else return "{solved}, where the search found no answer!"
+  if length < best.size { return "{solved}, which beats the target of {best.size}!" }
+  if length == best.size { return "{solved}, which matches the best known!" }
+  "{solved}. The target is {best.size}."
+}
+
+fn bound(at_least: Size) -> Text {
+  "The search reached its limit after ruling out fewer than {moves(at_least)}."
+}
