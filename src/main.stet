@@ -4,6 +4,7 @@ import io
 import system
 import ./draw { Painter }
 import ./exercise { Exercise }
+import ./lessons
 import ./operations { Mistake }
 import ./puzzle
 import ./search { Limit }
@@ -12,11 +13,12 @@ import ./wording
 
 // Puzzles about rearranging bytes with shifts, blends and interleaves.
 data Options {
-  limit: Limit?,  // let a search keep N arrangements (by default, a second or two's worth)
+  limit: Limit?,  // let a search keep N arrangements (by default, about a second's worth)
   command: Command,
 }
 
 type Command =
+  | list  // list the lessons. A PUZZLE is the name of one, or a file
   | show(puzzle: cli.File)  // draw a puzzle, its moves and its target score
   | check(puzzle: cli.File, moves: List<Text>, AnswerFile)  // draw and score an answer
   | solve(puzzle: cli.File)  // draw the best answer that's known
@@ -46,6 +48,10 @@ fn main() -> u8 {
 
 fn run(options: Options) -> u8 {
   match options.command {
+    :list => {
+      Console.print(lessons.listing())
+      success
+    }
     :show(file) => show(load(file), options)
     :check(file, moves, saved) => {
       loaded = load(file)
@@ -92,7 +98,9 @@ fn solve(loaded: Exercise, options: Options) -> u8 {
   success
 }
 
+// A file with the same name as a lesson can be given as ./NAME.
 fn load(file: cli.File) -> Exercise {
+  if lessons.find(file.text()) is some(lesson) { return lesson }
   text = read_text(io.reader(file.path()), file.text())
   Exercise.parse(text) catch mistake {
     fail Mistake { message: "{file.text()}: {mistake.message}" }

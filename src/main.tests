@@ -64,6 +64,15 @@ test "solve draws an answer, or says why it has none" with scenarios {
   })
 }
 
+test "a lesson is found by its name, ahead of a file" with scenarios {
+  with_tool(() => {
+    scenarios.write_file("blend", ends)
+    expect run_command("list").stdout.contains("\nblend       Mix two rows\n")
+    expect run_command("show blend").stdout.starts_with("Mix two rows")
+    expect run_command("show ./blend").stdout.starts_with("Clear the ends")
+  })
+}
+
 test "bad input is reported, and nothing is drawn" with scenarios {
   with_tool(() => {
     expect run_command("check ends 'left x 1; rotate x 1'") == CommandResult {

@@ -9,7 +9,7 @@ import ./seen { Seen }
 pub type Limit = Int where 1 <= it <= seen.max_size
 
 // By default a search takes at most about this much memory, and shuffles about this many chunks,
-// which takes a second or two.
+// which takes about a second.
 const default_memory = 400_000_000
 const default_work = 600_000_000
 

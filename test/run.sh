@@ -21,3 +21,7 @@ expect 0 'Solved in 1 move, the shortest possible!' check tiny.puzzle 'left x 1'
 expect 1 'Not solved' check tiny.puzzle
 expect 2 'no such file or folder' show missing
 expect 0 usage --help
+
+# These two lessons are too large to search in the other tests.
+expect 0 'Target: 6 moves, the shortest possible.' show rgb
+expect 0 'Target: 12 moves, the best known.' show transpose8
