@@ -4,6 +4,7 @@ import io
 import system
 import ./draw { Painter }
 import ./exercise { Exercise }
+import ./hint
 import ./lessons
 import ./operations { Mistake }
 import ./puzzle
@@ -21,6 +22,7 @@ type Command =
   | list  // list the lessons. A PUZZLE is the name of one, or a file
   | show(puzzle: cli.File)  // draw a puzzle, its moves and its target score
   | check(puzzle: cli.File, moves: List<Text>, AnswerFile)  // draw and score an answer
+  | hint(puzzle: cli.File, moves: List<Text>, AnswerFile)  // suggest what to do after these moves
   | solve(puzzle: cli.File)  // draw the best answer that's known
 
 data AnswerFile {
@@ -57,6 +59,10 @@ fn run(options: Options) -> u8 {
       loaded = load(file)
       check(loaded, read_moves(loaded, moves, saved.answer), options)
     }
+    :hint(file, moves, saved) => {
+      loaded = load(file)
+      give_hint(loaded, read_moves(loaded, moves, saved.answer), options)
+    }
     :solve(file) => solve(load(file), options)
   }
 }
@@ -83,6 +89,12 @@ fn check(exercise: Exercise, answer: [Size], options: Options) -> u8 {
   best = target.find(exercise, [], options.limit_for(exercise))
   Console.print(wording.score_text(best, answer.size))
   success
+}
+
+fn give_hint(exercise: Exercise, done: [Size], options: Options) -> u8 {
+  advice = hint.find(exercise, done, options.limit_for(exercise))
+  Console.print(wording.hint_text(exercise.puzzle, done.size, advice))
+  if advice is :no_route(_) { not_solved } else { success }
 }
 
 fn solve(loaded: Exercise, options: Options) -> u8 {

@@ -64,6 +64,20 @@ test "solve draws an answer, or says why it has none" with scenarios {
   })
 }
 
+test "hint gives a move, or says how far to go back and why" with scenarios {
+  with_tool(() => {
+    expect ending("hint ends") == (0, "Hint: left x 1. That way, the goal is 3 moves from here.")
+    expect ending("hint ends -a mine")
+      == (0, "Hint: left x 1. That way, the goal is 1 move from here.")
+    expect ending("hint ends -a mine 'left x 1'") == (0, "You're at the goal already.")
+    expect ending("hint ends 'left x 1; left x 1; right x 1'")
+      == (0, "Hint: undo 2 moves. The goal needs b, which is gone.")
+    expect ending("hint transpose8 'zip s t' --limit 1")
+      == (0, "Hint: undo 1 move. The search can't see the goal from here.")
+    expect ending("hint ends --limit 1").0 == 1
+  })
+}
+
 test "a lesson is found by its name, ahead of a file" with scenarios {
   with_tool(() => {
     scenarios.write_file("blend", ends)

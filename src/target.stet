@@ -56,17 +56,24 @@ fn combine(outcome: search.Outcome, known: List<Size>?) -> Target {
   }
 }
 
-// If the teacher's solution passes through this arrangement, returns its moves after the last time.
-pub fn rest_of_solution(exercise: Exercise, arrangement: [Text]) -> List<Size>? {
+// Returns the moves that the teacher's solution has left, if it passes through this arrangement.
+fn rest_of_solution(exercise: Exercise, arrangement: [Text]) -> List<Size>? {
   solution = try exercise.solution
-  var passed = copy exercise.puzzle.start
-  var last: Size? = if passed == arrangement { 0 } else { none }
+  made = try solution_points(exercise).get(arrangement)
+  copy solution[made..]
+}
+
+// Returns each arrangement on the teacher's solution, and the most of its moves that lead there.
+pub fn solution_points(exercise: Exercise) -> Map<List<Text>, Size> {
+  var arrangement = copy exercise.puzzle.start, points = Map<List<Text>, Size>()
+  solution = exercise.solution else return points
+  points[arrangement] = 0
   for index, step in solution {
-    passed = exercise.puzzle.moves[step].apply(passed)
-    if passed == arrangement { last = index + 1 }
+    arrangement = exercise.puzzle.moves[step].apply(arrangement)
+    points[arrangement] = index + 1
   }
 
-  copy solution[(try last)..]
+  points
 }
 
 // Says whether a passing answer of this many moves is known to be as short as any.

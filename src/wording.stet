@@ -1,4 +1,6 @@
-// What a student is told about targets and answers.
+// What a student is told about targets, answers and hints.
+import ./hint { Hint }
+import ./puzzle { Puzzle }
 import ./target { Target }
 
 pub fn moves(count: Int) -> Text { count.with_noun("move", "moves") }
@@ -22,6 +24,28 @@ pub fn score_text(target: Target, length: Size) -> Text {
   if length < best.size { return "{solved}, which beats the target of {best.size}!" }
   if length == best.size { return "{solved}, which matches the best known!" }
   "{solved}. The target is {best.size}."
+}
+
+// `made` is the number of moves that the student has made.
+pub fn hint_text(puzzle: Puzzle, made: Size, hint: Hint) -> Text {
+  route = match hint {
+    :solved => return "You're at the goal already."
+    :no_route(start) => return "There's no hint to give. {target_text(start)}"
+    :route(route) => route
+  }
+
+  setback = route.setback else {
+    next = puzzle.moves[route.moves[0]].name
+    return "Hint: {next}. That way, the goal is {moves(route.moves.size)} from here."
+  }
+
+  reason: Text = match setback {
+    :lost(label) => "The goal needs {label}, which is gone."
+    :dead_end => "The goal can't be reached from here."
+    :out_of_sight => "The search can't see the goal from here."
+  }
+
+  "Hint: undo {moves(made - route.kept)}. {reason}"
 }
 
 fn bound(at_least: Size) -> Text {
