@@ -7,6 +7,7 @@ import ./exercise { Exercise }
 import ./hint
 import ./lessons
 import ./operations { Mistake }
+import ./play { Game }
 import ./puzzle
 import ./search { Limit }
 import ./target
@@ -21,6 +22,7 @@ data Options {
 type Command =
   | list  // list the lessons. A PUZZLE is the name of one, or a file
   | show(puzzle: cli.File)  // draw a puzzle, its moves and its target score
+  | play(puzzle: cli.File)  // type moves one by one, with hints and undo
   | check(puzzle: cli.File, moves: List<Text>, AnswerFile)  // draw and score an answer
   | hint(puzzle: cli.File, moves: List<Text>, AnswerFile)  // suggest what to do after these moves
   | solve(puzzle: cli.File)  // draw the best answer that's known
@@ -55,6 +57,7 @@ fn run(options: Options) -> u8 {
       success
     }
     :show(file) => show(load(file), options)
+    :play(file) => play_game(load(file), options)
     :check(file, moves, saved) => {
       loaded = load(file)
       check(loaded, read_moves(loaded, moves, saved.answer), options)
@@ -74,6 +77,19 @@ fn Options.limit_for(self, exercise: Exercise) -> Limit {
 fn show(exercise: Exercise, options: Options) -> u8 {
   Console.print("{Painter.new(exercise, has_color()).introduction()}\n")
   Console.print(wording.target_text(target.find(exercise, [], options.limit_for(exercise))))
+  success
+}
+
+fn play_game(exercise: Exercise, options: Options) -> u8 {
+  var game = Game.new(exercise, options.limit_for(exercise), has_color()), input = io.stdin()
+  Console.print(game.welcome())
+  while not game.is_won() {
+    io.write_stdout(if Terminal.is_terminal(:input) { "\n> " } else { "\n" })
+    line = input.read_line() else return not_solved
+    Console.print(game.respond(line.utf8_lossy()) else return not_solved)
+  }
+
+  Console.print("\n{game.farewell()}")
   success
 }
 

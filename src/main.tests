@@ -78,6 +78,16 @@ test "hint gives a move, or says how far to go back and why" with scenarios {
   })
 }
 
+test "play ends at the goal, at quit or at the end of the input" with scenarios {
+  with_tool(() => {
+    won = run_command("play ends", input: "right x 1\nhint\nleft x 2; right x 1\nleft x 3\n")
+    expect won.exit_code == 0 and won.stdout.contains("\nHint: left x 2. ")
+    expect won.stdout.ends_with("shortest possible!\nAnswer: right x 1; left x 2; right x 1\n")
+    expect ending("play ends", "quit\nright x 1; left x 2; right x 1\n").0 == 1
+    expect ending("play ends", "right x 1").0 == 1
+  })
+}
+
 test "a lesson is found by its name, ahead of a file" with scenarios {
   with_tool(() => {
     scenarios.write_file("blend", ends)

@@ -110,8 +110,8 @@ pub fn Definition.parse(text: Str, width: Size, earlier: [Definition]) -> Defini
 
   name = words[0]
   check_name(name)
-  if Operation.find(name, earlier) is not none {
-    fail Mistake { message: "there's a move called '{name}' already" }
+  if name == "undo" or Operation.find(name, earlier) is not none {
+    fail Mistake { message: "the name '{name}' is taken" }
   }
 
   operands = copy words[1..]

@@ -52,8 +52,9 @@ fn refusal(text: Str) -> Text {
 
 test "a bad definition is refused" {
   expect refusal(each("f x", "f: x = x0 x1", "")).starts_with("expected a name, its operands")
-  expect refusal("swap x: x = x0 x0") == "there's a move called 'swap' already"
-  expect refusal("copy x: x = x0 x0") == "there's a move called 'copy' already"
+  expect refusal("swap x: x = x0 x0") == "the name 'swap' is taken"
+  expect refusal("copy x: x = x0 x0") == "the name 'copy' is taken"
+  expect refusal("undo x: x = x0 x0") == "the name 'undo' is taken"
   expect refusal(each("f x x: x = x0 x0", "f x1: x1 = . .")).starts_with("each operand needs")
   expect refusal("f x: y = x0 x0") == "'y' isn't an operand"
   expect refusal("f x: x = x0 x0; x = x1 x1") == "'x' is written twice"

@@ -1,0 +1,74 @@
+// A puzzle that's played a line at a time.
+import printf
+import ./draw { Painter }
+import ./exercise { Exercise }
+import ./hint
+import ./search { Limit }
+import ./target { Target }
+import ./wording
+
+const help = "Type a move, or one of: hint, undo, undo N, restart, moves, quit."
+
+pub type Game {
+  exercise: read Exercise,
+  painter: Painter,
+  limit: Limit,
+  target: Target,
+  pub readonly answer: List<Size>,
+}
+
+pub fn Game.new(exercise: Exercise, limit: Limit, has_color: Bool) -> Game {
+  painter = Painter.new(exercise, has_color)
+  Game { exercise, painter, limit, target: target.find(exercise, [], limit), answer: [] }
+}
+
+pub fn Game.welcome(self) -> Text {
+  "{@painter.introduction()}\n\n{wording.target_text(@target)}\n{help}"
+}
+
+pub fn Game.is_won(self) -> Bool { @exercise.puzzle.passes(@answer) }
+
+// Returns the score and the answer of a game that's been won.
+pub fn Game.farewell(self) -> Text {
+  score = wording.score_text(@target, @answer.size)
+  "{score}\nAnswer: {exercise.answer_text(@exercise.puzzle, @answer)}"
+}
+
+// Does what the line says, and returns the reply, or none if the student is leaving. A move always
+// names a row, so only one called undo could be mistaken for a request, and that name is reserved.
+pub fn Game.respond(edit self, line: Str) -> Text? {
+  words = line.words().list()
+  match words {
+    [] | ["help"] => help
+    ["quit"] => none
+    ["moves"] => draw.move_guide(@exercise)
+    ["hint"] => {
+      wording.hint_text(@exercise.puzzle, @answer.size, hint.find(@exercise, @answer, @limit))
+    }
+    ["restart"] => @undo(@answer.size)
+    ["undo"] => @undo(1)
+    ["undo", count] if count.to_int() is some(n) and n >= 0 => @undo(n)
+    else => @make_moves(line)
+  }
+}
+
+fn Game.undo(edit self, count: Int) -> Text {
+  if count > @answer.size { return "You've only made {wording.moves(@answer.size)}." }
+  @answer.truncate(@answer.size - count)
+  if @answer.is_empty() { @painter.start() } else { @painter.last_step(@answer) }
+}
+
+// If any move on the line is wrong, none of them is made.
+fn Game.make_moves(edit self, line: Str) -> Text {
+  steps = exercise.read_answer(@exercise.puzzle, line) catch mistake {
+    return "{printf.replace_control_chars(mistake.message)}. To list them, type moves."
+  }
+
+  var pictures = List<Text>()
+  for step in steps {
+    @answer.push(step)
+    pictures.push(@painter.last_step(@answer))
+  }
+
+  pictures.join("\n\n")
+}

@@ -1,0 +1,43 @@
+import ./lessons
+
+fn lesson(name: Str) -> Exercise { lessons.find(name) else panic("no such lesson") }
+
+fn Game.say(edit self, line: Str) -> Text { @respond(line) else panic("the game ended") }
+
+test "moves are drawn, and can be taken back" {
+  shift = lesson("shift")
+  var game = Game.new(shift, 1000, false)
+  expect game.say("left x 1; left x 2; right x 1").count("Step") == 3
+  expect game.say("undo 4") == "You've only made 3 moves."
+  expect game.say("undo").starts_with("Step 2: left x 2\n")
+  expect game.say("undo 1").starts_with("Step 1: left x 1\n")
+  expect game.say("restart").starts_with("Start\n") and game.answer.is_empty()
+}
+
+test "a line with a wrong move changes nothing" {
+  shift = lesson("shift")
+  var game = Game.new(shift, 1000, false)
+  expect game.say("left x 1; zip x x")
+    == "'zip x x' isn't one of this puzzle's moves. To list them, type moves."
+  expect not game.say("undo \u{1b}[2J").contains("\u{1b}")
+  expect game.say("moves").contains("left x *") and game.answer.is_empty()
+}
+
+test "typing what each hint says wins the game" {
+  (name, opening) = each(
+    ("rotate", "left x 1; copy t x"),
+    ("stereo", "copy t y; copy t x; ziplo x y"),
+    ("transpose8", "zip s w; zip y s; zip t s"),
+  )
+
+  loaded = lesson(name)
+  var game = Game.new(loaded, if name == "transpose8" { 1 } else { 100_000 }, false)
+  _ = game.say(opening)
+  for _ in 0..13 {
+    if game.is_won() { break }
+    advice = game.say("hint").trim_prefix("Hint: ").cut('.').0
+    _ = game.say(advice.trim_suffix(" moves").trim_suffix(" move"))
+  }
+
+  expect game.is_won()
+}
