@@ -154,7 +154,7 @@ pub fn move_guide(exercise: Exercise) -> Text {
   text.add("\n\nWhat they do, counting lanes from 0 at the left")
   var explained = Set<Text>()
   for move in exercise.puzzle.moves {
-    word = move.name.cut(' ').0
+    word = move.kind()
     if explained.add(word) { text.add("\n  {explanation(exercise, word, move.name)}") }
   }
 

@@ -56,6 +56,32 @@ pub fn Exercise.parse(text: Str) -> Exercise {
   }
 }
 
+// Returns a file that reads back as this exercise. The solution is its last line.
+pub fn Exercise.file_text(self) -> Text {
+  var text = if @title.is_empty() { "" } else { "title {@title}\n" }
+  for note in @notes { text.add("note {note}\n") }
+
+  text.add("\n")
+  add_rows(edit text, :start, @grid, @puzzle.start)
+  add_rows(edit text, :goal, @grid, @puzzle.goal.map(wanted => wanted else anything))
+
+  text.add("\n")
+  for definition in @definitions {
+    text.add("define {definition.usage()}: {definition.body()}\n")
+  }
+
+  for pattern in @patterns { text.add("allow {pattern}\n") }
+  if @solution is some(answer) { text.add("\nsolution {answer_text(@puzzle, answer)}\n") }
+  text
+}
+
+fn add_rows(edit text: Text, keyword: Keyword, grid: Grid, labels: [Text]) {
+  for row, name in grid.rows {
+    own = labels[row * grid.width..(row + 1) * grid.width]
+    if own.any(label => label != anything) { text.add("{keyword.name} {name} = {own.join(" ")}\n") }
+  }
+}
+
 // Reads moves that are separated by semicolons or line breaks.
 pub fn read_answer(puzzle: Puzzle, text: Str) -> List<Size> {
   var answer = List<Size>()

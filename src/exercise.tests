@@ -34,6 +34,11 @@ test "a teacher's move reads every lane before it writes any" {
   expect puzzle.after(read_answer(puzzle, "trade b a")) == [".", ".", "A", "B", "D", "D"]
 }
 
+test "an exercise reads back as it's written" {
+  exercise = Exercise.parse(sample)
+  expect Exercise.parse(exercise.file_text()) == exercise
+}
+
 test "a file from Windows reads the same" {
   expect Exercise.parse(byte_order_mark + sample.replace("\n", "\r\n")) == Exercise.parse(sample)
 }
@@ -74,9 +79,13 @@ test "an answer may have any spacing, and only the puzzle's moves" {
   }
 }
 
-test "a damaged file is read or refused, and never panics" (position: u16, new_byte: u8?) {
+test "a damaged file is refused, or else reads back as it's written" (
+  position: u16,
+  new_byte: u8?,
+) {
   var bytes = copy sample.bytes
   index = Int(position) % bytes.size
   if new_byte is some(byte) { bytes[index] = byte } else { bytes.truncate(index) }
-  _ = Exercise.parse(bytes.utf8_lossy()) catch _ { return }
+  exercise = Exercise.parse(bytes.utf8_lossy()) catch _ { return }
+  expect Exercise.parse(exercise.file_text()) == exercise
 }

@@ -48,7 +48,7 @@ pub fn find(exercise: Exercise, done: [Size], limit: Limit) -> Hint {
 // on the teacher's solution, or else the start.
 fn points_to_try(exercise: Exercise, done: [Size]) -> List<Size> {
   puzzle = exercise.puzzle
-  on_solution = target.solution_points(exercise)
+  on_solution = puzzle.visits(exercise.solution else [])
   var arrangement = copy puzzle.start, intact: Size = 0, anchor: Size = 0
   for index, step in done {
     arrangement = puzzle.moves[step].apply(arrangement)

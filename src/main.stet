@@ -4,6 +4,7 @@ import io
 import system
 import ./draw { Painter }
 import ./exercise { Exercise }
+import ./generate
 import ./hint
 import ./lessons
 import ./operations { Mistake }
@@ -26,16 +27,24 @@ type Command =
   | check(puzzle: cli.File, moves: List<Text>, AnswerFile)  // draw and score an answer
   | hint(puzzle: cli.File, moves: List<Text>, AnswerFile)  // suggest what to do after these moves
   | solve(puzzle: cli.File)  // draw the best answer that's known
+  | generate(puzzle: cli.File, Generating)  // print a new puzzle with the same start and moves
 
 data AnswerFile {
   answer: cli.FileOrDash?,  // read moves from FILE, ahead of any on the command line
 }
 
+data Generating {
+  steps: generate.Steps = 3,  // make its solution N moves long
+  seed: u64?,                 // make the same puzzle each time
+}
+
 Options is cli.Cli { limit as "--limit N", command as "COMMAND" }
 AnswerFile is cli.Cli { answer as "-a --answer FILE" }
+Generating is cli.Cli { steps as "--steps N", seed as "--seed N" }
 
 const success: u8 = 0
 const not_solved: u8 = 1
+const not_found: u8 = 1
 const bad_input: u8 = 2
 
 fn main() -> u8 {
@@ -67,6 +76,7 @@ fn run(options: Options) -> u8 {
       give_hint(loaded, read_moves(loaded, moves, saved.answer), options)
     }
     :solve(file) => solve(load(file), options)
+    :generate(file, wanted) => print_new_puzzle(load(file), wanted, options)
   }
 }
 
@@ -123,6 +133,20 @@ fn solve(loaded: Exercise, options: Options) -> u8 {
   Console.print("{Painter.new(loaded, has_color()).steps(answer)}\n")
   Console.print(wording.target_text(best))
   Console.print("Answer: {exercise.answer_text(loaded.puzzle, answer)}")
+  success
+}
+
+fn print_new_puzzle(template: Exercise, wanted: Generating, options: Options) -> u8 {
+  seed = wanted.seed else u64(Random.below(1_000_000_000))
+  text = generate.puzzle_file(template, wanted.steps, seed, options.limit_for(template)) else {
+    length = wording.moves(wanted.steps)
+    return io.report(
+      not_found,
+      "shuffle: found no new goal that needs {system.unquoted_line(length)}. Try another --steps",
+    )
+  }
+
+  io.write_stdout(text)
   success
 }
 

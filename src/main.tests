@@ -88,6 +88,22 @@ test "play ends at the goal, at quit or at the end of the input" with scenarios 
   })
 }
 
+test "a generated puzzle passes with its own solution" with scenarios {
+  with_tool(() => {
+    made = run_command("generate stereo --steps 4 --seed 7")
+    expect made.exit_code == 0 and made == run_command("generate stereo --steps 4 --seed 7")
+    scenarios.write_file("fresh", made.stdout)
+    solution = made.stdout.cut_text("\nsolution ").1 else ""
+    expect ending("check fresh -a -", solution) == (0, "Solved in 4 moves, the shortest possible!")
+
+    expect run_command("generate transpose").stdout != run_command("generate transpose").stdout
+    expect run_command("generate unzip --steps 20") == CommandResult {
+      exit_code: 1,
+      stderr: "shuffle: found no new goal that needs 20 moves. Try another --steps\n",
+    }
+  })
+}
+
 test "a lesson is found by its name, ahead of a file" with scenarios {
   with_tool(() => {
     scenarios.write_file("blend", ends)

@@ -40,7 +40,7 @@ pub fn Operation.find(word: Str, definitions: [Definition]) -> Operation? {
 pub fn Operation.usage(self) -> Text {
   match self {
     :built_in(kind) => kind.usage
-    :defined(definition) => "{definition.name} {definition.operands.join(" ")}"
+    :defined(definition) => definition.usage()
   }
 }
 
@@ -139,6 +139,8 @@ pub fn Definition.parse(text: Str, width: Size, earlier: [Definition]) -> Defini
 fn malformed_definition() -> Mistake {
   Mistake { message: "expected a name, its operands and a colon, as in 'swap x: x = x1 x0'" }
 }
+
+pub fn Definition.usage(self) -> Text { "{@name} {@operands.join(" ")}" }
 
 // Returns what follows the colon in the definition.
 pub fn Definition.body(self) -> Text {

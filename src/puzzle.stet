@@ -10,6 +10,9 @@ pub data Move { name: Text, sources: List<Size?> }
 // A place whose goal is none may hold anything. An answer is a list of indexes into `moves`.
 pub data Puzzle { start: List<Text>, goal: List<Text?>, moves: List<Move> }
 
+// Returns the first word of the move's name, such as "zip".
+pub fn Move.kind(self) -> Str { @name.cut(' ').0 }
+
 pub fn Move.apply(self, before: [Text]) -> List<Text> {
   claim result.size == @sources.size
   claim every place, source in @sources {
@@ -36,6 +39,19 @@ pub fn Puzzle.after(self, answer: [Size]) -> List<Text> {
   }
 
   arrangement
+}
+
+// Returns each arrangement that the answer passes through, and how many of its moves have been made
+// the last time that it does.
+pub fn Puzzle.visits(self, answer: [Size]) -> Map<List<Text>, Size> {
+  var arrangement = copy @start, visits = Map<List<Text>, Size>()
+  visits[arrangement] = 0
+  for index, step in answer {
+    arrangement = @moves[step].apply(arrangement)
+    visits[arrangement] = index + 1
+  }
+
+  visits
 }
 
 pub fn Puzzle.required_count(self) -> Int { @goal.count(wanted => wanted is not none) }

@@ -59,21 +59,8 @@ fn combine(outcome: search.Outcome, known: List<Size>?) -> Target {
 // Returns the moves that the teacher's solution has left, if it passes through this arrangement.
 fn rest_of_solution(exercise: Exercise, arrangement: [Text]) -> List<Size>? {
   solution = try exercise.solution
-  made = try solution_points(exercise).get(arrangement)
+  made = try exercise.puzzle.visits(solution).get(arrangement)
   copy solution[made..]
-}
-
-// Returns each arrangement on the teacher's solution, and the most of its moves that lead there.
-pub fn solution_points(exercise: Exercise) -> Map<List<Text>, Size> {
-  var arrangement = copy exercise.puzzle.start, points = Map<List<Text>, Size>()
-  solution = exercise.solution else return points
-  points[arrangement] = 0
-  for index, step in solution {
-    arrangement = exercise.puzzle.moves[step].apply(arrangement)
-    points[arrangement] = index + 1
-  }
-
-  points
 }
 
 // Says whether a passing answer of this many moves is known to be as short as any.

@@ -1,0 +1,161 @@
+// Makes a fresh puzzle from a teacher's, by making random moves from its start and taking what they
+// leave as the goal. So the moves are a solution, and the search only has to look for a shorter
+// one.
+import random { Rng }
+import ./exercise { Exercise }
+import ./puzzle { Puzzle, solves, zero }
+import ./search { Limit }
+
+pub type Steps = Int where it >= 1
+
+// Each step is the best of this many random moves, so that a walk doesn't wipe out most of the
+// bytes.
+const moves_to_choose_from = 3
+
+// A walk that turns out to have a shortcut is extended from that, this many times over.
+const extensions = 10
+
+// It gives up once its walks add up to this many steps, or it has done the work of this many full
+// searches.
+const max_steps_walked = 10_000
+const max_full_searches = 20
+
+// Setting up a search takes about as long as trying every move on this many arrangements.
+const setup_work = 200
+
+// Returns the file of a puzzle whose solution has this many steps, and that the search can't solve
+// in fewer. Its goal requires the same places as the template's. Returns none if it didn't find
+// one.
+pub fn puzzle_file(template: Exercise, steps: Steps, seed: u64, limit: Limit) -> Text? {
+  claim if result is some(text) { has_working_solution(text) }
+
+  var generator = Generator.new(template.puzzle, seed, limit)
+  solution = try generator.find_solution(steps)
+  text = Exercise {
+    ..template,
+    title: "Exercise {seed}",
+    notes: [],
+    puzzle: generator.puzzle,
+    solution,
+  }.file_text()
+
+  if not has_working_solution(text) { panic("a generated puzzle's solution doesn't work") }
+  text
+}
+
+// This reads the file as a student's run will, so it covers how the puzzle was written out too.
+fn has_working_solution(text: Str) -> Bool {
+  written = Exercise.parse(text) catch _ { return false }
+  written.solution is some(answer) and written.puzzle.passes(answer)
+}
+
+// `puzzle` has the goal of the latest walk.
+type Generator {
+  puzzle: Puzzle,
+  old_goal: List<Text?>,
+  moves_by_kind: List<List<Size>>,
+  rng: Rng,
+  limit: Limit,
+  work_left: Int,
+}
+
+fn Generator.new(puzzle: Puzzle, seed: u64, limit: Limit) -> Generator {
+  // A kind is drawn first, or a blend's hundreds of masks would crowd out the other moves.
+  var kinds = Map<Text, List<Size>>()
+  for index, move in puzzle.moves { kinds.get_or_insert(move.kind(), []).push(index) }
+
+  Generator {
+    puzzle,
+    old_goal: puzzle.goal,
+    moves_by_kind: kinds.values(),
+    rng: random.new(seed),
+    limit,
+    work_left: max_full_searches * max(limit, search.default_limit(puzzle)),
+  }
+}
+
+fn Generator.find_solution(edit self, steps: Steps) -> List<Size>? {
+  for _ in 0..max_steps_walked.ceil_div(steps) {
+    var walk = List<Size>()
+    for _ in 0..extensions {
+      if @work_left <= 0 { return none }
+      @extend(edit walk, steps)
+      if not is_fresh(@puzzle.goal, @old_goal) { break }
+      walk = @shortcut(walk) else return walk
+    }
+  }
+
+  none
+}
+
+// Adds moves until the walk has this many, and makes what it leaves the goal.
+fn Generator.extend(edit self, edit walk: List<Size>, steps: Steps) {
+  var arrangement = @puzzle.after(walk)
+  while walk.size < steps {
+    choices = List.filled_by(moves_to_choose_from, _ => @random_move())
+    best = choices.max_by(index => Set.of(@puzzle.moves[index].apply(arrangement)).size) else {
+      panic("there are moves to choose from")
+    }
+
+    walk.push(best)
+    arrangement = @puzzle.moves[best].apply(arrangement)
+  }
+
+  for place, edit wanted in @puzzle.goal {
+    if wanted is not none { wanted = arrangement[place] }
+  }
+}
+
+fn Generator.random_move(edit self) -> Size {
+  kind = @rng.below(@moves_by_kind.size)
+  @moves_by_kind[kind][@rng.below(@moves_by_kind[kind].size)]
+}
+
+// A goal is dull if it's the template's own, or if it has fewer than half as many different bytes.
+fn is_fresh(goal: [Text?], old_goal: [Text?]) -> Bool {
+  goal != old_goal and 2 * variety(goal) >= variety(old_goal)
+}
+
+fn variety(goal: [Text?]) -> Int {
+  Set.of(goal.filter_map(wanted => wanted)).count(label => label != zero)
+}
+
+// Returns a shorter way to the walk's goal, if it finds one. The first two ways of looking for one
+// are quick, and work on a walk that's too long for the search.
+fn Generator.shortcut(edit self, walk: [Size]) -> List<Size>? {
+  useful = without_idle_moves(@puzzle, without_loops(@puzzle, walk))
+  if useful.size < walk.size { return useful }
+
+  report = search.shortest(@puzzle, @puzzle.start, @limit, below: walk.size)
+  @work_left -= report.kept + setup_work
+  if report.outcome is :found(shorter) { shorter } else { none }
+}
+
+// Leaves out each run of moves that comes back to the arrangement that it began with.
+fn without_loops(puzzle: Puzzle, walk: [Size]) -> List<Size> {
+  last_visits = puzzle.visits(walk)
+  var arrangement = copy puzzle.start, direct = List<Size>()
+  while walk.get(last_visits[arrangement]) is some(step) {
+    direct.push(step)
+    arrangement = puzzle.moves[step].apply(arrangement)
+  }
+
+  direct
+}
+
+// Leaves out each move that doesn't touch any byte on its way to the goal.
+fn without_idle_moves(puzzle: Puzzle, walk: [Size]) -> List<Size> {
+  var live = List<Size>(), useful = List<Size>()
+  for place, wanted in puzzle.goal {
+    if wanted is not none { live.push(place) }
+  }
+
+  for step in reverse walk {
+    sources = puzzle.moves[step].sources
+    if live.all(place => sources[place] == place) { continue }
+    useful.push(step)
+    live = live.filter_map(place => sources[place])
+  }
+
+  useful.reversed()
+}

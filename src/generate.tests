@@ -1,0 +1,49 @@
+import ./helpers { plain_distance }
+import ./lessons
+
+fn lesson(name: Str) -> Exercise { lessons.find(name) else panic("no such lesson") }
+
+type Template = shift | blend | stereo | transpose
+
+type FewSteps = Int where 1 <= it <= 3
+
+test "a generated puzzle is new, and needs just the steps that were asked for" (
+  name: Template,
+  steps: FewSteps,
+  seed: u64,
+) {
+  template = lesson(name.name)
+  made = Exercise.parse(puzzle_file(template, steps, seed, 100_000) else panic("none was found"))
+  solution = made.solution else panic("it has no solution")
+  expect solution.size == steps and made.puzzle.passes(solution)
+  expect plain_distance(made.puzzle, made.puzzle.start) == steps
+
+  expect made.puzzle.start == template.puzzle.start and made.puzzle.moves == template.puzzle.moves
+  expect made.puzzle.goal != template.puzzle.goal
+  expect made.puzzle.goal.map(byte => byte is none)
+    == template.puzzle.goal.map(byte => byte is none)
+}
+
+test "a puzzle that's too deep for the search still has a solution, with the teacher's moves" {
+  made = Exercise.parse(puzzle_file(lesson("rgb"), 30, 1, 10) else panic("none was found"))
+  expect made.solution is some(answer) and answer.size == 30 and made.puzzle.passes(answer)
+}
+
+test "a move that no required byte passes through is idle" {
+  blend = lesson("blend").puzzle
+  walk =
+    exercise.read_answer(blend, "left y 1; blend x y 1000; right y 1; blend x y 0010; left y 1")
+  expect without_idle_moves(blend, walk) == walk[..4]
+}
+
+test "moves that only come back to an earlier arrangement are left out" {
+  stereo = lesson("stereo").puzzle
+  walk = exercise.read_answer(stereo, "copy t x; copy x t; copy t y; copy t x; ziplo x y")
+  expect without_loops(stereo, walk) == [walk[0], walk[4]]
+}
+
+test "the last check refuses a file with no solution, or with a wrong one" {
+  text = "start x = a b\ngoal x = b .\nallow left x 1\n"
+  expect has_working_solution(text + "solution left x 1")
+  expect not has_working_solution(text + each("", "solution", "solution left x 1; left x 1"))
+}
