@@ -38,6 +38,13 @@ test "where the search can't see the goal, a hint follows the teacher's solution
     is :route(Route { kept: 5, setback: some(:out_of_sight), .. })
 }
 
+test "the teacher's moves may be made in any order that works" {
+  expect hint_for("transpose8", "zip v z; zip t x; zip t v", limit: 1) is :route(route)
+    and route.kept == 3
+    and route.moves.size == 9
+  expect hint_for("transpose8", "zip v z; zip t v", limit: 1) is :route(Route { kept: 1, .. })
+}
+
 test "there's no hint if no answer is known" {
   expect hint_for("transpose", "zip w x", limit: 1) == :no_route(:unknown(2))
 }

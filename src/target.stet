@@ -22,9 +22,8 @@ pub fn find(exercise: Exercise, done: [Size], limit: Limit) -> Target {
   claim if result.answer() is some(rest) { solves(exercise.puzzle, done + rest) }
 
   puzzle = exercise.puzzle
-  arrangement = puzzle.after(done)
-  known = rest_of_solution(exercise, arrangement)
-  outcome = search.shortest(puzzle, arrangement, limit, below: known?.size).outcome
+  known = rest_of_solution(exercise, done)
+  outcome = search.shortest(puzzle, puzzle.after(done), limit, below: known?.size).outcome
   target = combine(outcome, known)
   if target.answer() is some(rest) and not puzzle.passes(done + rest) {
     panic("the search's answer doesn't reach the goal")
@@ -56,11 +55,28 @@ fn combine(outcome: search.Outcome, known: List<Size>?) -> Target {
   }
 }
 
-// Returns the moves that the teacher's solution has left, if it passes through this arrangement.
-fn rest_of_solution(exercise: Exercise, arrangement: [Text]) -> List<Size>? {
+// Returns the moves of the teacher's solution that are left to make, if the student has reached one
+// of its arrangements, or has made some of its moves in another order that works as well.
+fn rest_of_solution(exercise: Exercise, done: [Size]) -> List<Size>? {
+  puzzle = exercise.puzzle
   solution = try exercise.solution
-  made = try exercise.puzzle.visits(solution).get(arrangement)
-  copy solution[made..]
+  var ways = List<List<Size>>()
+  if puzzle.visits(solution).get(puzzle.after(done)) is some(made) { ways.push(solution[made..]) }
+
+  unmade = without(solution, done)
+  if puzzle.passes(done + unmade) { ways.push(unmade) }
+  ways.min_by(way => way.size)
+}
+
+// Each move in `done` takes out the earliest one like it.
+fn without(solution: [Size], done: [Size]) -> List<Size> {
+  var counts = Map<Size, Int>(), rest = List<Size>()
+  for step in done { counts.increment(step) }
+  for step in solution {
+    if edit counts.get(step) is some(count) and count > 0 { count -= 1 } else { rest.push(step) }
+  }
+
+  rest
 }
 
 // Says whether a passing answer of this many moves is known to be as short as any.
