@@ -25,6 +25,14 @@ test "a teacher's solution is shortest once every shorter length is ruled out" {
   expect target_of(ends + "\nsolution right x 1; left x 2; right x 1", 1000) == :shortest([3, 1, 3])
 }
 
+test "of two ways on along the teacher's solution, the shorter is taken" {
+  // The solution goes all the way around once, so one move leaves either four of its moves or one.
+  roundabout = Exercise.parse(
+    "start x = a b c\ngoal x = c ? ?\nallow rotate x *\nsolution {"rotate x 1;".repeat(5)}"
+  )
+  expect rest_of_solution(roundabout, [0]) == [0]
+}
+
 test "a student's answer is shortest if it meets the bound, even if the search didn't find it" {
   target = Target.unknown(3)
   expect target.is_shortest(3) and not target.is_shortest(4)
