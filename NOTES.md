@@ -14,3 +14,22 @@
    called impossible unless it ruled out every answer.
 4. If I keep following the hints, I reach the goal.
 5. I can use just the moves that the puzzle allows, and each step is drawn as it really is.
+
+## Other rules
+- A score is a number of moves, and every move costs the same.
+- Only the arrangement after an answer's last move counts. `play` ends at the first line that leaves
+  the puzzle solved.
+- A lesson's name wins over a file with that name, which can be given as ./NAME.
+- All rows of a puzzle have the same width. A count is from 1 to one less than that.
+- A move may read one row twice if an `allow` line names it twice, but may never write a row twice.
+- A puzzle is refused if its goal requires nothing or a label that isn't in the start, if its
+  solution fails, or if it has control characters outside comments.
+- A puzzle is refused if its moves times its bytes come to more than 2^25, as with every mask of a
+  32-byte blend.
+- A defined move can't take the name of a built-in one, or be called undo.
+- A hint searches from the student's three latest arrangements that haven't lost a byte. If it finds
+  no way from those, it goes back to the teacher's solution, or else to the start.
+- A generated goal differs from its template's, and has at least half as many different labels. The
+  search found no answer shorter than `--steps`, though one may exist beyond its limit. If it finds
+  no such goal, `generate` fails, and never prints an easier puzzle in its place.
+- The same template, steps, limit and seed give the same puzzle, and its title has the seed.
