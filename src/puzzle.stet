@@ -32,11 +32,7 @@ pub fn Puzzle.after(self, answer: [Size]) -> List<Text> {
   claim every place, label in result { traced(self, answer, place) == label }
 
   var arrangement = copy @start
-  for done, step in answer {
-    invariant every place, label in arrangement { traced(self, answer[..done], place) == label }
-
-    arrangement = @moves[step].apply(arrangement)
-  }
+  for step in answer { arrangement = @moves[step].apply(arrangement) }
 
   arrangement
 }
