@@ -24,6 +24,48 @@ pub fn random_puzzle(edit rng: Rng) -> Puzzle {
   puzzle
 }
 
+const patterns = [
+  "copy * *",
+  "left * *",
+  "right * 1",
+  "rotate * *",
+  "align * * 1",
+  "blend * * *",
+  "ziplo * *",
+  "ziphi * *",
+  "zip * *",
+  "unzip * *",
+]
+
+// Returns a puzzle like a teacher's, whose built-in moves overlap and undo each other. It may have
+// a spare row, and is usually far too large to search to its end. Its goal can be reached.
+pub fn random_grid_puzzle(edit rng: Rng) -> Puzzle {
+  (rows, width) = [(2, 2), (2, 4), (3, 2), (3, 3), (5, 2), (3, 6)][rng.below(6)]
+  labels = (rows - rng.below(2)) * width
+  var text = "goal v0 = {"b0 ".repeat(width)}\n"
+  for row in 0..rows {
+    places = List.filled_by(width, lane => row * width + lane)
+    text.add(
+      "start v{row} = {places.map(at => if at < labels { "b{at}" } else { zero }).join(" ")}\n"
+    )
+  }
+
+  for pattern in rng.sample(patterns, rng.between(1, 3)) {
+    text.add("allow {if width > 4 { pattern.replace("* * *", "v0 v1 *") } else { pattern }}\n")
+  }
+
+  var puzzle = Exercise.parse(text).puzzle
+  set_random_goal(edit rng, edit puzzle)
+  puzzle
+}
+
+// Requires all or some of what a few random moves leave.
+pub fn set_random_goal(edit rng: Rng, edit puzzle: Puzzle) {
+  share = [1.0, 0.8, 0.5][rng.below(3)]
+  reached = puzzle.after(random_answer(edit rng, puzzle, rng.below(10)))
+  puzzle.goal = reached.map(label => if rng.chance(share) { label } else { none })
+}
+
 // Most of those that can be solved come with a solution, which usually wanders.
 pub fn random_exercise(edit rng: Rng) -> Exercise {
   puzzle = random_puzzle(edit rng)

@@ -1,6 +1,7 @@
 import random
 import ./exercise { Exercise }
-import ./helpers { plain_distance, random_puzzle }
+import ./helpers { plain_distance, random_grid_puzzle, random_puzzle }
+import ./plain
 
 fn outcome_of(text: Str, limit: Limit = 1_000_000, below: Size? = none) -> Outcome {
   puzzle = Exercise.parse(text).puzzle
@@ -33,6 +34,15 @@ test "whatever its bounds, it never rules out an answer that exists" (seed: u64)
       :stopped(at_least) => expect at_least <= (distance else Int.max_value())
     }
   }
+}
+
+test "it gives the same report as the plain bounded search" (seed: u64) {
+  var rng = random.new(seed)
+  puzzle = if rng.chance(0.3) { random_puzzle(edit rng) } else { random_grid_puzzle(edit rng) }
+  limit = [1, 5, 30, 100, 400][rng.below(5)]
+  below: Size? = if rng.chance(0.5) { none } else { rng.below(7) }
+  expect shortest(puzzle, puzzle.start, limit, below)
+    == plain.shortest(puzzle, puzzle.start, limit, below)
 }
 
 const reversal = """
