@@ -2,7 +2,7 @@
 //
 // An arrangement is a row of bytes, cut into chunks of 16. A batch has one plane for each chunk,
 // which holds that chunk of every arrangement. A move then comes down to a few byte shuffles of
-// whole planes, and each AVX2 instruction works on two arrangements.
+// whole planes.
 import masks
 
 pub const chunk_size = 16
@@ -21,6 +21,53 @@ pub type Slot = Int where 0 <= it < capacity
 type Count = Int where 0 <= it <= capacity
 type Plane = [u8; plane_size]
 type Chunk = [u8; chunk_size]
+
+// One place of every arrangement.
+pub type Column = [u8; capacity]
+
+// Some of a batch's slots, with a bit for each.
+pub data Selection { low: u64, high: u64 }
+
+pub inline fn Selection.first(count: Count) -> Selection {
+  Selection { low: low_bits(min(count, 64)), high: low_bits(max(count - 64, 0)) }
+}
+
+inline fn low_bits(count: Int) -> u64 {
+  if count == 64 { ~u64(0) } else { (u64(1) << count) - 1 }
+}
+
+pub inline fn Selection.where_true(test: fn(Slot) -> Bool) -> Selection {
+  Selection { low: masks.bitmask_x64(k => test(k)), high: masks.bitmask_x64(k => test(64 + k)) }
+}
+
+pub inline fn Selection.plus(self, other: Selection) -> Selection {
+  Selection { low: @low | other.low, high: @high | other.high }
+}
+
+pub inline fn Selection.only(self, other: Selection) -> Selection {
+  Selection { low: @low & other.low, high: @high & other.high }
+}
+
+pub inline fn Selection.without(self, other: Selection) -> Selection {
+  Selection { low: @low & ~other.low, high: @high & ~other.high }
+}
+
+pub inline fn Selection.is_empty(self) -> Bool { @low | @high == 0 }
+pub inline fn Selection.count(self) -> Count { @low.count_ones() + @high.count_ones() }
+
+// Visits the slots in order.
+pub inline fn Selection.each(self, visit: fn(Slot)) {
+  var low = @low, high = @high
+  while low != 0 {
+    visit(masks.first_set_bit(low))
+    low = masks.clear_first_set_bit(low)
+  }
+
+  while high != 0 {
+    visit(64 + masks.first_set_bit(high))
+    high = masks.clear_first_set_bit(high)
+  }
+}
 
 // The bytes that chunk `to` takes from chunk `from`. The first term for a chunk replaces it, and
 // later ones fill in its gaps.
@@ -97,41 +144,85 @@ pub fn Batch.push(edit self, row: [u8]) {
   @size += 1
 }
 
-// Makes this batch hold what the shuffle makes of each of the parents.
-pub simd fn Batch.apply(edit self, shuffle: Shuffle, parents: Batch) {
-  @size = parents.size
+// Adds what the shuffle makes of each of the chosen parents, in order.
+pub inline fn Batch.add_children(edit self, parents: Batch, chosen: Selection, shuffle: Shuffle) {
+  require @size + chosen.count() <= capacity
+
   for term in shuffle.terms {
+    from = parents.planes[term.from]
+    edit to = @planes[term.to]
     if term.is_first {
-      shuffle_plane(parents.planes[term.from], term.picks, @size, 0, edit @planes[term.to])
+      shuffle_plane(from, chosen, term.picks, 0, edit to, @size)
     } else {
-      shuffle_plane(parents.planes[term.from], term.picks, @size, 0xff, edit @planes[term.to])
+      shuffle_plane(from, chosen, term.picks, 0xff, edit to, @size)
+    }
+  }
+
+  @size += chosen.count()
+}
+
+// `kept` masks the bytes that `to` has already.
+inline fn shuffle_plane(
+  from: Plane,
+  chosen: Selection,
+  picks: Chunk,
+  kept: u8,
+  edit to: Plane,
+  first: Count,
+) {
+  var index = [u8(0); chunk_size], is_picked = [u8(0); chunk_size], at = first * chunk_size
+  for k in 0..chunk_size { index[k] = picks[k] & 15 }
+  for k in 0..chunk_size {
+    is_picked[k] = if picks[k] < no_byte { 0xff } else { 0 }
+  }
+
+  chosen.each(slot => {
+    var row = [u8(0); chunk_size], picked = [u8(0); chunk_size]
+    for k in 0..chunk_size { row[k] = from[slot * chunk_size + k] }
+    for k in 0..chunk_size { picked[k] = row[Int(index[k] & 15)] & is_picked[k] }
+    edit chunk = to[at..at + chunk_size]
+    for k in 0..chunk_size { chunk[k] = (chunk[k] & kept) | picked[k] }
+    at += chunk_size
+  })
+}
+
+// Fills a column for each place. Slots that aren't in use get whatever they last held.
+pub inline fn Batch.transpose(self, edit columns: [Column]) {
+  require columns.size == @planes.size * chunk_size
+
+  for chunk, plane in @planes {
+    for quarter in 0..4 {
+      // Each half of a vector has a 16 by 16 square of its own.
+      var rows = [[u8(0); vector_size]; 16]
+      for r in 0..16 {
+        at = (32 * quarter + r) * chunk_size
+        for k in 0..vector_size { rows[r][k] = plane[at + (k & 16) * chunk_size + (k & 15)] }
+      }
+
+      rows = zip_rows(zip_rows(zip_rows(zip_rows(rows))))
+      for r in 0..16 {
+        edit part = columns[chunk * chunk_size + r][32 * quarter..32 * quarter + vector_size]
+        for k in 0..vector_size { part[k] = rows[r][k] }
+      }
     }
   }
 }
 
-// `kept` masks the bytes that `to` has already. If the count is odd, one spare slot is shuffled
-// too.
-inline fn shuffle_plane(from: Plane, picks: Chunk, count: Count, kept: u8, edit to: Plane) {
-  var index = [u8(0); vector_size], is_picked = [u8(0); vector_size]
-  for k in 0..vector_size { index[k] = picks[k & 15] }
-  for k in 0..vector_size {
-    is_picked[k] = if index[k] < no_byte { 0xff } else { 0 }
-  }
-
-  for pair in 0..(count + 1) / 2 {
-    at = pair * vector_size
-    var row = [u8(0); vector_size], picked = [u8(0); vector_size]
-    for k in 0..vector_size { row[k] = from[at + k] }
+// Four rounds of this transpose a square, as in the lesson.
+inline fn zip_rows(rows: [[u8; vector_size]; 16]) -> [[u8; vector_size]; 16] {
+  var zipped = [[u8(0); vector_size]; 16]
+  for r in 0..16 {
     for k in 0..vector_size {
-      picked[k] = row[(k & 16) + Int(index[k] & 15)] & is_picked[k]
+      lane = (k & 16) + (r & 1) * 8 + (k & 15) / 2
+      zipped[r][k] = if k & 1 == 0 { rows[r / 2][lane] } else { rows[r / 2 + 8][lane] }
     }
-
-    for k in 0..vector_size { to[at + k] = (to[at + k] & kept) | picked[k] }
   }
+
+  zipped
 }
 
 // Returns the first arrangement that has every required byte in its place.
-pub simd fn Batch.find(self, goal: Goal) -> Slot? {
+pub inline fn Batch.find(self, goal: Goal) -> Slot? {
   // Nearly all of them fail on the first chunk, so the others are only looked at one by one.
   first = goal.chunks.first() else return if @size > 0 { 0 } else { none }
   plane = @planes[first.chunk]

@@ -42,10 +42,36 @@ test "a batch is shuffled as its rows would be one by one" (
   for zeros in [0.0, 0.3, 0.97, 1.0] {
     sources =
       List<Size?>.filled_by(size, _ => if rng.chance(zeros) { none } else { rng.below(size) })
-    children.apply(Shuffle.new(sources), parents)
+    children.clear()
+    children.add_children(parents, Selection.first(count), Shuffle.new(sources))
     expect children.size == count
     for slot, row in rows { expect children.row(slot) == plain_apply(sources, row) }
   }
+}
+
+test "the children of the chosen rows go after those that a batch has" (seed: u32, count: Count) {
+  var rng = random.new(seed)
+  rows = List.filled_by(count, _ => rng.bytes(32))
+  sources = List<Size?>.filled_by(32, _ => rng.below(32))
+  is_chosen = List.filled_by(capacity, slot => slot < count and slot != 7 and rng.chance(0.5))
+
+  var expected: List<List<u8>> = [rng.bytes(32)], children = batch_of(expected, 32)
+  chosen = Selection.where_true(slot => is_chosen[slot])
+  children.add_children(batch_of(rows, 32), chosen, Shuffle.new(sources))
+  for slot, row in rows {
+    if is_chosen[slot] { expected.push(plain_apply(sources, row)) }
+  }
+
+  expect List.filled_by(children.size, slot => children.row(slot)) == expected
+}
+
+test "a column has one place of every row" (seed: u32, chunks: Chunks) {
+  var rng = random.new(seed)
+  size = chunks * chunk_size
+  rows = List.filled_by(capacity, _ => rng.bytes(size))
+  var columns = List<Column>.filled(size, [0; capacity])
+  batch_of(rows, size).transpose(edit columns)
+  for place, column in columns { expect column[..] == rows.map(row => row[place]) }
 }
 
 test "the first row that meets the goal is found" (seed: u32, chunks: Chunks, count: Count) {

@@ -1,29 +1,18 @@
-import ./exercise { Exercise }
-
 fn pack(start: Str, goal: Str) -> Packed {
-  puzzle = Exercise.parse("start x = {start}\ngoal x = {goal}\nallow left x 1").puzzle
-  Packed.new(puzzle, puzzle.start)
+  wanted: List<Text?> = goal.words().map(word => if word == "?" { none } else { "{word}" })
+  Packed.new(start.words().map(word => "{word}"), wanted)
 }
 
 test "labels that the goal doesn't ask for look alike, but not like a zero that it does" {
   expect pack("a b c .", "c ? ? ?").start[..4] == [0, 0, 1, 0]
-  expect pack("a b c .", "c . ? ?").start[..4] == [1, 1, 2, 0]
+  expect pack("a b c .", "c . ? ?").start[..4] == [2, 2, 1, 0]
 }
 
-test "a move drops the places that it doesn't read" {
-  expect pack("a b c d", "c ? ? ?").moves[0].dropped == 0b0001
-}
-
-test "only the last copy of a needed byte has to be kept" {
-  packed = pack("a b a c .", "a b . ? ?")
-  expect packed.last_copies(packed.start) == 0b00010
-  expect packed.last_copies(packed.start[1..]) == 0b0011
-  expect packed.last_copies(packed.start[2..]) is none
-}
-
-test "a copy beyond the tracked places still counts" {
-  packed = pack("a b {". ".repeat(70)} a c", "a b c {"? ".repeat(71)}")
-  expect packed.last_copies(packed.start) == 0b10
+test "needed labels are numbered in the order of the start" {
+  packed = pack("c a c b", "a b c ?")
+  expect packed.start[..4] == [1, 2, 1, 3] and packed.goal[..4] == [2, 3, 1, none]
+  expect packed.needed == 3 and packed.is_intact()
+  expect not pack("c a c c", "a b c ?").is_intact()
 }
 
 test "a second digit is used once the labels don't fit in a byte" {

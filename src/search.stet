@@ -1,9 +1,11 @@
 // A breadth-first search for a shortest answer. Level n has the arrangements that take n moves to
 // reach, and every move is tried on each batch of them in turn.
-import ./batch { Batch, Slot }
-import ./packed { Packed, Places }
+import ./batch { Batch, Goal }
+import ./moves { Moves }
+import ./packed { Packed }
 import ./puzzle { Puzzle }
-import ./seen { Seen }
+import ./seen { Link, Seen }
+import ./sieve { Sieve }
 
 // The number of arrangements that a search may keep.
 pub type Limit = Int where 1 <= it <= seen.max_size
@@ -34,38 +36,41 @@ pub fn default_limit(puzzle: Puzzle) -> Limit {
 // A level is only searched if all of it fits within the limit. So a search that succeeds also
 // succeeds from each later point of its answer, which is what keeps hints from going in circles.
 pub fn shortest(puzzle: Puzzle, from: [Text], limit: Limit, below: Size? = none) -> Report {
-  problem = Packed.new(puzzle, from)
-  var search = Search.new(problem, limit)
-  outcome = search.run(problem, below)
+  problem = Packed.new(from, puzzle.goal)
+  moves = Moves.new(puzzle.moves, from.size, problem.digits)
+  var search = Search.new(problem, moves, limit)
+  outcome = search.run(problem, moves, below)
   Report { outcome, kept: search.seen.size() }
 }
 
 type Search {
   seen: Seen,
+  goal: Goal,
   limit: Limit,
+  sieve: Sieve,
   parents: Batch,
   children: Batch,
 
-  // These have an item for each parent: its index in `seen`, and the places that it can't lose.
+  // Each parent's index in `seen`.
   indexes: [u32; batch.capacity],
-  last_copies: [Places; batch.capacity],
 }
 
-fn Search.new(problem: Packed, limit: Limit) -> Search {
+fn Search.new(problem: Packed, moves: Moves, limit: Limit) -> Search {
   Search {
     seen: Seen.new(problem.start),
+    goal: Goal.new(problem.goal),
     limit,
-    parents: Batch.new(problem.start.size),
-    children: Batch.new(problem.start.size),
+    sieve: Sieve.new(moves, problem.needed),
+    parents: Batch.new(moves.row_size),
+    children: Batch.new(moves.row_size),
     indexes: [0; batch.capacity],
-    last_copies: [0; batch.capacity],
   }
 }
 
-fn Search.run(edit self, problem: Packed, below: Size?) -> Outcome {
+fn Search.run(edit self, problem: Packed, moves: Moves, below: Size?) -> Outcome {
   if below == 0 { return :stopped(0) }
   @parents.push(problem.start)
-  if @parents.find(problem.goal) is not none { return :found([]) }
+  if @parents.find(@goal) is not none { return :found([]) }
 
   // Each pass tries every answer of `length` moves, by making one more move from the last level.
   var level_start: Size = 0, length: Size = 1
@@ -75,10 +80,10 @@ fn Search.run(edit self, problem: Packed, below: Size?) -> Outcome {
     if length == below or level_end > @limit { return :stopped(length) }
 
     is_last = length + 1 == below
-    var next = level_start
+    var next = if problem.is_intact() { level_start } else { level_end }
     while next < level_end {
-      next = @load_parents(problem, next, level_end)
-      if @try_moves(problem, keeps_children: not is_last) is some(answer) { return :found(answer) }
+      next = @load_parents(moves, next, level_end)
+      if @try_moves(moves, keeps_children: not is_last) is some(answer) { return :found(answer) }
     }
 
     if is_last { return :stopped(length + 1) }
@@ -88,44 +93,44 @@ fn Search.run(edit self, problem: Packed, below: Size?) -> Outcome {
 }
 
 // Fills the batch of parents, without those that have lost a needed byte. Returns where it stopped.
-fn Search.load_parents(edit self, problem: Packed, from: Size, end: Size) -> Size {
+fn Search.load_parents(edit self, moves: Moves, from: Size, end: Size) -> Size {
   @parents.clear()
   var next = from
-  while next < end and @parents.size < batch.capacity {
-    row = @seen.row(next)
-    if problem.last_copies(row) is some(places) {
+  loop {
+    while next < end and @parents.size < batch.capacity {
       @indexes[@parents.size] = u32(next)
-      @last_copies[@parents.size] = places
-      @parents.push(row)
+      @parents.push(@seen.row(next))
+      next += 1
     }
 
-    next += 1
-  }
+    @sieve.load(@parents, moves)
+    if @sieve.intact.count() == @parents.size { return next }
 
-  next
+    @parents.clear()
+    @sieve.intact.each(slot => {
+      @indexes[@parents.size] = @indexes[slot]
+      @parents.push(@seen.row(@indexes[slot]))
+    })
+  }
 }
 
 // Makes every move on the batch of parents, and returns an answer if one reaches the goal. Once the
 // limit is passed, children are still compared with the goal, but no more are kept.
-fn Search.try_moves(edit self, problem: Packed, keeps_children: Bool) -> List<Size>? {
-  // A move that drops one of these is no use to any of the parents.
-  var common = ~Places(0)
-  for places in @last_copies[..@parents.size] { common &= places }
+simd fn Search.try_moves(edit self, moves: Moves, keeps_children: Bool) -> List<Size>? {
+  var links = List<Link>()
+  for move in moves.list {
+    chosen = @sieve.select(move)
+    if chosen.is_empty() { continue }
 
-  var slots: [Slot; batch.capacity] = [0; batch.capacity]
-  for index, move in problem.moves {
-    if move.dropped & common != 0 { continue }
-    @children.apply(move.shuffle, @parents)
-    if @children.find(problem.goal) is some(slot) { return @seen.path_to(@indexes[slot]) + [index] }
-
-    if not keeps_children or @seen.size() > @limit { continue }
-    var count = 0
-    for slot in 0..@parents.size {
-      slots[count] = slot
-      count += Int(@last_copies[slot] & move.dropped == 0)
+    @children.clear()
+    @children.add_children(@parents, chosen, move.shuffle)
+    links.clear()
+    chosen.each(slot => links.push(Link { parent: @indexes[slot], move: u32(move.index) }))
+    if @children.find(@goal) is some(slot) {
+      return @seen.path_to(links[slot].parent) + [move.index]
     }
 
-    @seen.add_all(@children, slots[..count], @indexes, u32(index))
+    if keeps_children and @seen.size() <= @limit { @seen.add_all(@children, links) }
   }
 
   none

@@ -8,7 +8,7 @@ const empty: u64 = 0
 const initial_bits = 10
 
 // The arrangement that this one came from, and the move that was made there.
-data Link { parent: u32, move: u32 }
+pub data Link { parent: u32, move: u32 }
 
 type TableBits = Int where 1 <= it <= 32
 
@@ -36,7 +36,7 @@ pub fn Seen.new(start: [u8]) -> Seen {
 
   var first = Batch.new(start.size)
   first.push(start)
-  seen.add_all(first, [0], [0], 0)
+  seen.add_all(first, [Link { parent: 0, move: 0 }])
   seen
 }
 
@@ -59,22 +59,20 @@ pub fn Seen.path_to(self, index: Size) -> List<Size> {
   path
 }
 
-// Adds the children in these slots, unless they've been seen. `parents` has an index for each slot.
-pub fn Seen.add_all(edit self, children: Batch, slots: [Slot], parents: [u32], move: u32) {
-  require slots.size <= batch.capacity
+// Adds the children that haven't been seen. `links` has an item for each.
+pub fn Seen.add_all(edit self, children: Batch, links: [Link]) {
+  require links.size == children.size
 
-  if 2 * (@size() + slots.size) > @table.size { @grow() }
+  if 2 * (@size() + links.size) > @table.size { @grow() }
 
   // The table is far larger than the cache, so all of its lines are asked for before any is needed.
   var hashes = [u32(0); batch.capacity]
-  for i, slot in slots {
-    hashes[i] = children.hash(slot)
-    @table.prefetch(home(hashes[i], @bits))
+  for slot in 0..children.size {
+    hashes[slot] = children.hash(slot)
+    @table.prefetch(home(hashes[slot], @bits))
   }
 
-  for i, slot in slots {
-    @add(children, slot, hashes[i], Link { parent: parents[slot], move })
-  }
+  for slot, link in links { @add(children, slot, hashes[slot], link) }
 }
 
 inline fn Seen.add(edit self, children: Batch, slot: Slot, hash: u32, link: Link) {

@@ -18,10 +18,9 @@ fn batch_of(numbers: [Int]) -> Batch {
 test "it keeps what the built-in Set does, in the same order, as it grows" (seed: u32) {
   var rng = random.new(seed), seen = Seen.new(row_of(0)), model = Set.of([0])
   for _ in 0..20 {
-    numbers = List.filled_by(batch.capacity, _ => rng.below(2000))
-    slots = List<Slot>.filled_by(batch.capacity, i => i).filter(_ => rng.chance(0.8))
-    seen.add_all(batch_of(numbers), slots, [0; batch.capacity], 0)
-    for slot in slots { model.add(numbers[slot]) }
+    numbers = List.filled_by(batch.capacity, _ => rng.below(2000)).filter(_ => rng.chance(0.8))
+    seen.add_all(batch_of(numbers), numbers.map(_ => Link { parent: 0, move: 0 }))
+    model.extend(numbers)
   }
 
   expect seen.size() == model.size and seen.bits > initial_bits
@@ -40,7 +39,7 @@ test "rows with the same hash are told apart, even at the end of the table" {
 
 test "the path to a row is the first one that reached it" {
   var seen = Seen.new(row_of(0))
-  seen.add_all(batch_of([5, 6]), [0, 1], [0, 0], 7)
-  seen.add_all(batch_of([6, 8]), [0, 1], [1, 2], 9)
+  seen.add_all(batch_of([5, 6]), [Link { parent: 0, move: 7 }; 2])
+  seen.add_all(batch_of([6, 8]), [Link { parent: 1, move: 9 }, Link { parent: 2, move: 9 }])
   expect seen.path_to(0).is_empty() and seen.path_to(2) == [7] and seen.path_to(3) == [7, 9]
 }
