@@ -4,7 +4,8 @@
 import random { Rng }
 import ./exercise { Exercise }
 import ./puzzle { Puzzle, solves, zero }
-import ./search { Limit }
+import ./levels { Limit }
+import ./search { Search }
 
 pub type Steps = Int where it >= 1
 
@@ -55,7 +56,7 @@ type Generator {
   old_goal: List<Text?>,
   moves_by_kind: List<List<Size>>,
   rng: Rng,
-  limit: Limit,
+  searcher: Search,
   work_left: Int,
 }
 
@@ -69,7 +70,7 @@ fn Generator.new(puzzle: Puzzle, seed: u64, limit: Limit) -> Generator {
     old_goal: puzzle.goal,
     moves_by_kind: kinds.values(),
     rng: random.new(seed),
-    limit,
+    searcher: Search.new(puzzle, limit),
     work_left: max_full_searches * max(limit, search.default_limit(puzzle)),
   }
 }
@@ -126,9 +127,9 @@ fn Generator.shortcut(edit self, walk: [Size]) -> List<Size>? {
   useful = without_idle_moves(@puzzle, without_loops(@puzzle, walk))
   if useful.size < walk.size { return useful }
 
-  report = search.shortest(@puzzle, @puzzle.start, @limit, below: walk.size)
-  @work_left -= report.kept + setup_work
-  if report.outcome is :found(shorter) { shorter } else { none }
+  outcome = @searcher.shortest(@puzzle.start, @puzzle.goal, below: walk.size)
+  @work_left -= @searcher.kept(@puzzle.start, @puzzle.goal, below: walk.size) + setup_work
+  if outcome is :found(shorter) { shorter } else { none }
 }
 
 // Leaves out each run of moves that comes back to the arrangement that it began with.

@@ -2,7 +2,8 @@
 // there.
 import ./exercise { Exercise }
 import ./puzzle { Puzzle, solves, zero }
-import ./search { Limit }
+import ./levels { Limit }
+import ./search { Search }
 import ./target { Target }
 
 // A search that fails has used all of its time, so only this many of the student's latest
@@ -32,9 +33,9 @@ pub fn find(exercise: Exercise, done: [Size], limit: Limit) -> Hint {
 
   var setback =
     lost_label(exercise.puzzle, exercise.puzzle.after(done)).map(label => Setback.lost(label))
-  var last = Target.impossible
+  var last = Target.impossible, searcher = Search.new(exercise.puzzle, limit)
   for kept in points_to_try(exercise, done) {
-    last = target.find(exercise, done[..kept], limit)
+    last = target.find_with(edit searcher, exercise, done[..kept])
     if last.answer() is some(moves) { return :route(Route { kept, moves, setback }) }
     if setback is none {
       setback = if last is :impossible { :dead_end } else { :out_of_sight }

@@ -10,7 +10,8 @@ import ./lessons
 import ./operations { Mistake }
 import ./play { Game }
 import ./puzzle
-import ./search { Limit }
+import ./levels { Limit }
+import ./search
 import ./target
 import ./wording
 

@@ -2,10 +2,12 @@
 // shortcuts. The real one has to give the same report, down to which of several shortest answers it
 // picks, or a seed would no longer give the puzzle that it did.
 import ./puzzle { Move, Puzzle, zero }
-import ./search { Report }
+import ./search { Outcome }
 
 const batch_size = 128
 const tracked_places = 64
+
+pub data Report { outcome: Outcome, kept: Size }
 
 data Reached { arrangement: List<Text>, path: List<Size> }
 

@@ -3,7 +3,7 @@ import printf
 import ./draw { Painter }
 import ./exercise { Exercise }
 import ./hint
-import ./search { Limit }
+import ./levels { Limit }
 import ./target { Target }
 import ./wording
 

@@ -1,18 +1,24 @@
 import random
 import ./exercise { Exercise }
-import ./helpers { plain_distance, random_grid_puzzle, random_puzzle }
+import ./helpers {
+  plain_distance, random_answer, random_grid_puzzle, random_puzzle, set_random_goal,
+}
 import ./plain
 
+fn shortest(puzzle: Puzzle, limit: Limit, below: Size? = none) -> Outcome {
+  var searcher = Search.new(puzzle, limit)
+  searcher.shortest(puzzle.start, puzzle.goal, below)
+}
+
 fn outcome_of(text: Str, limit: Limit = 1_000_000, below: Size? = none) -> Outcome {
-  puzzle = Exercise.parse(text).puzzle
-  shortest(puzzle, puzzle.start, limit, below).outcome
+  shortest(Exercise.parse(text).puzzle, limit, below)
 }
 
 test "with room enough, it agrees with the plain search" (seed: u64) {
   var rng = random.new(seed)
   puzzle = random_puzzle(edit rng)
   distance = plain_distance(puzzle, puzzle.start)
-  match shortest(puzzle, puzzle.start, 1_000_000).outcome {
+  match shortest(puzzle, 1_000_000) {
     :found(answer) => expect puzzle.passes(answer) and answer.size == distance
     :impossible => expect distance is none
     :stopped(_) => panic("it had room")
@@ -25,7 +31,7 @@ test "whatever its bounds, it never rules out an answer that exists" (seed: u64)
   distance = plain_distance(puzzle, puzzle.start)
   for limit in [1, 2, 5, 20, 1000] {
     below: Size? = if rng.chance(0.5) { none } else { rng.below(7) }
-    match shortest(puzzle, puzzle.start, limit, below).outcome {
+    match shortest(puzzle, limit, below) {
       :found(answer) => {
         expect puzzle.passes(answer) and answer.size == distance
         expect answer.size < (below else Int.max_value())
@@ -36,13 +42,26 @@ test "whatever its bounds, it never rules out an answer that exists" (seed: u64)
   }
 }
 
-test "it gives the same report as the plain bounded search" (seed: u64) {
+test "one search after another gives the same report as the plain bounded search" (seed: u64) {
   var rng = random.new(seed)
-  puzzle = if rng.chance(0.3) { random_puzzle(edit rng) } else { random_grid_puzzle(edit rng) }
-  limit = [1, 5, 30, 100, 400][rng.below(5)]
-  below: Size? = if rng.chance(0.5) { none } else { rng.below(7) }
-  expect shortest(puzzle, puzzle.start, limit, below)
-    == plain.shortest(puzzle, puzzle.start, limit, below)
+  first = if rng.chance(0.3) { random_puzzle(edit rng) } else { random_grid_puzzle(edit rng) }
+  limit = [1, 5, 30, 100, 400, 1500][rng.below(6)]
+  var puzzle = copy first, searcher = Search.new(first, limit)
+  for _ in 0..3 {
+    from = puzzle.after(random_answer(edit rng, puzzle, rng.below(3)))
+    expected = plain.shortest(puzzle, from, limit)
+    expect searcher.shortest(from, puzzle.goal) == expected.outcome
+
+    // A bound is the length of an answer that's known, so it doesn't come with an impossible goal.
+    if expected.outcome is not :impossible {
+      below = rng.below(9)
+      bounded = plain.shortest(puzzle, from, limit, below)
+      expect searcher.shortest(from, puzzle.goal, below) == bounded.outcome
+      expect searcher.kept(from, puzzle.goal, below) == bounded.kept
+    }
+
+    if rng.chance(0.5) { set_random_goal(edit rng, edit puzzle) }
+  }
 }
 
 const reversal = """
@@ -55,10 +74,11 @@ const reversal = """
 
 test "levels of many batches are searched to their ends" {
   puzzle = Exercise.parse(reversal).puzzle
-  report = shortest(puzzle, puzzle.start, 1_000_000)
-  :found(answer) = report.outcome else panic("every order can be reached")
+  var searcher = Search.new(puzzle, 1_000_000)
+  :found(answer) =
+    searcher.shortest(puzzle.start, puzzle.goal) else panic("every order can be reached")
   expect puzzle.passes(answer) and answer.size == plain_distance(puzzle, puzzle.start)
-  expect report.kept > 20 * batch.capacity
+  expect searcher.kept(puzzle.start, puzzle.goal, 100) > 20 * batch.capacity
 }
 
 test "it stops at its bounds, and says how far it got" {

@@ -19,7 +19,7 @@ type TableBits = Int where 1 <= it <= 32
 pub type Seen {
   row_size: Size,
   rows: List<u8>,
-  links: List<Link>,
+  pub readonly links: List<Link>,
   table: List<u64>,
   bits: TableBits,
 }

@@ -1,7 +1,8 @@
 // The score to aim for, which comes from the search and from the teacher's solution.
 import ./exercise { Exercise }
 import ./puzzle { solves }
-import ./search { Limit }
+import ./levels { Limit }
+import ./search { Search }
 
 // `at_least` says that the search ruled out every answer with fewer moves than that.
 pub type Target =
@@ -21,9 +22,17 @@ pub fn Target.answer(self) -> List<Size>? {
 pub fn find(exercise: Exercise, done: [Size], limit: Limit) -> Target {
   claim if result.answer() is some(rest) { solves(exercise.puzzle, done + rest) }
 
+  var searcher = Search.new(exercise.puzzle, limit)
+  find_with(edit searcher, exercise, done)
+}
+
+// This is `find`, with a search that was made for the exercise's puzzle.
+pub fn find_with(edit searcher: Search, exercise: Exercise, done: [Size]) -> Target {
+  claim if result.answer() is some(rest) { solves(exercise.puzzle, done + rest) }
+
   puzzle = exercise.puzzle
   known = rest_of_solution(exercise, done)
-  outcome = search.shortest(puzzle, puzzle.after(done), limit, below: known?.size).outcome
+  outcome = searcher.shortest(puzzle.after(done), puzzle.goal, below: known?.size)
   target = combine(outcome, known)
   if target.answer() is some(rest) and not puzzle.passes(done + rest) {
     panic("the search's answer doesn't reach the goal")

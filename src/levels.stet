@@ -1,0 +1,159 @@
+// The arrangements that can be reached from a start, breadth first. Level n has those that take n
+// moves, and is grown by making every move on each batch of the level before it in turn.
+//
+// That order decides which of several shortest answers is given, and so what a seed generates. It
+// doesn't depend on where the goal wants its bytes, so searches can share their levels.
+import ./batch { Batch, Goal }
+import ./moves { Moves }
+import ./packed { Packed }
+import ./seen { Link, Seen }
+import ./sieve { Sieve }
+
+// The number of arrangements that a search may keep.
+pub type Limit = Int where 1 <= it <= seen.max_size
+
+// The last move of an answer, and the arrangement that it's made on. That's one of a batch, whose
+// indexes are from `batch_start` up to `batch_end`.
+pub data Hit { link: Link, batch_start: Size, batch_end: Size }
+
+pub type Levels {
+  pub readonly seen: Seen,
+  pub readonly needed: u8,
+  pub readonly limit: Limit,
+
+  // For each whole level, how many arrangements it and those before it have. None is over the
+  // limit.
+  pub readonly ends: List<Size>,
+
+  // The first arrangement whose children haven't been added.
+  next: Size,
+  parents: Parents,
+  children: Batch,
+}
+
+pub fn Levels.new(problem: Packed, moves: Moves, limit: Limit) -> Levels {
+  Levels {
+    seen: Seen.new(problem.start),
+    needed: problem.needed,
+    limit,
+    ends: if problem.is_intact() { [1] } else { [1, 1] },
+    next: if problem.is_intact() { 0 } else { 1 },
+    parents: Parents.new(moves, problem.needed),
+    children: Batch.new(moves.row_size),
+  }
+}
+
+pub fn Levels.are_for(self, problem: Packed) -> Bool {
+  @needed == problem.needed and @seen.row(0) == problem.start
+}
+
+// Returns the number of the last whole level.
+pub fn Levels.depth(self) -> Size { @ends.size - 1 }
+
+pub fn Levels.start_of(self, level: Size) -> Size {
+  if level == 0 { 0 } else { @ends[level - 1] }
+}
+
+pub fn Levels.size_of(self, level: Size) -> Size { @ends[level] - @start_of(level) }
+
+// Says whether the level after the last whole one has turned out not to fit.
+pub fn Levels.are_full(self) -> Bool { @seen.size() > @limit }
+
+// Grows the levels up to this one, and says whether they fit within the limit.
+pub fn Levels.reach(edit self, level: Size, moves: Moves) -> Bool {
+  while @depth() < level and not @are_full() { @grow(moves) }
+  @depth() >= level
+}
+
+// Adds the children of one more batch.
+simd fn Levels.grow(edit self, moves: Moves) {
+  end = @ends[@depth()]
+  @next = @parents.load(@seen, @next, end, moves)
+
+  var links = List<Link>()
+  for move in moves.list {
+    chosen = @parents.sieve.select(move)
+    if chosen.is_empty() { continue }
+
+    @children.clear()
+    @children.add_children(@parents.batch, chosen, move.shuffle)
+    links.clear()
+    chosen.each(slot => links.push(Link { parent: @parents.indexes[slot], move: u32(move.index) }))
+    @seen.add_all(@children, links)
+    if @are_full() { return }
+  }
+
+  if @next == end { @ends.push(@seen.size()) }
+}
+
+// Returns the first way to reach the goal by one more move from a whole level.
+pub fn Levels.first_hit(edit self, level: Size, goal: Goal, moves: Moves) -> Hit? {
+  var batch_start = @start_of(level)
+  while batch_start < @ends[level] {
+    batch_end = @parents.load(@seen, batch_start, @ends[level], moves)
+    if @try_moves(goal, moves) is some(link) { return Hit { link, batch_start, batch_end } }
+    batch_start = batch_end
+  }
+
+  none
+}
+
+simd fn Levels.try_moves(edit self, goal: Goal, moves: Moves) -> Link? {
+  for move in moves.list {
+    chosen = @parents.sieve.select(move)
+    @children.clear()
+    @children.add_children(@parents.batch, chosen, move.shuffle)
+    position = @children.find(goal) else continue
+
+    var parents = List<u32>()
+    chosen.each(slot => parents.push(@parents.indexes[slot]))
+    return Link { parent: parents[position], move: u32(move.index) }
+  }
+
+  none
+}
+
+pub fn Levels.answer(self, hit: Hit) -> List<Size> {
+  @seen.path_to(hit.link.parent) + [Size(hit.link.move)]
+}
+
+// Returns how many arrangements are added before this hit comes up.
+pub fn Levels.size_before(edit self, hit: Hit, moves: Moves) -> Size {
+  while @next < hit.batch_end and not @are_full() { @grow(moves) }
+  1 + @seen.links[1..].partition_point(link => {
+    link.parent < hit.batch_start or (link.parent < hit.batch_end and link.move < hit.link.move)
+  })
+}
+
+// A batch of arrangements that haven't lost a needed byte, and the index of each.
+type Parents { batch: Batch, indexes: [u32; batch.capacity], sieve: Sieve }
+
+fn Parents.new(moves: Moves, needed: u8) -> Parents {
+  Parents {
+    batch: Batch.new(moves.row_size),
+    indexes: [0; batch.capacity],
+    sieve: Sieve.new(moves, needed),
+  }
+}
+
+// Fills the batch from these indexes, and returns where it stopped.
+fn Parents.load(edit self, seen: Seen, from: Size, end: Size, moves: Moves) -> Size {
+  @batch.clear()
+  var next = from
+  loop {
+    while next < end and @batch.size < batch.capacity {
+      @indexes[@batch.size] = u32(next)
+      @batch.push(seen.row(next))
+      next += 1
+    }
+
+    @sieve.load(@batch, moves)
+    if @sieve.intact.count() == @batch.size { return next }
+
+    @batch.clear()
+    @sieve.intact.each(slot => {
+      @indexes[@batch.size] = @indexes[slot]
+      @batch.push(seen.row(@indexes[slot]))
+    })
+  }
+}
