@@ -273,12 +273,22 @@ pub inline fn Batch.has_row(self, slot: Slot, row: [u8]) -> Bool {
 
 pub inline fn Batch.hash(self, slot: Slot) -> u32 {
   var hash: u64 = 0
-  for plane in @planes {
-    // The constants keep a chunk of zeros from wiping out the product.
-    low = plane.load_le64(slot * chunk_size) ^ 0x9e37_79b9_7f4a_7c15
-    high = plane.load_le64(slot * chunk_size + 8) ^ hash ^ 0xc2b2_ae3d_27d4_eb4f
-    hash = (low *% high) ^ low.mul_high(high)
-  }
-
-  u32((hash *% 0x9e37_79b9_7f4a_7c15) >> 32)
+  for plane in @planes { hash = mix(hash, plane, slot * chunk_size) }
+  finish(hash)
 }
+
+// Returns the hash that this row has in a batch.
+pub fn hash_of(row: [u8]) -> u32 {
+  var hash: u64 = 0
+  for at in 0..row.size by chunk_size { hash = mix(hash, row, at) }
+  finish(hash)
+}
+
+// Takes in one chunk. The constants keep a chunk of zeros from wiping out the product.
+inline fn mix(hash: u64, bytes: [u8], at: Size) -> u64 {
+  low = bytes.load_le64(at) ^ 0x9e37_79b9_7f4a_7c15
+  high = bytes.load_le64(at + 8) ^ hash ^ 0xc2b2_ae3d_27d4_eb4f
+  (low *% high) ^ low.mul_high(high)
+}
+
+inline fn finish(hash: u64) -> u32 { u32((hash *% 0x9e37_79b9_7f4a_7c15) >> 32) }

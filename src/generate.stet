@@ -2,6 +2,7 @@
 // leave as the goal. So the moves are a solution, and the search only has to look for a shorter
 // one.
 import random { Rng }
+import ./batch
 import ./exercise { Exercise }
 import ./puzzle { Puzzle, solves, zero }
 import ./levels { Limit }
@@ -50,14 +51,19 @@ fn has_working_solution(text: Str) -> Bool {
   written.solution is some(answer) and written.puzzle.passes(answer)
 }
 
-// `puzzle` has the goal of the latest walk.
+// A search for fewer than `below` moves to a goal.
+data Query { goal: List<Text?>, below: Size }
+
+// `puzzle` has the goal of the latest walk. `work_left` doesn't yet count the `unpaid` searches.
 type Generator {
   puzzle: Puzzle,
   old_goal: List<Text?>,
   moves_by_kind: List<List<Size>>,
   rng: Rng,
   searcher: Search,
+  limit: Limit,
   work_left: Int,
+  unpaid: List<Query>,
 }
 
 fn Generator.new(puzzle: Puzzle, seed: u64, limit: Limit) -> Generator {
@@ -72,6 +78,8 @@ fn Generator.new(puzzle: Puzzle, seed: u64, limit: Limit) -> Generator {
     rng: random.new(seed),
     searcher: Search.new(puzzle, limit),
     work_left: max_full_searches * max(limit, search.default_limit(puzzle)),
+    limit,
+    unpaid: [],
   }
 }
 
@@ -79,7 +87,7 @@ fn Generator.find_solution(edit self, steps: Steps) -> List<Size>? {
   for _ in 0..max_steps_walked.ceil_div(steps) {
     var walk = List<Size>()
     for _ in 0..extensions {
-      if @work_left <= 0 { return none }
+      if not @has_work_left() { return none }
       @extend(edit walk, steps)
       if not is_fresh(@puzzle.goal, @old_goal) { break }
       walk = @shortcut(walk) else return walk
@@ -87,6 +95,18 @@ fn Generator.find_solution(edit self, steps: Steps) -> List<Size>? {
   }
 
   none
+}
+
+// A search's work is the number of arrangements that a plain one would keep. That takes far longer
+// to count than the search did, so it's put off for as long as it can't matter.
+fn Generator.has_work_left(edit self) -> Bool {
+  most_each = @limit + batch.capacity + setup_work
+  while @work_left <= @unpaid.size * most_each {
+    query = @unpaid.pop() else return false
+    @work_left -= @searcher.kept(@puzzle.start, query.goal, query.below) + setup_work
+  }
+
+  true
 }
 
 // Adds moves until the walk has this many, and makes what it leaves the goal.
@@ -128,7 +148,7 @@ fn Generator.shortcut(edit self, walk: [Size]) -> List<Size>? {
   if useful.size < walk.size { return useful }
 
   outcome = @searcher.shortest(@puzzle.start, @puzzle.goal, below: walk.size)
-  @work_left -= @searcher.kept(@puzzle.start, @puzzle.goal, below: walk.size) + setup_work
+  @unpaid.push(Query { goal: @puzzle.goal, below: walk.size })
   if outcome is :found(shorter) { shorter } else { none }
 }
 

@@ -1,5 +1,6 @@
 import ./helpers { plain_distance }
 import ./lessons
+import ./plain
 
 fn lesson(name: Str) -> Exercise { lessons.find(name) else panic("no such lesson") }
 
@@ -46,4 +47,20 @@ test "the last check refuses a file with no solution, or with a wrong one" {
   text = "start x = a b\ngoal x = b .\nallow left x 1\n"
   expect has_working_solution(text + "solution left x 1")
   expect not has_working_solution(text + each("", "solution", "solution left x 1; left x 1"))
+}
+
+test "it has work left for just as long as if it had paid for each search at once" {
+  puzzle = lesson("transpose").puzzle
+  walk = exercise.read_answer(puzzle, "zip w y; zip x z; zip w x; zip y z")
+  each_search = plain.shortest(puzzle, puzzle.start, 1000, below: 4).kept + setup_work
+
+  var generator = Generator.new(puzzle, 1, 1000), searches = 0
+  generator.work_left = 10 * each_search + each(0, 1)
+  expected = generator.work_left.ceil_div(each_search)
+  while generator.has_work_left() {
+    expect generator.shortcut(walk) is none
+    searches += 1
+  }
+
+  expect searches == expected
 }

@@ -16,6 +16,9 @@ pub type Limit = Int where 1 <= it <= seen.max_size
 // indexes are from `batch_start` up to `batch_end`.
 pub data Hit { link: Link, batch_start: Size, batch_end: Size }
 
+// Where a batch of parents ends, and where its children start.
+data Grown { end: Size, first_child: Size }
+
 pub type Levels {
   pub readonly seen: Seen,
   pub readonly needed: u8,
@@ -25,7 +28,8 @@ pub type Levels {
   // limit.
   pub readonly ends: List<Size>,
 
-  // The first arrangement whose children haven't been added.
+  // The batches whose children have been added, and the first arrangement after them.
+  grown: List<Grown>,
   next: Size,
   parents: Parents,
   children: Batch,
@@ -37,6 +41,7 @@ pub fn Levels.new(problem: Packed, moves: Moves, limit: Limit) -> Levels {
     needed: problem.needed,
     limit,
     ends: if problem.is_intact() { [1] } else { [1, 1] },
+    grown: [],
     next: if problem.is_intact() { 0 } else { 1 },
     parents: Parents.new(moves, problem.needed),
     children: Batch.new(moves.row_size),
@@ -69,6 +74,7 @@ pub fn Levels.reach(edit self, level: Size, moves: Moves) -> Bool {
 simd fn Levels.grow(edit self, moves: Moves) {
   end = @ends[@depth()]
   @next = @parents.load(@seen, @next, end, moves)
+  @grown.push(Grown { end: @next, first_child: @seen.size() })
 
   var links = List<Link>()
   for move in moves.list {
@@ -86,16 +92,39 @@ simd fn Levels.grow(edit self, moves: Moves) {
   if @next == end { @ends.push(@seen.size()) }
 }
 
-// Returns the first way to reach the goal by one more move from a whole level.
-pub fn Levels.first_hit(edit self, level: Size, goal: Goal, moves: Moves) -> Hit? {
+// Returns an index that none of this arrangement's children comes before, unless an earlier batch
+// has the same child.
+pub fn Levels.first_child_near(edit self, parent: Size, moves: Moves) -> Size {
+  while @next <= parent { @grow(moves) }
+  @grown[@grown.partition_point(each => each.end <= parent)].first_child
+}
+
+// Returns the first way to reach the goal by one more move from this level, given that there's one,
+// and that it isn't from before the index `from`. The level has to fit within the limit, but it's
+// only grown as far as that takes.
+pub fn Levels.first_hit(edit self, level: Size, from: Size, goal: Goal, moves: Moves) -> Hit {
   var batch_start = @start_of(level)
-  while batch_start < @ends[level] {
-    batch_end = @parents.load(@seen, batch_start, @ends[level], moves)
-    if @try_moves(goal, moves) is some(link) { return Hit { link, batch_start, batch_end } }
-    batch_start = batch_end
+  if not moves.can_lose_bytes {
+    batch_start += (from - batch_start).round_down(batch.capacity)
   }
 
-  none
+  loop {
+    is_whole = level <= @depth()
+    end = if is_whole { @ends[level] } else { @seen.size() }
+    batch_end = @parents.load(@seen, batch_start, end, moves)
+    if @parents.batch.size < batch.capacity and not is_whole {
+      if @are_full() { panic("the level fits") }
+      @grow(moves)
+      continue
+    }
+
+    if batch_end > from and @try_moves(goal, moves) is some(link) {
+      return Hit { link, batch_start, batch_end }
+    }
+
+    if batch_start == batch_end { panic("the level has a way to the goal") }
+    batch_start = batch_end
+  }
 }
 
 simd fn Levels.try_moves(edit self, goal: Goal, moves: Moves) -> Link? {

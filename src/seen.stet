@@ -59,6 +59,19 @@ pub fn Seen.path_to(self, index: Size) -> List<Size> {
   path
 }
 
+// Returns the index of this arrangement.
+pub fn Seen.find(self, row: [u8]) -> Size? {
+  hash = batch.hash_of(row)
+  var at = home(hash, @bits)
+  while @table[at] != empty {
+    index = Int(u32.wrap(@table[at])) - 1
+    if @table[at] >> 32 == hash and @row(index) == row { return index }
+    at = (at + 1) & (@table.size - 1)
+  }
+
+  none
+}
+
 // Adds the children that haven't been seen. `links` has an item for each.
 pub fn Seen.add_all(edit self, children: Batch, links: [Link]) {
   require links.size == children.size
