@@ -147,9 +147,8 @@ fn Generator.shortcut(edit self, walk: [Size]) -> List<Size>? {
   useful = without_idle_moves(@puzzle, without_loops(@puzzle, walk))
   if useful.size < walk.size { return useful }
 
-  outcome = @searcher.shortest(@puzzle.start, @puzzle.goal, below: walk.size)
   @unpaid.push(Query { goal: @puzzle.goal, below: walk.size })
-  if outcome is :found(shorter) { shorter } else { none }
+  @searcher.answer(@puzzle.start, @puzzle.goal, below: walk.size)
 }
 
 // Leaves out each run of moves that comes back to the arrangement that it began with.

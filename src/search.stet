@@ -3,6 +3,7 @@
 //
 // To try a length it searches from both ends, and so it only has to go about half as deep.
 import ./batch { Goal }
+import ./census
 import ./levels { Hit, Levels, Limit }
 import ./matching
 import ./moves { Moves }
@@ -22,6 +23,11 @@ const pattern_cost = 4
 // Matching an arrangement against this many patterns can cost as much as making a move on it.
 const max_patterns_per_move = 200
 
+// A level is grown rather than counted if it's likely to take no more than this share of the limit,
+// or if there are more than this many levels to count.
+const cheap_share = 1.0 / 64.0
+const max_counted_levels = 4
+
 pub type Outcome =
   // No answer is shorter than this one.
   | found(List<Size>)
@@ -38,12 +44,27 @@ pub fn default_limit(puzzle: Puzzle) -> Limit {
 
 // Searches with one puzzle's moves, from any arrangement to any goal. What it learns in one search
 // is used again in the next, if that starts from an arrangement of the same shape.
-pub type Search { allowed: read List<Move>, limit: Limit, moves: Moves, levels: Levels }
+pub type Search {
+  allowed: read List<Move>,
+  limit: Limit,
+  moves: Moves,
+  levels: Levels,
+  bounds: Bounds,
+}
+
+// The levels are known to fit within the limit up to `fitting`, and not to from `overflowing`.
+data Bounds { fitting: Size = 0, overflowing: Int = Int.max_value() }
 
 pub fn Search.new(puzzle: Puzzle, limit: Limit) -> Search {
   problem = Packed.new(puzzle.start, puzzle.goal)
   moves = Moves.new(puzzle.moves, puzzle.start.size, problem.digits)
-  Search { allowed: puzzle.moves, limit, levels: Levels.new(problem, moves, limit), moves }
+  Search {
+    allowed: puzzle.moves,
+    limit,
+    levels: Levels.new(problem, moves, limit),
+    moves,
+    bounds: Bounds {},
+  }
 }
 
 // Looks for moves that lead from an arrangement to the goal, and for fewer than `below` of them.
@@ -52,12 +73,36 @@ pub fn Search.new(puzzle: Puzzle, limit: Limit) -> Search {
 // succeeds also succeeds from each later point of its answer, which is what keeps hints from going
 // in circles.
 pub fn Search.shortest(edit self, from: [Text], goal: [Text?], below: Size? = none) -> Outcome {
+  outcome = @explore(from, goal, below)
+  :stopped(ruled_out) = outcome else return outcome
+
+  // It may have ruled out more, but it only reports the lengths that the limit lets it try.
+  for level in 1..ruled_out - 1 {
+    if not @fits(level) { return :stopped(level + 1) }
+  }
+
+  outcome
+}
+
+// Returns the answer that `shortest` finds. It saves working out where the limit is if there's
+// none.
+pub fn Search.answer(edit self, from: [Text], goal: [Text?], below: Size) -> List<Size>? {
+  if @explore(from, goal, below) is :found(answer) { answer } else { none }
+}
+
+// This is `shortest`, except that it may go past the limit before it stops with no answer.
+fn Search.explore(edit self, from: [Text], goal: [Text?], below: Size?) -> Outcome {
   problem = @prepare(from, goal)
-  var patterns = Patterns.new(problem.goal), length: Size = 0
-  while length != below {
+  var patterns = Patterns.new(problem.goal)
+  if below == 0 { return :stopped(0) }
+  if @first_meeting(patterns, 0, 0) is not none { return :found([]) }
+
+  patterns.grow(@moves)
+  var length: Size = 1
+  while length != below and length <= @bounds.overflowing {
     if not @deepen(edit patterns, length) { break }
+    if @is_likely_to_overflow(length - 1) and not @fits(length - 1) { break }
     if @first_meeting(patterns, length, min(patterns.depth(), length)) is not none {
-      if length == 0 { return :found([]) }
       if not @fits(length - 1) { break }
       return :found(@levels.answer(@first_hit(problem, patterns, length)))
     }
@@ -66,22 +111,48 @@ pub fn Search.shortest(edit self, from: [Text], goal: [Text?], below: Size? = no
     length += 1
   }
 
-  // Every answer of fewer than `length` moves is ruled out, but it only vouches for those that the
-  // limit lets it try.
-  for level in 1..length - 1 {
-    if not @fits(level) { return :stopped(level + 1) }
-  }
-
   :stopped(length)
 }
 
+fn Search.is_likely_to_overflow(self, level: Size) -> Bool {
+  census.estimate(@levels, level) > F64(@limit)
+}
+
 // Says whether this level and those before it fit within the limit.
-fn Search.fits(edit self, level: Size) -> Bool { @levels.reach(level, @moves) }
+fn Search.fits(edit self, level: Size) -> Bool {
+  if level <= @bounds.fitting { return true }
+  if level >= @bounds.overflowing { return false }
+
+  is_fitting = @count_or_grow(level)
+  if is_fitting { @bounds.fitting = level } else { @bounds.overflowing = level }
+  is_fitting
+}
+
+// A count that doesn't settle it is tried again from one level deeper, where it's more exact.
+fn Search.count_or_grow(edit self, level: Size) -> Bool {
+  var overflow_tries = 2
+  while @levels.depth() < level and not @levels.are_full() {
+    next = @levels.depth() + 1
+    is_cheap = census.estimate(@levels, next) <= cheap_share * F64(@limit)
+    if not is_cheap and level - @levels.depth() <= max_counted_levels {
+      is_likely = @is_likely_to_overflow(level)
+      if is_likely and overflow_tries > 0 {
+        if census.surely_overflows(@levels, level, @moves) { return false }
+        overflow_tries -= 1
+      }
+
+      if census.surely_fits(@levels, level, @moves) { return true }
+    }
+
+    _ = @levels.reach(next, @moves)
+  }
+
+  @levels.depth() >= level
+}
 
 // Grows whichever end is cheaper, until the two add up to this length. Returns false if it turns
 // out that a level before that one doesn't fit.
 fn Search.deepen(edit self, edit patterns: Patterns, length: Size) -> Bool {
-  if length > 0 and patterns.depth() == 0 { patterns.grow(@moves) }
   while @levels.depth() + patterns.depth() < length {
     if @should_grow(patterns) {
       patterns.grow(@moves)
@@ -131,7 +202,7 @@ fn Search.first_hit(edit self, problem: Packed, patterns: Patterns, length: Size
 // it has an answer. It has no use for those of the last length that it tries.
 pub fn Search.kept(edit self, from: [Text], goal: [Text?], below: Size) -> Size {
   last_level = max(below - 2, 0)
-  if @shortest(from, goal, below) is :found(answer) and answer.size <= last_level {
+  if @answer(from, goal, below) is some(answer) and answer.size <= last_level {
     if answer.is_empty() { return 1 }
     level = answer.size - 1
     wanted = Goal.new(Packed.new(from, goal).goal)
@@ -148,6 +219,7 @@ fn Search.prepare(edit self, from: [Text], goal: [Text?]) -> Packed {
   if not has_same_moves { @moves = Moves.new(@allowed, from.size, problem.digits) }
   if not has_same_moves or not @levels.are_for(problem) {
     @levels = Levels.new(problem, @moves, @limit)
+    @bounds = Bounds {}
   }
 
   problem

@@ -1,0 +1,40 @@
+import random
+import ./helpers { random_grid_puzzle, random_puzzle }
+import ./lessons
+import ./packed { Packed }
+import ./puzzle { Puzzle }
+
+// Returns the levels up to this one, or as many as fit.
+fn levels_of(puzzle: Puzzle, level: Size, limit: levels.Limit) -> (Levels, Moves) {
+  moves = Moves.new(puzzle.moves, puzzle.start.size, 1)
+  var grown = Levels.new(Packed.new(puzzle.start, puzzle.goal), moves, limit)
+  _ = grown.reach(level, moves)
+  (grown, moves)
+}
+
+test "neither count is ever wrong, even with the limit right at the true number" (seed: u64) {
+  var rng = random.new(seed)
+  puzzle = if rng.chance(0.3) { random_puzzle(edit rng) } else { random_grid_puzzle(edit rng) }
+  (whole, _) = levels_of(puzzle, rng.between(1, 6), 3000)
+  level = whole.depth()
+  size = whole.ends[level]
+  depth = max(level - rng.between(1, 3), 0)
+
+  (roomy, moves) = levels_of(puzzle, depth, size)
+  if roomy.depth() == level { return }
+  expect not surely_overflows(roomy, level, moves)
+
+  (tight, _) = levels_of(puzzle, depth, max(size - 1, 1))
+  if size > 1 and tight.depth() == depth { expect not surely_fits(tight, level, moves) }
+}
+
+test "a limit that isn't close is settled" {
+  // The levels of this lesson up to the fourth have 16,579 arrangements.
+  puzzle = (lessons.find("transpose") else panic("no such lesson")).puzzle
+  (roomy, moves) = levels_of(puzzle, 3, 20_000)
+  expect surely_fits(roomy, 4, moves)
+  expect 16_000.0 < estimate(roomy, 4) < 20_000.0
+
+  (tight, _) = levels_of(puzzle, 2, 13_000)
+  expect surely_overflows(tight, 4, moves)
+}
