@@ -18,7 +18,7 @@ const vector_size = 32
 const no_byte: u8 = 0x80
 
 pub type Slot = Int where 0 <= it < capacity
-type Count = Int where 0 <= it <= capacity
+pub type Count = Int where 0 <= it <= capacity
 type Plane = [u8; plane_size]
 type Chunk = [u8; chunk_size]
 

@@ -7,6 +7,7 @@ import parallel
 import ./batch { Batch }
 import ./levels { Levels }
 import ./moves { Moves }
+import ./pairs { Sequels }
 import ./sieve { Sieve }
 
 // Each worker has a set of hashes of its own, so more of them would take more memory.
@@ -99,7 +100,7 @@ simd fn count_marks_in(walks: [Walk], start: Size, end: Size) -> Int {
 }
 
 // The arrangements that are waiting at one depth.
-type Stage { batch: Batch, sieve: Sieve }
+type Stage { batch: Batch, sieve: Sieve, sequels: Sequels }
 
 // One worker's share of the arrangements up to `steps` moves after the last whole level.
 type Walk {
@@ -119,7 +120,11 @@ fn Walk.new(levels: Levels, moves: Moves, steps: Size, worker: Size) -> Walk {
   Walk {
     steps,
     stages: List.filled_by(steps + 1, _ => {
-      Stage { batch: Batch.new(moves.row_size), sieve: Sieve.new(moves, levels.needed) }
+      Stage {
+        batch: Batch.new(moves.row_size),
+        sieve: Sieve.new(moves, levels.needed),
+        sequels: Sequels.new(moves),
+      }
     }),
     next: levels.start_of(levels.depth()) + worker * batch.capacity,
     is_done: false,
@@ -144,10 +149,9 @@ inline fn mark(edit marks: [u64], hash: u32) {
 // Goes on from one more batch of the last whole level.
 fn Walk.step(edit self, levels: Levels, moves: Moves) {
   end = levels.ends[levels.depth()]
-  for index in @next..min(@next + batch.capacity, end) {
-    @stages[0].batch.push(levels.seen.row(index))
-  }
-
+  taken = levels.links[..end][min(@next, end)..].first_items(batch.capacity)
+  for slot in 0..taken.size { @stages[0].batch.push(levels.seen.row(@next + slot)) }
+  @stages[0].sequels.load(moves.pairs, taken.map(link => link.move))
   @next += workers * batch.capacity
   @is_done = @next >= end
   for depth in 0..if @is_done { @steps + 1 } else { 1 } { @empty_stage(depth, moves) }
@@ -165,10 +169,20 @@ simd fn Walk.empty_stage(edit self, depth: Size, moves: Moves) {
     own.sieve.load(own.batch, moves)
 
     // The last children needn't be made just to be counted.
-    makes_children = depth + 1 < @steps or not @marks.is_empty()
-    for move in moves.list {
-      chosen = @stages[depth].sieve.select(move)
-      @made += chosen.count()
+    is_marking = not @marks.is_empty()
+    makes_children = depth + 1 < @steps or is_marking
+    for number, move in moves.list {
+      stage = @stages[depth]
+      counted = stage.sieve.select(move).without(stage.sequels.repeats[number])
+      chosen = counted.without(stage.sequels.reorders[number])
+
+      // A child that has lost a byte counts toward the limit, and its other order may not be made.
+      @made += if moves.can_lose_bytes and not is_marking {
+        counted.count()
+      } else {
+        chosen.count()
+      }
+
       if chosen.is_empty() or not makes_children { continue }
 
       if @stages[depth + 1].batch.size + chosen.count() > batch.capacity {
@@ -176,9 +190,15 @@ simd fn Walk.empty_stage(edit self, depth: Size, moves: Moves) {
       }
 
       @stages.edit_two(depth, depth + 1, (edit parents, edit children) => {
+        start = children.batch.size
         children.batch.add_children(parents.batch, chosen, move.shuffle)
+        if depth + 1 < @steps {
+          children.sequels.add(moves.pairs, number, start, children.batch.size)
+        }
       })
     }
+
+    @stages[depth].sequels.clear()
   }
 
   @stages[depth].batch.clear()

@@ -6,7 +6,8 @@ import ./puzzle { Puzzle }
 
 // Returns the levels up to this one, or as many as fit.
 fn levels_of(puzzle: Puzzle, level: Size, limit: levels.Limit) -> (Levels, Moves) {
-  moves = Moves.new(puzzle.moves, puzzle.start.size, 1)
+  var moves = Moves.new(puzzle.moves, puzzle.start.size, 1)
+  moves.study_pairs(10_000.0)
   var grown = Levels.new(Packed.new(puzzle.start, puzzle.goal), moves, limit)
   _ = grown.reach(level, moves)
   (grown, moves)

@@ -6,11 +6,15 @@
 import ./batch { Batch, Goal }
 import ./moves { Moves }
 import ./packed { Packed }
-import ./seen { Link, Seen }
+import ./pairs { Sequels, no_move }
+import ./seen { Seen }
 import ./sieve { Sieve }
 
 // The number of arrangements that a search may keep.
 pub type Limit = Int where 1 <= it <= seen.max_size
+
+// The arrangement that this one came from, and the number of the packed move that was made there.
+pub data Link { parent: u32, move: u32 }
 
 // The last move of an answer, and the arrangement that it's made on. That's one of a batch, whose
 // indexes are from `batch_start` up to `batch_end`.
@@ -21,6 +25,7 @@ data Grown { end: Size, first_child: Size }
 
 pub type Levels {
   pub readonly seen: Seen,
+  pub readonly links: List<Link>,
   pub readonly needed: u8,
   pub readonly limit: Limit,
 
@@ -33,11 +38,13 @@ pub type Levels {
   next: Size,
   parents: Parents,
   children: Batch,
+  sequels: Sequels,
 }
 
 pub fn Levels.new(problem: Packed, moves: Moves, limit: Limit) -> Levels {
   Levels {
     seen: Seen.new(problem.start),
+    links: [Link { parent: 0, move: no_move }],
     needed: problem.needed,
     limit,
     ends: if problem.is_intact() { [1] } else { [1, 1] },
@@ -45,6 +52,7 @@ pub fn Levels.new(problem: Packed, moves: Moves, limit: Limit) -> Levels {
     next: if problem.is_intact() { 0 } else { 1 },
     parents: Parents.new(moves, problem.needed),
     children: Batch.new(moves.row_size),
+    sequels: Sequels.new(moves),
   }
 }
 
@@ -76,16 +84,24 @@ simd fn Levels.grow(edit self, moves: Moves) {
   @next = @parents.load(@seen, @next, end, moves)
   @grown.push(Grown { end: @next, first_child: @seen.size() })
 
-  var links = List<Link>()
-  for move in moves.list {
-    chosen = @parents.sieve.select(move)
+  last_moves = @parents.indexes[..@parents.batch.size].map(index => @links[index].move)
+  @sequels.load(moves.pairs, last_moves)
+
+  var indexes = List<u32>()
+  for number, move in moves.list {
+    chosen = @parents.sieve.select(move).without(@sequels.repeats[number])
     if chosen.is_empty() { continue }
 
     @children.clear()
     @children.add_children(@parents.batch, chosen, move.shuffle)
-    links.clear()
-    chosen.each(slot => links.push(Link { parent: @parents.indexes[slot], move: u32(move.index) }))
-    @seen.add_all(@children, links)
+    indexes.clear()
+    chosen.each(slot => indexes.push(@parents.indexes[slot]))
+    @seen.add_all(@children, (slot, index) => {
+      if index == @links.size {
+        @links.push(Link { parent: indexes[slot], move: u32(number) })
+      }
+    })
+
     if @are_full() { return }
   }
 
@@ -128,7 +144,7 @@ pub fn Levels.first_hit(edit self, level: Size, from: Size, goal: Goal, moves: M
 }
 
 simd fn Levels.try_moves(edit self, goal: Goal, moves: Moves) -> Link? {
-  for move in moves.list {
+  for number, move in moves.list {
     chosen = @parents.sieve.select(move)
     @children.clear()
     @children.add_children(@parents.batch, chosen, move.shuffle)
@@ -136,20 +152,25 @@ simd fn Levels.try_moves(edit self, goal: Goal, moves: Moves) -> Link? {
 
     var parents = List<u32>()
     chosen.each(slot => parents.push(@parents.indexes[slot]))
-    return Link { parent: parents[position], move: u32(move.index) }
+    return Link { parent: parents[position], move: u32(number) }
   }
 
   none
 }
 
-pub fn Levels.answer(self, hit: Hit) -> List<Size> {
-  @seen.path_to(hit.link.parent) + [Size(hit.link.move)]
+pub fn Levels.answer(self, hit: Hit, moves: Moves) -> List<Size> {
+  var answer = List<Size>(), link = hit.link
+  loop {
+    answer.push(moves.list[link.move].index)
+    if link.parent == 0 { return answer.reversed() }
+    link = @links[link.parent]
+  }
 }
 
 // Returns how many arrangements are added before this hit comes up.
 pub fn Levels.size_before(edit self, hit: Hit, moves: Moves) -> Size {
   while @next < hit.batch_end and not @are_full() { @grow(moves) }
-  1 + @seen.links[1..].partition_point(link => {
+  1 + @links[1..].partition_point(link => {
     link.parent < hit.batch_start or (link.parent < hit.batch_end and link.move < hit.link.move)
   })
 }

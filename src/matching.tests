@@ -1,6 +1,5 @@
 import random
 import ./batch { Batch }
-import ./seen { Link }
 
 const places = 7
 
@@ -16,7 +15,7 @@ test "the first match is found, in whichever block it is" (seed: u32) {
   for _ in 0..[1, 3, 80][rng.below(3)] {
     rows.clear()
     for _ in 0..100 { rows.push(random_row(edit rng)) }
-    seen.add_all(rows, [Link { parent: 0, move: 0 }; 100])
+    seen.add_all(rows, (_, _) => {})
   }
 
   for share in [0.0, 0.6, 0.9, 1.0] {

@@ -1,5 +1,6 @@
 // A puzzle's moves, in the form that the search works on.
 import ./batch { Shuffle, chunk_size }
+import ./pairs { Pairs }
 import ./puzzle { Move }
 
 // Only the first this many places are checked for the last copy of a byte. So in a larger puzzle
@@ -40,6 +41,9 @@ pub type Moves {
   // The bytes in an arrangement, without its padding and with it.
   pub readonly places: Size,
   pub readonly row_size: Size,
+
+  // These are unknown until `study_pairs` is called.
+  pub readonly pairs: Pairs,
 }
 
 // Each move is repeated for each of the digits that a label takes.
@@ -63,7 +67,22 @@ pub fn Moves.new(moves: [Move], label_count: Size, digits: Size) -> Moves {
     })
   }
 
-  Moves { list, optional_changes: numbers.keys(), can_lose_bytes, places, row_size }
+  Moves {
+    list,
+    optional_changes: numbers.keys(),
+    can_lose_bytes,
+    places,
+    row_size,
+    pairs: Pairs.unknown(),
+  }
+}
+
+// Finds the pairs of moves that can be skipped, if that's quick next to keeping this many
+// arrangements.
+pub fn Moves.study_pairs(edit self, arrangements: F64) {
+  if not @pairs.are_known() and 2.0 * F64(@list.size * @list.size) <= arrangements {
+    @pairs = Pairs.new(self)
+  }
 }
 
 fn changes_of(move: Move, digits: Size) -> List<Change> {

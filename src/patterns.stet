@@ -6,7 +6,7 @@
 // A pattern is a row of the values that it wants, and then a row with 1 where it requires them.
 import ./batch { Batch }
 import ./moves { Change, Moves, PackedMove, nowhere, tracked_places }
-import ./seen { Link, Seen }
+import ./seen { Seen }
 
 // `ends` has, for each level, how many patterns it and those before it have.
 pub type Patterns { seen: Seen, ends: List<Size> }
@@ -40,26 +40,23 @@ pub fn Patterns.is_goal_whole(self, places: Size) -> Bool { not @get(0, 0).1[..p
 pub fn Patterns.grow(edit self, moves: Moves) {
   reaches = moves.list.map(move => Reach.new(move, moves))
   var after = List.filled(2 * moves.row_size, u8(0)), before = copy after
-  var found = Batch.new(after.size), links = List<Link>()
+  var found = Batch.new(after.size)
   for index in @start_of(@depth())..@size() {
     after.copy_from(@seen.row(index))
     required = place_bits(after[moves.row_size..])
     for number, reach in reaches {
       if not reach.matters_to(required) { continue }
-      move = moves.list[number]
-      if not undo(move.changes, after, edit before) { continue }
+      if not undo(moves.list[number].changes, after, edit before) { continue }
 
       found.push(before)
-      links.push(Link { parent: u32(index), move: u32(move.index) })
       if found.size == batch.capacity {
-        @seen.add_all(found, links)
+        @seen.add_all(found, (_, _) => {})
         found.clear()
-        links.clear()
       }
     }
   }
 
-  @seen.add_all(found, links)
+  @seen.add_all(found, (_, _) => {})
   @ends.push(@size())
 }
 

@@ -104,7 +104,7 @@ fn Search.explore(edit self, from: [Text], goal: [Text?], below: Size?) -> Outco
     if @is_likely_to_overflow(length - 1) and not @fits(length - 1) { break }
     if @first_meeting(patterns, length, min(patterns.depth(), length)) is not none {
       if not @fits(length - 1) { break }
-      return :found(@levels.answer(@first_hit(problem, patterns, length)))
+      return :found(@levels.answer(@first_hit(problem, patterns, length), @moves))
     }
 
     if @levels.size_of(min(length, @levels.depth())) == 0 { return :impossible }
@@ -130,6 +130,7 @@ fn Search.fits(edit self, level: Size) -> Bool {
 
 // A count that doesn't settle it is tried again from one level deeper, where it's more exact.
 fn Search.count_or_grow(edit self, level: Size) -> Bool {
+  @moves.study_pairs(min(census.estimate(@levels, level), F64(@limit)))
   var overflow_tries = 2
   while @levels.depth() < level and not @levels.are_full() {
     next = @levels.depth() + 1

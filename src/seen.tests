@@ -19,7 +19,7 @@ test "it keeps what the built-in Set does, in the same order, as it grows" (seed
   var rng = random.new(seed), seen = Seen.new(row_of(0)), model = Set.of([0])
   for _ in 0..20 {
     numbers = List.filled_by(batch.capacity, _ => rng.below(2000)).filter(_ => rng.chance(0.8))
-    seen.add_all(batch_of(numbers), numbers.map(_ => Link { parent: 0, move: 0 }))
+    seen.add_all(batch_of(numbers), (_, _) => {})
     model.extend(numbers)
   }
 
@@ -30,16 +30,15 @@ test "it keeps what the built-in Set does, in the same order, as it grows" (seed
 test "rows with the same hash are told apart, even at the end of the table" {
   var seen = Seen.new(row_of(0))
   children = batch_of([1, 256, 1, 256])
-  for slot in 0..4 {
-    seen.add(children, slot, 0xffff_ffff, Link { parent: 0, move: 0 })
-  }
+  for slot in 0..4 { expect seen.add(children, slot, 0xffff_ffff) == 1 + slot % 2 }
 
   expect seen.size() == 3
 }
 
-test "the path to a row is the first one that reached it" {
-  var seen = Seen.new(row_of(0))
-  seen.add_all(batch_of([5, 6]), [Link { parent: 0, move: 7 }; 2])
-  seen.add_all(batch_of([6, 8]), [Link { parent: 1, move: 9 }, Link { parent: 2, move: 9 }])
-  expect seen.path_to(0).is_empty() and seen.path_to(2) == [7] and seen.path_to(3) == [7, 9]
+test "a row keeps the index that it first got" {
+  var seen = Seen.new(row_of(0)), indexes = List<Size>()
+  seen.add_all(batch_of([5, 6]), (_, index) => indexes.push(index))
+  seen.add_all(batch_of([6, 8]), (_, index) => indexes.push(index))
+  expect indexes == [1, 2, 2, 3]
+  expect seen.find(row_of(6)) == 2 and seen.find(row_of(7)) is none
 }
