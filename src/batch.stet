@@ -259,26 +259,14 @@ pub inline fn Batch.append_row(self, slot: Slot, edit rows: List<u8>) {
   }
 }
 
-pub inline fn Batch.has_row(self, slot: Slot, row: [u8]) -> Bool {
-  require row.size == @planes.size * chunk_size
-
-  var difference: u64 = 0
-  for chunk, plane in @planes {
-    difference |= plane.load_le64(slot * chunk_size) ^ row.load_le64(chunk * chunk_size)
-    difference |= plane.load_le64(slot * chunk_size + 8) ^ row.load_le64(chunk * chunk_size + 8)
-  }
-
-  difference == 0
-}
-
-pub inline fn Batch.hash(self, slot: Slot) -> u32 {
-  var hash: u64 = 0
-  for plane in @planes { hash = mix(hash, plane, slot * chunk_size) }
+pub inline fn Batch.hash(self, slot: Slot) -> u64 {
+  var hash = mix(0, @planes[0], slot * chunk_size)
+  for plane in @planes[1..] { hash = mix(hash, plane, slot * chunk_size) }
   finish(hash)
 }
 
 // Returns the hash that this row has in a batch.
-pub fn hash_of(row: [u8]) -> u32 {
+pub inline fn hash_of(row: [u8]) -> u64 {
   var hash: u64 = 0
   for at in 0..row.size by chunk_size { hash = mix(hash, row, at) }
   finish(hash)
@@ -291,4 +279,4 @@ inline fn mix(hash: u64, bytes: [u8], at: Size) -> u64 {
   (low *% high) ^ low.mul_high(high)
 }
 
-inline fn finish(hash: u64) -> u32 { u32((hash *% 0x9e37_79b9_7f4a_7c15) >> 32) }
+inline fn finish(hash: u64) -> u64 { (hash *% 0x9e37_79b9_7f4a_7c15).rotate_left(32) }

@@ -7,7 +7,7 @@ import parallel
 import ./batch { Batch }
 import ./levels { Levels }
 import ./moves { Moves }
-import ./pairs { Sequels }
+import ./pairs { Sequels, no_move }
 import ./sieve { Sieve }
 
 // Each worker has a set of hashes of its own, so more of them would take more memory.
@@ -100,7 +100,7 @@ simd fn count_marks_in(walks: [Walk], start: Size, end: Size) -> Int {
 }
 
 // The arrangements that are waiting at one depth.
-type Stage { batch: Batch, sieve: Sieve, sequels: Sequels }
+type Stage { batch: Batch, sieve: Sieve, repeats: Sequels, reorders: Sequels }
 
 // One worker's share of the arrangements up to `steps` moves after the last whole level.
 type Walk {
@@ -123,7 +123,8 @@ fn Walk.new(levels: Levels, moves: Moves, steps: Size, worker: Size) -> Walk {
       Stage {
         batch: Batch.new(moves.row_size),
         sieve: Sieve.new(moves, levels.needed),
-        sequels: Sequels.new(moves),
+        repeats: Sequels.new(),
+        reorders: Sequels.new(),
       }
     }),
     next: levels.start_of(levels.depth()) + worker * batch.capacity,
@@ -137,21 +138,27 @@ fn Walk.start_marking(edit self, levels: Levels, words: Size) {
   @marks = List.filled(words, 0)
   worker = (@next - levels.start_of(levels.depth())) / batch.capacity
   for index in worker..levels.ends[levels.depth()] by workers {
-    mark(edit @marks, batch.hash_of(levels.seen.row(index)))
+    mark(edit @marks, batch.hash_of(levels.store.row(index)))
   }
 }
 
-inline fn mark(edit marks: [u64], hash: u32) {
-  bit = (u64(hash) * u64(marks.size)) >> 26
+inline fn mark(edit marks: [u64], hash: u64) {
+  bit = ((hash & 0xffff_ffff) * u64(marks.size)) >> 26
   marks[bit >> 6] |= u64(1) << Int(bit & 63)
 }
 
 // Goes on from one more batch of the last whole level.
 fn Walk.step(edit self, levels: Levels, moves: Moves) {
   end = levels.ends[levels.depth()]
-  taken = levels.links[..end][min(@next, end)..].first_items(batch.capacity)
-  for slot in 0..taken.size { @stages[0].batch.push(levels.seen.row(@next + slot)) }
-  @stages[0].sequels.load(moves.pairs, taken.map(link => link.move))
+  var last_moves = List<u32>()
+  edit first = @stages[0]
+  for index in @next..min(@next + batch.capacity, end) {
+    first.batch.push(levels.store.row(index))
+    last_moves.push(if index == 0 { no_move } else { levels.store.move_to(index) })
+  }
+
+  first.repeats.load(moves.pairs.repeats, last_moves)
+  first.reorders.load(moves.pairs.reorders, last_moves)
   @next += workers * batch.capacity
   @is_done = @next >= end
   for depth in 0..if @is_done { @steps + 1 } else { 1 } { @empty_stage(depth, moves) }
@@ -173,8 +180,8 @@ simd fn Walk.empty_stage(edit self, depth: Size, moves: Moves) {
     makes_children = depth + 1 < @steps or is_marking
     for number, move in moves.list {
       stage = @stages[depth]
-      counted = stage.sieve.select(move).without(stage.sequels.repeats[number])
-      chosen = counted.without(stage.sequels.reorders[number])
+      counted = stage.sieve.select(move).without(stage.repeats.of(number))
+      chosen = counted.without(stage.reorders.of(number))
 
       // A child that has lost a byte counts toward the limit, and its other order may not be made.
       @made += if moves.can_lose_bytes and not is_marking {
@@ -193,12 +200,14 @@ simd fn Walk.empty_stage(edit self, depth: Size, moves: Moves) {
         start = children.batch.size
         children.batch.add_children(parents.batch, chosen, move.shuffle)
         if depth + 1 < @steps {
-          children.sequels.add(moves.pairs, number, start, children.batch.size)
+          children.repeats.add(moves.pairs.repeats, number, start, children.batch.size)
+          children.reorders.add(moves.pairs.reorders, number, start, children.batch.size)
         }
       })
     }
 
-    @stages[depth].sequels.clear()
+    @stages[depth].repeats.clear()
+    @stages[depth].reorders.clear()
   }
 
   @stages[depth].batch.clear()

@@ -3,29 +3,32 @@
 //
 // That order decides which of several shortest answers is given, and so what a seed generates. It
 // doesn't depend on where the goal wants its bytes, so searches can share their levels.
+import parallel
 import ./batch { Batch, Goal }
 import ./moves { Moves }
 import ./packed { Packed }
 import ./pairs { Sequels, no_move }
-import ./seen { Seen }
 import ./sieve { Sieve }
+import ./store { Offer, Store }
 
 // The number of arrangements that a search may keep.
-pub type Limit = Int where 1 <= it <= seen.max_size
+pub type Limit = Int where 1 <= it <= store.max_size
 
-// The arrangement that this one came from, and the number of the packed move that was made there.
-pub data Link { parent: u32, move: u32 }
+// A level grows in rounds, each of which shares out some tasks among the cores. A task is a batch
+// of parents and some moves to make on it. These keep a round's children to a few megabytes.
+const max_tasks = 32
+const max_moves_in_task = 1024
+const max_moves_in_round = 8 * max_moves_in_task
 
-// The last move of an answer, and the arrangement that it's made on. That's one of a batch, whose
-// indexes are from `batch_start` up to `batch_end`.
-pub data Hit { link: Link, batch_start: Size, batch_end: Size }
+// The last move of an answer, by its number among the packed moves, and the arrangement that it's
+// made on, which is in the batch that starts at `batch_start`.
+pub data Hit { parent: Size, move: Size, batch_start: Size }
 
-// Where a batch of parents ends, and where its children start.
-data Grown { end: Size, first_child: Size }
+// The indexes that a batch of parents is from, and the first of its children's.
+data Grown { start: Size, end: Size, first_child: Size }
 
 pub type Levels {
-  pub readonly seen: Seen,
-  pub readonly links: List<Link>,
+  pub readonly store: Store,
   pub readonly needed: u8,
   pub readonly limit: Limit,
 
@@ -33,31 +36,34 @@ pub type Levels {
   // limit.
   pub readonly ends: List<Size>,
 
-  // The batches whose children have been added, and the first arrangement after them.
+  // The batches whose children have been added, and where the next task starts.
   grown: List<Grown>,
   next: Size,
-  parents: Parents,
-  children: Batch,
-  sequels: Sequels,
+  next_move: Size,
+
+  // These are kept to be used again. Each task has an offer.
+  tasks: List<Task>,
+  offers: List<Offer>,
+  scratch: Task,
 }
 
 pub fn Levels.new(problem: Packed, moves: Moves, limit: Limit) -> Levels {
   Levels {
-    seen: Seen.new(problem.start),
-    links: [Link { parent: 0, move: no_move }],
+    store: Store.new(problem.start),
     needed: problem.needed,
     limit,
     ends: if problem.is_intact() { [1] } else { [1, 1] },
     grown: [],
     next: if problem.is_intact() { 0 } else { 1 },
-    parents: Parents.new(moves, problem.needed),
-    children: Batch.new(moves.row_size),
-    sequels: Sequels.new(moves),
+    next_move: 0,
+    tasks: [],
+    offers: [],
+    scratch: Task.new(moves, problem.needed),
   }
 }
 
 pub fn Levels.are_for(self, problem: Packed) -> Bool {
-  @needed == problem.needed and @seen.row(0) == problem.start
+  @needed == problem.needed and @store.row(0) == problem.start
 }
 
 // Returns the number of the last whole level.
@@ -70,48 +76,71 @@ pub fn Levels.start_of(self, level: Size) -> Size {
 pub fn Levels.size_of(self, level: Size) -> Size { @ends[level] - @start_of(level) }
 
 // Says whether the level after the last whole one has turned out not to fit.
-pub fn Levels.are_full(self) -> Bool { @seen.size() > @limit }
+pub fn Levels.are_full(self) -> Bool { @store.size() > @limit }
 
 // Grows the levels up to this one, and says whether they fit within the limit.
 pub fn Levels.reach(edit self, level: Size, moves: Moves) -> Bool {
-  while @depth() < level and not @are_full() { @grow(moves) }
+  while @depth() < level and not @are_full() { @grow(max_tasks, moves) }
   @depth() >= level
 }
 
-// Adds the children of one more batch.
-simd fn Levels.grow(edit self, moves: Moves) {
+// Makes room for about this many arrangements in all.
+pub fn Levels.reserve(edit self, total: Size) { @store.reserve(min(total, @limit)) }
+
+// Adds the children of the batches that have this parent or come before it, if they fit.
+fn Levels.grow_past(edit self, parent: Size, moves: Moves) {
+  while @next <= parent and not @are_full() {
+    @grow(min((parent - @next) / batch.capacity + 1, max_tasks), moves)
+  }
+}
+
+// Does a round of up to this many tasks.
+fn Levels.grow(edit self, most: Size, moves: Moves) {
   end = @ends[@depth()]
-  @next = @parents.load(@seen, @next, end, moves)
-  @grown.push(Grown { end: @next, first_child: @seen.size() })
+  var count: Size = 0, move_count = 0
+  while @next < end and count < most and move_count < max_moves_in_round {
+    if count == @tasks.size {
+      @tasks.push(Task.new(moves, @needed))
+      @offers.push(Offer.new())
+    }
 
-  last_moves = @parents.indexes[..@parents.batch.size].map(index => @links[index].move)
-  @sequels.load(moves.pairs, last_moves)
+    edit task = @tasks[count]
+    task.load(@store, @next, end, moves)
+    task.first_move = @next_move
+    task.end_move = min(@next_move + max_moves_in_task, moves.list.size)
+    (@next, @next_move) = if task.end_move == moves.list.size {
+      (task.end, 0)
+    } else {
+      (@next, task.end_move)
+    }
 
-  var indexes = List<u32>()
-  for number, move in moves.list {
-    chosen = @parents.sieve.select(move).without(@sequels.repeats[number])
-    if chosen.is_empty() { continue }
-
-    @children.clear()
-    @children.add_children(@parents.batch, chosen, move.shuffle)
-    indexes.clear()
-    chosen.each(slot => indexes.push(@parents.indexes[slot]))
-    @seen.add_all(@children, (slot, index) => {
-      if index == @links.size {
-        @links.push(Link { parent: indexes[slot], move: u32(number) })
-      }
-    })
-
-    if @are_full() { return }
+    move_count += task.end_move - task.first_move
+    count += 1
   }
 
-  if @next == end { @ends.push(@seen.size()) }
+  make_offers(edit @tasks[..count], edit @offers[..count], @store, moves)
+  for number, first_child in @store.add_all(@offers[..count]) {
+    task = @tasks[number]
+    if task.first_move == 0 {
+      @grown.push(Grown { start: task.start, end: task.end, first_child })
+    }
+  }
+
+  if @next == end and not @are_full() { @ends.push(@store.size()) }
+}
+
+fn make_offers(edit tasks: [Task], edit offers: [Offer], store: Store, moves: Moves) {
+  if tasks.size * moves.list.size < 300 {
+    for k in 0..tasks.size { tasks[k].make_children(edit offers[k], store, moves) }
+  } else {
+    parallel.each_index(tasks.size, k => tasks[k].make_children(edit offers[k], store, moves))
+  }
 }
 
 // Returns an index that none of this arrangement's children comes before, unless an earlier batch
 // has the same child.
 pub fn Levels.first_child_near(edit self, parent: Size, moves: Moves) -> Size {
-  while @next <= parent { @grow(moves) }
+  @grow_past(parent, moves)
   @grown[@grown.partition_point(each => each.end <= parent)].first_child
 }
 
@@ -119,91 +148,133 @@ pub fn Levels.first_child_near(edit self, parent: Size, moves: Moves) -> Size {
 // and that it isn't from before the index `from`. The level has to fit within the limit, but it's
 // only grown as far as that takes.
 pub fn Levels.first_hit(edit self, level: Size, from: Size, goal: Goal, moves: Moves) -> Hit {
-  var batch_start = @start_of(level)
-  if not moves.can_lose_bytes {
-    batch_start += (from - batch_start).round_down(batch.capacity)
-  }
+  var start = @start_of(level)
+  if not moves.can_lose_bytes { start += (from - start).round_down(batch.capacity) }
 
   loop {
     is_whole = level <= @depth()
-    end = if is_whole { @ends[level] } else { @seen.size() }
-    batch_end = @parents.load(@seen, batch_start, end, moves)
-    if @parents.batch.size < batch.capacity and not is_whole {
+    @scratch.load(@store, start, if is_whole { @ends[level] } else { @store.size() }, moves)
+    if @scratch.parents.size < batch.capacity and not is_whole {
       if @are_full() { panic("the level fits") }
-      @grow(moves)
+      @grow(1, moves)
       continue
     }
 
-    if batch_end > from and @try_moves(goal, moves) is some(link) {
-      return Hit { link, batch_start, batch_end }
-    }
-
-    if batch_start == batch_end { panic("the level has a way to the goal") }
-    batch_start = batch_end
+    if @scratch.end > from and @scratch.first_hit(goal, moves) is some(hit) { return hit }
+    if @scratch.end == start { panic("the level has a way to the goal") }
+    start = @scratch.end
   }
 }
 
-simd fn Levels.try_moves(edit self, goal: Goal, moves: Moves) -> Link? {
-  for number, move in moves.list {
-    chosen = @parents.sieve.select(move)
+pub fn Levels.answer(edit self, hit: Hit, moves: Moves) -> List<Size> {
+  var answer: List<Size> = [moves.list[hit.move].index], at = hit.parent
+  while at != 0 {
+    answer.push(moves.list[@store.move_to(at)].index)
+    parents = @batch_before(at)
+    @scratch.load(@store, parents.start, parents.end, moves)
+    at = @scratch.indexes[@store.parent_slot(at)]
+  }
+
+  answer.reversed()
+}
+
+// Returns the batch that has the parent of an arrangement other than the start.
+fn Levels.batch_before(self, index: Size) -> Grown {
+  @grown[@grown.partition_point(each => each.first_child <= index) - 1]
+}
+
+// Returns how many arrangements there are by the time this hit comes up, if the levels grow a move
+// at a time and stop once they're full.
+pub fn Levels.size_before(edit self, hit: Hit, moves: Moves) -> Size {
+  @grow_past(hit.batch_start, moves)
+  min(@size_before_move(hit.batch_start, hit.move), @size_by_moves())
+}
+
+// Returns how many arrangements there are, without those that come after the move that made the
+// levels full.
+pub fn Levels.size_by_moves(self) -> Size {
+  if not @are_full() { return @store.size() }
+  @size_before_move(@batch_before(@limit).start, Int(@store.move_to(@limit)) + 1)
+}
+
+fn Levels.size_before_move(self, batch_start: Size, move: Size) -> Size {
+  number = @grown.partition_point(each => each.start < batch_start)
+  start = @grown.get(number)?.first_child else @store.size()
+  @store.first_by_move(start, @grown.get(number + 1)?.first_child else @store.size(), move)
+}
+
+// A batch of parents, which are those from `start` up to `end` that haven't lost a needed byte, and
+// the numbers of the moves to make on it.
+type Task {
+  start: Size = 0,
+  end: Size = 0,
+  first_move: Size = 0,
+  end_move: Size = 0,
+  parents: Batch,
+  indexes: [u32; batch.capacity] = [0; batch.capacity],
+  sieve: Sieve,
+  repeats: Sequels = Sequels.new(),
+  children: Batch,
+}
+
+fn Task.new(moves: Moves, needed: u8) -> Task {
+  Task {
+    parents: Batch.new(moves.row_size),
+    sieve: Sieve.new(moves, needed),
+    children: Batch.new(moves.row_size),
+  }
+}
+
+// Takes as many parents from these indexes as fit in a batch.
+fn Task.load(edit self, store: Store, start: Size, end: Size, moves: Moves) {
+  (@start, @end) = (start, start)
+  @parents.clear()
+  loop {
+    while @end < end and @parents.size < batch.capacity {
+      @indexes[@parents.size] = u32(@end)
+      @parents.push(store.row(@end))
+      @end += 1
+    }
+
+    @sieve.load(@parents, moves)
+    if @sieve.intact.count() == @parents.size { return }
+
+    @parents.clear()
+    @sieve.intact.each(slot => {
+      @indexes[@parents.size] = @indexes[slot]
+      @parents.push(store.row(@indexes[slot]))
+    })
+  }
+}
+
+simd fn Task.make_children(edit self, edit offer: Offer, store: Store, moves: Moves) {
+  last_moves =
+    @indexes[..@parents.size].map(at => if at == 0 { no_move } else { store.move_to(at) })
+  @repeats.load(moves.pairs.repeats, last_moves)
+
+  offer.restart(@first_move, @end_move)
+  for number in @first_move..@end_move {
+    move = moves.list[number]
+    chosen = @sieve.select(move).without(@repeats.of(number))
+    if chosen.is_empty() { continue }
+
     @children.clear()
-    @children.add_children(@parents.batch, chosen, move.shuffle)
+    @children.add_children(@parents, chosen, move.shuffle)
+    offer.add(@children, chosen, number)
+  }
+}
+
+simd fn Task.first_hit(edit self, goal: Goal, moves: Moves) -> Hit? {
+  for number, move in moves.list {
+    chosen = @sieve.select(move)
+    @children.clear()
+    @children.add_children(@parents, chosen, move.shuffle)
     position = @children.find(goal) else continue
 
-    var parents = List<u32>()
-    chosen.each(slot => parents.push(@parents.indexes[slot]))
-    return Link { parent: parents[position], move: u32(number) }
+    var indexes = List<u32>()
+    chosen.each(slot => indexes.push(@indexes[slot]))
+    return Hit { parent: indexes[position], move: number, batch_start: @start }
   }
 
   none
-}
-
-pub fn Levels.answer(self, hit: Hit, moves: Moves) -> List<Size> {
-  var answer = List<Size>(), link = hit.link
-  loop {
-    answer.push(moves.list[link.move].index)
-    if link.parent == 0 { return answer.reversed() }
-    link = @links[link.parent]
-  }
-}
-
-// Returns how many arrangements are added before this hit comes up.
-pub fn Levels.size_before(edit self, hit: Hit, moves: Moves) -> Size {
-  while @next < hit.batch_end and not @are_full() { @grow(moves) }
-  1 + @links[1..].partition_point(link => {
-    link.parent < hit.batch_start or (link.parent < hit.batch_end and link.move < hit.link.move)
-  })
-}
-
-// A batch of arrangements that haven't lost a needed byte, and the index of each.
-type Parents { batch: Batch, indexes: [u32; batch.capacity], sieve: Sieve }
-
-fn Parents.new(moves: Moves, needed: u8) -> Parents {
-  Parents {
-    batch: Batch.new(moves.row_size),
-    indexes: [0; batch.capacity],
-    sieve: Sieve.new(moves, needed),
-  }
-}
-
-// Fills the batch from these indexes, and returns where it stopped.
-fn Parents.load(edit self, seen: Seen, from: Size, end: Size, moves: Moves) -> Size {
-  @batch.clear()
-  var next = from
-  loop {
-    while next < end and @batch.size < batch.capacity {
-      @indexes[@batch.size] = u32(next)
-      @batch.push(seen.row(next))
-      next += 1
-    }
-
-    @sieve.load(@batch, moves)
-    if @sieve.intact.count() == @batch.size { return next }
-
-    @batch.clear()
-    @sieve.intact.each(slot => {
-      @indexes[@batch.size] = @indexes[slot]
-      @batch.push(seen.row(@indexes[slot]))
-    })
-  }
 }

@@ -2,7 +2,7 @@
 import masks
 import parallel
 import ./patterns { Patterns }
-import ./seen { Seen }
+import ./store { Store }
 
 // Arrangements are indexed a block at a time. A block has up to 64 groups, of 64 each.
 const group_size = 64
@@ -12,9 +12,9 @@ const block_size = 64 * group_size
 const buckets = 16
 
 // Returns the first of the arrangements from `start` up to `end` that matches a pattern of this
-// level. They have this many places.
+// level. They have this many places, and no earlier one may match.
 pub fn first_match(
-  seen: Seen,
+  store: Store,
   start: Size,
   end: Size,
   patterns: Patterns,
@@ -22,24 +22,25 @@ pub fn first_match(
   places: Size,
 ) -> Size? {
   // A pattern that requires every place is an arrangement, so it's just looked up.
-  var first = end, partial = Keys { keys: [], ends: [], positions: [] }
+  var whole = List<[u8]>(), partial = Keys { keys: [], ends: [], positions: [] }
   for position in 0..patterns.size_of(level) {
     (wanted, required) = patterns.get(level, position)
     if required[..places].has(0) {
       partial.add(position, wanted, required)
-    } else if seen.find(wanted) is some(index) and start <= index < first {
-      first = index
+    } else {
+      whole.push(wanted)
     }
   }
 
+  first = store.first_of(whole, start, end) else end
   blocks = if partial.ends.is_empty() { [] } else { blocks_of(start, first) }
   found = parallel.find_where(blocks, ((from, to)) => {
-    first_in_block(seen, from, to, partial, patterns, level, places) is not none
+    first_in_block(store, from, to, partial, patterns, level, places) is not none
   })
 
   if found is some(block) {
     (from, to) = blocks[block]
-    return first_in_block(seen, from, to, partial, patterns, level, places)
+    return first_in_block(store, from, to, partial, patterns, level, places)
   }
 
   if first < end { first } else { none }
@@ -68,7 +69,7 @@ fn Keys.add(edit self, position: Size, wanted: [u8], required: [u8]) {
 inline fn key_of(place: Size, value: u8) -> Size { place * buckets + value % buckets }
 
 fn first_in_block(
-  seen: Seen,
+  store: Store,
   start: Size,
   end: Size,
   partial: Keys,
@@ -76,12 +77,12 @@ fn first_in_block(
   level: Size,
   places: Size,
 ) -> Size? {
-  index = Index.new(seen, start, end, places)
+  index = Index.new(store, start, end, places)
   var first = end, keys_start: u32 = 0
   for number, keys_end in partial.ends {
     index.each_candidate(partial.keys[keys_start..keys_end], offset => {
       (wanted, required) = patterns.get(level, partial.positions[number])
-      if start + offset < first and is_match(seen.row(start + offset), wanted, required) {
+      if start + offset < first and is_match(store.row(start + offset), wanted, required) {
         first = start + offset
       }
     })
@@ -105,7 +106,7 @@ fn is_match(row: [u8], wanted: [u8], required: [u8]) -> Bool {
 // alike, so most patterns are ruled out by `groups` alone.
 type Index { size: Size, groups: List<u64>, members: List<u64> }
 
-simd fn Index.new(seen: Seen, start: Size, end: Size, places: Size) -> Index {
+simd fn Index.new(store: Store, start: Size, end: Size, places: Size) -> Index {
   size = end - start
   key_count = places * buckets
   var groups = List.filled(key_count, u64(0))
@@ -114,7 +115,7 @@ simd fn Index.new(seen: Seen, start: Size, end: Size, places: Size) -> Index {
     edit own = members.chunk(group, key_count)
     first = start + group * group_size
     for member in 0..min(group_size, end - first) {
-      for place, value in seen.row(first + member)[..places] {
+      for place, value in store.row(first + member)[..places] {
         own[key_of(place, value)] |= u64(1) << member
       }
     }

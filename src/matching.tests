@@ -1,5 +1,6 @@
 import random
-import ./batch { Batch }
+import ./batch { Batch, Selection }
+import ./store { Offer }
 
 const places = 7
 
@@ -11,28 +12,31 @@ fn random_row(edit rng: random.Rng) -> List<u8> {
 }
 
 test "the first match is found, in whichever block it is" (seed: u32) {
-  var rng = random.new(seed), seen = Seen.new(random_row(edit rng)), rows = Batch.new(16)
+  var rng = random.new(seed), store = Store.new(random_row(edit rng)), rows = Batch.new(16)
   for _ in 0..[1, 3, 80][rng.below(3)] {
     rows.clear()
     for _ in 0..100 { rows.push(random_row(edit rng)) }
-    seen.add_all(rows, (_, _) => {})
+    var offer = Offer.new()
+    offer.restart(0, 1)
+    offer.add(rows, Selection.first(100), 0)
+    _ = store.add_all([offer])
   }
 
   for share in [0.0, 0.6, 0.9, 1.0] {
-    target = seen.row(rng.below(seen.size()))
+    target = store.row(rng.below(store.size()))
     goal = List<u8?>.filled_by(16, at => if at < places and rng.chance(share) {
       target[at]
     } else {
       none
     })
 
-    start = rng.below(seen.size() / 4)
-    end = seen.size() - rng.below(seen.size() / 4)
+    start = rng.below(store.size() / 4)
+    end = store.size() - rng.below(store.size() / 4)
     expected = List<Size>.filled_by(end - start, i => start + i).first_where(index => {
-      row = seen.row(index)
+      row = store.row(index)
       List.filled_by(places, at => goal[at] is none or goal[at] == row[at]).all(is_ok => is_ok)
     })
 
-    expect first_match(seen, start, end, Patterns.new(goal), 0, places) == expected
+    expect first_match(store, start, end, Patterns.new(goal), 0, places) == expected
   }
 }

@@ -1,8 +1,8 @@
 // Which moves needn't be made straight after which others, since there's another way to the same
 // arrangement. That's found by making every pair of moves on bytes that are all different.
-import ./batch { Batch, Selection }
+import ./batch { Batch, Count, Selection }
 import ./moves { Moves, PackedMove, nowhere, tracked_places }
-import ./seen { Seen }
+import ./seen { Candidates, Seen }
 
 // The last move of an arrangement that a search starts from.
 pub const no_move = u32.max_value()
@@ -11,11 +11,11 @@ pub const no_move = u32.max_value()
 // numbered by their positions in the list of packed moves.
 pub type Pairs {
   // One move or none does the same as the two, so a search has had their child already.
-  repeats: List<List<u32>>,
+  pub readonly repeats: List<List<u32>>,
 
   // Another pair does the same, and has an earlier second move. Every intact arrangement is still
   // reached without these, but not in the same order, and some that have lost a byte aren't.
-  reorders: List<List<u32>>,
+  pub readonly reorders: List<List<u32>>,
 }
 
 // Returns pairs that rule nothing out.
@@ -30,37 +30,39 @@ pub simd fn Pairs.new(moves: Moves) -> Pairs {
 
   // The unmoved bytes get index 0, and each move's child gets its number plus one.
   start = List.filled_by(moves.row_size, at => if at < moves.places { u8(at + 1) } else { 0 })
-  var seen = Seen.new(start), unmoved = Batch.new(start.size)
+  var seen = Seen.new(start.size), unmoved = Batch.new(start.size)
   unmoved.push(start)
+  seen.add(start)
   var firsts = List.filled(count.ceil_div(batch.capacity), Batch.new(start.size))
   for number, move in moves.list {
     firsts[number / batch.capacity].add_children(unmoved, Selection.first(1), move.shuffle)
   }
 
-  for each in firsts {
-    seen.add_all(each, (_, _) => {})
-  }
+  var candidates = Candidates.new()
+  for each in firsts { candidates.push_all(each) }
+  seen.add_all(candidates, (_, _, _) => {})
 
   copied = moves.list.map(move => copied_places(move, moves))
   dropped = moves.list.map(move => move.dropped.sum(place => u64(1) << place))
   var children = Batch.new(start.size)
   for second, move in moves.list {
-    earlier = seen.size()
-    for position, each in firsts {
+    candidates.clear()
+    for each in firsts {
       children.clear()
       children.add_children(each, Selection.first(each.size), move.shuffle)
-      seen.add_all(children, (slot, index) => {
-        first = position * batch.capacity + slot
-
-        // If the second move drops every copy that the first made, the pair gets past the sieve
-        // where the one move wouldn't. Its child then counts toward the limit.
-        if index == 0 or (index <= count and copied[first] & dropped[index - 1] == 0) {
-          pairs.repeats[first].push(u32(second))
-        } else if index < earlier {
-          pairs.reorders[first].push(u32(second))
-        }
-      })
+      candidates.push_all(children)
     }
+
+    earlier = seen.size()
+    seen.add_all(candidates, (first, index, _) => {
+      // If the second move drops every copy that the first made, the pair gets past the sieve where
+      // the one move wouldn't. Its child then counts toward the limit.
+      if index == 0 or (index <= count and copied[first] & dropped[index - 1] == 0) {
+        pairs.repeats[first].push(u32(second))
+      } else if index < earlier {
+        pairs.reorders[first].push(u32(second))
+      }
+    })
   }
 
   pairs
@@ -82,44 +84,35 @@ fn copied_places(move: PackedMove, moves: Moves) -> u64 {
   twice
 }
 
-// For each move, the arrangements of a batch on which it would make such a pair.
-pub type Sequels { pub readonly repeats: List<Selection>, pub readonly reorders: List<Selection> }
+// For each second move, the arrangements of a batch on which it would make one kind of pair. Its
+// methods take that kind's list, which is empty while the pairs are unknown.
+pub type Sequels { slots: List<Selection> }
 
-pub fn Sequels.new(moves: Moves) -> Sequels {
-  nothing = List.filled(moves.list.size, Selection.first(0))
-  Sequels { repeats: nothing, reorders: nothing }
+pub fn Sequels.new() -> Sequels { Sequels { slots: [] } }
+
+pub inline fn Sequels.of(self, second: Size) -> Selection {
+  if @slots.is_empty() { Selection.first(0) } else { @slots[second] }
 }
 
-pub inline fn Sequels.clear(edit self) {
-  @repeats.fill(Selection.first(0))
-  @reorders.fill(Selection.first(0))
-}
+pub inline fn Sequels.clear(edit self) { @slots.fill(Selection.first(0)) }
 
 // Notes that the slots from `start` up to `end` were reached by this move.
-pub inline fn Sequels.add(
-  edit self,
-  pairs: Pairs,
-  move: Size,
-  start: batch.Count,
-  end: batch.Count,
-) {
-  if not pairs.are_known() { return }
+pub inline fn Sequels.add(edit self, seconds: [List<u32>], move: Size, start: Count, end: Count) {
+  if seconds.is_empty() { return }
 
-  slots = Selection.first(end).without(Selection.first(start))
-  for second in pairs.repeats[move] { @repeats[second] = @repeats[second].plus(slots) }
-  for second in pairs.reorders[move] { @reorders[second] = @reorders[second].plus(slots) }
+  @slots.grow_to(seconds.size, Selection.first(0))
+  run = Selection.first(end).without(Selection.first(start))
+  for second in seconds[move] { @slots[second] = @slots[second].plus(run) }
 }
 
 // Starts again, for a batch whose arrangements were reached by these moves.
-pub inline fn Sequels.load(edit self, pairs: Pairs, last_moves: [u32]) {
-  if not pairs.are_known() { return }
-
+pub inline fn Sequels.load(edit self, seconds: [List<u32>], last_moves: [u32]) {
   @clear()
-  var start: batch.Count = 0
+  var start: Count = 0
   for end in 1..=last_moves.size {
     move = last_moves[start]
     if last_moves.get(end) == move { continue }
-    if move != no_move { @add(pairs, move, start, end) }
+    if move != no_move { @add(seconds, move, start, end) }
     start = end
   }
 }

@@ -4,16 +4,19 @@
 // does.
 //
 // A pattern is a row of the values that it wants, and then a row with 1 where it requires them.
-import ./batch { Batch }
 import ./moves { Change, Moves, PackedMove, nowhere, tracked_places }
-import ./seen { Seen }
+import ./seen { Candidates, Seen }
+
+const patterns_at_once = 256
 
 // `ends` has, for each level, how many patterns it and those before it have.
 pub type Patterns { seen: Seen, ends: List<Size> }
 
 pub fn Patterns.new(goal: [u8?]) -> Patterns {
   pattern = goal.map(wanted => wanted else 0) + goal.map(wanted => u8(Int(wanted is not none)))
-  Patterns { seen: Seen.new(pattern), ends: [1] }
+  var seen = Seen.new(pattern.size)
+  seen.add(pattern)
+  Patterns { seen, ends: [1] }
 }
 
 // Returns the number of the last level.
@@ -40,7 +43,7 @@ pub fn Patterns.is_goal_whole(self, places: Size) -> Bool { not @get(0, 0).1[..p
 pub fn Patterns.grow(edit self, moves: Moves) {
   reaches = moves.list.map(move => Reach.new(move, moves))
   var after = List.filled(2 * moves.row_size, u8(0)), before = copy after
-  var found = Batch.new(after.size)
+  var found = Candidates.new()
   for index in @start_of(@depth())..@size() {
     after.copy_from(@seen.row(index))
     required = place_bits(after[moves.row_size..])
@@ -49,14 +52,14 @@ pub fn Patterns.grow(edit self, moves: Moves) {
       if not undo(moves.list[number].changes, after, edit before) { continue }
 
       found.push(before)
-      if found.size == batch.capacity {
-        @seen.add_all(found, (_, _) => {})
+      if found.size() >= patterns_at_once {
+        @seen.add_all(found, (_, _, _) => {})
         found.clear()
       }
     }
   }
 
-  @seen.add_all(found, (_, _) => {})
+  @seen.add_all(found, (_, _, _) => {})
   @ends.push(@size())
 }
 

@@ -10,10 +10,10 @@ import ./moves { Moves }
 import ./packed { Packed }
 import ./patterns { Patterns }
 import ./puzzle { Move, Puzzle }
-import ./seen
 
-// By default a search takes at most about this much memory, and shuffles about this many chunks,
-// which takes about a second.
+// By default the limit is as many arrangements as would take this much memory, at their size plus
+// the overhead, or this many shuffles of a chunk if every move were made on each.
+const overhead_each = 32
 const default_memory = 400_000_000
 const default_work = 600_000_000
 
@@ -39,7 +39,7 @@ pub type Outcome =
 pub fn default_limit(puzzle: Puzzle) -> Limit {
   row_size = packed.row_size(puzzle)
   work_each = puzzle.moves.size * row_size / batch.chunk_size
-  max(min(default_memory / seen.bytes_each(row_size), default_work / work_each), 1)
+  max(min(default_memory / (row_size + overhead_each), default_work / work_each), 1)
 }
 
 // Searches with one puzzle's moves, from any arrangement to any goal. What it learns in one search
@@ -104,7 +104,8 @@ fn Search.explore(edit self, from: [Text], goal: [Text?], below: Size?) -> Outco
     if @is_likely_to_overflow(length - 1) and not @fits(length - 1) { break }
     if @first_meeting(patterns, length, min(patterns.depth(), length)) is not none {
       if not @fits(length - 1) { break }
-      return :found(@levels.answer(@first_hit(problem, patterns, length), @moves))
+      hit = @first_hit(problem, patterns, length)
+      return :found(@levels.answer(hit, @moves))
     }
 
     if @levels.size_of(min(length, @levels.depth())) == 0 { return :impossible }
@@ -145,6 +146,19 @@ fn Search.count_or_grow(edit self, level: Size) -> Bool {
       if census.surely_fits(@levels, level, @moves) { return true }
     }
 
+    _ = @reach(next)
+  }
+
+  @levels.depth() >= level
+}
+
+// Grows the levels up to this one, and says whether they fit within the limit.
+fn Search.reach(edit self, level: Size) -> Bool {
+  while @levels.depth() < level and not @levels.are_full() {
+    next = @levels.depth() + 1
+    likely_size = min(census.estimate(@levels, next), F64(@limit))
+    @moves.study_pairs(likely_size)
+    @levels.reserve(likely_size.to_int_clamped(0, @limit))
     _ = @levels.reach(next, @moves)
   }
 
@@ -157,7 +171,7 @@ fn Search.deepen(edit self, edit patterns: Patterns, length: Size) -> Bool {
   while @levels.depth() + patterns.depth() < length {
     if @should_grow(patterns) {
       patterns.grow(@moves)
-    } else if not @levels.reach(@levels.depth() + 1, @moves) {
+    } else if not @reach(@levels.depth() + 1) {
       return false
     }
   }
@@ -180,7 +194,7 @@ fn Search.should_grow(self, patterns: Patterns) -> Bool {
 fn Search.first_meeting(self, patterns: Patterns, length: Size, left: Size) -> Size? {
   level = length - left
   matching.first_match(
-    @levels.seen,
+    @levels.store,
     @levels.start_of(level),
     @levels.ends[level],
     patterns,
@@ -193,7 +207,7 @@ fn Search.first_meeting(self, patterns: Patterns, length: Size, left: Size) -> S
 // length. The last level before the goal is the largest by far, so it's only grown in part.
 fn Search.first_hit(edit self, problem: Packed, patterns: Patterns, length: Size) -> Hit {
   left = min(min(patterns.depth(), length), 2)
-  if not @levels.reach(length - left, @moves) { panic("the levels fit") }
+  if not @reach(length - left) { panic("the levels fit") }
   meeting = @first_meeting(patterns, length, left) else panic("an answer has this length")
   from = if left == 2 { @levels.first_child_near(meeting, @moves) } else { meeting }
   @levels.first_hit(length - 1, from, Goal.new(problem.goal), @moves)
@@ -211,7 +225,7 @@ pub fn Search.kept(edit self, from: [Text], goal: [Text?], below: Size) -> Size 
     return @levels.size_before(hit, @moves)
   }
 
-  if @levels.reach(last_level, @moves) { @levels.ends[last_level] } else { @levels.seen.size() }
+  if @reach(last_level) { @levels.ends[last_level] } else { @levels.size_by_moves() }
 }
 
 fn Search.prepare(edit self, from: [Text], goal: [Text?]) -> Packed {

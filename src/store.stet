@@ -1,0 +1,180 @@
+// The arrangements that a search has reached, in the order that it reached them.
+//
+// Threads can't share a table that they all write to, so the arrangements are divided into shards
+// by their hash. Each shard goes through its candidates in order, and the new ones are then put
+// back in the order of all. So the result is the same as if they had been added one by one.
+import ./batch { Batch, Selection, Slot }
+import ./seen { Candidates, Seen }
+
+// A location has room for this many, with plenty to spare for one shard that's larger than the
+// rest.
+pub const max_size = 1_000_000_000
+
+const shard_count = 8
+
+// It isn't worth starting threads for fewer candidates than this.
+const min_shared_work = 4000
+
+// `step` is the number of the packed move that reached an arrangement, times the size of a batch,
+// plus its parent's slot. `location` is its index in its shard, times their count, plus the shard.
+data Origin { step: u32, location: u32 }
+
+type Bucket { candidates: Candidates, steps: List<u32> }
+
+// The children of one batch of parents, sorted into a bucket for each shard.
+pub type Offer { buckets: List<Bucket>, first_move: Size, end_move: Size }
+
+pub fn Offer.new() -> Offer {
+  empty = Bucket { candidates: Candidates.new(), steps: [] }
+  Offer { buckets: List.filled(shard_count, empty), first_move: 0, end_move: 0 }
+}
+
+// Empties it, for the children by the moves with these numbers.
+pub fn Offer.restart(edit self, first_move: Size, end_move: Size) {
+  (@first_move, @end_move) = (first_move, end_move)
+  for edit bucket in @buckets {
+    bucket.candidates.clear()
+    bucket.steps.clear()
+  }
+}
+
+// Adds the children that a move made of the chosen parents.
+pub inline fn Offer.add(edit self, children: Batch, chosen: Selection, move: Size) {
+  var position = 0
+  chosen.each(slot => {
+    hash = children.hash(position)
+    edit bucket = @buckets[shard_of(hash)]
+    bucket.candidates.push_from(children, position, hash)
+    bucket.steps.push(u32(move * batch.capacity + slot))
+    position += 1
+  })
+}
+
+fn Offer.size(self) -> Int { @buckets.sum(bucket => bucket.steps.size) }
+
+inline fn shard_of(hash: u64) -> Size { Int((hash >> 32) % shard_count) }
+
+// `added` has, for each of the latest offers, those of its children that were new.
+type Shard { seen: Seen, added: List<List<Origin>> }
+
+pub type Store { shards: List<Shard>, origins: List<Origin> }
+
+// The start gets index 0.
+pub fn Store.new(start: [u8]) -> Store {
+  var shards = List.filled_by(shard_count, _ => Shard { seen: Seen.new(start.size), added: [] })
+  shard = shard_of(batch.hash_of(start))
+  shards[shard].seen.add(start)
+  Store { shards, origins: [Origin { step: 0, location: u32(shard) }] }
+}
+
+pub inline fn Store.size(self) -> Size { @origins.size }
+
+pub inline fn Store.row(self, index: Size) -> [u8] {
+  location = @origins[index].location
+  @shards[location % shard_count].seen.row(location / shard_count)
+}
+
+// Returns the number of the packed move that first reached an arrangement other than the start.
+pub inline fn Store.move_to(self, index: Size) -> u32 { @origins[index].step / batch.capacity }
+
+// Returns the slot that its parent had in its batch.
+pub fn Store.parent_slot(self, index: Size) -> Slot { @origins[index].step % batch.capacity }
+
+// Of the arrangements from `start` up to `end`, which have one batch of parents, returns the first
+// that this move or a later one reached, or else `end`.
+pub fn Store.first_by_move(self, start: Size, end: Size, move: Size) -> Size {
+  start + @origins[start..end].partition_point(origin => origin.step / batch.capacity < move)
+}
+
+// Returns the first index from `start` up to `end` that has one of the rows. None of them may come
+// before `start`.
+pub fn Store.first_of(self, rows: [[u8]], start: Size, end: Size) -> Size? {
+  var earliest = [u32.max_value(); shard_count]
+  for row in rows {
+    shard = shard_of(batch.hash_of(row))
+    index = @shards[shard].seen.find(row) else continue
+    earliest[shard] = min(earliest[shard], u32(index * shard_count + shard))
+  }
+
+  if earliest.all(location => location == u32.max_value()) { return none }
+  start + try @origins[start..end].find_where(origin => {
+    origin.location == earliest[origin.location % shard_count]
+  })
+}
+
+// Makes room for about this many arrangements in all.
+pub fn Store.reserve(edit self, total: Size) {
+  @origins.reserve(max(total - @size(), 0))
+  for_each(edit @shards, total, (_, edit shard) => shard.seen.reserve(total / shard_count))
+}
+
+// Adds the children that haven't been seen, and returns the index that each offer's start at.
+pub fn Store.add_all(edit self, offers: [Offer]) -> List<Size> {
+  work = offers.sum(offer => offer.size())
+  for_each(edit @shards, work, (number, edit shard) => shard.add_all(number, offers))
+
+  var merged = List.filled(offers.size, List<Origin>())
+  for_each(edit merged, work, (number, edit own) => {
+    own = merge(@shards, number, offers[number])
+  })
+
+  merged.map(own => {
+    first = @origins.size
+    @origins.extend(own)
+    first
+  })
+}
+
+inline fn for_each<T>(edit items: [T], work: Int, visit: pure fn(Int, edit T)) {
+  if work >= min_shared_work {
+    items.parallel_each(visit)
+  } else {
+    for number, edit item in items { visit(number, edit item) }
+  }
+}
+
+simd fn Shard.add_all(edit self, shard: Size, offers: [Offer]) {
+  @added.grow_to(offers.size, [])
+  for number, offer in offers {
+    bucket = offer.buckets[shard]
+    edit added = @added[number]
+    added.clear()
+    @seen.add_all(bucket.candidates, (position, index, is_new) => {
+      if is_new {
+        added.push(Origin {
+          step: bucket.steps[position],
+          location: u32(index * shard_count + shard),
+        })
+      }
+    })
+  }
+}
+
+// Sorts one offer's new children by their steps. With a bit for each step, a child's place is the
+// number of bits before its own.
+simd fn merge(shards: [Shard], number: Size, offer: Offer) -> List<Origin> {
+  first_step = offer.first_move * batch.capacity
+  var bits = List.filled((offer.end_move - offer.first_move) * batch.capacity / 64, u64(0))
+  for shard in shards {
+    for origin in shard.added[number] {
+      bits[(origin.step - first_step) >> 6] |= u64(1) << Int(origin.step & 63)
+    }
+  }
+
+  var before = List.filled(bits.size, 0), total = 0
+  for at, word in bits {
+    before[at] = total
+    total += word.count_ones()
+  }
+
+  var merged = List.filled(total, Origin { step: 0, location: 0 })
+  for shard in shards {
+    for origin in shard.added[number] {
+      at = (origin.step - first_step) >> 6
+      merged[before[at] + (bits[at] & ((u64(1) << Int(origin.step & 63)) - 1)).count_ones()] =
+        origin
+    }
+  }
+
+  merged
+}
