@@ -148,13 +148,15 @@ pub fn Batch.push(edit self, row: [u8]) {
 pub inline fn Batch.add_children(edit self, parents: Batch, chosen: Selection, shuffle: Shuffle) {
   require @size + chosen.count() <= capacity
 
+  is_whole = @size == 0 and chosen == Selection.first(parents.size) and parents.size >= capacity / 4
   for term in shuffle.terms {
     from = parents.planes[term.from]
     edit to = @planes[term.to]
-    if term.is_first {
-      shuffle_plane(from, chosen, term.picks, 0, edit to, @size)
-    } else {
-      shuffle_plane(from, chosen, term.picks, 0xff, edit to, @size)
+    match (is_whole, term.is_first) {
+      (true, true) => shuffle_whole_plane(from, term.picks, 0, edit to)
+      (true, false) => shuffle_whole_plane(from, term.picks, 0xff, edit to)
+      (false, true) => shuffle_plane(from, chosen, term.picks, 0, edit to, @size)
+      (false, false) => shuffle_plane(from, chosen, term.picks, 0xff, edit to, @size)
     }
   }
 
@@ -170,20 +172,36 @@ inline fn shuffle_plane(
   edit to: Plane,
   first: Count,
 ) {
-  var index = [u8(0); chunk_size], is_picked = [u8(0); chunk_size], at = first * chunk_size
-  for k in 0..chunk_size { index[k] = picks[k] & 15 }
-  for k in 0..chunk_size {
-    is_picked[k] = if picks[k] < no_byte { 0xff } else { 0 }
-  }
+  var index = [u8(0); chunk_size], at = first * chunk_size
+  for k in 0..chunk_size { index[k] = picks[k] }
 
   chosen.each(slot => {
     var row = [u8(0); chunk_size], picked = [u8(0); chunk_size]
     for k in 0..chunk_size { row[k] = from[slot * chunk_size + k] }
-    for k in 0..chunk_size { picked[k] = row[Int(index[k] & 15)] & is_picked[k] }
+    for k in 0..chunk_size {
+      picked[k] = if index[k] < no_byte { row[Int(index[k] & 15)] } else { 0 }
+    }
+
     edit chunk = to[at..at + chunk_size]
     for k in 0..chunk_size { chunk[k] = (chunk[k] & kept) | picked[k] }
     at += chunk_size
   })
+}
+
+// Shuffles a whole plane, two arrangements to an instruction.
+inline fn shuffle_whole_plane(from: Plane, picks: Chunk, kept: u8, edit to: Plane) {
+  var index = [u8(0); vector_size]
+  for k in 0..vector_size { index[k] = picks[k & 15] }
+
+  for at in 0..plane_size by vector_size {
+    var row = [u8(0); vector_size], picked = [u8(0); vector_size]
+    for k in 0..vector_size { row[k] = from[at + k] }
+    for k in 0..vector_size {
+      picked[k] = if index[k] < no_byte { row[(k & 16) + Int(index[k] & 15)] } else { 0 }
+    }
+
+    for k in 0..vector_size { to[at + k] = (to[at + k] & kept) | picked[k] }
+  }
 }
 
 // Fills a column for each place. Slots that aren't in use get whatever they last held.
@@ -259,17 +277,20 @@ pub inline fn Batch.append_row(self, slot: Slot, edit rows: List<u8>) {
   }
 }
 
-pub inline fn Batch.hash(self, slot: Slot) -> u64 {
-  var hash = mix(0, @planes[0], slot * chunk_size)
-  for plane in @planes[1..] { hash = mix(hash, plane, slot * chunk_size) }
-  finish(hash)
+// Sets the hash of each slot that's in use.
+pub inline fn Batch.hash_all(self, edit hashes: [u64; capacity]) {
+  first = @planes[0]
+  for slot in 0..@size { hashes[slot] = mix(0, first, slot * chunk_size) }
+  for plane in @planes[1..] {
+    for slot in 0..@size { hashes[slot] = mix(hashes[slot], plane, slot * chunk_size) }
+  }
 }
 
 // Returns the hash that this row has in a batch.
 pub inline fn hash_of(row: [u8]) -> u64 {
   var hash: u64 = 0
   for at in 0..row.size by chunk_size { hash = mix(hash, row, at) }
-  finish(hash)
+  hash
 }
 
 // Takes in one chunk. The constants keep a chunk of zeros from wiping out the product.
@@ -278,5 +299,3 @@ inline fn mix(hash: u64, bytes: [u8], at: Size) -> u64 {
   high = bytes.load_le64(at + 8) ^ hash ^ 0xc2b2_ae3d_27d4_eb4f
   (low *% high) ^ low.mul_high(high)
 }
-
-inline fn finish(hash: u64) -> u64 { (hash *% 0x9e37_79b9_7f4a_7c15).rotate_left(32) }

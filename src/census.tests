@@ -9,7 +9,7 @@ fn levels_of(puzzle: Puzzle, level: Size, limit: levels.Limit) -> (Levels, Moves
   var moves = Moves.new(puzzle.moves, puzzle.start.size, 1)
   moves.study_pairs(10_000.0)
   var grown = Levels.new(Packed.new(puzzle.start, puzzle.goal), moves, limit)
-  _ = grown.reach(level, moves)
+  _ = grown.reach(level, edit moves)
   (grown, moves)
 }
 
@@ -34,7 +34,7 @@ test "a limit that isn't close is settled" {
   puzzle = (lessons.find("transpose") else panic("no such lesson")).puzzle
   (roomy, moves) = levels_of(puzzle, 3, 20_000)
   expect surely_fits(roomy, 4, moves)
-  expect 16_000.0 < estimate(roomy, 4) < 20_000.0
+  expect 16_000.0 < roomy.estimate(4) < 20_000.0
 
   (tight, _) = levels_of(puzzle, 2, 13_000)
   expect surely_overflows(tight, 4, moves)

@@ -4,7 +4,7 @@
 // That order decides which of several shortest answers is given, and so what a seed generates. It
 // doesn't depend on where the goal wants its bytes, so searches can share their levels.
 import parallel
-import ./batch { Batch, Goal }
+import ./batch { Batch, Goal, Selection }
 import ./moves { Moves }
 import ./packed { Packed }
 import ./pairs { Sequels, no_move }
@@ -78,14 +78,51 @@ pub fn Levels.size_of(self, level: Size) -> Size { @ends[level] - @start_of(leve
 // Says whether the level after the last whole one has turned out not to fit.
 pub fn Levels.are_full(self) -> Bool { @store.size() > @limit }
 
-// Grows the levels up to this one, and says whether they fit within the limit.
-pub fn Levels.reach(edit self, level: Size, moves: Moves) -> Bool {
-  while @depth() < level and not @are_full() { @grow(max_tasks, moves) }
-  @depth() >= level
+// Returns a rough guess of how many arrangements this level and those before it have. It goes by
+// two levels at a time, since they often alternate, as when a row is copied and then shifted.
+pub fn Levels.estimate(self, level: Size) -> F64 {
+  depth = @depth()
+  if level <= depth { return F64(@ends[level]) }
+
+  var earlier = F64(@size_of(max(depth - 1, 0))), last = F64(@size_of(depth))
+  var next = earlier * last / F64(max(@size_of(max(depth - 2, 0)), 1))
+
+  // The first parents have more new children than the rest, so this guess is too high if anything.
+  if @next > @start_of(depth) {
+    next = min(next, F64(@store.size() - @ends[depth]) * last / F64(@next - @start_of(depth)))
+  }
+
+  growth = next / max(earlier, 1.0)
+  var total = F64(@ends[depth]) + next
+  for _ in depth + 1..level {
+    (last, next) = (next, last * growth)
+    total += next
+  }
+
+  total
 }
 
-// Makes room for about this many arrangements in all.
-pub fn Levels.reserve(edit self, total: Size) { @store.reserve(min(total, @limit)) }
+// Returns that guess as a share of the limit.
+pub fn Levels.estimated_fill(self, level: Size) -> F64 { @estimate(level) / F64(@limit) }
+
+// Makes a start on the next level, to improve the guess of its size.
+pub fn Levels.begin(edit self, moves: Moves) {
+  if @next == @start_of(@depth()) and not @are_full() { @grow(1, moves) }
+}
+
+// Grows the levels up to this one, and says whether they fit within the limit.
+pub fn Levels.reach(edit self, level: Size, edit moves: Moves) -> Bool {
+  while @depth() < level and not @are_full() {
+    next = @depth() + 1
+    @begin(moves)
+    likely_size = @estimate(next).to_int_clamped(0, @limit)
+    moves.study_pairs(F64(likely_size))
+    @store.reserve(likely_size)
+    while @depth() < next and not @are_full() { @grow(max_tasks, moves) }
+  }
+
+  @depth() >= level
+}
 
 // Adds the children of the batches that have this parent or come before it, if they fit.
 fn Levels.grow_past(edit self, parent: Size, moves: Moves) {
@@ -255,7 +292,7 @@ simd fn Task.make_children(edit self, edit offer: Offer, store: Store, moves: Mo
   offer.restart(@first_move, @end_move)
   for number in @first_move..@end_move {
     move = moves.list[number]
-    chosen = @sieve.select(move).without(@repeats.of(number))
+    chosen = @sieve.select(move, unless: @repeats.of(number))
     if chosen.is_empty() { continue }
 
     @children.clear()
@@ -266,7 +303,7 @@ simd fn Task.make_children(edit self, edit offer: Offer, store: Store, moves: Mo
 
 simd fn Task.first_hit(edit self, goal: Goal, moves: Moves) -> Hit? {
   for number, move in moves.list {
-    chosen = @sieve.select(move)
+    chosen = @sieve.select(move, unless: Selection.first(0))
     @children.clear()
     @children.add_children(@parents, chosen, move.shuffle)
     position = @children.find(goal) else continue

@@ -23,10 +23,9 @@ const pattern_cost = 4
 // Matching an arrangement against this many patterns can cost as much as making a move on it.
 const max_patterns_per_move = 200
 
-// A level is grown rather than counted if it's likely to take no more than this share of the limit,
-// or if there are more than this many levels to count.
-const cheap_share = 1.0 / 64.0
-const max_counted_levels = 4
+// At this many times the limit, it's quicker to show that the levels don't fit than to look for an
+// answer first.
+const far_overflow = 4.0
 
 pub type Outcome =
   // No answer is shorter than this one.
@@ -73,7 +72,7 @@ pub fn Search.new(puzzle: Puzzle, limit: Limit) -> Search {
 // succeeds also succeeds from each later point of its answer, which is what keeps hints from going
 // in circles.
 pub fn Search.shortest(edit self, from: [Text], goal: [Text?], below: Size? = none) -> Outcome {
-  outcome = @explore(from, goal, below)
+  outcome = @explore(from, goal, below, census.likely_to_overflow)
   :stopped(ruled_out) = outcome else return outcome
 
   // It may have ruled out more, but it only reports the lengths that the limit lets it try.
@@ -87,11 +86,19 @@ pub fn Search.shortest(edit self, from: [Text], goal: [Text?], below: Size? = no
 // Returns the answer that `shortest` finds. It saves working out where the limit is if there's
 // none.
 pub fn Search.answer(edit self, from: [Text], goal: [Text?], below: Size) -> List<Size>? {
-  if @explore(from, goal, below) is :found(answer) { answer } else { none }
+  if @explore(from, goal, below, far_overflow) is :found(answer) { answer } else { none }
 }
 
-// This is `shortest`, except that it may go past the limit before it stops with no answer.
-fn Search.explore(edit self, from: [Text], goal: [Text?], below: Size?) -> Outcome {
+// This is `shortest`, except that it may go past the limit before it stops with no answer. It only
+// checks the limit ahead of trying a length if the levels seem to take more than `doubtful_fill` of
+// it.
+fn Search.explore(
+  edit self,
+  from: [Text],
+  goal: [Text?],
+  below: Size?,
+  doubtful_fill: F64,
+) -> Outcome {
   problem = @prepare(from, goal)
   var patterns = Patterns.new(problem.goal)
   if below == 0 { return :stopped(0) }
@@ -100,8 +107,8 @@ fn Search.explore(edit self, from: [Text], goal: [Text?], below: Size?) -> Outco
   patterns.grow(@moves)
   var length: Size = 1
   while length != below and length <= @bounds.overflowing {
+    if @seems_above(length - 1, doubtful_fill) and not @fits(length - 1) { break }
     if not @deepen(edit patterns, length) { break }
-    if @is_likely_to_overflow(length - 1) and not @fits(length - 1) { break }
     if @first_meeting(patterns, length, min(patterns.depth(), length)) is not none {
       if not @fits(length - 1) { break }
       hit = @first_hit(problem, patterns, length)
@@ -115,8 +122,10 @@ fn Search.explore(edit self, from: [Text], goal: [Text?], below: Size?) -> Outco
   :stopped(length)
 }
 
-fn Search.is_likely_to_overflow(self, level: Size) -> Bool {
-  census.estimate(@levels, level) > F64(@limit)
+fn Search.seems_above(edit self, level: Size, fill: F64) -> Bool {
+  if @levels.estimated_fill(level) <= fill { return false }
+  @levels.begin(@moves)
+  @levels.estimated_fill(level) > fill
 }
 
 // Says whether this level and those before it fit within the limit.
@@ -124,45 +133,9 @@ fn Search.fits(edit self, level: Size) -> Bool {
   if level <= @bounds.fitting { return true }
   if level >= @bounds.overflowing { return false }
 
-  is_fitting = @count_or_grow(level)
+  is_fitting = census.fits(edit @levels, level, edit @moves)
   if is_fitting { @bounds.fitting = level } else { @bounds.overflowing = level }
   is_fitting
-}
-
-// A count that doesn't settle it is tried again from one level deeper, where it's more exact.
-fn Search.count_or_grow(edit self, level: Size) -> Bool {
-  @moves.study_pairs(min(census.estimate(@levels, level), F64(@limit)))
-  var overflow_tries = 2
-  while @levels.depth() < level and not @levels.are_full() {
-    next = @levels.depth() + 1
-    is_cheap = census.estimate(@levels, next) <= cheap_share * F64(@limit)
-    if not is_cheap and level - @levels.depth() <= max_counted_levels {
-      is_likely = @is_likely_to_overflow(level)
-      if is_likely and overflow_tries > 0 {
-        if census.surely_overflows(@levels, level, @moves) { return false }
-        overflow_tries -= 1
-      }
-
-      if census.surely_fits(@levels, level, @moves) { return true }
-    }
-
-    _ = @reach(next)
-  }
-
-  @levels.depth() >= level
-}
-
-// Grows the levels up to this one, and says whether they fit within the limit.
-fn Search.reach(edit self, level: Size) -> Bool {
-  while @levels.depth() < level and not @levels.are_full() {
-    next = @levels.depth() + 1
-    likely_size = min(census.estimate(@levels, next), F64(@limit))
-    @moves.study_pairs(likely_size)
-    @levels.reserve(likely_size.to_int_clamped(0, @limit))
-    _ = @levels.reach(next, @moves)
-  }
-
-  @levels.depth() >= level
 }
 
 // Grows whichever end is cheaper, until the two add up to this length. Returns false if it turns
@@ -171,7 +144,7 @@ fn Search.deepen(edit self, edit patterns: Patterns, length: Size) -> Bool {
   while @levels.depth() + patterns.depth() < length {
     if @should_grow(patterns) {
       patterns.grow(@moves)
-    } else if not @reach(@levels.depth() + 1) {
+    } else if not @levels.reach(@levels.depth() + 1, edit @moves) {
       return false
     }
   }
@@ -207,7 +180,7 @@ fn Search.first_meeting(self, patterns: Patterns, length: Size, left: Size) -> S
 // length. The last level before the goal is the largest by far, so it's only grown in part.
 fn Search.first_hit(edit self, problem: Packed, patterns: Patterns, length: Size) -> Hit {
   left = min(min(patterns.depth(), length), 2)
-  if not @reach(length - left) { panic("the levels fit") }
+  if not @levels.reach(length - left, edit @moves) { panic("the levels fit") }
   meeting = @first_meeting(patterns, length, left) else panic("an answer has this length")
   from = if left == 2 { @levels.first_child_near(meeting, @moves) } else { meeting }
   @levels.first_hit(length - 1, from, Goal.new(problem.goal), @moves)
@@ -225,7 +198,11 @@ pub fn Search.kept(edit self, from: [Text], goal: [Text?], below: Size) -> Size 
     return @levels.size_before(hit, @moves)
   }
 
-  if @reach(last_level) { @levels.ends[last_level] } else { @levels.size_by_moves() }
+  if @levels.reach(last_level, edit @moves) {
+    @levels.ends[last_level]
+  } else {
+    @levels.size_by_moves()
+  }
 }
 
 fn Search.prepare(edit self, from: [Text], goal: [Text?]) -> Packed {

@@ -34,7 +34,9 @@ pub inline fn Candidates.push_from(edit self, children: Batch, slot: Slot, hash:
 }
 
 pub inline fn Candidates.push_all(edit self, children: Batch) {
-  for slot in 0..children.size { @push_from(children, slot, children.hash(slot)) }
+  var hashes = [u64(0); batch.capacity]
+  children.hash_all(edit hashes)
+  for slot in 0..children.size { @push_from(children, slot, hashes[slot]) }
 }
 
 // `table` is a hash table with open addressing. An entry has an arrangement's index plus one in its

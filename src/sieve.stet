@@ -47,6 +47,11 @@ pub simd fn Sieve.load(edit self, parents: Batch, moves: Moves) {
   }
 }
 
+// No move is selected for these, until the next batch is loaded.
+pub inline fn Sieve.leave_out(edit self, unwanted: Selection) {
+  @intact = @intact.without(unwanted)
+}
+
 // Deals with up to eight needed values, each of which gets a bit of a byte.
 inline fn Sieve.find_copies(edit self, lowest: u8, places: Size) {
   count = min(Int(@needed) - lowest + 1, 8)
@@ -74,9 +79,11 @@ inline fn bit_of(value: u8, lowest: u8) -> u8 {
 }
 
 // Returns the intact arrangements from which the move neither drops the last copy of a needed value
-// nor repeats an earlier move.
-pub inline fn Sieve.select(self, move: PackedMove) -> Selection {
-  var chosen = @intact
+// nor repeats an earlier move, apart from those in `unless`.
+pub inline fn Sieve.select(self, move: PackedMove, unless: Selection) -> Selection {
+  var chosen = @intact.without(unless)
+  if chosen.is_empty() { return chosen }
+
   for place in move.dropped { chosen = chosen.without(@last_copies[place]) }
   for number in move.optional { chosen = chosen.without(@unchanged[number]) }
   chosen

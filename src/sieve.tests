@@ -47,7 +47,7 @@ test "it selects a move if that loses no last copy, unless an earlier one does t
   sieve.load(parents, moves)
 
   values = List.filled_by(packed.needed, i => u8(i + 1))
-  chosen = moves.list.map(move => slots_of(sieve.select(move)))
+  chosen = moves.list.map(move => slots_of(sieve.select(move, unless: Selection.first(0))))
   for slot, row in rows {
     is_intact = values.all(value => row.has(value))
     expect slots_of(sieve.intact).has(slot) == is_intact

@@ -40,9 +40,10 @@ pub fn Offer.restart(edit self, first_move: Size, end_move: Size) {
 
 // Adds the children that a move made of the chosen parents.
 pub inline fn Offer.add(edit self, children: Batch, chosen: Selection, move: Size) {
-  var position = 0
+  var hashes = [u64(0); batch.capacity], position = 0
+  children.hash_all(edit hashes)
   chosen.each(slot => {
-    hash = children.hash(position)
+    hash = hashes[position]
     edit bucket = @buckets[shard_of(hash)]
     bucket.candidates.push_from(children, position, hash)
     bucket.steps.push(u32(move * batch.capacity + slot))

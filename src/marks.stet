@@ -1,0 +1,68 @@
+// A bit for each hash that some arrangements have. Two of them may share a bit, so there are at
+// least as many different arrangements as bits that are set.
+import ./batch { Batch, Selection }
+
+// A hash has 32 bits to choose a mark with.
+const max_words = 1 << 26
+
+const recent_count = 1 << 14
+
+// `recent` has part of the hash of some arrangements that `add_and_sift` was given.
+pub type Marks { words: List<u64>, recent: List<u32> }
+
+pub fn Marks.new(bits: Size) -> Marks {
+  Marks {
+    words: List.filled(bits.ceil_div(64).clamp(1, max_words), 0),
+    recent: List.filled(recent_count, 0),
+  }
+}
+
+pub inline fn Marks.add_all(edit self, arrangements: Batch) {
+  var hashes = [u64(0); batch.capacity]
+  arrangements.hash_all(edit hashes)
+  @add_hashes(edit hashes[..arrangements.size])
+}
+
+// Also returns those that it has probably been given before with the same tag.
+pub inline fn Marks.add_and_sift(edit self, arrangements: Batch, tag: Size) -> Selection {
+  var hashes = [u64(0); batch.capacity], is_repeat = [u8(0); batch.capacity]
+  arrangements.hash_all(edit hashes)
+  for slot, hash in hashes[..arrangements.size] {
+    check = u32(hash >> 32) ^ u32(tag)
+    is_repeat[slot] = u8(Int(replace(edit @recent[hash % recent_count], check) == check))
+  }
+
+  @add_hashes(edit hashes[..arrangements.size])
+  Selection.where_true(slot => is_repeat[slot] != 0)
+}
+
+// The marks are larger than the cache, so all of their words are asked for before any is needed.
+inline fn Marks.add_hashes(edit self, edit hashes: [u64]) {
+  edit words = @words[..]
+  size = u64(u32(words.size))
+  for edit hash in hashes {
+    hash = (u64(u32.wrap(hash)) * size) >> 26
+    words.prefetch(Int(hash >> 6))
+  }
+
+  for bit in hashes { words[bit >> 6] |= u64(1) << Int(bit & 63) }
+}
+
+// Returns how many bits are set in any of these, which have the same size, in one of some parts.
+pub simd fn count_in_part(all: [read Marks], part: Size, parts: Size) -> Int {
+  size = all[0].words.size
+  end = size * (part + 1) / parts
+  var count = 0, merged = [u64(0); 256]
+  for start in size * part / parts..end by merged.size {
+    edit own = merged[..min(merged.size, end - start)]
+    own.fill(0)
+    for marks in all {
+      words = marks.words[start..start + own.size]
+      for at, edit word in own { word |= words[at] }
+    }
+
+    for word in own { count += word.count_ones() }
+  }
+
+  count
+}
