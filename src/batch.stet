@@ -131,6 +131,13 @@ pub fn Batch.new(row_size: Size) -> Batch {
   Batch { planes: List.filled(row_size / chunk_size, [0; plane_size]), size: 0 }
 }
 
+pub inline fn Batch.row_size(self) -> Size { @planes.size * chunk_size }
+
+pub inline fn Batch.copy_from(edit self, other: Batch) {
+  @planes.copy_from(other.planes)
+  @size = other.size
+}
+
 pub fn Batch.clear(edit self) { @size = 0 }
 
 pub fn Batch.push(edit self, row: [u8]) {
@@ -209,6 +216,7 @@ pub inline fn Batch.transpose(self, edit columns: [Column]) {
   require columns.size == @planes.size * chunk_size
 
   for chunk, plane in @planes {
+    edit own = columns[chunk * chunk_size..][..chunk_size]
     for quarter in 0..4 {
       // Each half of a vector has a 16 by 16 square of its own.
       var rows = [[u8(0); vector_size]; 16]
@@ -219,8 +227,31 @@ pub inline fn Batch.transpose(self, edit columns: [Column]) {
 
       rows = zip_rows(zip_rows(zip_rows(zip_rows(rows))))
       for r in 0..16 {
-        edit part = columns[chunk * chunk_size + r][32 * quarter..32 * quarter + vector_size]
+        edit part = own[r][32 * quarter..32 * quarter + vector_size]
         for k in 0..vector_size { part[k] = rows[r][k] }
+      }
+    }
+  }
+}
+
+// This is the reverse of `transpose`.
+pub inline fn Batch.load_columns(edit self, columns: [Column]) {
+  require columns.size == @planes.size * chunk_size
+
+  for chunk, edit plane in @planes {
+    own = columns[chunk * chunk_size..][..chunk_size]
+    for quarter in 0..4 {
+      var rows = [[u8(0); vector_size]; 16]
+      for r in 0..16 {
+        part = own[r][32 * quarter..32 * quarter + vector_size]
+        for k in 0..vector_size { rows[r][k] = part[k] }
+      }
+
+      rows = zip_rows(zip_rows(zip_rows(zip_rows(rows))))
+      for r in 0..16 {
+        at = (32 * quarter + r) * chunk_size
+        for k in 0..chunk_size { plane[at + k] = rows[r][k] }
+        for k in 0..chunk_size { plane[at + 16 * chunk_size + k] = rows[r][16 + k] }
       }
     }
   }

@@ -5,9 +5,11 @@
 // gives one that's never too large. Unless the limit is close, one of those settles it for certain.
 import parallel
 import ./batch
-import ./levels { Levels }
+import ./levels { Levels, Limit }
 import ./marks { Marks }
 import ./moves { Moves }
+import ./packed { Packed }
+import ./symmetry { Symmetry }
 import ./walk { Walk }
 
 // Each worker has a set of hashes of its own, so more of them would take more memory.
@@ -37,9 +39,50 @@ pub const likely_to_overflow = 1.25
 const max_steps = 4
 const min_walked = 200.0
 
-// Says whether this level and those before it fit within the limit. Whenever a walk doesn't settle
-// it, one more level is grown.
-pub fn fits(edit levels: Levels, level: Size, edit moves: Moves) -> Bool {
+// What's known about whether one start's levels fit: they do up to `fitting`, and they don't from
+// `overflowing`. If its rows are alike, `families` is a smaller set of levels to count by.
+pub type Census {
+  fitting: Size = 0,
+  pub readonly overflowing: Int = Int.max_value(),
+  has_sought_families: Bool = false,
+  families: Levels? = none,
+}
+
+pub fn Census.new() -> Census { Census {} }
+
+// Says whether this level and those before it fit within the limit.
+pub fn Census.fits(
+  edit self,
+  edit levels: Levels,
+  level: Size,
+  problem: Packed,
+  edit moves: Moves,
+) -> Bool {
+  if level <= max(@fitting, levels.depth()) { return true }
+  if level >= @overflowing or levels.are_full() { return false }
+
+  if not @has_sought_families and levels.estimate(level) >= min_walked {
+    @has_sought_families = true
+    @families = families_of(problem, moves, levels.limit)
+  }
+
+  by_families = if edit @families is some(own) { settle(edit own, level, edit moves) } else { none }
+  is_fitting =
+    by_families else settle(edit levels, level, edit moves) else panic("whole levels settle it")
+  if is_fitting { @fitting = level } else { @overflowing = level }
+  is_fitting
+}
+
+// If no more than their limit of them are kept, the whole levels fit. If more than that many are of
+// full size, they don't.
+fn families_of(problem: Packed, moves: Moves, limit: Limit) -> Levels? {
+  alike = try Symmetry.find(problem, moves)
+  Levels.new(problem, moves, try Limit.of(limit / alike.family_size()), alike)
+}
+
+// Says whether the levels fit up to this one. Whenever a walk doesn't settle it, one more level is
+// grown. Only levels of families can leave it unsettled.
+fn settle(edit levels: Levels, level: Size, edit moves: Moves) -> Bool? {
   var overflow_tries = 2
   while levels.depth() < level and not levels.are_full() {
     next = levels.depth() + 1
@@ -64,7 +107,15 @@ pub fn fits(edit levels: Levels, level: Size, edit moves: Moves) -> Bool {
     _ = levels.reach(next, edit moves)
   }
 
-  levels.depth() >= level
+  if levels.depth() >= level { return true }
+  if levels.symmetry is none { return false }
+
+  // Some of the families that filled the levels may be small, or be kept more than once.
+  if overflow_tries > 0 and surely_overflows(levels, min(level, levels.depth() + 2), moves) {
+    false
+  } else {
+    none
+  }
 }
 
 // Returns true only if this level and those before it fit.

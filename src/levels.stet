@@ -4,12 +4,13 @@
 // That order decides which of several shortest answers is given, and so what a seed generates. It
 // doesn't depend on where the goal wants its bytes, so searches can share their levels.
 import parallel
-import ./batch { Batch, Goal, Selection }
+import ./batch { Batch, Column, Goal, Selection }
 import ./moves { Moves }
 import ./packed { Packed }
 import ./pairs { Sequels, no_move }
 import ./sieve { Sieve }
-import ./store { Offer, Store }
+import ./store { Offer, Store, step_of }
+import ./symmetry { Symmetry }
 
 // The number of arrangements that a search may keep.
 pub type Limit = Int where 1 <= it <= store.max_size
@@ -32,6 +33,9 @@ pub type Levels {
   pub readonly needed: u8,
   pub readonly limit: Limit,
 
+  // With this, the levels only have one or a few of each family. They're then just for counting.
+  pub readonly symmetry: Symmetry?,
+
   // For each whole level, how many arrangements it and those before it have. None is over the
   // limit.
   pub readonly ends: List<Size>,
@@ -47,11 +51,17 @@ pub type Levels {
   scratch: Task,
 }
 
-pub fn Levels.new(problem: Packed, moves: Moves, limit: Limit) -> Levels {
+pub fn Levels.new(
+  problem: Packed,
+  moves: Moves,
+  limit: Limit,
+  symmetry: Symmetry? = none,
+) -> Levels {
   Levels {
     store: Store.new(problem.start),
     needed: problem.needed,
     limit,
+    symmetry,
     ends: if problem.is_intact() { [1] } else { [1, 1] },
     grown: [],
     next: if problem.is_intact() { 0 } else { 1 },
@@ -62,10 +72,6 @@ pub fn Levels.new(problem: Packed, moves: Moves, limit: Limit) -> Levels {
   }
 }
 
-pub fn Levels.are_for(self, problem: Packed) -> Bool {
-  @needed == problem.needed and @store.row(0) == problem.start
-}
-
 // Returns the number of the last whole level.
 pub fn Levels.depth(self) -> Size { @ends.size - 1 }
 
@@ -74,6 +80,13 @@ pub fn Levels.start_of(self, level: Size) -> Size {
 }
 
 pub fn Levels.size_of(self, level: Size) -> Size { @ends[level] - @start_of(level) }
+
+// Returns the number of the packed move that's known to lead to this arrangement, or `no_move`.
+pub inline fn Levels.last_move(self, index: Size) -> u32 { last_move(@store, @symmetry, index) }
+
+inline fn last_move(store: Store, alike: Symmetry?, index: Size) -> u32 {
+  if index == 0 or alike is not none { no_move } else { store.move_to(index) }
+}
 
 // Says whether the level after the last whole one has turned out not to fit.
 pub fn Levels.are_full(self) -> Bool { @store.size() > @limit }
@@ -155,7 +168,7 @@ fn Levels.grow(edit self, most: Size, moves: Moves) {
     count += 1
   }
 
-  make_offers(edit @tasks[..count], edit @offers[..count], @store, moves)
+  make_offers(edit @tasks[..count], edit @offers[..count], @store, @symmetry, moves)
   for number, first_child in @store.add_all(@offers[..count]) {
     task = @tasks[number]
     if task.first_move == 0 {
@@ -166,11 +179,20 @@ fn Levels.grow(edit self, most: Size, moves: Moves) {
   if @next == end and not @are_full() { @ends.push(@store.size()) }
 }
 
-fn make_offers(edit tasks: [Task], edit offers: [Offer], store: Store, moves: Moves) {
+fn make_offers(
+  edit tasks: [Task],
+  edit offers: [Offer],
+  store: Store,
+  alike: Symmetry?,
+  moves: Moves,
+) {
   if tasks.size * moves.list.size < 300 {
-    for k in 0..tasks.size { tasks[k].make_children(edit offers[k], store, moves) }
+    for k in 0..tasks.size { tasks[k].make_children(edit offers[k], store, alike, moves) }
   } else {
-    parallel.each_index(tasks.size, k => tasks[k].make_children(edit offers[k], store, moves))
+    parallel.each_index(
+      tasks.size,
+      k => tasks[k].make_children(edit offers[k], store, alike, moves),
+    )
   }
 }
 
@@ -252,6 +274,7 @@ type Task {
   sieve: Sieve,
   repeats: Sequels = Sequels.new(),
   children: Batch,
+  columns: List<Column> = [],
 }
 
 fn Task.new(moves: Moves, needed: u8) -> Task {
@@ -284,21 +307,45 @@ fn Task.load(edit self, store: Store, start: Size, end: Size, moves: Moves) {
   }
 }
 
-simd fn Task.make_children(edit self, edit offer: Offer, store: Store, moves: Moves) {
-  last_moves =
-    @indexes[..@parents.size].map(at => if at == 0 { no_move } else { store.move_to(at) })
-  @repeats.load(moves.pairs.repeats, last_moves)
-
+simd fn Task.make_children(
+  edit self,
+  edit offer: Offer,
+  store: Store,
+  alike: Symmetry?,
+  moves: Moves,
+) {
+  @repeats.load(
+    moves.pairs.repeats,
+    @indexes[..@parents.size].map(at => last_move(store, alike, at)),
+  )
   offer.restart(@first_move, @end_move)
+
+  var steps = [u32(0); batch.capacity]
+  @children.clear()
   for number in @first_move..@end_move {
     move = moves.list[number]
     chosen = @sieve.select(move, unless: @repeats.of(number))
     if chosen.is_empty() { continue }
+    if @children.size + chosen.count() > batch.capacity {
+      @offer_children(edit offer, steps, alike)
+    }
 
-    @children.clear()
+    var position = @children.size
+    chosen.each(slot => {
+      steps[position] = step_of(number, slot)
+      position += 1
+    })
+
     @children.add_children(@parents, chosen, move.shuffle)
-    offer.add(@children, chosen, number)
   }
+
+  @offer_children(edit offer, steps, alike)
+}
+
+inline fn Task.offer_children(edit self, edit offer: Offer, steps: [u32], alike: Symmetry?) {
+  if alike is some(rows) { _ = rows.sort_rows(edit @children, edit @columns) }
+  offer.add(@children, steps)
+  @children.clear()
 }
 
 simd fn Task.first_hit(edit self, goal: Goal, moves: Moves) -> Hit? {

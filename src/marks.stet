@@ -7,7 +7,7 @@ const max_words = 1 << 26
 
 const recent_count = 1 << 14
 
-// `recent` has part of the hash of some arrangements that `add_and_sift` was given.
+// `recent` has part of the hash of some arrangements that `repeats_in` was given.
 pub type Marks { words: List<u64>, recent: List<u32> }
 
 pub fn Marks.new(bits: Size) -> Marks {
@@ -17,14 +17,25 @@ pub fn Marks.new(bits: Size) -> Marks {
   }
 }
 
-pub inline fn Marks.add_all(edit self, arrangements: Batch) {
-  var hashes = [u64(0); batch.capacity]
+pub inline fn Marks.add(edit self, arrangements: Batch, chosen: Selection) {
+  var hashes = [u64(0); batch.capacity], bits = [u32(0); batch.capacity], count = 0
   arrangements.hash_all(edit hashes)
-  @add_hashes(edit hashes[..arrangements.size])
+
+  // The marks are larger than the cache, so all of their words are asked for before any is needed.
+  edit words = @words[..]
+  size = u64(u32(words.size))
+  chosen.each(slot => {
+    bit = u32.wrap((u64(u32.wrap(hashes[slot])) * size) >> 26)
+    words.prefetch(bit >> 6)
+    bits[count] = bit
+    count += 1
+  })
+
+  for bit in bits[..count] { words[bit >> 6] |= u64(1) << Int(bit & 63) }
 }
 
-// Also returns those that it has probably been given before with the same tag.
-pub inline fn Marks.add_and_sift(edit self, arrangements: Batch, tag: Size) -> Selection {
+// Returns those of the arrangements that it has probably been asked about lately with the same tag.
+pub inline fn Marks.repeats_in(edit self, arrangements: Batch, tag: Size) -> Selection {
   var hashes = [u64(0); batch.capacity], is_repeat = [u8(0); batch.capacity]
   arrangements.hash_all(edit hashes)
   for slot, hash in hashes[..arrangements.size] {
@@ -32,20 +43,7 @@ pub inline fn Marks.add_and_sift(edit self, arrangements: Batch, tag: Size) -> S
     is_repeat[slot] = u8(Int(replace(edit @recent[hash % recent_count], check) == check))
   }
 
-  @add_hashes(edit hashes[..arrangements.size])
   Selection.where_true(slot => is_repeat[slot] != 0)
-}
-
-// The marks are larger than the cache, so all of their words are asked for before any is needed.
-inline fn Marks.add_hashes(edit self, edit hashes: [u64]) {
-  edit words = @words[..]
-  size = u64(u32(words.size))
-  for edit hash in hashes {
-    hash = (u64(u32.wrap(hash)) * size) >> 26
-    words.prefetch(Int(hash >> 6))
-  }
-
-  for bit in hashes { words[bit >> 6] |= u64(1) << Int(bit & 63) }
 }
 
 // Returns how many bits are set in any of these, which have the same size, in one of some parts.

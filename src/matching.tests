@@ -1,6 +1,6 @@
 import random
-import ./batch { Batch, Selection }
-import ./store { Offer }
+import ./batch { Batch }
+import ./store { Offer, step_of }
 
 const places = 7
 
@@ -18,7 +18,7 @@ test "the first match is found, in whichever block it is" (seed: u32) {
     for _ in 0..100 { rows.push(random_row(edit rng)) }
     var offer = Offer.new()
     offer.restart(0, 1)
-    offer.add(rows, Selection.first(100), 0)
+    offer.add(rows, List.filled_by(100, slot => step_of(0, slot)))
     _ = store.add_all([offer])
   }
 

@@ -31,6 +31,11 @@ pub fn Packed.new(from: [Text], goal: [Text?]) -> Packed {
   }
 }
 
+// Says whether a search reaches the same arrangements from both.
+pub fn Packed.has_levels_of(self, other: Packed) -> Bool {
+  @start == other.start and @needed == other.needed and @digits == other.digits
+}
+
 // Says whether the start has every value that the goal needs.
 pub fn Packed.is_intact(self) -> Bool {
   Set.of(@start).count(value => 1 <= value <= @needed) == @needed

@@ -3,7 +3,7 @@
 //
 // To try a length it searches from both ends, and so it only has to go about half as deep.
 import ./batch { Goal }
-import ./census
+import ./census { Census }
 import ./levels { Hit, Levels, Limit }
 import ./matching
 import ./moves { Moves }
@@ -48,11 +48,9 @@ pub type Search {
   limit: Limit,
   moves: Moves,
   levels: Levels,
-  bounds: Bounds,
+  census: Census,
+  problem: Packed,
 }
-
-// The levels are known to fit within the limit up to `fitting`, and not to from `overflowing`.
-data Bounds { fitting: Size = 0, overflowing: Int = Int.max_value() }
 
 pub fn Search.new(puzzle: Puzzle, limit: Limit) -> Search {
   problem = Packed.new(puzzle.start, puzzle.goal)
@@ -62,7 +60,8 @@ pub fn Search.new(puzzle: Puzzle, limit: Limit) -> Search {
     limit,
     levels: Levels.new(problem, moves, limit),
     moves,
-    bounds: Bounds {},
+    census: Census.new(),
+    problem,
   }
 }
 
@@ -99,19 +98,19 @@ fn Search.explore(
   below: Size?,
   doubtful_fill: F64,
 ) -> Outcome {
-  problem = @prepare(from, goal)
-  var patterns = Patterns.new(problem.goal)
+  @prepare(from, goal)
+  var patterns = Patterns.new(@problem.goal)
   if below == 0 { return :stopped(0) }
   if @first_meeting(patterns, 0, 0) is not none { return :found([]) }
 
   patterns.grow(@moves)
   var length: Size = 1
-  while length != below and length <= @bounds.overflowing {
+  while length != below and length <= @census.overflowing {
     if @seems_above(length - 1, doubtful_fill) and not @fits(length - 1) { break }
     if not @deepen(edit patterns, length) { break }
     if @first_meeting(patterns, length, min(patterns.depth(), length)) is not none {
       if not @fits(length - 1) { break }
-      hit = @first_hit(problem, patterns, length)
+      hit = @first_hit(patterns, length)
       return :found(@levels.answer(hit, @moves))
     }
 
@@ -130,12 +129,7 @@ fn Search.seems_above(edit self, level: Size, fill: F64) -> Bool {
 
 // Says whether this level and those before it fit within the limit.
 fn Search.fits(edit self, level: Size) -> Bool {
-  if level <= @bounds.fitting { return true }
-  if level >= @bounds.overflowing { return false }
-
-  is_fitting = census.fits(edit @levels, level, edit @moves)
-  if is_fitting { @bounds.fitting = level } else { @bounds.overflowing = level }
-  is_fitting
+  @census.fits(edit @levels, level, @problem, edit @moves)
 }
 
 // Grows whichever end is cheaper, until the two add up to this length. Returns false if it turns
@@ -178,12 +172,12 @@ fn Search.first_meeting(self, patterns: Patterns, length: Size, left: Size) -> S
 
 // Returns the end of the answer that growing the levels comes to first, of those of the shortest
 // length. The last level before the goal is the largest by far, so it's only grown in part.
-fn Search.first_hit(edit self, problem: Packed, patterns: Patterns, length: Size) -> Hit {
+fn Search.first_hit(edit self, patterns: Patterns, length: Size) -> Hit {
   left = min(min(patterns.depth(), length), 2)
   if not @levels.reach(length - left, edit @moves) { panic("the levels fit") }
   meeting = @first_meeting(patterns, length, left) else panic("an answer has this length")
   from = if left == 2 { @levels.first_child_near(meeting, @moves) } else { meeting }
-  @levels.first_hit(length - 1, from, Goal.new(problem.goal), @moves)
+  @levels.first_hit(length - 1, from, Goal.new(@problem.goal), @moves)
 }
 
 // Returns how many arrangements the same search keeps if it only goes forward, and stops as soon as
@@ -193,7 +187,7 @@ pub fn Search.kept(edit self, from: [Text], goal: [Text?], below: Size) -> Size 
   if @answer(from, goal, below) is some(answer) and answer.size <= last_level {
     if answer.is_empty() { return 1 }
     level = answer.size - 1
-    wanted = Goal.new(Packed.new(from, goal).goal)
+    wanted = Goal.new(@problem.goal)
     hit = @levels.first_hit(level, @levels.start_of(level), wanted, @moves)
     return @levels.size_before(hit, @moves)
   }
@@ -205,14 +199,13 @@ pub fn Search.kept(edit self, from: [Text], goal: [Text?], below: Size) -> Size 
   }
 }
 
-fn Search.prepare(edit self, from: [Text], goal: [Text?]) -> Packed {
+fn Search.prepare(edit self, from: [Text], goal: [Text?]) {
   problem = Packed.new(from, goal)
-  has_same_moves = @moves.places == from.size * problem.digits
-  if not has_same_moves { @moves = Moves.new(@allowed, from.size, problem.digits) }
-  if not has_same_moves or not @levels.are_for(problem) {
+  if problem.digits != @problem.digits { @moves = Moves.new(@allowed, from.size, problem.digits) }
+  if not problem.has_levels_of(@problem) {
     @levels = Levels.new(problem, @moves, @limit)
-    @bounds = Bounds {}
+    @census = Census.new()
   }
 
-  problem
+  @problem = problem
 }

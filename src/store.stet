@@ -3,7 +3,7 @@
 // Threads can't share a table that they all write to, so the arrangements are divided into shards
 // by their hash. Each shard goes through its candidates in order, and the new ones are then put
 // back in the order of all. So the result is the same as if they had been added one by one.
-import ./batch { Batch, Selection, Slot }
+import ./batch { Batch, Slot }
 import ./seen { Candidates, Seen }
 
 // A location has room for this many, with plenty to spare for one shard that's larger than the
@@ -38,17 +38,18 @@ pub fn Offer.restart(edit self, first_move: Size, end_move: Size) {
   }
 }
 
-// Adds the children that a move made of the chosen parents.
-pub inline fn Offer.add(edit self, children: Batch, chosen: Selection, move: Size) {
-  var hashes = [u64(0); batch.capacity], position = 0
+// Returns the step that reaches a child, by the number of a packed move and its parent's slot.
+pub inline fn step_of(move: Size, slot: Slot) -> u32 { u32(move * batch.capacity + slot) }
+
+// `steps` has an item for each child.
+pub inline fn Offer.add(edit self, children: Batch, steps: [u32]) {
+  var hashes = [u64(0); batch.capacity]
   children.hash_all(edit hashes)
-  chosen.each(slot => {
-    hash = hashes[position]
-    edit bucket = @buckets[shard_of(hash)]
-    bucket.candidates.push_from(children, position, hash)
-    bucket.steps.push(u32(move * batch.capacity + slot))
-    position += 1
-  })
+  for slot, step in steps[..children.size] {
+    edit bucket = @buckets[shard_of(hashes[slot])]
+    bucket.candidates.push_from(children, slot, hashes[slot])
+    bucket.steps.push(step)
+  }
 }
 
 fn Offer.size(self) -> Int { @buckets.sum(bucket => bucket.steps.size) }

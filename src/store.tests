@@ -1,4 +1,5 @@
 import random
+import ./batch { Selection }
 
 fn row_of(number: Int) -> List<u8> {
   var row = List.filled(batch.chunk_size, u8(0))
@@ -20,14 +21,15 @@ test "offers are added as if their children came one by one" (seed: u32) {
       for move in 5..11 {
         is_chosen = List.filled_by(batch.capacity, _ => rng.chance(0.5))
         chosen = Selection.where_true(slot => is_chosen[slot])
-        var children = Batch.new(batch.chunk_size)
+        var children = Batch.new(batch.chunk_size), steps = List<u32>()
         chosen.each(slot => {
           number = rng.below(5000)
           children.push(row_of(number))
+          steps.push(step_of(move, slot))
           if not model.has(number) { model[number] = (move, slot) }
         })
 
-        offer.add(children, chosen, move)
+        offer.add(children, steps)
       }
 
       offers.push(offer)

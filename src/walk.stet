@@ -1,11 +1,11 @@
 // One worker's share of the arrangements that are a few moves past the last whole level. It goes
 // depth first, a batch at a time, and keeps none of them. So it comes to some more than once, but
 // it comes to every one that hasn't lost a needed byte.
-import ./batch { Batch, Selection }
+import ./batch { Batch, Column, Selection }
 import ./levels { Levels }
 import ./marks { Marks }
 import ./moves { Moves }
-import ./pairs { Sequels, no_move }
+import ./pairs { Sequels }
 import ./sieve { Sieve }
 
 // A level is taken in pieces of this size, in a scattered order. Neighbors have many descendants in
@@ -37,6 +37,8 @@ pub type Walk {
 
   // If it has no marks, it only counts.
   pub readonly marks: Marks?,
+  sorted: Batch,
+  columns: List<Column> = [],
 
   // A walk that counts has to count the arrangements that have lost a byte too. It may not come to
   // those in another order, so it makes the reordered children here just to see if they have.
@@ -57,6 +59,7 @@ pub fn Walk.new(
     stages: List.filled_by(steps + 1, _ => Stage.new(levels, moves)),
     pieces: Pieces.new(levels.size_of(levels.depth()), worker, workers),
     marks,
+    sorted: Batch.new(moves.row_size),
     reordered: Stage.new(levels, moves),
   }
 }
@@ -69,10 +72,10 @@ pub fn Walk.run(edit self, levels: Levels, moves: Moves, quota: Int) {
   @cutoff = 2 * quota
   while @made <= quota and not @is_done() {
     @load(levels, moves)
-    @empty_stage(0, moves)
+    @empty_stage(0, levels, moves)
   }
 
-  for depth in 1..=@steps { @empty_stage(depth, moves) }
+  for depth in 1..=@steps { @empty_stage(depth, levels, moves) }
   @count_reordered(moves)
 }
 
@@ -83,7 +86,7 @@ fn Walk.load(edit self, levels: Levels, moves: Moves) {
     start = levels.start_of(levels.depth()) + piece * piece_size
     for index in start..min(start + piece_size, levels.ends[levels.depth()]) {
       first.batch.push(levels.store.row(index))
-      last_moves.push(if index == 0 { no_move } else { levels.store.move_to(index) })
+      last_moves.push(levels.last_move(index))
     }
   }
 
@@ -92,16 +95,15 @@ fn Walk.load(edit self, levels: Levels, moves: Moves) {
 }
 
 // Passes the children of one stage on to the next, which is emptied in turn whenever it's full.
-simd fn Walk.empty_stage(edit self, depth: Size, moves: Moves) {
-  edit stage = @stages[depth]
-  if stage.batch.size == 0 { return }
+simd fn Walk.empty_stage(edit self, depth: Size, levels: Levels, moves: Moves) {
+  if @stages[depth].batch.size == 0 { return }
 
+  @mark(depth, levels)
   if depth < @steps {
+    edit stage = @stages[depth]
     stage.sieve.load(stage.batch, moves)
-    if edit @marks is some(own) { stage.sieve.leave_out(own.add_and_sift(stage.batch, depth)) }
-    @make_children(depth, moves)
-  } else if edit @marks is some(own) {
-    own.add_all(stage.batch)
+    if edit @marks is some(own) { stage.sieve.leave_out(own.repeats_in(stage.batch, depth)) }
+    @make_children(depth, levels, moves)
   }
 
   @stages[depth].batch.clear()
@@ -109,7 +111,20 @@ simd fn Walk.empty_stage(edit self, depth: Size, moves: Moves) {
   @stages[depth].reorders.clear()
 }
 
-inline fn Walk.make_children(edit self, depth: Size, moves: Moves) {
+// Where there are families, it marks each one that's of full size as one arrangement.
+inline fn Walk.mark(edit self, depth: Size, levels: Levels) {
+  edit own = @marks else return
+  waiting = @stages[depth].batch
+  if levels.symmetry is some(alike) {
+    @sorted.copy_from(waiting)
+    untied = alike.sort_rows(edit @sorted, edit @columns)
+    own.add(@sorted, untied)
+  } else {
+    own.add(waiting, Selection.first(waiting.size))
+  }
+}
+
+inline fn Walk.make_children(edit self, depth: Size, levels: Levels, moves: Moves) {
   is_last = depth + 1 == @steps
   is_counting = @marks is none
   for number, move in moves.list {
@@ -125,7 +140,7 @@ inline fn Walk.make_children(edit self, depth: Size, moves: Moves) {
 
     if chosen.is_empty() or (is_last and is_counting) { continue }
     if @stages[depth + 1].batch.size + chosen.count() > batch.capacity {
-      @empty_stage(depth + 1, moves)
+      @empty_stage(depth + 1, levels, moves)
       if @made > @cutoff { return }
     }
 
