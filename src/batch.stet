@@ -291,7 +291,7 @@ pub inline fn Batch.find(self, goal: Goal) -> Slot? {
   none
 }
 
-inline fn Batch.meets(self, slot: Slot, goal: Goal) -> Bool {
+pub inline fn Batch.meets(self, slot: Slot, goal: Goal) -> Bool {
   for part in goal.chunks {
     plane = @planes[part.chunk]
     at = slot * chunk_size

@@ -196,6 +196,8 @@ fn make_offers(
   }
 }
 
+pub fn Levels.has_children_of(self, parent: Size) -> Bool { parent < @next }
+
 // Returns an index that none of this arrangement's children comes before, unless an earlier batch
 // has the same child.
 pub fn Levels.first_child_near(edit self, parent: Size, moves: Moves) -> Size {
@@ -225,16 +227,18 @@ pub fn Levels.first_hit(edit self, level: Size, from: Size, goal: Goal, moves: M
   }
 }
 
-pub fn Levels.answer(edit self, hit: Hit, moves: Moves) -> List<Size> {
-  var answer: List<Size> = [moves.list[hit.move].index], at = hit.parent
+// Returns the puzzle's moves that lead to this arrangement, and then those of the packed moves with
+// these numbers.
+pub fn Levels.answer(edit self, index: Size, numbers: [Size], moves: Moves) -> List<Size> {
+  var backward = numbers.reversed(), at = index
   while at != 0 {
-    answer.push(moves.list[@store.move_to(at)].index)
+    backward.push(@store.move_to(at))
     parents = @batch_before(at)
     @scratch.load(@store, parents.start, parents.end, moves)
     at = @scratch.indexes[@store.parent_slot(at)]
   }
 
-  answer.reversed()
+  backward.reversed().map(number => moves.list[number].index)
 }
 
 // Returns the batch that has the parent of an arrangement other than the start.

@@ -85,6 +85,14 @@ pub fn Moves.study_pairs(edit self, arrangements: F64) {
   }
 }
 
+// Returns the shuffle that undoes a move.
+pub fn Moves.undoing(self, move: PackedMove) -> Shuffle {
+  require not @can_lose_bytes
+
+  changes = move.changes.map(change => Change { to: change.from, from: change.to })
+  Shuffle.new(sources_of(changes, @places, @row_size))
+}
+
 fn changes_of(move: Move, digits: Size) -> List<Change> {
   var changes = List<Change>()
   for digit in 0..digits {

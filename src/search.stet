@@ -4,12 +4,13 @@
 // To try a length it searches from both ends, and so it only has to go about half as deep.
 import ./batch { Goal }
 import ./census { Census }
-import ./levels { Hit, Levels, Limit }
+import ./levels { Levels, Limit }
 import ./matching
 import ./moves { Moves }
 import ./packed { Packed }
 import ./patterns { Patterns }
 import ./puzzle { Move, Puzzle }
+import ./ties
 
 // By default the limit is as many arrangements as would take this much memory, at their size plus
 // the overhead, or this many shuffles of a chunk if every move were made on each.
@@ -110,8 +111,7 @@ fn Search.explore(
     if not @deepen(edit patterns, length) { break }
     if @first_meeting(patterns, length, min(patterns.depth(), length)) is not none {
       if not @fits(length - 1) { break }
-      hit = @first_hit(patterns, length)
-      return :found(@levels.answer(hit, @moves))
+      return :found(@first_answer(patterns, length))
     }
 
     if @levels.size_of(min(length, @levels.depth())) == 0 { return :impossible }
@@ -170,14 +170,23 @@ fn Search.first_meeting(self, patterns: Patterns, length: Size, left: Size) -> S
   )
 }
 
-// Returns the end of the answer that growing the levels comes to first, of those of the shortest
-// length. The last level before the goal is the largest by far, so it's only grown in part.
-fn Search.first_hit(edit self, patterns: Patterns, length: Size) -> Hit {
+// Returns the answer that growing the levels comes to first, of those of the shortest length. The
+// last level before the goal is the largest by far, so it's grown in part or not at all.
+fn Search.first_answer(edit self, patterns: Patterns, length: Size) -> List<Size> {
   left = min(min(patterns.depth(), length), 2)
   if not @levels.reach(length - left, edit @moves) { panic("the levels fit") }
-  meeting = @first_meeting(patterns, length, left) else panic("an answer has this length")
-  from = if left == 2 { @levels.first_child_near(meeting, @moves) } else { meeting }
-  @levels.first_hit(length - 1, from, Goal.new(@problem.goal), @moves)
+  nearest = @first_meeting(patterns, length, left) else panic("an answer has this length")
+  goal = Goal.new(@problem.goal)
+
+  if left == 2 and not @moves.can_lose_bytes and not @levels.has_children_of(nearest) {
+    if ties.first_ending(@levels, nearest, goal, @moves) is some(ending) {
+      return @levels.answer(ending.parent, [ending.first, ending.second], @moves)
+    }
+  }
+
+  from = if left == 2 { @levels.first_child_near(nearest, @moves) } else { nearest }
+  hit = @levels.first_hit(length - 1, from, goal, @moves)
+  @levels.answer(hit.parent, [hit.move], @moves)
 }
 
 // Returns how many arrangements the same search keeps if it only goes forward, and stops as soon as

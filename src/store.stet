@@ -76,6 +76,10 @@ pub inline fn Store.row(self, index: Size) -> [u8] {
   @shards[location % shard_count].seen.row(location / shard_count)
 }
 
+pub fn Store.has(self, row: [u8]) -> Bool {
+  @shards[shard_of(batch.hash_of(row))].seen.find(row) is not none
+}
+
 // Returns the number of the packed move that first reached an arrangement other than the start.
 pub inline fn Store.move_to(self, index: Size) -> u32 { @origins[index].step / batch.capacity }
 
