@@ -18,10 +18,10 @@ const workers = 4
 // With more marks for each arrangement that's needed, fewer share one. It takes the most that stay
 // in the cache, within these bounds, and more than the fewest if there may be few arrangements to
 // spare.
-const cached_marks = 1 << 24
-const fewest_marks_each = 2
+const cached_marks = 1 << 23
+const fewest_marks_each = 3
 const close_marks_each = 4
-const most_marks_each = 16
+const most_marks_each = 8
 
 // It gives up on finding enough different hashes after this many tries for each that it needs.
 const max_tries_each = 12

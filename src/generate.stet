@@ -4,7 +4,7 @@
 import random { Rng }
 import ./batch
 import ./exercise { Exercise }
-import ./puzzle { Puzzle, solves, zero }
+import ./puzzle { Move, Puzzle, solves, zero }
 import ./levels { Limit }
 import ./search { Search }
 
@@ -58,6 +58,10 @@ data Query { goal: List<Text?>, below: Size }
 type Generator {
   puzzle: Puzzle,
   old_goal: List<Text?>,
+
+  // Most walks are thrown away, so they're made on positions in `labels`, where zero comes first.
+  labels: List<Text>,
+  start: List<Size>,
   moves_by_kind: List<List<Size>>,
   rng: Rng,
   searcher: Search,
@@ -71,8 +75,12 @@ fn Generator.new(puzzle: Puzzle, seed: u64, limit: Limit) -> Generator {
   var kinds = Map<Text, List<Size>>()
   for index, move in puzzle.moves { kinds.get_or_insert(move.kind(), []).push(index) }
 
+  var numbers = Map<Text, Size>.of_pairs([(zero, 0)])
+  start = puzzle.start.map(label => numbers.get_or_insert(label, numbers.size))
   Generator {
     puzzle,
+    labels: numbers.keys(),
+    start,
     old_goal: puzzle.goal,
     moves_by_kind: kinds.values(),
     rng: random.new(seed),
@@ -111,20 +119,33 @@ fn Generator.has_work_left(edit self) -> Bool {
 
 // Adds moves until the walk has this many, and makes what it leaves the goal.
 fn Generator.extend(edit self, edit walk: List<Size>, steps: Steps) {
-  var arrangement = @puzzle.after(walk)
+  var arrangement = copy @start
+  for step in walk { arrangement = moved(arrangement, @puzzle.moves[step]) }
+
   while walk.size < steps {
     choices = List.filled_by(moves_to_choose_from, _ => @random_move())
-    best = choices.max_by(index => Set.of(@puzzle.moves[index].apply(arrangement)).size) else {
+    best = choices.max_by(index => @label_count(moved(arrangement, @puzzle.moves[index]))) else {
       panic("there are moves to choose from")
     }
 
     walk.push(best)
-    arrangement = @puzzle.moves[best].apply(arrangement)
+    arrangement = moved(arrangement, @puzzle.moves[best])
   }
 
   for place, edit wanted in @puzzle.goal {
-    if wanted is not none { wanted = arrangement[place] }
+    if wanted is not none { wanted = @labels[arrangement[place]] }
   }
+}
+
+fn moved(arrangement: [Size], move: Move) -> List<Size> {
+  move.sources.map(source => if source is some(from) { arrangement[from] } else { 0 })
+}
+
+// Returns how many different labels an arrangement has.
+fn Generator.label_count(self, arrangement: [Size]) -> Int {
+  var is_present = List.filled(@labels.size, false)
+  for label in arrangement { is_present[label] = true }
+  is_present.count(each => each)
 }
 
 fn Generator.random_move(edit self) -> Size {

@@ -18,20 +18,17 @@ pub fn Marks.new(bits: Size) -> Marks {
 }
 
 pub inline fn Marks.add(edit self, arrangements: Batch, chosen: Selection) {
-  var hashes = [u64(0); batch.capacity], bits = [u32(0); batch.capacity], count = 0
+  var hashes = [u64(0); batch.capacity], bits = [u32(0); batch.capacity]
   arrangements.hash_all(edit hashes)
+  size = u64(u32(@words.size))
+  for slot in 0..batch.capacity {
+    bits[slot] = u32.wrap((u64(u32.wrap(hashes[slot])) * size) >> 26)
+  }
 
   // The marks are larger than the cache, so all of their words are asked for before any is needed.
   edit words = @words[..]
-  size = u64(u32(words.size))
-  chosen.each(slot => {
-    bit = u32.wrap((u64(u32.wrap(hashes[slot])) * size) >> 26)
-    words.prefetch(bit >> 6)
-    bits[count] = bit
-    count += 1
-  })
-
-  for bit in bits[..count] { words[bit >> 6] |= u64(1) << Int(bit & 63) }
+  for bit in bits[..arrangements.size] { words.prefetch(bit >> 6) }
+  chosen.each(slot => { words[bits[slot] >> 6] |= u64(1) << Int(bits[slot] & 63) })
 }
 
 // Returns those of the arrangements that it has probably been asked about lately with the same tag.

@@ -1,8 +1,12 @@
 // Which moves needn't be made straight after which others, since there's another way to the same
 // arrangement. That's found by making every pair of moves on bytes that are all different.
+import parallel
 import ./batch { Batch, Count, Selection }
 import ./moves { Moves, PackedMove, nowhere, tracked_places }
 import ./seen { Candidates, Seen }
+
+// With fewer moves than this, finding the pairs isn't worth starting threads for.
+const min_shared_moves = 100
 
 // The last move of an arrangement that a search starts from.
 pub const no_move = u32.max_value()
@@ -23,40 +27,65 @@ pub fn Pairs.unknown() -> Pairs { Pairs { repeats: [], reorders: [] } }
 
 pub fn Pairs.are_known(self) -> Bool { not @repeats.is_empty() }
 
-pub simd fn Pairs.new(moves: Moves) -> Pairs {
+pub fn Pairs.new(moves: Moves) -> Pairs {
   count = moves.list.size
-  var pairs = Pairs { repeats: List.filled(count, []), reorders: List.filled(count, []) }
+  var pairs = Pairs.with_room(count)
   if moves.places > 255 { return pairs }
 
-  // The unmoved bytes get index 0, and each move's child gets its number plus one.
-  start = List.filled_by(moves.row_size, at => if at < moves.places { u8(at + 1) } else { 0 })
-  var seen = Seen.new(start.size), unmoved = Batch.new(start.size)
-  unmoved.push(start)
-  seen.add(start)
-  var firsts = List.filled(count.ceil_div(batch.capacity), Batch.new(start.size))
-  for number, move in moves.list {
-    firsts[number / batch.capacity].add_children(unmoved, Selection.first(1), move.shuffle)
+  // Pairs that do the same have the same hash, so each core can take those with some of the hashes.
+  parts = if count < min_shared_moves { 1 } else { 4 }
+  for part in parallel.filled_by(parts, part => pairs_in_part(moves, part, parts)) {
+    for first in 0..count {
+      pairs.repeats[first].extend(part.repeats[first])
+      pairs.reorders[first].extend(part.reorders[first])
+    }
   }
 
-  var candidates = Candidates.new()
-  for each in firsts { candidates.push_all(each) }
+  pairs
+}
+
+fn Pairs.with_room(count: Size) -> Pairs {
+  Pairs { repeats: List.filled(count, []), reorders: List.filled(count, []) }
+}
+
+simd fn pairs_in_part(moves: Moves, part: Size, parts: Size) -> Pairs {
+  // The unmoved bytes get index 0, and each move's child gets its number plus one.
+  count = moves.list.size
+  start = List.filled_by(moves.row_size, at => if at < moves.places { u8(at + 1) } else { 0 })
+  var seen = Seen.new(start.size), unmoved = Batch.new(start.size), candidates = Candidates.new()
+  unmoved.push(start)
+  candidates.push(start)
+  var singles = List.filled(count.ceil_div(batch.capacity), Batch.new(start.size))
+  for number, move in moves.list {
+    singles[number / batch.capacity].add_children(unmoved, Selection.first(1), move.shuffle)
+  }
+
+  for each in singles { candidates.push_all(each) }
   seen.add_all(candidates, (_, _, _) => {})
 
   copied = moves.list.map(move => copied_places(move, moves))
   dropped = moves.list.map(move => move.dropped.sum(place => u64(1) << place))
-  var children = Batch.new(start.size)
+  var pairs = Pairs.with_room(count), children = Batch.new(start.size), firsts = List<Size>()
+  var hashes = [u64(0); batch.capacity]
   for second, move in moves.list {
     candidates.clear()
-    for each in firsts {
+    firsts.clear()
+    for position, each in singles {
       children.clear()
       children.add_children(each, Selection.first(each.size), move.shuffle)
-      candidates.push_all(children)
+      children.hash_all(edit hashes)
+      own = Selection.where_true(slot => (hashes[slot] >> 32) & u64(parts - 1) == part)
+      own.only(Selection.first(each.size)).each(slot => {
+        candidates.push_from(children, slot, hashes[slot])
+        firsts.push(position * batch.capacity + slot)
+      })
     }
 
     earlier = seen.size()
-    seen.add_all(candidates, (first, index, _) => {
+    seen.add_all(candidates, (position, index, _) => {
       // If the second move drops every copy that the first made, the pair gets past the sieve where
       // the one move wouldn't. Its child then counts toward the limit.
+      first = firsts[position]
       if index == 0 or (index <= count and copied[first] & dropped[index - 1] == 0) {
         pairs.repeats[first].push(u32(second))
       } else if index < earlier {

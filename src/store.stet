@@ -3,6 +3,7 @@
 // Threads can't share a table that they all write to, so the arrangements are divided into shards
 // by their hash. Each shard goes through its candidates in order, and the new ones are then put
 // back in the order of all. So the result is the same as if they had been added one by one.
+import parallel
 import ./batch { Batch, Slot }
 import ./seen { Candidates, Seen }
 
@@ -59,17 +60,18 @@ inline fn shard_of(hash: u64) -> Size { Int((hash >> 32) % shard_count) }
 // `added` has, for each of the latest offers, those of its children that were new.
 type Shard { seen: Seen, added: List<List<Origin>> }
 
-pub type Store { shards: List<Shard>, origins: List<Origin> }
+// `origins` has room after the first `count`, which the cores can fill together.
+pub type Store { shards: List<Shard>, origins: List<Origin>, count: Size }
 
 // The start gets index 0.
 pub fn Store.new(start: [u8]) -> Store {
   var shards = List.filled_by(shard_count, _ => Shard { seen: Seen.new(start.size), added: [] })
   shard = shard_of(batch.hash_of(start))
   shards[shard].seen.add(start)
-  Store { shards, origins: [Origin { step: 0, location: u32(shard) }] }
+  Store { shards, origins: [Origin { step: 0, location: u32(shard) }], count: 1 }
 }
 
-pub inline fn Store.size(self) -> Size { @origins.size }
+pub inline fn Store.size(self) -> Size { @count }
 
 pub inline fn Store.row(self, index: Size) -> [u8] {
   location = @origins[index].location
@@ -110,8 +112,15 @@ pub fn Store.first_of(self, rows: [[u8]], start: Size, end: Size) -> Size? {
 
 // Makes room for about this many arrangements in all.
 pub fn Store.reserve(edit self, total: Size) {
-  @origins.reserve(max(total - @size(), 0))
+  @make_room(total)
   for_each(edit @shards, total, (_, edit shard) => shard.seen.reserve(total / shard_count))
+}
+
+fn Store.make_room(edit self, total: Size) {
+  if total <= @origins.size { return }
+  var larger = List.filled(max(total, 2 * @origins.size), Origin { step: 0, location: 0 })
+  larger[..@count].copy_from(@origins[..@count])
+  @origins = larger
 }
 
 // Adds the children that haven't been seen, and returns the index that each offer's start at.
@@ -119,16 +128,29 @@ pub fn Store.add_all(edit self, offers: [Offer]) -> List<Size> {
   work = offers.sum(offer => offer.size())
   for_each(edit @shards, work, (number, edit shard) => shard.add_all(number, offers))
 
-  var merged = List.filled(offers.size, List<Origin>())
-  for_each(edit merged, work, (number, edit own) => {
-    own = merge(@shards, number, offers[number])
-  })
+  var bounds: List<Int> = [0]
+  for number in 0..offers.size {
+    bounds.push(bounds[number] + @shards.sum(shard => shard.added[number].size))
+  }
 
-  merged.map(own => {
-    first = @origins.size
-    @origins.extend(own)
-    first
-  })
+  first = @count
+  @make_room(first + bounds[offers.size])
+  @count += bounds[offers.size]
+  edit fresh = @origins[first..@count]
+  shards = @shards[..]
+  if work >= min_shared_work {
+    parallel.parts(
+      edit fresh,
+      bounds,
+      (number, edit own) => merge(shards, number, offers[number], edit own),
+    )
+  } else {
+    for number, offer in offers {
+      merge(shards, number, offer, edit fresh[bounds[number]..bounds[number + 1]])
+    }
+  }
+
+  bounds[..offers.size].map(offset => first + offset)
 }
 
 inline fn for_each<T>(edit items: [T], work: Int, visit: pure fn(Int, edit T)) {
@@ -158,7 +180,7 @@ simd fn Shard.add_all(edit self, shard: Size, offers: [Offer]) {
 
 // Sorts one offer's new children by their steps. With a bit for each step, a child's place is the
 // number of bits before its own.
-simd fn merge(shards: [Shard], number: Size, offer: Offer) -> List<Origin> {
+simd fn merge(shards: [Shard], number: Size, offer: Offer, edit merged: [Origin]) {
   first_step = offer.first_move * batch.capacity
   var bits = List.filled((offer.end_move - offer.first_move) * batch.capacity / 64, u64(0))
   for shard in shards {
@@ -173,7 +195,6 @@ simd fn merge(shards: [Shard], number: Size, offer: Offer) -> List<Origin> {
     total += word.count_ones()
   }
 
-  var merged = List.filled(total, Origin { step: 0, location: 0 })
   for shard in shards {
     for origin in shard.added[number] {
       at = (origin.step - first_step) >> 6
@@ -181,6 +202,4 @@ simd fn merge(shards: [Shard], number: Size, offer: Offer) -> List<Origin> {
         origin
     }
   }
-
-  merged
 }
