@@ -2,7 +2,6 @@
 // leave as the goal. So the moves are a solution, and the search only has to look for a shorter
 // one.
 import random { Rng }
-import ./batch
 import ./exercise { Exercise }
 import ./puzzle { Move, Puzzle, solves, zero }
 import ./levels { Limit }
@@ -51,10 +50,11 @@ fn has_working_solution(text: Str) -> Bool {
   written.solution is some(answer) and written.puzzle.passes(answer)
 }
 
-// A search for fewer than `below` moves to a goal.
-data Query { goal: List<Text?>, below: Size }
+// A search for fewer than `below` moves to a goal, and the most work that it can count as.
+data Query { goal: List<Text?>, below: Size, most_work: Int }
 
-// `puzzle` has the goal of the latest walk. `work_left` doesn't yet count the `unpaid` searches.
+// `puzzle` has the goal of the latest walk. `work_left` has the most taken off for each `uncounted`
+// search.
 type Generator {
   puzzle: Puzzle,
   old_goal: List<Text?>,
@@ -65,9 +65,8 @@ type Generator {
   moves_by_kind: List<List<Size>>,
   rng: Rng,
   searcher: Search,
-  limit: Limit,
   work_left: Int,
-  unpaid: List<Query>,
+  uncounted: List<Query>,
 }
 
 fn Generator.new(puzzle: Puzzle, seed: u64, limit: Limit) -> Generator {
@@ -86,8 +85,7 @@ fn Generator.new(puzzle: Puzzle, seed: u64, limit: Limit) -> Generator {
     rng: random.new(seed),
     searcher: Search.new(puzzle, limit),
     work_left: max_full_searches * max(limit, search.default_limit(puzzle)),
-    limit,
-    unpaid: [],
+    uncounted: [],
   }
 }
 
@@ -108,10 +106,10 @@ fn Generator.find_solution(edit self, steps: Steps) -> List<Size>? {
 // A search's work is the number of arrangements that a plain one would keep. That takes far longer
 // to count than the search did, so it's put off for as long as it can't matter.
 fn Generator.has_work_left(edit self) -> Bool {
-  most_each = @limit + batch.capacity + setup_work
-  while @work_left <= @unpaid.size * most_each {
-    query = @unpaid.pop() else return false
-    @work_left -= @searcher.kept(@puzzle.start, query.goal, query.below) + setup_work
+  while @work_left <= 0 {
+    query = @uncounted.pop() else return false
+    work = @searcher.kept(@puzzle.start, query.goal, query.below) + setup_work
+    @work_left += query.most_work - work
   }
 
   true
@@ -168,8 +166,11 @@ fn Generator.shortcut(edit self, walk: [Size]) -> List<Size>? {
   useful = without_idle_moves(@puzzle, without_loops(@puzzle, walk))
   if useful.size < walk.size { return useful }
 
-  @unpaid.push(Query { goal: @puzzle.goal, below: walk.size })
-  @searcher.answer(@puzzle.start, @puzzle.goal, below: walk.size)
+  attempt = @searcher.attempt(@puzzle.start, @puzzle.goal, below: walk.size)
+  most_work = attempt.most_kept + setup_work
+  @uncounted.push(Query { goal: @puzzle.goal, below: walk.size, most_work })
+  @work_left -= most_work
+  attempt.answer
 }
 
 // Leaves out each run of moves that comes back to the arrangement that it began with.

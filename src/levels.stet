@@ -16,10 +16,14 @@ import ./symmetry { Symmetry }
 pub type Limit = Int where 1 <= it <= store.max_size
 
 // A level grows in rounds, each of which shares out some tasks among the cores. A task is a batch
-// of parents and some moves to make on it. These keep a round's children to a few megabytes.
+// of parents and some moves to make on it. A round's children come to no more than this many bytes,
+// or about as many as the limit, and usually to far fewer.
+const max_round_bytes = 16 << 20
+const min_tasks = 8
 const max_tasks = 32
-const max_moves_in_task = 1024
-const max_moves_in_round = 8 * max_moves_in_task
+
+// It isn't worth starting threads to make fewer moves on batches than this.
+const min_shared_moves = 300
 
 // The last move of an answer, by its number among the packed moves, and the arrangement that it's
 // made on, which is in the batch that starts at `batch_start`.
@@ -118,6 +122,19 @@ pub fn Levels.estimate(self, level: Size) -> F64 {
 // Returns that guess as a share of the limit.
 pub fn Levels.estimated_fill(self, level: Size) -> F64 { @estimate(level) / F64(@limit) }
 
+// Returns a number that this level and those before it have no more arrangements than, or else
+// `ceiling` if that's less.
+pub fn Levels.at_most(self, level: Size, ceiling: Int, moves: Moves) -> Int {
+  var total = @ends[min(level, @depth())], last = @size_of(@depth())
+  for _ in @depth()..level {
+    if total >= ceiling { break }
+    last *= moves.list.size
+    total += last
+  }
+
+  min(total, ceiling)
+}
+
 // Makes a start on the next level, to improve the guess of its size.
 pub fn Levels.begin(edit self, moves: Moves) {
   if @next == @start_of(@depth()) and not @are_full() { @grow(1, moves) }
@@ -147,8 +164,10 @@ fn Levels.grow_past(edit self, parent: Size, moves: Moves) {
 // Does a round of up to this many tasks.
 fn Levels.grow(edit self, most: Size, moves: Moves) {
   end = @ends[@depth()]
+  round_size = min(max_round_bytes / moves.row_size, @limit)
+  moves_in_task = max(round_size / batch.capacity / min_tasks, 1)
   var count: Size = 0, move_count = 0
-  while @next < end and count < most and move_count < max_moves_in_round {
+  while @next < end and count < most and move_count < min_tasks * moves_in_task {
     if count == @tasks.size {
       @tasks.push(Task.new(moves, @needed))
       @offers.push(Offer.new())
@@ -157,7 +176,7 @@ fn Levels.grow(edit self, most: Size, moves: Moves) {
     edit task = @tasks[count]
     task.load(@store, @next, end, moves)
     task.first_move = @next_move
-    task.end_move = min(@next_move + max_moves_in_task, moves.list.size)
+    task.end_move = min(@next_move + moves_in_task, moves.list.size)
     (@next, @next_move) = if task.end_move == moves.list.size {
       (task.end, 0)
     } else {
@@ -186,7 +205,8 @@ fn make_offers(
   alike: Symmetry?,
   moves: Moves,
 ) {
-  if tasks.size * moves.list.size < 300 {
+  if tasks.sum(task => task.end_move - task.first_move) * moves.row_size
+      < min_shared_moves * batch.chunk_size {
     for k in 0..tasks.size { tasks[k].make_children(edit offers[k], store, alike, moves) }
   } else {
     parallel.each_index(

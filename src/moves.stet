@@ -7,6 +7,9 @@ import ./puzzle { Move }
 // the search keeps more hopeless arrangements than it could, and they count toward its limit.
 pub const tracked_places = 64
 
+// With more moves than this, a search is so shallow that comparing them would take longer than it.
+const max_compared = 1 << 15
+
 // A move puts in place `to` what was in `from`, which is another place or `nowhere`.
 pub data Change { to: u32, from: u32 }
 
@@ -28,12 +31,15 @@ pub data PackedMove {
 }
 
 pub type Moves {
-  // This leaves out a move that changes nothing, or that's the same as an earlier one.
+  // This leaves out a move that changes nothing, or that's the same as an earlier one, if they're
+  // compared.
   pub readonly list: List<PackedMove>,
 
   // The changes that are all that sets some move apart from an earlier one, as one bit of a mask
   // does for a blend.
   pub readonly optional_changes: List<Change>,
+
+  are_compared: Bool,
 
   // It's false if every move only reorders the bytes.
   pub readonly can_lose_bytes: Bool,
@@ -52,9 +58,10 @@ pub fn Moves.new(moves: [Move], label_count: Size, digits: Size) -> Moves {
   row_size = places.round_up(chunk_size)
   var list = List<PackedMove>(), numbers = Map<Change, u32>(), can_lose_bytes = false
   var earlier = Set<List<Change>>.of([List<Change>()])
+  are_compared = moves.size <= max_compared
   for index, move in moves {
     changes = changes_of(move, digits)
-    if not earlier.add(changes) { continue }
+    if are_compared and not earlier.add(changes) { continue }
 
     unread = unread_places(changes, places)
     can_lose_bytes = can_lose_bytes or not unread.is_empty()
@@ -63,13 +70,14 @@ pub fn Moves.new(moves: [Move], label_count: Size, digits: Size) -> Moves {
       changes,
       shuffle: Shuffle.new(sources_of(changes, places, row_size)),
       dropped: unread.filter(place => place < tracked_places),
-      optional: optional_among(changes, earlier, edit numbers),
+      optional: if are_compared { optional_among(changes, earlier, edit numbers) } else { [] },
     })
   }
 
   Moves {
     list,
     optional_changes: numbers.keys(),
+    are_compared,
     can_lose_bytes,
     places,
     row_size,
@@ -80,9 +88,8 @@ pub fn Moves.new(moves: [Move], label_count: Size, digits: Size) -> Moves {
 // Finds the pairs of moves that can be skipped, if that's quick next to keeping this many
 // arrangements.
 pub fn Moves.study_pairs(edit self, arrangements: F64) {
-  if not @pairs.are_known() and 2.0 * F64(@list.size * @list.size) <= arrangements {
-    @pairs = Pairs.new(self)
-  }
+  if @pairs.are_known() or not @are_compared { return }
+  if 2.0 * F64(@list.size * @list.size) <= arrangements { @pairs = Pairs.new(self) }
 }
 
 // Returns the shuffle that undoes a move.

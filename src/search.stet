@@ -83,10 +83,15 @@ pub fn Search.shortest(edit self, from: [Text], goal: [Text?], below: Size? = no
   outcome
 }
 
-// Returns the answer that `shortest` finds. It saves working out where the limit is if there's
-// none.
-pub fn Search.answer(edit self, from: [Text], goal: [Text?], below: Size) -> List<Size>? {
-  if @explore(from, goal, below, far_overflow) is :found(answer) { answer } else { none }
+// The answer that `shortest` finds, and a number that `kept` is no more than.
+pub data Attempt { answer: List<Size>?, most_kept: Int }
+
+// This saves working out where the limit is if there's no answer.
+pub fn Search.attempt(edit self, from: [Text], goal: [Text?], below: Size) -> Attempt {
+  outcome = @explore(from, goal, below, far_overflow)
+  answer: List<Size>? = if outcome is :found(found) { found } else { none }
+  last_level = min(max(below - 2, 0), answer?.size else below)
+  Attempt { answer, most_kept: @levels.at_most(last_level, @limit + batch.capacity, @moves) }
 }
 
 // This is `shortest`, except that it may go past the limit before it stops with no answer. It only
@@ -193,7 +198,7 @@ fn Search.first_answer(edit self, patterns: Patterns, length: Size) -> List<Size
 // it has an answer. It has no use for those of the last length that it tries.
 pub fn Search.kept(edit self, from: [Text], goal: [Text?], below: Size) -> Size {
   last_level = max(below - 2, 0)
-  if @answer(from, goal, below) is some(answer) and answer.size <= last_level {
+  if @attempt(from, goal, below).answer is some(answer) and answer.size <= last_level {
     if answer.is_empty() { return 1 }
     level = answer.size - 1
     wanted = Goal.new(@problem.goal)

@@ -57,6 +57,9 @@ test "one search after another gives the same report as the plain bounded search
       below = rng.below(9)
       bounded = plain.shortest(puzzle, from, limit, below)
       expect searcher.shortest(from, puzzle.goal, below) == bounded.outcome
+      attempt = searcher.attempt(from, puzzle.goal, below)
+      expect attempt.answer == if bounded.outcome is :found(answer) { answer } else { none }
+      expect attempt.most_kept >= bounded.kept
       expect searcher.kept(from, puzzle.goal, below) == bounded.kept
     }
 
