@@ -1,8 +1,9 @@
 // Decides whether the levels up to some depth would fit within the limit, without keeping them.
 //
-// It goes on depth first from the last whole level, and so it comes to some arrangements more than
+// A walk goes on depth first from the last whole level, and so comes to some arrangements more than
 // once. Counting them all gives a number that's never too small. Counting their different hashes
 // gives one that's never too large. Unless the limit is close, one of those settles it for certain.
+// The estimates and constants here only choose what to try, and can't change the answer.
 import parallel
 import ./batch
 import ./levels { Levels, Limit }
@@ -155,7 +156,8 @@ fn surely_overflows(levels: Levels, level: Size, moves: Moves) -> Bool {
     if walks.all(walk => walk.is_done()) or marked == marked_before { return false }
 
     // New marks come ever more slowly, so the next round allows for less than this one's rate.
-    tries = (limit - marked) * (made - made_before) / (marked - marked_before)
+    tries_each = F64(made - made_before) / F64(marked - marked_before)
+    tries = (tries_each * F64(limit - marked)).to_int_clamped(0, max_tries_each * limit)
     quota = made + tries + tries / 4 + limit / 32 + workers
     if quota > max_tries_each * limit { return false }
   }

@@ -174,7 +174,7 @@ fn Levels.grow(edit self, most: Size, moves: Moves) {
     }
 
     edit task = @tasks[count]
-    task.load(@store, @next, end, moves)
+    if task.start != @next or task.end == task.start { task.load(@store, @next, end, moves) }
     task.first_move = @next_move
     task.end_move = min(@next_move + moves_in_task, moves.list.size)
     (@next, @next_move) = if task.end_move == moves.list.size {
