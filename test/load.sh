@@ -1,13 +1,19 @@
 #!/bin/sh
-# Runs a class's heavy use of the built program, $PROGRAM, and prints all that it says. To compare
-# two builds: stet profile OLD NEW --in-turns --command 'sh slow/load.sh'
+# Runs a class's heavy use of the built program, $PROGRAM. The last line of each reply has to be what
+# the plain breadth-first search gave, which is in load/expected.
+#
+# To time two builds: stet profile OLD NEW --in-turns --command 'sh test/load.sh'
 set -eu
-folder=$(dirname "$0")
+folder=$(dirname "$0")/load
+replies=$(mktemp)
+trap 'rm -f "$replies"' EXIT
+
+run() { "$PROGRAM" "$@" | tail -n 1 >> "$replies"; }
 
 hints() {
   lesson=$1
   shift
-  for moves; do "$PROGRAM" hint "$lesson" "$moves"; done
+  for moves; do run hint "$lesson" "$moves"; done
 }
 
 hints transpose \
@@ -47,10 +53,12 @@ hints transpose8 \
   'zip z u; zip x s; zip z u'
 
 for lesson in rgb rgba rotate; do
-  for seed in 1 2 3 4 5 6 7 8 9 10; do "$PROGRAM" generate $lesson --steps 8 --seed $seed; done
+  for seed in 1 2 3 4 5 6 7 8 9 10; do run generate $lesson --steps 8 --seed $seed; done
 done
 
-for puzzle in "$folder"/*.puzzle; do
-  "$PROGRAM" show "$puzzle"
-  "$PROGRAM" show "$puzzle" --limit 20000000
+for puzzle in transpose channels reverse; do
+  run show "$folder/$puzzle.puzzle"
+  run show "$folder/$puzzle.puzzle" --limit 20000000
 done
+
+diff "$folder/expected" "$replies"
