@@ -135,9 +135,10 @@ pub fn Levels.at_most(self, level: Size, ceiling: Int, moves: Moves) -> Int {
   min(total, ceiling)
 }
 
-// Makes a start on the next level, to improve the guess of its size.
+// Adds the children of the last whole level's first batch, to improve the guess of the next's size.
 pub fn Levels.begin(edit self, moves: Moves) {
-  if @next == @start_of(@depth()) and not @are_full() { @grow(1, moves) }
+  depth = @depth()
+  while @depth() == depth and @next == @start_of(depth) and not @are_full() { @grow(1, moves) }
 }
 
 // Grows the levels up to this one, and says whether they fit within the limit.
