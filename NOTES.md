@@ -27,6 +27,9 @@
 - A puzzle is refused if its moves times its bytes come to more than 2^25, as with every mask of a
   32-byte blend.
 - A defined move can't take the name of a built-in one, or be called undo.
+- The limit is on the arrangements that a plain breadth-first search would keep, whether or not they
+  are kept. An answer that lies beyond it isn't given, even if the search came across one. No result
+  depends on the number of cores.
 - A hint searches from the student's three latest arrangements that haven't lost a byte. If it finds
   no way from those, it goes back to the teacher's solution, or else to the start.
 - A generated goal differs from its template's, and has at least half as many different labels. The

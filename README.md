@@ -73,10 +73,22 @@ places. Its solution is on the last line.
     shuffle show homework.puzzle
 
 ## The search
-It's breadth-first, and applies each move to batches of 128 arrangements with vector byte shuffles
-(src/batch.stet). By default it keeps up to a few million arrangements, which takes about a second
-and 400 MB. `--limit N` sets that number. A search that reaches its limit says which lengths it ruled
-out, and the target is then only "the best known".
+It tries the answers of each length in turn, for as long as the arrangements that shorter ones reach
+fit within its limit. By default that's up to a few million, and `--limit N` sets it. A search that
+reaches its limit says which lengths it ruled out, and the target is then only "the best known".
+
+Its results are those of a plain breadth-first search (src/plain.tests), down to which of several
+shortest answers it gives. But it seldom keeps more than a small part of those arrangements:
+- It applies each move to batches of 128 with vector byte shuffles (batch.stet, sieve.stet), on all
+  cores (levels.stet, store.stet).
+- It searches from the goal too, and meets in the middle (patterns.stet, matching.stet, ties.stet).
+- It learns whether the rest would fit by counting them (census.stet, walk.stet), and only counts one
+  of those that differ in the order of alike rows (symmetry.stet).
+
+On four cores, a hint on a lesson takes about 10 to 30 ms, and a generated exercise of 8 steps about
+5 to 100 ms. The largest search in test/load.sh, at `--limit 20000000`, takes 0.4 s and 75 MB. If
+the limit is too close to the true count to tell, the arrangements are all kept, which can take about
+a second and 400 MB at the default limit.
 
 ## What's proved, and what isn't
 Proved, for every puzzle once it has been read:
@@ -91,7 +103,7 @@ Checked on every run, with a proof that the check can't be skipped:
 
 Only tested:
 - The search finds a shortest answer, and never rules out one that exists. It's compared with a plain
-  search on random puzzles, and the vector code with plain loops.
+  search on random puzzles, as is where it stops for its limit, and the vector code with plain loops.
 - A student who keeps following the hints reaches the goal, whatever the search's limit.
 - Reading puzzles and moves, what each built-in move does, the drawings, scoring an answer against
   the target, and the wording of targets and hints.

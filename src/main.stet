@@ -17,7 +17,7 @@ import ./wording
 
 // Puzzles about rearranging bytes with shifts, blends and interleaves.
 data Options {
-  limit: Limit?,  // let a search keep N arrangements (by default, about a second's worth)
+  limit: Limit?,  // let a search reach N arrangements (by default, up to a few million)
   command: Command,
 }
 
