@@ -174,8 +174,15 @@ fn Levels.grow(edit self, most: Size, moves: Moves) {
       @offers.push(Offer.new())
     }
 
+    if not @tasks[count].has_batch_at(@next) {
+      if @tasks.find_where(other => other.has_batch_at(@next)) is some(other) {
+        @tasks[count] = @tasks[other]
+      } else {
+        @tasks[count].load(@store, @next, end, moves)
+      }
+    }
+
     edit task = @tasks[count]
-    if task.start != @next or task.end == task.start { task.load(@store, @next, end, moves) }
     task.first_move = @next_move
     task.end_move = min(@next_move + moves_in_task, moves.list.size)
     (@next, @next_move) = if task.end_move == moves.list.size {
@@ -310,26 +317,33 @@ fn Task.new(moves: Moves, needed: u8) -> Task {
   }
 }
 
+fn Task.has_batch_at(self, start: Size) -> Bool { @start == start < @end }
+
 // Takes as many parents from these indexes as fit in a batch.
 fn Task.load(edit self, store: Store, start: Size, end: Size, moves: Moves) {
   (@start, @end) = (start, start)
-  @parents.clear()
-  loop {
-    while @end < end and @parents.size < batch.capacity {
-      @indexes[@parents.size] = u32(@end)
-      @parents.push(store.row(@end))
-      @end += 1
-    }
-
-    @sieve.load(@parents, moves)
-    if @sieve.intact.count() == @parents.size { return }
-
+  var count: batch.Count = 0
+  while count < batch.capacity and @end < end {
+    first = @end
     @parents.clear()
+    for index in first..min(first + batch.capacity, end) { @parents.push(store.row(index)) }
+    @sieve.load(@parents, moves)
+
+    @end = first + @parents.size
     @sieve.intact.each(slot => {
-      @indexes[@parents.size] = @indexes[slot]
-      @parents.push(store.row(@indexes[slot]))
+      if count < batch.capacity {
+        @indexes[count] = u32(first + slot)
+        count += 1
+        if count == batch.capacity { @end = first + slot + 1 }
+      }
     })
   }
+
+  // If none was left out, the batch and the sieve have them already.
+  if count > 0 and count == @end - start { return }
+  @parents.clear()
+  for index in @indexes[..count] { @parents.push(store.row(index)) }
+  @sieve.load(@parents, moves)
 }
 
 simd fn Task.make_children(
