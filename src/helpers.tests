@@ -59,6 +59,93 @@ pub fn random_grid_puzzle(edit rng: Rng) -> Puzzle {
   puzzle
 }
 
+// These include sizes on both sides of a chunk, of the places that are tracked, and of the labels
+// that a byte can number.
+const shapes = [
+  (1, 7),
+  (2, 2),
+  (2, 3),
+  (3, 2),
+  (2, 4),
+  (3, 3),
+  (4, 2),
+  (4, 4),
+  (2, 9),
+  (3, 6),
+  (4, 16),
+  (3, 22),
+  (2, 130),
+]
+
+// Returns a puzzle that mixes built-in moves with a teacher's own. Its start may have zeros and
+// repeat labels, and its goal can be reached.
+pub fn random_mixed_puzzle(edit rng: Rng) -> Puzzle {
+  (rows, width) = shapes[rng.below(shapes.size)]
+  odd_share = [0.0, 0.0, 0.2][rng.below(3)]
+  filled = max(rows - rng.below(2), 1) * width
+  var text = "goal v0 = {"{zero} ".repeat(width)}\nallow rotate v0 1\n"
+  for row in 0..rows {
+    labels = List<Text>.filled_by(width, lane => {
+      at = row * width + lane
+      if at >= filled or rng.chance(odd_share) {
+        zero
+      } else {
+        "b{if rng.chance(odd_share) { 0 } else { at }}"
+      }
+    })
+
+    text.add("start v{row} = {labels.join(" ")}\n")
+  }
+
+  if rng.chance(0.7) and rows > 1 { text = text.replace("allow rotate v0 1\n", "") }
+  for number in 0..rng.between(1, 3) {
+    text.add(
+      if rows == 1 or rng.chance(0.25) {
+        random_definition(edit rng, "m{number}", width, min(rng.between(1, 2), rows))
+      } else {
+        random_allow_lines(edit rng, width)
+      }
+    )
+  }
+
+  var puzzle = Exercise.parse(text).puzzle
+  set_random_goal(edit rng, edit puzzle)
+  puzzle
+}
+
+// On a wide row, a few counts or masks stand in for all of them. The masks differ in one lane.
+fn random_allow_lines(edit rng: Rng, width: Size) -> Text {
+  pattern = patterns[rng.below(patterns.size)]
+  if width <= 4 { return "allow {pattern}\n" }
+
+  var lines = "", mask = List.filled_by(width, _ => rng.below(2))
+  for _ in 0..3 {
+    lane = rng.below(width)
+    mask[lane] = 1 - mask[lane]
+    lines.add(match pattern {
+      "blend * * *" => "allow blend * * {mask.map(bit => "{bit}").join("")}\n"
+      "left * *" | "rotate * *" => "allow {pattern.trim_suffix("*")}{rng.between(1, width - 1)}\n"
+      else => "allow {pattern}\n"
+    })
+  }
+
+  lines
+}
+
+// The move reorders its operands' lanes, and may then copy or clear one.
+fn random_definition(edit rng: Rng, name: Str, width: Size, operands: Size) -> Text {
+  names = ["x", "y"][..operands]
+  var lanes = List<Text>.filled_by(operands * width, at => "{names[at / width]}{at % width}")
+  for _ in 0..rng.between(1, 4) { lanes.swap(rng.below(lanes.size), rng.below(lanes.size)) }
+  if rng.chance(0.4) {
+    source: Text = if rng.chance(0.5) { zero } else { lanes[rng.below(lanes.size)] }
+    lanes[rng.below(lanes.size)] = source
+  }
+
+  body = List.filled_by(operands, at => "{names[at]} = {lanes.chunk(at, width).join(" ")}")
+  "define {name} {names.join(" ")}: {body.join("; ")}\nallow {name}{" *".repeat(operands)}\n"
+}
+
 // Requires all or some of what a few random moves leave.
 pub fn set_random_goal(edit rng: Rng, edit puzzle: Puzzle) {
   share = [1.0, 0.8, 0.5][rng.below(3)]

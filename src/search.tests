@@ -1,9 +1,11 @@
 import random
 import ./exercise { Exercise }
 import ./helpers {
-  plain_distance, random_answer, random_grid_puzzle, random_puzzle, set_random_goal,
+  plain_distance, random_answer, random_grid_puzzle, random_mixed_puzzle, random_puzzle,
+  set_random_goal,
 }
 import ./plain
+import ./unpruned { Reached }
 
 fn shortest(puzzle: Puzzle, limit: Limit, below: Size? = none) -> Outcome {
   var searcher = Search.new(puzzle, limit)
@@ -42,6 +44,37 @@ test "whatever its bounds, it never rules out an answer that exists" (seed: u64)
   }
 }
 
+test "on puzzles like a teacher's, it agrees with a search that prunes nothing" (seed: u64) {
+  var rng = random.new(seed), puzzle = random_mixed_puzzle(edit rng)
+  first = copy puzzle
+  reached = Reached.new(puzzle, 200_000)
+  var searcher = Search.new(first, 1_000_000)
+  for _ in 0..4 {
+    puzzle.goal = reached.random_goal(edit rng)
+    distance = reached.distance_to(puzzle.goal)
+    below: Size? = if distance is :at_least(unseen) { unseen } else { none }
+    outcome = searcher.shortest(puzzle.start, puzzle.goal, below)
+    match distance {
+      :exactly(fewest) => {
+        expect outcome is :found(answer) and answer.size == fewest and puzzle.passes(answer)
+      }
+      :at_least(unseen) => expect outcome == :stopped(unseen) or outcome is :impossible
+      :unreachable => expect outcome is :impossible
+    }
+  }
+}
+
+test "it never rules out the moves that a goal was made by" (seed: u64) {
+  var rng = random.new(seed), puzzle = random_mixed_puzzle(edit rng)
+  walk = random_answer(edit rng, puzzle, rng.below(12))
+  puzzle.goal = puzzle.after(walk).map(label => if rng.chance(0.8) { label } else { none })
+  match shortest(puzzle, [1, 20, 300, 3000][rng.below(4)]) {
+    :found(answer) => expect answer.size <= walk.size and puzzle.passes(answer)
+    :stopped(at_least) => expect at_least <= walk.size
+    :impossible => panic("the walk is an answer")
+  }
+}
+
 test "one search after another gives the same report as the plain bounded search" (seed: u64) {
   var rng = random.new(seed)
   first = if rng.chance(0.3) { random_puzzle(edit rng) } else { random_grid_puzzle(edit rng) }
@@ -65,6 +98,22 @@ test "one search after another gives the same report as the plain bounded search
 
     if rng.chance(0.5) { set_random_goal(edit rng, edit puzzle) }
   }
+}
+
+test "it stops where the plain search does, with a teacher's moves and on wide rows" (seed: u64) {
+  var rng = random.new(seed)
+  puzzle = random_mixed_puzzle(edit rng)
+  limit = [3, 40, 300][rng.below(3)]
+
+  // The plain search doesn't repeat an arrangement for each digit, so it counts those differently.
+  if Packed.new(puzzle.start, puzzle.goal).digits == 1 {
+    expect shortest(puzzle, limit) == plain.shortest(puzzle, puzzle.start, limit).outcome
+  }
+}
+
+test "moves that change nothing can't reach a goal" {
+  text = "start x = a b\ngoal x = b a\nallow copy x x"
+  expect outcome_of(text) == :impossible and outcome_of(text.replace("b a", "a ?")) == :found([])
 }
 
 const reversal = """
