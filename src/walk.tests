@@ -1,0 +1,85 @@
+import random { Rng }
+import ./helpers { random_mixed_puzzle }
+import ./lessons
+import ./packed { Packed }
+import ./puzzle { Puzzle }
+
+// Returns the levels up to this one, or as many as fit.
+fn levels_of(puzzle: Puzzle, level: Size, limit: levels.Limit) -> (Levels, Moves) {
+  problem = Packed.new(puzzle.start, puzzle.goal)
+  var moves = Moves.new(puzzle.moves, puzzle.start.size, problem.digits)
+  moves.study_pairs(1e9)
+  var grown = Levels.new(problem, moves, limit)
+  _ = grown.reach(level, edit moves)
+  (grown, moves)
+}
+
+// Returns some whole levels, and the first few of them to walk from.
+fn random_levels(edit rng: Rng) -> (Levels, Levels, Moves)? {
+  puzzle = random_mixed_puzzle(edit rng)
+  (whole, moves) = levels_of(puzzle, rng.between(1, 5), 1500)
+  (early, _) = levels_of(puzzle, max(whole.depth() - rng.between(1, 3), 0), 1500)
+  if early.depth() < whole.depth() { (whole, early, moves) } else { none }
+}
+
+test "the workers together take each piece of a level once" {
+  (size, workers) = (each(0, 1, 16, 17, 100, 160, 5000), each(1, 3, 4))
+  var taken = List<Size>()
+  for worker in 0..workers {
+    var pieces = Pieces.new(size, worker, workers)
+    while pieces.take_next() is some(piece) { taken.push(piece) }
+  }
+
+  expect taken.sorted() == List.filled_by(size.ceil_div(piece_size), piece => piece)
+}
+
+test "walks that stay within their quotas count at least all that the levels would add" (
+  seed: u64,
+) {
+  var rng = random.new(seed), made = 0
+  (whole, early, moves) = random_levels(edit rng) else return
+  workers = rng.between(1, 4)
+  quota = [30, 300, 1_000_000][rng.below(3)]
+  for worker in 0..workers {
+    var walk = Walk.new(early, moves, whole.depth(), worker, workers, none)
+    walk.run(early, moves, quota)
+    if walk.made > quota { return }
+    expect walk.is_done()
+    made += walk.made
+  }
+
+  expect made >= whole.ends[whole.depth()] - early.ends[early.depth()]
+}
+
+const mark_count = 1 << 16
+
+test "a walk marks nothing but the levels' arrangements, however often it's resumed" (seed: u64) {
+  var rng = random.new(seed)
+  (whole, early, moves) = random_levels(edit rng) else return
+  var walk = Walk.new(early, moves, whole.depth(), 0, 1, Marks.new(mark_count))
+  while not walk.is_done() { walk.run(early, moves, walk.made + rng.between(1, 500)) }
+
+  var kept = Marks.new(mark_count), one = Batch.new(moves.row_size)
+  for index in 0..whole.ends[whole.depth()] {
+    one.clear()
+    one.push(whole.store.row(index))
+    kept.add(one, Selection.first(1))
+  }
+
+  walked = walk.marks else panic("it has marks")
+  expect marks.count_in_part([kept, walked], 0, 1) == marks.count_in_part([kept], 0, 1)
+}
+
+test "a walk counts few repeats, and marks nearly all that it should" {
+  // This lesson has 16,579 arrangements up to its fourth level. Marking starts after 13 of them.
+  puzzle = (lessons.find("transpose") else panic("no such lesson")).puzzle
+  (early, moves) = levels_of(puzzle, 2, 20_000)
+  var counting = Walk.new(early, moves, 4, 0, 1, none)
+  var marking = Walk.new(early, moves, 4, 0, 1, Marks.new(1 << 22))
+  counting.run(early, moves, 1_000_000)
+  marking.run(early, moves, 1_000_000)
+  expect 16_579 <= early.ends[2] + counting.made < 17_500
+  expect 16_400
+    < marks.count_in_part([marking.marks else panic("it has marks")], 0, 1)
+    <= 16_579 - 13
+}
