@@ -107,6 +107,13 @@ fn play_game(exercise: Exercise, options: Options) -> u8 {
 fn check(exercise: Exercise, answer: [Size], options: Options) -> u8 {
   claim (result == success) == puzzle.solves(exercise.puzzle, answer)
 
+  // A student who's told "the shortest possible!" has an answer that no other is shorter than.
+  claim every wording.score_text(_, _) returned score {
+    if score.ends_with("the shortest possible!") and search.has_missed_nothing() {
+      puzzle.is_shortest_answer(exercise.puzzle, answer)
+    }
+  }
+
   Console.print("{Painter.new(exercise, has_color()).steps(answer)}\n")
   if not exercise.puzzle.passes(answer) {
     Console.print("Not solved.")

@@ -1,5 +1,6 @@
 // The rules of the game. An arrangement is a list of labels, one for each byte, with the rows laid
 // end to end, and a place is an index into it.
+part proofs/puzzle
 
 // The label of a byte that has been cleared, as by a shift.
 pub const zero = "."
@@ -29,7 +30,7 @@ pub fn Move.apply(self, before: [Text]) -> List<Text> {
 
 // Returns the arrangement that the answer's moves leave.
 pub fn Puzzle.after(self, answer: [Size]) -> List<Text> {
-  claim every place, label in result { traced(self, answer, place) == label }
+  claim every place: Int { result.get(place) == traced(self, answer, place) }
 
   var arrangement = copy @start
   for step in answer { arrangement = @moves[step].apply(arrangement) }
@@ -78,9 +79,25 @@ pub spec fn solves(puzzle: Puzzle, answer: [Size]) -> Bool {
   every place, wanted in puzzle.goal { wanted is none or traced(puzzle, answer, place) == wanted }
 }
 
+// After the moves in `done`, the goal takes at least this many more.
+pub spec fn takes_at_least(puzzle: Puzzle, done: [Size], length: Int) -> Bool {
+  every rest: List<Size> {
+    if rest.size < length { not solves(puzzle, done + rest) }
+  }
+}
+
+pub spec fn is_shortest_answer(puzzle: Puzzle, answer: [Size]) -> Bool {
+  solves(puzzle, answer) and takes_at_least(puzzle, [], answer.size)
+}
+
+// After the moves in `done`, no others reach the goal.
+pub spec fn is_dead_end(puzzle: Puzzle, done: [Size]) -> Bool {
+  every rest: List<Size> { not solves(puzzle, done + rest) }
+}
+
 // Follows one byte backward through the answer, to the label that it started with. It's none if the
 // trail uses a move or a place that the puzzle doesn't have.
-spec fn traced(puzzle: Puzzle, answer: [Size], place: Int) -> Text? {
+pub spec fn traced(puzzle: Puzzle, answer: [Size], place: Int) -> Text? {
   step = answer.last() else return puzzle.start.get(place)
   move = try puzzle.moves.get(step)
   source = try move.sources.get(place)

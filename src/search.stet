@@ -9,7 +9,7 @@ import ./matching
 import ./moves { Moves }
 import ./packed { Packed }
 import ./patterns { Patterns }
-import ./puzzle { Move, Puzzle }
+import ./puzzle { Move, Puzzle, is_dead_end, takes_at_least }
 import ./ties
 
 // By default the limit is as many arrangements as would take this much memory, at their size plus
@@ -36,6 +36,23 @@ pub type Outcome =
   // It ruled out answers of every length.
   | impossible
 
+// What the outcome rules out doesn't exist. Whether an answer works is checked elsewhere.
+pub spec fn Outcome.is_true_of(self, puzzle: Puzzle, done: [Size]) -> Bool {
+  match self {
+    :found(answer) => takes_at_least(puzzle, done, answer.size)
+    :stopped(at_least) => takes_at_least(puzzle, done, at_least)
+    :impossible => is_dead_end(puzzle, done)
+  }
+}
+
+// No search so far has missed an answer. That isn't proved, so other modules' claims have it as a
+// condition.
+pub spec fn has_missed_nothing() -> Bool {
+  every Search.shortest(searcher, from, goal, _) returned outcome {
+    outcome.is_true_of(Puzzle { start: from, goal, moves: searcher.allowed }, [])
+  }
+}
+
 pub fn default_limit(puzzle: Puzzle) -> Limit {
   row_size = packed.row_size(puzzle)
   work_each = puzzle.moves.size * row_size / batch.chunk_size
@@ -45,7 +62,7 @@ pub fn default_limit(puzzle: Puzzle) -> Limit {
 // Searches with one puzzle's moves, from any arrangement to any goal. What it learns in one search
 // is used again in the next, if that starts from an arrangement of the same shape.
 pub type Search {
-  allowed: read List<Move>,
+  pub readonly allowed: read List<Move>,
   limit: Limit,
   moves: Moves,
   levels: Levels,

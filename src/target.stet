@@ -1,6 +1,6 @@
 // The score to aim for, which comes from the search and from the teacher's solution.
 import ./exercise { Exercise }
-import ./puzzle { solves }
+import ./puzzle { Puzzle, carrying_on, is_dead_end, solves, takes_at_least }
 import ./levels { Limit }
 import ./search { Search }
 
@@ -18,9 +18,21 @@ pub fn Target.answer(self) -> List<Size>? {
   }
 }
 
+// All that the target says is so, for a student who has made the moves in `done`.
+pub spec fn Target.is_true_of(self, puzzle: Puzzle, done: [Size]) -> Bool {
+  match self {
+    :shortest(rest) => solves(puzzle, done + rest) and takes_at_least(puzzle, done, rest.size)
+    :best_known(rest, at_least) =>
+      solves(puzzle, done + rest) and takes_at_least(puzzle, done, at_least)
+    :unknown(at_least) => takes_at_least(puzzle, done, at_least)
+    :impossible => is_dead_end(puzzle, done)
+  }
+}
+
 // Returns the best way on to the goal, for a student who has made the moves in `done`.
 pub fn find(exercise: Exercise, done: [Size], limit: Limit) -> Target {
   claim if result.answer() is some(rest) { solves(exercise.puzzle, done + rest) }
+  claim if search.has_missed_nothing() { result.is_true_of(exercise.puzzle, done) }
 
   var searcher = Search.new(exercise.puzzle, limit)
   find_with(edit searcher, exercise, done)
@@ -28,11 +40,19 @@ pub fn find(exercise: Exercise, done: [Size], limit: Limit) -> Target {
 
 // This is `find`, with a search that was made for the exercise's puzzle.
 pub fn find_with(edit searcher: Search, exercise: Exercise, done: [Size]) -> Target {
+  proved require searcher.allowed == exercise.puzzle.moves
   claim if result.answer() is some(rest) { solves(exercise.puzzle, done + rest) }
+  claim if search.has_missed_nothing() { result.is_true_of(exercise.puzzle, done) }
 
   puzzle = exercise.puzzle
   known = rest_of_solution(exercise, done)
-  outcome = searcher.shortest(puzzle.after(done), puzzle.goal, below: known?.size)
+  from = puzzle.after(done)
+  outcome = searcher.shortest(from, puzzle.goal, below: known?.size)
+  spec later = Puzzle { start: from, goal: puzzle.goal, moves: searcher.allowed }
+  prove if outcome.is_true_of(later, []) { outcome.is_true_of(puzzle, done) } by {
+    carrying_on(puzzle, done, later)
+  }
+
   target = combine(outcome, known)
   if target.answer() is some(rest) and not puzzle.passes(done + rest) {
     panic("the search's answer doesn't reach the goal")
@@ -88,11 +108,26 @@ fn without(solution: [Size], done: [Size]) -> List<Size> {
   rest
 }
 
-// Says whether a passing answer of this many moves is known to be as short as any.
+// Says whether a passing answer of this many moves is known to be as short as any. If it's one that
+// the search had ruled out, the search has a bug, and the program stops.
 pub fn Target.is_shortest(self, length: Size) -> Bool {
-  match self {
-    :shortest(answer) => length <= answer.size
-    :best_known(_, at_least) | :unknown(at_least) => length <= at_least
-    :impossible => panic("the search ruled out an answer that works")
+  claim every puzzle: Puzzle {
+    if result and @is_true_of(puzzle, []) { takes_at_least(puzzle, [], length) }
   }
+
+  claim match self {
+    :shortest(answer) => length >= answer.size and result == (length == answer.size)
+    :best_known(_, at_least) | :unknown(at_least) =>
+      length >= at_least and result == (length == at_least)
+    :impossible => false
+  }
+
+  fewest = match self {
+    :shortest(answer) => answer.size
+    :best_known(_, at_least) | :unknown(at_least) => at_least
+    :impossible => Int.max_value()
+  }
+
+  if length < fewest { panic("the search ruled out an answer that works") }
+  length == fewest
 }

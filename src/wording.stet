@@ -6,6 +6,13 @@ import ./target { Target }
 pub fn moves(count: Int) -> Text { count.with_noun("move", "moves") }
 
 pub fn target_text(target: Target) -> Text {
+  claim result.ends_with("the shortest possible.") == (target is :shortest(_))
+  claim result.ends_with("can't reach the goal.") == (target is :impossible) by {
+    ends_as(result, "can't reach the goal.")
+  }
+
+  claim if target.answer() is some(answer) { result.starts_with("Target: {moves(answer.size)}, ") }
+
   match target {
     :shortest(answer) => "Target: {moves(answer.size)}, the shortest possible."
     :best_known(answer, at_least) =>
@@ -17,6 +24,11 @@ pub fn target_text(target: Target) -> Text {
 
 // Scores an answer that passes.
 pub fn score_text(target: Target, length: Size) -> Text {
+  claim result.starts_with("Solved in {moves(length)}")
+  claim result.ends_with("the shortest possible!") == target.is_shortest(length) by {
+    ends_as(result, "the shortest possible!")
+  }
+
   solved = "Solved in {moves(length)}"
   if target.is_shortest(length) { return "{solved}, the shortest possible!" }
 
@@ -50,4 +62,10 @@ pub fn hint_text(puzzle: Puzzle, made: Size, hint: Hint) -> Text {
 
 fn bound(at_least: Size) -> Text {
   "The search reached its limit after ruling out fewer than {moves(at_least)}."
+}
+
+// The sentences here can be told apart by their last byte but one.
+proof fn ends_as(text: [u8], ending: [u8]) {
+  require ending.size >= 2
+  claim if text.ends_with(ending) { text[text.size - 2] == ending[ending.size - 2] }
 }
