@@ -30,7 +30,7 @@ pub fn Move.apply(self, before: [Text]) -> List<Text> {
 
 // Returns the arrangement that the answer's moves leave.
 pub fn Puzzle.after(self, answer: [Size]) -> List<Text> {
-  claim every place: Int { result.get(place) == traced(self, answer, place) }
+  claim leaves(self, answer, result)
 
   var arrangement = copy @start
   for step in answer { arrangement = @moves[step].apply(arrangement) }
@@ -38,17 +38,61 @@ pub fn Puzzle.after(self, answer: [Size]) -> List<Text> {
   arrangement
 }
 
+// Makes the answer's move with this index, on what those before it leave.
+pub fn Puzzle.after_next(self, answer: [Size], index: Size, before: [Text]) -> List<Text> {
+  proved require index < answer.size and leaves(self, answer[..index], before)
+  claim leaves(self, answer[..index + 1], result)
+
+  prove answer[..index + 1][..index] == answer[..index]
+  @moves[answer[index]].apply(before)
+}
+
 // Returns each arrangement that the answer passes through, and how many of its moves have been made
 // the last time that it does.
 pub fn Puzzle.visits(self, answer: [Size]) -> Map<List<Text>, Size> {
+  claim are_visits(self, answer, answer.size, result)
+
   var arrangement = copy @start, visits = Map<List<Text>, Size>()
   visits[arrangement] = 0
-  for index, step in answer {
-    arrangement = @moves[step].apply(arrangement)
+  prove every other: List<Text> {
+    if leaves(self, answer[..0], other) { other == arrangement }
+  } by {
+    one_arrangement(self, answer[..0], other, arrangement)
+  }
+
+  for index in 0..answer.size {
+    invariant leaves(self, answer[..index], arrangement) and are_visits(self, answer, index, visits)
+
+    arrangement = @after_next(answer, index, arrangement)
     visits[arrangement] = index + 1
+    prove every other: List<Text> {
+      if leaves(self, answer[..index + 1], other) { other == arrangement }
+    } by {
+      one_arrangement(self, answer[..index + 1], other, arrangement)
+    }
   }
 
   visits
+}
+
+// The map is right for this many of the answer's moves.
+pub spec fn are_visits(
+  puzzle: Puzzle,
+  answer: [Size],
+  count: Int,
+  visits: Map<List<Text>, Size>,
+) -> Bool {
+  0 <= count <= answer.size
+    and (every arrangement, made in visits {
+      made <= count and leaves(puzzle, answer[..made], arrangement)
+    })
+    and every made in 0..=count {
+      every arrangement: List<Text> {
+        if leaves(puzzle, answer[..made], arrangement) {
+          visits.get(arrangement) is some(last) and last >= made
+        }
+      }
+    }
 }
 
 pub fn Puzzle.required_count(self) -> Int { @goal.count(wanted => wanted is not none) }
@@ -93,6 +137,25 @@ pub spec fn is_shortest_answer(puzzle: Puzzle, answer: [Size]) -> Bool {
 // After the moves in `done`, no others reach the goal.
 pub spec fn is_dead_end(puzzle: Puzzle, done: [Size]) -> Bool {
   every rest: List<Size> { not solves(puzzle, done + rest) }
+}
+
+// This is the arrangement after the answer's moves.
+pub spec fn leaves(puzzle: Puzzle, answer: [Size], arrangement: [Text]) -> Bool {
+  every place: Int { arrangement.get(place) == traced(puzzle, answer, place) }
+}
+
+// The two answers leave the same arrangement.
+pub spec fn end_alike(puzzle: Puzzle, first: [Size], second: [Size]) -> Bool {
+  every place: Int {
+    traced(puzzle, first, place) == traced(puzzle, second, place)
+  }
+}
+
+// The goal needs this label, and the answer leaves it nowhere.
+pub spec fn loses(puzzle: Puzzle, answer: [Size], label: Text) -> Bool {
+  label != zero
+    and puzzle.goal.has(label)
+    and every place: Int { traced(puzzle, answer, place) != label }
 }
 
 // Follows one byte backward through the answer, to the label that it started with. It's none if the

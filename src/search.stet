@@ -9,7 +9,7 @@ import ./matching
 import ./moves { Moves }
 import ./packed { Packed }
 import ./patterns { Patterns }
-import ./puzzle { Move, Puzzle, is_dead_end, takes_at_least }
+import ./puzzle { Move, Puzzle, is_dead_end, leaves, takes_at_least }
 import ./ties
 
 // By default the limit is as many arrangements as would take this much memory, at their size plus
@@ -50,6 +50,36 @@ pub spec fn Outcome.is_true_of(self, puzzle: Puzzle, done: [Size]) -> Bool {
 pub spec fn has_missed_nothing() -> Bool {
   every Search.shortest(searcher, from, goal, _) returned outcome {
     outcome.is_true_of(Puzzle { start: from, goal, moves: searcher.allowed }, [])
+  }
+}
+
+// A search has found this answer, from what the moves in `done` leave.
+pub spec fn has_found(puzzle: Puzzle, done: [Size], answer: [Size]) -> Bool {
+  any Search.shortest(_, from, _, _) returned outcome {
+    leaves(puzzle, done, from) and outcome is :found(found) and found == answer
+  }
+}
+
+// Each search from there has found an answer, unless it was only to look for shorter ones than
+// this.
+pub spec fn has_seen_goal(puzzle: Puzzle, done: [Size], length: Int) -> Bool {
+  every Search.shortest(_, from, _, below) returned outcome {
+    if leaves(puzzle, done, from) {
+      outcome is :found(_) or (below is some(bound) and bound <= length)
+    }
+  }
+}
+
+// No search so far has lost sight of the goal partway along an answer that one of them found. That
+// isn't proved either.
+pub spec fn has_kept_sight(puzzle: Puzzle) -> Bool {
+  every done: List<Size> {
+    every answer: List<Size> {
+      every made in 0..=answer.size {
+        not has_found(puzzle, done, answer)
+          or has_seen_goal(puzzle, done + answer[..made], answer.size - made)
+      }
+    }
   }
 }
 

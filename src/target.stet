@@ -1,6 +1,10 @@
 // The score to aim for, which comes from the search and from the teacher's solution.
+part proofs/target
+
 import ./exercise { Exercise }
-import ./puzzle { Puzzle, carrying_on, is_dead_end, solves, takes_at_least }
+import ./puzzle {
+  Puzzle, carrying_on, end_alike, going_on_alike, is_dead_end, leaves, solves, takes_at_least,
+}
 import ./levels { Limit }
 import ./search { Search }
 
@@ -41,8 +45,19 @@ pub fn find(exercise: Exercise, done: [Size], limit: Limit) -> Target {
 // This is `find`, with a search that was made for the exercise's puzzle.
 pub fn find_with(edit searcher: Search, exercise: Exercise, done: [Size]) -> Target {
   proved require searcher.allowed == exercise.puzzle.moves
+  claim searcher.allowed == exercise.puzzle.moves
   claim if result.answer() is some(rest) { solves(exercise.puzzle, done + rest) }
   claim if search.has_missed_nothing() { result.is_true_of(exercise.puzzle, done) }
+  claim if result.answer() is some(rest) { is_known_way(exercise, done, rest) }
+  claim every way: List<Size> {
+    if is_teachers_way(exercise, done, way) { result.answer() is not none }
+  }
+
+  claim every way: List<Size> {
+    if search.has_missed_nothing() and stays_in_sight(exercise, done, way) {
+      result.answer() is some(rest) and rest.size <= way.size
+    }
+  }
 
   puzzle = exercise.puzzle
   known = rest_of_solution(exercise, done)
@@ -70,6 +85,7 @@ fn combine(outcome: search.Outcome, known: List<Size>?) -> Target {
   claim if result is :best_known(_, at_least) { outcome == :stopped(at_least) }
   claim if result is :unknown(at_least) { outcome == :stopped(at_least) }
   claim (result is :impossible) == (outcome is :impossible)
+  claim result.answer() == if outcome is :found(answer) { answer } else { known }
 
   match outcome {
     :found(answer) => :shortest(answer)
@@ -84,9 +100,41 @@ fn combine(outcome: search.Outcome, known: List<Size>?) -> Target {
   }
 }
 
+// The way on from `done` is the teacher's, or one that a search found.
+pub spec fn is_known_way(exercise: Exercise, done: [Size], way: [Size]) -> Bool {
+  is_teachers_way(exercise, done, way) or search.has_found(exercise.puzzle, done, way)
+}
+
+// The way on from `done` works, and it's the teacher's or each search from there has seen as far.
+pub spec fn stays_in_sight(exercise: Exercise, done: [Size], way: [Size]) -> Bool {
+  solves(exercise.puzzle, done + way)
+    and (is_teachers_way(exercise, done, way)
+      or search.has_seen_goal(exercise.puzzle, done, way.size))
+}
+
+pub spec fn is_teachers_way(exercise: Exercise, done: [Size], way: [Size]) -> Bool {
+  solution = exercise.solution else return false
+  made = solution.size - way.size
+  (made >= 0 and way == solution[made..] and end_alike(exercise.puzzle, done, solution[..made]))
+    or (way == unmade_moves(solution, done) and solves(exercise.puzzle, done + way))
+}
+
+// If `done` has a move n times, this leaves out the first n of those in the solution.
+pub spec fn unmade_moves(solution: [Size], done: [Size]) -> [Size] {
+  last = solution.last() else return []
+  earlier = solution[..solution.size - 1]
+  unmade_moves(earlier, done)
+    + if earlier.count_of(last) < done.count_of(last) { [] } else { [last] }
+}
+
 // Returns the moves of the teacher's solution that are left to make, if the student has reached one
 // of its arrangements, or has made some of its moves in another order that works as well.
 fn rest_of_solution(exercise: Exercise, done: [Size]) -> List<Size>? {
+  claim if result is some(way) { is_teachers_way(exercise, done, way) }
+  claim every way: List<Size> {
+    if is_teachers_way(exercise, done, way) { result is some(best) and best.size <= way.size }
+  }
+
   puzzle = exercise.puzzle
   solution = try exercise.solution
   var ways = List<List<Size>>()
@@ -99,9 +147,21 @@ fn rest_of_solution(exercise: Exercise, done: [Size]) -> List<Size>? {
 
 // Each move in `done` takes out the earliest one like it.
 fn without(solution: [Size], done: [Size]) -> List<Size> {
+  claim result == unmade_moves(solution, done)
+
   var counts = Map<Size, Int>(), rest = List<Size>()
-  for step in done { counts.increment(step) }
-  for step in solution {
+  for index, step in done {
+    invariant every move: Size { (counts.get(move) else 0) == done[..index].count_of(move) }
+
+    counts.increment(step)
+  }
+
+  for index, step in solution {
+    invariant rest == unmade_moves(solution[..index], done)
+    invariant every move: Size {
+      (counts.get(move) else 0) == max(done.count_of(move) - solution[..index].count_of(move), 0)
+    }
+
     if edit counts.get(step) is some(count) and count > 0 { count -= 1 } else { rest.push(step) }
   }
 

@@ -3,28 +3,74 @@ part of puzzle
 // Carrying on after some moves is the same as starting from what they leave.
 pub proof fn carrying_on(puzzle: Puzzle, done: [Size], later: Puzzle) {
   require later.goal == puzzle.goal, later.moves == puzzle.moves
-  require every place: Int { later.start.get(place) == traced(puzzle, done, place) }
+  require leaves(puzzle, done, later.start)
   claim every rest: List<Size> { solves(later, [] + rest) == solves(puzzle, done + rest) } by {
     prove [] + rest == rest
     prove every place in 0..puzzle.goal.size {
       traced(later, rest, place) == traced(puzzle, done + rest, place)
     } by {
-      traced_on(puzzle, done, later, rest, place)
+      traced_on(later, [], puzzle, done, rest, place)
     }
   }
 }
 
-proof fn traced_on(puzzle: Puzzle, done: [Size], later: Puzzle, rest: [Size], place: Size) {
-  require later.moves == puzzle.moves
-  require every at: Int { later.start.get(at) == traced(puzzle, done, at) }
-  claim traced(later, rest, place) == traced(puzzle, done + rest, place)
+// The same moves solve the puzzle from two answers that end alike, and leave those alike.
+pub proof fn going_on_alike(puzzle: Puzzle, first: [Size], second: [Size], rest: [Size]) {
+  require end_alike(puzzle, first, second)
+  claim end_alike(puzzle, first + rest, second + rest)
+  claim solves(puzzle, first + rest) == solves(puzzle, second + rest)
+
+  prove every place: Int {
+    traced(puzzle, first + rest, place) == traced(puzzle, second + rest, place)
+  } by {
+    traced_on(puzzle, first, puzzle, second, rest, place)
+  }
+}
+
+proof fn traced_on(a: Puzzle, first: [Size], b: Puzzle, second: [Size], rest: [Size], place: Int) {
+  require a.moves == b.moves, Int.min_value() <= place <= Int.max_value()
+  require every at: Int { traced(a, first, at) == traced(b, second, at) }
+  claim traced(a, first + rest, place) == traced(b, second + rest, place)
 
   if rest.last() is some(step) {
-    prove (done + rest)[..done.size + rest.size - 1] == done + rest[..rest.size - 1]
-    if puzzle.moves.get(step) is some(move) and move.sources.get(place) is some(some(from)) {
-      traced_on(puzzle, done, later, rest[..rest.size - 1], from)
+    prove (first + rest)[..first.size + rest.size - 1] == first + rest[..rest.size - 1]
+    prove (second + rest)[..second.size + rest.size - 1] == second + rest[..rest.size - 1]
+    if a.moves.get(step) is some(move) and move.sources.get(place) is some(some(from)) {
+      traced_on(a, first, b, second, rest[..rest.size - 1], from)
     }
+  } else {
+    prove first + rest == first and second + rest == second
+  }
+}
+
+// No move brings back a label that's gone. That's why the search and the hints can give up on an
+// arrangement that has lost one.
+pub proof fn lost_for_good(puzzle: Puzzle, done: [Size], label: Text, rest: [Size]) {
+  require loses(puzzle, done, label)
+  claim loses(puzzle, done + rest, label) and not solves(puzzle, done + rest)
+
+  if rest.size > 0 {
+    lost_for_good(puzzle, done, label, rest[..rest.size - 1])
+    prove (done + rest)[..done.size + rest.size - 1] == done + rest[..rest.size - 1]
   } else {
     prove done + rest == done
   }
+}
+
+pub proof fn losing_is_a_dead_end(puzzle: Puzzle, done: [Size], label: Text) {
+  require loses(puzzle, done, label)
+  claim is_dead_end(puzzle, done)
+
+  prove every rest: List<Size> { not solves(puzzle, done + rest) } by {
+    lost_for_good(puzzle, done, label, rest)
+  }
+}
+
+pub proof fn one_arrangement(puzzle: Puzzle, answer: [Size], first: [Text], second: [Text]) {
+  require leaves(puzzle, answer, first), leaves(puzzle, answer, second)
+  require first.size < Int.max_value(), second.size < Int.max_value()
+  claim first == second
+
+  prove traced(puzzle, answer, first.size) is none and traced(puzzle, answer, second.size) is none
+  prove every place in 0..first.size { traced(puzzle, answer, place) == first[place] }
 }
