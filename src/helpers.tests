@@ -162,6 +162,10 @@ pub fn random_exercise(edit rng: Rng) -> Exercise {
     if puzzle.passes(answer) { solution = answer }
   }
 
+  exercise_of(puzzle, solution)
+}
+
+pub fn exercise_of(puzzle: Puzzle, solution: List<Size>?) -> Exercise {
   grid = Grid { rows: ["x"], width: puzzle.start.size }
   Exercise { title: "", notes: [], grid, definitions: [], patterns: [], puzzle, solution }
 }

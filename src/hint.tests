@@ -1,5 +1,7 @@
 import random
-import ./helpers { plain_distance, random_answer, random_exercise }
+import ./helpers {
+  exercise_of, plain_distance, random_answer, random_exercise, random_mixed_puzzle,
+}
 import ./lessons
 
 fn hint_for(lesson: Str, moves: Str, limit: Limit = 10_000) -> Hint {
@@ -80,4 +82,20 @@ test "a student who keeps following the hints reaches the goal" (seed: u64) {
   }
 
   expect puzzle.placed_count(puzzle.after(done)) == puzzle.required_count()
+}
+
+test "hints arrive on puzzles like a teacher's, from wherever the student has wandered" (
+  seed: u64,
+) {
+  var rng = random.new(seed), puzzle = random_mixed_puzzle(edit rng)
+  solution = random_answer(edit rng, puzzle, rng.below(12))
+  puzzle.goal = puzzle.after(solution).map(label => if rng.chance(0.8) { label } else { none })
+
+  // The student makes some of the teacher's moves, and then some of their own.
+  var done = solution[..rng.between(0, solution.size)].filter(_ => rng.chance(0.8))
+  done.append(random_answer(edit rng, puzzle, rng.below(3)))
+
+  loaded = exercise_of(puzzle, solution)
+  expect follow_hints(loaded, done, [1, 10, 100, 500][rng.below(4)]) is some(moves)
+    and puzzle.passes(moves)
 }

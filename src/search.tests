@@ -111,6 +111,25 @@ test "it stops where the plain search does, with a teacher's moves and on wide r
   }
 }
 
+// Hints rely on this. It's tried at the lowest limit that finds the answer at all.
+test "a search that finds an answer finds one from each later point of it" (seed: u64) {
+  var rng = random.new(seed), low = 1, high = 1024
+  puzzle = random_mixed_puzzle(edit rng)
+  :found(answer) = shortest(puzzle, high) else return
+  while low < high {
+    middle = (low + high) / 2
+    if shortest(puzzle, middle) is :found(_) { high = middle } else { low = middle + 1 }
+  }
+
+  var searcher = Search.new(puzzle, high)
+  for made in 0..=answer.size {
+    left = answer.size - made
+    below: Size? = if rng.chance(0.5) { none } else { left + rng.between(1, 3) }
+    expect searcher.shortest(puzzle.after(answer[..made]), puzzle.goal, below) is :found(rest)
+      and rest.size == left
+  }
+}
+
 test "moves that change nothing can't reach a goal" {
   text = "start x = a b\ngoal x = b a\nallow copy x x"
   expect outcome_of(text) == :impossible and outcome_of(text.replace("b a", "a ?")) == :found([])

@@ -1,5 +1,61 @@
 part of hint
 
+// This is here for its claims and for tests. A student goes back as far as the first hint says, and
+// then asks again and does what they're told, once for each move of that hint's route. It returns
+// their moves, or none if there was no first hint.
+pub fn follow_hints(exercise: Exercise, done: [Size], limit: Limit) -> List<Size>? {
+  claim if exercise.solution is not none { result is not none }
+  claim if result is some(moves) and is_search_right(exercise) { solves(exercise.puzzle, moves) }
+
+  first = match find(exercise, done, limit) {
+    :solved => return done
+    :no_route(_) => return none
+    :route(route) => route
+  }
+
+  var moves = copy done[..first.kept]
+
+  // The latest route is `way`, from the moves in `asked`, and `taken` of its moves have been made.
+  spec var asked = moves, way = first.moves, taken = 0
+  prove moves == asked + way[..taken]
+  for made in 0..first.moves.size {
+    invariant target.is_known_way(exercise, asked, way) and solves(exercise.puzzle, asked + way)
+    invariant 0 <= taken <= min(way.size, 1)
+    invariant if is_search_right(exercise) {
+      moves == asked + way[..taken] and way.size - taken <= first.moves.size - made
+    }
+
+    prove asked + way[..taken] + way[taken..] == asked + way
+    prove if taken == 0 { asked + way[..taken] == asked and way[taken..] == way }
+    proof if taken == 1 and target.is_teachers_way(exercise, asked, way) {
+      target.still_on_teachers_way(exercise, asked, way)
+    }
+
+    next = find(exercise, moves, limit)
+    prove if is_search_right(exercise) { target.stays_in_sight(exercise, moves, way[taken..]) }
+    prove if is_search_right(exercise) {
+      next is :solved
+        or (next is :route(route)
+          and route.kept == moves.size
+          and route.moves.size <= way.size - taken)
+    }
+
+    :route(route) = next else return moves
+    spec asked = moves[..route.kept]
+    spec way = route.moves
+    spec taken = min(route.moves.size, 1)
+    prove if route.kept == moves.size { asked == moves }
+    if route.kept < moves.size { moves.truncate(route.kept) } else { moves.push(route.moves[0]) }
+  }
+
+  prove if taken == way.size { way[..taken] == way }
+  moves
+}
+
+spec fn is_search_right(exercise: Exercise) -> Bool {
+  search.has_missed_nothing() and search.has_kept_sight(exercise.puzzle)
+}
+
 // The moves in `done` leave the start, or an arrangement that the teacher's solution goes through.
 spec fn is_on_solution(exercise: Exercise, done: [Size]) -> Bool {
   solution = exercise.solution else []
