@@ -57,13 +57,83 @@ pub fn Operation.extra(self) -> Extra {
 
 // `extra` is the count or the mask as it's written, and is empty if the operation takes neither.
 pub fn Operation.writes(self, width: Size, extra: Str) -> List<Write> {
+  claim if succeeds { @does(width, extra, result) }
+  claim fails == (self is :built_in(kind) and not kind.extra.accepts(extra, width))
+
   match self {
     :built_in(kind) => kind.writes(width, extra)
     :defined(definition) => definition.writes
   }
 }
 
+pub spec fn Operation.does(self, width: Size, extra: Str, writes: [Write]) -> Bool {
+  match self {
+    :built_in(kind) => kind.does(width, extra, writes)
+    :defined(definition) => writes == definition.writes
+  }
+}
+
+// A count is written in the plainest way, so that a move has only one name.
+pub spec fn Extra.accepts(self, word: Str, width: Size) -> Bool {
+  match self {
+    :nothing => true
+    :count =>
+      parsed_int(word) is some(count) and 1 <= count < width and word == signed_decimal(count)
+    :mask => word.size == width and every digit in word.bytes { digit is '0' | '1' }
+  }
+}
+
+// This is README.md's table of the built-in moves, as what each makes of the rows x and y.
+pub spec fn BuiltIn.does(self, width: Size, extra: Str, writes: [Write]) -> Bool {
+  (x, y) = (lanes(0, width), lanes(width, width))
+  count = (parsed_int(extra) else 0).clamp(0, width)
+  zeros: [Int?] = range_list(0, count).map(_ => none)
+  new_x = row_written(writes, 0)
+  new_y = row_written(writes, 1)
+
+  @extra.accepts(extra, width)
+    and writes.size == (if self is :zip | :unzip { 2 } else { 1 })
+    and (every operand, each in writes { each.operand == operand and each.sources.size == width })
+    and match self {
+      :duplicate => new_x == y
+      :left => new_x == x[count..] + zeros
+      :right => new_x == zeros + x[..width - count]
+      :rotate => new_x == x[count..] + x[..count]
+      :align => new_x == x[count..] + y[..count]
+      :blend => every lane in 0..width {
+        new_x.get(lane) == if extra[lane] == '1' { y.get(lane) } else { x.get(lane) }
+      }
+      :zip_low => new_x == zipped(x, y)[..width]
+      :zip_high => new_x == zipped(x, y)[width..]
+      :zip => new_x + new_y == zipped(x, y)
+      :unzip => zipped(new_x, new_y) == x + y
+    }
+}
+
+spec fn lanes(first: Int, width: Size) -> [Int?] {
+  claim result.size == width and every lane in 0..width { result[lane] == first + lane }
+
+  range_list(first, first + width).map(lane => some(lane))
+}
+
+spec fn row_written(writes: [Write], operand: Int) -> [Int?] {
+  if writes.get(operand) is some(each) { each.sources } else { [] }
+}
+
+// Returns x0 y0 x1 y1 and so on.
+spec fn zipped(x: [Int?], y: [Int?]) -> [Int?] {
+  claim result.size == 2 * min(x.size, y.size)
+  claim every at, item in result {
+    item == if at % 2 == 0 { x[at / 2] } else { y[at / 2] }
+  }
+
+  if x.is_empty() or y.is_empty() { [] } else { [x[0], y[0]] + zipped(x[1..], y[1..]) }
+}
+
 fn BuiltIn.writes(self, width: Size, extra: Str) -> List<Write> {
+  claim if succeeds { @does(width, extra, result) } by { cases self }
+  claim succeeds == @extra.accepts(extra, width)
+
   count = if @extra is :count { read_count(extra, width) } else { 0 }
   if @extra is :mask { check_mask(extra, width) }
 
