@@ -1,5 +1,5 @@
 // Turns a puzzle's patterns, such as "left * 1", into the list of moves that a student may make.
-import ./operations { Definition, Extra, Mistake, Operation }
+import ./operations { Definition, Extra, Mistake, Operation, Write }
 import ./puzzle { Move }
 
 // Every move is spelled out byte by byte, and one * can stand for billions of masks. This keeps the
@@ -9,12 +9,16 @@ const max_moves_times_bytes = 1 << 25
 // The names of a puzzle's rows, and the number of bytes in each.
 pub data Grid { rows: List<Text>, width: Size } where rows.size > 0 and width > 0
 
-pub type Allowed { grid: Grid, names: Set<Text>, pub readonly moves: List<Move> }
+pub type Allowed { pub readonly grid: Grid, names: Set<Text>, pub readonly moves: List<Move> }
 
 pub fn Allowed.new(grid: Grid) -> Allowed { Allowed { grid, names: Set(), moves: [] } }
 
 // Adds each move that the pattern stands for, unless it's there already.
 pub fn Allowed.add(edit self, pattern: Str, definitions: [Definition]) {
+  proved require every definition in definitions { definition.fits(@grid.width) }
+  claim @grid == old @grid and (old @moves).is_prefix_of(@moves)
+  claim every move in @moves[old @moves.size..] { allows(pattern, @grid, definitions, move) }
+
   words = pattern.words().list()
   [name, ..] = words else fail Mistake { message: "expected a move to allow" }
   operation = Operation.find(name, definitions)
@@ -34,8 +38,18 @@ pub fn Allowed.add(edit self, pattern: Str, definitions: [Definition]) {
   }
 
   for rows in choices {
+    invariant (old @moves).is_prefix_of(@moves)
+    invariant every move in @moves[old @moves.size..] { allows(pattern, @grid, definitions, move) }
+
     for extra in extras {
+      invariant (old @moves).is_prefix_of(@moves)
+      invariant every move in @moves[old @moves.size..] {
+        allows(pattern, @grid, definitions, move)
+      }
+
       move = make_move(@grid, name, operation, rows, extra)
+      prove stands_for(pattern.word_list(), @grid, operation, rows, extra)
+      prove allows(pattern, @grid, definitions, move)
       if @names.add(move.name) { @moves.push(move) }
     }
   }
@@ -44,8 +58,14 @@ pub fn Allowed.add(edit self, pattern: Str, definitions: [Definition]) {
 // Returns each way to fill in the operands. A * stands for any row that the move doesn't otherwise
 // use.
 fn row_choices(grid: Grid, words: [Str], room: Int) -> List<List<Size>> {
+  claim if succeeds {
+    every rows in result { fills(grid, words, rows, words.size) }
+  }
+
   var choices: List<List<Size>> = [[]]
-  for word in words {
+  for count, word in words {
+    invariant every rows in choices { fills(grid, words, rows, count) }
+
     if word != "*" {
       row = grid.rows.find(word) else fail Mistake { message: "no row is called '{word}'" }
       for edit rows in choices { rows.push(row) }
@@ -54,7 +74,11 @@ fn row_choices(grid: Grid, words: [Str], room: Int) -> List<List<Size>> {
 
     var longer = List<List<Size>>()
     for rows in choices {
+      invariant every each in longer { fills(grid, words, each, count + 1) }
+
       for row, name in grid.rows {
+        invariant every each in longer { fills(grid, words, each, count + 1) }
+
         if not rows.has(row) and not words.has(name) { longer.push(rows + [row]) }
       }
 
@@ -86,23 +110,125 @@ fn too_many_moves() -> Mistake {
 }
 
 fn make_move(grid: Grid, word: Str, operation: Operation, rows: [Size], extra: Str) -> Move {
+  proved require if operation is :defined(definition) { definition.fits(grid.width) }
+  claim if succeeds { is_move_of(grid, word, operation, rows, extra, result) }
+
   width = grid.width
-  var name = "{word} {rows.map(row => grid.rows[row]).join(" ")}"
+  var name = "{word} {row_names(grid, rows)}"
   if not extra.is_empty() { name.add(" {extra}") }
 
   var sources = List<Size?>.filled_by(grid.rows.size * width, place => place)
   var written = List<Size>()
-  for write in operation.writes(width, extra) {
+  writes = operation.writes(width, extra)
+  for count, write in writes {
+    invariant has_writes(grid, rows, writes[..count], sources)
+    invariant every earlier in writes[..count] {
+      rows.get(earlier.operand) is some(row) and written.has(row)
+    }
+
     row = rows[write.operand]
     if written.has(row) {
       fail Mistake { message: "'{name}' would write to one row twice" }
     }
 
     written.push(row)
+    spec before = sources
     for lane, source in write.sources {
+      invariant sources.size == before.size
+      invariant every place in 0..sources.size {
+        sources[place]
+          == if row * width <= place < row * width + lane {
+            write.sources[place - row * width].map(at => place_of(grid, rows, at))
+          } else {
+            before[place]
+          }
+      }
+
       sources[row * width + lane] = source.map(at => rows[at / width] * width + at % width)
     }
   }
 
   Move { name, sources }
+}
+
+fn row_names(grid: Grid, rows: [Size]) -> Text { rows.map(row => grid.rows[row]).join(" ") }
+
+// The move is one that the pattern stands for, and it does what its name says.
+pub spec fn allows(pattern: Str, grid: Grid, definitions: [Definition], move: Move) -> Bool {
+  words = pattern.word_list()
+  words.size > 0 and any operation: Operation {
+    any rows: List<Size> {
+      any extra: Text {
+        operation.is_called(words[0], definitions)
+          and stands_for(words, grid, operation, rows, extra)
+          and is_move_of(grid, words[0], operation, rows, extra, move)
+      }
+    }
+  }
+}
+
+spec fn stands_for(
+  words: [[u8]],
+  grid: Grid,
+  operation: Operation,
+  rows: [Size],
+  extra: Str,
+) -> Bool {
+  rows_end = 1 + rows.size
+  rows.size == operation.operand_count()
+    and words.size == rows_end + Int(operation.extra() is not :nothing)
+    and fills(grid, words[1..rows_end], rows, rows.size)
+    and if words.get(rows_end) is some(word) {
+      word == "*" or word == extra
+    } else {
+      extra.is_empty()
+    }
+}
+
+// These rows may fill in this many of the operands.
+spec fn fills(grid: Grid, words: [[u8]], rows: [Size], count: Int) -> Bool {
+  rows.size == count <= words.size and every at, row in rows {
+    row < grid.rows.size
+      and if words[at] == "*" {
+        not rows[..at].has(row) and not words.has(grid.rows[row])
+      } else {
+        words[at] == grid.rows[row]
+      }
+  }
+}
+
+spec fn is_move_of(
+  grid: Grid,
+  word: [u8],
+  operation: Operation,
+  rows: [Size],
+  extra: Str,
+  move: Move,
+) -> Bool {
+  move.name
+      == word + " " + row_names(grid, rows) + (if extra.is_empty() { "" } else { " " + extra })
+    and any writes: List<Write> {
+      operation.does(grid.width, extra, writes) and has_writes(grid, rows, writes, move.sources)
+    }
+}
+
+// Each lane that's written comes from the right lane of the right row, and other rows are left
+// alone.
+spec fn has_writes(grid: Grid, rows: [Size], writes: [Write], sources: [Size?]) -> Bool {
+  width = grid.width
+  sources.size == grid.rows.size * width
+    and (every write in writes {
+      every lane, source in write.sources {
+        sources.get(place_of(grid, rows, write.operand * width + lane))
+          == some(source.map(at => place_of(grid, rows, at)))
+      }
+    })
+    and every place, source in sources {
+      source == place or any write in writes { rows.get(write.operand) == place / width }
+    }
+}
+
+// The operands' lanes are numbered end to end.
+spec fn place_of(grid: Grid, rows: [Size], lane: Int) -> Int {
+  (rows.get(lane / grid.width) else 0) * grid.width + lane % grid.width
 }

@@ -25,6 +25,22 @@ test "a * stands for each other row, each count or each mask" {
   expect names_of(["blend a b *"], width: 2) == "blend a b 01; blend a b 10"
 }
 
+test "a pattern stands for just the moves that fill in its stars" {
+  (first, second, count) = (each("a", "c", "*"), each("a", "b", "*"), each("1", "2", "*"))
+  var expected = List<Text>()
+  for x in ["a", "b", "c"] {
+    for y in ["a", "b", "c"] {
+      for n in ["1", "2"] {
+        are_rows_right =
+          (first == x or (first == "*" and x != y)) and (second == y or (second == "*" and x != y))
+        if are_rows_right and (count == n or count == "*") { expected.push("align {x} {y} {n}") }
+      }
+    }
+  }
+
+  expect names_of(["align {first} {second} {count}"]) == expected.join("; ")
+}
+
 test "a move that two patterns allow is listed once" {
   expect names_of(["left a 2", "left  a *"]) == "left a 2; left a 1"
 }

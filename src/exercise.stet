@@ -1,5 +1,5 @@
 // A puzzle as a teacher writes it, in the format that README.md describes.
-import ./allowed { Allowed, Grid }
+import ./allowed { Allowed, Grid, allows }
 import ./operations { Definition, Mistake }
 import ./puzzle { Puzzle, solves, zero }
 
@@ -24,19 +24,35 @@ pub fn Exercise.parse(text: Str) -> Exercise {
   // A file whose solution doesn't work is refused.
   claim if succeeds and result.solution is some(answer) { solves(result.puzzle, answer) }
 
+  // The puzzle has no move that its `allow` lines don't stand for.
+  claim if succeeds {
+    every move in result.puzzle.moves {
+      any pattern in result.patterns { allows(pattern, result.grid, result.definitions, move) }
+    }
+  }
+
   lines = split_lines(text)
   (grid, start) = read_start(lines)
   goal = read_goal(lines, grid, start)
 
   var definitions = List<Definition>()
-  each_line(
-    lines,
-    :define,
-    line => definitions.push(Definition.parse(line, grid.width, definitions)),
-  )
+  each_line(lines, :define, line => {
+    invariant every definition in definitions { definition.fits(grid.width) }
+
+    definitions.push(Definition.parse(line, grid.width, definitions))
+  })
 
   var moves = Allowed.new(grid)
-  each_line(lines, :allow, pattern => moves.add(pattern, definitions))
+  var patterns = List<Text>()
+  each_line(lines, :allow, pattern => {
+    invariant moves.grid == grid and every move in moves.moves {
+      any earlier in patterns { allows(earlier, grid, definitions, move) }
+    }
+
+    moves.add(pattern, definitions)
+    patterns.push(pattern)
+  })
+
   if moves.moves.is_empty() { fail Mistake { message: "a puzzle needs an 'allow' line" } }
 
   puzzle = Puzzle { start, goal, moves: moves.moves }
@@ -50,7 +66,7 @@ pub fn Exercise.parse(text: Str) -> Exercise {
     notes: texts_of(lines, :note),
     grid,
     definitions,
-    patterns: texts_of(lines, :allow),
+    patterns,
     puzzle,
     solution,
   }

@@ -29,11 +29,20 @@ pub data Definition { name: Text, operands: List<Text>, writes: List<Write> }
 pub type Operation = built_in(BuiltIn) | defined(Definition)
 
 pub fn Operation.find(word: Str, definitions: [Definition]) -> Operation? {
+  claim if result is some(found) { found.is_called(word, definitions) }
+
   if BuiltIn.all.first_where(each => each.usage.cut(' ').0 == word) is some(found) {
     return :built_in(found)
   }
 
   :defined(try definitions.first_where(each => each.name == word))
+}
+
+pub spec fn Operation.is_called(self, word: Str, definitions: [Definition]) -> Bool {
+  match self {
+    :built_in(kind) => kind.usage.cut(' ').0 == word
+    :defined(definition) => definition.name == word and definitions.has(definition)
+  }
 }
 
 // Returns how a move of this kind is written, as in "left x N".
@@ -174,6 +183,8 @@ fn check_mask(word: Str, width: Size) {
 
 // Reads a definition such as "trade x y: x = x0 y1; y = y0 x1".
 pub fn Definition.parse(text: Str, width: Size, earlier: [Definition]) -> Definition {
+  claim if succeeds { result.fits(width) }
+
   (head, some(body)) = text.cut(':') else fail malformed_definition()
   words = head.words().map(word => "{word}")
   if words.size < 2 { fail malformed_definition() }
@@ -204,6 +215,10 @@ pub fn Definition.parse(text: Str, width: Size, earlier: [Definition]) -> Defini
   }
 
   Definition { name, operands, writes }
+}
+
+pub spec fn Definition.fits(self, width: Size) -> Bool {
+  every each in @writes { each.sources.size == width }
 }
 
 fn malformed_definition() -> Mistake {
