@@ -100,18 +100,41 @@ fn add_rows(edit text: Text, keyword: Keyword, grid: Grid, labels: [Text]) {
 
 // Reads moves that are separated by semicolons or line breaks.
 pub fn read_answer(puzzle: Puzzle, text: Str) -> List<Size> {
+  // It's refused just if it names a move that the puzzle doesn't have.
+  claim succeeds == every name in move_names(text) {
+    any move in puzzle.moves { move.name == name }
+  }
+
+  claim if succeeds { is_answer_in(puzzle, text, result) }
+
   var answer = List<Size>()
+  for name in move_names(text) {
+    answer.push(puzzle.moves.find_where(move => move.name == name)
+      else fail Mistake { message: "'{name}' isn't one of this puzzle's moves" })
+  }
+
+  answer
+}
+
+// The answer has the puzzle's move for each name in the text, in order.
+pub spec fn is_answer_in(puzzle: Puzzle, text: Str, answer: [Size]) -> Bool {
+  names = move_names(text)
+  answer.size == names.size and every at, step in answer {
+    puzzle.moves.get(step) is some(move) and move.name == names[at]
+  }
+}
+
+fn move_names(text: Str) -> List<Text> {
+  var names = List<Text>()
   for line in text.trim_prefix(byte_order_mark).lines() {
     if is_ignored(line) { continue }
     for written in line.split(';') {
       name = written.words().list().join(" ")
-      if name.is_empty() { continue }
-      answer.push(puzzle.moves.find_where(move => move.name == name)
-        else fail Mistake { message: "'{name}' isn't one of this puzzle's moves" })
+      if not name.is_empty() { names.push(name) }
     }
   }
 
-  answer
+  names
 }
 
 pub fn answer_text(puzzle: Puzzle, answer: [Size]) -> Text {

@@ -92,6 +92,13 @@ fn show(exercise: Exercise, options: Options) -> u8 {
 }
 
 fn play_game(exercise: Exercise, options: Options) -> u8 {
+  // A game is only won by an answer that passes, and its score is as true as in `check`.
+  claim if succeeds and result == success { Game.farewell called }
+  claim before Game.farewell(game) { puzzle.solves(exercise.puzzle, game.answer) }
+  claim every Game.farewell(game) returned _ {
+    if search.has_missed_nothing() { game.target.is_true_of(exercise.puzzle, []) }
+  }
+
   var game = Game.new(exercise, options.limit_for(exercise), has_color()), input = io.stdin()
   Console.print(game.welcome())
   while not game.is_won() {

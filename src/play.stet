@@ -4,20 +4,31 @@ import ./draw { Painter }
 import ./exercise { Exercise }
 import ./hint
 import ./levels { Limit }
+import ./puzzle { solves }
+import ./search
 import ./target { Target }
 import ./wording
+import ./operations
 
 const help = "Type a move, or one of: hint, undo, undo N, restart, moves, quit."
 
 pub type Game {
-  exercise: read Exercise,
+  pub readonly exercise: read Exercise,
   painter: Painter,
   limit: Limit,
-  target: Target,
+  pub readonly target: Target,
   pub readonly answer: List<Size>,
 }
+  // A student only ever has the puzzle's own moves, and is scored against a target that's kept.
+  claim every step in @answer { step < @exercise.puzzle.moves.size }
+  claim every method {
+    identical(@exercise, old @exercise) and @target == old @target
+  }
 
 pub fn Game.new(exercise: Exercise, limit: Limit, has_color: Bool) -> Game {
+  claim identical(result.exercise, exercise) and result.answer.is_empty()
+  claim if search.has_missed_nothing() { result.target.is_true_of(exercise.puzzle, []) }
+
   painter = Painter.new(exercise, has_color)
   Game { exercise, painter, limit, target: target.find(exercise, [], limit), answer: [] }
 }
@@ -26,10 +37,16 @@ pub fn Game.welcome(self) -> Text {
   "{@painter.introduction()}\n\n{wording.target_text(@target)}\n{help}"
 }
 
-pub fn Game.is_won(self) -> Bool { @exercise.puzzle.passes(@answer) }
+pub fn Game.is_won(self) -> Bool {
+  claim result == solves(@exercise.puzzle, @answer)
+
+  @exercise.puzzle.passes(@answer)
+}
 
 // Returns the score and the answer of a game that's been won.
 pub fn Game.farewell(self) -> Text {
+  claim result.starts_with(wording.score_text(@target, @answer.size))
+
   score = wording.score_text(@target, @answer.size)
   "{score}\nAnswer: {exercise.answer_text(@exercise.puzzle, @answer)}"
 }
@@ -53,6 +70,13 @@ pub fn Game.respond(edit self, line: Str) -> Text? {
 }
 
 fn Game.undo(edit self, count: Int) -> Text {
+  claim @answer
+    == if 0 <= count <= old @answer.size {
+      (old @answer)[..old @answer.size - count]
+    } else {
+      old @answer
+    }
+
   if count > @answer.size { return "You've only made {wording.moves(@answer.size)}." }
   @answer.truncate(@answer.size - count)
   if @answer.is_empty() { @painter.start() } else { @painter.last_step(@answer) }
@@ -60,6 +84,14 @@ fn Game.undo(edit self, count: Int) -> Text {
 
 // If any move on the line is wrong, none of them is made.
 fn Game.make_moves(edit self, line: Str) -> Text {
+  claim if exercise.read_answer(@exercise.puzzle, line) returns steps {
+    @answer == old @answer + steps
+  }
+
+  claim if exercise.read_answer(@exercise.puzzle, line) fails operations.Mistake {
+    @answer == old @answer
+  }
+
   steps = exercise.read_answer(@exercise.puzzle, line) catch mistake {
     return "{printf.replace_control_chars(mistake.message)}. To list them, type moves."
   }
