@@ -3,7 +3,7 @@
 import unicode
 import ./exercise { Exercise, anything }
 import ./operations { Definition, Operation }
-import ./puzzle { zero }
+import ./puzzle { leaves, zero }
 
 // The goal is drawn beside each step if the two fit in this many columns.
 const screen_width = 80
@@ -15,7 +15,7 @@ const other_colors = [33, 36, 35, 32, 31, 34]
 const dim = 2
 
 pub type Painter {
-  exercise: read Exercise,
+  pub readonly exercise: read Exercise,
   label_width: Int,
   name_width: Int,
   colors: Map<Text, Int>,
@@ -64,33 +64,75 @@ pub fn Painter.start(self) -> Text {
 // Draws the answer's last step.
 pub fn Painter.last_step(self, answer: [Size]) -> Text {
   require answer.size > 0
+  claim @is_step(result, answer, answer.size - 1)
 
   puzzle = @exercise.puzzle
   before = puzzle.after(answer[..answer.size - 1])
-  @step(answer.size, answer[answer.size - 1], before).0
+  @step(answer, answer.size - 1, before).0
 }
 
 // Draws the start, and then every step of the answer.
 pub fn Painter.steps(self, answer: [Size]) -> Text {
-  var text = @start(), arrangement = copy @exercise.puzzle.start
-  for index, move in answer {
-    (picture, after) = @step(index + 1, move, arrangement)
-    text.add("\n\n{picture}")
+  claim any pictures: List<Text> {
+    result == pictures.join("\n\n") and @are_steps(pictures, answer, answer.size)
+  }
+
+  var pictures: List<Text> = [@start()], arrangement = copy @exercise.puzzle.start
+  for index in 0..answer.size {
+    invariant leaves(@exercise.puzzle, answer[..index], arrangement)
+    invariant @are_steps(pictures, answer, index)
+
+    (picture, after) = @step(answer, index, arrangement)
+    pictures.push(picture)
     arrangement = after
   }
 
-  text
+  pictures.join("\n\n")
 }
 
-// Returns the step's picture, and the arrangement that it leaves.
-fn Painter.step(self, number: Int, move_index: Size, before: [Text]) -> (Text, List<Text>) {
-  move = @exercise.puzzle.moves[move_index]
-  after = move.apply(before)
-  ("Step {number}: {move.name}\n{@picture(before, after)}", after)
+// Returns the picture of the answer's move with this index, and the arrangement that it leaves.
+fn Painter.step(self, answer: [Size], index: Size, before: [Text]) -> (Text, List<Text>) {
+  proved require index < answer.size and leaves(@exercise.puzzle, answer[..index], before)
+  claim @is_step(result.0, answer, index)
+    and leaves(@exercise.puzzle, answer[..index + 1], result.1)
+
+  puzzle = @exercise.puzzle
+  after = puzzle.after_next(answer, index, before)
+  ("Step {index + 1}: {puzzle.moves[answer[index]].name}\n{@picture(before, after)}", after)
+}
+
+// The text has the number and the name of the answer's move with this index, and a picture of what
+// the moves up to there really leave.
+spec fn Painter.is_step(self, text: [u8], answer: [Size], index: Size) -> Bool {
+  puzzle = @exercise.puzzle
+  index < answer.size and puzzle.moves.get(answer[index]) is some(move) and any before: List<Text> {
+    any after: List<Text> {
+      leaves(puzzle, answer[..index], before)
+        and leaves(puzzle, answer[..index + 1], after)
+        and text == "Step {index + 1}: {move.name}\n{@picture(before, after)}"
+    }
+  }
+}
+
+// The pictures are of the start and of this many steps.
+spec fn Painter.are_steps(self, pictures: [Text], answer: [Size], count: Size) -> Bool {
+  pictures.size == count + 1
+    and pictures[0] == @start()
+    and every index in 0..count { @is_step(pictures[index + 1], answer, index) }
 }
 
 // Draws `after`, with an arrow at each row that differs from `before`.
 fn Painter.picture(self, before: [Text], after: [Text]) -> Text {
+  // Each byte has its own label, and brackets just if the goal wants it there.
+  claim Painter.boxed(caption: "") called
+  claim before Painter.boxed(_, cells, caption) {
+    if caption == "" {
+      cells.size == after.size and every at, label in after {
+        cells[at] == @cell(label, @exercise.puzzle.goal.get(at) == some(some(label)))
+      }
+    }
+  }
+
   puzzle = @exercise.puzzle
   width = @exercise.grid.width
   cells = List.filled_by(after.size, at => @cell(after[at], puzzle.goal[at] == after[at]))
@@ -112,6 +154,10 @@ fn Painter.goal_box(self) -> List<Text> {
 }
 
 fn Painter.cell(self, label: Str, is_placed: Bool) -> Text {
+  claim if @colors.is_empty() {
+    result.starts_with(if is_placed { "[{label}]" } else { " {label} " })
+  }
+
   colored = if @colors.get(label) is some(code) { "\u{1b}[{code}m{label}\u{1b}[0m" } else { label }
   padding = " ".repeat(@label_width - unicode.display_width(label))
   if is_placed { "[{colored}]{padding}" } else { " {colored} {padding}" }

@@ -79,7 +79,9 @@ const shapes = [
 
 // Returns a puzzle that mixes built-in moves with a teacher's own. Its start may have zeros and
 // repeat labels, and its goal can be reached.
-pub fn random_mixed_puzzle(edit rng: Rng) -> Puzzle {
+pub fn random_mixed_puzzle(edit rng: Rng) -> Puzzle { random_mixed_exercise(edit rng).puzzle }
+
+pub fn random_mixed_exercise(edit rng: Rng) -> Exercise {
   (rows, width) = shapes[rng.below(shapes.size)]
   odd_share = [0.0, 0.0, 0.2][rng.below(3)]
   filled = max(rows - rng.below(2), 1) * width
@@ -108,9 +110,9 @@ pub fn random_mixed_puzzle(edit rng: Rng) -> Puzzle {
     )
   }
 
-  var puzzle = Exercise.parse(text).puzzle
-  set_random_goal(edit rng, edit puzzle)
-  puzzle
+  var mixed = Exercise.parse(text)
+  set_random_goal(edit rng, edit mixed.puzzle)
+  mixed
 }
 
 // On a wide row, a few counts or masks stand in for all of them. The masks differ in one lane.

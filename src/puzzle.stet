@@ -99,6 +99,9 @@ pub fn Puzzle.required_count(self) -> Int { @goal.count(wanted => wanted is not 
 
 // Returns how many of the required bytes are in their places.
 pub fn Puzzle.placed_count(self, arrangement: [Text]) -> Int {
+  claim result == range_list(0, @goal.size)
+    .count(place => @goal[place] is some(label) and arrangement.get(place) == label)
+
   var placed = 0
   for place, wanted in @goal {
     if wanted is some(label) and arrangement[place] == label { placed += 1 }
