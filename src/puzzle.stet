@@ -11,6 +11,11 @@ pub data Move { name: Text, sources: List<Size?> }
 // A place whose goal is none may hold anything. An answer is a list of indexes into `moves`.
 pub data Puzzle { start: List<Text>, goal: List<Text?>, moves: List<Move> }
 
+// It's a move for an arrangement of this size.
+pub spec fn Move.fits(self, size: Int) -> Bool {
+  @sources.size == size and every source in @sources { (source else 0) < size }
+}
+
 // Returns the first word of the move's name, such as "zip".
 pub fn Move.kind(self) -> Str { @name.cut(' ').0 }
 
