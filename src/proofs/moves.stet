@@ -124,3 +124,14 @@ proof fn one_more_move(
   prove every number in 0..=table.size { (table + [sources])[..number] == table[..number] }
   prove table[..table.size] == table
 }
+
+pub proof fn covered_child(table: [[Int?]], sources: [Int?], places: Size, row: [u8]) {
+  require is_covered(table, sources, places),
+    sources.size <= 1 << 56,
+    reach.is_padded(row, places, Size(sources.size))
+  claim table.has(sources) or batch.shuffled(sources, row) == row
+
+  if not table.has(sources) {
+    prove every place in 0..row.size { batch.shuffled(sources, row)[place] == row[place] }
+  }
+}
