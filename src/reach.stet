@@ -22,6 +22,13 @@ pub spec fn is_intact(row: [u8], needed: u8) -> Bool {
   every value in 1..=Int(needed) { row.has(u8(value)) }
 }
 
+// On this row, the move with this number does the same as an earlier one, or does nothing.
+pub spec fn is_needless(table: [[Int?]], number: Int, row: [u8]) -> Bool {
+  sources = table.get(number) else return false
+  shuffled(sources, row) == row
+    or any earlier in 0..number { shuffled(table[earlier], row) == shuffled(sources, row) }
+}
+
 // The goal asks for every value from 1 to `needed`.
 pub spec fn needs_all(goal: [u8?], needed: u8) -> Bool {
   every value in 1..=Int(needed) { goal.has(u8(value)) }
