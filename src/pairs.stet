@@ -75,10 +75,14 @@ simd fn pairs_in_part(moves: Moves, part: Size, parts: Size) -> Pairs {
       children.add_children(each, Selection.first(each.size), move.shuffle)
       children.hash_all(edit hashes)
       own = Selection.where_true(slot => (hashes[slot] >> 32) & u64(parts - 1) == part)
-      own.only(Selection.first(each.size)).each(slot => {
+      taken = firsts.size
+      own.only(Selection.first(each.size))
+        .each(slot => firsts.push(position * batch.capacity + slot))
+      for first in firsts[taken..] {
+        slot = first % batch.capacity
+        if slot >= children.size { panic("the slot is in use") }
         candidates.push_from(children, slot, hashes[slot])
-        firsts.push(position * batch.capacity + slot)
-      })
+      }
     }
 
     earlier = seen.size()
