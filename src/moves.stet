@@ -57,7 +57,9 @@ pub type Moves {
   // The sources of each move in the list.
   pub readonly table: ProofOnly<List<List<Size?>>>,
 }
-  claim @places <= @row_size and @places < nowhere and @row_size % chunk_size == 0
+  claim @places <= @row_size < @places + chunk_size
+    and @places < nowhere
+    and @row_size % chunk_size == 0
   claim are_packed(@list, @table, @optional_changes, @places, @row_size)
 
 // Each form of each move says the same, and what would let it be skipped is true.

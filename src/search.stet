@@ -93,18 +93,23 @@ pub fn default_limit(puzzle: Puzzle) -> Limit {
 // is used again in the next, if that starts from an arrangement of the same shape.
 pub type Search {
   pub readonly allowed: read List<Move>,
+  label_count: Size,
   limit: Limit,
   moves: Moves,
   levels: Levels,
   census: Census,
   problem: Packed,
 }
+  claim @moves.are_all_of(@allowed, @label_count, @problem.digits)
+  claim @moves.row_size == @problem.start.size == @problem.goal.size
+  claim every place in @moves.places..@moves.row_size { @problem.goal[place] is none }
 
 pub fn Search.new(puzzle: Puzzle, limit: Limit) -> Search {
   problem = Packed.new(puzzle.start, puzzle.goal)
   moves = Moves.new(puzzle.moves, puzzle.start.size, problem.digits)
   Search {
     allowed: puzzle.moves,
+    label_count: puzzle.start.size,
     limit,
     levels: Levels.new(problem, moves, limit),
     moves,
@@ -159,6 +164,8 @@ fn Search.explore(
   patterns.grow(@moves)
   var length: Size = 1
   while length != below and length <= @census.overflowing {
+    invariant @is_goal_of(patterns)
+
     if @seems_above(length - 1, doubtful_fill) and not @fits(length - 1) { break }
     if not @deepen(edit patterns, length) { break }
     if @first_meeting(patterns, length, min(patterns.depth(), length)) is not none {
@@ -187,7 +194,12 @@ fn Search.fits(edit self, level: Size) -> Bool {
 // Grows whichever end is cheaper, until the two add up to this length. Returns false if it turns
 // out that a level before that one doesn't fit.
 fn Search.deepen(edit self, edit patterns: Patterns, length: Size) -> Bool {
+  proved require @is_goal_of(patterns)
+  claim @is_goal_of(patterns)
+
   while @levels.depth() + patterns.depth() < length {
+    invariant @is_goal_of(patterns)
+
     if @should_grow(patterns) {
       patterns.grow(@moves)
     } else if not @levels.reach(@levels.depth() + 1, edit @moves) {
@@ -196,6 +208,10 @@ fn Search.deepen(edit self, edit patterns: Patterns, length: Size) -> Bool {
   }
 
   not (@levels.are_full() and @levels.depth() + 1 < length)
+}
+
+spec fn Search.is_goal_of(self, patterns: Patterns) -> Bool {
+  patterns.goal == @problem.goal and patterns.lead_to_goal(@moves.table, @moves.places)
 }
 
 fn Search.should_grow(self, patterns: Patterns) -> Bool {
@@ -261,6 +277,9 @@ pub fn Search.kept(edit self, from: [Text], goal: [Text?], below: Size) -> Size 
 }
 
 fn Search.prepare(edit self, from: [Text], goal: [Text?]) {
+  require from.size == @label_count
+  claim @problem.stands_for(from, goal)
+
   problem = Packed.new(from, goal)
   if problem.digits != @problem.digits { @moves = Moves.new(@allowed, from.size, problem.digits) }
   if not problem.has_levels_of(@problem) {
