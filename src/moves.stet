@@ -2,7 +2,7 @@
 part proofs/moves
 
 import ./batch { Shuffle, chunk_size }
-import ./pairs { Pairs }
+import ./pairs { Pairs, are_repeats }
 import ./puzzle { Move }
 import ./reach
 
@@ -61,6 +61,7 @@ pub type Moves {
     and @places < nowhere
     and @row_size % chunk_size == 0
   claim are_packed(@list, @table, @optional_changes, @places, @row_size)
+  claim are_repeats(@pairs.repeats, @table, @places)
 
 // Each form of each move says the same, and what would let it be skipped is true.
 pub spec fn are_packed(
