@@ -85,6 +85,10 @@ fn Patterns.start_of(self, level: Size) -> Size {
   if level == 0 { 0 } else { @ends[level - 1] }
 }
 
+pub spec fn Patterns.level(self, level: Int) -> [[u8]] {
+  if 0 <= level < @ends.size { @seen.items[@first_of(level)..@ends[level]] } else { [] }
+}
+
 // The index of a level's first pattern.
 pub spec fn Patterns.first_of(self, level: Int) -> Int { @ends.get(level - 1) else 0 }
 
