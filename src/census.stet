@@ -8,7 +8,7 @@ import parallel
 import ./batch
 import ./levels { Levels, Limit }
 import ./marks { Marks }
-import ./moves { Moves }
+import ./moves { Moves, Shape }
 import ./packed { Packed }
 import ./symmetry { Symmetry }
 import ./walk { Walk }
@@ -49,6 +49,10 @@ pub type Census {
   families: Levels? = none,
 }
 
+pub spec fn Census.is_for(self, shape: Shape) -> Bool {
+  if @families is some(own) { own.shape == shape }
+}
+
 pub fn Census.new() -> Census { Census {} }
 
 // Says whether this level and those before it fit within the limit.
@@ -59,6 +63,11 @@ pub fn Census.fits(
   problem: Packed,
   edit moves: Moves,
 ) -> Bool {
+  proved require levels.shape == moves.shape() and @is_for(moves.shape())
+  claim levels.is_from(old levels)
+    and moves.shape() == (old moves).shape()
+    and @is_for(moves.shape())
+
   if level <= max(@fitting, levels.depth()) { return true }
   if level >= @overflowing or levels.are_full() { return false }
 
@@ -84,6 +93,9 @@ fn families_of(problem: Packed, moves: Moves, limit: Limit) -> Levels? {
 // Says whether the levels fit up to this one. Whenever a walk doesn't settle it, one more level is
 // grown. Only levels of families can leave it unsettled.
 fn settle(edit levels: Levels, level: Size, edit moves: Moves) -> Bool? {
+  proved require levels.shape == moves.shape()
+  claim levels.is_from(old levels) and moves.shape() == (old moves).shape()
+
   var overflow_tries = 2
   while levels.depth() < level and not levels.are_full() {
     next = levels.depth() + 1

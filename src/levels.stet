@@ -4,21 +4,15 @@
 // That order decides which of several shortest answers is given, and so what a seed generates. It
 // doesn't depend on where the goal wants its bytes, so searches can share their levels.
 import ./batch { Goal }
-import ./moves { Moves }
+import ./moves { Moves, Shape }
 import ./packed { Packed }
 import ./store { Offer, Store }
-import ./task { Hit, Task, last_move, make_offers }
+import ./schedule { Schedule, max_tasks }
+import ./task { Hit, Task, last_move }
 import ./symmetry { Symmetry }
 
 // The number of arrangements that a search may keep.
 pub type Limit = Int where 1 <= it <= store.max_size
-
-// A level grows in rounds, each of which shares out some tasks among the cores. A task is a batch
-// of parents and some moves to make on it. A round's children come to no more than this many bytes,
-// or about as many as the limit, and usually to far fewer.
-const max_round_bytes = 16 << 20
-const min_tasks = 8
-const max_tasks = 32
 
 // The indexes that a batch of parents is from, and the first of its children's.
 data Grown { start: Size, end: Size, first_child: Size }
@@ -35,15 +29,29 @@ pub type Levels {
   // limit.
   pub readonly ends: List<Size>,
 
-  // The batches whose children have been added, and where the next task starts.
+  // The batches whose children have been added.
   grown: List<Grown>,
-  next: Size,
-  next_move: Size,
+  schedule: Schedule,
 
   // These are kept to be used again. Each task has an offer.
-  tasks: List<Task>,
   offers: List<Offer>,
   scratch: Task,
+
+  // The moves that it was made for.
+  pub readonly shape: ProofOnly<Shape>,
+}
+  claim @scratch.shape == @shape and @schedule.has_tasks_for(@shape, @needed, @store.rows)
+  claim @ends.last() is some(end)
+    and every task in @schedule.tasks { task.end <= end <= @store.rows.size }
+  claim @store.rows.size > 0
+  claim every method { @is_from(old self) }
+
+// These are the same levels, though they may have grown.
+pub spec fn Levels.is_from(self, earlier: Levels) -> Bool {
+  @shape == earlier.shape
+    and @needed == earlier.needed
+    and (@symmetry is none) == (earlier.symmetry is none)
+    and @store.rows.first() == earlier.store.rows.first()
 }
 
 pub fn Levels.new(
@@ -52,6 +60,8 @@ pub fn Levels.new(
   limit: Limit,
   symmetry: Symmetry? = none,
 ) -> Levels {
+  claim result.shape == moves.shape()
+
   Levels {
     store: Store.new(problem.start),
     needed: problem.needed,
@@ -59,11 +69,10 @@ pub fn Levels.new(
     symmetry,
     ends: if problem.is_intact() { [1] } else { [1, 1] },
     grown: [],
-    next: if problem.is_intact() { 0 } else { 1 },
-    next_move: 0,
-    tasks: [],
+    schedule: Schedule.new(if problem.is_intact() { 0 } else { 1 }),
     offers: [],
     scratch: Task.new(moves, problem.needed),
+    shape: proof_only(moves.shape()),
   }
 }
 
@@ -92,8 +101,9 @@ pub fn Levels.estimate(self, level: Size) -> F64 {
   var next = earlier * last / F64(max(@size_of(max(depth - 2, 0)), 1))
 
   // The first parents have more new children than the rest, so this guess is too high if anything.
-  if @next > @start_of(depth) {
-    next = min(next, F64(@store.size() - @ends[depth]) * last / F64(@next - @start_of(depth)))
+  if @schedule.next > @start_of(depth) {
+    next =
+      min(next, F64(@store.size() - @ends[depth]) * last / F64(@schedule.next - @start_of(depth)))
   }
 
   growth = next / max(earlier, 1.0)
@@ -124,12 +134,18 @@ pub fn Levels.at_most(self, level: Size, ceiling: Int, moves: Moves) -> Int {
 
 // Adds the children of the last whole level's first batch, to improve the guess of the next's size.
 pub fn Levels.begin(edit self, moves: Moves) {
+  proved require @shape == moves.shape()
+
   depth = @depth()
-  while @depth() == depth and @next == @start_of(depth) and not @are_full() { @grow(1, moves) }
+  while @depth() == depth and @schedule.next == @start_of(depth) and not @are_full() {
+    @grow(1, moves)
+  }
 }
 
 // Grows the levels up to this one, and says whether they fit within the limit.
 pub fn Levels.reach(edit self, level: Size, edit moves: Moves) -> Bool {
+  proved require @shape == moves.shape()
+
   while @depth() < level and not @are_full() {
     next = @depth() + 1
     @begin(moves)
@@ -144,60 +160,38 @@ pub fn Levels.reach(edit self, level: Size, edit moves: Moves) -> Bool {
 
 // Adds the children of the batches that have this parent or come before it, if they fit.
 fn Levels.grow_past(edit self, parent: Size, moves: Moves) {
-  while @next <= parent and not @are_full() {
-    @grow(min((parent - @next) / batch.capacity + 1, max_tasks), moves)
+  proved require @shape == moves.shape()
+
+  while @schedule.next <= parent and not @are_full() {
+    @grow(min((parent - @schedule.next) / batch.capacity + 1, max_tasks), moves)
   }
 }
 
 // Does a round of up to this many tasks.
 fn Levels.grow(edit self, most: Size, moves: Moves) {
+  proved require @shape == moves.shape()
+
   end = @ends[@depth()]
-  round_size = min(max_round_bytes / moves.row_size, @limit)
-  moves_in_task = max(round_size / batch.capacity / min_tasks, 1)
-  var count: Size = 0, move_count = 0
-  while @next < end and count < most and move_count < min_tasks * moves_in_task {
-    if count == @tasks.size {
-      @tasks.push(Task.new(moves, @needed))
-      @offers.push(Offer.new())
-    }
-
-    if not @tasks[count].has_batch_at(@next) {
-      if @tasks.find_where(other => other.has_batch_at(@next)) is some(other) {
-        @tasks[count] = @tasks[other]
-      } else {
-        @tasks[count].load(@store, @next, end, moves)
-      }
-    }
-
-    edit task = @tasks[count]
-    task.first_move = @next_move
-    task.end_move = min(@next_move + moves_in_task, moves.list.size)
-    (@next, @next_move) = if task.end_move == moves.list.size {
-      (task.end, 0)
-    } else {
-      (@next, task.end_move)
-    }
-
-    move_count += task.end_move - task.first_move
-    count += 1
-  }
-
-  make_offers(edit @tasks[..count], edit @offers[..count], @store, @symmetry, moves)
+  count = @schedule.plan_round(most, @store, end, @limit, moves, @needed)
+  @offers.grow_to(count, Offer.new())
+  @schedule.make_offers(edit @offers[..count], @store, @symmetry, moves)
   for number, first_child in @store.add_all(@offers[..count]) {
-    task = @tasks[number]
+    task = @schedule.tasks[number]
     if task.first_move == 0 {
       @grown.push(Grown { start: task.start, end: task.end, first_child })
     }
   }
 
-  if @next == end and not @are_full() { @ends.push(@store.size()) }
+  if @schedule.next == end and not @are_full() { @ends.push(@store.size()) }
 }
 
-pub fn Levels.has_children_of(self, parent: Size) -> Bool { parent < @next }
+pub fn Levels.has_children_of(self, parent: Size) -> Bool { parent < @schedule.next }
 
 // Returns an index that none of this arrangement's children comes before, unless an earlier batch
 // has the same child.
 pub fn Levels.first_child_near(edit self, parent: Size, moves: Moves) -> Size {
+  proved require @shape == moves.shape()
+
   @grow_past(parent, moves)
   @grown[@grown.partition_point(each => each.end <= parent)].first_child
 }
@@ -206,6 +200,8 @@ pub fn Levels.first_child_near(edit self, parent: Size, moves: Moves) -> Size {
 // and that it isn't from before the index `from`. The level has to fit within the limit, but it's
 // only grown as far as that takes.
 pub fn Levels.first_hit(edit self, level: Size, from: Size, goal: Goal, moves: Moves) -> Hit {
+  proved require @shape == moves.shape()
+
   var start = @start_of(level)
   if not moves.can_lose_bytes { start += (from - start).round_down(batch.capacity) }
 
@@ -227,6 +223,8 @@ pub fn Levels.first_hit(edit self, level: Size, from: Size, goal: Goal, moves: M
 // Returns the puzzle's moves that lead to this arrangement, and then those of the packed moves with
 // these numbers.
 pub fn Levels.answer(edit self, index: Size, numbers: [Size], moves: Moves) -> List<Size> {
+  proved require @shape == moves.shape()
+
   var backward = numbers.reversed(), at = index
   while at != 0 {
     backward.push(@store.move_to(at))
@@ -246,6 +244,8 @@ fn Levels.batch_before(self, index: Size) -> Grown {
 // Returns how many arrangements there are by the time this hit comes up, if the levels grow a move
 // at a time and stop once they're full.
 pub fn Levels.size_before(edit self, hit: Hit, moves: Moves) -> Size {
+  proved require @shape == moves.shape()
+
   @grow_past(hit.batch_start, moves)
   min(@size_before_move(hit.batch_start, hit.move), @size_by_moves())
 }

@@ -63,6 +63,25 @@ pub type Moves {
   claim are_packed(@list, @table, @optional_changes, @places, @row_size)
   claim are_repeats(@pairs.repeats, @table, @places)
 
+// All that a search's other parts rely on, which stays the same when the pairs are studied.
+pub spec data Shape {
+  table: List<List<Int?>>,
+  optional_changes: List<Change>,
+  can_lose_bytes: Bool,
+  places: Size,
+  row_size: Size,
+}
+
+pub spec fn Moves.shape(self) -> Shape {
+  Shape {
+    table: @table,
+    optional_changes: @optional_changes,
+    can_lose_bytes: @can_lose_bytes,
+    places: @places,
+    row_size: @row_size,
+  }
+}
+
 // Each form of each move says the same, and what would let it be skipped is true.
 pub spec fn are_packed(
   list: [PackedMove],

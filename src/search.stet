@@ -103,6 +103,7 @@ pub type Search {
   claim @moves.are_all_of(@allowed, @label_count, @problem.digits)
   claim @moves.row_size == @problem.start.size == @problem.goal.size
   claim every place in @moves.places..@moves.row_size { @problem.goal[place] is none }
+  claim @levels.shape == @moves.shape() and @census.is_for(@moves.shape())
 
 pub fn Search.new(puzzle: Puzzle, limit: Limit) -> Search {
   problem = Packed.new(puzzle.start, puzzle.goal)

@@ -24,6 +24,12 @@ pub type Sieve {
 }
 
 pub fn Sieve.new(moves: Moves, needed: u8) -> Sieve {
+  claim every parents: Batch {
+    if parents.size == 0 {
+      result.describes(parents, moves.places, moves.optional_changes)
+    }
+  }
+
   claim result.needed == needed
     and result.suits(moves.can_lose_bytes, moves.places, moves.optional_changes)
 
