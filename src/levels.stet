@@ -3,12 +3,16 @@
 //
 // That order decides which of several shortest answers is given, and so what a seed generates. It
 // doesn't depend on where the goal wants its bytes, so searches can share their levels.
-import ./batch { Goal }
-import ./moves { Moves, Shape }
+part proofs/levels
+
+import ./batch { Goal, shuffled }
+import ./moves { Moves, Shape, covered_child }
 import ./packed { Packed }
-import ./store { Offer, Store }
-import ./schedule { Schedule, max_tasks }
-import ./task { Hit, Task, last_move }
+import ./pairs { is_repeat }
+import ./reach { is_intact, is_needless, is_padded, is_within, needs_all }
+import ./store { Offer, Store, is_offered }
+import ./schedule { Schedule, covers, max_tasks }
+import ./task { Hit, Task, are_padded, last_move }
 import ./symmetry { Symmetry }
 
 // The number of arrangements that a search may keep.
@@ -42,9 +46,77 @@ pub type Levels {
 }
   claim @scratch.shape == @shape and @schedule.has_tasks_for(@shape, @needed, @store.rows)
   claim @ends.last() is some(end)
-    and every task in @schedule.tasks { task.end <= end <= @store.rows.size }
-  claim @store.rows.size > 0
+    and end <= @store.rows.size
+    and every task in @schedule.tasks { task.end <= end }
+  claim are_ends(@ends)
+    and first_of(@ends, @ends.size - 1) <= @schedule.next <= @ends[@ends.size - 1]
+  claim if @symmetry is none {
+    are_padded(@store.rows, @shape)
+      and have_parents(@store.rows, @store.steps, @ends, @shape.table)
+      and have_children(@store.rows, @ends, @shape.table, @needed)
+      and is_up_to_date(@schedule, @store.rows, @ends[@ends.size - 1], @shape.table, @needed)
+  }
   claim every method { @is_from(old self) }
+
+pub spec fn are_ends(ends: [Int]) -> Bool {
+  ends.first() == 1 and every later in 0..ends.size {
+    every earlier in 0..later { ends[earlier] <= ends[later] }
+  }
+}
+
+// The index of a level's first arrangement.
+pub spec fn first_of(ends: [Int], level: Int) -> Int { ends.get(level - 1) else 0 }
+
+// Each arrangement but the start is what its step's move makes of one in an earlier level.
+spec fn have_parents(rows: [[u8]], steps: [u32], ends: [Int], table: [[Int?]]) -> Bool {
+  steps.size == rows.size and every level, end in ends {
+    every index in 1..min(ends.get(level + 1) else rows.size, rows.size) {
+      has_parent(rows, end, table, steps[index], rows[index])
+    }
+  }
+}
+
+spec fn has_parent(rows: [[u8]], end: Int, table: [[Int?]], step: u32, row: [u8]) -> Bool {
+  table.get(step / batch.capacity) is some(sources)
+    and any parent in 0..min(end, rows.size) { row == shuffled(sources, rows[parent]) }
+}
+
+// Each child of a level is in the next one or an earlier one, unless it has lost a needed byte.
+spec fn have_children(rows: [[u8]], ends: [Int], table: [[Int?]], needed: u8) -> Bool {
+  every level in 1..ends.size {
+    every index in 0..min(ends[level - 1], rows.size) {
+      every sources in table {
+        is_kept(shuffled(sources, rows[index]), rows, ends[level], needed)
+      }
+    }
+  }
+}
+
+spec fn is_kept(row: [u8], rows: [[u8]], end: Int, needed: u8) -> Bool {
+  not is_intact(row, needed) or any index in 0..min(end, rows.size) { rows[index] == row }
+}
+
+// Each move that has been given out to a task has been made, if it was needed.
+spec fn is_up_to_date(
+  schedule: Schedule,
+  rows: [[u8]],
+  end: Int,
+  table: [[Int?]],
+  needed: u8,
+) -> Bool {
+  every index in 0..min(end, rows.size) {
+    every number in 0..table.size {
+      if schedule.has_given_out(index, number) { is_made(rows, index, table, number, needed) }
+    }
+  }
+}
+
+spec fn is_made(rows: [[u8]], index: Int, table: [[Int?]], number: Int, needed: u8) -> Bool {
+  0 <= index < rows.size
+    and 0 <= number < table.size
+    and (is_needless(table, number, rows[index])
+      or is_kept(shuffled(table[number], rows[index]), rows, rows.size, needed))
+}
 
 // These are the same levels, though they may have grown.
 pub spec fn Levels.is_from(self, earlier: Levels) -> Bool {
@@ -60,7 +132,19 @@ pub fn Levels.new(
   limit: Limit,
   symmetry: Symmetry? = none,
 ) -> Levels {
+  require problem.start.size == moves.row_size, problem.start[moves.places..].all(byte => byte == 0)
   claim result.shape == moves.shape()
+    and result.needed == problem.needed
+    and result.store.rows == [problem.start]
+  claim (result.symmetry is none) == (symmetry is none)
+
+  prove every sources in moves.table {
+    if is_intact(shuffled(sources, problem.start), problem.needed) {
+      is_intact(problem.start, problem.needed)
+    }
+  } by {
+    reach.intact_parent(sources, problem.start, problem.needed)
+  }
 
   Levels {
     store: Store.new(problem.start),
@@ -173,16 +257,38 @@ fn Levels.grow(edit self, most: Size, moves: Moves) {
 
   end = @ends[@depth()]
   count = @schedule.plan_round(most, @store, end, @limit, moves, @needed)
+  spec tasks = @schedule.tasks
   @offers.grow_to(count, Offer.new())
   @schedule.make_offers(edit @offers[..count], @store, @symmetry, moves)
-  for number, first_child in @store.add_all(@offers[..count]) {
+  first_children = @store.add_all(@offers[..count])
+  proof if @symmetry is none {
+    prove every k in 0..count {
+      tasks[k].is_done_by(@offers[..count][k].children, (old @store).steps)
+    }
+
+    after_a_round(old self, moves, tasks[..count], @offers[..count], @store)
+    prove every index in 0..end {
+      every number in 0..moves.table.size {
+        if covers(@schedule.tasks, count, index, number) {
+          covers(tasks[..count], count, index, number)
+        }
+      }
+    }
+
+    prove is_up_to_date(@schedule, @store.rows, end, moves.table, @needed)
+  }
+
+  for number, first_child in first_children {
     task = @schedule.tasks[number]
     if task.first_move == 0 {
       @grown.push(Grown { start: task.start, end: task.end, first_child })
     }
   }
 
-  if @schedule.next == end and not @are_full() { @ends.push(@store.size()) }
+  if @schedule.next == end and not @are_full() {
+    proof if @symmetry is none { one_more_level(self) }
+    @ends.push(@store.size())
+  }
 }
 
 pub fn Levels.has_children_of(self, parent: Size) -> Bool { parent < @schedule.next }

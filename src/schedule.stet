@@ -87,7 +87,7 @@ pub fn Schedule.plan_round(
     and every task in @tasks { task.end <= end }
   claim @has_tasks_for(moves.shape(), needed, store.rows)
     and every task in @tasks { task.end <= end }
-  claim old @next <= @next <= end and result <= @tasks.size
+  claim (@next < end or @next_move == 0) and old @next <= @next <= end and result <= @tasks.size
   claim every task in @tasks[..result] { task.start >= old @next }
   claim every index in 0..end {
     every number in 0..moves.list.size {
