@@ -2,14 +2,17 @@
 // as the arrangements that shorter ones reach fit within its limit.
 //
 // To try a length it searches from both ends, and so it only has to go about half as deep.
+part proofs/search
+
 import ./batch { Goal }
 import ./census { Census }
-import ./levels { Levels, Limit }
+import ./levels { Levels, Limit, first_of, halfway, nothing_beyond }
 import ./matching
 import ./moves { Moves }
 import ./packed { Packed }
-import ./patterns { Patterns }
-import ./puzzle { Move, Puzzle, is_dead_end, leaves, takes_at_least }
+import ./patterns { Patterns, matches, matches_any }
+import ./puzzle { Move, Puzzle, is_dead_end, leaves, solves, takes_at_least }
+import ./reach { is_within, needs_all }
 import ./ties
 
 // By default the limit is as many arrangements as would take this much memory, at their size plus
@@ -104,6 +107,8 @@ pub type Search {
   claim @moves.row_size == @problem.start.size == @problem.goal.size
   claim every place in @moves.places..@moves.row_size { @problem.goal[place] is none }
   claim @levels.shape == @moves.shape() and @census.is_for(@moves.shape())
+  claim @levels.symmetry is none and @levels.store.rows.first() == @problem.start
+  claim @levels.needed == @problem.needed and needs_all(@problem.goal, @problem.needed)
 
 pub fn Search.new(puzzle: Puzzle, limit: Limit) -> Search {
   problem = Packed.new(puzzle.start, puzzle.goal)
@@ -125,6 +130,9 @@ pub fn Search.new(puzzle: Puzzle, limit: Limit) -> Search {
 // succeeds also succeeds from each later point of its answer, which is what keeps hints from going
 // in circles.
 pub fn Search.shortest(edit self, from: [Text], goal: [Text?], below: Size? = none) -> Outcome {
+  claim result.is_true_of(Puzzle { start: from, goal, moves: @allowed }, [])
+  claim if result is :found(answer) and below is some(bound) { answer.size < bound }
+
   outcome = @explore(from, goal, below, census.likely_to_overflow)
   :stopped(ruled_out) = outcome else return outcome
 
@@ -141,6 +149,8 @@ pub data Attempt { answer: List<Size>?, most_kept: Int }
 
 // This saves working out where the limit is if there's no answer.
 pub fn Search.attempt(edit self, from: [Text], goal: [Text?], below: Size) -> Attempt {
+  claim if result.answer is some(answer) { answer.size < below }
+
   outcome = @explore(from, goal, below, far_overflow)
   answer: List<Size>? = if outcome is :found(found) { found } else { none }
   last_level = min(max(below - 2, 0), answer?.size else below)
@@ -157,7 +167,14 @@ fn Search.explore(
   below: Size?,
   doubtful_fill: F64,
 ) -> Outcome {
+  claim result.is_true_of(Puzzle { start: from, goal, moves: @allowed }, [])
+  claim if result is :found(answer) and below is some(bound) { answer.size < bound }
+
   @prepare(from, goal)
+  spec puzzle = Puzzle { start: from, goal, moves: @allowed }
+  spec problem = @problem
+  spec table = @moves.table
+  proof packed_answers(@problem, @moves, puzzle)
   var patterns = Patterns.new(@problem.goal)
   if below == 0 { return :stopped(0) }
   if @first_meeting(patterns, 0, 0) is not none { return :found([]) }
@@ -165,16 +182,24 @@ fn Search.explore(
   patterns.grow(@moves)
   var length: Size = 1
   while length != below and length <= @census.overflowing {
-    invariant @is_goal_of(patterns)
+    invariant @is_goal_of(patterns) and @problem == problem and @moves.table == table
+    invariant 1 <= length <= (below else length) and not @is_near(length - 1)
 
     if @seems_above(length - 1, doubtful_fill) and not @fits(length - 1) { break }
     if not @deepen(edit patterns, length) { break }
     if @first_meeting(patterns, length, min(patterns.depth(), length)) is not none {
       if not @fits(length - 1) { break }
-      return :found(@first_answer(patterns, length))
+      answer = @first_answer(patterns, length)
+      if answer.size != length { panic("the answer has the length that was tried") }
+      return :found(answer)
     }
 
-    if @levels.size_of(min(length, @levels.depth())) == 0 { return :impossible }
+    last = min(length, @levels.depth())
+    if @levels.size_of(last) == 0 {
+      proof never_near(self, last, length)
+      return :impossible
+    }
+
     length += 1
   }
 
@@ -211,6 +236,11 @@ fn Search.deepen(edit self, edit patterns: Patterns, length: Size) -> Bool {
   not (@levels.are_full() and @levels.depth() + 1 < length)
 }
 
+// The packed start is within this many moves of the packed goal.
+spec fn Search.is_near(self, length: Int) -> Bool {
+  is_within(@moves.table, @problem.goal, @problem.start, length)
+}
+
 spec fn Search.is_goal_of(self, patterns: Patterns) -> Bool {
   patterns.goal == @problem.goal and patterns.lead_to_goal(@moves.table, @moves.places)
 }
@@ -228,7 +258,12 @@ fn Search.should_grow(self, patterns: Patterns) -> Bool {
 // Returns the first arrangement that's `left` moves from the end of an answer of this length, given
 // that none is shorter.
 fn Search.first_meeting(self, patterns: Patterns, length: Size, left: Size) -> Size? {
+  require left <= length, length - left <= @levels.depth(), left <= patterns.depth()
+  proved require @is_goal_of(patterns)
+  claim if result is none and not @is_near(length - 1) { not @is_near(length) }
+
   level = length - left
+  proof if not @is_near(length - 1) { ends_meet(self, patterns, level, left) }
   matching.first_match(
     @levels.store,
     @levels.start_of(level),
@@ -242,6 +277,8 @@ fn Search.first_meeting(self, patterns: Patterns, length: Size, left: Size) -> S
 // Returns the answer that growing the levels comes to first, of those of the shortest length. The
 // last level before the goal is the largest by far, so it's grown in part or not at all.
 fn Search.first_answer(edit self, patterns: Patterns, length: Size) -> List<Size> {
+  proved require @is_goal_of(patterns)
+
   left = min(min(patterns.depth(), length), 2)
   if not @levels.reach(length - left, edit @moves) { panic("the levels fit") }
   nearest = @first_meeting(patterns, length, left) else panic("an answer has this length")
