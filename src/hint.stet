@@ -36,7 +36,7 @@ pub fn find(exercise: Exercise, done: [Size], limit: Limit) -> Hint {
 
   // There's always a hint if the teacher gave a solution, and what's said without one is so.
   claim if exercise.solution is not none { result is not :no_route(_) }
-  claim if result is :no_route(start) and search.has_missed_nothing() {
+  claim if result is :no_route(start) {
     start.answer() is none and start.is_true_of(exercise.puzzle, [])
   }
 
@@ -46,9 +46,7 @@ pub fn find(exercise: Exercise, done: [Size], limit: Limit) -> Hint {
     loses(exercise.puzzle, done, label) and is_dead_end(exercise.puzzle, done)
   }
 
-  claim if result is :route(route)
-      and route.setback is some(:dead_end)
-      and search.has_missed_nothing() {
+  claim if result is :route(route) and route.setback is some(:dead_end) {
     is_dead_end(exercise.puzzle, done)
   }
 
@@ -58,7 +56,7 @@ pub fn find(exercise: Exercise, done: [Size], limit: Limit) -> Hint {
   }
 
   claim every way: List<Size> {
-    if search.has_missed_nothing() and target.stays_in_sight(exercise, done, way) {
+    if target.stays_in_sight(exercise, done, way) {
       result is :solved
         or (result is :route(route) and route.kept == done.size and route.moves.size <= way.size)
     }
@@ -76,13 +74,9 @@ pub fn find(exercise: Exercise, done: [Size], limit: Limit) -> Hint {
     invariant searcher.allowed == exercise.puzzle.moves and last.answer() is none
     invariant (setback is none) == (tried == 0 and lost is none)
     invariant if setback is some(:lost(label)) { lost == label }
-    invariant if setback is some(:dead_end) and search.has_missed_nothing() {
-      is_dead_end(exercise.puzzle, done)
-    }
+    invariant if setback is some(:dead_end) { is_dead_end(exercise.puzzle, done) }
 
-    invariant if tried > 0 and search.has_missed_nothing() {
-      last.is_true_of(exercise.puzzle, done[..points[tried - 1]])
-    }
+    invariant if tried > 0 { last.is_true_of(exercise.puzzle, done[..points[tried - 1]]) }
 
     invariant if tried > 0 {
       every way: List<Size> {
@@ -90,7 +84,7 @@ pub fn find(exercise: Exercise, done: [Size], limit: Limit) -> Hint {
       }
     }
 
-    invariant if tried > 0 and search.has_missed_nothing() {
+    invariant if tried > 0 {
       every way: List<Size> { not target.stays_in_sight(exercise, done, way) }
     }
 

@@ -86,6 +86,8 @@ fn Options.limit_for(self, exercise: Exercise) -> Limit {
 }
 
 fn show(exercise: Exercise, options: Options) -> u8 {
+  claim before wording.target_text(best) { best.is_true_of(exercise.puzzle, []) }
+
   Console.print("{Painter.new(exercise, has_color()).introduction()}\n")
   Console.print(wording.target_text(target.find(exercise, [], options.limit_for(exercise))))
   success
@@ -95,9 +97,7 @@ fn play_game(exercise: Exercise, options: Options) -> u8 {
   // A game is only won by an answer that passes, and its score is as true as in `check`.
   claim if succeeds and result == success { Game.farewell called }
   claim before Game.farewell(game) { puzzle.solves(exercise.puzzle, game.answer) }
-  claim every Game.farewell(game) returned _ {
-    if search.has_missed_nothing() { game.target.is_true_of(exercise.puzzle, []) }
-  }
+  claim every Game.farewell(game) returned _ { game.target.is_true_of(exercise.puzzle, []) }
 
   var game = Game.new(exercise, options.limit_for(exercise), has_color()), input = io.stdin()
   Console.print(game.welcome())
@@ -116,7 +116,7 @@ fn check(exercise: Exercise, answer: [Size], options: Options) -> u8 {
 
   // A student who's told "the shortest possible!" has an answer that no other is shorter than.
   claim every wording.score_text(_, _) returned score {
-    if score.ends_with("the shortest possible!") and search.has_missed_nothing() {
+    if score.ends_with("the shortest possible!") {
       puzzle.is_shortest_answer(exercise.puzzle, answer)
     }
   }
@@ -139,6 +139,9 @@ fn give_hint(exercise: Exercise, done: [Size], options: Options) -> u8 {
 }
 
 fn solve(loaded: Exercise, options: Options) -> u8 {
+  claim before wording.target_text(best) { best.is_true_of(loaded.puzzle, []) }
+  claim before exercise.answer_text(_, answer) { puzzle.solves(loaded.puzzle, answer) }
+
   best = target.find(loaded, [], options.limit_for(loaded))
   answer = best.answer() else {
     Console.print(wording.target_text(best))

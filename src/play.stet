@@ -5,7 +5,6 @@ import ./exercise { Exercise }
 import ./hint
 import ./levels { Limit }
 import ./puzzle { solves }
-import ./search
 import ./target { Target }
 import ./wording
 import ./operations
@@ -27,7 +26,7 @@ pub type Game {
 
 pub fn Game.new(exercise: Exercise, limit: Limit, has_color: Bool) -> Game {
   claim identical(result.exercise, exercise) and result.answer.is_empty()
-  claim if search.has_missed_nothing() { result.target.is_true_of(exercise.puzzle, []) }
+  claim result.target.is_true_of(exercise.puzzle, [])
 
   painter = Painter.new(exercise, has_color)
   Game { exercise, painter, limit, target: target.find(exercise, [], limit), answer: [] }

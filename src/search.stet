@@ -48,14 +48,6 @@ pub spec fn Outcome.is_true_of(self, puzzle: Puzzle, done: [Size]) -> Bool {
   }
 }
 
-// No search so far has missed an answer. That isn't proved, so other modules' claims have it as a
-// condition.
-pub spec fn has_missed_nothing() -> Bool {
-  every Search.shortest(searcher, from, goal, _) returned outcome {
-    outcome.is_true_of(Puzzle { start: from, goal, moves: searcher.allowed }, [])
-  }
-}
-
 // A search has found this answer, from what the moves in `done` leave.
 pub spec fn has_found(puzzle: Puzzle, done: [Size], answer: [Size]) -> Bool {
   any Search.shortest(_, from, _, _) returned outcome {
@@ -74,7 +66,7 @@ pub spec fn has_seen_goal(puzzle: Puzzle, done: [Size], length: Int) -> Bool {
 }
 
 // No search so far has lost sight of the goal partway along an answer that one of them found. That
-// isn't proved either.
+// is only tested, so the claim that hints arrive has it as a condition.
 pub spec fn has_kept_sight(puzzle: Puzzle) -> Bool {
   every done: List<Size> {
     every answer: List<Size> {

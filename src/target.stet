@@ -36,7 +36,7 @@ pub spec fn Target.is_true_of(self, puzzle: Puzzle, done: [Size]) -> Bool {
 // Returns the best way on to the goal, for a student who has made the moves in `done`.
 pub fn find(exercise: Exercise, done: [Size], limit: Limit) -> Target {
   claim if result.answer() is some(rest) { solves(exercise.puzzle, done + rest) }
-  claim if search.has_missed_nothing() { result.is_true_of(exercise.puzzle, done) }
+  claim result.is_true_of(exercise.puzzle, done)
 
   var searcher = Search.new(exercise.puzzle, limit)
   find_with(edit searcher, exercise, done)
@@ -47,14 +47,14 @@ pub fn find_with(edit searcher: Search, exercise: Exercise, done: [Size]) -> Tar
   proved require searcher.allowed == exercise.puzzle.moves
   claim searcher.allowed == exercise.puzzle.moves
   claim if result.answer() is some(rest) { solves(exercise.puzzle, done + rest) }
-  claim if search.has_missed_nothing() { result.is_true_of(exercise.puzzle, done) }
+  claim result.is_true_of(exercise.puzzle, done)
   claim if result.answer() is some(rest) { is_known_way(exercise, done, rest) }
   claim every way: List<Size> {
     if is_teachers_way(exercise, done, way) { result.answer() is not none }
   }
 
   claim every way: List<Size> {
-    if search.has_missed_nothing() and stays_in_sight(exercise, done, way) {
+    if stays_in_sight(exercise, done, way) {
       result.answer() is some(rest) and rest.size <= way.size
     }
   }
@@ -64,9 +64,7 @@ pub fn find_with(edit searcher: Search, exercise: Exercise, done: [Size]) -> Tar
   from = puzzle.after(done)
   outcome = searcher.shortest(from, puzzle.goal, below: known?.size)
   spec later = Puzzle { start: from, goal: puzzle.goal, moves: searcher.allowed }
-  prove if outcome.is_true_of(later, []) { outcome.is_true_of(puzzle, done) } by {
-    carrying_on(puzzle, done, later)
-  }
+  prove outcome.is_true_of(puzzle, done) by { carrying_on(puzzle, done, later) }
 
   target = combine(outcome, known)
   if target.answer() is some(rest) and not puzzle.passes(done + rest) {

@@ -5,7 +5,9 @@ part of hint
 // their moves, or none if there was no first hint.
 pub fn follow_hints(exercise: Exercise, done: [Size], limit: Limit) -> List<Size>? {
   claim if exercise.solution is not none { result is not none }
-  claim if result is some(moves) and is_search_right(exercise) { solves(exercise.puzzle, moves) }
+  claim if result is some(moves) and search.has_kept_sight(exercise.puzzle) {
+    solves(exercise.puzzle, moves)
+  }
 
   first = match find(exercise, done, limit) {
     :solved => return done
@@ -21,7 +23,7 @@ pub fn follow_hints(exercise: Exercise, done: [Size], limit: Limit) -> List<Size
   for made in 0..first.moves.size {
     invariant target.is_known_way(exercise, asked, way) and solves(exercise.puzzle, asked + way)
     invariant 0 <= taken <= min(way.size, 1)
-    invariant if is_search_right(exercise) {
+    invariant if search.has_kept_sight(exercise.puzzle) {
       moves == asked + way[..taken] and way.size - taken <= first.moves.size - made
     }
 
@@ -32,8 +34,11 @@ pub fn follow_hints(exercise: Exercise, done: [Size], limit: Limit) -> List<Size
     }
 
     next = find(exercise, moves, limit)
-    prove if is_search_right(exercise) { target.stays_in_sight(exercise, moves, way[taken..]) }
-    prove if is_search_right(exercise) {
+    prove if search.has_kept_sight(exercise.puzzle) {
+      target.stays_in_sight(exercise, moves, way[taken..])
+    }
+
+    prove if search.has_kept_sight(exercise.puzzle) {
       next is :solved
         or (next is :route(route)
           and route.kept == moves.size
@@ -50,10 +55,6 @@ pub fn follow_hints(exercise: Exercise, done: [Size], limit: Limit) -> List<Size
 
   prove if taken == way.size { way[..taken] == way }
   moves
-}
-
-spec fn is_search_right(exercise: Exercise) -> Bool {
-  search.has_missed_nothing() and search.has_kept_sight(exercise.puzzle)
 }
 
 // The moves in `done` leave the start, or an arrangement that the teacher's solution goes through.
