@@ -29,6 +29,15 @@ const setup_work = 200
 // one.
 pub fn puzzle_file(template: Exercise, steps: Steps, seed: u64, limit: Limit) -> Text? {
   claim if result is some(text) { has_working_solution(text) }
+  claim (result is none) == not Generator.shortcut returned none
+  claim if result is none { has_tried_enough(steps) }
+  claim before Exercise.file_text(made) {
+    made.solution is some(answer)
+      and answer.size == steps
+      and made.puzzle.start == template.puzzle.start
+      and made.puzzle.moves == template.puzzle.moves
+      and made.puzzle.goal != template.puzzle.goal
+  }
 
   var generator = Generator.new(template.puzzle, seed, limit)
   solution = try generator.find_solution(steps)
@@ -42,6 +51,12 @@ pub fn puzzle_file(template: Exercise, steps: Steps, seed: u64, limit: Limit) ->
 
   if not has_working_solution(text) { panic("a generated puzzle's solution doesn't work") }
   text
+}
+
+// It has made a walk, and then used up its work or made all the walks that it may.
+spec fn has_tried_enough(steps: Steps) -> Bool {
+  walks = Generator.extend.calls.size
+  walks > 0 and (Generator.has_work_left returned false or walks * steps >= max_steps_walked)
 }
 
 // This reads the file as a student's run will, so it covers how the puzzle was written out too.
@@ -68,8 +83,15 @@ type Generator {
   work_left: Int,
   uncounted: List<Query>,
 }
+  claim every method {
+    @puzzle.start == old @puzzle.start
+      and @puzzle.moves == old @puzzle.moves
+      and @old_goal == old @old_goal
+  }
 
 fn Generator.new(puzzle: Puzzle, seed: u64, limit: Limit) -> Generator {
+  claim result.puzzle == puzzle and result.old_goal == puzzle.goal and result.work_left > 0
+
   // A kind is drawn first, or a blend's hundreds of masks would crowd out the other moves.
   var kinds = Map<Text, List<Size>>()
   for index, move in puzzle.moves { kinds.get_or_insert(move.kind(), []).push(index) }
@@ -90,9 +112,21 @@ fn Generator.new(puzzle: Puzzle, seed: u64, limit: Limit) -> Generator {
 }
 
 fn Generator.find_solution(edit self, steps: Steps) -> List<Size>? {
-  for _ in 0..max_steps_walked.ceil_div(steps) {
+  proved require @work_left > 0
+  claim (result is none) == not Generator.shortcut returned none
+  claim if result is none { has_tried_enough(steps) }
+  claim if result is some(walk) { walk.size == steps and is_fresh(@puzzle.goal, @old_goal) }
+
+  for walks in 0..max_steps_walked.ceil_div(steps) {
+    invariant Generator.extend.calls.size >= walks and (walks > 0 or @work_left > 0)
+    invariant not Generator.shortcut returned none
+
     var walk = List<Size>()
-    for _ in 0..extensions {
+    for tries in 0..extensions {
+      invariant Generator.extend.calls.size >= walks + tries
+      invariant walks + tries > 0 or @work_left > 0
+      invariant walk.size < steps and not Generator.shortcut returned none
+
       if not @has_work_left() { return none }
       @extend(edit walk, steps)
       if not is_fresh(@puzzle.goal, @old_goal) { break }
@@ -106,6 +140,9 @@ fn Generator.find_solution(edit self, steps: Steps) -> List<Size>? {
 // A search's work is the number of arrangements that a plain one would keep. That takes far longer
 // to count than the search did, so it's put off for as long as it can't matter.
 fn Generator.has_work_left(edit self) -> Bool {
+  claim if old @work_left > 0 { result }
+  claim if not result { @work_left <= 0 and @uncounted.is_empty() }
+
   while @work_left <= 0 {
     query = @uncounted.pop() else return false
     work = @searcher.kept(@puzzle.start, query.goal, query.below) + setup_work
@@ -163,6 +200,9 @@ fn variety(goal: [Text?]) -> Int {
 // Returns a shorter way to the walk's goal, if it finds one. The first two ways of looking for one
 // are quick, and work on a walk that's too long for the search.
 fn Generator.shortcut(edit self, walk: [Size]) -> List<Size>? {
+  claim if result is some(shorter) { shorter.size < walk.size }
+  claim @puzzle == old @puzzle
+
   useful = without_idle_moves(@puzzle, without_loops(@puzzle, walk))
   if useful.size < walk.size { return useful }
 
