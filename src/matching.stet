@@ -135,8 +135,8 @@ fn Keys.add(edit self, position: Size) {
 
 inline fn key_of(place: Size, value: u8) -> Size { place * buckets + value % buckets }
 
-// Returns the block's end if nothing in it matches. A proof can rely on a closure's call of this,
-// and not on one of `first_in_block`, since it takes a call that panics to have returned none.
+// Returns the block's end if nothing in it matches. This turns `first_in_block` round for the sake
+// of the proof, which can't tell a closure's call that gave none from one that never returned.
 fn without_match(store: Store, start: Size, end: Size, partial: Keys, places: Size) -> Size? {
   claim if result is not none { partial.match_none(store.rows, start, end) }
 
