@@ -77,8 +77,6 @@ fn row_choices(grid: Grid, words: [Str], room: Int) -> List<List<Size>> {
       invariant every each in longer { fills(grid, words, each, count + 1) }
 
       for row, name in grid.rows {
-        invariant every each in longer { fills(grid, words, each, count + 1) }
-
         if not rows.has(row) and not words.has(name) { longer.push(rows + [row]) }
       }
 
@@ -134,7 +132,6 @@ fn make_move(grid: Grid, word: Str, operation: Operation, rows: [Size], extra: S
     written.push(row)
     spec before = sources
     for lane, source in write.sources {
-      invariant sources.size == before.size
       invariant every place in 0..sources.size {
         sources[place]
           == if row * width <= place < row * width + lane {

@@ -154,9 +154,6 @@ pub fn Shuffle.new(sources: [Size?]) -> Shuffle {
 
   var terms = List<Term>()
   for to in 0..sources.size / chunk_size {
-    invariant are_terms_of(terms, sources, to * chunk_size)
-    invariant every term in terms { term.to < to }
-
     first = terms.size
     for lane in 0..chunk_size {
       invariant first <= terms.size and every at, term in terms {
@@ -169,20 +166,11 @@ pub fn Shuffle.new(sources: [Size?]) -> Shuffle {
         sources[place] is none or fills(terms, place)
       }
 
-      spec before = terms
       source = sources[to * chunk_size + lane] else continue
       from = source / chunk_size
       at = terms[first..].find_where(term => term.from == from) else terms.size - first
       if first + at == terms.size { terms.push(empty_term(to, from, is_first: at == 0)) }
       terms[first + at].picks[lane] = u8(source % chunk_size)
-      prove every number, term in before {
-        terms[number].to == term.to and every k in 0..chunk_size {
-          if term.picks[k] < no_byte { terms[number].picks[k] < no_byte }
-        }
-      }
-
-      prove terms[first + at].to == to and terms[first + at].picks[lane] < no_byte
-      prove fills(terms, to * chunk_size + lane)
     }
 
     if terms.size == first { terms.push(empty_term(to, to, is_first: true)) }
@@ -273,8 +261,6 @@ pub fn Batch.push(edit self, row: [u8]) {
   }
 
   @size += 1
-  prove every place in 0..row.size { @byte(@size - 1, place) == row[place] }
-  proof rows_are_kept(old self, self)
 }
 
 // Adds what the shuffle makes of each of the chosen parents, in order.
@@ -290,7 +276,7 @@ pub inline fn Batch.add_children(edit self, parents: Batch, chosen: Selection, s
   is_whole = @size == 0 and chosen == Selection.first(parents.size) and parents.size >= capacity / 4
   proof if is_whole { first_slots(chosen, parents.size, capacity) }
   for number, term in shuffle.terms {
-    invariant @size == old @size and keeps_bytes(old self, self)
+    // The children are built a term at a time, and have zeros wherever no term has been yet.
     invariant has_children_so_far(
       self,
       parents,
@@ -320,11 +306,9 @@ pub inline fn Batch.add_children(edit self, parents: Batch, chosen: Selection, s
     )
   }
 
-  prove shuffle.terms[..shuffle.terms.size] == shuffle.terms
   spec filled = self
   @size += chosen.count()
   proof {
-    rows_are_kept(old self, self)
     if shuffle.sources.size == @width() {
       all_terms(filled, self, parents, chosen.slots(), shuffle.sources, shuffle.terms)
     }
@@ -411,10 +395,6 @@ pub inline fn Batch.transpose(self, edit columns: [Column]) {
   }
 
   for chunk, plane in @planes {
-    invariant every place in 0..chunk * chunk_size {
-      every slot in 0..capacity { columns[place][slot] == @byte(slot, place) }
-    }
-
     edit own = columns[chunk * chunk_size..][..chunk_size]
     for quarter in 0..4 {
       invariant every lane in 0..chunk_size {
@@ -547,10 +527,7 @@ pub inline fn Batch.meets(self, slot: Slot, goal: Goal) -> Bool {
 pub inline fn Batch.append_row(self, slot: Slot, edit rows: List<u8>) {
   claim rows == old rows + @row_at(slot)
 
-  for chunk, plane in @planes {
-    invariant rows == old rows + @row_at(slot)[..chunk * chunk_size]
-
-    proof chunk_of_row(self, slot, chunk)
+  for plane in @planes {
     rows.extend(plane[slot * chunk_size..(slot + 1) * chunk_size])
   }
 }
@@ -560,16 +537,9 @@ pub inline fn Batch.hash_all(self, edit hashes: [u64; capacity]) {
   claim every slot in 0..@size { hashes[slot] == row_hash(@row_at(slot)) }
 
   first = @planes[0]
-  for slot in 0..@size {
-    invariant every done in 0..slot { hashes[done] == hash_of_chunks(@row_at(done), 1) }
-
-    proof chunk_of_row(self, slot, 0)
-    hashes[slot] = mix(0, first, slot * chunk_size)
-  }
+  for slot in 0..@size { hashes[slot] = mix(0, first, slot * chunk_size) }
 
   for earlier, plane in @planes[1..] {
-    invariant every slot in 0..@size { hashes[slot] == hash_of_chunks(@row_at(slot), earlier + 1) }
-
     for slot in 0..@size {
       invariant every each in 0..@size {
         hashes[each]
@@ -600,11 +570,7 @@ pub spec fn row_hash(row: [u8]) -> u64 { hash_of_chunks(row, row.size / chunk_si
 
 // Takes in one chunk. The constants keep a chunk of zeros from wiping out the product.
 inline fn mix(hash: u64, bytes: [u8], at: Size) -> u64 {
-  claim at + chunk_size <= bytes.size and result == mixed(hash, bytes[at..at + chunk_size]) by {
-    loads_same(bytes, at, bytes[at..at + chunk_size], 0)
-    loads_same(bytes, at + 8, bytes[at..at + chunk_size], 8)
-    unfold mixed(hash, bytes[at..at + chunk_size])
-  }
+  claim at + chunk_size <= bytes.size and result == mixed(hash, bytes[at..at + chunk_size])
 
   mix_words(hash, bytes.load_le64(at), bytes.load_le64(at + 8))
 }

@@ -79,7 +79,6 @@ pub fn Painter.steps(self, answer: [Size]) -> Text {
 
   var pictures: List<Text> = [@start()], arrangement = copy @exercise.puzzle.start
   for index in 0..answer.size {
-    invariant leaves(@exercise.puzzle, answer[..index], arrangement)
     invariant @are_steps(pictures, answer, index)
 
     (picture, after) = @step(answer, index, arrangement)

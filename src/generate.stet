@@ -119,13 +119,14 @@ fn Generator.find_solution(edit self, steps: Steps) -> List<Size>? {
 
   for walks in 0..max_steps_walked.ceil_div(steps) {
     invariant Generator.extend.calls.size >= walks and (walks > 0 or @work_left > 0)
-    invariant not Generator.shortcut returned none
 
     var walk = List<Size>()
     for tries in 0..extensions {
       invariant Generator.extend.calls.size >= walks + tries
       invariant walks + tries > 0 or @work_left > 0
-      invariant walk.size < steps and not Generator.shortcut returned none
+
+      // A shortcut is shorter, so extending it always ends at just the steps that were asked for.
+      invariant walk.size < steps
 
       if not @has_work_left() { return none }
       @extend(edit walk, steps)

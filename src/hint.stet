@@ -110,7 +110,6 @@ fn points_to_try(exercise: Exercise, done: [Size]) -> List<Size> {
   puzzle = exercise.puzzle
   on_solution = puzzle.visits(exercise.solution else [])
   var arrangement = copy puzzle.start, intact: Size = 0, anchor: Size = 0
-  prove end_alike(puzzle, done[..0], (exercise.solution else [])[..0])
   for index in 0..done.size {
     invariant anchor <= intact == index and leaves(puzzle, done[..index], arrangement)
     invariant is_on_solution(exercise, done[..anchor])
@@ -118,7 +117,6 @@ fn points_to_try(exercise: Exercise, done: [Size]) -> List<Size> {
     arrangement = puzzle.after_next(done, index, arrangement)
     if lost_label(puzzle, arrangement) is some(label) {
       proof lost_for_good(puzzle, done[..index + 1], label, done[index + 1..])
-      prove done[..index + 1] + done[index + 1..] == done
       break
     }
 

@@ -142,8 +142,6 @@ pub fn Levels.new(
     if is_intact(shuffled(sources, problem.start), problem.needed) {
       is_intact(problem.start, problem.needed)
     }
-  } by {
-    reach.intact_parent(sources, problem.start, problem.needed)
   }
 
   Levels {
@@ -262,19 +260,7 @@ fn Levels.grow(edit self, most: Size, moves: Moves) {
   @schedule.make_offers(edit @offers[..count], @store, @symmetry, moves)
   first_children = @store.add_all(@offers[..count])
   proof if @symmetry is none {
-    prove every k in 0..count {
-      tasks[k].is_done_by(@offers[..count][k].children, (old @store).steps)
-    }
-
     after_a_round(old self, moves, tasks[..count], @offers[..count], @store)
-    prove every index in 0..end {
-      every number in 0..moves.table.size {
-        if covers(@schedule.tasks, count, index, number) {
-          covers(tasks[..count], count, index, number)
-        }
-      }
-    }
-
     prove is_up_to_date(@schedule, @store.rows, end, moves.table, @needed)
   }
 

@@ -46,7 +46,6 @@ pub fn first_match(
     }
 
     (wanted, required) = patterns.get(level, position)
-    prove own[position] == patterns.seen.items[patterns.first_of(level) + position]
     if required[..places].has(0) { partial.add(position) } else { whole.push(wanted) }
   }
 
@@ -200,11 +199,6 @@ simd fn Index.new(store: Store, start: Size, end: Size, places: Size) -> Index {
   var members = List.filled(size.ceil_div(group_size) * key_count, u64(0))
   spec rows = store.rows[start..end]
   for group in 0..size.ceil_div(group_size) {
-    invariant groups.size == key_count and members.size == size.ceil_div(group_size) * key_count
-    invariant every offset in 0..min(group * group_size, size) {
-      is_indexed(groups, members, rows[offset], offset, places)
-    }
-
     spec earlier_groups = groups
     spec earlier_members = members
     edit own = members.chunk(group, key_count)
@@ -217,18 +211,7 @@ simd fn Index.new(store: Store, start: Size, end: Size, places: Size) -> Index {
       add_member(edit own, store.row(first + member), member, places)
     }
 
-    for key, edit bits in groups {
-      invariant groups.size == key_count and every at in 0..key_count {
-        groups[at]
-          == if at < key and own[at] != 0 {
-            earlier_groups[at] | (u64(1) << group)
-          } else {
-            earlier_groups[at]
-          }
-      }
-
-      bits |= u64(Int(own[key] != 0)) << group
-    }
+    for key, edit bits in groups { bits |= u64(Int(own[key] != 0)) << group }
 
     proof one_more_group(earlier_groups, earlier_members, groups, members, rows, group, places)
   }
@@ -244,16 +227,7 @@ inline fn add_member(edit own: [u64], row: [u8], member: masks.Lane64, places: S
     }
   }
 
-  for place, value in row[..places] {
-    invariant has_member(own, row, member, place)
-    invariant every key in 0..own.size {
-      every k in 0..64 {
-        if has_bit((old own)[key], k) { has_bit(own[key], k) }
-      }
-    }
-
-    own[key_of(place, value)] |= u64(1) << member
-  }
+  for place, value in row[..places] { own[key_of(place, value)] |= u64(1) << member }
 }
 
 // Returns the offset of the first arrangement that has all of the pattern's keys and matches it.

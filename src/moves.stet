@@ -166,7 +166,6 @@ pub fn Moves.new(moves: [Move], label_count: Size, digits: Size) -> Moves {
   are_compared = moves.size <= max_compared
   spec var table = List<List<Size?>>()
   for index, move in moves {
-    invariant are_packed(list, table, numbers.keys(), places, row_size) and is_numbering(numbers)
     invariant every known in earlier { is_known(known, table, places, row_size) }
     invariant every done in moves[..index] {
       done.fits(label_count) and is_covered(table, spread(done.sources, digits, row_size), places)
@@ -247,17 +246,13 @@ fn changes_of(move: Move, label_count: Size, digits: Size) -> List<Change> {
 
   var changes = List<Change>()
   for digit in 0..digits {
-    invariant are_in_order(changes)
-      and are_changes_before(changes, move.sources, digits, digit * label_count)
     invariant digit == 0 or move.fits(label_count)
 
     first = digit * label_count
     for place, source in move.sources {
       invariant are_in_order(changes)
         and are_changes_before(changes, move.sources, digits, first + place)
-      invariant every done in move.sources[..place] { (done else 0) < label_count }
 
-      proof spread_at(move.sources, digits, digit, place)
       if source == place { continue }
       if source is some(at) and at >= label_count { panic("a move only reads the puzzle's places") }
       from = if source is some(at) { u32(first + at) } else { nowhere }
@@ -295,7 +290,6 @@ fn unread_places(changes: [Change], places: Size) -> List<u32> {
 
   var is_read = List.filled(places, false)
   for count, change in changes {
-    invariant is_read.size == places
     invariant every done in changes[..count] {
       done.from == nowhere or is_read.get(done.from) == true
     }
@@ -319,11 +313,8 @@ fn optional_among(
   var optional = List<u32>(), others = copy changes[1..]
   for position, change in changes {
     invariant others == changes.without(max(position - 1, 0))
-    invariant is_numbering(numbers) and (old numbers).keys().is_prefix_of(numbers.keys())
-    invariant every number in optional { is_among(numbers.keys().get(number), changes, earlier) }
 
     if position > 0 { others[position - 1] = changes[position - 1] }
-    prove others == changes.without(position)
     if earlier.has(others) {
       optional.push(numbers.get_or_insert(change, u32(numbers.size)))
     }

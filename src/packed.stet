@@ -61,7 +61,6 @@ pub fn Packed.new(from: [Text], goal: [Text?]) -> Packed {
     if byte is some(code) { packed.goal.has(values[code]) }
   }
 
-  prove needs_all(packed.goal, needed)
   packed
 }
 
@@ -163,11 +162,6 @@ fn Codes.spread(self, places: Size, item: fn(Size, Size) -> u8?) -> List<u8?> {
   var items = List<u8?>()
   for digit in 0..@digits {
     invariant items.size == digit * places
-    invariant every earlier in 0..digit {
-      every place in 0..places {
-        items.get(earlier * places + place) == some(item(place, earlier))
-      }
-    }
 
     spec before = items
     for place in 0..places {

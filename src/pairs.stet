@@ -66,11 +66,7 @@ pub fn Pairs.new(moves: Moves) -> Pairs {
   // Pairs that do the same have the same hash, so each core can take those with some of the hashes.
   parts = if count < min_shared_moves { 1 } else { 4 }
   for part in parallel.filled_by(parts, part => pairs_in_part(moves, part, parts)) {
-    invariant are_repeats(pairs.repeats, moves.table, moves.places)
-
     for first in 0..count {
-      invariant are_repeats(pairs.repeats, moves.table, moves.places)
-
       pairs.repeats[first].extend(part.repeats[first])
       pairs.reorders[first].extend(part.reorders[first])
     }
@@ -130,7 +126,6 @@ simd fn pairs_in_part(moves: Moves, part: Size, parts: Size) -> Pairs {
   for second, move in moves.list {
     invariant are_repeats(pairs.repeats, moves.table, moves.places)
       and near.is_prefix_of(seen.items)
-    invariant children.width() == moves.row_size
 
     candidates.clear()
     firsts.clear()
@@ -152,8 +147,6 @@ simd fn pairs_in_part(moves: Moves, part: Size, parts: Size) -> Pairs {
       })
 
       for slot in slots {
-        invariant are_pairs(candidates.items, firsts, second, moves.table, start)
-
         candidates.push_from(children, slot, hashes[slot])
         firsts.push(position * batch.capacity + slot)
       }
@@ -243,11 +236,7 @@ pub inline fn Sequels.add(edit self, seconds: [List<u32>], move: Size, start: Co
 
   @slots.grow_to(seconds.size, Selection.first(0))
   run = Selection.first(end).without(Selection.first(start))
-  for second in seconds[move] {
-    invariant @only_adds(old self, seconds[move], start, end)
-
-    @slots[second] = @slots[second].plus(run)
-  }
+  for second in seconds[move] { @slots[second] = @slots[second].plus(run) }
 }
 
 // Starts again, for a batch whose arrangements were reached by these moves.
@@ -257,7 +246,6 @@ pub inline fn Sequels.load(edit self, seconds: [List<u32>], last_moves: [u32]) {
   @clear()
   var start: Count = 0
   for end in 1..=last_moves.size {
-    invariant @are_true_of(seconds, last_moves) and start < end
     invariant every slot in start..min(end, last_moves.size) {
       last_moves[slot] == last_moves[start]
     }

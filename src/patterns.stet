@@ -130,8 +130,6 @@ pub fn Patterns.grow(edit self, moves: Moves) {
     required = place_bits(after[moves.row_size..])
     for number, reach in reaches {
       invariant after == first[index] and before.size == after.size and @ends == old @ends
-      invariant first.is_prefix_of(@seen.items)
-        and are_near(@seen.items + found.items, @goal, moves.table, moves.places, depth + 1)
       invariant every done in 0..index {
         is_undone(first[done], moves.table, moves.table.size, @seen.items + found.items)
       }
@@ -139,7 +137,6 @@ pub fn Patterns.grow(edit self, moves: Moves) {
       invariant is_undone(after, moves.table, number, @seen.items + found.items)
 
       spec known = @seen.items + found.items
-      prove is_pattern(after, moves.places, moves.row_size) and known[index] == after
       if not reach.matters_to(required) {
         proof gives_nothing_new(moves, number, reach, after, required, known)
         continue
@@ -149,7 +146,6 @@ pub fn Patterns.grow(edit self, moves: Moves) {
 
       proof one_more_pattern(old self, index, @goal, moves.table, moves.places, number, before)
       found.push(before)
-      prove @seen.items + found.items == known + [before]
       if found.size() >= patterns_at_once {
         spec added = @seen.items
         @seen.add_all(found, (_, _, _) => {})
@@ -161,7 +157,6 @@ pub fn Patterns.grow(edit self, moves: Moves) {
       }
 
       proof {
-        prove have_same(@seen.items + found.items, known + [before])
         still_undone(first, index, moves.table, number, known, before, @seen.items + found.items)
       }
     }
@@ -170,7 +165,6 @@ pub fn Patterns.grow(edit self, moves: Moves) {
   spec added = @seen.items
   @seen.add_all(found, (_, _, _) => {})
   proof {
-    same_after_adding(added, found.items, @seen.items)
     next_level(old self, @goal, moves.table, moves.places, added + found.items, @seen.items)
   }
 
@@ -201,11 +195,9 @@ inline fn undo(moves: Moves, number: Size, after: [u8], edit before: [u8]) -> Bo
       }
     }
 
-    prove changes[..count + 1] == changes[..count] + [change]
     (before[change.to], before[flags + change.to]) = (0, 0)
   }
 
-  prove changes[..changes.size] == changes
   for count, change in changes {
     invariant is_pattern(before, moves.places, flags) and asks_no_more(before, after, sources)
     invariant every place in 0..flags {
@@ -214,7 +206,6 @@ inline fn undo(moves: Moves, number: Size, after: [u8], edit before: [u8]) -> Bo
 
     invariant every done in changes[..count] { is_carried(before, after, sources, done.to) }
 
-    prove is_change_of(change, sources, moves.places)
     if after[flags + change.to] == 0 { continue }
     wanted = after[change.to]
     if change.from == nowhere {
@@ -224,15 +215,6 @@ inline fn undo(moves: Moves, number: Size, after: [u8], edit before: [u8]) -> Bo
 
     if before[flags + change.from] != 0 and before[change.from] != wanted { return false }
     (before[change.from], before[flags + change.from]) = (wanted, 1)
-  }
-
-  prove every place in 0..flags { is_carried(before, after, sources, place) }
-  prove every row: List<u8> {
-    if row.size == flags {
-      matches(shuffled(sources, row), after) == matches(row, before)
-    }
-  } by {
-    undoing_is_exact(before, after, sources, row)
   }
 
   true

@@ -48,7 +48,6 @@ pub fn Puzzle.after_next(self, answer: [Size], index: Size, before: [Text]) -> L
   proved require index < answer.size and leaves(self, answer[..index], before)
   claim leaves(self, answer[..index + 1], result)
 
-  prove answer[..index + 1][..index] == answer[..index]
   @moves[answer[index]].apply(before)
 }
 

@@ -72,7 +72,6 @@ pub proof fn only_intact_rows_arrive(
       if is_within(table, goal, shuffled(sources, row), length - 1) { is_intact(row, needed) }
     } by {
       only_intact_rows_arrive(table, goal, needed, shuffled(sources, row), length - 1)
-      intact_parent(sources, row, needed)
     }
   }
 }

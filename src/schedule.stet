@@ -106,7 +106,6 @@ pub fn Schedule.plan_round(
     invariant old @next <= @next <= end
       and count <= @tasks.size
       and every task in @tasks { task.end <= end }
-    invariant every task in @tasks[..count] { task.start >= old @next }
     invariant every index in 0..end {
       every number in 0..moves.list.size {
         if is_given_out(@next, @next_move, @batch_end, index, number) {
@@ -115,7 +114,6 @@ pub fn Schedule.plan_round(
       }
     }
 
-    spec before = @tasks
     if count == @tasks.size { @tasks.push(Task.new(moves, needed)) }
     if not @tasks[count].has_batch_at(@next) {
       if @tasks.find_where(other => other.has_batch_at(@next)) is some(other) {
@@ -137,7 +135,6 @@ pub fn Schedule.plan_round(
     }
 
     move_count += task.end_move - task.first_move
-    prove every k in 0..count { @tasks[k].is_like(before[k]) }
     count += 1
   }
 
@@ -160,5 +157,4 @@ pub fn Schedule.make_offers(
   }
 
   task.make_offers(edit @tasks[..offers.size], edit offers, store, alike, moves)
-  prove every k, each in @tasks { each.is_like((old @tasks)[k]) }
 }

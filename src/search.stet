@@ -164,8 +164,6 @@ fn Search.explore(
 
   @prepare(from, goal)
   spec puzzle = Puzzle { start: from, goal, moves: @allowed }
-  spec problem = @problem
-  spec table = @moves.table
   proof packed_answers(@problem, @moves, puzzle)
   var patterns = Patterns.new(@problem.goal)
   if below == 0 { return :stopped(0) }
@@ -174,7 +172,6 @@ fn Search.explore(
   patterns.grow(@moves)
   var length: Size = 1
   while length != below and length <= @census.overflowing {
-    invariant @is_goal_of(patterns) and @problem == problem and @moves.table == table
     invariant 1 <= length <= (below else length) and not @is_near(length - 1)
 
     if @seems_above(length - 1, doubtful_fill) and not @fits(length - 1) { break }
@@ -216,8 +213,6 @@ fn Search.deepen(edit self, edit patterns: Patterns, length: Size) -> Bool {
   claim @is_goal_of(patterns)
 
   while @levels.depth() + patterns.depth() < length {
-    invariant @is_goal_of(patterns)
-
     if @should_grow(patterns) {
       patterns.grow(@moves)
     } else if not @levels.reach(@levels.depth() + 1, edit @moves) {

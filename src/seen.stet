@@ -46,7 +46,6 @@ pub fn Candidates.push(edit self, row: [u8]) {
   require @rows.size == @hashes.size * row.size
   claim @items == old @items + [row]
 
-  proof one_more_candidate(@rows, @items, row)
   @rows.extend(row)
   @hashes.push(u32.wrap(batch.hash_of(row)))
   @items = proof_only(@items + [row])
@@ -57,7 +56,6 @@ pub inline fn Candidates.push_from(edit self, children: Batch, slot: Slot, hash:
   proved require hash == row_hash(children.row_at(slot))
   claim @items == old @items + [children.row_at(slot)]
 
-  proof one_more_candidate(@rows, @items, children.row_at(slot))
   children.append_row(slot, edit @rows)
   @hashes.push(u32.wrap(hash))
   @items = proof_only(@items + [children.row_at(slot)])
@@ -71,7 +69,6 @@ pub inline fn Candidates.push_all(edit self, children: Batch) {
   children.hash_all(edit hashes)
   for slot in 0..children.size {
     invariant @items.size == old @items.size + slot and (old @items).is_prefix_of(@items)
-    invariant every done in 0..slot { @items[old @items.size + done] == children.row_at(done) }
 
     @push_from(children, slot, hashes[slot])
   }
@@ -249,7 +246,7 @@ inline fn Seen.look_up(self, row: [u8], hash: u32) -> Size {
 
 inline fn next_spot(at: Size, table: [u32], _bits: TableBits) -> Size {
   proved require table.size == 1 << _bits and at < table.size
-  claim result == if at + 1 == table.size { 0 } else { at + 1 } by { cases _bits }
+  claim result == if at + 1 == table.size { 0 } else { at + 1 }
 
   (at + 1) & (table.size - 1)
 }
@@ -262,7 +259,6 @@ inline fn is_same(a: [u8], b: [u8]) -> Bool {
   for at in 0..b.size by chunk_size {
     invariant at % chunk_size == 0 and (difference == 0) == (a[..at] == b[..at])
 
-    proof same_chunks(a, b, at)
     difference |= a.load_le64(at) ^ b.load_le64(at)
     difference |= a.load_le64(at + 8) ^ b.load_le64(at + 8)
   }
@@ -304,13 +300,11 @@ pub fn Seen.reserve(edit self, total: Size) {
       }
 
       proof one_more_entry(@table, @bits, @items[..first + i], spots, @items[first + i], at)
-      prove @items[..first + i + 1] == @items[..first + i] + [@items[first + i]]
       @table[at] = entry_for(hashes[i], first + i, @bits)
       spec spots = spots + [at]
     }
   }
 
-  prove @items[..@count] == @items
   @spots = proof_only(spots)
 }
 

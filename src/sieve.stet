@@ -56,12 +56,6 @@ pub simd fn Sieve.load(edit self, parents: Batch, moves: Moves) {
   parents.transpose(edit @columns)
   @last_copies.fill(Selection.first(0))
   for lowest in 1..Int(@needed) + 1 by 8 {
-    invariant @needed == old @needed
-      and are_columns_of(@columns, parents)
-      and @unchanged == old @unchanged
-    invariant @last_copies.size == old @last_copies.size
-    invariant if @last_copies.size <= moves.places { @describes_copies(parents, moves.places) }
-
     spec before = self
     @find_copies(u8(lowest), moves.places)
     proof if before.last_copies.size <= moves.places {
@@ -71,7 +65,6 @@ pub simd fn Sieve.load(edit self, parents: Batch, moves: Moves) {
 
   zeros: Column = [0; batch.capacity]
   for number, change in moves.optional_changes {
-    invariant @unchanged.size == old @unchanged.size and number <= @unchanged.size
     invariant every done in 0..number {
       every slot in 0..batch.capacity {
         if @unchanged[done].has(slot) {
@@ -121,19 +114,10 @@ inline fn Sieve.find_copies(edit self, lowest: u8, places: Size) {
       has_bits_of(@columns[..done], slot, lowest, once[slot], twice[slot])
     }
 
-    spec earlier_once = once
-    spec earlier_twice = twice
     for slot in 0..batch.capacity {
       bit = bit_of(column[slot], lowest)
       twice[slot] |= once[slot] & bit
       once[slot] |= bit
-    }
-
-    prove every slot in 0..batch.capacity {
-      has_bits_of(@columns[..done + 1], slot, lowest, once[slot], twice[slot])
-    } by {
-      one_more_column(@columns[..done + 1], slot, lowest, earlier_once[slot], earlier_twice[slot])
-      prove @columns[..done + 1][..done] == @columns[..done]
     }
   }
 

@@ -63,9 +63,6 @@ pub inline fn Offer.add(edit self, children: Batch, steps: [u32]) {
   var hashes = [u64(0); batch.capacity]
   children.hash_all(edit hashes)
   for slot, step in steps[..children.size] {
-    invariant are_buckets_of(@buckets, @children, @next_step)
-    invariant @children == old @children + children_in(children, steps, slot)
-
     if step < @next_step { panic("the steps go up") }
     spec before = @buckets
     spec child = Child { step, row: children.row_at(slot) }
@@ -173,13 +170,11 @@ pub fn Store.first_of(self, rows: [[u8]], start: Size, end: Size) -> Size? {
   for count, row in rows {
     invariant are_earliest(earliest, @shards, rows[..count])
 
-    prove rows[..count + 1] == rows[..count] + [row]
     shard = shard_of(batch.hash_of(row))
     index = @shards[shard].seen.find(row) else continue
     earliest[shard] = min(earliest[shard], index * shard_count + shard)
   }
 
-  prove rows[..rows.size] == rows
   prove every index in start..end {
     if rows.has(@rows[index]) {
       any first in 0..=index {
@@ -203,10 +198,6 @@ pub fn Store.reserve(edit self, total: Size) {
 
   make_room(edit @origins, @count, total)
   for_each(edit @shards, total, (_, edit shard) => shard.seen.reserve(total / shard_count))
-  prove @shards.size == shard_count
-    and every number, shard in @shards { shard.seen.items == (old @shards)[number].seen.items }
-  prove @shards.map(shard => shard.seen.items.size)
-    == (old @shards).map(shard => shard.seen.items.size)
 }
 
 // It keeps the first `count` origins.
@@ -273,14 +264,10 @@ fn merge_all(shards: [Shard], offers: [Offer], bounds: [Int], work: Int, edit fr
 
   if work >= min_shared_work {
     parallel.parts(edit fresh, bounds, (number, edit own) => {
-      invariant are_merged(shards, bounds, fresh, number)
-
       merge(shards, number, offers[number], edit own)
     })
   } else {
     for number, offer in offers {
-      invariant are_merged(shards, bounds, fresh, number)
-
       merge(shards, number, offer, edit fresh[bounds[number]..bounds[number + 1]])
     }
   }
@@ -301,16 +288,12 @@ simd fn Shard.add_all(edit self, shard: Size, offers: [Offer]) {
   @added.grow_to(offers.size, [])
   @sizes = proof_only([@seen.items.size])
   for number, offer in offers {
-    invariant @added.size >= offers.size and @has_taken(old @seen.items, shard, offers[..number])
-
     spec before = self
     bucket = offer.buckets[shard]
     add_bucket(edit @seen, bucket, shard, edit @added[number])
     @sizes = proof_only(@sizes + [@seen.items.size])
     proof one_more_offer(before, self, old @seen.items, shard, offers, number)
   }
-
-  prove offers[..offers.size] == offers
 }
 
 inline fn add_bucket(edit seen: Seen, bucket: Bucket, shard: Size, edit added: List<Origin>) {

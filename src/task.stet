@@ -130,15 +130,6 @@ pub fn Task.load(edit self, store: Store, start: Size, end: Size, moves: Moves) 
     }
 
     @sieve.load(@parents, moves)
-    prove every slot in 0..batch.capacity {
-      if @sieve.intact.has(slot) {
-        slot < @parents.size
-      } else {
-        slot >= @parents.size
-          or not is_intact(store.rows[first + slot].first_items(moves.places), @needed)
-      }
-    }
-
     spec earlier = count
     spec old_indexes = @indexes
     (count, @end) = add_indexes(edit @indexes, count, @sieve.intact, first, @parents.size)
@@ -238,10 +229,6 @@ simd fn Task.make_children(
   }
 
   last_moves = @indexes[..@parents.size].map(at => last_move(store, alike, at))
-  prove every slot in 0..@parents.size {
-    is_last_move(last_moves[slot], @indexes[slot], store.steps)
-  }
-
   @repeats.load(moves.pairs.repeats, last_moves)
   offer.restart(@first_move, @end_move)
 
@@ -250,7 +237,6 @@ simd fn Task.make_children(
   spec task = self
   spec is_exact = alike is none and are_padded(store.rows, @shape)
   for number in @first_move..@end_move {
-    invariant @children.width() == moves.row_size
     invariant if is_exact {
       task.is_done_before(
         number,
@@ -263,26 +249,13 @@ simd fn Task.make_children(
     chosen = @sieve.select(move, unless: @repeats.of(number))
     spec made = offer.children + children_in(@children, steps, @children.size)
     proof if is_exact {
-      prove are_padded(task.rows, task.shape)
       skips_no_answer(task, moves, last_moves, store.steps, number, chosen)
     }
 
-    if chosen.is_empty() {
-      proof if is_exact {
-        batch.no_slots_between(chosen, 0, batch.capacity)
-        one_more_move(task, number, chosen, made, [], store.steps)
-        prove made + [] == made
-      }
-
-      continue
-    }
+    if chosen.is_empty() { continue }
 
     if @children.size + chosen.count() > batch.capacity {
       offer_children(edit @children, edit @columns, edit offer, steps, alike)
-    }
-
-    prove if is_exact {
-      offer.children + children_in(@children, steps, @children.size) == made
     }
 
     spec waiting = children_in(@children, steps, @children.size)
@@ -292,8 +265,6 @@ simd fn Task.make_children(
       now = children_in(@children, steps, @children.size)
       prove now[..waiting.size] == waiting
       one_more_move(task, number, chosen, made, now[waiting.size..], store.steps)
-      prove now == waiting + now[waiting.size..]
-      prove offer.children + now == made + now[waiting.size..]
     }
   }
 

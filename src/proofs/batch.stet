@@ -22,9 +22,7 @@ pub proof fn ones_are_counted(word: u64, end: Int) {
 proof fn one_more_bit(word: u64, bit: Int) {
   require 0 <= bit < 64
   claim (word & u64((1 << (bit + 1)) - 1)).count_ones()
-      == (word & u64((1 << bit) - 1)).count_ones() + Int(has_bit(word, bit)) by {
-    cases bit
-  }
+    == (word & u64((1 << bit) - 1)).count_ones() + Int(has_bit(word, bit))
 }
 
 proof fn slots_are_counted(chosen: Selection, end: Int) {
@@ -34,8 +32,6 @@ proof fn slots_are_counted(chosen: Selection, end: Int) {
   claim ones_below(chosen.low, 64) == chosen.low.count_ones()
   claim ones_below(chosen.high, 64) == chosen.high.count_ones()
 
-  ones_are_counted(chosen.low, 64)
-  ones_are_counted(chosen.high, 64)
   if end > 0 { slots_are_counted(chosen, end - 1) }
 }
 
@@ -116,21 +112,6 @@ spec fn has_picks(
   }
 }
 
-spec fn keeps_bytes(before: Batch, after: Batch) -> Bool {
-  after.planes.size == before.planes.size and every chunk in 0..before.planes.size {
-    every at in 0..before.size * chunk_size { after.planes[chunk][at] == before.planes[chunk][at] }
-  }
-}
-
-proof fn rows_are_kept(before: Batch, after: Batch) {
-  require keeps_bytes(before, after)
-  claim after.extends(before)
-
-  prove every slot in 0..before.size { after.row_at(slot) == before.row_at(slot) } by {
-    prove every place in 0..before.width() { after.byte(slot, place) == before.byte(slot, place) }
-  }
-}
-
 // In each chunk that these terms have begun, the children have the bytes that they fill, and zeros.
 spec fn has_children_so_far(
   children: Batch,
@@ -184,8 +165,6 @@ proof fn one_more_term(
   claim has_children_so_far(after, parents, slots, sources, terms[..number + 1])
 
   (earlier, now) = (terms[..number], terms[..number + 1])
-  prove now == earlier + [term]
-  prove term.is_first == not has_chunk(earlier, term.to)
   prove every position, slot in slots {
     every place, source in sources {
       if has_chunk(now, place / chunk_size) {
@@ -195,20 +174,8 @@ proof fn one_more_term(
     }
   } by {
     lane = place % chunk_size
-    prove fills(now, place)
-      == (fills(earlier, place) or (term.to == place / chunk_size and term.picks[lane] < no_byte))
     if place / chunk_size == term.to {
       pick = term.picks[lane]
-      prove after.byte(after.size + position, place)
-        == (before.byte(before.size + position, place) & if term.is_first { 0 } else { 0xff })
-          | picked_byte(parents.planes[term.from], slot, pick)
-      prove if pick < no_byte {
-        picked_byte(parents.planes[term.from], slot, pick)
-          == byte_from(parents.row_at(slot), source)
-      }
-
-      prove if term.is_first { not fills(earlier, place) }
-      prove if not term.is_first { has_chunk(earlier, place / chunk_size) }
       one_byte(
         before.byte(before.size + position, place),
         after.byte(after.size + position, place),
@@ -218,9 +185,6 @@ proof fn one_more_term(
         fills(earlier, place),
         pick < no_byte,
       )
-    } else {
-      prove after.byte(after.size + position, place) == before.byte(before.size + position, place)
-      prove has_chunk(earlier, place / chunk_size)
     }
   }
 }
@@ -259,12 +223,6 @@ proof fn all_terms(
   require has_children_so_far(filled, parents, slots, sources, terms)
   claim every position, slot in slots {
     after.row_at(filled.size + position) == shuffled(sources, parents.row_at(slot))
-  } by {
-    prove every place, source in sources {
-      after.byte(filled.size + position, place) == byte_from(parents.row_at(slot), source)
-    } by {
-      prove has_chunk(terms, place / chunk_size)
-    }
   }
 }
 
@@ -272,10 +230,6 @@ proof fn chunk_of_row(rows: Batch, slot: Slot, chunk: Int) {
   require 0 <= chunk < rows.planes.size
   claim rows.planes[chunk][slot * chunk_size..(slot + 1) * chunk_size]
     == rows.row_at(slot)[chunk * chunk_size..(chunk + 1) * chunk_size]
-
-  prove every lane in 0..chunk_size {
-    rows.planes[chunk][slot * chunk_size + lane] == rows.byte(slot, chunk * chunk_size + lane)
-  }
 }
 
 // All that proofs need of the hash is that a row has the same one in a batch and out of it.

@@ -19,7 +19,6 @@ pub fn follow_hints(exercise: Exercise, done: [Size], limit: Limit) -> List<Size
 
   // The latest route is `way`, from the moves in `asked`, and `taken` of its moves have been made.
   spec var asked = moves, way = first.moves, taken = 0
-  prove moves == asked + way[..taken]
   for made in 0..first.moves.size {
     invariant target.is_known_way(exercise, asked, way) and solves(exercise.puzzle, asked + way)
     invariant 0 <= taken <= min(way.size, 1)
@@ -28,7 +27,6 @@ pub fn follow_hints(exercise: Exercise, done: [Size], limit: Limit) -> List<Size
     }
 
     prove asked + way[..taken] + way[taken..] == asked + way
-    prove if taken == 0 { asked + way[..taken] == asked and way[taken..] == way }
     proof if taken == 1 and target.is_teachers_way(exercise, asked, way) {
       target.still_on_teachers_way(exercise, asked, way)
     }
@@ -49,11 +47,9 @@ pub fn follow_hints(exercise: Exercise, done: [Size], limit: Limit) -> List<Size
     spec asked = moves[..route.kept]
     spec way = route.moves
     spec taken = min(route.moves.size, 1)
-    prove if route.kept == moves.size { asked == moves }
     if route.kept < moves.size { moves.truncate(route.kept) } else { moves.push(route.moves[0]) }
   }
 
-  prove if taken == way.size { way[..taken] == way }
   moves
 }
 
@@ -76,14 +72,7 @@ proof fn at_the_anchor(exercise: Exercise, done: [Size], last: Target) {
     last.is_true_of(exercise.puzzle, [])
   }
 
-  if exercise.solution is some(solution) {
-    prove every made in 0..=solution.size {
-      if end_alike(exercise.puzzle, done, solution[..made]) {
-        target.is_teachers_way(exercise, done, solution[made..])
-      }
-    }
-  } else {
-    prove end_alike(exercise.puzzle, done, [])
+  if exercise.solution is none {
     prove every rest: List<Size> {
       solves(exercise.puzzle, done + rest) == solves(exercise.puzzle, [] + rest)
     } by {

@@ -48,9 +48,7 @@ proof fn one_move_nearer(levels: Levels, goal: [u8?], level: Int, index: Int, le
 
   claim any child in 0..levels.ends[level] { is_within(table, goal, rows[child], left) }
 
-  if reach.meets(goal, rows[index]) {
-    prove is_within(table, goal, rows[index], left)
-  } else {
+  if not reach.meets(goal, rows[index]) {
     prove every sources in table {
       if is_within(table, goal, shuffled(sources, rows[index]), left) {
         any child in 0..levels.ends[level] { is_within(table, goal, rows[child], left) }
@@ -63,7 +61,6 @@ proof fn one_move_nearer(levels: Levels, goal: [u8?], level: Int, index: Int, le
         shuffled(sources, rows[index]),
         left,
       )
-      prove is_kept(shuffled(sources, rows[index]), rows, levels.ends[level], levels.needed)
     }
   }
 }
@@ -102,14 +99,6 @@ proof fn repeats_are_kept(levels: Levels, moves: Moves, index: Int, number: Int)
   depth = levels.ends.size - 1
   first = moves.table[levels.store.steps[index] / batch.capacity]
   both = pairs.combined(first, moves.table[number])
-  prove depth > 0
-    and has_parent(
-      rows,
-      levels.ends[depth - 1],
-      moves.table,
-      levels.store.steps[index],
-      rows[index],
-    )
   prove every parent in 0..levels.ends[depth - 1] {
     if rows[index] == shuffled(first, rows[parent]) {
       is_kept(shuffled(moves.table[number], rows[index]), rows, end, levels.needed)
@@ -160,9 +149,6 @@ proof fn after_a_round(before: Levels, moves: Moves, tasks: [Task], offers: [Off
       every child in offers[k].children {
         has_parent(earlier, end, moves.table, child.step, child.row)
       }
-    } by {
-      prove tasks[k].makes(child)
-        and every offset, row in tasks[k].rows { row == earlier[tasks[k].start + offset] }
     }
   }
 
@@ -204,16 +190,6 @@ proof fn more_rows(before: Levels, moves: Moves, store: Store) {
   claim have_parents(store.rows, store.steps, before.ends, moves.table)
   claim have_children(store.rows, before.ends, moves.table, before.needed)
   claim is_up_to_date(before.schedule, store.rows, end, moves.table, before.needed)
-
-  prove every index, row in earlier {
-    store.rows[index] == row and store.steps[index] == before.store.steps[index]
-  }
-
-  prove every level, level_end in before.ends {
-    every index in 1..min(before.ends.get(level + 1) else store.rows.size, store.rows.size) {
-      has_parent(earlier, level_end, moves.table, store.steps[index], store.rows[index])
-    }
-  }
 }
 
 // If every move has been given out, each child is kept, even that of a move that wasn't needed.
@@ -225,10 +201,7 @@ proof fn needless_or_not(rows: [[u8]], index: Int, table: [[Int?]], count: Int, 
     is_kept(shuffled(table[number], rows[index]), rows, rows.size, needed)
   }
 
-  if count > 0 {
-    needless_or_not(rows, index, table, count - 1, needed)
-    prove is_made(rows, index, table, count - 1, needed)
-  }
+  if count > 0 { needless_or_not(rows, index, table, count - 1, needed) }
 }
 
 proof fn one_more_level(levels: Levels) {
@@ -242,7 +215,6 @@ proof fn one_more_level(levels: Levels) {
   claim have_children(rows, levels.ends + [rows.size], table, levels.needed)
   claim is_up_to_date(levels.schedule, rows, rows.size, table, levels.needed)
 
-  prove levels.schedule.next_move == 0
   prove every index in 0..end {
     every number in 0..table.size {
       is_kept(shuffled(table[number], rows[index]), rows, rows.size, levels.needed)

@@ -26,9 +26,6 @@ proof fn wholes_are_rows(
     every pattern in own {
       if is_whole(pattern, places) and matches(row, pattern) { row == wanted_by(pattern) }
     }
-  } by {
-    prove is_pattern(pattern, places, row.size)
-    prove every place in 0..row.size { row[place] == pattern[place] }
   }
 }
 
@@ -109,13 +106,6 @@ proof fn match_has_keys(
   require index.is_of(rows, places), 0 <= offset < rows.size, matches(rows[offset], pattern)
   require every key in keys { is_key_of(key, pattern) }
   claim index.has_keys(offset, keys)
-
-  prove every key in keys {
-    key >= index.groups.size or has_key(index.groups, index.members, offset, key)
-  } by {
-    place = Int(key) / buckets
-    prove key == place * buckets + rows[offset][place] % buckets
-  }
 }
 
 proof fn one_more_group(
@@ -152,27 +142,5 @@ proof fn one_more_group(
 
   claim every offset in 0..min((group + 1) * group_size, rows.size) {
     is_indexed(groups, members, rows[offset], offset, places)
-  } by {
-    prove every key in 0..count {
-      every k in 0..64 {
-        has_bit(groups[key], k)
-          == (has_bit(earlier_groups[key], k) or (k == group and own[key] != 0))
-      }
-    }
-
-    if offset < group * group_size {
-      prove (offset / group_size + 1) * count <= group * count
-      prove every key in 0..count {
-        if has_key(earlier_groups, earlier_members, offset, key) {
-          has_key(groups, members, offset, key)
-        }
-      }
-    } else {
-      prove offset / group_size == group
-        and has_member(own, rows[offset], offset % group_size, places)
-      prove every key in 0..count {
-        if has_bit(own[key], offset % group_size) { has_key(groups, members, offset, key) }
-      }
-    }
   }
 }

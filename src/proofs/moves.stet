@@ -29,8 +29,6 @@ pub proof fn spread_at(sources: [Int?], digits: Size, digit: Int, place: Int) {
   claim 0 <= first and first + sources.size <= sources.size * digits
   claim spread_source(sources, digits, first + place)
     == if sources[place] is some(at) { first + at } else { none }
-
-  prove (first + place) / sources.size == digit and (first + place) % sources.size == place
 }
 
 spec fn is_numbering(numbers: Map<Change, u32>) -> Bool {
@@ -55,8 +53,6 @@ proof fn same_changes(changes: [Change], first: [Int?], second: [Int?], places: 
     are_changes_of(changes, first, places),
     are_changes_of(changes, second, places)
   claim first == second
-
-  prove every place in 0..first.size { first[place] == second[place] }
 }
 
 proof fn known_is_covered(changes: [Change], table: [[Int?]], sources: [Int?], places: Size) {
@@ -64,12 +60,6 @@ proof fn known_is_covered(changes: [Change], table: [[Int?]], sources: [Int?], p
     is_known(changes, table, places, Size(sources.size)),
     are_changes_of(changes, sources, places)
   claim is_covered(table, sources, places)
-
-  prove every other in table {
-    if other.size == sources.size and are_changes_of(changes, other, places) { other == sources }
-  } by {
-    same_changes(changes, other, sources, places)
-  }
 }
 
 proof fn without_one(
@@ -85,19 +75,6 @@ proof fn without_one(
   require sources.size <= 1 << 56,
     is_known(changes.without(position), table, places, Size(sources.size))
   claim is_optional(changes[position], table, sources, places)
-
-  to = Int(changes[position].to)
-  others = changes.without(position)
-  prove every at, change in others {
-    change == changes[if at < position { at } else { at + 1 }] and change.to != to
-  }
-
-  prove every at, change in changes {
-    at == position or others[if at < position { at } else { at - 1 }] == change
-  }
-
-  prove are_changes_of(others, sources.with_item_at(to, to), places)
-  known_is_covered(others, table, sources.with_item_at(to, to), places)
 }
 
 proof fn one_more_move(
@@ -120,9 +97,6 @@ proof fn one_more_move(
   }
 
   claim are_packed(list + [move], table + [sources], optional_changes, places, row_size)
-
-  prove every number in 0..=table.size { (table + [sources])[..number] == table[..number] }
-  prove table[..table.size] == table
 }
 
 pub proof fn covered_child(table: [[Int?]], sources: [Int?], places: Size, row: [u8]) {
@@ -130,8 +104,4 @@ pub proof fn covered_child(table: [[Int?]], sources: [Int?], places: Size, row: 
     sources.size <= 1 << 56,
     reach.is_padded(row, places, Size(sources.size))
   claim table.has(sources) or batch.shuffled(sources, row) == row
-
-  if not table.has(sources) {
-    prove every place in 0..row.size { batch.shuffled(sources, row)[place] == row[place] }
-  }
 }

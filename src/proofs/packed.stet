@@ -52,7 +52,6 @@ proof fn follows_labels(
   }
 
   if answer.last() is some(step) and puzzle.moves.get(step) is some(move) {
-    prove move.fits(puzzle.start.size)
     moves.spread_at(move.sources, problem.digits, digit, place)
     if move.sources[place] is some(from) {
       follows_labels(problem, packed_moves, puzzle, answer[..answer.size - 1], digit, from)
@@ -79,12 +78,7 @@ proof fn within_from_start(
     earlier = answer[..answer.size - 1]
     before = row_after(problem, puzzle, earlier)
     reach.within_more(table, problem.goal, before, length, length + 1)
-    if puzzle.moves.get(step) is some(move) {
-      sources = moves.spread(move.sources, problem.digits, problem.start.size)
-      prove moves.is_covered(table, sources, packed_moves.places)
-      stays_padded(problem, packed_moves, puzzle, earlier)
-      moves.covered_child(table, sources, packed_moves.places, before)
-    }
+    if puzzle.moves.get(step) is some(move) { stays_padded(problem, packed_moves, puzzle, earlier) }
 
     within_from_start(problem, packed_moves, puzzle, earlier, length + 1)
   }
@@ -96,6 +90,5 @@ proof fn stays_padded(problem: Packed, packed_moves: Moves, puzzle: Puzzle, answ
 
   if answer.last() is some(step) {
     stays_padded(problem, packed_moves, puzzle, answer[..answer.size - 1])
-    if puzzle.moves.get(step) is some(move) { prove move.fits(puzzle.start.size) }
   }
 }

@@ -24,10 +24,6 @@ spec fn are_pairs(rows: [[u8]], firsts: [Int], second: Int, table: [[Int?]], sta
 
 pub proof fn one_after_another(first: [Int?], second: [Int?], row: [u8]) {
   claim shuffled(second, shuffled(first, row)) == shuffled(combined(first, second), row)
-
-  prove every place in 0..second.size {
-    shuffled(second, shuffled(first, row))[place] == shuffled(combined(first, second), row)[place]
-  }
 }
 
 // What moves do to bytes that are all different, they do to any.
@@ -51,16 +47,8 @@ proof fn is_a_repeat(moves: Moves, start: [u8], first: Int, second: Int) {
       and every source in sources { source is none or 0 <= (source else 0) < moves.places }
   }
 
-  prove every place, source in both {
-    shuffled(both, start)[place] == (source else -1) + 1 and (source else 0) >= 0
-  }
-
   prove every sources in table {
     if shuffled(sources, start) == shuffled(both, start) { sources == both }
-  } by {
-    prove every place, source in sources {
-      shuffled(sources, start)[place] == (source else -1) + 1 and source == both[place]
-    }
   }
 }
 

@@ -31,13 +31,6 @@ spec fn asks_no_more(before: [u8], after: [u8], sources: [Int?]) -> Bool {
   }
 }
 
-proof fn undoing_is_exact(before: [u8], after: [u8], sources: [Int?], row: [u8]) {
-  require before.size == after.size == 2 * row.size, sources.size == row.size
-  require asks_no_more(before, after, sources),
-    every place in 0..row.size { is_carried(before, after, sources, place) }
-  claim matches(shuffled(sources, row), after) == matches(row, before)
-}
-
 spec fn bit_number(place: Int) -> Int { min(place, tracked_places - 1) }
 
 spec fn has_bits_of(bits: u64, flags: [u8]) -> Bool {
@@ -108,16 +101,6 @@ proof fn earlier_levels_are_undone(patterns: Patterns, goal: [u8?], table: [[Int
 
   prove every row: List<u8> {
     if is_within(table, goal, row, depth) { is_within(table, goal, row, depth + 1) }
-  } by {
-    reach.within_more(table, goal, row, depth, depth + 1)
-  }
-
-  prove every pattern in items {
-    every row: List<u8> {
-      if matches(row, pattern) { is_within(table, goal, row, depth) }
-    }
-  } by {
-    prove matches_any(row, items, patterns.ends[depth])
   }
 
   prove every index in 0..patterns.first_of(depth) {
@@ -129,8 +112,6 @@ proof fn earlier_levels_are_undone(patterns: Patterns, goal: [u8?], table: [[Int
       }
     }
   } by {
-    prove matches_any(shuffled(sources, row), items, patterns.ends[depth - 1])
-    prove is_within(table, goal, shuffled(sources, row), depth - 1)
     prove is_within(table, goal, row, depth)
   }
 }
@@ -180,7 +161,6 @@ proof fn gives_nothing_new(
       } by {
         change = moves.optional_changes[optional]
         other = sources.with_item_at(change.to, Int(change.to))
-        prove not requires(after, change.to)
         prove matches(shuffled(other, row), after)
         prove is_optional(change, moves.table[..number], sources, moves.places)
         if not moves.table[..number].has(other) { prove matches(row, after) }
@@ -211,13 +191,6 @@ proof fn one_more_pattern(
   }
 
   claim is_near(before, goal, table, places, depth + 1)
-
-  prove every row: List<u8> {
-    if matches(row, before) { is_within(table, goal, row, depth + 1) }
-  } by {
-    prove matches_any(shuffled(table[number], row), patterns.seen.items, patterns.ends[depth])
-    prove is_within(table, goal, shuffled(table[number], row), depth)
-  }
 }
 
 proof fn matches_more(known: [[u8]], more: [[u8]]) {
@@ -247,12 +220,6 @@ proof fn still_undone(
 
   claim every done in 0..index { is_undone(first[done], table, table.size, more) }
   claim is_undone(first[index], table, number + 1, more)
-
-  prove (known + [before])[known.size] == before
-    and every at, pattern in known { (known + [before])[at] == pattern }
-
-  matches_more(known, more)
-  prove more.has(before)
 }
 
 proof fn next_level(
@@ -284,21 +251,4 @@ proof fn next_level(
   }
 
   matches_more(known, items)
-  prove every row: List<u8> {
-    if row.size == goal.size and is_within(table, goal, row, depth + 1) {
-      matches_any(row, items, items.size)
-    }
-  } by {
-    if meets(goal, row) {
-      prove is_within(table, goal, row, depth) and matches_any(row, first, patterns.ends[depth])
-    } else {
-      prove every sources in table {
-        if is_within(table, goal, shuffled(sources, row), depth) {
-          matches_any(row, known, known.size)
-        }
-      } by {
-        prove matches_any(shuffled(sources, row), first, patterns.ends[depth])
-      }
-    }
-  }
 }

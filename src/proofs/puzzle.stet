@@ -5,7 +5,6 @@ pub proof fn carrying_on(puzzle: Puzzle, done: [Size], later: Puzzle) {
   require later.goal == puzzle.goal, later.moves == puzzle.moves
   require leaves(puzzle, done, later.start)
   claim every rest: List<Size> { solves(later, [] + rest) == solves(puzzle, done + rest) } by {
-    prove [] + rest == rest
     prove every place in 0..puzzle.goal.size {
       traced(later, rest, place) == traced(puzzle, done + rest, place)
     } by {
@@ -19,12 +18,6 @@ pub proof fn going_on_alike(puzzle: Puzzle, first: [Size], second: [Size], rest:
   require end_alike(puzzle, first, second)
   claim end_alike(puzzle, first + rest, second + rest)
   claim solves(puzzle, first + rest) == solves(puzzle, second + rest)
-
-  prove every place: Int {
-    traced(puzzle, first + rest, place) == traced(puzzle, second + rest, place)
-  } by {
-    traced_on(puzzle, first, puzzle, second, rest, place)
-  }
 }
 
 proof fn traced_on(a: Puzzle, first: [Size], b: Puzzle, second: [Size], rest: [Size], place: Int) {
@@ -33,13 +26,9 @@ proof fn traced_on(a: Puzzle, first: [Size], b: Puzzle, second: [Size], rest: [S
   claim traced(a, first + rest, place) == traced(b, second + rest, place)
 
   if rest.last() is some(step) {
-    prove (first + rest)[..first.size + rest.size - 1] == first + rest[..rest.size - 1]
-    prove (second + rest)[..second.size + rest.size - 1] == second + rest[..rest.size - 1]
     if a.moves.get(step) is some(move) and move.sources.get(place) is some(some(from)) {
       traced_on(a, first, b, second, rest[..rest.size - 1], from)
     }
-  } else {
-    prove first + rest == first and second + rest == second
   }
 }
 
@@ -49,12 +38,7 @@ pub proof fn lost_for_good(puzzle: Puzzle, done: [Size], label: Text, rest: [Siz
   require loses(puzzle, done, label)
   claim loses(puzzle, done + rest, label) and not solves(puzzle, done + rest)
 
-  if rest.size > 0 {
-    lost_for_good(puzzle, done, label, rest[..rest.size - 1])
-    prove (done + rest)[..done.size + rest.size - 1] == done + rest[..rest.size - 1]
-  } else {
-    prove done + rest == done
-  }
+  if rest.size > 0 { lost_for_good(puzzle, done, label, rest[..rest.size - 1]) }
 }
 
 pub proof fn losing_is_a_dead_end(puzzle: Puzzle, done: [Size], label: Text) {

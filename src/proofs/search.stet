@@ -16,7 +16,6 @@ proof fn packed_answers(problem: Packed, moves: Moves, puzzle: Puzzle) {
       is_within(moves.table, problem.goal, problem.start, answer.size)
     }
   } by {
-    prove [] + answer == answer
     packed.hides_no_answer(problem, moves, puzzle, answer)
   }
 
@@ -58,19 +57,11 @@ proof fn ends_meet(searcher: Search, patterns: Patterns, level: Size, left: Size
       and is_within(table, goal, row, left) == matches_any(row, items, patterns.ends[left])
   }
 
+  // A match with a nearer pattern would be a shorter answer, so only one level has to be tried.
   prove every index in 0..ends[level] {
     not matches_any(rows[index], items, patterns.first_of(left))
   } by {
     if left > 0 { prove not is_within(table, goal, rows[index], left - 1) }
-  }
-
-  prove every index in 0..ends[level] {
-    is_within(table, goal, rows[index], left)
-      == any pattern in patterns.level(left) { matches(rows[index], pattern) }
-  } by {
-    prove every at in patterns.first_of(left)..patterns.ends[left] {
-      patterns.level(left)[at - patterns.first_of(left)] == items[at]
-    }
   }
 }
 

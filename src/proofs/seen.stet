@@ -16,31 +16,6 @@ proof fn one_more_row(bytes: [u8], items: [[u8]], row: [u8], size: Int) {
   claim lays_out(bytes + row, items + [row], size)
 }
 
-proof fn one_more_candidate(bytes: [u8], items: [[u8]], row: [u8]) {
-  spec more = items + [row]
-
-  require have_size(items, first_size(items)), lays_out(bytes, items, first_size(items))
-  require bytes.size == items.size * row.size
-
-  claim have_size(more, first_size(more)) and lays_out(bytes + row, more, first_size(more))
-
-  prove items.is_empty() or first_size(items) == row.size
-  one_more_row(bytes, items, row, row.size)
-}
-
-proof fn same_chunks(a: [u8], b: [u8], at: Int) {
-  require 0 <= at, at + chunk_size <= a.size == b.size
-  claim (a[..at + chunk_size] == b[..at + chunk_size])
-    == (a[..at] == b[..at]
-      and a.load_le64(at) == b.load_le64(at)
-      and a.load_le64(at + 8) == b.load_le64(at + 8))
-
-  loads_same(a, at, b, at)
-  loads_same(a, at + 8, b, at + 8)
-  prove a[..at + 16] == a[..at] + a[at..at + 8] + a[at + 8..at + 16]
-  prove b[..at + 16] == b[..at] + b[at..at + 8] + b[at + 8..at + 16]
-}
-
 spec fn home_of(row: [u8], bits: TableBits) -> Int { short_hash(row) >> (32 - bits) }
 
 // How many steps it is from one spot to another, going around the end of the table.
@@ -75,7 +50,7 @@ spec fn is_entry(entry: u32, hash: u32, index: Int, bits: TableBits) -> Bool {
 proof fn entry_at(table: [u32], bits: TableBits, items: [[u8]], spots: [Int], at: Int) {
   require is_table_of(table, bits, items, spots), 0 <= at < table.size
   claim index_in(table[at], bits) == index_of(table[at], bits)
-  claim every row in items { 0 <= home_of(row, bits) < table.size } by { cases bits }
+  claim every row in items { 0 <= home_of(row, bits) < table.size }
 }
 
 proof fn entries_read_back(hash: u32, index: Int, bits: TableBits) {

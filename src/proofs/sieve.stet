@@ -24,11 +24,7 @@ pub proof fn holds_back_no_answer(
   move = moves.list[number]
   sources = moves.table[number]
   own = row.first_items(moves.places)
-  prove every source in sources { (source else -1) < moves.places }
-  if not sieve.intact.has(slot) {
-    reach.intact_parent(sources, row, sieve.needed)
-    intact_without_padding(row, moves.places, sieve.needed)
-  }
+  if not sieve.intact.has(slot) { reach.intact_parent(sources, row, sieve.needed) }
 
   prove every place in move.dropped {
     if sieve.last_copies.get(place) is some(chosen) and chosen.has(slot) {
@@ -36,8 +32,6 @@ pub proof fn holds_back_no_answer(
     }
   } by {
     prove is_last_copy(own, place, sieve.needed)
-    prove every at, source in sources { byte_from(row, source) != row[place] }
-    prove not shuffled(sources, row).has(u8(Int(row[place])))
   }
 
   prove every optional in move.optional {
@@ -47,8 +41,6 @@ pub proof fn holds_back_no_answer(
   } by {
     change = moves.optional_changes[optional]
     other = sources.with_item_at(change.to, Int(change.to))
-    prove has_no_effect(change, row)
-    prove every at in 0..sources.size { byte_from(row, other[at]) == byte_from(row, sources[at]) }
     prove shuffled(other, row) == shuffled(sources, row)
     covered_child(moves.table[..number], other, moves.places, row)
   }
@@ -90,26 +82,6 @@ spec fn has_bits_of(columns: [Column], slot: batch.Slot, lowest: u8, once: u8, t
   }
 }
 
-proof fn one_more_column(columns: [Column], slot: batch.Slot, lowest: u8, once: u8, twice: u8) {
-  require columns.size > 0, has_bits_of(columns[..columns.size - 1], slot, lowest, once, twice)
-
-  spec bit = bit_of(columns[columns.size - 1][slot], lowest)
-  claim has_bits_of(columns, slot, lowest, once | bit, twice | (once & bit))
-
-  value = columns[columns.size - 1][slot]
-  prove every k in 0..8 {
-    has_bit(once | bit, k) == (has_bit(once, k) or has_bit(bit, k))
-  }
-
-  prove every k in 0..8 {
-    has_bit(twice | (once & bit), k)
-      == (has_bit(twice, k) or (has_bit(once, k) and has_bit(bit, k)))
-  }
-
-  prove if 0 <= Int(value) - lowest < 8 { has_bit(bit, Int(value) - lowest) }
-  prove every place in 0..columns.size - 1 { columns[..columns.size - 1][place] == columns[place] }
-}
-
 proof fn missing_bit(
   columns: [Column],
   slot: batch.Slot,
@@ -129,7 +101,6 @@ proof fn missing_bit(
 
   if once & all != all {
     bit = masks.first_set_bit(u64(all & ~once))
-    prove 0 <= bit < count and not has_bit(once, bit)
     prove every column in columns { column[slot] != lowest + bit }
   }
 }
@@ -157,7 +128,6 @@ proof fn single_bit(
   value = columns[place][slot]
   if bit_of(value, lowest) & (all & ~twice) != 0 {
     prove value -% lowest < count and not has_bit(twice, Int(value -% lowest))
-    prove value -% lowest == Int(value) - lowest
   }
 }
 
@@ -190,19 +160,5 @@ proof fn one_more_round(before: Sieve, after: Sieve, parents: Batch, places: Siz
   prove every slot in 0..batch.capacity {
     row = parents.row_at(slot).first_items(places)
     row.size == places and every place in 0..places { row[place] == columns[..places][place][slot] }
-  }
-
-  prove every slot in 0..batch.capacity {
-    if lacks_value(columns[..places], slot, before.needed) {
-      not is_intact(parents.row_at(slot).first_items(places), before.needed)
-    }
-  }
-
-  prove every slot in 0..batch.capacity {
-    every place in 0..places {
-      if is_only_copy(columns[..places], slot, place, before.needed) {
-        is_last_copy(parents.row_at(slot).first_items(places), place, before.needed)
-      }
-    }
   }
 }

@@ -114,13 +114,7 @@ proof fn earliest_comes_first(store: Store, earliest: [Int], rows: [[u8]], index
   origins = store.origins[..store.count]
   shard = Int(origins[index].location % shard_count)
   location = earliest[shard]
-  prove store.shards[shard].seen.items.get(origins[index].location / shard_count)
-    == store.rows[index]
-  prove location <= origins[index].location
   prove has_location(origins, shard, location / shard_count)
-  if origins.find_where(origin => origin.location == location) is some(first) {
-    prove first <= index and rows.has(store.rows[first])
-  }
 }
 
 // These origins are for the rows from `first` on, which came from the bucket with those steps.
@@ -275,17 +269,6 @@ proof fn one_more_step(
   require after == before.with_item_at(at, before[at] | (u64(1) << Int(origin.step & 63)))
 
   claim marks_steps(after, first_step, origins + [origin])
-
-  prove origin.step - first_step == 64 * at + (origin.step & 63)
-  prove every k in 0..64 {
-    has_bit(after[at], k) == (has_bit(before[at], k) or k == origin.step & 63)
-  }
-
-  prove every bit in 0..64 * before.size {
-    is_set(after, bit) == (is_set(before, bit) or bit == origin.step - first_step)
-  }
-
-  prove (origins + [origin])[origins.size] == origin
 }
 
 proof fn rank_in_word(bits: [u64], at: Int, end: Int) {
@@ -299,13 +282,6 @@ proof fn rank_in_word(bits: [u64], at: Int, end: Int) {
 
   ones_are_counted(bits[at], end)
   if end > 0 { rank_in_word(bits, at, end - 1) }
-}
-
-proof fn ranks_go_up(bits: [u64], earlier: Int, later: Int) {
-  require 0 <= earlier < later
-  claim rank(bits, earlier) + Int(is_set(bits, earlier)) <= rank(bits, later)
-
-  if earlier + 1 < later { ranks_go_up(bits, earlier, later - 1) }
 }
 
 proof fn each_rank_is_taken(bits: [u64], end: Int, position: Int) {
@@ -327,8 +303,6 @@ proof fn own_ranks(shards: [Shard], number: Int, bits: [u64], first_step: Int) {
         rank(bits, first.step - first_step) < rank(bits, second.step - first_step)
       }
     }
-  } by {
-    ranks_go_up(bits, first.step - first_step, second.step - first_step)
   }
 }
 
@@ -350,7 +324,6 @@ proof fn placed_is_merged(
 
   claim is_merge(shards, number, merged)
 
-  own_ranks(shards, number, bits, first_step)
   prove every position, origin in merged {
     all.has(origin) and rank(bits, origin.step - first_step) == position
   } by {
@@ -366,16 +339,6 @@ proof fn taken_steps_differ(before: [Shard], after: [Shard], offers: [Offer], nu
   prove every shard in 0..shard_count {
     are_in_order(added_to(after, shard, number))
       and every origin in added_to(after, shard, number) { buckets[shard].steps.has(origin.step) }
-  }
-
-  prove every shard in 0..shard_count {
-    every other in 0..shard_count {
-      every first in added_to(after, shard, number) {
-        every second in added_to(after, other, number) {
-          first.step != second.step or first == second
-        }
-      }
-    }
   }
 }
 
@@ -408,7 +371,6 @@ proof fn where_it_was_added(
     if added_to(shards, other, number).has(origin) { other == shard }
   }
 
-  prove shards[shard].added[number].has(origin)
   prove are_new(
     shards[shard].added[number],
     offers[number].buckets[shard],
@@ -455,45 +417,6 @@ proof fn one_more_merge(
     origin = added_to(shards, shard, number)[index - low[shard]]
     prove origin.location == index * shard_count + shard and merged.has(origin)
   }
-
-  prove every later in 0..merged.size {
-    every earlier in 0..later {
-      (first, second) = (merged[earlier].location, merged[later].location)
-      first % shard_count != second % shard_count or first < second
-    }
-  }
-
-  joined_origins(origins, merged, low, high)
-}
-
-proof fn joined_origins(origins: [Origin], merged: [Origin], low: [Int], high: [Int]) {
-  require are_origins(origins, low),
-    high.size == shard_count,
-    every shard in 0..shard_count { low[shard] <= high[shard] }
-  require every origin in merged {
-    low[origin.location % shard_count]
-      <= origin.location / shard_count
-      < high[origin.location % shard_count]
-  }
-
-  require every shard in 0..shard_count {
-    every index in low[shard]..high[shard] { has_location(merged, shard, index) }
-  }
-
-  require every later in 0..merged.size {
-    every earlier in 0..later {
-      (first, second) = (merged[earlier].location, merged[later].location)
-      first % shard_count != second % shard_count or first < second
-    }
-  }
-
-  claim are_origins(origins + merged, high)
-
-  prove every shard in 0..shard_count {
-    every index in 0..high[shard] { has_location(origins + merged, shard, index) }
-  } by {
-    prove has_location(origins, shard, index) or has_location(merged, shard, index)
-  }
 }
 
 proof fn all_merges(
@@ -518,10 +441,6 @@ proof fn all_merges(
     all_merges(before, shards, offers, bounds, origins, fresh, count - 1)
     (earlier, merged) = (fresh[..bounds[count - 1]], fresh[bounds[count - 1]..bounds[count]])
     one_more_merge(before, shards, offers, count - 1, origins + earlier, merged)
-    prove fresh[..bounds[count]] == earlier + merged
-    prove origins + fresh[..bounds[count]] == origins + earlier + merged
-  } else {
-    prove origins + fresh[..0] == origins
   }
 }
 
@@ -554,8 +473,5 @@ proof fn after_merging(
     }
   }
 
-  prove sizes_at(shards, 0) == store.shards.map(shard => shard.seen.items.size)
   all_merges(store.shards, shards, offers, bounds, store.origins[..store.count], fresh, offers.size)
-  prove sizes_at(shards, offers.size) == shards.map(shard => shard.seen.items.size)
-  prove fresh[..fresh.size] == fresh
 }

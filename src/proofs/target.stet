@@ -7,17 +7,9 @@ pub proof fn still_on_teachers_way(exercise: Exercise, done: [Size], way: [Size]
 
   if exercise.solution is some(solution) {
     made = solution.size - way.size
-    prove done + way[..1] + way[1..] == done + way
-    if made >= 0
-        and way == solution[made..]
-        and end_alike(exercise.puzzle, done, solution[..made]) {
-      going_on_alike(exercise.puzzle, done, solution[..made], way[..1])
-      prove solution[..made] + way[..1] == solution[..made + 1]
-      prove way[1..] == solution[made + 1..]
-    } else {
-      prove way[..1] == [way[0]]
-      one_more_made(solution, done, way[0])
-    }
+    is_in_order =
+      made >= 0 and way == solution[made..] and end_alike(exercise.puzzle, done, solution[..made])
+    if not is_in_order { one_more_made(solution, done, way[0]) }
   }
 }
 
@@ -33,8 +25,5 @@ proof fn one_more_made(solution: [Size], done: [Size], move: Size) {
   if solution.last() is some(last) {
     earlier = solution[..solution.size - 1]
     one_more_made(earlier, done, move)
-    prove solution == earlier + [last]
-    prove (done + [move]).count_of(last) == done.count_of(last) + Int(move == last)
-    prove solution.count_of(move) == earlier.count_of(move) + Int(move == last)
   }
 }

@@ -58,17 +58,6 @@ proof fn more_parents(
 
   slots = intact.slots_before(end - first)
   prove every at in earlier..count { after[at] == first + slots[at - earlier] }
-  prove every offset, row in rows[start..end] {
-    if is_intact(row.first_items(places), needed) {
-      any slot in 0..count { after[slot] == start + offset }
-    }
-  } by {
-    if start + offset < first {
-      prove row == rows[start..first][offset]
-    } else {
-      prove slots.has(start + offset - first)
-    }
-  }
 }
 
 spec fn is_last_move(move: u32, index: Int, steps: [u32]) -> Bool {
@@ -130,9 +119,6 @@ proof fn skips_no_answer(
       )
   } by {
     holds_back_no_answer(task.sieve, task.parents, moves, number, slot)
-    if task.repeats.has(number, slot) {
-      prove is_repeat(moves.table, moves.places, last_moves[slot], number)
-    }
   }
 
   prove every offset, row in task.rows {
@@ -164,12 +150,7 @@ proof fn one_more_move(
 
   claim task.is_done_before(number + 1, made + more, steps)
 
-  prove every at, child in more {
-    task.makes(child) and (made + more)[made.size + at] == child
-  } by {
-    prove task.rows.has(task.parents.row_at(chosen.slots()[at]))
-  }
+  prove every at, child in more { task.makes(child) and (made + more)[made.size + at] == child }
 
-  prove every at, child in made { (made + more)[at] == child }
   prove task.has_made(number, more, steps)
 }
