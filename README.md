@@ -80,7 +80,7 @@ reaches its limit says which lengths it ruled out, and the target is then only "
 Its results are those of a plain breadth-first search (src/plain.tests), down to which of several
 shortest answers it gives. But it seldom keeps more than a small part of those arrangements:
 - It applies each move to batches of 128 with vector byte shuffles (batch.stet, sieve.stet), on all
-  cores (levels.stet, store.stet).
+  cores (levels.stet, schedule.stet, task.stet, store.stet).
 - It searches from the goal too, and meets in the middle (patterns.stet, matching.stet, ties.stet).
 - It learns whether the rest would fit by counting them (census.stet, walk.stet), and only counts one
   of those that differ in the order of alike rows (symmetry.stet).
@@ -91,19 +91,54 @@ the limit is too close to the true count to tell, the arrangements are all kept,
 a second and 400 MB at the default limit.
 
 ## What's proved, and what isn't
-Proved, for every puzzle once it has been read:
-- An answer's moves pass exactly when they leave every required byte in its place.
-- The rule that makes a target from the search's report only calls it the shortest if the search
-  found it, or had ruled out every shorter length. That the report is right is only tested.
+The proofs are about what a run says, for every puzzle once it has been read and at every limit.
+They don't show that a run ends, or that it never stops with an error. They take it that the cores
+give what a plain loop would.
 
-Checked on every run, with a proof that the check can't be skipped:
-- A generated puzzle's text reads back with a solution that passes.
-- A puzzle file's solution passes, and so does the answer behind each target.
+### Proved
+- **Passing.** An answer passes exactly when it leaves every required byte in its place, and `play`
+  is only won by one that does.
+- **Shortest and impossible.** The search never rules out an answer that exists. So when a target or
+  your answer is called "the shortest possible", no answer is shorter, and when a puzzle is called
+  impossible, it has none. This covers the packing of labels, the vector code, the tables, every
+  move that's skipped or pruned, and the meeting in the middle. A search that gave up at once would
+  keep this rule too, so how far it gets is only tested.
+- **Hints.** There's always a hint if the puzzle has a `solution` line. You're only sent back with a
+  reason, and if it's that a byte is gone or that the goal can't be reached, that's so.
+- **Following the hints,** once there's a first one, reaches the goal. That's on one condition
+  that's only tested: a search that has found an answer also finds one from each later point of it.
+- **Moves.** Each built-in move does what the table above says. A puzzle has no move that its
+  `allow` lines don't stand for. An answer is accepted exactly when each of its moves is one of the
+  puzzle's, and in `play`, a line with a wrong move makes none.
+- **Drawings.** Each step has its move's name, and is drawn from the arrangement that the moves up
+  to there really leave. When there's no color, each cell has its byte's label, with brackets just
+  if it's in its place. Putting the cells into boxes is only tested.
+- **Generating.** A new puzzle has the template's start and moves, a different goal, and a solution
+  of just the steps that were asked for, at the point where it's written out. `generate` gives one
+  whenever it finds no shortcut to a fresh goal, and only gives up once it has used its work or made
+  all of its walks. Counting that work is only tested.
+
+The claims are beside the code. reach.stet has the terms that the search's are stated in, and
+src/proofs/ has the lemmas.
+
+### Checked on every run, with a proof that the check can't be skipped
+- A puzzle file's solution passes, and so does the answer behind each target. It's only this check
+  that shows that the search's answers work.
 - Each hint comes from a whole route that reaches the goal.
+- A generated puzzle's text reads back with a solution that passes.
+- The search's proofs lean on a few quick checks, such as that an answer has the length that was
+  tried. If one failed, the program would stop and say so.
 
-Only tested:
-- The search finds a shortest answer, and never rules out one that exists. It's compared with a plain
-  search on random puzzles, as is where it stops for its limit, and the vector code with plain loops.
-- A student who keeps following the hints reaches the goal, whatever the search's limit.
-- Reading puzzles and moves, what each built-in move does, the drawings, scoring an answer against
-  the target, and the wording of targets and hints.
+### Only tested
+- **Where the search stops for its limit,** and so that it finds each answer within it. This is all
+  of census.stet, walk.stet, marks.stet and symmetry.stet. It's compared with plain searches on
+  random puzzles, one of which prunes nothing (src/unpruned.tests), and on the built program at
+  limits of up to a few million (test/deep.stet).
+- **Which of several shortest answers it gives** (ties.stet).
+- That no result depends on the number of cores (test/cores.sh).
+- That `generate` finds a puzzle for the lessons, that the search can't solve it in fewer steps, and
+  that its goal requires the same places as the template's.
+- Reading a puzzle's text, including what a `define` line means and that every move of an `allow`
+  line is there, and splitting an answer's text into moves.
+- The layout of the drawings, with their arrows and colors, the wording of hints, and the rest of
+  the wording of targets and scores.
