@@ -23,6 +23,15 @@ test "a line with a wrong move changes nothing" {
   expect game.say("moves").contains("left x *") and game.answer.is_empty()
 }
 
+test "moves can be taken back in a hint's own words" {
+  shift = lesson("shift")
+  var game = Game.new(shift, 1000, false)
+  _ = game.say("left x 1; left x 4; right x 1")
+  expect game.say("hint").starts_with("Hint: undo 2 moves. ")
+  expect game.say("undo 2 moves").starts_with("Step 1: left x 1\n")
+  expect game.say("undo 1 move").starts_with("Start\n")
+}
+
 test "typing what each hint says wins the game" {
   (name, opening) = each(
     ("rotate", "left x 1; copy t x"),
