@@ -1,8 +1,13 @@
+import random
+import ./helpers { random_answer, random_exercise }
 import ./lessons
 
 fn lesson(name: Str) -> Exercise { lessons.find(name) else panic("no such lesson") }
 
 fn Game.say(edit self, line: Str) -> Text { @respond(line) else panic("the game ended") }
+
+// Asks for a hint, and types what it says to do, word for word.
+fn Game.follow_hint(edit self) { _ = @say(@say("hint").trim_prefix("Hint: ").cut('.').0) }
 
 test "moves are drawn, and can be taken back" {
   shift = lesson("shift")
@@ -44,9 +49,27 @@ test "typing what each hint says wins the game" {
   _ = game.say(opening)
   for _ in 0..13 {
     if game.is_won() { break }
-    advice = game.say("hint").trim_prefix("Hint: ").cut('.').0
-    _ = game.say(advice.trim_suffix(" moves").trim_suffix(" move"))
+    game.follow_hint()
   }
 
   expect game.is_won()
+}
+
+// Some students have made so many moves that a count of them is written with a comma.
+test "typing any hint takes the student the first step of its route" (seed: u64) {
+  var rng = random.new(seed)
+  loaded = random_exercise(edit rng)
+  limit = [1, 12, 1000][rng.below(3)]
+  done =
+    random_answer(edit rng, loaded.puzzle, rng.below(8) + if rng.chance(0.2) { 1010 } else { 0 })
+  :route(route) = hint.find(loaded, done, limit) else return
+
+  var game = Game.new(loaded, limit, false)
+  game.answer = done
+  game.follow_hint()
+  if route.kept < done.size {
+    expect game.answer == done[..route.kept]
+  } else {
+    expect game.answer == done + [route.moves[0]]
+  }
 }
