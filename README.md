@@ -24,6 +24,8 @@ A step looks like this. An arrow marks a row that changed, and brackets a byte t
          └────────────────┘  └────────────────┘
           10 of 16 in place
 
+In `play`, type what a hint says to do, such as `zip w x` or `undo 2 moves`.
+
 In place of a lesson's name, give a puzzle's file. `check` and `hint` also read moves from
 `--answer FILE`, or `--answer -` for standard input, one to a line or with semicolons between them.
 Labels are in color on a terminal, unless NO_COLOR is set.

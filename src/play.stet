@@ -63,9 +63,16 @@ pub fn Game.respond(edit self, line: Str) -> Text? {
     }
     ["restart"] => @undo(@answer.size)
     ["undo"] => @undo(1)
-    ["undo", count] if count.to_int() is some(n) and n >= 0 => @undo(n)
+    ["undo", word] | ["undo", word, "move" | "moves"] if read_count(word) is some(count) =>
+      @undo(count)
     else => @make_moves(line)
   }
+}
+
+// A count may be written as it is in a hint, with commas between its thousands.
+fn read_count(word: Str) -> Int? {
+  count = try word.replace(",", "").to_int()
+  if count >= 0 and (not word.has(',') or word == count.with_commas()) { count } else { none }
 }
 
 fn Game.undo(edit self, count: Int) -> Text {

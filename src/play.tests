@@ -37,6 +37,14 @@ test "moves can be taken back in a hint's own words" {
   expect game.say("undo 1 move").starts_with("Start\n")
 }
 
+test "nothing is taken back if the count isn't clear" {
+  shift = lesson("shift")
+  var game = Game.new(shift, 1000, false)
+  _ = game.say("left x 1; right x 1")
+  line = "undo {each("-1", "0,1", "1,", "one", "moves", "1 lane", "1 move 1")}"
+  expect game.say(line).contains("isn't one of this puzzle's moves") and game.answer.size == 2
+}
+
 test "typing what each hint says wins the game" {
   (name, opening) = each(
     ("rotate", "left x 1; copy t x"),
