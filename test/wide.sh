@@ -24,3 +24,19 @@ expect_soon() {
 
 wide_puzzle 3000 'rotate x *' > wide
 expect_soon 'Target: 1 move, the shortest possible.' show wide
+
+# Generating an exercise of one step sets up a search, and then hardly searches.
+try_pattern() {
+  wide_puzzle "$1" "$2" > wide
+  expect_soon "solution ${2%% *} " generate wide --steps 1 --seed 1
+}
+
+# The moves with a count come in thousands, and the others get rows that are wider still.
+for pattern in 'rotate x *' 'left x *' 'right x *' 'align x y *'; do
+  try_pattern 3000 "$pattern"
+done
+
+mask=$(awk 'BEGIN { for (i = 0; i < 50000; i++) printf "10" }')
+for pattern in 'copy * *' 'ziplo * *' 'ziphi * *' 'zip * *' 'unzip * *' "blend * * $mask"; do
+  try_pattern 100000 "$pattern"
+done
