@@ -13,6 +13,10 @@ pub const tracked_places = 64
 // With more moves than this, a search is so shallow that comparing them would take longer than it.
 const max_compared = 1 << 15
 
+// Finding which of a move's changes are optional takes the square of their number, so it's only
+// done for this many. That saves making some moves twice, and has no effect on a search's result.
+const max_changes_compared = 64
+
 // A move puts in place `to` what was in `from`, which is another place or `nowhere`.
 pub data Change { to: u32, from: u32 }
 
@@ -300,7 +304,8 @@ fn unread_places(changes: [Change], places: Size) -> List<u32> {
   changes.filter_map(change => if is_read[change.to] { none } else { change.to })
 }
 
-// Returns the number of each change without which these would be an earlier move's.
+// Returns the number of each change without which these would be an earlier move's, unless there
+// are too many to compare.
 fn optional_among(
   changes: [Change],
   earlier: Set<List<Change>>,
@@ -309,6 +314,8 @@ fn optional_among(
   proved require is_numbering(numbers)
   claim is_numbering(numbers) and (old numbers).keys().is_prefix_of(numbers.keys())
   claim every number in result { is_among(numbers.keys().get(number), changes, earlier) }
+
+  if changes.size > max_changes_compared { return [] }
 
   var optional = List<u32>(), others = copy changes[1..]
   for position, change in changes {
