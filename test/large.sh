@@ -40,6 +40,11 @@ END
 "$PROGRAM" show masks > out
 expect_text 'Target: 2 moves, the shortest possible.'
 
+# They fit within the limit on a puzzle's size, and allowing them again adds none.
+echo 'allow blend * * *' >> masks
+"$PROGRAM" show masks > out
+expect_text 'Target: 2 moves, the shortest possible.'
+
 # There are 10! orders of ten bytes. With a neighbor swap for each pair, the reverse order is the
 # last of them to be reached, after 10 * 9 / 2 moves.
 awk 'BEGIN {
