@@ -9,9 +9,17 @@ const max_moves_times_bytes = 1 << 25
 // The names of a puzzle's rows, and the number of bytes in each.
 pub data Grid { rows: List<Text>, width: Size } where rows.size > 0 and width > 0
 
-pub type Allowed { pub readonly grid: Grid, names: Set<Text>, pub readonly moves: List<Move> }
+pub type Allowed {
+  pub readonly grid: Grid,
+  max_moves: Int,
+  names: Set<Text>,
+  pub readonly moves: List<Move>,
+}
 
-pub fn Allowed.new(grid: Grid) -> Allowed { Allowed { grid, names: Set(), moves: [] } }
+pub fn Allowed.new(grid: Grid) -> Allowed {
+  max_moves = max_moves_times_bytes / (grid.rows.size * grid.width)
+  Allowed { grid, max_moves, names: Set(), moves: [] }
+}
 
 // Adds each move that the pattern stands for, unless it's there already.
 pub fn Allowed.add(edit self, pattern: Str, definitions: [Definition]) {
@@ -29,7 +37,7 @@ pub fn Allowed.add(edit self, pattern: Str, definitions: [Definition]) {
     fail Mistake { message: "expected '{operation.usage()}'" }
   }
 
-  room = max_moves_times_bytes / (@grid.rows.size * @grid.width) - @moves.size
+  room = @max_moves - @moves.size
   choices = row_choices(@grid, words[1..rows_end], room)
   extras = extra_choices(operation.extra(), words.get(rows_end) else "", @grid.width, room)
   check_room(choices.size * extras.size, room)

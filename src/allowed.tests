@@ -1,3 +1,5 @@
+import random
+
 fn moves_of(patterns: [Str], width: Size = 3) -> List<Move> {
   var allowed = Allowed.new(Grid { rows: ["a", "b", "c"], width })
   for pattern in patterns { allowed.add(pattern, []) }
@@ -43,6 +45,32 @@ test "a pattern stands for just the moves that fill in its stars" {
 
 test "a move that two patterns allow is listed once" {
   expect names_of(["left a 2", "left  a *"]) == "left a 2; left a 1"
+}
+
+fn random_pattern(edit rng: random.Rng) -> Text {
+  (first, second) = (["a", "*"][rng.below(2)], ["b", "*"][rng.below(2)])
+  match rng.below(3) {
+    0 => "copy {first} {second}"
+    1 => "left {first} {["1", "*"][rng.below(2)]}"
+    else => "blend {first} {second} {["010", "111", "*"][rng.below(3)]}"
+  }
+}
+
+test "patterns are refused just if they have more different moves than the limit" (seed: u64) {
+  var rng = random.new(seed)
+  patterns = List.filled_by(rng.between(1, 6), _ => random_pattern(edit rng))
+  all = moves_of(patterns.map(pattern => pattern[..]))
+
+  var allowed = Allowed.new(Grid { rows: ["a", "b", "c"], width: 3 })
+  allowed.max_moves = all.size + rng.between(-1, 1)
+  for pattern in patterns {
+    allowed.add(pattern, []) catch mistake {
+      expect all.size > allowed.max_moves and mistake == too_many_moves()
+      return
+    }
+  }
+
+  expect all.size <= allowed.max_moves and allowed.moves == all
 }
 
 test "a row may be read twice, but not written twice" {
