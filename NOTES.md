@@ -24,8 +24,8 @@
 - A move may read one row twice if an `allow` line names it twice, but may never write a row twice.
 - A puzzle is refused if its goal requires nothing or a label that isn't in the start, if its
   solution fails, or if it has control characters outside comments.
-- A puzzle is refused if its moves times its bytes come to more than 2^25, as with every mask of a
-  32-byte blend.
+- A puzzle is refused if its different moves times its bytes come to more than 2^25, as with every
+  mask of a 32-byte blend.
 - A defined move can't take the name of a built-in one, or be called undo.
 - The limit is on the arrangements that a plain breadth-first search would keep, whether or not they
   are kept. An answer that lies beyond it isn't given, even if the search came across one. No result

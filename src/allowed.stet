@@ -37,10 +37,10 @@ pub fn Allowed.add(edit self, pattern: Str, definitions: [Definition]) {
     fail Mistake { message: "expected '{operation.usage()}'" }
   }
 
-  room = @max_moves - @moves.size
-  choices = row_choices(@grid, words[1..rows_end], room)
-  extras = extra_choices(operation.extra(), words.get(rows_end) else "", @grid.width, room)
-  check_room(choices.size * extras.size, room)
+  // Some of these may be there already, so they're only counted with the others as they're added.
+  choices = row_choices(@grid, words[1..rows_end], @max_moves)
+  extras = extra_choices(operation.extra(), words.get(rows_end) else "", @grid.width, @max_moves)
+  check_room(choices.size * extras.size, @max_moves)
   if choices.is_empty() or extras.is_empty() {
     fail Mistake { message: "'{pattern}' stands for no move on rows like these" }
   }
@@ -59,6 +59,7 @@ pub fn Allowed.add(edit self, pattern: Str, definitions: [Definition]) {
       prove stands_for(pattern.word_list(), @grid, operation, rows, extra)
       prove allows(pattern, @grid, definitions, move)
       if @names.add(move.name) { @moves.push(move) }
+      check_room(@moves.size, @max_moves)
     }
   }
 }
