@@ -100,12 +100,18 @@ fn row_choices(grid: Grid, words: [Str], room: Int) -> List<List<Size>> {
 
 // A * stands for every count, or for every mask that has both a 0 and a 1.
 fn extra_choices(extra: Extra, word: Str, width: Size, room: Int) -> List<Text> {
+  claim if succeeds {
+    every choice in result { fills_extra(extra, word, choice) }
+  }
+
   if word != "*" { return [word] }
   if extra is :count { return List.filled_by(width - 1, i => "{i + 1}") }
 
   all_masks = 2.checked_pow(width) else fail too_many_moves()
   check_room(all_masks - 2, room)
-  List.filled_by(all_masks - 2, i => (i + 1).to_radix(2, width))
+  List
+    .filled_by(all_masks, i => i.to_radix(2, width))
+    .filter(mask => mask.has('0') and mask.has('1'))
 }
 
 fn check_room(count: Int, room: Int) {
@@ -185,10 +191,15 @@ spec fn stands_for(
     and words.size == rows_end + Int(operation.extra() is not :nothing)
     and fills(grid, words[1..rows_end], rows, rows.size)
     and if words.get(rows_end) is some(word) {
-      word == "*" or word == extra
+      fills_extra(operation.extra(), word, extra)
     } else {
       extra.is_empty()
     }
+}
+
+// A * never stands for a mask of all ones, which would be a copy, or of all zeros.
+spec fn fills_extra(kind: Extra, word: [u8], extra: [u8]) -> Bool {
+  if word == "*" { kind is not :mask or (extra.has('0') and extra.has('1')) } else { word == extra }
 }
 
 // These rows may fill in this many of the operands.
