@@ -39,6 +39,17 @@ pub fn puzzle_file(template: Exercise, steps: Steps, seed: u64, limit: Limit) ->
       and made.puzzle.goal != template.puzzle.goal
   }
 
+  // A file has no list of moves, and they're read back from these.
+  claim before Exercise.file_text(made) {
+    made.grid == template.grid
+      and made.definitions == template.definitions
+      and made.patterns == template.patterns
+  }
+
+  claim if result is some(text) {
+    any Exercise.file_text(_) returned written { written == text }
+  }
+
   var generator = Generator.new(template.puzzle, seed, limit)
   solution = try generator.find_solution(steps)
   text = Exercise {
