@@ -5,7 +5,18 @@
   search can't see that far. Here it then says how many moves to undo. If no way is known even from
   the start, it gives no hint and says so.
 - SPEC.md doesn't say whether students may see a generated puzzle's solution. It's the file's last
-  line, which a teacher can remove.
+  line, which a teacher can remove. But a puzzle that's too deep for the search then has no target
+  and no first hint, as with `generate rotate --steps 6`. Should a solution be hidden some other
+  way?
+- Should `generate` refuse `--steps` that the search can't vouch for? Here it prints the puzzle,
+  which may be far easier than was asked: `generate stereo --steps 20 --seed 2` can be solved in 10
+  moves. Refusing those would rule out deep exercises, and looking further would change what seeds
+  give.
+- Should a hint look beyond the search's limit? Here it doesn't, so that hints can't go in circles.
+  With every mask of three 16-byte rows, a student who's two moves from the goal may be told to
+  undo.
+- Should `--steps` have a maximum? Here it has none, and a million steps on a lesson take about 8 s
+  and 500 MB before `generate` gives up. Even a dozen steps that it can't find may take 25 s.
 
 ## Rules that must always hold
 1. My answer passes when every required byte is in its place, and only then.

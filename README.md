@@ -74,6 +74,9 @@ places. Its solution is on the last line.
     shuffle generate reverse.puzzle --steps 4 --seed 7 > homework.puzzle
     shuffle show homework.puzzle
 
+If `show` calls the target "the best known", the puzzle is too deep for the search. It may then have
+a much shorter answer, and students get no hints at the start if you remove its solution.
+
 ## The search
 It tries the answers of each length in turn, for as long as the arrangements that shorter ones reach
 fit within its limit. By default that's up to a few million, and `--limit N` sets it. A search that
@@ -140,7 +143,9 @@ src/proofs/ has the lemmas.
 - That no result depends on the number of cores (test/cores.sh).
 - That `generate` finds a puzzle for the lessons, that the search can't solve it in fewer steps, and
   that its goal requires the same places as the template's.
+- That `play` takes what a hint says to do, word for word.
 - Reading a puzzle's text, including what a `define` line means and that every move of an `allow`
   line is there, and splitting an answer's text into moves.
-- The layout of the drawings, with their arrows and colors, the wording of hints, and the rest of
-  the wording of targets and scores.
+- The pictures of the start and the goal, and the layout of all the drawings, with their arrows and
+  colors.
+- The wording of hints, and the rest of the wording of targets and scores.
