@@ -1,20 +1,10 @@
 # Notes
 
 ## Open questions
-- SPEC.md doesn't say what a hint is when no move can reach the goal any more, or when the bounded
-  search can't see that far. Here it then says how many moves to undo. If no way is known even from
-  the start, it gives no hint and says so.
-- SPEC.md doesn't say whether students may see a generated puzzle's solution. It's the file's last
-  line, which a teacher can remove. But a puzzle that's too deep for the search then has no target
-  and no first hint, as with `generate rotate --steps 6`. Should a solution be hidden some other
-  way?
 - Should `generate` refuse `--steps` that the search can't vouch for? Here it prints the puzzle,
   which may be far easier than was asked: `generate stereo --steps 20 --seed 2` can be solved in 10
   moves. Refusing those would rule out deep exercises, and looking further would change what seeds
   give.
-- Should a hint look beyond the search's limit? Here it doesn't, so that hints can't go in circles.
-  With every mask of three 16-byte rows, a student who's two moves from the goal may be told to
-  undo.
 - Should `--steps` have a maximum? Here it has none, and a million steps on a lesson take about 8 s
   and 500 MB before `generate` gives up. Even a dozen steps that it can't find may take 25 s.
 
@@ -43,7 +33,11 @@
   depends on the number of cores.
 - A hint searches from the student's three latest arrangements that haven't lost a byte. If it finds
   no way from those, it goes back to the teacher's solution, or else to the start.
+- If no move can reach the goal any more, or the search can't see that far, a hint says how many
+  moves to undo. If no answer is known even from the start, there's no hint, and it says so.
+- A hint doesn't look beyond the search's limit, so that hints can't go in circles.
 - A generated goal differs from its template's, and has at least half as many different labels. The
   search found no answer shorter than `--steps`, though one may exist beyond its limit. If it finds
   no such goal, `generate` fails, and never prints an easier puzzle in its place.
+- A generated puzzle's solution is its file's last line, which a teacher can remove.
 - The same template, steps, limit and seed give the same puzzle, and its title has the seed.

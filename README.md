@@ -26,6 +26,10 @@ A step looks like this. An arrow marks a row that changed, and brackets a byte t
 
 In `play`, type what a hint says to do, such as `zip w x` or `undo 2 moves`.
 
+A hint doesn't look beyond the search's limit. So in a puzzle with very many moves, such as every
+mask of three 16-byte rows, it may send you back when you're near the goal. A larger `--limit` sees
+further.
+
 In place of a lesson's name, give a puzzle's file. `check` and `hint` also read moves from
 `--answer FILE`, or `--answer -` for standard input, one to a line or with semicolons between them.
 Labels are in color on a terminal, unless NO_COLOR is set.
