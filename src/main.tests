@@ -104,6 +104,28 @@ test "a generated puzzle passes with its own solution" with scenarios {
   })
 }
 
+const steps_refused = CommandResult {
+  exit_code: 2,
+  stderr: "shuffle: --steps must be 1 to 100 (see --help)\n",
+}
+
+test "generate takes up to 100 steps, and its help says so" with scenarios {
+  with_tool(() => {
+    zeros = ". ".repeat(99)
+    start = "start x = {zeros}. a"
+    scenarios.write_file("long", "{start}\ngoal x = {zeros}a .\nallow rotate x 1\n")
+    solution = "solution {"rotate x 1; ".repeat(99)}rotate x 1"
+    expect run_command("generate long --steps 100 --seed 1") == CommandResult {
+      exit_code: 0,
+      stdout: "title Exercise 1\n\n{start}\ngoal x = a {zeros}.\n\nallow rotate x 1\n\n{solution}\n",
+    }
+
+    expect run_command("generate transpose --steps 101 --seed 1") == steps_refused
+    expect run_command("generate rgb --steps 100000000000 --seed 1") == steps_refused
+    expect run_command("generate --help").stdout.contains("N moves long (1 to 100)")
+  })
+}
+
 test "a lesson is found by its name, ahead of a file" with scenarios {
   with_tool(() => {
     scenarios.write_file("blend", ends)
