@@ -126,6 +126,21 @@ test "generate takes up to 100 steps, and its help says so" with scenarios {
   })
 }
 
+// The template is missing, so a run that gets as far as reading it says that instead.
+test "just the steps outside 1 to 100 are refused, before any work" (number: Int) with scenarios {
+  with_tool(() => {
+    ran = run_command("generate missing --steps {number}")
+    if 1 <= number <= 100 {
+      expect ran.stderr == "shuffle: \"missing\": no such file or folder\n"
+    } else {
+      expect ran == steps_refused
+    }
+
+    // A key that's held down makes a number that no Int can hold.
+    expect run_command("generate missing --steps {number}{"9".repeat(20)}") == steps_refused
+  })
+}
+
 test "a lesson is found by its name, ahead of a file" with scenarios {
   with_tool(() => {
     scenarios.write_file("blend", ends)
