@@ -5,8 +5,6 @@
   which may be far easier than was asked: `generate stereo --steps 20 --seed 2` can be solved in 10
   moves. Refusing those would rule out deep exercises, and looking further would change what seeds
   give.
-- Should `--steps` have a maximum? Here it has none, and a million steps on a lesson take about 8 s
-  and 500 MB before `generate` gives up. Even a dozen steps that it can't find may take 25 s.
 
 ## Rules that must always hold
 1. My answer passes when every required byte is in its place, and only then.
@@ -36,6 +34,7 @@
 - If no move can reach the goal any more, or the search can't see that far, a hint says how many
   moves to undo. If no answer is known even from the start, there's no hint, and it says so.
 - A hint doesn't look beyond the search's limit, so that hints can't go in circles.
+- `--steps` outside 1 to 100 is refused as bad input, before the template is read.
 - A generated goal differs from its template's, and has at least half as many different labels. The
   search found no answer shorter than `--steps`, though one may exist beyond its limit. If it finds
   no such goal, `generate` fails, and never prints an easier puzzle in its place.

@@ -73,7 +73,7 @@ Save this as reverse.puzzle. There are more in lessons/.
 | `unzip x y` | x gets the even lanes of both, and y the odd ones |
 
 `generate` prints a puzzle with the same start and moves, and a new goal that requires the same
-places. Its solution is on the last line.
+places. Its solution is on the last line, and has `--steps` moves, from 1 to 100.
 
     shuffle generate reverse.puzzle --steps 4 --seed 7 > homework.puzzle
     shuffle show homework.puzzle

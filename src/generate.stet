@@ -7,7 +7,8 @@ import ./puzzle { Move, Puzzle, solves, zero }
 import ./levels { Limit }
 import ./search { Search }
 
-pub type Steps = Int where it >= 1
+pub const max_steps = 100
+pub type Steps = Int where 1 <= it <= max_steps
 
 // Each step is the best of this many random moves, so that a walk doesn't wipe out most of the
 // bytes.

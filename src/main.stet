@@ -49,7 +49,7 @@ const not_found: u8 = 1
 const bad_input: u8 = 2
 
 fn main() -> u8 {
-  options = cli.read<Options>("shuffle") catch e { return cli.report(e) }
+  options = cli.read<Options>("shuffle") catch e { return report_usage(e) }
   run(options) catch failure {
     message: Text = match failure {
       Mistake(mistake) => mistake.message
@@ -58,6 +58,15 @@ fn main() -> u8 {
 
     io.report(bad_input, "shuffle: {system.unquoted_line(message)}")
   }
+}
+
+// Of a number that no Int can hold, cli would only say that it's out of range.
+fn report_usage(error: cli.Error) -> u8 {
+  if error.reason is :invalid and "{error.name}" == "--steps" {
+    return cli.report(cli.invalid("shuffle", "--steps must be 1 to {generate.max_steps}"))
+  }
+
+  cli.report(error)
 }
 
 fn run(options: Options) -> u8 {
