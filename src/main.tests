@@ -104,6 +104,39 @@ test "a generated puzzle passes with its own solution" with scenarios {
   })
 }
 
+fn shorter_warning(ruled_out: Str) -> Text {
+  "shuffle: this puzzle may have a shorter answer. The search only ruled out {ruled_out}.\n"
+}
+
+const no_target_warning =
+  "shuffle: without its solution line, this puzzle has no target and no first hint.\n"
+
+test "generate prints a puzzle that's too deep for the search, with warnings" with scenarios {
+  with_tool(() => {
+    start = "start x = a b c d e f g h"
+    scenarios.write_file("ring", "{start}\ngoal x = b c d e f g h a\nallow rotate x 1\n")
+    stdout = """
+      title Exercise 1
+
+      {start}
+      goal x = f g h a b c d e
+
+      allow rotate x 1
+
+      solution rotate x 1; rotate x 1; rotate x 1; rotate x 1; rotate x 1
+
+      """
+
+    both = shorter_warning("fewer than 4 moves") + no_target_warning
+    expect run_command("generate ring --steps 5 --seed 1 --limit 3")
+      == CommandResult { exit_code: 0, stdout, stderr: both }
+    expect run_command("generate ring --steps 5 --seed 1 --limit 4")
+      == CommandResult { exit_code: 0, stdout, stderr: no_target_warning }
+    expect run_command("generate ring --steps 5 --seed 1 --limit 5")
+      == CommandResult { exit_code: 0, stdout }
+  })
+}
+
 const steps_refused = CommandResult {
   exit_code: 2,
   stderr: "shuffle: --steps must be 1 to 100 (see --help)\n",
