@@ -1,5 +1,7 @@
 // These tests run the real main on a simulated machine.
+import random
 import server/scenarios { CommandResult, run_command }
+import ./helpers { random_mixed_exercise }
 
 const ends = """
   title Clear the ends
@@ -134,6 +136,40 @@ test "generate prints a puzzle that's too deep for the search, with warnings" wi
       == CommandResult { exit_code: 0, stdout, stderr: no_target_warning }
     expect run_command("generate ring --steps 5 --seed 1 --limit 5")
       == CommandResult { exit_code: 0, stdout }
+  })
+}
+
+test "generate warns of just what show and hint go on to say" (seed: u64) with scenarios {
+  var rng = random.new(seed)
+  template = random_mixed_exercise(edit rng)
+  steps = rng.between(1, 5)
+  limit = rng.between(1, 1 << rng.below(9))
+  with_tool(() => {
+    scenarios.write_file("template", template.file_text())
+    made = run_command("generate template --steps {steps} --seed {seed} --limit {limit}")
+    if made.exit_code != 0 {
+      expect made.stdout == "" and not made.stderr.contains("this puzzle")
+      return
+    }
+
+    scenarios.write_file("whole", made.stdout)
+    scenarios.write_file("bare", made.stdout.cut_text("\nsolution ").0)
+    (_, whole) = ending("show whole --limit {limit}")
+    (_, bare) = ending("show bare --limit {limit}")
+
+    var warnings = ""
+    if whole.cut_text("the best known. The search reached its limit after ruling out ").1
+        is some(rest) {
+      warnings.add(shorter_warning(rest.trim_suffix(".")))
+    }
+
+    has_target = bare.starts_with("Target: ")
+    if not has_target { warnings.add(no_target_warning) }
+    expect made.stderr == warnings
+    expect ending("hint bare --limit {limit}").1.starts_with("Hint: ") == has_target
+    if made.stderr == "" {
+      expect bare == "Target: {wording.moves(steps)}, the shortest possible."
+    }
   })
 }
 
