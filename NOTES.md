@@ -1,10 +1,7 @@
 # Notes
 
 ## Open questions
-- Should `generate` refuse `--steps` that the search can't vouch for? Here it prints the puzzle,
-  which may be far easier than was asked: `generate stereo --steps 20 --seed 2` can be solved in 10
-  moves. Refusing those would rule out deep exercises, and looking further would change what seeds
-  give.
+None.
 
 ## Rules that must always hold
 1. My answer passes when every required byte is in its place, and only then.
@@ -13,6 +10,9 @@
    called impossible unless it ruled out every answer.
 4. If I keep following the hints, I reach the goal.
 5. I can use just the moves that the puzzle allows, and each step is drawn as it really is.
+6. If `generate` prints a puzzle with no warning, no answer is shorter than `--steps`, and at the
+   same limit it has that target and a first hint even without its solution.
+7. The same template, steps, limit and seed always give the same standard output and exit code.
 
 ## Other rules
 - A score is a number of moves, and every move costs the same.
@@ -39,4 +39,9 @@
   search found no answer shorter than `--steps`, though one may exist beyond its limit. If it finds
   no such goal, `generate` fails, and never prints an easier puzzle in its place.
 - A generated puzzle's solution is its file's last line, which a teacher can remove.
-- The same template, steps, limit and seed give the same puzzle, and its title has the seed.
+- A generated puzzle's title has its seed.
+- A run of `generate` that prints no puzzle gives neither warning.
+- With no `--limit`, the warnings go by the new puzzle's default limit, as `show` and `hint` will.
+  That can differ from the template's if one of their goals has 256 different labels or more. If it
+  lets `show` find a shorter answer, rule 6 calls for the first warning, with that answer's length,
+  though the target isn't "the best known".

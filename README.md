@@ -78,8 +78,21 @@ places. Its solution is on the last line, and has `--steps` moves, from 1 to 100
     shuffle generate reverse.puzzle --steps 4 --seed 7 > homework.puzzle
     shuffle show homework.puzzle
 
-If `show` calls the target "the best known", the puzzle is too deep for the search. It may then have
-a much shorter answer, and students get no hints at the start if you remove its solution.
+If the puzzle is too deep for the search, `generate` still prints it and exits with 0, but writes one
+or both of these warnings to standard error.
+
+    shuffle: this puzzle may have a shorter answer. The search only ruled out fewer than 10 moves.
+
+The puzzle may be much easier than you asked for: here, as few as 10 moves might solve it.
+
+    shuffle: without its solution line, this puzzle has no target and no first hint.
+
+The search can't find an answer by itself, even if `show` calls the target "the shortest possible".
+Leave the solution in if your students should have a target, and hints from the start.
+
+With no warning, no answer is shorter than `--steps`, and it's safe to remove the solution. To get
+such a puzzle, ask for fewer steps or give a larger `--limit`. The warnings go by that limit, so
+your students then have to give it too.
 
 ## The search
 It tries the answers of each length in turn, for as long as the arrangements that shorter ones reach

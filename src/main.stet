@@ -13,6 +13,7 @@ import ./puzzle
 import ./levels { Limit }
 import ./search
 import ./target
+import ./warning
 import ./wording
 
 // Puzzles about rearranging bytes with shifts, blends and interleaves.
@@ -174,6 +175,13 @@ fn print_new_puzzle(template: Exercise, wanted: Generating, options: Options) ->
   }
 
   io.write_stdout(text)
+
+  // The default limit depends on the goal, so students may not get the template's.
+  made = Exercise.parse(text)
+  for each in warning.find(made, wanted.steps, options.limit_for(made)) {
+    io.print_error("shuffle: {wording.warning_text(each)}")
+  }
+
   success
 }
 

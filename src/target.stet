@@ -22,6 +22,15 @@ pub fn Target.answer(self) -> List<Size>? {
   }
 }
 
+// The search ruled out every answer with fewer moves than this.
+pub fn Target.at_least(self) -> Int {
+  match self {
+    :shortest(answer) => answer.size
+    :best_known(_, at_least) | :unknown(at_least) => at_least
+    :impossible => Int.max_value()
+  }
+}
+
 // All that the target says is so, for a student who has made the moves in `done`.
 pub spec fn Target.is_true_of(self, puzzle: Puzzle, done: [Size]) -> Bool {
   match self {
@@ -180,12 +189,7 @@ pub fn Target.is_shortest(self, length: Size) -> Bool {
     :impossible => false
   }
 
-  fewest = match self {
-    :shortest(answer) => answer.size
-    :best_known(_, at_least) | :unknown(at_least) => at_least
-    :impossible => Int.max_value()
-  }
-
+  fewest = @at_least()
   if length < fewest { panic("the search ruled out an answer that works") }
   length == fewest
 }

@@ -1,7 +1,8 @@
-// What a student is told about targets, answers and hints.
+// What a student is told about targets, answers and hints, and what a teacher is warned of.
 import ./hint { Hint }
 import ./puzzle { Puzzle }
 import ./target { Target }
+import ./warning { Warning }
 
 pub fn moves(count: Int) -> Text { count.with_noun("move", "moves") }
 
@@ -58,6 +59,13 @@ pub fn hint_text(puzzle: Puzzle, made: Size, hint: Hint) -> Text {
   }
 
   "Hint: undo {moves(made - route.kept)}. {reason}"
+}
+
+pub fn warning_text(warning: Warning) -> Text {
+  match warning {
+    :may_be_shorter(at_least) => "this puzzle may have a shorter answer. The search only ruled out fewer than {moves(at_least)}."
+    :needs_solution => "without its solution line, this puzzle has no target and no first hint."
+  }
 }
 
 fn bound(at_least: Size) -> Text {

@@ -9,7 +9,7 @@ folder=$(dirname "$0")/load
 replies() {
   for lesson in rotate stereo transpose rgba rgb transpose8; do "$PROGRAM" solve $lesson; done
   for lesson in rotate rgba rgb; do
-    for seed in 11 12 13; do "$PROGRAM" generate $lesson --steps 7 --seed $seed; done
+    for seed in 11 12 13; do "$PROGRAM" generate $lesson --steps 7 --seed $seed 2>&1; done
   done
 
   "$PROGRAM" hint rgb 'reverse x; rotate z 2; trade_middle y z; rotate z 1'
@@ -18,7 +18,7 @@ replies() {
 
   # The levels of this lesson up to the fifth have 176,083 arrangements.
   for limit in 130000 176082 176083 240000; do
-    "$PROGRAM" generate transpose --steps 6 --seed 1 --limit $limit
+    "$PROGRAM" generate transpose --steps 6 --seed 1 --limit $limit 2>&1
   done
 }
 
