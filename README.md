@@ -139,6 +139,9 @@ give what a plain loop would.
   of just the steps that were asked for, at the point where it's written out. `generate` gives one
   whenever it finds no shortcut to a fresh goal, and only gives up once it has used its work or made
   all of its walks. Counting that work is only tested.
+- **No warning.** If `generate` prints a puzzle with no warning, no answer is shorter than `--steps`,
+  and at the same limit it has that target even without its solution. A puzzle that has a target has
+  a first hint. No warning comes before the puzzle has been printed.
 
 The claims are beside the code. reach.stet has the terms that the search's are stated in, and
 src/proofs/ has the lemmas.
@@ -160,9 +163,10 @@ src/proofs/ has the lemmas.
 - That no result depends on the number of cores (test/cores.sh).
 - That `generate` finds a puzzle for the lessons, that the search can't solve it in fewer steps, and
   that its goal requires the same places as the template's.
+- Which warnings `generate` gives when it gives any, and that they agree with `show`.
 - That `play` takes what a hint says to do, word for word.
 - Reading a puzzle's text, including what a `define` line means and that every move of an `allow`
   line is there, and splitting an answer's text into moves.
 - The pictures of the start and the goal, and the layout of all the drawings, with their arrows and
   colors.
-- The wording of hints, and the rest of the wording of targets and scores.
+- The wording of hints and warnings, and the rest of the wording of targets and scores.

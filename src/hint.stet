@@ -40,6 +40,11 @@ pub fn find(exercise: Exercise, done: [Size], limit: Limit) -> Hint {
     start.answer() is none and start.is_true_of(exercise.puzzle, [])
   }
 
+  // A puzzle that has a target has a first hint.
+  claim if done.is_empty() and result is :no_route(start) {
+    start == target.find(exercise, [], limit)
+  }
+
   // A student is only told to undo moves with a reason, and the reason is true.
   claim if result is :route(route) { (route.setback is none) == (route.kept == done.size) }
   claim if result is :route(route) and route.setback is some(:lost(label)) {
@@ -76,6 +81,8 @@ pub fn find(exercise: Exercise, done: [Size], limit: Limit) -> Hint {
     invariant if setback is some(:lost(label)) { lost == label }
     invariant if setback is some(:dead_end) { is_dead_end(exercise.puzzle, done) }
 
+    invariant if tried == 0 { identical(searcher, Search.new(exercise.puzzle, limit)) }
+    invariant if tried > 0 and done.is_empty() { last == target.find(exercise, [], limit) }
     invariant if tried > 0 { last.is_true_of(exercise.puzzle, done[..points[tried - 1]]) }
 
     invariant if tried > 0 {

@@ -165,6 +165,18 @@ fn solve(loaded: Exercise, options: Options) -> u8 {
 }
 
 fn print_new_puzzle(template: Exercise, wanted: Generating, options: Options) -> u8 {
+  // A puzzle that's printed with no warning needs all of its steps, and doesn't need its solution.
+  claim if succeeds and result == success and io.print_error never called {
+    any Exercise.parse(text) returned made {
+      io.printed() == text.bytes
+        and puzzle.takes_at_least(made.puzzle, [], wanted.steps)
+        and warning.has_target_unaided(made, wanted.steps, options.limit_for(made))
+    }
+  }
+
+  // A run that prints no puzzle gives no warning.
+  claim before io.print_error(_) { io.write_stdout returned _ }
+
   seed = wanted.seed else u64(Random.below(1_000_000_000))
   text = generate.puzzle_file(template, wanted.steps, seed, options.limit_for(template)) else {
     length = wording.moves(wanted.steps)
