@@ -108,9 +108,10 @@ shortest answers it gives. But it seldom keeps more than a small part of those a
   of those that differ in the order of alike rows (symmetry.stet).
 
 On four cores, a hint on a lesson takes about 10 to 30 ms, and a generated exercise of 8 steps about
-5 to 200 ms. The largest search in test/load.sh, at `--limit 20000000`, takes 0.4 s and 75 MB. If
+10 to 200 ms. The largest search in test/load.sh, at `--limit 20000000`, takes 0.4 s and 75 MB. If
 the limit is too close to the true count to tell, the arrangements are all kept, which can take about
-a second and 400 MB at the default limit.
+a second and 400 MB at the default limit. Finding a new puzzle's warnings costs as much as one
+`show` of it without its solution.
 
 ## What's proved, and what isn't
 The proofs are about what a run says, for every puzzle once it has been read and at every limit.
