@@ -140,6 +140,7 @@ test "generate prints a puzzle that's too deep for the search, with warnings" wi
 }
 
 test "generate warns of just what show and hint go on to say" (seed: u64) with scenarios {
+  set_time_limit(120s)
   var rng = random.new(seed)
   template = random_mixed_exercise(edit rng)
   steps = rng.between(1, 5)
