@@ -13,6 +13,11 @@ None.
 6. If `generate` prints a puzzle with no warning, no answer is shorter than `--steps`, and at the
    same limit it has that target and a first hint even without its solution.
 7. The same template, steps, limit and seed always give the same standard output and exit code.
+8. No answer passes two students' puzzles from one `assign`. Each handout needs exactly `--steps`
+   moves, has that target and a first hint at the same limit, and is solved by its key's solution.
+9. `mark` agrees with `check` about every answer, and nothing in one student's answer changes
+   another's line or stops the marking.
+10. `assign` never changes or removes anything that was already there.
 
 ## Other rules
 - A score is a number of moves, and every move costs the same.
@@ -45,3 +50,13 @@ None.
   That can differ from the template's if one of their goals has 256 different labels or more. If it
   lets `show` find a shorter answer, rule 6 calls for the first warning, with that answer's length,
   though the target isn't "the best known".
+- A seed that repeats an earlier student's goal counts toward the 200 skipped in a row, and starts
+  the count of 30 again.
+- A tab around a roster's line counts as a space. Its comments needn't be UTF-8.
+- If `assign` can't print its list of seeds, the run has failed, so it removes the new FOLDER.
+- FOLDER appears whole or not at all. A run that's killed while it saves may leave a hidden
+  .partial-tree-of-FOLDER beside it, which the next `assign` to that FOLDER takes over and removes.
+- `mark` follows links, even out of FOLDER, as `check` does. A key or an answer that's a pipe, a
+  device or a broken link can't be read, and nor can an answer that doesn't fit in memory.
+- Keys whose names differ only in case are different students'. `.puzzle` and `.txt` are lower case.
+- If `answers` is there but can't be listed, `mark` says so on standard error, and still marks.
