@@ -143,7 +143,7 @@ pub fn answer_text(puzzle: Puzzle, answer: [Size]) -> Text {
 
 const byte_order_mark = "\u{feff}"
 
-fn is_ignored(line: Str) -> Bool { line.is_blank() or line.trim_start().starts_with("#") }
+pub fn is_ignored(line: Str) -> Bool { line.is_blank() or line.trim_start().starts_with("#") }
 
 fn split_lines(text: Str) -> List<Line> {
   var lines = List<Line>()
