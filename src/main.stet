@@ -92,7 +92,7 @@ fn run(options: Options) -> u8 {
 }
 
 fn Options.limit_for(self, exercise: Exercise) -> Limit {
-  @limit else search.default_limit(exercise.puzzle)
+  search.limit_for(exercise.puzzle, @limit)
 }
 
 fn show(exercise: Exercise, options: Options) -> u8 {

@@ -78,6 +78,8 @@ pub spec fn has_kept_sight(puzzle: Puzzle) -> Bool {
   }
 }
 
+pub fn limit_for(puzzle: Puzzle, chosen: Limit?) -> Limit { chosen else default_limit(puzzle) }
+
 pub fn default_limit(puzzle: Puzzle) -> Limit {
   row_size = packed.row_size(puzzle)
   work_each = puzzle.moves.size * row_size / batch.chunk_size

@@ -1,0 +1,44 @@
+import ./lessons
+
+fn lesson(name: Str) -> Exercise { lessons.find(name) else panic("no such lesson") }
+
+fn seeds_for(template: Exercise, count: Size, steps: Steps, seed: u64, limit: Limit?) -> List<u64> {
+  students = List<Text>.filled_by(count, number => "s{number}")
+  choose(template, students, steps, seed, limit).map(each => each.seed)
+}
+
+test "a seed that repeats a goal is skipped" {
+  expect seeds_for(lesson("unzip"), 5, 3, 1, none) == [1, 3, 7, 9, 11]
+}
+
+test "0 comes after the largest seed" {
+  largest = u64.max_value()
+  expect seeds_for(lesson("transpose"), 3, 2, largest - 1, none) == [largest - 1, largest, 0]
+}
+
+test "it gives up if the seeds give a repeated goal, a warning or no puzzle" {
+  ring = Exercise.parse("start x = a b c d e f g h\ngoal x = b c d e f g h a\nallow rotate x 1")
+  expect seeds_for(ring, 1, 5, 1, 5) == [1]
+  expect seeds_for(ring, 2, 5, 1, 5) fails Shortage { found: 1, students: 2, cause: :repeated }
+  expect seeds_for(ring, 2, 5, 1, 4) fails Shortage { found: 0, students: 2, cause: :unfit }
+
+  still = Exercise.parse("start x = a a\ngoal x = a a\nallow rotate x 1")
+  expect seeds_for(still, 1, 100, 1, 5) fails Shortage { found: 0, students: 1, cause: :unfit }
+}
+
+// Returns how many of these runs of skips it takes to give up, and why it does.
+fn giving_up(runs: [(Size, Skip)]) -> (Int, Skip)? {
+  var streak = Streak {}
+  for index, skip in runs.flat_map(((count, each)) => List.filled(count, each)) {
+    if streak.add(skip) is some(cause) { return (index + 1, cause) }
+  }
+
+  none
+}
+
+test "it gives up after just 200 skips in a row, or 30 unfit seeds in a row" {
+  expect giving_up([(300, :repeated)]) == (200, :repeated)
+  expect giving_up([(300, :unfit)]) == (30, :unfit)
+  expect giving_up([(29, :unfit), (1, :repeated), (300, :unfit)]) == (60, :unfit)
+  expect giving_up([(29, :unfit), (160, :repeated), (300, :unfit)]) == (200, :repeated)
+}
