@@ -56,6 +56,7 @@ None.
 - If `assign` can't print its list of seeds, the run has failed, so it removes the new FOLDER.
 - FOLDER appears whole or not at all. A run that's killed while it saves may leave a hidden
   .partial-tree-of-FOLDER beside it, which the next `assign` to that FOLDER takes over and removes.
+  One that's killed while it removes FOLDER after a failed write may leave part of it.
 - `mark` follows links, even out of FOLDER, as `check` does. A key or an answer that's a pipe, a
   device or a broken link can't be read, and nor can an answer that doesn't fit in memory.
 - Keys whose names differ only in case are different students'. `.puzzle` and `.txt` are lower case.

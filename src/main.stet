@@ -2,15 +2,18 @@
 import cli
 import io
 import system
+import ./assign
 import ./draw { Painter }
 import ./exercise { Exercise }
 import ./generate
 import ./hint
+import ./homework
 import ./lessons
 import ./operations { Mistake }
 import ./play { Game }
 import ./puzzle
 import ./levels { Limit }
+import ./roster
 import ./search
 import ./target
 import ./warning
@@ -30,6 +33,8 @@ type Command =
   | hint(puzzle: cli.File, moves: List<Text>, AnswerFile)  // suggest what to do after these moves
   | solve(puzzle: cli.File)  // draw the best answer that's known
   | generate(puzzle: cli.File, Generating)  // print a new puzzle with the same start and moves
+  // make a homework folder, with a different puzzle for each name in the roster
+  | assign(puzzle: cli.File, roster: cli.File, folder: cli.File, Generating)
 
 data AnswerFile {
   answer: cli.FileOrDash?,  // read moves from FILE, ahead of any on the command line
@@ -88,12 +93,16 @@ fn run(options: Options) -> u8 {
     }
     :solve(file) => solve(load(file), options)
     :generate(file, wanted) => print_new_puzzle(load(file), wanted, options)
+    :assign(file, names, folder, wanted) =>
+      set_homework(load(file), load_roster(names), folder, wanted, options)
   }
 }
 
 fn Options.limit_for(self, exercise: Exercise) -> Limit {
   search.limit_for(exercise.puzzle, @limit)
 }
+
+fn Generating.choose_seed(self) -> u64 { @seed else u64(Random.below(1_000_000_000)) }
 
 fn show(exercise: Exercise, options: Options) -> u8 {
   claim before wording.target_text(best) { best.is_true_of(exercise.puzzle, []) }
@@ -177,7 +186,7 @@ fn print_new_puzzle(template: Exercise, wanted: Generating, options: Options) ->
   // A run that prints no puzzle gives no warning.
   claim before io.print_error(_) { io.write_stdout returned _ }
 
-  seed = wanted.seed else u64(Random.below(1_000_000_000))
+  seed = wanted.choose_seed()
   text = generate.puzzle_file(template, wanted.steps, seed, options.limit_for(template)) else {
     length = wording.moves(wanted.steps)
     return io.report(
@@ -197,6 +206,27 @@ fn print_new_puzzle(template: Exercise, wanted: Generating, options: Options) ->
   success
 }
 
+fn set_homework(
+  template: Exercise,
+  students: [Text],
+  folder: cli.File,
+  wanted: Generating,
+  options: Options,
+) -> u8 {
+  homework.check_new(folder.setting())
+  seed = wanted.choose_seed()
+  chosen = assign.choose(
+    template, students, wanted.steps, seed, options.limit,
+  ) catch assign.Shortage(shortage) {
+    message = wording.shortage_text(shortage)
+    return io.report(not_found, "shuffle: {system.unquoted_line(message)}")
+  }
+
+  listing = chosen.map(each => "{each.student}: seed {each.seed}\n").join("")
+  homework.create(folder.setting(), chosen, () => io.write_stdout(listing))
+  success
+}
+
 // A file with the same name as a lesson can be given as ./NAME.
 fn load(file: cli.File) -> Exercise {
   if lessons.find(file.text()) is some(lesson) { return lesson }
@@ -204,6 +234,12 @@ fn load(file: cli.File) -> Exercise {
   Exercise.parse(text) catch mistake {
     fail Mistake { message: "{file.text()}: {mistake.message}" }
   }
+}
+
+// A name that isn't UTF-8 is refused like any other bad one, with its line.
+fn load_roster(file: cli.File) -> List<Text> {
+  text = io.reader(file.path()).read_all().utf8_lossy()
+  roster.parse(text) catch mistake { fail Mistake { message: "{file.text()}: {mistake.message}" } }
 }
 
 fn read_moves(loaded: Exercise, moves: [Text], file: cli.FileOrDash?) -> List<Size> {

@@ -233,3 +233,170 @@ test "bad input is reported, and nothing is drawn" with scenarios {
     expect ending("show binary") == (2, "shuffle: binary: it isn't UTF-8")
   })
 }
+
+const class = "\u{feff}# Tuesday's class\r\neve\r\n  ann \r\n\r\nZed.9\r\ndee\r\nbob\r\n"
+
+// Returns every file and folder in the machine's working folder, hidden or not.
+fn all_names() -> List<Text> {
+  scenarios.main_host().run_function(() => {
+    (io.walk(".", _ => true) catch error { panic("{error}") }).map(entry => entry.name)
+  })
+}
+
+test "assign writes each student's key and handout, and lists their seeds" with scenarios {
+  with_tool(() => {
+    scenarios.write_file("class.txt", class)
+    expect run_command("assign unzip class.txt hw --seed 1") == CommandResult {
+      stdout: "eve: seed 1\nann: seed 3\nZed.9: seed 7\ndee: seed 9\nbob: seed 11\n",
+    }
+
+    generated = run_command("generate unzip --seed 7").stdout
+    key = generated.replace("Exercise 7", "Homework for Zed.9")
+    expect scenarios.read_file("hw/key/Zed.9.puzzle") == key
+    expect scenarios.read_file("hw/handouts/Zed.9.puzzle") == key.cut_text("\nsolution ").0
+
+    made = all_names().filter(name => name.contains("hw"))
+    expect made.size == 14 and made[..3] == ["hw", "hw/answers", "hw/handouts"]
+  })
+}
+
+// Returns the seed and the text of each puzzle that `assign` should set, by running `generate`.
+fn plain_assignments(count: Size, first_seed: u64, options: Str) -> List<(u64, Text)> {
+  var found = List<(u64, Text)>(), goals = Set<Text>(), skips = "", seed = first_seed
+  while found.size < count and skips.size < 200 and not skips.ends_with("u".repeat(30)) {
+    made = run_command("generate template --seed {seed} {options}")
+    goal = made.stdout.lines().filter(line => line.starts_with("goal ")).join("\n")
+    if made.exit_code != 0 or made.stderr != "" {
+      skips.add("u")
+    } else if not goals.add(goal) {
+      skips.add("r")
+    } else {
+      found.push((seed, made.stdout))
+      skips.clear()
+    }
+
+    seed = seed +% 1
+  }
+
+  found
+}
+
+// At these limits, some of this template's seeds give a warning and some repeat a goal.
+test "assign sets the puzzles that generate gives, each with its own answer" (seed: u64)
+    with scenarios {
+  set_time_limit(120s)
+  limit = "--limit {6 + seed % 8}"
+  with_tool(() => {
+    students = ["ann", "bob", "cy"]
+    scenarios.write_file("class.txt", students.join("\n"))
+    scenarios.write_file("template", "{ends}\nallow rotate x 1")
+    ran = run_command("assign template class.txt hw --seed {seed} {limit}")
+    expected = plain_assignments(students.size, seed, limit)
+    if expected.size < students.size {
+      expect ran.exit_code == 1 and ran.stderr.contains("only {expected.size} of 3 students")
+      return
+    }
+
+    for index, (own_seed, text) in expected {
+      name = students[index]
+      expect ran.stdout.lines()[index] == "{name}: seed {own_seed}"
+      expect scenarios.read_file("hw/key/{name}.puzzle")
+        == text.replace("Exercise {own_seed}", "Homework for {name}")
+
+      handout = "hw/handouts/{name}.puzzle {limit}"
+      expect ending("show {handout}").1 == "Target: 3 moves, the shortest possible."
+      expect ending("hint {handout}").1.starts_with("Hint: ")
+      for author, (_, other) in expected {
+        solution = other.cut_text("\nsolution ").1 else ""
+        expect ending("check {handout} -a -", solution).0 == if author == index { 0 } else { 1 }
+      }
+    }
+  })
+}
+
+test "an assign that fails says why, and leaves nothing" with scenarios {
+  with_tool(() => {
+    scenarios.write_file("class.txt", "ann\nbob\n")
+    scenarios.write_file("twice", "# names\nann\n\nbob\nAnn\n")
+    scenarios.write_file("latin1", concat(["# caf", [u8(0xe9)], "\nzo", [u8(0xeb)]]))
+    scenarios.write_file("ring", "start x = a b c d\ngoal x = b c d a\nallow rotate x 1")
+    scenarios.write_file("old/notes", "mine")
+    before = all_names()
+
+    // A search of this template would end with exit code 1, so a 2 shows that there was none.
+    cases: List<(Str, Int, Str)> = [
+      ("class.txt hw", 1, "found puzzles for only 1 of 2 students. The goals kept repeating. Try "),
+      ("class.txt hw --limit 1", 1, "found puzzles for only 0 of 2 students. Too many seeds "),
+      ("class.txt old", 2, "\"old\": it already exists"),
+      ("class.txt ring", 2, "\"ring\": it already exists"),
+      ("class.txt term/hw", 2, "term/hw: its parent folder doesn't exist"),
+      ("class.txt ring/hw", 2, "ring/hw: its parent folder doesn't exist"),
+      ("twice hw", 2, "twice: line 5: "),
+      ("latin1 hw", 2, "latin1: line 2: "),
+      ("missing hw", 2, "\"missing\": no such file or folder"),
+      ("class.txt hw --steps 101", 2, "--steps must be 1 to 100"),
+    ]
+
+    for (arguments, exit_code, message) in cases {
+      ran = run_command("assign ring {arguments}")
+      expect ran.exit_code == exit_code and ran.stdout == ""
+      expect ran.stderr.starts_with("shuffle: {message}")
+      expect all_names() == before
+    }
+  })
+}
+
+test "assign leaves nothing if a write fails, whichever it is" with scenarios {
+  with_tool(() => {
+    scenarios.write_file("class.txt", "ann\n")
+    host = scenarios.main_host()
+    earlier = host.edit_disk(disk => disk.changes_tried)
+    expect run_command("assign ends class.txt first --seed 1").exit_code == 0
+    before = all_names()
+
+    // The last two changes only remove the hidden folder that the homework was built in.
+    needed = host.edit_disk(disk => disk.changes_tried) - earlier - 2
+    for passing in 0..needed {
+      host.edit_disk(disk => { disk.failing_changes = [passing] })
+      ran = run_command("assign ends class.txt hw --seed 1")
+      expect (passing, ran.exit_code, ran.stdout, all_names()) == (passing, 2, "", before)
+    }
+
+    for passing in needed..needed + 2 {
+      host.edit_disk(disk => { disk.failing_changes = [passing] })
+      expect run_command("assign ends class.txt hw{passing} --seed 1").exit_code == 0
+      expect scenarios.read_file("hw{passing}/key/ann.puzzle")
+        == scenarios.read_file("first/key/ann.puzzle")
+    }
+  })
+}
+
+test "assign removes its folder if it can't print the seeds" with scenarios {
+  with_tool(() => {
+    scenarios.write_file("class.txt", "ann\n")
+    before = all_names()
+    running = scenarios.start_command("assign ends class.txt hw")
+    running.close_output()
+    expect running.wait_for_exit(10s) == 2 and all_names() == before
+  })
+}
+
+// Failed writes have their own tests above. A run that's killed while it undoes one can't finish.
+test "a kill or a power cut leaves a whole homework or none" with scenarios {
+  with_tool(() => {
+    scenarios.write_file("class.txt", "ann\n")
+    scenarios.check_all_or_nothing("assign ends class.txt hw --steps 1 --seed 1", except: [:error])
+  })
+}
+
+test "of two assigns to one folder, just one is kept" with scenarios {
+  with_tool(() => {
+    scenarios.write_file("monday", "ann\n")
+    scenarios.write_file("tuesday", "bob\n")
+    scenarios.check_concurrent(
+      "assign ends monday hw --steps 1 --seed 1",
+      "assign ends tuesday hw --steps 1 --seed 2",
+      busy: ["busy"],
+    )
+  })
+}

@@ -1,4 +1,5 @@
 // What a student is told about targets, answers and hints, and what a teacher is warned of.
+import ./assign { Shortage }
 import ./hint { Hint }
 import ./puzzle { Puzzle }
 import ./target { Target }
@@ -66,6 +67,15 @@ pub fn warning_text(warning: Warning) -> Text {
     :may_be_shorter(at_least) => "this puzzle may have a shorter answer. The search only ruled out fewer than {moves(at_least)}."
     :needs_solution => "without its solution line, this puzzle has no target and no first hint."
   }
+}
+
+pub fn shortage_text(shortage: Shortage) -> Text {
+  advice = match shortage.cause {
+    :unfit => "Too many seeds gave no puzzle, or one with a warning. Try another --steps, or a larger --limit"
+    :repeated => "The goals kept repeating. Try more --steps, another puzzle or a shorter roster"
+  }
+
+  "found puzzles for only {shortage.found} of {shortage.students} students. {advice}"
 }
 
 fn bound(at_least: Size) -> Text {
