@@ -2,7 +2,9 @@ stet 55 sha384:26ddffcae810c9e652173bd82c143449b901fbec22662ef3d37be99e9c436ea6b
 
 // All that this program may access. If its code needs more, stet check says what to add.
 limits src/main.stet
-  // `assign` looks at FOLDER's parent, which no argument names.
+  // `assign` looks at FOLDER's parent, which no argument names, and `mark` follows links as
+  // `check` does.
   may read anything
   // This is `assign`'s FOLDER.
   may edit $3
+  only src/homework may use system.Path.any_links

@@ -2,10 +2,16 @@
 import file_trees
 import io
 import system { Setting }
+import tasks
 import ./assign { Assignment }
+import ./exercise { Exercise }
+import ./marking { Submission }
 import ./operations { Mistake }
+import ./puzzle { Puzzle }
+import ./roster
 
 const puzzle_ending = ".puzzle"
+const answer_ending = ".txt"
 
 // Refuses a folder that's there already, or whose parent isn't.
 pub fn check_new(folder: Setting) {
@@ -46,4 +52,85 @@ fn fill(edit tree: file_trees.TreeWriter, assignments: [Assignment]) {
   }
 
   tree.add_folder("answers")
+}
+
+// Returns whoever has a key, in ASCII order.
+pub fn students(folder: Path) -> List<Text> {
+  var names = List<Text>()
+  for file in visible_names("{folder}/key") {
+    name = file.strip_suffix(puzzle_ending) else continue
+    roster.check_name(name) catch mistake { fail in_file(key_path(folder, name), mistake) }
+    names.push(name)
+  }
+
+  if names.is_empty() {
+    fail Mistake { message: "{folder}/key: it has no {puzzle_ending} files" }
+  }
+
+  // The files' order won't do, since a-2.puzzle comes before a.puzzle.
+  names.sorted()
+}
+
+pub fn read_key(folder: Path, student: Str) -> Exercise {
+  path = key_path(folder, student)
+  text = read_file(path)
+  Exercise.parse(text) catch mistake { fail in_file(path, mistake) }
+}
+
+pub fn read_submission(folder: Path, student: Str, puzzle: Puzzle) -> Submission {
+  path = answer_path(folder, student)
+
+  // It's isolated so that a file that's too large for memory doesn't end the run.
+  tasks.isolated(() => read_answer(path, puzzle)) catch failure {
+    :invalid(match failure {
+      Mistake(mistake) => in_file(path, mistake).message
+      io.Error(error) => error.unquoted()
+      tasks.StopReport(stop) => "{path}: {stop}"
+    })
+  }
+}
+
+fn read_answer(path: Path, puzzle: Puzzle) -> Submission {
+  if not io.exists(path) { return :missing }
+  :answer(exercise.read_answer(puzzle, read_file(path)))
+}
+
+// Returns a message for each file among the answers that belongs to no student.
+pub fn strays(folder: Path, class: [Text]) -> List<Text> {
+  files = visible_names("{folder}/answers") catch error {
+    return if error.reason is :missing { [] } else { [error.unquoted()] }
+  }
+
+  expected = Set<Text>.of(class.map(student => "{student}{answer_ending}"))
+  files
+    .filter(file => not expected.has(file))
+    .map(file => "{folder}/answers/{file}: it belongs to no student")
+}
+
+// These follow links, as `check` does when it's given the same files.
+fn key_path(folder: Path, student: Str) -> Path {
+  Path.any_links("{folder}/key/{student}{puzzle_ending}")
+}
+
+fn answer_path(folder: Path, student: Str) -> Path {
+  Path.any_links("{folder}/answers/{student}{answer_ending}")
+}
+
+fn visible_names(folder: Path) -> List<Text> {
+  io.list_names(folder).filter(name => not name.starts_with("."))
+}
+
+// A pipe or a device is refused, since it might never end.
+fn read_file(path: Path) -> Text {
+  file = io.open(path)
+  kind = file.stat().kind
+  if kind is not :file {
+    fail file.error(if kind is :folder { :is_folder } else { :not_file })
+  }
+
+  file.read_all().into_text() else fail file.error(:not_utf8)
+}
+
+fn in_file(path: Path, mistake: Mistake) -> Mistake {
+  Mistake { message: "{path}: {mistake.message}" }
 }

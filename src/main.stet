@@ -9,6 +9,7 @@ import ./generate
 import ./hint
 import ./homework
 import ./lessons
+import ./marking
 import ./operations { Mistake }
 import ./play { Game }
 import ./puzzle
@@ -35,6 +36,7 @@ type Command =
   | generate(puzzle: cli.File, Generating)  // print a new puzzle with the same start and moves
   // make a homework folder, with a different puzzle for each name in the roster
   | assign(puzzle: cli.File, roster: cli.File, folder: cli.File, Generating)
+  | mark(folder: cli.File)  // mark the answers in a homework folder
 
 data AnswerFile {
   answer: cli.FileOrDash?,  // read moves from FILE, ahead of any on the command line
@@ -95,6 +97,7 @@ fn run(options: Options) -> u8 {
     :generate(file, wanted) => print_new_puzzle(load(file), wanted, options)
     :assign(file, names, folder, wanted) =>
       set_homework(load(file), load_roster(names), folder, wanted, options)
+    :mark(folder) => mark_homework(folder.path(), options)
   }
 }
 
@@ -224,6 +227,26 @@ fn set_homework(
 
   listing = chosen.map(each => "{each.student}: seed {each.seed}\n").join("")
   homework.create(folder.setting(), chosen, () => io.write_stdout(listing))
+  success
+}
+
+// Nothing is printed until every key has been read. They're held one at a time, as they may be
+// large.
+fn mark_homework(folder: Path, options: Options) -> u8 {
+  students = homework.students(folder)
+  var sheet = "{marking.header}\n", problems = List<Text>()
+  for student in students {
+    key = homework.read_key(folder, student)
+    submission = homework.read_submission(folder, student, key.puzzle)
+    sheet.add("{marking.judge(key, submission, options.limit).line(student)}\n")
+    if submission is :invalid(why) { problems.push(why) }
+  }
+
+  io.write_stdout(sheet)
+  for problem in problems + homework.strays(folder, students) {
+    io.print_error("shuffle: {system.unquoted_line(problem)}")
+  }
+
   success
 }
 
