@@ -1,0 +1,48 @@
+#!/bin/sh
+# Sets and marks homework with the built program, $PROGRAM: large classes, and odd files on a real disk.
+set -eu
+
+expect_lines() { file=$1; shift; printf '%s\n' "$@" | diff - "$file"; }
+expect_seeds() { sed 's/.*: seed //' out > seeds; expect_lines seeds "$@"; }
+roster() { seq "$1" | sed 's/^/s/' > class.txt; }
+
+# In the first run, 200 seeds in a row are skipped, and in the second, 199.
+roster 40
+code=0
+"$PROGRAM" assign blend class.txt hw --steps 2 --seed 37694 > out 2> errors || code=$?
+[ "$code" = 1 ]
+[ ! -s out ]
+grep -F 'found puzzles for only 36 of 40 students' errors
+roster 29
+"$PROGRAM" assign blend class.txt hw --steps 2 --seed 28004 > out
+expect_seeds 28004 28005 28006 28008 28012 28034 28035 28039 28041 28044 28046 28052 28058 28067 \
+  28084 28092 28099 28101 28142 28158 28192 28219 28269 28289 28304 28313 28348 28388 28588
+
+printf 'ann\nbob\ncy\ndee' > class.txt
+"$PROGRAM" assign rotate class.txt odd --steps 4 --seed 18446744073709551614 --limit 100000 > out
+expect_seeds 18446744073709551614 18446744073709551615 1 4
+
+# A link is followed. A pipe, a device, or a file that's too large for memory stops nothing.
+mkfifo odd/answers/ann.txt
+ln -s /dev/zero odd/answers/bob.txt
+dd if=/dev/null of=odd/answers/cy.txt bs=1048576 seek=2000 2> /dev/null
+sed -n 's/^solution //p' odd/key/dee.puzzle > elsewhere
+ln -s ../../elsewhere odd/answers/dee.txt
+STET_MEMORY=500M "$PROGRAM" mark odd --limit 100000 > out
+rm odd/answers/cy.txt
+expect_lines out student,result,moves,target,placed,required \
+  ann,invalid,,4,,8 bob,invalid,,4,,8 cy,invalid,,4,,8 dee,shortest,4,4,8,8
+
+# The largest class hands in its keys' solutions.
+roster 500
+"$PROGRAM" assign transpose class.txt large --steps 4 --seed 1 > out
+for name in $(cat class.txt); do
+  sed -n 's/^solution //p' "large/key/$name.puzzle" > "large/answers/$name.txt"
+done
+"$PROGRAM" mark large > out
+[ "$(grep -c ',shortest,4,4,16,16$' out)" = 500 ]
+
+# Then they all copy one student's.
+for name in $(sed 1d class.txt); do cp large/answers/s1.txt "large/answers/$name.txt"; done
+"$PROGRAM" mark large > out
+[ "$(grep -c ',unsolved,4,4,' out)" = 499 ]
