@@ -233,6 +233,8 @@ fn set_homework(
 // Nothing is printed until every key has been read. They're held one at a time, as they may be
 // large.
 fn mark_homework(folder: Path, options: Options) -> u8 {
+  claim never uses files except [files.read]
+
   students = homework.students(folder)
   var sheet = "{marking.header}\n", problems = List<Text>()
   for student in students {
