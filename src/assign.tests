@@ -1,3 +1,5 @@
+import random
+import ./helpers { random_mixed_exercise }
 import ./lessons
 
 fn lesson(name: Str) -> Exercise { lessons.find(name) else panic("no such lesson") }
@@ -41,4 +43,16 @@ test "it gives up after just 200 skips in a row, or 30 unfit seeds in a row" {
   expect giving_up([(300, :unfit)]) == (30, :unfit)
   expect giving_up([(29, :unfit), (1, :repeated), (300, :unfit)]) == (60, :unfit)
   expect giving_up([(29, :unfit), (160, :repeated), (300, :unfit)]) == (200, :repeated)
+}
+
+test "on any template, a key and a handout are the generated text, retitled" (seed: u64) {
+  set_time_limit(120s)
+  var rng = random.new(seed)
+  template = random_mixed_exercise(edit rng)
+  :usable(made) = attempt(template, [], 2, seed, 200) else return
+
+  text = generate.puzzle_file(template, 2, seed, 200) else panic("the seed was usable")
+  assignment = Assignment.new("ann", seed, made)
+  expect assignment.key == text.replace("Exercise {seed}", "Homework for ann")
+  expect assignment.handout == assignment.key.cut_text("\nsolution ").0
 }

@@ -23,6 +23,13 @@ pub fn check_new(folder: Setting) {
 
 // Makes the folder and then calls `announce`. If either fails, no new folder is left.
 pub fn create(folder: Setting, assignments: [Assignment], announce: fn() fails io.Error) {
+  // It only removes a folder that it found missing, and never lets the save replace one.
+  claim never uses files except [files.read, file_trees.save_tree_with, fill, io.remove_tree]
+  claim before io.remove_tree(removed, _) { io.exists(removed) returned false }
+  claim before file_trees.save_tree_with(_, allowed, _) {
+    not allowed.replace_target and not allowed.allow_empty_target
+  }
+
   // The name may have been taken while the puzzles were being chosen.
   check_new(folder)
 
