@@ -571,3 +571,12 @@ test "mark is refused, with the file's name, if there's no key or a bad one" wit
     expect ran.stderr.starts_with("shuffle: {message}")
   })
 }
+
+test "mark exits with 2 if it can't print the marks" with scenarios {
+  with_tool(() => {
+    scenarios.write_file("hw/key/ann.puzzle", ends)
+    running = scenarios.start_command("mark hw")
+    running.close_output()
+    expect running.wait_for_exit(10s) == 2
+  })
+}
