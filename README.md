@@ -1,7 +1,8 @@
 # Shuffle Practice Puzzles
 `shuffle` teaches vector programming with puzzles. Each has rows of labeled bytes, a goal, and a few
 shifts, blends and interleaves to get there with. It draws every step of your answer, sets a target
-score and gives hints. Teachers can define moves and generate fresh exercises.
+score and gives hints. Teachers can define moves, generate fresh exercises, and set and mark a
+class's homework.
 
 Build it with `stet release -o out/shuffle`, and put the folder out/ on your PATH.
 
@@ -94,6 +95,47 @@ With no warning, no answer is shorter than `--steps`, and it's safe to remove th
 such a puzzle, ask for fewer steps or give a larger `--limit`. The warnings go by that limit, so
 your students then have to give it too.
 
+## Homework
+List the class in a roster, one name to a line. It may have up to 500 names, blank lines, and
+comments that begin with `#`. A name is 1 to 40 ASCII letters, digits, `.`, `-` or `_`, and begins
+with a letter or digit. No two may be the same, ignoring case.
+
+    $ printf 'ann\nbob\ncy\n' > class.txt
+    $ shuffle assign unzip class.txt week1 --seed 1
+    ann: seed 1
+    bob: seed 3
+    cy: seed 7
+
+`assign` takes `--steps`, `--seed` and `--limit` as `generate` does. It counts up from the seed, and
+skips any that gives no puzzle, a warning or an earlier student's goal, so a copied answer never
+passes. If it skips 200 in a row, or 30 in a row for the first two reasons, it says what to try and
+exits with 1. The folder has to be new, and a run that fails leaves nothing.
+
+Give each student their week1/handouts/NAME.puzzle, and your `--limit` if you chose one. Keep
+week1/key/, which has the solutions. Save what they hand in as week1/answers/NAME.txt, and mark it.
+
+    $ echo 'zip y x; zip x y; zip y x' > week1/answers/ann.txt
+    $ echo 'zip x y; zip y x' > week1/answers/bob.txt
+    $ shuffle mark week1
+    student,result,moves,target,placed,required
+    ann,shortest,3,3,16,16
+    bob,unsolved,2,3,2,16
+    cy,missing,,3,,16
+
+| Result | The answer |
+|-|-|
+| `shortest` | passes, and `check` would call it "the shortest possible!" at the same `--limit` |
+| `solved` | passes, but isn't known to be the shortest |
+| `unsolved` | leaves only `placed` of the `required` bytes in place |
+| `invalid` | can't be read, or `check` would refuse it. Standard error says why |
+| `missing` | isn't there |
+
+The class is whoever has a key/NAME.puzzle, and you may write those by hand. Standard error also
+names each file in answers/ that belongs to no student. Like `check`, `mark` follows links, so copy
+in students' files and not their links: a message could quote a line of whatever one leads to.
+
+`mark` exits with 0 whatever the marks. Both commands exit with 2 for bad input or a failed write.
+
 ## The search
 It tries the answers of each length in turn, for as long as the arrangements that shorter ones reach
 fit within its limit. By default that's up to a few million, and `--limit N` sets it. A search that
@@ -143,6 +185,12 @@ give what a plain loop would.
 - **No warning.** If `generate` prints a puzzle with no warning, no answer is shorter than `--steps`,
   and at the same limit it has that target even without its solution. A puzzle that has a target has
   a first hint. No warning comes before the puzzle has been printed.
+- **Setting homework.** Each student gets one puzzle, and no answer passes two of them. Each is solved
+  by its key's solution, needs all of `--steps`, and has that target without its solution. That's at
+  the point where they're written out, and leans on the check below that they read back. `assign`
+  never asks to replace a folder, and only removes one that it had found missing.
+- **Marking.** Once an answer has been read, it's judged `shortest` or `solved` exactly when it passes,
+  and `shortest` exactly when `check` would say so. `mark` changes no file.
 
 The claims are beside the code. reach.stet has the terms that the search's are stated in, and
 src/proofs/ has the lemmas.
@@ -151,7 +199,8 @@ src/proofs/ has the lemmas.
 - A puzzle file's solution passes, and so does the answer behind each target. It's only this check
   that shows that the search's answers work.
 - Each hint comes from a whole route that reaches the goal.
-- A generated puzzle's text reads back with a solution that passes.
+- A generated puzzle's text reads back with a solution that passes. In `assign`, it also has to have
+  the template's start, moves and required places, and a solution of `--steps` moves.
 - The search's proofs lean on a few quick checks, such as that an answer has the length that was
   tried. If one failed, the program would stop and say so.
 
@@ -165,6 +214,10 @@ src/proofs/ has the lemmas.
 - That `generate` finds a puzzle for the lessons, that the search can't solve it in fewer steps, and
   that its goal requires the same places as the template's.
 - Which warnings `generate` gives when it gives any, and that they agree with `show`.
+- Reading a roster, which seeds `assign` takes and when it gives up, and the text of its files. That
+  it leaves nothing after a failed write, and that two runs can't mix their folders.
+- Which files `mark` reads, that it reads them as `check` does, the numbers and the text of its lines,
+  and that one student's answer can't change another's line or stop the marking.
 - That `play` takes what a hint says to do, word for word.
 - Reading a puzzle's text, including what a `define` line means and that every move of an `allow`
   line is there, and splitting an answer's text into moves.
