@@ -281,11 +281,11 @@ fn plain_assignments(count: Size, first_seed: u64, options: Str) -> List<(u64, T
   found
 }
 
-// At these limits, some of this template's seeds give a warning and some repeat a goal.
+// At these limits, some or all of this template's seeds give a warning, and some repeat a goal.
 test "assign sets the puzzles that generate gives, each with its own answer" (seed: u64)
     with scenarios {
   set_time_limit(120s)
-  limit = "--limit {6 + seed % 8}"
+  limit = "--limit {1 + seed % 13}"
   with_tool(() => {
     students = ["ann", "bob", "cy"]
     scenarios.write_file("class.txt", students.join("\n"))
