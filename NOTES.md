@@ -1,7 +1,9 @@
 # Notes
 
 ## Open questions
-None.
+- Should `mark` follow a link that leads out of FOLDER? It does, since rule 9 has it agree with
+  `check`. So a student who can plant a link in answers/ can have a line of one of the teacher's
+  files quoted on the teacher's standard error. Refusing such links would make them `invalid`.
 
 ## Rules that must always hold
 1. My answer passes when every required byte is in its place, and only then.
