@@ -1,9 +1,13 @@
 # Notes
 
 ## Open questions
-- Should `mark` follow a link that leads out of FOLDER? It does, since rule 9 has it agree with
-  `check`. So a student who can plant a link in answers/ can have a line of one of the teacher's
-  files quoted on the teacher's standard error. Refusing such links would make them `invalid`.
+- Should a roster's seed be taken even if its puzzle has a warning, or the goal of another of the
+  roster's seeds? The owner asked that a student with a seed get what `generate` prints for it, but
+  either would break rule 8. So `assign` exits with 1, names the student or both, and makes nothing.
+  That can't happen to a list that `assign` printed, at the same puzzle, steps and limit.
+- Should seeds that repeat the goals of the roster's seeds count toward the 200 skipped in a row?
+  They do, like any other repeat. So if a class's seeds span 200 or more, adding a late student with
+  the first run's `--seed` fails, and `assign` says to try a `--seed` above the roster's.
 
 ## Rules that must always hold
 1. My answer passes when every required byte is in its place, and only then.
@@ -17,9 +21,13 @@
 7. The same template, steps, limit and seed always give the same standard output and exit code.
 8. No answer passes two students' puzzles from one `assign`. Each handout needs exactly `--steps`
    moves, has that target and a first hint at the same limit, and is solved by its key's solution.
-9. `mark` agrees with `check` about every answer, and nothing in one student's answer changes
-   another's line or stops the marking.
+9. `mark` agrees with `check` about every answer but a link, a pipe or a device, and nothing in one
+   student's answer changes another's line or stops the marking.
 10. `assign` never changes or removes anything that was already there.
+11. What `assign` printed, given back as the roster with the same puzzle, steps and limit, gives the
+    same output and files, whatever `--seed` is.
+12. Adding, removing or reordering other lines never gives a student with a seed a different puzzle.
+13. `mark` never reads what an answer's link leads to.
 
 ## Other rules
 - A score is a number of moves, and every move costs the same.
@@ -52,14 +60,17 @@
   That can differ from the template's if one of their goals has 256 different labels or more. If it
   lets `show` find a shorter answer, rule 6 calls for the first warning, with that answer's length,
   though the target isn't "the best known".
-- A seed that repeats an earlier student's goal counts toward the 200 skipped in a row, and starts
+- A student with no seed never gets the goal of one who has a seed, even further down the roster.
+- A seed that repeats another student's goal counts toward the 200 skipped in a row, and starts
   the count of 30 again.
+- The roster's seeds are tried first, in order, and only the first that's refused is reported. If
+  `assign` gives up later, their students count among those that it found puzzles for.
 - A tab around a roster's line counts as a space. Its comments needn't be UTF-8.
 - If `assign` can't print its list of seeds, the run has failed, so it removes the new FOLDER.
 - FOLDER appears whole or not at all. A run that's killed while it saves may leave a hidden
   .partial-tree-of-FOLDER beside it, which the next `assign` to that FOLDER takes over and removes.
   One that's killed while it removes FOLDER after a failed write may leave part of it.
-- `mark` follows links, even out of FOLDER, as `check` does. A key or an answer that's a pipe, a
-  device or a broken link can't be read, and nor can an answer that doesn't fit in memory.
+- A key or an answer that's a pipe or a device can't be read, and nor can a key that's a broken link
+  or an answer that doesn't fit in memory. An answer that's a hard link is read like any other file.
 - Keys whose names differ only in case are different students'. `.puzzle` and `.txt` are lower case.
 - If `answers` is there but can't be listed, `mark` says so on standard error, and still marks.
