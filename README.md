@@ -127,12 +127,12 @@ week1/key/, which has the solutions. Save what they hand in as week1/answers/NAM
 | `shortest` | passes, and `check` would call it "the shortest possible!" at the same `--limit` |
 | `solved` | passes, but isn't known to be the shortest |
 | `unsolved` | leaves only `placed` of the `required` bytes in place |
-| `invalid` | can't be read, or `check` would refuse it. Standard error says why |
+| `invalid` | is a symbolic link or can't be read, or `check` would refuse it. Standard error says why |
 | `missing` | isn't there |
 
 The class is whoever has a key/NAME.puzzle, and you may write those by hand. Standard error also
-names each file in answers/ that belongs to no student. Like `check`, `mark` follows links, so copy
-in students' files and not their links: a message could quote a line of whatever one leads to.
+names each file in answers/ that belongs to no student. `mark` never reads what an answer's link leads
+to. The keys, the homework's folder and answers/ itself are yours, and may be links.
 
 `mark` exits with 0 whatever the marks. Both commands exit with 2 for bad input or a failed write.
 

@@ -1,4 +1,5 @@
 // The folder that holds one class's homework.
+import file_details
 import file_trees
 import io
 import system { Setting }
@@ -64,7 +65,7 @@ fn fill(edit tree: file_trees.TreeWriter, assignments: [Assignment]) {
 // Returns whoever has a key, in ASCII order.
 pub fn students(folder: Path) -> List<Text> {
   var names = List<Text>()
-  for file in visible_names("{folder}/key") {
+  for file in visible_names(key_folder(folder)) {
     name = file.strip_suffix(puzzle_ending) else continue
     roster.check_name(name) catch mistake { fail in_file(key_path(folder, name), mistake) }
     names.push(name)
@@ -80,7 +81,7 @@ pub fn students(folder: Path) -> List<Text> {
 
 pub fn read_key(folder: Path, student: Str) -> Exercise {
   path = key_path(folder, student)
-  text = read_file(path)
+  text = read_file(io.open(path))
   Exercise.parse(text) catch mistake { fail in_file(path, mistake) }
 }
 
@@ -98,13 +99,19 @@ pub fn read_submission(folder: Path, student: Str, puzzle: Puzzle) -> Submission
 }
 
 fn read_answer(path: Path, puzzle: Puzzle) -> Submission {
-  if not io.exists(path) { return :missing }
-  :answer(exercise.read_answer(puzzle, read_file(path)))
+  found = file_details.metadata(path, follow: false) else return :missing
+  if found.kind is :link { fail io.error(path, :link) }
+
+  // A link may have taken the file's place by the time that it's opened.
+  file = io.open(path)
+  if not file_details.metadata_of(file).is_same_file(found) { fail file.error(:changed) }
+
+  :answer(exercise.read_answer(puzzle, read_file(file)))
 }
 
 // Returns a message for each file among the answers that belongs to no student.
 pub fn strays(folder: Path, class: [Text]) -> List<Text> {
-  files = visible_names("{folder}/answers") catch error {
+  files = visible_names(answer_folder(folder)) catch error {
     return if error.reason is :missing { [] } else { [error.unquoted()] }
   }
 
@@ -114,13 +121,17 @@ pub fn strays(folder: Path, class: [Text]) -> List<Text> {
     .map(file => "{folder}/answers/{file}: it belongs to no student")
 }
 
-// These follow links, as `check` does when it's given the same files.
+// The folders and the keys are the teacher's, so they may be links to anywhere.
+fn key_folder(folder: Path) -> Path { Path.any_links("{folder}/key") }
+
+fn answer_folder(folder: Path) -> Path { Path.any_links("{folder}/answers") }
+
 fn key_path(folder: Path, student: Str) -> Path {
-  Path.any_links("{folder}/key/{student}{puzzle_ending}")
+  Path.any_links("{key_folder(folder)}/{student}{puzzle_ending}")
 }
 
 fn answer_path(folder: Path, student: Str) -> Path {
-  Path.any_links("{folder}/answers/{student}{answer_ending}")
+  "{answer_folder(folder)}/{student}{answer_ending}"
 }
 
 fn visible_names(folder: Path) -> List<Text> {
@@ -128,8 +139,7 @@ fn visible_names(folder: Path) -> List<Text> {
 }
 
 // A pipe or a device is refused, since it might never end.
-fn read_file(path: Path) -> Text {
-  file = io.open(path)
+fn read_file(file: io.File) -> Text {
   kind = file.stat().kind
   if kind is not :file {
     fail file.error(if kind is :folder { :is_folder } else { :not_file })

@@ -1,4 +1,5 @@
 // These tests run the real main on a simulated machine.
+import file_details
 import random
 import server/scenarios { CommandResult, run_command }
 import ./helpers { random_mixed_exercise }
@@ -549,6 +550,56 @@ test "an answer that isn't there is missing, and one that can't be read is inval
         shuffle: hw/answers/two\\x0alines\\x1b[31m: it belongs to no student
 
         """,
+    }
+  })
+}
+
+fn make_link(target: Path, at: Path) {
+  scenarios.main_host().run_function(() => {
+    file_details.make_symlink(target, at) catch error { panic("{error}") }
+  })
+}
+
+const ends_answer = "left x 1; right x 2; left x 1"
+
+test "an answer that's a link is invalid, wherever it leads" with scenarios {
+  with_tool(() => {
+    for name in ["ann", "bob"] { scenarios.write_file("hw/key/{name}.puzzle", ends) }
+    scenarios.write_file("hw/answers/bob.txt", ends_answer)
+    target: Path = each("bob.txt", "../key/ann.puzzle", "/here/mine", "/tmp", "nowhere", "ann.txt")
+    make_link(target, "hw/answers/ann.txt")
+    expect run_command("mark hw") == CommandResult {
+      stdout: "{header}ann,invalid,,3,,4\nbob,shortest,3,3,4,4\n",
+      stderr: "shuffle: hw/answers/ann.txt: it's a symbolic link, which isn't followed\n",
+    }
+  })
+}
+
+test "a key, the homework's folder and the folders in it may be links" with scenarios {
+  with_tool(() => {
+    scenarios.write_file("inbox/ann.txt", ends_answer)
+    for folder in ["week1", "keys"] { scenarios.write_file("{folder}/notes", "") }
+    make_link("../ends", "keys/ann.puzzle")
+    make_link("../keys", "week1/key")
+    make_link("../inbox", "week1/answers")
+    make_link("week1", "hw")
+    expect run_command("mark {each("hw", "./hw/", "hw/.")}")
+      == CommandResult { stdout: "{header}ann,shortest,3,3,4,4\n" }
+  })
+}
+
+test "answers are marked even if their folder can't be listed" with scenarios {
+  with_tool(() => {
+    scenarios.write_file("hw/key/ann.puzzle", ends)
+    scenarios.write_file("hw/answers/ann.txt", ends_answer)
+    mode = each(0o311, 0o111)
+    scenarios.main_host().run_function(() => {
+      file_details.chmod("hw/answers", mode) catch error { panic("{error}") }
+    })
+
+    expect run_command("mark hw") == CommandResult {
+      stdout: "{header}ann,shortest,3,3,4,4\n",
+      stderr: "shuffle: hw/answers: access is denied\n",
     }
   })
 }

@@ -22,16 +22,17 @@ printf 'ann\nbob\ncy\ndee' > class.txt
 "$PROGRAM" assign rotate class.txt odd --steps 4 --seed 18446744073709551614 --limit 100000 > out
 expect_seeds 18446744073709551614 18446744073709551615 1 4
 
-# A link is followed. A pipe, a device, or a file that's too large for memory stops nothing.
+# A link is invalid, even to a right answer. A pipe, or a file that's too large for memory stops nothing.
 mkfifo odd/answers/ann.txt
 ln -s /dev/zero odd/answers/bob.txt
 dd if=/dev/null of=odd/answers/cy.txt bs=1048576 seek=2000 2> /dev/null
 sed -n 's/^solution //p' odd/key/dee.puzzle > elsewhere
 ln -s ../../elsewhere odd/answers/dee.txt
-STET_MEMORY=500M "$PROGRAM" mark odd --limit 100000 > out
+STET_MEMORY=500M "$PROGRAM" mark odd --limit 100000 > out 2> errors
 rm odd/answers/cy.txt
 expect_lines out student,result,moves,target,placed,required \
-  ann,invalid,,4,,8 bob,invalid,,4,,8 cy,invalid,,4,,8 dee,shortest,4,4,8,8
+  ann,invalid,,4,,8 bob,invalid,,4,,8 cy,invalid,,4,,8 dee,invalid,,4,,8
+[ "$(grep -c -e 'bob.txt: .* link' -e 'dee.txt: .* link' errors)" = 2 ]
 
 # The largest class hands in its keys' solutions.
 roster 500
