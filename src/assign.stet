@@ -3,6 +3,7 @@ import ./exercise { Exercise }
 import ./generate { Steps }
 import ./levels { Limit }
 import ./puzzle { Puzzle, is_shortest_answer, solves }
+import ./roster { Student }
 import ./search { limit_for }
 import ./warning
 
@@ -17,12 +18,18 @@ pub data Assignment { student: Text, seed: u64, goal: List<Text?>, key: Text, ha
 pub type Skip =
   // It gives no puzzle, or one with a warning.
   | unfit
-  // It gives an earlier student's goal.
+  // It gives another student's goal.
   | repeated
 
-pub data Shortage { found: Size, students: Size, cause: Skip }
+pub data Shortage { found: Size, students: Size, cause: Skip, has_seeds: Bool }
 
-type Attempt = usable(Exercise) | skipped(Skip)
+// Why a seed's puzzle can't be set.
+pub type Flaw = no_puzzle | has_warning | same_goal(student: Text)
+
+// A seed that the roster gives a student is never skipped, so a flaw in it ends the run.
+pub data BadSeed { student: Text, seed: u64, flaw: Flaw }
+
+type Attempt = usable(Exercise) | flawed(Flaw)
 
 // The seeds that have just been skipped in a row, and how many of the latest were all unfit.
 data Streak { skipped: Int = 0, unfit: Int = 0 }
@@ -36,13 +43,13 @@ fn Streak.add(edit self, skip: Skip) -> Skip? {
 
 pub fn choose(
   template: Exercise,
-  students: [Text],
+  students: [Student],
   steps: Steps,
   first_seed: u64,
   limit: Limit?,
 ) -> List<Assignment> {
   claim if succeeds {
-    result.size == students.size and every at, each in result { each.student == students[at] }
+    result.size == students.size and every at, each in result { each.student == students[at].name }
   }
 
   // No answer passes two students' puzzles.
@@ -59,35 +66,43 @@ pub fn choose(
     is_variant(made.puzzle, template.puzzle) and is_fit(made, steps, limit)
   }
 
-  var chosen = List<Assignment>(), seed = first_seed, streak = Streak {}
-  while students.get(chosen.size) is some(student) {
-    invariant chosen.size <= students.size and every at, each in chosen {
-      each.student == students[at] and has_same_places(each.goal, template.puzzle.goal)
+  // Those with a seed go first, so that nobody above them in the roster takes their goal.
+  var chosen = List<Assignment?>.filled(students.size, none)
+  for at, student in students {
+    seed = student.seed else continue
+    match attempt(template, chosen, steps, seed, limit) {
+      :usable(made) => chosen[at] = Assignment.new(student.name, seed, made)
+      :flawed(flaw) => fail BadSeed { student: student.name, seed, flaw }
     }
+  }
 
-    invariant every later in 0..chosen.size {
-      every earlier in 0..later { chosen[earlier].goal != chosen[later].goal }
-    }
-
+  var seed = first_seed, streak = Streak {}
+  while chosen.find_where(each => each is none) is some(at) {
     match attempt(template, chosen, steps, seed, limit) {
       :usable(made) => {
-        chosen.push(Assignment.new(student, seed, made))
+        chosen[at] = Assignment.new(students[at].name, seed, made)
         streak = Streak {}
       }
-      :skipped(skip) => if streak.add(skip) is some(cause) {
-        fail Shortage { found: chosen.size, students: students.size, cause }
+      :flawed(flaw) => if streak.add(flaw.skip()) is some(cause) {
+        found = chosen.count(each => each is not none)
+        has_seeds = students.any(student => student.seed is not none)
+        fail Shortage { found, students: students.size, cause, has_seeds }
       }
     }
 
     seed = seed +% 1
   }
 
-  chosen
+  chosen.map(each => each else panic("every student has a puzzle"))
+}
+
+fn Flaw.skip(self) -> Skip {
+  if self is :same_goal(_) { :repeated } else { :unfit }
 }
 
 fn attempt(
   template: Exercise,
-  earlier: [Assignment],
+  chosen: [Assignment?],
   steps: Steps,
   seed: u64,
   limit: Limit?,
@@ -95,21 +110,25 @@ fn attempt(
   claim if succeeds and result is :usable(made) {
     is_variant(made.puzzle, template.puzzle)
       and is_fit(made, steps, limit)
-      and every other in earlier { other.goal != made.puzzle.goal }
+      and every other in chosen { other?.goal != made.puzzle.goal }
   }
 
   text = generate.puzzle_file(template, steps, seed, limit_for(template.puzzle, limit))
-    else return :skipped(:unfit)
+    else return :flawed(:no_puzzle)
   made = Exercise.parse(text)
   if not is_variant(made.puzzle, template.puzzle) or made.solution?.size != steps {
     panic("a generated puzzle doesn't read back as it was made")
   }
 
-  // An earlier student's goal had no warning, so it needn't be searched again.
-  if earlier.any(other => other.goal == made.puzzle.goal) { return :skipped(:repeated) }
+  // Another student's goal had no warning, so it needn't be searched again.
+  for each in chosen {
+    if each is some(other) and other.goal == made.puzzle.goal {
+      return :flawed(:same_goal(other.student))
+    }
+  }
 
   warnings = warning.find(made, steps, limit_for(made.puzzle, limit))
-  if warnings.is_empty() { :usable(made) } else { :skipped(:unfit) }
+  if warnings.is_empty() { :usable(made) } else { :flawed(:has_warning) }
 }
 
 fn Assignment.new(student: Str, seed: u64, take made: Exercise) -> Assignment {

@@ -5,7 +5,7 @@ import ./lessons
 fn lesson(name: Str) -> Exercise { lessons.find(name) else panic("no such lesson") }
 
 fn seeds_for(template: Exercise, count: Size, steps: Steps, seed: u64, limit: Limit?) -> List<u64> {
-  students = List<Text>.filled_by(count, number => "s{number}")
+  students = List.filled_by(count, number => Student { name: "s{number}" })
   choose(template, students, steps, seed, limit).map(each => each.seed)
 }
 
@@ -21,11 +21,11 @@ test "0 comes after the largest seed" {
 test "it gives up if the seeds give a repeated goal, a warning or no puzzle" {
   ring = Exercise.parse("start x = a b c d e f g h\ngoal x = b c d e f g h a\nallow rotate x 1")
   expect seeds_for(ring, 1, 5, 1, 5) == [1]
-  expect seeds_for(ring, 2, 5, 1, 5) fails Shortage { found: 1, students: 2, cause: :repeated }
-  expect seeds_for(ring, 2, 5, 1, 4) fails Shortage { found: 0, students: 2, cause: :unfit }
+  expect seeds_for(ring, 2, 5, 1, 5) fails Shortage { found: 1, students: 2, cause: :repeated, .. }
+  expect seeds_for(ring, 2, 5, 1, 4) fails Shortage { found: 0, students: 2, cause: :unfit, .. }
 
   still = Exercise.parse("start x = a a\ngoal x = a a\nallow rotate x 1")
-  expect seeds_for(still, 1, 100, 1, 5) fails Shortage { found: 0, students: 1, cause: :unfit }
+  expect seeds_for(still, 1, 100, 1, 5) fails Shortage { found: 0, students: 1, cause: :unfit, .. }
 }
 
 // Returns how many of these runs of skips it takes to give up, and why it does.

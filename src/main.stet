@@ -14,7 +14,7 @@ import ./operations { Mistake }
 import ./play { Game }
 import ./puzzle
 import ./levels { Limit }
-import ./roster
+import ./roster { Student }
 import ./search
 import ./target
 import ./warning
@@ -211,21 +211,24 @@ fn print_new_puzzle(template: Exercise, wanted: Generating, options: Options) ->
 
 fn set_homework(
   template: Exercise,
-  students: [Text],
+  students: [Student],
   folder: cli.File,
   wanted: Generating,
   options: Options,
 ) -> u8 {
   homework.check_new(folder.setting())
   seed = wanted.choose_seed()
-  chosen = assign.choose(
-    template, students, wanted.steps, seed, options.limit,
-  ) catch assign.Shortage(shortage) {
-    message = wording.shortage_text(shortage)
+  chosen = assign.choose(template, students, wanted.steps, seed, options.limit) catch failure {
+    message = match failure {
+      assign.Shortage(shortage) => wording.shortage_text(shortage)
+      assign.BadSeed(bad) => wording.bad_seed_text(bad)
+      Mistake(mistake) => fail mistake
+    }
+
     return io.report(not_found, "shuffle: {system.unquoted_line(message)}")
   }
 
-  listing = chosen.map(each => "{each.student}: seed {each.seed}\n").join("")
+  listing = chosen.map(each => roster.seed_line(each.student, each.seed)).join("")
   homework.create(folder.setting(), chosen, () => io.write_stdout(listing))
   success
 }
@@ -262,7 +265,7 @@ fn load(file: cli.File) -> Exercise {
 }
 
 // A name that isn't UTF-8 is refused like any other bad one, with its line.
-fn load_roster(file: cli.File) -> List<Text> {
+fn load_roster(file: cli.File) -> List<Student> {
   text = io.reader(file.path()).read_all().utf8_lossy()
   roster.parse(text) catch mistake { fail Mistake { message: "{file.text()}: {mistake.message}" } }
 }

@@ -315,12 +315,76 @@ test "assign sets the puzzles that generate gives, each with its own answer" (se
   })
 }
 
+fn assign_with(roster_text: Str, puzzle_name: Str, rest: Str) -> CommandResult {
+  scenarios.write_file("class.txt", roster_text)
+  run_command("assign {puzzle_name} class.txt {rest}")
+}
+
+test "a student with a seed keeps it, and the others count up from --seed" with scenarios {
+  printed = "eve: seed 1\nann: seed 3\nZed.9: seed 7\ndee: seed 9\nbob: seed 11\n"
+  kept = "cy: seed 7\nann: seed 1\nbob: seed 3\n"
+  largest = "dee: seed 18446744073709551615"
+  with_tool(() => {
+    expect assign_with(printed, "unzip", "same") == CommandResult { stdout: printed }
+    expect assign_with("{kept}# joined late\ndee\n", "unzip", "last --seed 1")
+      == CommandResult { stdout: "{kept}dee: seed 9\n" }
+    expect assign_with("dee\n{kept}", "unzip", "first --seed 1")
+      == CommandResult { stdout: "dee: seed 9\n{kept}" }
+
+    mixed = "ann\r\n  bob: seed 00500 \r\ncy\r\n{largest}\r\neve: seed 0\r\nfay"
+    expect assign_with(mixed, "transpose", "hw --seed 20 --steps 4 --limit 100000")
+      == CommandResult {
+        stdout: "ann: seed 20\nbob: seed 500\ncy: seed 21\n{largest}\neve: seed 0\nfay: seed 22\n",
+      }
+
+    scenarios.write_file("hw/answers/bob.txt", "zip x y; zip x z; zip w x; zip w y\n")
+    scenarios.write_file("hw/answers/cy.txt", "zip z w; zip x z; zip z y; zip w z\n")
+    scenarios.write_file("hw/answers/dee.txt", "zip z w; zip z w; zip x z; zip x z\n")
+    scenarios.write_file("hw/answers/eve.txt", "zip y z; zip y w; zip y x\n")
+    expect run_command("mark hw") == CommandResult {
+      stdout: header + """
+        ann,missing,,4,,16
+        bob,shortest,4,4,16,16
+        cy,shortest,4,4,16,16
+        dee,shortest,4,4,16,16
+        eve,unsolved,3,4,10,16
+        fay,missing,,4,,16
+
+        """,
+    }
+  })
+}
+
+test "a roster's seed is refused if it gives no puzzle, a warning or another's goal"
+    with scenarios {
+  (text, template, options, message) = each(
+    ("quentin: seed 4\n", "unzip", "--steps 12", "quentin's seed 4 gives no puzzle. "),
+    ("ann\nquentin: seed 4\n", "ring", "--steps 9", "quentin's seed 4 gives no puzzle. "),
+    ("ann: seed 1", "ring", "--steps 5 --limit 3", "ann's seed 1 gives a puzzle with a warning. "),
+    ("ann: seed 1", "ring", "--steps 5 --limit 4", "ann's seed 1 gives a puzzle with a warning. "),
+    ("ann: seed 1\ncy\nbob: seed 01", "unzip", "", "bob's seed 1 gives the same goal as ann's, "),
+    ("ann: seed 1\ncy\nbob: seed 2", "unzip", "", "bob's seed 2 gives the same goal as ann's, "),
+  )
+
+  with_tool(() => {
+    start = "start x = a b c d e f g h"
+    scenarios.write_file("ring", "{start}\ngoal x = b c d e f g h a\nallow rotate x 1\n")
+    ran = assign_with(text, template, "hw --seed 1 {options}")
+    expect ran.exit_code == 1 and ran.stdout == "" and ran.stderr.lines().size == 1
+    expect ran.stderr.starts_with("shuffle: {message}")
+    expect not all_names().any(name => name.contains("hw"))
+  })
+}
+
 test "an assign that fails says why, and leaves nothing" with scenarios {
   with_tool(() => {
     scenarios.write_file("class.txt", "ann\nbob\n")
     scenarios.write_file("twice", "# names\nann\n\nbob\nAnn\n")
     scenarios.write_file("latin1", concat(["# caf", [u8(0xe9)], "\nzo", [u8(0xeb)]]))
     scenarios.write_file("ring", "start x = a b c d\ngoal x = b c d a\nallow rotate x 1")
+    scenarios.write_file("huge", "ann: seed 1\nbob: seed 18446744073709551616\n")
+    scenarios.write_file("neither", "# names\nann\nbob: 3\n")
+    scenarios.write_file("both", "ann: seed 1\n\nbob: seed 3\nANN\n")
     scenarios.write_file("old/notes", "mine")
     before = all_names()
 
@@ -334,6 +398,9 @@ test "an assign that fails says why, and leaves nothing" with scenarios {
       ("class.txt ring/hw", 2, "ring/hw: its parent folder doesn't exist"),
       ("twice hw", 2, "twice: line 5: "),
       ("latin1 hw", 2, "latin1: line 2: "),
+      ("huge hw", 2, "huge: line 2: "),
+      ("neither hw", 2, "neither: line 3: "),
+      ("both hw", 2, "both: line 4: "),
       ("missing hw", 2, "\"missing\": no such file or folder"),
       ("class.txt hw --steps 101", 2, "--steps must be 1 to 100"),
     ]

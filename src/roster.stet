@@ -4,28 +4,50 @@ import ./operations { Mistake }
 
 const max_students = 500
 const max_name_size = 40
+const before_seed = ": seed "
 
-// Returns the names in order. Each becomes a file's name, and some disks ignore case.
-pub fn parse(text: Str) -> List<Text> {
-  var names = List<Text>()
+// A student who has a seed keeps that seed's puzzle.
+pub data Student { name: Text, seed: u64? = none }
+
+// Returns the students in order. Each name becomes a file's, and some disks ignore case.
+pub fn parse(text: Str) -> List<Student> {
+  var students = List<Student>()
   for index, line in text.lines() {
     if exercise.is_ignored(line) { continue }
-    name = line.trim()
-    check_next(names, name) catch mistake {
+    student = read_next(students, line.trim()) catch mistake {
       fail Mistake { message: "line {index + 1}: {mistake.message}" }
     }
 
-    names.push(name)
+    students.push(student)
   }
 
-  if names.is_empty() { fail Mistake { message: "a roster needs a name" } }
-  names
+  if students.is_empty() { fail Mistake { message: "a roster needs a name" } }
+  students
 }
 
-fn check_next(earlier: [Text], name: Str) {
+// Returns the line that gives a student this seed.
+pub fn seed_line(name: Str, seed: u64) -> Text { "{name}{before_seed}{seed}\n" }
+
+fn read_next(earlier: [Student], line: Str) -> Student {
+  (name, after) = line.cut_text(before_seed)
+  if name.has(':') {
+    fail Mistake { message: "'{line}' isn't 'NAME' or 'NAME{before_seed}N'" }
+  }
+
+  check_next(earlier, name)
+
+  digits = after else return Student { name }
+  seed = digits.to_u64() else fail Mistake {
+    message: "'{digits}' isn't a seed. Use digits alone, from 0 to {u64.max_value()}",
+  }
+
+  Student { name, seed }
+}
+
+fn check_next(earlier: [Student], name: Str) {
   check_name(name)
-  if earlier.first_where(other => other.equals_no_case_ascii(name)) is some(other) {
-    fail Mistake { message: "'{name}' repeats the name '{other}'" }
+  if earlier.first_where(other => other.name.equals_no_case_ascii(name)) is some(other) {
+    fail Mistake { message: "'{name}' repeats the name '{other.name}'" }
   }
 
   if earlier.size == max_students {

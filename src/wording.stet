@@ -1,5 +1,5 @@
 // What a student is told about targets, answers and hints, and what a teacher is warned of.
-import ./assign { Shortage }
+import ./assign { BadSeed, Shortage }
 import ./hint { Hint }
 import ./puzzle { Puzzle }
 import ./target { Target }
@@ -72,10 +72,25 @@ pub fn warning_text(warning: Warning) -> Text {
 pub fn shortage_text(shortage: Shortage) -> Text {
   advice = match shortage.cause {
     :unfit => "Too many seeds gave no puzzle, or one with a warning. Try another --steps, or a larger --limit"
+
+    // More steps or another puzzle would change the puzzles that the roster is meant to keep.
+    :repeated if shortage.has_seeds =>
+      "The goals kept repeating. Try a --seed above the roster's seeds, or a shorter roster"
     :repeated => "The goals kept repeating. Try more --steps, another puzzle or a shorter roster"
   }
 
   "found puzzles for only {shortage.found} of {shortage.students} students. {advice}"
+}
+
+pub fn bad_seed_text(bad: BadSeed) -> Text {
+  outcome: Text = match bad.flaw {
+    :no_puzzle => "no puzzle"
+    :has_warning => "a puzzle with a warning"
+    :same_goal(other) => "the same goal as {other}'s, so one answer would pass both"
+  }
+
+  advice = "Use the puzzle, --steps and --limit that it was made with, or take it out of the roster"
+  "{bad.student}'s seed {bad.seed} gives {outcome}. {advice}"
 }
 
 fn bound(at_least: Size) -> Text {

@@ -36,7 +36,7 @@ expect_lines out student,result,moves,target,placed,required \
 
 # The largest class hands in its keys' solutions.
 roster 500
-"$PROGRAM" assign transpose class.txt large --steps 4 --seed 1 > out
+"$PROGRAM" assign transpose class.txt large --steps 4 --seed 1 > printed
 for name in $(cat class.txt); do
   sed -n 's/^solution //p' "large/key/$name.puzzle" > "large/answers/$name.txt"
 done
@@ -47,3 +47,19 @@ done
 for name in $(sed 1d class.txt); do cp large/answers/s1.txt "large/answers/$name.txt"; done
 "$PROGRAM" mark large > out
 [ "$(grep -c ',unsolved,4,4,' out)" = 499 ]
+
+# What was printed makes the same homework again.
+"$PROGRAM" assign transpose printed again --steps 4 > out
+diff printed out
+diff -r large/key again/key
+diff -r large/handouts again/handouts
+
+# One student leaves, and one joins. From the first run's seed, 200 goals in a row are taken.
+{ echo late; sed '$d' printed; } > edited
+code=0
+"$PROGRAM" assign transpose edited joined --steps 4 --seed 1 2> errors || code=$?
+[ "$code" = 1 ]
+grep "only 499 of 500 students. .* Try a --seed above the roster's seeds" errors
+"$PROGRAM" assign transpose edited joined --steps 4 --seed 10000 > out
+[ "$(sed 1d out)" = "$(sed 1d edited)" ]
+diff -r -x late.puzzle -x s500.puzzle large/key joined/key
