@@ -261,12 +261,21 @@ test "assign writes each student's key and handout, and lists their seeds" with 
   })
 }
 
+fn goal_in(text: Str) -> Text {
+  text.lines().filter(line => line.starts_with("goal ")).join("\n")
+}
+
 // Returns the seed and the text of each puzzle that `assign` should set, by running `generate`.
-fn plain_assignments(count: Size, first_seed: u64, options: Str) -> List<(u64, Text)> {
-  var found = List<(u64, Text)>(), goals = Set<Text>(), skips = "", seed = first_seed
+fn plain_assignments(
+  count: Size,
+  first_seed: u64,
+  options: Str,
+  kept_goals: [Text] = [],
+) -> List<(u64, Text)> {
+  var found = List<(u64, Text)>(), goals = Set.of(kept_goals), skips = "", seed = first_seed
   while found.size < count and skips.size < 200 and not skips.ends_with("u".repeat(30)) {
     made = run_command("generate template --seed {seed} {options}")
-    goal = made.stdout.lines().filter(line => line.starts_with("goal ")).join("\n")
+    goal = goal_in(made.stdout)
     if made.exit_code != 0 or made.stderr != "" {
       skips.add("u")
     } else if not goals.add(goal) {
@@ -373,6 +382,65 @@ test "a roster's seed is refused if it gives no puzzle, a warning or another's g
     expect ran.exit_code == 1 and ran.stdout == "" and ran.stderr.lines().size == 1
     expect ran.stderr.starts_with("shuffle: {message}")
     expect not all_names().any(name => name.contains("hw"))
+  })
+}
+
+// Returns the same for a roster with these seeds, or none if `assign` should fail.
+fn plain_mixed_assignments(seeds: [u64?], first_seed: u64, options: Str) -> List<(u64, Text)>? {
+  var kept = List<(u64, Text)>(), goals = List<Text>()
+  for seed in seeds.filter_map(each => each) {
+    made = run_command("generate template --seed {seed} {options}")
+    if made.exit_code != 0 or made.stderr != "" or goals.has(goal_in(made.stdout)) { return none }
+    kept.push((seed, made.stdout))
+    goals.push(goal_in(made.stdout))
+  }
+
+  var others = plain_assignments(seeds.size - kept.size, first_seed, options, goals)
+  if kept.size + others.size < seeds.size { return none }
+  seeds.map(seed => if seed is none { others.remove(0) } else { kept.remove(0) })
+}
+
+fn files_of(folder: Str, name: Str) -> List<Text?> {
+  ["key", "handouts"].map(kind => scenarios.read_file("{folder}/{kind}/{name}.puzzle"))
+}
+
+// The seeds are close together, so that they often meet each other and the count from --seed.
+test "with seeds or without, students get what generate gives, and keep it" (seed: u64)
+    with scenarios {
+  set_time_limit(120s)
+  var rng = random.new(seed)
+  limit = "--limit {rng.between(5, 20)}"
+  seeds =
+    List<u64?>.filled_by(4, _ => if rng.chance(0.4) { seed +% u64(rng.below(8)) } else { none })
+  lines = List<Text>.filled_by(4, at => if seeds[at] is some(own) {
+    "s{at}: seed {own}"
+  } else {
+    "s{at}"
+  })
+
+  with_tool(() => {
+    scenarios.write_file("template", "{ends}\nallow rotate x 1")
+    ran = assign_with(lines.join("\n"), "template", "hw --seed {seed} {limit}")
+    expected = plain_mixed_assignments(seeds, seed, limit) else {
+      expect ran.exit_code == 1 and ran.stdout == "" and not all_names().has("hw")
+      return
+    }
+
+    var printed = List<Text>.filled_by(4, at => "s{at}: seed {expected[at].0}\n")
+    expect ran == CommandResult { stdout: printed.join("") }
+    expect assign_with(ran.stdout, "template", "again {limit}") == ran
+    for at, (own_seed, text) in expected {
+      key = text.replace("Exercise {own_seed}", "Homework for s{at}")
+      expect files_of("hw", "s{at}") == [key, key.cut_text("\nsolution ").0]
+      expect files_of("again", "s{at}") == files_of("hw", "s{at}")
+    }
+
+    rng.shuffle(edit printed)
+    staying = printed[..2].join("")
+    expect assign_with(staying, "template", "fewer {limit}") == CommandResult { stdout: staying }
+    for name in staying.lines().map(line => line.cut(':').0) {
+      expect files_of("fewer", name) == files_of("hw", name)
+    }
   })
 }
 
