@@ -49,7 +49,7 @@ pub fn choose(
   limit: Limit?,
 ) -> List<Assignment> {
   claim if succeeds {
-    result.size == students.size and every at, each in result { each.student == students[at].name }
+    result.size == students.size and every at, each in result { is_for(each, students[at]) }
   }
 
   // No answer passes two students' puzzles.
@@ -66,9 +66,17 @@ pub fn choose(
     is_variant(made.puzzle, template.puzzle) and is_fit(made, steps, limit)
   }
 
+  // It's the one that `generate` gives for its seed, whatever else is in the roster.
+  claim before Assignment.new(_, own_seed, made) {
+    is_generated(made, template, steps, own_seed, limit)
+  }
+
   // Those with a seed go first, so that nobody above them in the roster takes their goal.
   var chosen = List<Assignment?>.filled(students.size, none)
   for at, student in students {
+    invariant is_partly_set(chosen, students, template.puzzle)
+    invariant every index in 0..at { chosen[index] is not none or students[index].seed is none }
+
     seed = student.seed else continue
     match attempt(template, chosen, steps, seed, limit) {
       :usable(made) => chosen[at] = Assignment.new(student.name, seed, made)
@@ -78,6 +86,9 @@ pub fn choose(
 
   var seed = first_seed, streak = Streak {}
   while chosen.find_where(each => each is none) is some(at) {
+    invariant is_partly_set(chosen, students, template.puzzle)
+    invariant every index, each in chosen { each is not none or students[index].seed is none }
+
     match attempt(template, chosen, steps, seed, limit) {
       :usable(made) => {
         chosen[at] = Assignment.new(students[at].name, seed, made)
@@ -110,6 +121,7 @@ fn attempt(
   claim if succeeds and result is :usable(made) {
     is_variant(made.puzzle, template.puzzle)
       and is_fit(made, steps, limit)
+      and is_generated(made, template, steps, seed, limit)
       and every other in chosen { other?.goal != made.puzzle.goal }
   }
 
@@ -148,6 +160,39 @@ fn is_variant(made: Puzzle, template: Puzzle) -> Bool {
 fn has_same_places(goal: [Text?], other: [Text?]) -> Bool {
   goal.size == other.size
     and every place, wanted in goal { (wanted is none) == (other[place] is none) }
+}
+
+// It has the student's name, and their seed if they have one.
+spec fn is_for(assignment: Assignment, student: Student) -> Bool {
+  assignment.student == student.name and (student.seed is none or student.seed == assignment.seed)
+}
+
+// Those who have a puzzle so far have their own, and no two of them have the same goal.
+spec fn is_partly_set(chosen: [Assignment?], students: [Student], template: Puzzle) -> Bool {
+  chosen.size == students.size and every at, each in chosen {
+    if each is some(own) {
+      is_for(own, students[at])
+        and has_same_places(own.goal, template.goal)
+        and every earlier in 0..at { chosen[earlier]?.goal != own.goal }
+    }
+  }
+}
+
+// It was read from the text that `generate` prints for these arguments.
+spec fn is_generated(
+  made: Exercise,
+  template: Exercise,
+  steps: Steps,
+  seed: u64,
+  limit: Limit?,
+) -> Bool {
+  any generate.puzzle_file(own_template, own_steps, own_seed, own_limit) returned text {
+    identical(own_template, template)
+      and own_steps == steps
+      and own_seed == seed
+      and own_limit == limit_for(template.puzzle, limit)
+      and any Exercise.parse(source) returned parsed { text == source and identical(parsed, made) }
+  }
 }
 
 spec fn is_fit(made: Exercise, steps: Int, limit: Limit?) -> Bool {

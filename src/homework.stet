@@ -99,6 +99,24 @@ pub fn read_submission(folder: Path, student: Str, puzzle: Puzzle) -> Submission
 }
 
 fn read_answer(path: Path, puzzle: Puzzle) -> Submission {
+  // It only reads the very file that it found at the answer's name, and that wasn't a link.
+  claim never uses files except [
+    file_details.metadata,
+    file_details.metadata_of,
+    io.open,
+    read_file,
+  ]
+  claim before read_file(source) {
+    any file_details.metadata(own_path, follow) returned some(named) {
+      own_path.bytes == path.bytes
+        and not follow
+        and named.kind != :link
+        and any file_details.metadata_of<io.File>(checked) returned opened {
+          identical(checked, source) and opened.is_same_file(named)
+        }
+    }
+  }
+
   found = file_details.metadata(path, follow: false) else return :missing
   if found.kind is :link { fail io.error(path, :link) }
 
