@@ -107,7 +107,7 @@ with a letter or digit. No two may be the same, ignoring case.
     cy: seed 7
 
 `assign` takes `--steps`, `--seed` and `--limit` as `generate` does. It counts up from the seed, and
-skips any that gives no puzzle, a warning or an earlier student's goal, so a copied answer never
+skips any that gives no puzzle, a warning or another student's goal, so a copied answer never
 passes. If it skips 200 in a row, or 30 in a row for the first two reasons, it says what to try and
 exits with 1. The folder has to be new, and a run that fails leaves nothing.
 
@@ -135,6 +135,26 @@ names each file in answers/ that belongs to no student. `mark` never reads what 
 to. The keys, the homework's folder and answers/ itself are yours, and may be links.
 
 `mark` exits with 0 whatever the marks. Both commands exit with 2 for bad input or a failed write.
+
+### Students who join or leave
+A roster's line may also be `NAME: seed N`, just as `assign` prints it, and that student then gets
+that seed's puzzle. So save what `assign` printed, add or remove students anywhere in it, and use it
+as the roster for a new folder. Give the same puzzle, `--steps` and `--limit` as before.
+
+    $ shuffle assign unzip class.txt week2 --seed 1 > week2.txt
+    $ echo dee >> week2.txt
+    $ shuffle assign unzip week2.txt week2-late --seed 8
+    ann: seed 1
+    bob: seed 3
+    cy: seed 7
+    dee: seed 9
+
+Ann, Bob and Cy have the same keys and handouts as before. Move any answers that you already have
+to week2-late/answers/. Dee's seed is counted up from `--seed`, skipping everyone else's goal. In a
+large class, start above the roster's seeds, as here, or it may skip 200 in a row and give up.
+
+If a seed in the roster gives no puzzle, one with a warning, or the same goal as another seed there,
+`assign` names the student, makes nothing and exits with 1.
 
 ## The search
 It tries the answers of each length in turn, for as long as the arrangements that shorter ones reach
@@ -186,9 +206,11 @@ give what a plain loop would.
   and at the same limit it has that target even without its solution. A puzzle that has a target has
   a first hint. No warning comes before the puzzle has been printed.
 - **Setting homework.** Each student gets one puzzle, and no answer passes two of them. Each is solved
-  by its key's solution, needs all of `--steps`, and has that target without its solution. That's at
-  the point where they're written out, and leans on the check below that they read back. `assign`
-  never asks to replace a folder, and only removes one that it had found missing.
+  by its key's solution, needs all of `--steps`, and has that target without its solution. A student
+  with a seed in the roster keeps it, and each puzzle is the one that's generated from its seed,
+  whatever else the roster has. That's at the point where they're written out, and leans on the check
+  below that they read back. `assign` never asks to replace a folder, and only removes one that it
+  had found missing.
 - **Marking.** Once an answer has been read, it's judged `shortest` or `solved` exactly when it passes,
   and `shortest` exactly when `check` would say so. `mark` changes no file.
 
@@ -201,6 +223,8 @@ src/proofs/ has the lemmas.
 - Each hint comes from a whole route that reaches the goal.
 - A generated puzzle's text reads back with a solution that passes. In `assign`, it also has to have
   the template's start, moves and required places, and a solution of `--steps` moves.
+- Before `mark` reads an answer, it has seen that the name isn't a symbolic link, and that the file
+  that it opened is the one that it saw there.
 - The search's proofs lean on a few quick checks, such as that an answer has the length that was
   tried. If one failed, the program would stop and say so.
 
@@ -214,8 +238,9 @@ src/proofs/ has the lemmas.
 - That `generate` finds a puzzle for the lessons, that the search can't solve it in fewer steps, and
   that its goal requires the same places as the template's.
 - Which warnings `generate` gives when it gives any, and that they agree with `show`.
-- Reading a roster, which seeds `assign` takes and when it gives up, and the text of its files. That
-  it leaves nothing after a failed write, and that two runs can't mix their folders.
+- Reading a roster, which seeds `assign` finds and when it gives up, and the text of its files. That
+  what it printed, given back as the roster, makes the same homework. That it leaves nothing after a
+  failed write, and that two runs can't mix their folders.
 - Which files `mark` reads, that it reads them as `check` does, the numbers and the text of its lines,
   and that one student's answer can't change another's line or stop the marking.
 - That `play` takes what a hint says to do, word for word.
