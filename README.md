@@ -176,22 +176,21 @@ a second and 400 MB at the default limit. Finding a new puzzle's warnings costs 
 `show` of it without its solution.
 
 ## What's proved, and what isn't
-The proofs are about what a run says, for every puzzle once it has been read and at every limit.
-They don't show that a run ends, or that it never stops with an error. They take it that the cores
-give what a plain loop would.
+The proofs are about what the program works out, for every puzzle and at every limit. Reading your
+options and files, and printing or saving the results, are only tested, except as listed below.
+The proofs don't show that a run ends, or that it never stops with an error or runs out of memory.
+They assume that sharing work among the cores doesn't change its result.
 
 ### Proved
 - **Passing.** An answer passes exactly when it leaves every required byte in its place, and `play`
   is only won by one that does.
 - **Shortest and impossible.** The search never rules out an answer that exists. So when a target or
   your answer is called "the shortest possible", no answer is shorter, and when a puzzle is called
-  impossible, it has none. This covers the packing of labels, the vector code, the tables, every
-  move that's skipped or pruned, and the meeting in the middle. A search that gave up at once would
-  keep this rule too, so how far it gets is only tested.
-- **Hints.** There's always a hint if the puzzle has a `solution` line. You're only sent back with a
-  reason, and if it's that a byte is gone or that the goal can't be reached, that's so.
-- **Following the hints,** once there's a first one, reaches the goal. That's on one condition
-  that's only tested: a search that has found an answer also finds one from each later point of it.
+  impossible, it has none. How far the search gets is only tested.
+- **Hints.** There's always a hint if the puzzle has a `solution` line. A hint to undo always gives a
+  reason. If it says that a byte is gone, or that the goal can't be reached, it's right.
+- **Following the hints,** once there's a first one, reaches the goal. This assumes that once the
+  search has found an answer, it still finds one after each move along it, which is only tested.
 - **Moves.** Each built-in move does what the table above says. A puzzle has no move that its
   `allow` lines don't stand for. An answer is accepted exactly when each of its moves is one of the
   puzzle's, and in `play`, a line with a wrong move makes none.
@@ -199,20 +198,23 @@ give what a plain loop would.
   to there really leave. When there's no color, each cell has its byte's label, with brackets just
   if it's in its place. Putting the cells into boxes is only tested.
 - **Generating.** A new puzzle has the template's start and moves, a different goal, and a solution
-  of just the steps that were asked for, at the point where it's written out. `generate` gives one
-  whenever it finds no shortcut to a fresh goal, and only gives up once it has used its work or made
-  all of its walks. Counting that work is only tested.
+  of exactly `--steps` moves. That `generate` finds a puzzle at all is only tested, and it may give
+  up when there is one.
 - **No warning.** If `generate` prints a puzzle with no warning, no answer is shorter than `--steps`,
   and at the same limit it has that target even without its solution. A puzzle that has a target has
   a first hint. No warning comes before the puzzle has been printed.
-- **Setting homework.** Each student gets one puzzle, and no answer passes two of them. Each is solved
-  by its key's solution, needs all of `--steps`, and has that target without its solution. A student
-  with a seed in the roster keeps it, and each puzzle is the one that's generated from its seed,
-  whatever else the roster has. That's at the point where they're written out, and leans on the check
-  below that they read back. `assign` never asks to replace a folder, and only removes one that it
-  had found missing.
+- **Setting homework.** `assign` chooses one puzzle for each student, and no answer passes two
+  puzzles from the same run. Each has a solution that works, needs all of `--steps`, and at the same
+  limit has that target without its solution. This relies on the check below that it reads back.
+  That each student's key and handout hold the puzzle that was chosen is only tested.
+- **Seeds.** If `assign` succeeds, a student with a seed gets that seed's puzzle, whatever else the
+  roster has. It's the puzzle for this run's template, `--steps` and `--limit`. Nothing checks that
+  those are the ones that you used before.
+- **Your files.** `mark` changes no file. `assign` never asks to replace a folder, or to remove one
+  that was there when it looked. Saving the new folder is only tested. That step also removes the
+  hidden, unfinished copy of it that a killed run may have left.
 - **Marking.** Once an answer has been read, it's judged `shortest` or `solved` exactly when it passes,
-  and `shortest` exactly when `check` would say so. `mark` changes no file.
+  and `shortest` exactly when `check` would say so at the same limit.
 
 The claims are beside the code. reach.stet has the terms that the search's are stated in, and
 src/proofs/ has the lemmas.
@@ -238,11 +240,13 @@ src/proofs/ has the lemmas.
 - That `generate` finds a puzzle for the lessons, that the search can't solve it in fewer steps, and
   that its goal requires the same places as the template's.
 - Which warnings `generate` gives when it gives any, and that they agree with `show`.
-- Reading a roster, which seeds `assign` finds and when it gives up, and the text of its files. That
-  what it printed, given back as the roster, makes the same homework. That it leaves nothing after a
-  failed write, and that two runs can't mix their folders.
-- Which files `mark` reads, that it reads them as `check` does, the numbers and the text of its lines,
-  and that one student's answer can't change another's line or stop the marking.
+- Reading a roster, which seeds `assign` finds and when it gives up, and that a handout has no
+  solution in it. That what it printed, given back as the roster, makes the same homework. That it
+  leaves nothing after a failed write, and that two runs can't mix their folders.
+- Which files `mark` reads, that it reads them as `check` does, and the numbers and the text of its
+  lines.
+- That one student's answer can't change another's line or stop the marking. A very large one can
+  still break this rule, as REVIEWS.md shows.
 - That `play` takes what a hint says to do, word for word.
 - Reading a puzzle's text, including what a `define` line means and that every move of an `allow`
   line is there, and splitting an answer's text into moves.
