@@ -78,3 +78,61 @@ These break no rule, and most look deliberate, but each could hurt a user.
 The owner has already accepted two other gaps, and they're as README.md says. With every mask of
 three 16-byte rows, a student two moves from the goal can be told to undo. And
 `generate rotate --steps 10 --seed 1` prints, with both warnings, a puzzle that 6 moves solve.
+
+## 2027-01-07, a second look, of 60b3a90
+There's one more bug, a slow `assign`. I saw no panic, and no wrong pass, drawing or hint. The code
+hasn't changed since the review above, so its two bugs are still open.
+
+### What I tried
+- 6,463 random puzzles at the smallest `--limit` that solves each, and at limits on both sides of it.
+  They included rows of one byte, and totals on both sides of 64 and 256 bytes. At that smallest
+  limit I followed 25,852 runs of hints to the goal, as judged by an independent model.
+- 2,206 runs of `solve` and `generate` at the default limit, each on one, three and four cores.
+- The time that `show` and `generate` take on 2,145 more random puzzles, and `generate` on nine
+  templates like a teacher's. A target of 2,042,039 moves, a start that's solved already, and a move
+  that does nothing.
+- 1,081 random games of `play`, with undo, restart, hints and wrong moves, comparing each drawing's
+  labels, brackets, arrows and count with the model. On a terminal: Ctrl-C, Ctrl-D, a hang-up, an
+  arrow key and NO_COLOR.
+- Answers with a byte-order mark, CR LF, CR alone, UTF-16, Latin-1 and escape codes. Stray files whose
+  names have escape codes or aren't UTF-8. Wide and combining labels.
+- `assign` with options among its operands, a piped roster, a closed output, other umasks, and a link
+  in the place of FOLDER or of its hidden copy.
+
+### Bugs
+**1. `assign` takes minutes on a small puzzle whose goal leaves some rows free.** This is the lesson
+`transpose`, asking for just its first column, with `--steps` near or above the most that any goal
+needs.
+
+    grep -v '^goal [xyz]' lessons/6-transpose.puzzle > column.puzzle
+    printf 'ann\nbob\ncy\n' > three.txt; seq -f 's%g' 30 > thirty.txt
+    shuffle assign column.puzzle thirty.txt hw8 --steps 8 --seed 1
+    shuffle assign column.puzzle three.txt hw9 --steps 9 --seed 1
+    shuffle assign column.puzzle three.txt hw10 --steps 10 --seed 1
+
+- Right: each ends in seconds. The puzzle has 16 bytes, 12 moves and only 43,680 possible goals. A
+  plain search in Python found the length of them all in 0.4 s: 82 need 8 moves, 3 need 9, and none
+  needs more. `show` finds one of the targets of 9 in 0.01 s.
+- Seen: the first succeeds after 156 s, though at `--steps 7` it takes 0.5 s. The second gives up
+  after 158 s, and the third after 110 s. They print nothing until then. Both failures suggest a
+  larger `--limit` as one cure, though no limit would give a puzzle of 10 steps.
+
+This may be the same trouble as the 47 s in the review above, but it needs no large set of moves.
+
+### For the owner to decide
+- **README.md's steps for a late student don't save that student's seed.** I followed them with
+  `transpose`, and Dee got seed 8. Then I added `eve` to the same list, with `--seed 9`. Dee got
+  seed 9, and her right answer became `unsolved`. No file in the homework's folder has the seeds, so
+  a list that wasn't saved can't be read back from there.
+- **A comment at the end of a row is read as bytes.** With `start x = a b c d  # input`,
+  `goal x = b c d a  # input` and `allow rotate x *`, `show` draws six lanes and says that the moves
+  can't reach the goal. Without the comments, the target is 1 move. README.md only shows comments on
+  lines of their own, but doesn't say that they have to be.
+- **A right answer can fail for how it was saved.** It's `invalid` in UTF-16, with a Latin-1 letter in
+  a comment, with a comment after a move, or as the whole `Answer: …` line that `play` prints. With
+  no-break spaces, the message refuses what looks just like an allowed move. With CR alone for line
+  endings and a comment first, it's `unsolved` in 0 moves, and nothing says why.
+- **A larger `--limit` is slow where README.md suggests one.** With every mask of three 16-byte rows,
+  `left * 1`, `zip * *` and a goal of five bytes, `show` takes 0.8 s by default and 56 s at
+  `--limit 1000000`. `--help` calls the default "up to a few million", and nothing shows how much
+  smaller it is for such a puzzle.
