@@ -444,6 +444,31 @@ test "with seeds or without, students get what generate gives, and keep it" (see
   })
 }
 
+fn seeds_in(folder: Str) -> Text { scenarios.read_file("{folder}/seeds.txt") else "" }
+
+test "a second late student doesn't change the first one's seed" with scenarios {
+  with_tool(() => {
+    first = "ann: seed 1\nbob: seed 2\ncy: seed 3\n"
+    expect assign_with("ann\nbob\ncy\n", "transpose", "hw --seed 1").stdout == first
+    expect seeds_in("hw") == "# --steps 3\n{first}"
+    expect assign_with("{seeds_in("hw")}dee\n", "transpose", "late --seed 8").stdout
+      == "{first}dee: seed 8\n"
+    expect assign_with("{seeds_in("late")}eve\n", "transpose", "later --seed 9").stdout
+      == "{first}dee: seed 8\neve: seed 9\n"
+  })
+}
+
+test "seeds.txt has the run's options, and then what it printed" with scenarios {
+  with_tool(() => {
+    options = "--steps 4 --limit 100000"
+    printed = CommandResult { stdout: "ann: seed 1\nbob: seed 2\ncy: seed 3\ndee: seed 8\n" }
+    mixed = "ann: seed 1\nbob: seed 2\ncy: seed 3\ndee\n"
+    expect assign_with(mixed, "transpose", "hw --seed 8 {options}") == printed
+    expect seeds_in("hw") == "# {options}\n{printed.stdout}"
+    expect run_command("assign transpose hw/seeds.txt hw2 --seed 50 {options}") == printed
+  })
+}
+
 test "an assign that fails says why, and leaves nothing" with scenarios {
   with_tool(() => {
     scenarios.write_file("class.txt", "ann\nbob\n")
