@@ -469,6 +469,43 @@ test "seeds.txt has the run's options, and then what it printed" with scenarios 
   })
 }
 
+// Sets a homework again from nothing but its folder, with these lines added to the roster.
+fn assign_from(folder: Str, added: Str, rest: Str) -> CommandResult {
+  saved = seeds_in(folder)
+  options = saved.cut('\n').0.trim_prefix("#")
+  assign_with(saved + added, "transpose", "{rest} {options}")
+}
+
+// Returns the name in the folder and the text of everything that's in it.
+fn contents_of(folder: Str) -> List<(Text, Text?)> {
+  all_names()
+    .filter_map(path => ("{try path.strip_prefix("{folder}/")}", scenarios.read_file(path)))
+}
+
+test "a folder is enough to set its homework again, however many students join" (seed: u64)
+    with scenarios {
+  set_time_limit(120s)
+  var rng = random.new(seed), options = ""
+  if rng.chance(0.7) { options.add(" --steps {rng.between(1, 3)}") }
+  if rng.chance(0.5) { options.add(" --limit {rng.between(200, 5000)}") }
+
+  // These are close together, so that a seed that was forgotten would go to someone else.
+  firsts = List.filled_by(4, _ => seed +% u64(rng.below(4)))
+  with_tool(() => {
+    var ran = assign_with("s0\n", "transpose", "hw0 --seed {firsts[0]} {options}")
+    for late in 1..=2 {
+      ran = assign_from("hw{late - 1}", "s{late}\n", "hw{late} --seed {firsts[late]}")
+      expect ran.exit_code == 0
+      for at in 0..late {
+        expect files_of("hw{late}", "s{at}") == files_of("hw{at}", "s{at}")
+      }
+    }
+
+    expect assign_from("hw2", "", "again --seed {firsts[3]}") == ran
+    expect contents_of("again") == contents_of("hw2")
+  })
+}
+
 test "an assign that fails says why, and leaves nothing" with scenarios {
   with_tool(() => {
     scenarios.write_file("class.txt", "ann\nbob\n")
