@@ -24,8 +24,8 @@
 9. `mark` agrees with `check` about every answer but a link, a pipe or a device, and nothing in one
    student's answer changes another's line or stops the marking.
 10. `assign` never changes or removes anything that was already there.
-11. What `assign` printed, given back as the roster with the same puzzle, steps and limit, gives the
-    same output and files, whatever `--seed` is.
+11. A folder's seeds.txt, or what `assign` printed, given back as the roster with the same puzzle
+    and the options on that file's first line, gives the same output and files, whatever `--seed` is.
 12. Adding, removing or reordering other lines never gives a student with a seed a different puzzle.
 13. `mark` never reads what an answer's link leads to.
 

@@ -138,20 +138,44 @@ to. The keys, the homework's folder and answers/ itself are yours, and may be li
 
 ### Students who join or leave
 A roster's line may also be `NAME: seed N`, just as `assign` prints it, and that student then gets
-that seed's puzzle. So save what `assign` printed, add or remove students anywhere in it, and use it
-as the roster for a new folder. Give the same puzzle, `--steps` and `--limit` as before.
+that seed's puzzle. Each folder's seeds.txt has what `assign` printed, below a comment with that
+run's `--steps`, and its `--limit` if it had one.
 
-    $ shuffle assign unzip class.txt week2 --seed 1 > week2.txt
-    $ echo dee >> week2.txt
-    $ shuffle assign unzip week2.txt week2-late --seed 8
+    $ cat week1/seeds.txt
+    # --steps 3
+    ann: seed 1
+    bob: seed 3
+    cy: seed 7
+
+Copy the latest folder's seeds.txt, add or remove students anywhere in the copy, and use it as the
+roster for a new folder. Give the same puzzle as before, and the options on that first line, since
+`assign` doesn't read them from there.
+
+    $ cp week1/seeds.txt late.txt
+    $ echo dee >> late.txt
+    $ shuffle assign unzip late.txt week1-b --steps 3 --seed 8
     ann: seed 1
     bob: seed 3
     cy: seed 7
     dee: seed 9
 
 Ann, Bob and Cy have the same keys and handouts as before. Move any answers that you already have
-to week2-late/answers/. Dee's seed is counted up from `--seed`, skipping everyone else's goal. In a
+to week1-b/answers/. Dee's seed is counted up from `--seed`, skipping everyone else's goal. In a
 large class, start above the roster's seeds, as here, or it may skip 200 in a row and give up.
+
+Now week1-b is the latest folder, and the only one with Dee's seed. So start from it for the next
+student.
+
+    $ cp week1-b/seeds.txt late.txt
+    $ echo eve >> late.txt
+    $ shuffle assign unzip late.txt week1-c --steps 3 --seed 10
+    ann: seed 1
+    bob: seed 3
+    cy: seed 7
+    dee: seed 9
+    eve: seed 11
+
+`mark` doesn't need seeds.txt. If an older folder has none, use what `assign` printed for it.
 
 If a seed in the roster gives no puzzle, one with a warning, or the same goal as another seed there,
 `assign` names the student, makes nothing and exits with 1.
@@ -241,8 +265,8 @@ src/proofs/ has the lemmas.
   that its goal requires the same places as the template's.
 - Which warnings `generate` gives when it gives any, and that they agree with `show`.
 - Reading a roster, which seeds `assign` finds and when it gives up, and that a handout has no
-  solution in it. That what it printed, given back as the roster, makes the same homework. That it
-  leaves nothing after a failed write, and that two runs can't mix their folders.
+  solution in it. That seeds.txt, given back as the roster with its options, makes the same
+  homework. That it leaves nothing after a failed write, and that two runs can't mix their folders.
 - Which files `mark` reads, that it reads them as `check` does, and the numbers and the text of its
   lines.
 - That one student's answer can't change another's line or stop the marking. A very large one can

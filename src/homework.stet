@@ -22,8 +22,14 @@ pub fn check_new(folder: Setting) {
   }
 }
 
-// Makes the folder and then calls `announce`. If either fails, no new folder is left.
-pub fn create(folder: Setting, assignments: [Assignment], announce: fn() fails io.Error) {
+// Makes the folder and then calls `announce`. If either fails, no new folder is left. `seeds` is
+// the roster that would make it again.
+pub fn create(
+  folder: Setting,
+  assignments: [Assignment],
+  seeds: Str,
+  announce: fn() fails io.Error,
+) {
   // It only removes a folder that it found missing, and never lets the save replace one.
   claim never uses files except [files.read, file_trees.save_tree_with, fill, io.remove_tree]
   claim before io.remove_tree(removed, _) { io.exists(removed) returned false }
@@ -38,7 +44,7 @@ pub fn create(folder: Setting, assignments: [Assignment], announce: fn() fails i
   options = system.TreeOptions { max_total_bytes: Size.largest(), mode: 0o666 }
   var is_filled = false
   file_trees.save_tree_with(path, options, tree => {
-    fill(edit tree, assignments)
+    fill(edit tree, assignments, seeds)
     is_filled = true
   }) catch failure {
     // Only this failure can come once the folder is in place. After others, it may be another
@@ -53,12 +59,13 @@ pub fn create(folder: Setting, assignments: [Assignment], announce: fn() fails i
   }
 }
 
-fn fill(edit tree: file_trees.TreeWriter, assignments: [Assignment]) {
+fn fill(edit tree: file_trees.TreeWriter, assignments: [Assignment], seeds: Str) {
   for each in assignments {
     tree.add_file("key/{each.student}{puzzle_ending}", add => add(each.key))
     tree.add_file("handouts/{each.student}{puzzle_ending}", add => add(each.handout))
   }
 
+  tree.add_file("seeds.txt", add => add(seeds))
   tree.add_folder("answers")
 }
 

@@ -229,7 +229,8 @@ fn set_homework(
   }
 
   listing = chosen.map(each => roster.seed_line(each.student, each.seed)).join("")
-  homework.create(folder.setting(), chosen, () => io.write_stdout(listing))
+  seeds = roster.options_line(wanted.steps, options.limit) + listing
+  homework.create(folder.setting(), chosen, seeds, () => io.write_stdout(listing))
   success
 }
 

@@ -257,7 +257,7 @@ test "assign writes each student's key and handout, and lists their seeds" with 
     expect scenarios.read_file("hw/handouts/Zed.9.puzzle") == key.cut_text("\nsolution ").0
 
     made = all_names().filter(name => name.contains("hw"))
-    expect made.size == 14 and made[..3] == ["hw", "hw/answers", "hw/handouts"]
+    expect made.size == 15 and made[..3] == ["hw", "hw/answers", "hw/handouts"]
   })
 }
 

@@ -28,6 +28,11 @@ pub fn parse(text: Str) -> List<Student> {
 // Returns the line that gives a student this seed.
 pub fn seed_line(name: Str, seed: u64) -> Text { "{name}{before_seed}{seed}\n" }
 
+// Returns a comment with the options that a roster's seeds have to be given again.
+pub fn options_line(steps: Int, limit: Int?) -> Text {
+  if limit is some(chosen) { "# --steps {steps} --limit {chosen}\n" } else { "# --steps {steps}\n" }
+}
+
 fn read_next(earlier: [Student], line: Str) -> Student {
   (name, after) = line.cut_text(before_seed)
   if name.has(':') {

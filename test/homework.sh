@@ -48,11 +48,11 @@ for name in $(sed 1d class.txt); do cp large/answers/s1.txt "large/answers/$name
 "$PROGRAM" mark large > out
 [ "$(grep -c ',unsolved,4,4,' out)" = 499 ]
 
-# What was printed makes the same homework again.
-"$PROGRAM" assign transpose printed again --steps 4 > out
+# What was printed is saved, and makes the same homework again.
+sed 1d large/seeds.txt | diff printed -
+"$PROGRAM" assign transpose large/seeds.txt again $(sed -n '1s/^#//p' large/seeds.txt) > out
 diff printed out
-diff -r large/key again/key
-diff -r large/handouts again/handouts
+diff -r -x answers large again
 
 # One student leaves, and one joins. From the first run's seed, 200 goals in a row are taken.
 { echo late; sed '$d' printed; } > edited
