@@ -1,13 +1,7 @@
 # Notes
 
 ## Open questions
-- Should a roster's seed be taken even if its puzzle has a warning, or the goal of another of the
-  roster's seeds? The owner asked that a student with a seed get what `generate` prints for it, but
-  either would break rule 8. So `assign` exits with 1, names the student or both, and makes nothing.
-  That can't happen to a list that `assign` printed, at the same puzzle, steps and limit.
-- Should seeds that repeat the goals of the roster's seeds count toward the 200 skipped in a row?
-  They do, like any other repeat. So if a class's seeds span 200 or more, adding a late student with
-  the first run's `--seed` fails, and `assign` says to try a `--seed` above the roster's.
+None.
 
 ## Rules that must always hold
 1. My answer passes when every required byte is in its place, and only then.
@@ -62,7 +56,7 @@
   though the target isn't "the best known".
 - A student with no seed never gets the goal of one who has a seed, even further down the roster.
 - A seed that repeats another student's goal counts toward the 200 skipped in a row, and starts
-  the count of 30 again.
+  the count of 30 again. One that's in the roster starts both counts again.
 - The roster's seeds are tried first, in order, and only the first that's refused is reported. If
   `assign` gives up later, their students count among those that it found puzzles for.
 - A tab around a roster's line counts as a space. Its comments needn't be UTF-8.

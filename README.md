@@ -160,8 +160,8 @@ roster for a new folder. Give the same puzzle as before, and the options on that
     dee: seed 9
 
 Ann, Bob and Cy have the same keys and handouts as before. Move any answers that you already have
-to week1-b/answers/. Dee's seed is counted up from `--seed`, skipping everyone else's goal. In a
-large class, start above the roster's seeds, as here, or it may skip 200 in a row and give up.
+to week1-b/answers/. Dee's seed is counted up from `--seed`, skipping everyone else's goal. A
+seed that's in the roster isn't one of the 200 skipped in a row, and they start again from none there.
 
 Now week1-b is the latest folder, and the only one with Dee's seed. So start from it for the next
 student.

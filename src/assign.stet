@@ -89,6 +89,12 @@ pub fn choose(
     invariant is_partly_set(chosen, students, template.puzzle)
     invariant every index, each in chosen { each is not none or students[index].seed is none }
 
+    // The goals didn't run out before a seed that the roster has, so the skips start again there.
+    if students.any(student => student.seed == seed) {
+      (seed, streak) = (seed +% 1, Streak {})
+      continue
+    }
+
     match attempt(template, chosen, steps, seed, limit) {
       :usable(made) => {
         chosen[at] = Assignment.new(students[at].name, seed, made)

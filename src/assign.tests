@@ -28,6 +28,23 @@ test "it gives up if the seeds give a repeated goal, a warning or no puzzle" {
   expect seeds_for(still, 1, 100, 1, 5) fails Shortage { found: 0, students: 1, cause: :unfit, .. }
 }
 
+// Returns the seed of a student who joins a class that has these seeds.
+fn late_seed(template: Str, seeds: [u64]) -> u64 {
+  class = seeds.map(seed => Student { name: "s{seed}", seed }) + [Student { name: "late" }]
+  choose(lesson(template), class, 3, 1, none)[seeds.size].seed
+}
+
+test "a late student is only refused if the goals run out, however far the class's seeds span" {
+  blend: List<u64> = [
+    1, 2, 4, 6, 7, 8, 9, 10, 16, 18, 19, 27, 28, 29, 36, 43, 53, 58, 66, 68, 72, 84, 85, 87, 107,
+    124, 125, 127, 137, 151, 158, 161, 168, 172, 187, 189, 190, 199, 213, 227, 257, 266, 308, 314,
+    335, 358, 370, 372, 389, 402, 403, 421, 426, 431, 443, 471, 486, 492, 500, 519,
+  ]
+
+  expect late_seed("blend", blend) == 521
+  expect late_seed("unzip", [1, 3, 7, 9, 11, 12, 24]) fails Shortage { found: 7, students: 8, .. }
+}
+
 // Returns how many of these runs of skips it takes to give up, and why it does.
 fn giving_up(runs: [(Size, Skip)]) -> (Int, Skip)? {
   var streak = Streak {}

@@ -270,13 +270,16 @@ fn plain_assignments(
   count: Size,
   first_seed: u64,
   options: Str,
-  kept_goals: [Text] = [],
+  kept: [(u64, Text)] = [],
 ) -> List<(u64, Text)> {
-  var found = List<(u64, Text)>(), goals = Set.of(kept_goals), skips = "", seed = first_seed
+  var found = List<(u64, Text)>(), skips = "", seed = first_seed
+  var goals = Set.of(kept.map(each => goal_in(each.1)))
   while found.size < count and skips.size < 200 and not skips.ends_with("u".repeat(30)) {
     made = run_command("generate template --seed {seed} {options}")
     goal = goal_in(made.stdout)
-    if made.exit_code != 0 or made.stderr != "" {
+    if kept.any(each => each.0 == seed) {
+      skips.clear()
+    } else if made.exit_code != 0 or made.stderr != "" {
       skips.add("u")
     } else if not goals.add(goal) {
       skips.add("r")
@@ -395,7 +398,7 @@ fn plain_mixed_assignments(seeds: [u64?], first_seed: u64, options: Str) -> List
     goals.push(goal_in(made.stdout))
   }
 
-  var others = plain_assignments(seeds.size - kept.size, first_seed, options, goals)
+  var others = plain_assignments(seeds.size - kept.size, first_seed, options, kept)
   if kept.size + others.size < seeds.size { return none }
   seeds.map(seed => if seed is none { others.remove(0) } else { kept.remove(0) })
 }

@@ -18,6 +18,18 @@ roster 29
 expect_seeds 28004 28005 28006 28008 28012 28034 28035 28039 28041 28044 28046 28052 28058 28067 \
   28084 28092 28099 28101 28142 28158 28192 28219 28269 28289 28304 28313 28348 28388 28588
 
+# The same goes for a late student, whose skips start again at each of the roster's seeds.
+{ sed '$d' out; echo s29; } > class.txt
+"$PROGRAM" assign blend class.txt hw-late --steps 2 --seed 28004 > /dev/null
+diff hw/seeds.txt hw-late/seeds.txt
+roster 36
+"$PROGRAM" assign blend class.txt most --steps 2 --seed 37694 > out
+echo late >> out
+code=0
+"$PROGRAM" assign blend out most-late --steps 2 --seed 37694 2> errors || code=$?
+[ "$code" = 1 ]
+grep "only 36 of 37 students. .* Try a --seed above the roster's seeds" errors
+
 printf 'ann\nbob\ncy\ndee' > class.txt
 "$PROGRAM" assign rotate class.txt odd --steps 4 --seed 18446744073709551614 --limit 100000 > out
 expect_seeds 18446744073709551614 18446744073709551615 1 4
@@ -54,12 +66,8 @@ sed 1d large/seeds.txt | diff printed -
 diff printed out
 diff -r -x answers large again
 
-# One student leaves, and one joins. From the first run's seed, 200 goals in a row are taken.
+# One student leaves, and one joins. From the first run's seed, over 200 goals in a row are taken.
 { echo late; sed '$d' printed; } > edited
-code=0
-"$PROGRAM" assign transpose edited joined --steps 4 --seed 1 2> errors || code=$?
-[ "$code" = 1 ]
-grep "only 499 of 500 students. .* Try a --seed above the roster's seeds" errors
-"$PROGRAM" assign transpose edited joined --steps 4 --seed 10000 > out
+"$PROGRAM" assign transpose edited joined --steps 4 --seed 1 > out
 [ "$(sed 1d out)" = "$(sed 1d edited)" ]
 diff -r -x late.puzzle -x s500.puzzle large/key joined/key
