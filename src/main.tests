@@ -804,6 +804,18 @@ test "answers are marked even if their folder can't be listed" with scenarios {
   })
 }
 
+test "mark says so if answers is a link to a folder that was renamed" with scenarios {
+  with_tool(() => {
+    scenarios.write_file("hw/key/ann.puzzle", ends)
+    scenarios.write_file("renamed/ann.txt", ends_answer)
+    make_link("../inbox", "hw/answers")
+    expect run_command("mark hw") == CommandResult {
+      stdout: "{header}ann,missing,,3,,4\n",
+      stderr: "shuffle: hw/answers: no such file or folder\n",
+    }
+  })
+}
+
 test "mark is refused, with the file's name, if there's no key or a bad one" with scenarios {
   (file, text, message) = each(
     ("handouts/ann.puzzle", ends, "\"hw/key\": no such file or folder"),
