@@ -136,6 +136,9 @@ fn read_answer(path: Path, puzzle: Puzzle) -> Submission {
 
 // Returns a message for each file among the answers that belongs to no student.
 pub fn strays(folder: Path, class: [Text]) -> List<Text> {
+  // A class never looks as if it handed nothing in because its answers couldn't be listed.
+  claim result.size == 1 or io.list_names returned _
+
   files = visible_names(answer_folder(folder)) catch error {
     return if error.reason is :missing { [] } else { [error.unquoted()] }
   }

@@ -816,6 +816,35 @@ test "mark says so if answers is a link to a folder that was renamed" with scena
   })
 }
 
+// What may be at the name of the answers' folder, or at the end of the links from there.
+type Inbox = folder | nothing | file | forbidden | endless_link
+
+test "mark has one line about answers just if it can't be listed" with scenarios {
+  (inbox, links) = (each(Inbox.all), each(0..3))
+  with_tool(() => {
+    scenarios.write_file("hw/key/ann.puzzle", ends)
+    if links > 0 { make_link("second", "hw/answers") }
+    if links > 1 { make_link("third", "hw/second") }
+
+    name = ["answers", "second", "third"][links]
+    last = "hw/{name}"
+    match inbox {
+      :folder | :forbidden => scenarios.write_file("{last}/ann.txt", ends_answer)
+      :nothing => {}
+      :file => scenarios.write_file(last, ends_answer)
+      :endless_link => make_link("answers", "hw/{name}")
+    }
+
+    if inbox is :forbidden {
+      scenarios.main_host().edit_disk(disk => { disk.denied = [last] })
+    }
+
+    ran = run_command("mark hw")
+    expect ran.exit_code == 0 and ran.stdout.starts_with("{header}ann,")
+    expect ran.stderr.count("shuffle: hw/answers: ") == if inbox is :folder { 0 } else { 1 }
+  })
+}
+
 test "mark is refused, with the file's name, if there's no key or a bad one" with scenarios {
   (file, text, message) = each(
     ("handouts/ann.puzzle", ends, "\"hw/key\": no such file or folder"),
