@@ -67,4 +67,3 @@ None.
 - A key or an answer that's a pipe or a device can't be read, and nor can a key that's a broken link
   or an answer that doesn't fit in memory. An answer that's a hard link is read like any other file.
 - Keys whose names differ only in case are different students'. `.puzzle` and `.txt` are lower case.
-- If `answers` is there but can't be listed, `mark` says so on standard error, and still marks.

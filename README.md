@@ -132,7 +132,8 @@ week1/key/, which has the solutions. Save what they hand in as week1/answers/NAM
 
 The class is whoever has a key/NAME.puzzle, and you may write those by hand. Standard error also
 names each file in answers/ that belongs to no student. `mark` never reads what an answer's link leads
-to. The keys, the homework's folder and answers/ itself are yours, and may be links.
+to. The keys, the homework's folder and answers/ itself are yours, and may be links. If answers/ can't
+be listed, as when it's a broken link or isn't there, `mark` says so in one line, and still marks.
 
 `mark` exits with 0 whatever the marks. Both commands exit with 2 for bad input or a failed write.
 

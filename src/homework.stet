@@ -134,15 +134,13 @@ fn read_answer(path: Path, puzzle: Puzzle) -> Submission {
   :answer(exercise.read_answer(puzzle, read_file(file)))
 }
 
-// Returns a message for each file among the answers that belongs to no student.
+// Returns a message for each file among the answers that belongs to no student, or one that says
+// why they can't be listed.
 pub fn strays(folder: Path, class: [Text]) -> List<Text> {
   // A class never looks as if it handed nothing in because its answers couldn't be listed.
   claim result.size == 1 or io.list_names returned _
 
-  files = visible_names(answer_folder(folder)) catch error {
-    return if error.reason is :missing { [] } else { [error.unquoted()] }
-  }
-
+  files = visible_names(answer_folder(folder)) catch error { return [error.unquoted()] }
   expected = Set<Text>.of(class.map(student => "{student}{answer_ending}"))
   files
     .filter(file => not expected.has(file))

@@ -735,8 +735,10 @@ fn last_count(drawn: Str) -> Text {
 test "an answer that isn't there is missing, and one that can't be read is invalid" with scenarios {
   with_tool(() => {
     for name in ["ann", "bob"] { scenarios.write_file("hw/key/{name}.puzzle", ends) }
-    expect run_command("mark hw")
-      == CommandResult { stdout: "{header}ann,missing,,3,,4\nbob,missing,,3,,4\n" }
+    expect run_command("mark hw") == CommandResult {
+      stdout: "{header}ann,missing,,3,,4\nbob,missing,,3,,4\n",
+      stderr: "shuffle: hw/answers: no such file or folder\n",
+    }
 
     scenarios.write_file("hw/answers/ann.txt/inside", "")
     scenarios.write_file("hw/answers/bob.txt", "")
