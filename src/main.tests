@@ -235,6 +235,47 @@ test "bad input is reported, and nothing is drawn" with scenarios {
   })
 }
 
+const scale = """
+  title Scale #2
+  note A # is a sharp.
+  start x = c c# d e  # input
+  goal x = c# d e c\t#output
+  define swap x: x = x1 x0 x3 x2 # pairs; x = x0
+  allow rotate x * # any count
+  allow swap x #
+  solution rotate x 1 # not; swap x
+  """
+
+test "a comment may follow anything in a puzzle but a title or a note" with scenarios {
+  with_tool(() => {
+    scenarios.write_file("scale", scale)
+    expect run_command("show scale") == CommandResult {
+      stdout: """
+        Scale #2
+        A # is a sharp.
+
+        Start
+             ┌────────────────┐  ┌ goal ──────────┐
+           x │ c   c#  d   e  │  │ c#  d   e   c  │
+             └────────────────┘  └────────────────┘
+              0 of 4 in place
+
+        Moves, where each * is your choice
+          rotate x *
+          swap x
+
+        What they do, counting lanes from 0 at the left
+          rotate x N: shift x left by N, wrapping around
+            rotate x 1 makes x = x1 x2 x3 x0
+          swap x makes x = x1 x0 x3 x2
+
+        Target: 1 move, the shortest possible.
+
+        """,
+    }
+  })
+}
+
 const class = "\u{feff}# Tuesday's class\r\neve\r\n  ann \r\n\r\nZed.9\r\ndee\r\nbob\r\n"
 
 // Returns every file and folder in the machine's working folder, hidden or not.
@@ -674,6 +715,21 @@ test "mark takes keys that were written by hand, at the limit that it's given" w
         d,unsolved,3,2,0,2
 
         """,
+    }
+  })
+}
+
+const commented = "start x = a b c d  # input\ngoal x = b c d a  # input\nallow rotate x *\n"
+
+test "mark reads past a comment after a row or a move" with scenarios {
+  with_tool(() => {
+    for name in ["ann", "bob", "cy"] { scenarios.write_file("hw/key/{name}.puzzle", commented) }
+    scenarios.write_file("hw/answers/ann.txt", "rotate x 1 # done; rotate x 1\n")
+    scenarios.write_file("hw/answers/bob.txt", "rotate x 2\t#halfway\r\nrotate x 3; # there\r\n")
+    scenarios.write_file("hw/answers/cy.txt", "rotate x 1# no space\n")
+    expect run_command("mark hw") == CommandResult {
+      stdout: "{header}ann,shortest,1,1,4,4\nbob,solved,2,1,4,4\ncy,invalid,,1,,4\n",
+      stderr: "shuffle: hw/answers/cy.txt: 'rotate x 1# no space' isn't one of this puzzle's moves\n",
     }
   })
 }
