@@ -1,3 +1,6 @@
+import random
+import ./helpers { random_answer, random_comment, random_mixed_exercise }
+
 const sample = """
   # Lines may come in any order.
   title Swap the halves
@@ -76,6 +79,42 @@ test "an answer may have any spacing, and only the puzzle's moves" {
   expect answer_text(puzzle, answer) == "left b 2; copy a b; left a 1"
   expect read_answer(puzzle, each("copy b a", "right a 1", "left a", "left a 3")) fails Mistake {
     ..,
+  }
+}
+
+test "comments never change a puzzle or an answer" (seed: u64) {
+  var rng = random.new(seed), exercise = random_mixed_exercise(edit rng)
+  answer = random_answer(edit rng, exercise.puzzle, rng.below(4))
+  exercise.puzzle.goal = exercise.puzzle.after(answer).map(label => some(label))
+  exercise.solution = answer
+  lines = exercise.file_text().lines().map(line => "{line}{random_comment(edit rng)}")
+  expect Exercise.parse(lines.join("\n")) == exercise
+
+  written = answer.map(step => {
+    comment = random_comment(edit rng)
+    ending: Text = [comment, ";{comment}", ";{comment.trim_start()}"][rng.below(3)]
+    "{exercise.puzzle.moves[step].name}{ending}\n"
+  })
+
+  expect read_answer(exercise.puzzle, written.join("")) == answer
+}
+
+test "a title or a note keeps all of its text" (seed: u64) {
+  var rng = random.new(seed)
+  text = "Scale{random_comment(edit rng).replace("\u{1b}", "")}."
+  exercise = Exercise.parse(sample.replace("Swap the halves", text).replace("Mind the gap.", text))
+  expect exercise.title == text and exercise.notes == [text]
+}
+
+test "a label may have a # anywhere but at its start" {
+  signs = ["#", "c", ";", "="]
+  label = "{signs[each(0..4)]}{signs[each(0..4)]}{signs[each(0..4)]}"
+  space = each("", " ")
+  text = "start x ={space}{label} a\ngoal x = a ?\nallow left x 1"
+  if label.starts_with("#") {
+    expect Exercise.parse(text) fails Mistake { .. }
+  } else {
+    expect Exercise.parse(text).puzzle.start == [label, "a"]
   }
 }
 

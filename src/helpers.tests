@@ -187,6 +187,14 @@ pub fn random_answer(edit rng: Rng, puzzle: Puzzle, length: Size) -> List<Size> 
   List.filled_by(length, _ => rng.below(puzzle.moves.size))
 }
 
+const comment_parts = [" ", "#", ";", "=", ":", "*", "b0", "rotate v0 1", "undo", "é", "\u{1b}"]
+
+// Returns a space and a comment, whose text would mean something or be refused outside it.
+pub fn random_comment(edit rng: Rng) -> Text {
+  text = List.filled_by(rng.below(6), _ => comment_parts[rng.below(comment_parts.size)]).join("")
+  "{[" ", "\t", "  "][rng.below(3)]}#{text}"
+}
+
 // Returns the length of a shortest answer, or none if there's no answer. It has no bound, works on
 // labels one arrangement at a time, and rules nothing out early.
 pub fn plain_distance(puzzle: Puzzle, from: [Text]) -> Int? {

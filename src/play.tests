@@ -1,5 +1,5 @@
 import random
-import ./helpers { random_answer, random_exercise }
+import ./helpers { random_answer, random_comment, random_exercise }
 import ./lessons
 
 fn lesson(name: Str) -> Exercise { lessons.find(name) else panic("no such lesson") }
@@ -43,6 +43,31 @@ test "nothing is taken back if the count isn't clear" {
   _ = game.say("left x 1; right x 1")
   line = "undo {each("-1", "0,1", "1,", "one", "moves", "1 lane", "1 move 1")}"
   expect game.say(line).contains("isn't one of this puzzle's moves") and game.answer.size == 2
+}
+
+test "a comment never changes what a line does" (seed: u64) {
+  var rng = random.new(seed)
+  shift = lesson("shift")
+  var plain = Game.new(shift, 1000, false), commented = Game.new(shift, 1000, false)
+  lines = [
+    "left x 1; right x 2",
+    "left x 1;",
+    "hint",
+    "undo",
+    "undo 2 moves",
+    "zip x x",
+    "left x 3",
+    "restart",
+    "moves",
+    "help",
+    "quit",
+  ]
+  for line in lines {
+    expect commented.respond("{line}{random_comment(edit rng)}") == plain.respond(line)
+    expect commented.answer == plain.answer
+  }
+
+  expect commented.say(random_comment(edit rng)) == ""
 }
 
 test "typing what each hint says wins the game" {
