@@ -27,6 +27,8 @@ None.
 - A score is a number of moves, and every move costs the same.
 - Only the arrangement after an answer's last move counts. `play` ends at the first line that leaves
   the puzzle solved.
+- In a list of moves, a `#` right after a semicolon begins a word, and so a comment. In a row, `a;#`
+  is one label.
 - A lesson's name wins over a file with that name, which can be given as ./NAME.
 - All rows of a puzzle have the same width. A count is from 1 to one less than that.
 - A move may read one row twice if an `allow` line names it twice, but may never write a row twice.

@@ -35,6 +35,10 @@ In place of a lesson's name, give a puzzle's file. `check` and `hint` also read 
 `--answer FILE`, or `--answer -` for standard input, one to a line or with semicolons between them.
 Labels are in color on a terminal, unless NO_COLOR is set.
 
+In an answer, a puzzle or a line that you type in `play`, a `#` that begins a word begins a comment.
+That runs to the end of its line, past any semicolons. So no label can begin with `#`, but `c#` is
+one. A puzzle's `title` and `note` lines keep all their text.
+
 The exit code is 0 for success, 1 if the puzzle wasn't solved or nothing was found, and 2 for bad
 input, such as a move that the puzzle doesn't allow.
 
@@ -46,7 +50,7 @@ Save this as reverse.puzzle. There are more in lessons/.
 
     # A period is a zero. In a goal, ? may be anything, and so may a row that has no goal line.
     start x = a b c d
-    start t = . . . .
+    start t = . . . .  # the spare row
     goal x = d c b a
 
     # x0 is the leftmost lane of x. Every lane is read before any is written.
@@ -97,7 +101,7 @@ your students then have to give it too.
 
 ## Homework
 List the class in a roster, one name to a line. It may have up to 500 names, blank lines, and
-comments that begin with `#`. A name is 1 to 40 ASCII letters, digits, `.`, `-` or `_`, and begins
+lines that begin with `#`. A name is 1 to 40 ASCII letters, digits, `.`, `-` or `_`, and begins
 with a letter or digit. No two may be the same, ignoring case.
 
     $ printf 'ann\nbob\ncy\n' > class.txt
@@ -274,7 +278,7 @@ src/proofs/ has the lemmas.
   still break this rule, as REVIEWS.md shows.
 - That `play` takes what a hint says to do, word for word.
 - Reading a puzzle's text, including what a `define` line means and that every move of an `allow`
-  line is there, and splitting an answer's text into moves.
+  line is there, and splitting an answer's text into moves and comments.
 - The pictures of the start and the goal, and the layout of all the drawings, with their arrows and
   colors.
 - The wording of hints and warnings, and the rest of the wording of targets and scores.

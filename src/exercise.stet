@@ -127,8 +127,9 @@ pub spec fn is_answer_in(puzzle: Puzzle, text: Str, answer: [Size]) -> Bool {
 fn move_names(text: Str) -> List<Text> {
   var names = List<Text>()
   for line in text.trim_prefix(byte_order_mark).lines() {
-    if is_ignored(line) { continue }
-    for written in line.split(';') {
+    bare = without_comment(line, between_moves)
+    if bare.is_blank() { continue }
+    for written in bare.split(';') {
       name = written.words().list().join(" ")
       if not name.is_empty() { names.push(name) }
     }
@@ -143,12 +144,27 @@ pub fn answer_text(puzzle: Puzzle, answer: [Size]) -> Text {
 
 const byte_order_mark = "\u{feff}"
 
-pub fn is_ignored(line: Str) -> Bool { line.is_blank() or line.trim_start().starts_with("#") }
+// A word ends at a space, and in a list of moves, also at a semicolon. A label may have one in it.
+const between_words = ascii_set_where(byte => byte.is_space())
+const between_moves = ascii_set_where(byte => byte.is_space() or byte == ';')
+
+// A # that begins a word begins a comment, which runs to the end of the line.
+pub fn without_comment(line: Str, separators: AsciiSet = between_words) -> Str {
+  from line
+
+  for at, byte in line.bytes {
+    if byte == '#' and (at == 0 or separators.has(line[at - 1])) { return line[..at] }
+  }
+
+  line
+}
 
 fn split_lines(text: Str) -> List<Line> {
   var lines = List<Line>()
-  for index, line in text.trim_prefix(byte_order_mark).lines() {
-    if is_ignored(line) { continue }
+  for index, whole in text.trim_prefix(byte_order_mark).lines() {
+    is_prose = Keyword.from_name(whole.words().first() else "") is :title | :note
+    line = if is_prose { whole } else { without_comment(whole) }
+    if line.is_blank() { continue }
     number = index + 1
 
     // A puzzle's text is printed on the terminals of the students who are given it.
@@ -187,6 +203,11 @@ fn read_start(lines: [Line]) -> (Grid, List<Text>) {
     if rows.has(name) { fail Mistake { message: "row {name} has a start already" } }
     if labels.has(anything) {
       fail Mistake { message: "only a goal can have a {anything}" }
+    }
+
+    // Only one that's right after the = can, since any other would have begun a comment.
+    if labels.any(label => label.starts_with("#")) {
+      fail Mistake { message: "a label can't begin with #" }
     }
 
     if rows.is_empty() { width = labels.size }

@@ -53,9 +53,11 @@ pub fn Game.farewell(self) -> Text {
 // Does what the line says, and returns the reply, or none if the student is leaving. A move always
 // names a row, so only one called undo could be mistaken for a request, and that name is reserved.
 pub fn Game.respond(edit self, line: Str) -> Text? {
-  words = line.words().list()
+  words = exercise.without_comment(line).words().list()
   match words {
-    [] | ["help"] => help
+    // A line that only has a comment gets an empty reply.
+    [] if line.trim().is_empty() => help
+    ["help"] => help
     ["quit"] => none
     ["moves"] => draw.move_guide(@exercise)
     ["hint"] => {

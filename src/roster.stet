@@ -1,5 +1,4 @@
 // The students in a class, as a teacher lists them.
-import ./exercise
 import ./operations { Mistake }
 
 const max_students = 500
@@ -13,7 +12,7 @@ pub data Student { name: Text, seed: u64? = none }
 pub fn parse(text: Str) -> List<Student> {
   var students = List<Student>()
   for index, line in text.lines() {
-    if exercise.is_ignored(line) { continue }
+    if line.is_blank() or line.trim_start().starts_with("#") { continue }
     student = read_next(students, line.trim()) catch mistake {
       fail Mistake { message: "line {index + 1}: {mistake.message}" }
     }
