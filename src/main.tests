@@ -812,6 +812,39 @@ test "an answer that isn't there is missing, and one that can't be read is inval
   })
 }
 
+test "an answer of more than 1,000,000 bytes is too large to mark, though check takes it"
+    with scenarios {
+  with_tool(() => {
+    for name in ["ann", "bob"] { scenarios.write_file("hw/key/{name}.puzzle", ends) }
+    scenarios.write_file("hw/answers/ann.txt", "{ends_answer} #".pad_end(1_000_001))
+    scenarios.write_file("hw/answers/bob.txt", "{ends_answer} #".pad_end(1_000_000))
+    expect run_command("mark hw") == CommandResult {
+      stdout: "{header}ann,invalid,,3,,4\nbob,shortest,3,3,4,4\n",
+      stderr: "shuffle: hw/answers/ann.txt: it's too large\n",
+    }
+
+    expect run_command("check ends -a hw/answers/ann.txt").exit_code == 0
+  })
+}
+
+test "a long wrong move is quoted in part, wherever it's written" with scenarios {
+  with_tool(() => {
+    move = "rotate x {"1234567890".repeat(9)}"
+    refusal = "'rotate x {"1234567890".repeat(7)}1...' isn't one of this puzzle's moves"
+    scenarios.write_file("hw/key/dee.puzzle", commented)
+    scenarios.write_file("hw/answers/dee.txt", "{move}\n")
+    expect run_command("mark hw") == CommandResult {
+      stdout: "{header}dee,invalid,,1,,4\n",
+      stderr: "shuffle: hw/answers/dee.txt: {refusal}\n",
+    }
+
+    expect ending("{each("check", "hint")} ends '{move}'") == (2, "shuffle: {refusal}")
+    expect run_command("play ends", input: move).stdout.contains("\n{refusal}. ")
+    scenarios.write_file("wrong", "{commented}solution {move}")
+    expect ending("show wrong") == (2, "shuffle: wrong: line 4: {refusal}")
+  })
+}
+
 fn make_link(target: Path, at: Path) {
   scenarios.main_host().run_function(() => {
     file_details.make_symlink(target, at) catch error { panic("{error}") }

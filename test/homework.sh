@@ -46,6 +46,21 @@ expect_lines out student,result,moves,target,placed,required \
   ann,invalid,,4,,8 bob,invalid,,4,,8 cy,invalid,,4,,8 dee,invalid,,4,,8
 [ "$(grep -c -e 'bob.txt: .* link' -e 'dee.txt: .* link' errors)" = 2 ]
 
+# An answer that nearly fills the memory, or is far too large for it, takes one short line. So does
+# the largest that's read, and the longest right one still passes.
+"$PROGRAM" assign unzip class.txt huge --seed 1 > /dev/null
+dd if=/dev/null of=huge/answers/ann.txt bs=1000000 seek=80 2> /dev/null
+dd if=/dev/null of=huge/answers/bob.txt bs=1000000 seek=40000 2> /dev/null
+dd if=/dev/null of=huge/answers/cy.txt bs=1000000 seek=1 2> /dev/null
+{ yes 'zip x y' | head -n 124996; sed -n 's/^solution //p' huge/key/dee.puzzle; } > huge/answers/dee.txt
+STET_MEMORY=500M "$PROGRAM" mark huge > out 2> errors
+rm huge/answers/*
+expect_lines out student,result,moves,target,placed,required \
+  ann,invalid,,3,,16 bob,invalid,,3,,16 cy,invalid,,3,,16 dee,solved,124999,3,16,16
+[ "$(grep -c 'too large' errors)" = 2 ]
+[ "$(wc -l < errors)" = 3 ]
+[ "$(wc -c < errors)" -lt 1000 ]
+
 # The largest class hands in its keys' solutions.
 roster 500
 "$PROGRAM" assign transpose class.txt large --steps 4 --seed 1 > printed
