@@ -107,6 +107,9 @@ pub fn read_answer(puzzle: Puzzle, text: Str) -> List<Size> {
 
   claim if succeeds { is_answer_in(puzzle, text, result) }
 
+  // However long the text is, a refusal is short: 80 characters of up to 4 bytes, and a sentence.
+  claim if fails Mistake(mistake) { mistake.message.size <= 360 }
+
   var answer = List<Size>()
   for name in move_names(text) {
     answer.push(puzzle.moves.find_where(move => move.name == name)

@@ -82,6 +82,18 @@ test "an answer may have any spacing, and only the puzzle's moves" {
   }
 }
 
+test "a wrong move is quoted whole up to 80 characters, however many bytes they take" (seed: u64) {
+  var rng = random.new(seed)
+  letters = List.filled_by(rng.between(78, 83), _ => ["a", "\u{0}", "é", "→", "𝄞"][rng.below(5)])
+  quoted = letters.first_items(80).join("") + if letters.size > 80 { "..." } else { "" }
+  _ = read_answer(Exercise.parse(sample).puzzle, "left a 1;  {letters.join("")} ") catch mistake {
+    expect mistake.message == "'{quoted}' isn't one of this puzzle's moves"
+    return
+  }
+
+  panic("it was accepted")
+}
+
 test "comments never change a puzzle or an answer" (seed: u64) {
   var rng = random.new(seed), exercise = random_mixed_exercise(edit rng)
   answer = random_answer(edit rng, exercise.puzzle, rng.below(4))

@@ -124,6 +124,10 @@ fn read_answer(path: Path, puzzle: Puzzle) -> Submission {
     }
   }
 
+  // However large the file is, it takes little memory.
+  claim before io.File.read_all(_, max_bytes) { max_bytes <= 1_000_000 }
+  claim before exercise.read_answer(_, text) { text.size <= 1_000_000 }
+
   found = file_details.metadata(path, follow: false) else return :missing
   if found.kind is :link { fail io.error(path, :link) }
 
