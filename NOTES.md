@@ -15,8 +15,9 @@ None.
 7. The same template, steps, limit and seed always give the same standard output and exit code.
 8. No answer passes two students' puzzles from one `assign`. Each handout needs exactly `--steps`
    moves, has that target and a first hint at the same limit, and is solved by its key's solution.
-9. `mark` agrees with `check` about every answer but a link, a pipe or a device, and nothing in one
-   student's answer changes another's line or stops the marking.
+9. `mark` agrees with `check` about every answer but a link, a pipe, a device or one of more than
+   1,000,000 bytes. Nothing in one student's answer, whatever its size, changes another's line or
+   stops the marking.
 10. `assign` never changes or removes anything that was already there.
 11. A folder's seeds.txt, or what `assign` printed, given back as the roster with the same puzzle
     and the options on that file's first line, gives the same output and files, whatever `--seed` is.
@@ -29,6 +30,8 @@ None.
   the puzzle solved.
 - In a list of moves, a `#` right after a semicolon begins a word, and so a comment. In a row, `a;#`
   is one label.
+- A wrong move's 80 characters are Unicode code points, counted with one space between its words.
+  A mistake in an `allow` or a `define` line is quoted whole.
 - A lesson's name wins over a file with that name, which can be given as ./NAME.
 - All rows of a puzzle have the same width. A count is from 1 to one less than that.
 - A move may read one row twice if an `allow` line names it twice, but may never write a row twice.

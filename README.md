@@ -40,7 +40,8 @@ That runs to the end of its line, past any semicolons. So no label can begin wit
 one. A puzzle's `title` and `note` lines keep all their text.
 
 The exit code is 0 for success, 1 if the puzzle wasn't solved or nothing was found, and 2 for bad
-input, such as a move that the puzzle doesn't allow.
+input, such as a move that the puzzle doesn't allow. A message quotes only the first 80 characters
+of a wrong move.
 
 ## For teachers
 Save this as reverse.puzzle. There are more in lessons/.
@@ -131,7 +132,7 @@ week1/key/, which has the solutions. Save what they hand in as week1/answers/NAM
 | `shortest` | passes, and `check` would call it "the shortest possible!" at the same `--limit` |
 | `solved` | passes, but isn't known to be the shortest |
 | `unsolved` | leaves only `placed` of the `required` bytes in place |
-| `invalid` | is a symbolic link or can't be read, or `check` would refuse it. Standard error says why |
+| `invalid` | is a symbolic link, has more than 1,000,000 bytes or can't be read, or `check` would refuse it. Standard error says why |
 | `missing` | isn't there |
 
 The class is whoever has a key/NAME.puzzle, and you may write those by hand. Standard error also
@@ -243,7 +244,8 @@ They assume that sharing work among the cores doesn't change its result.
   that was there when it looked. Saving the new folder is only tested. That step also removes the
   hidden, unfinished copy of it that a killed run may have left.
 - **Marking.** Once an answer has been read, it's judged `shortest` or `solved` exactly when it passes,
-  and `shortest` exactly when `check` would say so at the same limit.
+  and `shortest` exactly when `check` would say so at the same limit. `mark` stops reading an
+  answer once it's past 1,000,000 bytes, and only keeps a short part of a wrong move.
 
 The claims are beside the code. reach.stet has the terms that the search's are stated in, and
 src/proofs/ has the lemmas.
@@ -274,8 +276,7 @@ src/proofs/ has the lemmas.
   homework. That it leaves nothing after a failed write, and that two runs can't mix their folders.
 - Which files `mark` reads, that it reads them as `check` does, and the numbers and the text of its
   lines.
-- That one student's answer can't change another's line or stop the marking. A very large one can
-  still break this rule, as REVIEWS.md shows.
+- That one student's answer can't change another's line or stop the marking.
 - That `play` takes what a hint says to do, word for word.
 - Reading a puzzle's text, including what a `define` line means and that every move of an `allow`
   line is there, and splitting an answer's text into moves and comments.

@@ -113,10 +113,17 @@ pub fn read_answer(puzzle: Puzzle, text: Str) -> List<Size> {
   var answer = List<Size>()
   for name in move_names(text) {
     answer.push(puzzle.moves.find_where(move => move.name == name)
-      else fail Mistake { message: "'{name}' isn't one of this puzzle's moves" })
+      else fail Mistake { message: "'{shortened(name)}' isn't one of this puzzle's moves" })
   }
 
   answer
+}
+
+const max_quoted_chars = 80
+
+fn shortened(name: Str) -> Text {
+  start = name.first_chars(max_quoted_chars)
+  if start.size < name.size { "{start}..." } else { name }
 }
 
 // The answer has the puzzle's move for each name in the text, in order.

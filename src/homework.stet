@@ -13,6 +13,7 @@ import ./roster
 
 const puzzle_ending = ".puzzle"
 const answer_ending = ".txt"
+const max_answer_bytes = 1_000_000
 
 // Refuses a folder that's there already, or whose parent isn't.
 pub fn check_new(folder: Setting) {
@@ -95,7 +96,7 @@ pub fn read_key(folder: Path, student: Str) -> Exercise {
 pub fn read_submission(folder: Path, student: Str, puzzle: Puzzle) -> Submission {
   path = answer_path(folder, student)
 
-  // It's isolated so that a file that's too large for memory doesn't end the run.
+  // It's isolated so that running out of memory over one answer doesn't end the run.
   tasks.isolated(() => read_answer(path, puzzle)) catch failure {
     :invalid(match failure {
       Mistake(mistake) => in_file(path, mistake).message
@@ -113,7 +114,7 @@ fn read_answer(path: Path, puzzle: Puzzle) -> Submission {
     io.open,
     read_file,
   ]
-  claim before read_file(source) {
+  claim before read_file(source, _) {
     any file_details.metadata(own_path, follow) returned some(named) {
       own_path.bytes == path.bytes
         and not follow
@@ -135,7 +136,7 @@ fn read_answer(path: Path, puzzle: Puzzle) -> Submission {
   file = io.open(path)
   if not file_details.metadata_of(file).is_same_file(found) { fail file.error(:changed) }
 
-  :answer(exercise.read_answer(puzzle, read_file(file)))
+  :answer(exercise.read_answer(puzzle, read_file(file, max_answer_bytes)))
 }
 
 // Returns a message for each file among the answers that belongs to no student, or one that says
@@ -169,13 +170,13 @@ fn visible_names(folder: Path) -> List<Text> {
 }
 
 // A pipe or a device is refused, since it might never end.
-fn read_file(file: io.File) -> Text {
+fn read_file(file: io.File, max_bytes: Int = system.no_limit) -> Text {
   kind = file.stat().kind
   if kind is not :file {
     fail file.error(if kind is :folder { :is_folder } else { :not_file })
   }
 
-  file.read_all().into_text() else fail file.error(:not_utf8)
+  file.read_all(max_bytes).into_text() else fail file.error(:not_utf8)
 }
 
 fn in_file(path: Path, mistake: Mistake) -> Mistake {
