@@ -18,3 +18,21 @@ code=0
 "$PROGRAM" assign column class.txt ten --seed 1 --steps 10 2> errors || code=$?
 [ "$code" = 1 ]
 grep -F 'found puzzles for only 0 of 30 students' errors
+
+# A run is slowest when no goal needs its steps, since each seed then makes every walk that it may.
+# These vary the rows, which places are required, and whether the moves can lose or copy bytes.
+gives_up() {
+  printf '%s\n' "$@" > template
+  code=0
+  "$PROGRAM" assign template class.txt none --seed 1 --steps 12 2> errors || code=$?
+  [ "$code" = 1 ] || { echo "exit code $code for: $*"; exit 1; }
+  grep -F 'found puzzles for only 0 of 30 students' errors
+}
+
+square=$(grep '^start' column)
+pair=$(grep '^start [wx]' column)
+gives_up "$square" 'goal z = a3 b3 c3 d3' 'allow unzip * *'
+gives_up "$square" 'goal w = a0 ? ? ?' 'goal x = ? b0 ? ?' 'goal y = ? ? c0 ?' 'allow zip * *'
+gives_up "$square" 'goal w = a0 b0 c0 d0' 'allow ziplo * *' 'allow ziphi * *'
+gives_up "$pair" 'goal w = a0 a2 b0 b2' 'goal x = a1 a3 ? ?' 'allow zip * *' 'allow rotate * 1'
+gives_up "$pair" 'goal w = a0 a2 b0 b2' 'allow blend * * *' 'allow rotate * 1'
