@@ -13,6 +13,7 @@ None.
 6. If `generate` prints a puzzle with no warning, no answer is shorter than `--steps`, and at the
    same limit it has that target and a first hint even without its solution.
 7. The same template, steps, limit and seed always give the same standard output and exit code.
+   Rosters keep seeds, so a later version has to give each seed the same puzzle too, or none again.
 8. No answer passes two students' puzzles from one `assign`. Each handout needs exactly `--steps`
    moves, has that target and a first hint at the same limit, and is solved by its key's solution.
 9. `mark` agrees with `check` about every answer but a link, a pipe, a device or one of more than

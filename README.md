@@ -205,6 +205,11 @@ the limit is too close to the true count to tell, the arrangements are all kept,
 a second and 400 MB at the default limit. Finding a new puzzle's warnings costs as much as one
 `show` of it without its solution.
 
+With `--steps` near or above the most that any goal needs, one seed can take thousands of searches.
+If the bytes that goals ask for have up to about 130,000 arrangements, and the moves are few,
+`generate` and `assign` then chart them and look the answers up (atlas.stet). So a class of 30 takes
+seconds. In a larger puzzle, each seed can take several, and `assign` may try 30 before it gives up.
+
 ## What's proved, and what isn't
 The proofs are about what the program works out, for every puzzle and at every limit. Reading your
 options and files, and printing or saving the results, are only tested, except as listed below.
@@ -237,9 +242,10 @@ They assume that sharing work among the cores doesn't change its result.
   puzzles from the same run. Each has a solution that works, needs all of `--steps`, and at the same
   limit has that target without its solution. This relies on the check below that it reads back.
   That each student's key and handout hold the puzzle that was chosen is only tested.
-- **Seeds.** If `assign` succeeds, a student with a seed gets that seed's puzzle, whatever else the
-  roster has. It's the puzzle for this run's template, `--steps` and `--limit`. Nothing checks that
-  those are the ones that you used before.
+- **Seeds.** If `assign` succeeds, a student with a seed gets a puzzle that was generated from that
+  seed, with this run's template, `--steps` and `--limit`. Nothing checks that those are the ones
+  that you used before. A run's seeds share their charts, so it's only tested that the puzzle is the
+  same whatever else the roster has.
 - **Your files.** `mark` changes no file. `assign` never asks to replace a folder, or to remove one
   that was there when it looked. Saving the new folder is only tested. That step also removes the
   hidden, unfinished copy of it that a killed run may have left.
@@ -267,6 +273,8 @@ src/proofs/ has the lemmas.
   random puzzles, one of which prunes nothing (src/unpruned.tests), and on the built program at
   limits of up to a few million (test/deep.stet).
 - **Which of several shortest answers it gives** (ties.stet).
+- **That the charts give just what the search would** (atlas.stet), so that they change no seed's
+  puzzle. Nothing above about solutions, targets or warnings relies on them.
 - That no result depends on the number of cores (test/cores.sh).
 - That `generate` finds a puzzle for the lessons, that the search can't solve it in fewer steps, and
   that its goal requires the same places as the template's.

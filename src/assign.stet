@@ -1,4 +1,5 @@
 // Gives each student a puzzle of their own, from those that `generate` prints with no warning.
+import ./atlas { Atlas }
 import ./exercise { Exercise }
 import ./generate { Steps }
 import ./levels { Limit }
@@ -66,10 +67,12 @@ pub fn choose(
     is_variant(made.puzzle, template.puzzle) and is_fit(made, steps, limit)
   }
 
-  // It's the one that `generate` gives for its seed, whatever else is in the roster.
+  // It's generated from its own seed. That the shared atlas doesn't change it is only tested.
   claim before Assignment.new(_, own_seed, made) {
     is_generated(made, template, steps, own_seed, limit)
   }
+
+  var atlas = Atlas.new(template.puzzle, steps, limit_for(template.puzzle, limit))
 
   // Those with a seed go first, so that nobody above them in the roster takes their goal.
   var chosen = List<Assignment?>.filled(students.size, none)
@@ -78,7 +81,7 @@ pub fn choose(
     invariant every index in 0..at { chosen[index] is not none or students[index].seed is none }
 
     seed = student.seed else continue
-    match attempt(template, chosen, steps, seed, limit) {
+    match attempt(template, chosen, steps, seed, limit, edit atlas) {
       :usable(made) => chosen[at] = Assignment.new(student.name, seed, made)
       :flawed(flaw) => fail BadSeed { student: student.name, seed, flaw }
     }
@@ -95,7 +98,7 @@ pub fn choose(
       continue
     }
 
-    match attempt(template, chosen, steps, seed, limit) {
+    match attempt(template, chosen, steps, seed, limit, edit atlas) {
       :usable(made) => {
         chosen[at] = Assignment.new(students[at].name, seed, made)
         streak = Streak {}
@@ -123,7 +126,10 @@ fn attempt(
   steps: Steps,
   seed: u64,
   limit: Limit?,
+  edit atlas: Atlas,
 ) -> Attempt {
+  proved require atlas.is_for(template.puzzle, steps, limit_for(template.puzzle, limit))
+  claim atlas.is_for(template.puzzle, steps, limit_for(template.puzzle, limit))
   claim if succeeds and result is :usable(made) {
     is_variant(made.puzzle, template.puzzle)
       and is_fit(made, steps, limit)
@@ -131,7 +137,7 @@ fn attempt(
       and every other in chosen { other?.goal != made.puzzle.goal }
   }
 
-  text = generate.puzzle_file(template, steps, seed, limit_for(template.puzzle, limit))
+  text = generate.puzzle_file(template, steps, seed, limit_for(template.puzzle, limit), edit atlas)
     else return :flawed(:no_puzzle)
   made = Exercise.parse(text)
   if not is_variant(made.puzzle, template.puzzle) or made.solution?.size != steps {
@@ -184,7 +190,7 @@ spec fn is_partly_set(chosen: [Assignment?], students: [Student], template: Puzz
   }
 }
 
-// It was read from the text that `generate` prints for these arguments.
+// It was read from the text that was generated for these arguments, with any atlas.
 spec fn is_generated(
   made: Exercise,
   template: Exercise,
@@ -192,7 +198,7 @@ spec fn is_generated(
   seed: u64,
   limit: Limit?,
 ) -> Bool {
-  any generate.puzzle_file(own_template, own_steps, own_seed, own_limit) returned text {
+  any generate.puzzle_file(own_template, own_steps, own_seed, own_limit, _) returned text {
     identical(own_template, template)
       and own_steps == steps
       and own_seed == seed

@@ -2,6 +2,7 @@
 // leave as the goal. So the moves are a solution, and the search only has to look for a shorter
 // one.
 import random { Rng }
+import ./atlas { Atlas }
 import ./exercise { Exercise }
 import ./puzzle { Move, Puzzle, solves, zero }
 import ./levels { Limit }
@@ -27,8 +28,16 @@ const setup_work = 200
 
 // Returns the file of a puzzle whose solution has this many steps, and that the search can't solve
 // in fewer. Its goal requires the same places as the template's. Returns none if it didn't find
-// one.
-pub fn puzzle_file(template: Exercise, steps: Steps, seed: u64, limit: Limit) -> Text? {
+// one. The atlas only saves time, and may be shared with other seeds.
+pub fn puzzle_file(
+  template: Exercise,
+  steps: Steps,
+  seed: u64,
+  limit: Limit,
+  edit atlas: Atlas,
+) -> Text? {
+  proved require atlas.is_for(template.puzzle, steps, limit)
+  claim atlas.is_for(template.puzzle, steps, limit)
   claim if result is some(text) { has_working_solution(text) }
   claim (result is none) == not Generator.shortcut returned none
   claim if result is none { has_tried_enough(steps) }
@@ -52,7 +61,7 @@ pub fn puzzle_file(template: Exercise, steps: Steps, seed: u64, limit: Limit) ->
   }
 
   var generator = Generator.new(template.puzzle, seed, limit)
-  solution = try generator.find_solution(steps)
+  solution = try generator.find_solution(steps, edit atlas)
   text = Exercise {
     ..template,
     title: "Exercise {seed}",
@@ -123,8 +132,9 @@ fn Generator.new(puzzle: Puzzle, seed: u64, limit: Limit) -> Generator {
   }
 }
 
-fn Generator.find_solution(edit self, steps: Steps) -> List<Size>? {
-  proved require @work_left > 0
+fn Generator.find_solution(edit self, steps: Steps, edit atlas: Atlas) -> List<Size>? {
+  from constants
+  proved require @work_left > 0 and atlas.below == steps
   claim (result is none) == not Generator.shortcut returned none
   claim if result is none { has_tried_enough(steps) }
   claim if result is some(walk) { walk.size == steps and is_fresh(@puzzle.goal, @old_goal) }
@@ -140,10 +150,10 @@ fn Generator.find_solution(edit self, steps: Steps) -> List<Size>? {
       // A shortcut is shorter, so extending it always ends at just the steps that were asked for.
       invariant walk.size < steps
 
-      if not @has_work_left() { return none }
+      if not @has_work_left(edit atlas) { return none }
       @extend(edit walk, steps)
       if not is_fresh(@puzzle.goal, @old_goal) { break }
-      walk = @shortcut(walk) else return walk
+      walk = @shortcut(walk, edit atlas) else return walk
     }
   }
 
@@ -152,14 +162,15 @@ fn Generator.find_solution(edit self, steps: Steps) -> List<Size>? {
 
 // A search's work is the number of arrangements that a plain one would keep. That takes far longer
 // to count than the search did, so it's put off for as long as it can't matter.
-fn Generator.has_work_left(edit self) -> Bool {
+fn Generator.has_work_left(edit self, edit atlas: Atlas) -> Bool {
+  from constants
   claim if old @work_left > 0 { result }
   claim if not result { @work_left <= 0 and @uncounted.is_empty() }
 
   while @work_left <= 0 {
     query = @uncounted.pop() else return false
-    work = @searcher.kept(@puzzle.start, query.goal, query.below) + setup_work
-    @work_left += query.most_work - work
+    kept = atlas.find(query.goal)?.kept else @searcher.kept(@puzzle.start, query.goal, query.below)
+    @work_left += query.most_work - (kept + setup_work)
   }
 
   true
@@ -212,12 +223,19 @@ fn variety(goal: [Text?]) -> Int {
 
 // Returns a shorter way to the walk's goal, if it finds one. The first two ways of looking for one
 // are quick, and work on a walk that's too long for the search.
-fn Generator.shortcut(edit self, walk: [Size]) -> List<Size>? {
+fn Generator.shortcut(edit self, walk: [Size], edit atlas: Atlas) -> List<Size>? {
+  from constants
+  proved require atlas.below == walk.size
   claim if result is some(shorter) { shorter.size < walk.size }
   claim @puzzle == old @puzzle
 
   useful = without_idle_moves(@puzzle, without_loops(@puzzle, walk))
   if useful.size < walk.size { return useful }
+
+  if atlas.find(@puzzle.goal) is some(finding) {
+    @work_left -= finding.kept + setup_work
+    return finding.answer
+  }
 
   attempt = @searcher.attempt(@puzzle.start, @puzzle.goal, below: walk.size)
   most_work = attempt.most_kept + setup_work

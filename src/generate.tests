@@ -1,8 +1,15 @@
+import random
 import ./helpers { plain_distance }
 import ./lessons
 import ./plain
 
 fn lesson(name: Str) -> Exercise { lessons.find(name) else panic("no such lesson") }
+
+// Returns what a seed gives by the search alone.
+fn searched_file(template: Exercise, steps: Steps, seed: u64, limit: Limit) -> Text? {
+  var unused = Atlas.new(template.puzzle, steps, limit, wait: 1_000_000)
+  puzzle_file(template, steps, seed, limit, edit unused)
+}
 
 type Template = shift | blend | stereo | transpose
 
@@ -14,7 +21,7 @@ test "a generated puzzle is new, and needs just the steps that were asked for" (
   seed: u64,
 ) {
   template = lesson(name.name)
-  made = Exercise.parse(puzzle_file(template, steps, seed, 100_000) else panic("none was found"))
+  made = Exercise.parse(searched_file(template, steps, seed, 100_000) else panic("none was found"))
   solution = made.solution else panic("it has no solution")
   expect solution.size == steps and made.puzzle.passes(solution)
   expect plain_distance(made.puzzle, made.puzzle.start) == steps
@@ -26,8 +33,25 @@ test "a generated puzzle is new, and needs just the steps that were asked for" (
 }
 
 test "a puzzle that's too deep for the search still has a solution, with the teacher's moves" {
-  made = Exercise.parse(puzzle_file(lesson("rgb"), 30, 1, 10) else panic("none was found"))
+  made = Exercise.parse(searched_file(lesson("rgb"), 30, 1, 10) else panic("none was found"))
   expect made.solution is some(answer) and answer.size == 30 and made.puzzle.passes(answer)
+}
+
+test "a seed gives the same puzzle whenever the atlas takes over, and whatever came before" (
+  seed: u64,
+) {
+  set_time_limit(120s)
+  var rng = random.new(seed)
+  var template = lesson(["blend", "rotate", "stereo", "transpose"][rng.below(4)])
+  for edit wanted in template.puzzle.goal[rng.between(3, 4)..] { wanted = none }
+  steps = rng.between(2, 4)
+  limit = [10, 100, 1000][rng.below(3)]
+  var shared = Atlas.new(template.puzzle, steps, limit, wait: rng.below(4))
+  for each in 0..4 {
+    own = seed +% u64(each)
+    expect puzzle_file(template, steps, own, limit, edit shared)
+      == searched_file(template, steps, own, limit)
+  }
 }
 
 test "a move that no required byte passes through is idle" {
@@ -55,10 +79,11 @@ test "it has work left for just as long as if it had paid for each search at onc
   each_search = plain.shortest(puzzle, puzzle.start, 1000, below: 4).kept + setup_work
 
   var generator = Generator.new(puzzle, 1, 1000), searches = 0
+  var atlas = Atlas.new(puzzle, 4, 1000, wait: each(0, 3, 1000))
   generator.work_left = 10 * each_search + each(0, 1)
   expected = generator.work_left.ceil_div(each_search)
-  while generator.has_work_left() {
-    expect generator.shortcut(walk) is none
+  while generator.has_work_left(edit atlas) {
+    expect generator.shortcut(walk, edit atlas) is none
     searches += 1
   }
 

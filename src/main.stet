@@ -3,6 +3,7 @@ import cli
 import io
 import system
 import ./assign
+import ./atlas { Atlas }
 import ./draw { Painter }
 import ./exercise { Exercise }
 import ./generate
@@ -190,7 +191,9 @@ fn print_new_puzzle(template: Exercise, wanted: Generating, options: Options) ->
   claim before io.print_error(_) { io.write_stdout returned _ }
 
   seed = wanted.choose_seed()
-  text = generate.puzzle_file(template, wanted.steps, seed, options.limit_for(template)) else {
+  limit = options.limit_for(template)
+  var atlas = Atlas.new(template.puzzle, wanted.steps, limit)
+  text = generate.puzzle_file(template, wanted.steps, seed, limit, edit atlas) else {
     length = wording.moves(wanted.steps)
     return io.report(
       not_found,
