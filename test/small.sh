@@ -1,9 +1,10 @@
 #!/bin/sh
 # The built program, $PROGRAM, has to set homework on a small puzzle in seconds, even with --steps
-# near or above the most that any goal needs. Each run has a minute of one core, and needs about 6 s.
+# near or above the most that any goal needs. Each run has two minutes of one core. It needs about
+# 20 s in the tests' build, and 7 s in a release. slow/small.sh tries other puzzles.
 set -eu
 export STET_CORES=1
-ulimit -t 60
+ulimit -t 120
 
 expect_seeds() { [ "$(sed 's/.*: seed //' out | tr '\n' ' ')" = "$* " ]; }
 
@@ -18,21 +19,3 @@ code=0
 "$PROGRAM" assign column class.txt ten --seed 1 --steps 10 2> errors || code=$?
 [ "$code" = 1 ]
 grep -F 'found puzzles for only 0 of 30 students' errors
-
-# A run is slowest when no goal needs its steps, since each seed then makes every walk that it may.
-# These vary the rows, which places are required, and whether the moves can lose or copy bytes.
-gives_up() {
-  printf '%s\n' "$@" > template
-  code=0
-  "$PROGRAM" assign template class.txt none --seed 1 --steps 12 2> errors || code=$?
-  [ "$code" = 1 ] || { echo "exit code $code for: $*"; exit 1; }
-  grep -F 'found puzzles for only 0 of 30 students' errors
-}
-
-square=$(grep '^start' column)
-pair=$(grep '^start [wx]' column)
-gives_up "$square" 'goal z = a3 b3 c3 d3' 'allow unzip * *'
-gives_up "$square" 'goal w = a0 ? ? ?' 'goal x = ? b0 ? ?' 'goal y = ? ? c0 ?' 'allow zip * *'
-gives_up "$square" 'goal w = a0 b0 c0 d0' 'allow ziplo * *' 'allow ziphi * *'
-gives_up "$pair" 'goal w = a0 a2 b0 b2' 'goal x = a1 a3 ? ?' 'allow zip * *' 'allow rotate * 1'
-gives_up "$pair" 'goal w = a0 a2 b0 b2' 'allow blend * * *' 'allow rotate * 1'
