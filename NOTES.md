@@ -21,7 +21,7 @@ None.
    stops the marking.
 10. `assign` never changes or removes anything that was already there.
 11. A folder's seeds.txt, or what `assign` printed, given back as the roster with the same puzzle
-    and the options on that file's first line, gives the same output and files, whatever `--seed` is.
+    and the options on that file's first line, gives the same output and files at any `--seed`.
 12. Adding, removing or reordering other lines never gives a student with a seed a different puzzle.
 13. `mark` never reads what an answer's link leads to.
 

@@ -137,8 +137,10 @@ week1/key/, which has the solutions. Save what they hand in as week1/answers/NAM
 
 The class is whoever has a key/NAME.puzzle, and you may write those by hand. Standard error also
 names each file in answers/ that belongs to no student. `mark` never reads what an answer's link leads
-to. The keys, the homework's folder and answers/ itself are yours, and may be links. If answers/ can't
-be listed, as when it's a broken link or isn't there, `mark` says so in one line, and still marks.
+to. The keys, the homework's folder and answers/ itself are yours, and may be links. If answers/
+can't be listed, even as a broken link or because it isn't there, `mark` says so and still marks.
+
+A link, or an answer of more than 1,000,000 bytes, is `invalid` even if `check` would pass it.
 
 `mark` exits with 0 whatever the marks. Both commands exit with 2 for bad input or a failed write.
 
@@ -166,8 +168,8 @@ roster for a new folder. Give the same puzzle as before, and the options on that
     dee: seed 9
 
 Ann, Bob and Cy have the same keys and handouts as before. Move any answers that you already have
-to week1-b/answers/. Dee's seed is counted up from `--seed`, skipping everyone else's goal. A
-seed that's in the roster isn't one of the 200 skipped in a row, and they start again from none there.
+to week1-b/answers/. Dee's seed is counted up from `--seed`, skipping everyone else's goal.
+A seed that's in the roster isn't one of the 200 skipped in a row, which start again from none there.
 
 Now week1-b is the latest folder, and the only one with Dee's seed. So start from it for the next
 student.
