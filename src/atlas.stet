@@ -5,12 +5,13 @@
 // packed arrangements. So each of those gets a number, and has its moves made once. A plain search
 // on the numbers then charts the way to all of a start's goals together.
 //
-// It has to find just what the search would, or a seed would give a different puzzle.
+// It has to find just what `Search.find_and_count` would, or a seed would give a different puzzle.
 import ./batch
 import ./levels { Limit }
 import ./moves { tracked_places }
 import ./packed { Packed }
 import ./puzzle { Puzzle }
+import ./search { Finding }
 
 // Until there have been this many searches, few of them share a start, and charts wouldn't pay.
 const default_wait = 1000
@@ -18,9 +19,6 @@ const default_wait = 1000
 // It gives up on a puzzle with more arrangements than this, or whose moves would make more bytes.
 const max_arrangements = 1 << 17
 const max_bytes_made = 1 << 26
-
-// What `Search.attempt` and `Search.kept` give for a goal.
-pub data Finding { answer: List<Size>?, kept: Size }
 
 // The findings from one start. `beyond` is for the goals that it has no answer to.
 data Chart { by_goal: Map<u32, Finding>, beyond: Finding }
@@ -99,7 +97,9 @@ fn Atlas.chart_from(edit self, start: u32) -> Chart {
   var is_visited = List.filled(max_arrangements, false)
   var by_goal = Map<u32, Finding>(), level_start: Size = 0, kept: Size = 1
   is_visited[start] = true
-  if @nodes[start].goal is some(goal) { by_goal[goal] = Finding { answer: some([]), kept } }
+  if @nodes[start].goal is some(goal) {
+    by_goal[goal] = Finding { answer: some([]), kept, is_counted: true }
+  }
 
   for length in 1..@below {
     if kept > @limit { break }
@@ -119,7 +119,7 @@ fn Atlas.chart_from(edit self, start: u32) -> Chart {
           is_visited[node] = true
           visits.push(Visit { node, parent, move: u32(move) })
           if @nodes[node].goal is some(goal) and not by_goal.has(goal) {
-            by_goal[goal] = Finding { answer: way_to_last(visits), kept }
+            by_goal[goal] = Finding { answer: way_to_last(visits), kept, is_counted: true }
           }
         }
 
@@ -128,7 +128,7 @@ fn Atlas.chart_from(edit self, start: u32) -> Chart {
     }
   }
 
-  Chart { by_goal, beyond: Finding { answer: none, kept } }
+  Chart { by_goal, beyond: Finding { answer: none, kept, is_counted: true } }
 }
 
 fn way_to_last(visits: [Visit]) -> List<Size> {

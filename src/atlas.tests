@@ -28,8 +28,8 @@ test "for one goal after another, it finds just what the search does" (seed: u64
   for _ in 0..8 {
     goal = random_goal(edit rng, puzzle, below)
     finding = atlas.find(goal) else return
-    expect finding.answer == searcher.attempt(puzzle.start, goal, below).answer
-    expect finding.kept == searcher.kept(puzzle.start, goal, below)
+    expect finding.answer == searcher.find(puzzle.start, goal, below).answer
+    expect finding == searcher.find_and_count(puzzle.start, goal, below)
   }
 }
 
@@ -50,8 +50,7 @@ test "it agrees with the search on levels of many batches, even where they pass 
   var atlas = Atlas.new(puzzle, 8, limit, wait: 0), searcher = Search.new(puzzle, limit)
   for _ in 0..6 {
     goal = random_goal(edit rng, puzzle, 20)
-    answer = searcher.attempt(puzzle.start, goal, 8).answer
-    expect atlas.find(goal) == Finding { answer, kept: searcher.kept(puzzle.start, goal, 8) }
+    expect atlas.find(goal) == searcher.find_and_count(puzzle.start, goal, 8)
   }
 }
 

@@ -6,7 +6,7 @@ import ./atlas { Atlas }
 import ./exercise { Exercise }
 import ./puzzle { Move, Puzzle, solves, zero }
 import ./levels { Limit }
-import ./search { Search }
+import ./search { Finding, Search }
 
 pub const max_steps = 100
 pub type Steps = Int where 1 <= it <= max_steps
@@ -86,8 +86,8 @@ fn has_working_solution(text: Str) -> Bool {
   written.solution is some(answer) and written.puzzle.passes(answer)
 }
 
-// A search for fewer than `below` moves to a goal, and the most work that it can count as.
-data Query { goal: List<Text?>, below: Size, most_work: Int }
+// A search for a shortcut to a goal, and the most work that it can count as.
+data Query { goal: List<Text?>, most_work: Int }
 
 // `puzzle` has the goal of the latest walk. `work_left` has the most taken off for each `uncounted`
 // search.
@@ -169,8 +169,8 @@ fn Generator.has_work_left(edit self, edit atlas: Atlas) -> Bool {
 
   while @work_left <= 0 {
     query = @uncounted.pop() else return false
-    kept = atlas.find(query.goal)?.kept else @searcher.kept(@puzzle.start, query.goal, query.below)
-    @work_left += query.most_work - (kept + setup_work)
+    finding = @find(query.goal, edit atlas, must_count: true)
+    @work_left += query.most_work - (finding.kept + setup_work)
   }
 
   true
@@ -232,16 +232,27 @@ fn Generator.shortcut(edit self, walk: [Size], edit atlas: Atlas) -> List<Size>?
   useful = without_idle_moves(@puzzle, without_loops(@puzzle, walk))
   if useful.size < walk.size { return useful }
 
-  if atlas.find(@puzzle.goal) is some(finding) {
-    @work_left -= finding.kept + setup_work
-    return finding.answer
+  finding = @find(@puzzle.goal, edit atlas, must_count: false)
+  work = finding.kept + setup_work
+  if not finding.is_counted {
+    @uncounted.push(Query { goal: @puzzle.goal, most_work: work })
   }
 
-  attempt = @searcher.attempt(@puzzle.start, @puzzle.goal, below: walk.size)
-  most_work = attempt.most_kept + setup_work
-  @uncounted.push(Query { goal: @puzzle.goal, below: walk.size, most_work })
-  @work_left -= most_work
-  attempt.answer
+  @work_left -= work
+  finding.answer
+}
+
+// Looks for a shortcut to a goal, in the atlas or else by a search.
+fn Generator.find(edit self, goal: [Text?], edit atlas: Atlas, must_count: Bool) -> Finding {
+  from constants
+  claim if result.answer is some(answer) { answer.size < atlas.below }
+
+  if atlas.find(goal) is some(finding) { return finding }
+  if must_count {
+    @searcher.find_and_count(@puzzle.start, goal, atlas.below)
+  } else {
+    @searcher.find(@puzzle.start, goal, atlas.below)
+  }
 }
 
 // Leaves out each run of moves that comes back to the arrangement that it began with.

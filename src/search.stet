@@ -138,17 +138,28 @@ pub fn Search.shortest(edit self, from: [Text], goal: [Text?], below: Size? = no
   outcome
 }
 
-// The answer that `shortest` finds, and a number that `kept` is no more than.
-pub data Attempt { answer: List<Size>?, most_kept: Int }
+// `answer` is the one that `shortest` finds. `kept` is how many arrangements the same search keeps
+// if it only goes forward, and stops as soon as it has an answer. It has no use for those of the
+// last length that it tries. Unless `is_counted`, `kept` may be more than that, but is never less.
+pub data Finding { answer: List<Size>?, kept: Int, is_counted: Bool }
 
 // This saves working out where the limit is if there's no answer.
-pub fn Search.attempt(edit self, from: [Text], goal: [Text?], below: Size) -> Attempt {
+pub fn Search.find(edit self, from: [Text], goal: [Text?], below: Size) -> Finding {
   claim if result.answer is some(answer) { answer.size < below }
 
   outcome = @explore(from, goal, below, far_overflow)
   answer: List<Size>? = if outcome is :found(found) { found } else { none }
   last_level = min(max(below - 2, 0), answer?.size else below)
-  Attempt { answer, most_kept: @levels.at_most(last_level, @limit + batch.capacity, @moves) }
+  kept = @levels.at_most(last_level, @limit + batch.capacity, @moves)
+  Finding { answer, kept, is_counted: false }
+}
+
+// Counting can take far longer than finding.
+pub fn Search.find_and_count(edit self, from: [Text], goal: [Text?], below: Size) -> Finding {
+  claim if result.answer is some(answer) { answer.size < below }
+
+  answer = @find(from, goal, below).answer
+  Finding { answer, kept: @count_kept(answer?.size, below), is_counted: true }
 }
 
 // This is `shortest`, except that it may go past the limit before it stops with no answer. It only
@@ -284,13 +295,12 @@ fn Search.first_answer(edit self, patterns: Patterns, length: Size) -> List<Size
   @levels.answer(hit.parent, [hit.move], @moves)
 }
 
-// Returns how many arrangements the same search keeps if it only goes forward, and stops as soon as
-// it has an answer. It has no use for those of the last length that it tries.
-pub fn Search.kept(edit self, from: [Text], goal: [Text?], below: Size) -> Size {
+// Counts for the latest search, which found an answer of this length or none.
+fn Search.count_kept(edit self, found: Size?, below: Size) -> Size {
   last_level = max(below - 2, 0)
-  if @attempt(from, goal, below).answer is some(answer) and answer.size <= last_level {
-    if answer.is_empty() { return 1 }
-    level = answer.size - 1
+  if found is some(length) and length <= last_level {
+    if length == 0 { return 1 }
+    level = length - 1
     wanted = Goal.new(@problem.goal)
     hit = @levels.first_hit(level, @levels.start_of(level), wanted, @moves)
     return @levels.size_before(hit, @moves)

@@ -90,10 +90,11 @@ test "one search after another gives the same report as the plain bounded search
       below = rng.below(9)
       bounded = plain.shortest(puzzle, from, limit, below)
       expect searcher.shortest(from, puzzle.goal, below) == bounded.outcome
-      attempt = searcher.attempt(from, puzzle.goal, below)
-      expect attempt.answer == if bounded.outcome is :found(answer) { answer } else { none }
-      expect attempt.most_kept >= bounded.kept
-      expect searcher.kept(from, puzzle.goal, below) == bounded.kept
+      finding = searcher.find(from, puzzle.goal, below)
+      expect finding.answer == if bounded.outcome is :found(answer) { answer } else { none }
+      expect finding.kept >= bounded.kept
+      expect searcher.find_and_count(from, puzzle.goal, below)
+        == Finding { answer: finding.answer, kept: bounded.kept, is_counted: true }
     }
 
     if rng.chance(0.5) { set_random_goal(edit rng, edit puzzle) }
@@ -149,7 +150,7 @@ test "levels of many batches are searched to their ends" {
   :found(answer) =
     searcher.shortest(puzzle.start, puzzle.goal) else panic("every order can be reached")
   expect puzzle.passes(answer) and answer.size == plain_distance(puzzle, puzzle.start)
-  expect searcher.kept(puzzle.start, puzzle.goal, 100) > 20 * batch.capacity
+  expect searcher.find_and_count(puzzle.start, puzzle.goal, 100).kept > 20 * batch.capacity
 }
 
 test "it stops at its bounds, and says how far it got" {
