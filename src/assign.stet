@@ -1,7 +1,6 @@
 // Gives each student a puzzle of their own, from those that `generate` prints with no warning.
-import ./atlas { Atlas }
 import ./exercise { Exercise }
-import ./generate { Steps }
+import ./generate { Generator, Steps }
 import ./levels { Limit }
 import ./puzzle { Puzzle, is_shortest_answer, solves }
 import ./roster { Student }
@@ -72,7 +71,7 @@ pub fn choose(
     is_generated(made, template, steps, own_seed, limit)
   }
 
-  var atlas = Atlas.new(template.puzzle, steps, limit_for(template.puzzle, limit))
+  var generator = Generator.new(template, steps, limit)
 
   // Those with a seed go first, so that nobody above them in the roster takes their goal.
   var chosen = List<Assignment?>.filled(students.size, none)
@@ -81,7 +80,7 @@ pub fn choose(
     invariant every index in 0..at { chosen[index] is not none or students[index].seed is none }
 
     seed = student.seed else continue
-    match attempt(template, chosen, steps, seed, limit, edit atlas) {
+    match attempt(edit generator, seed, chosen) {
       :usable(made) => chosen[at] = Assignment.new(student.name, seed, made)
       :flawed(flaw) => fail BadSeed { student: student.name, seed, flaw }
     }
@@ -98,7 +97,7 @@ pub fn choose(
       continue
     }
 
-    match attempt(template, chosen, steps, seed, limit, edit atlas) {
+    match attempt(edit generator, seed, chosen) {
       :usable(made) => {
         chosen[at] = Assignment.new(students[at].name, seed, made)
         streak = Streak {}
@@ -120,27 +119,19 @@ fn Flaw.skip(self) -> Skip {
   if self is :same_goal(_) { :repeated } else { :unfit }
 }
 
-fn attempt(
-  template: Exercise,
-  chosen: [Assignment?],
-  steps: Steps,
-  seed: u64,
-  limit: Limit?,
-  edit atlas: Atlas,
-) -> Attempt {
-  proved require atlas.is_for(template.puzzle, steps, limit_for(template.puzzle, limit))
-  claim atlas.is_for(template.puzzle, steps, limit_for(template.puzzle, limit))
+fn attempt(edit generator: Generator, seed: u64, chosen: [Assignment?]) -> Attempt {
+  claim generator.is_for(old generator.template, old generator.steps, old generator.limit)
   claim if succeeds and result is :usable(made) {
-    is_variant(made.puzzle, template.puzzle)
-      and is_fit(made, steps, limit)
-      and is_generated(made, template, steps, seed, limit)
+    is_variant(made.puzzle, generator.template.puzzle)
+      and is_fit(made, generator.steps, generator.limit)
+      and is_generated(made, generator.template, generator.steps, seed, generator.limit)
       and every other in chosen { other?.goal != made.puzzle.goal }
   }
 
-  text = generate.puzzle_file(template, steps, seed, limit_for(template.puzzle, limit), edit atlas)
-    else return :flawed(:no_puzzle)
+  text = generator.puzzle_file(seed) else return :flawed(:no_puzzle)
   made = Exercise.parse(text)
-  if not is_variant(made.puzzle, template.puzzle) or made.solution?.size != steps {
+  if not is_variant(made.puzzle, generator.template.puzzle)
+      or made.solution?.size != generator.steps {
     panic("a generated puzzle doesn't read back as it was made")
   }
 
@@ -151,7 +142,7 @@ fn attempt(
     }
   }
 
-  warnings = warning.find(made, steps, limit_for(made.puzzle, limit))
+  warnings = warning.find(made, generator.steps, limit_for(made.puzzle, generator.limit))
   if warnings.is_empty() { :usable(made) } else { :flawed(:has_warning) }
 }
 
@@ -198,11 +189,9 @@ spec fn is_generated(
   seed: u64,
   limit: Limit?,
 ) -> Bool {
-  any generate.puzzle_file(own_template, own_steps, own_seed, own_limit, _) returned text {
-    identical(own_template, template)
-      and own_steps == steps
+  any Generator.puzzle_file(generator, own_seed) returned text {
+    generator.is_for(template, steps, limit)
       and own_seed == seed
-      and own_limit == limit_for(template.puzzle, limit)
       and any Exercise.parse(source) returned parsed { text == source and identical(parsed, made) }
   }
 }

@@ -66,10 +66,10 @@ test "on any template, a key and a handout are the generated text, retitled" (se
   set_time_limit(120s)
   var rng = random.new(seed)
   template = random_mixed_exercise(edit rng)
-  var atlas = Atlas.new(template.puzzle, 2, 200)
-  :usable(made) = attempt(template, [], 2, seed, 200, edit atlas) else return
+  var generator = Generator.new(template, 2, 200)
+  :usable(made) = attempt(edit generator, seed, []) else return
 
-  text = generate.puzzle_file(template, 2, seed, 200, edit atlas) else panic("the seed was usable")
+  text = generator.puzzle_file(seed) else panic("the seed was usable")
   assignment = Assignment.new("ann", seed, made)
   expect assignment.key == text.replace("Exercise {seed}", "Homework for ann")
   expect assignment.handout == assignment.key.cut_text("\nsolution ").0

@@ -13,9 +13,6 @@ import ./packed { Packed }
 import ./puzzle { Puzzle }
 import ./search { Finding }
 
-// Until there have been this many searches, few of them share a start, and charts wouldn't pay.
-const default_wait = 1000
-
 // It gives up on a puzzle with more arrangements than this, or whose moves would make more bytes.
 const max_arrangements = 1 << 17
 const max_bytes_made = 1 << 26
@@ -39,8 +36,6 @@ pub type Atlas {
   pub readonly puzzle: read Puzzle,
   pub readonly below: Size,
   pub readonly limit: Limit,
-  wait: Size,
-  is_too_large: Bool = false,
   rows: Map<Row, u32> = Map(),
   goals: Map<Row, u32> = Map(),
   nodes: List<Node> = [],
@@ -49,31 +44,19 @@ pub type Atlas {
   children: List<u32> = [],
   charts: Map<u32, Chart> = Map(),
 }
-  claim every method { @is_for(old @puzzle, old @below, old @limit) }
+  claim every method {
+    @puzzle == old @puzzle and @below == old @below and @limit == old @limit
+  }
 
-pub spec fn Atlas.is_for(self, puzzle: Puzzle, below: Int, limit: Int) -> Bool {
-  @puzzle == puzzle and @below == below and @limit == limit
+pub fn Atlas.new(puzzle: Puzzle, below: Size, limit: Limit) -> Atlas {
+  Atlas { puzzle, below, limit }
 }
 
-pub fn Atlas.new(puzzle: Puzzle, below: Size, limit: Limit, wait: Size = default_wait) -> Atlas {
-  Atlas { puzzle, below, limit, wait }
-}
-
-// Returns none if it's too early, or if the puzzle has turned out to be too large.
+// Returns none if the puzzle turns out to be too large.
 pub fn Atlas.find(edit self, goal: [Text?]) -> Finding? {
   claim if result?.answer is some(answer) { answer.size < @below }
 
-  if @is_too_large { return none }
-  if @wait > 0 {
-    @wait -= 1
-    return none
-  }
-
-  finding = @look_up(Packed.new(@puzzle.start, goal)) catch TooLarge {} {
-    @is_too_large = true
-    return none
-  }
-
+  finding = @look_up(Packed.new(@puzzle.start, goal)) catch TooLarge {} { return none }
   if (finding.answer?.size else -1) >= @below { panic("a chart only has shorter answers") }
   finding
 }

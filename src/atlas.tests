@@ -24,7 +24,7 @@ test "for one goal after another, it finds just what the search does" (seed: u64
 
   below = rng.between(1, 7)
   limit = [1, 5, 30, 100, 400, 1500][rng.below(6)]
-  var atlas = Atlas.new(puzzle, below, limit, wait: 0), searcher = Search.new(puzzle, limit)
+  var atlas = Atlas.new(puzzle, below, limit), searcher = Search.new(puzzle, limit)
   for _ in 0..8 {
     goal = random_goal(edit rng, puzzle, below)
     finding = atlas.find(goal) else return
@@ -47,18 +47,17 @@ test "it agrees with the search on levels of many batches, even where they pass 
   var rng = random.new(1)
   puzzle = Exercise.parse(column).puzzle
   limit = each(5000, 1_000_000)
-  var atlas = Atlas.new(puzzle, 8, limit, wait: 0), searcher = Search.new(puzzle, limit)
+  var atlas = Atlas.new(puzzle, 8, limit), searcher = Search.new(puzzle, limit)
   for _ in 0..6 {
     goal = random_goal(edit rng, puzzle, 20)
     expect atlas.find(goal) == searcher.find_and_count(puzzle.start, goal, 8)
   }
 }
 
-test "it waits, and then charts each start once" {
+test "it charts each start once" {
   puzzle = Exercise.parse(column).puzzle
-  var atlas = Atlas.new(puzzle, 3, 1000, wait: 1), swapped = copy puzzle.goal
+  var atlas = Atlas.new(puzzle, 3, 1000), swapped = copy puzzle.goal
   swapped.swap(0, 1)
-  expect atlas.find(puzzle.goal) is none and atlas.charts.is_empty()
   expect atlas.find(puzzle.goal) is not none and atlas.find(swapped) is not none
   expect atlas.charts.size == 1
 }
@@ -66,6 +65,6 @@ test "it waits, and then charts each start once" {
 test "it leaves a large puzzle to the search" {
   set_time_limit(120s)
   puzzle = Exercise.parse("{column}\ngoal x = a1 b1 c1 d1").puzzle
-  var atlas = Atlas.new(puzzle, 8, 1_000_000, wait: 0)
-  expect atlas.find(puzzle.goal) is none and atlas.is_too_large
+  var atlas = Atlas.new(puzzle, 8, 1_000_000)
+  expect atlas.find(puzzle.goal) is none
 }

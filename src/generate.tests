@@ -7,8 +7,8 @@ fn lesson(name: Str) -> Exercise { lessons.find(name) else panic("no such lesson
 
 // Returns what a seed gives by the search alone.
 fn searched_file(template: Exercise, steps: Steps, seed: u64, limit: Limit) -> Text? {
-  var unused = Atlas.new(template.puzzle, steps, limit, wait: 1_000_000)
-  puzzle_file(template, steps, seed, limit, edit unused)
+  var generator = Generator { template, steps, limit, charting: :off }
+  generator.puzzle_file(seed)
 }
 
 type Template = shift | blend | stereo | transpose
@@ -46,12 +46,27 @@ test "a seed gives the same puzzle whenever the atlas takes over, and whatever c
   for edit wanted in template.puzzle.goal[rng.between(3, 4)..] { wanted = none }
   steps = rng.between(2, 4)
   limit = [10, 100, 1000][rng.below(3)]
-  var shared = Atlas.new(template.puzzle, steps, limit, wait: rng.below(4))
+  var shared = Generator { template, steps, limit, charting: :after(rng.below(4)) }
   for each in 0..4 {
     own = seed +% u64(each)
-    expect puzzle_file(template, steps, own, limit, edit shared)
-      == searched_file(template, steps, own, limit)
+    expect shared.puzzle_file(own) == searched_file(template, steps, own, limit)
   }
+}
+
+test "the atlas takes over after its wait, and is turned off if the puzzle is too large" {
+  set_time_limit(120s)
+  (required, is_too_large) = each((4, false), (8, true))
+  var template = lesson("transpose")
+  for edit wanted in template.puzzle.goal[required..] { wanted = none }
+
+  var generator = Generator { template, steps: 8, limit: 1_000_000, charting: :after(1) }
+  var searcher = Search.new(template.puzzle, 1_000_000)
+  first = generator.find(edit searcher, template.puzzle.goal, must_count: false)
+  expect not first.is_counted and generator.charting is :after(0)
+
+  second = generator.find(edit searcher, template.puzzle.goal, must_count: false)
+  expect second.answer == first.answer and second.is_counted != is_too_large
+  expect (generator.charting is :off) == is_too_large
 }
 
 test "a move that no required byte passes through is idle" {
@@ -74,16 +89,17 @@ test "the last check refuses a file with no solution, or with a wrong one" {
 }
 
 test "it has work left for just as long as if it had paid for each search at once" {
-  puzzle = lesson("transpose").puzzle
+  template = lesson("transpose")
+  puzzle = template.puzzle
   walk = exercise.read_answer(puzzle, "zip w y; zip x z; zip w x; zip y z")
   each_search = plain.shortest(puzzle, puzzle.start, 1000, below: 4).kept + setup_work
 
-  var generator = Generator.new(puzzle, 1, 1000), searches = 0
-  var atlas = Atlas.new(puzzle, 4, 1000, wait: each(0, 3, 1000))
-  generator.work_left = 10 * each_search + each(0, 1)
-  expected = generator.work_left.ceil_div(each_search)
-  while generator.has_work_left(edit atlas) {
-    expect generator.shortcut(walk, edit atlas) is none
+  var draft = Draft.new(puzzle, 1, 1000), searches = 0
+  var generator = Generator { template, steps: 4, limit: 1000, charting: :after(each(0, 3, 1000)) }
+  draft.work_left = 10 * each_search + each(0, 1)
+  expected = draft.work_left.ceil_div(each_search)
+  while generator.has_work_left(edit draft) {
+    expect generator.shortcut(edit draft, walk) is none
     searches += 1
   }
 

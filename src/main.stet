@@ -3,10 +3,9 @@ import cli
 import io
 import system
 import ./assign
-import ./atlas { Atlas }
 import ./draw { Painter }
 import ./exercise { Exercise }
-import ./generate
+import ./generate { Generator }
 import ./hint
 import ./homework
 import ./lessons
@@ -190,10 +189,8 @@ fn print_new_puzzle(template: Exercise, wanted: Generating, options: Options) ->
   // A run that prints no puzzle gives no warning.
   claim before io.print_error(_) { io.write_stdout returned _ }
 
-  seed = wanted.choose_seed()
-  limit = options.limit_for(template)
-  var atlas = Atlas.new(template.puzzle, wanted.steps, limit)
-  text = generate.puzzle_file(template, wanted.steps, seed, limit, edit atlas) else {
+  var generator = Generator.new(template, wanted.steps, options.limit)
+  text = generator.puzzle_file(wanted.choose_seed()) else {
     length = wording.moves(wanted.steps)
     return io.report(
       not_found,
