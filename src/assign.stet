@@ -71,12 +71,22 @@ pub fn choose(
     is_generated(made, template, steps, own_seed, limit)
   }
 
-  var generator = Generator.new(template, steps, limit)
-
   // Those with a seed go first, so that nobody above them in the roster takes their goal.
+  var generator = Generator.new(template, steps, limit)
+  var chosen = keep_seeds(edit generator, students)
+  count_up(edit generator, students, first_seed, edit chosen)
+  chosen.map(each => each else panic("every student has a puzzle"))
+}
+
+// Returns the puzzle of each student who has a seed, and none for each of the others.
+fn keep_seeds(edit generator: Generator, students: [Student]) -> List<Assignment?> {
+  claim if succeeds {
+    is_partly_set(result, students, generator.template.puzzle) and has_kept_seeds(result, students)
+  }
+
   var chosen = List<Assignment?>.filled(students.size, none)
   for at, student in students {
-    invariant is_partly_set(chosen, students, template.puzzle)
+    invariant is_partly_set(chosen, students, generator.template.puzzle)
     invariant every index in 0..at { chosen[index] is not none or students[index].seed is none }
 
     seed = student.seed else continue
@@ -86,10 +96,26 @@ pub fn choose(
     }
   }
 
+  chosen
+}
+
+// Gives each student who has no puzzle yet that of the next usable seed.
+fn count_up(
+  edit generator: Generator,
+  students: [Student],
+  first_seed: u64,
+  edit chosen: List<Assignment?>,
+) {
+  proved require is_partly_set(chosen, students, generator.template.puzzle)
+  proved require has_kept_seeds(chosen, students)
+  claim if succeeds {
+    is_partly_set(chosen, students, old generator.template.puzzle)
+  }
+
   var seed = first_seed, streak = Streak {}
   while chosen.find_where(each => each is none) is some(at) {
-    invariant is_partly_set(chosen, students, template.puzzle)
-    invariant every index, each in chosen { each is not none or students[index].seed is none }
+    invariant is_partly_set(chosen, students, generator.template.puzzle)
+    invariant has_kept_seeds(chosen, students)
 
     // The goals didn't run out before a seed that the roster has, so the skips start again there.
     if students.any(student => student.seed == seed) {
@@ -111,8 +137,6 @@ pub fn choose(
 
     seed = seed +% 1
   }
-
-  chosen.map(each => each else panic("every student has a puzzle"))
 }
 
 fn Flaw.skip(self) -> Skip {
@@ -120,7 +144,6 @@ fn Flaw.skip(self) -> Skip {
 }
 
 fn attempt(edit generator: Generator, seed: u64, chosen: [Assignment?]) -> Attempt {
-  claim generator.is_for(old generator.template, old generator.steps, old generator.limit)
   claim if succeeds and result is :usable(made) {
     is_variant(made.puzzle, generator.template.puzzle)
       and is_fit(made, generator.steps, generator.limit)
@@ -179,6 +202,11 @@ spec fn is_partly_set(chosen: [Assignment?], students: [Student], template: Puzz
         and every earlier in 0..at { chosen[earlier]?.goal != own.goal }
     }
   }
+}
+
+// Every student who has a seed has a puzzle.
+spec fn has_kept_seeds(chosen: [Assignment?], students: [Student]) -> Bool {
+  every at, student in students { student.seed is none or chosen.get(at) is some(some(_)) }
 }
 
 // It was read from the text that was generated for these arguments, with any atlas.

@@ -29,8 +29,7 @@ const setup_work = 200
 // Until there have been this many searches, few of them share a start, and charts wouldn't pay.
 const searches_before_charting = 1000
 
-// Whether an atlas stands in for the search. It's turned off if the puzzle proves too large for
-// one.
+// Whether an atlas stands in for the search. It's turned off if the puzzle proves too large.
 type Charting = after(searches: Size) | on(Atlas) | off
 
 // Makes one template's puzzles, a seed at a time. `charting` is all that one seed leaves for the
