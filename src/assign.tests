@@ -74,3 +74,23 @@ test "on any template, a key and a handout are the generated text, retitled" (se
   expect assignment.key == text.replace("Exercise {seed}", "Homework for ann")
   expect assignment.handout == assignment.key.cut_text("\nsolution ").0
 }
+
+test "a student's puzzle is the same whether the atlas takes over before their turn or after it" {
+  set_time_limit(120s)
+  var column = lesson("transpose")
+  for edit wanted in column.puzzle.goal[3..] { wanted = none }
+  whole = choose(column, List.filled_by(30, number => Student { name: "s{number}" }), 6, 1, none)
+  seeded = whole.map(each => Student { name: each.student, seed: each.seed })
+
+  // In either order, the first three students only use the search, and the last three the charts.
+  for roster in [seeded, seeded.reversed()] {
+    var generator = Generator.new(column, 6, none)
+    _ = keep_seeds(edit generator, roster[..3])
+    expect not generate.is_charting(generator)
+    _ = keep_seeds(edit generator, roster[3..27])
+    expect generate.is_charting(generator)
+  }
+
+  expect choose(column, seeded.reversed(), 6, 1, none) == whole.reversed()
+  expect choose(column, seeded[27..], 6, 1, none) == whole[27..]
+}

@@ -11,6 +11,8 @@ fn searched_file(template: Exercise, steps: Steps, seed: u64, limit: Limit) -> T
   generator.puzzle_file(seed)
 }
 
+pub fn is_charting(generator: Generator) -> Bool { generator.charting is :on(_) }
+
 type Template = shift | blend | stereo | transpose
 
 type FewSteps = Int where 1 <= it <= 3
