@@ -1,8 +1,5 @@
 import random
-import ./helpers { random_mixed_exercise }
-import ./lessons
-
-fn lesson(name: Str) -> Exercise { lessons.find(name) else panic("no such lesson") }
+import ./helpers { lesson, lesson_in_part, random_mixed_exercise, ring }
 
 fn seeds_for(template: Exercise, count: Size, steps: Steps, seed: u64, limit: Limit?) -> List<u64> {
   students = List.filled_by(count, number => Student { name: "s{number}" })
@@ -19,10 +16,16 @@ test "0 comes after the largest seed" {
 }
 
 test "it gives up if the seeds give a repeated goal, a warning or no puzzle" {
-  ring = Exercise.parse("start x = a b c d e f g h\ngoal x = b c d e f g h a\nallow rotate x 1")
-  expect seeds_for(ring, 1, 5, 1, 5) == [1]
-  expect seeds_for(ring, 2, 5, 1, 5) fails Shortage { found: 1, students: 2, cause: :repeated, .. }
-  expect seeds_for(ring, 2, 5, 1, 4) fails Shortage { found: 0, students: 2, cause: :unfit, .. }
+  template = Exercise.parse(ring())
+  expect seeds_for(template, 1, 5, 1, 5) == [1]
+  expect seeds_for(template, 2, 5, 1, 5) fails Shortage {
+    found: 1,
+    students: 2,
+    cause: :repeated,
+    ..,
+  }
+
+  expect seeds_for(template, 2, 5, 1, 4) fails Shortage { found: 0, students: 2, cause: :unfit, .. }
 
   still = Exercise.parse("start x = a a\ngoal x = a a\nallow rotate x 1")
   expect seeds_for(still, 1, 100, 1, 5) fails Shortage { found: 0, students: 1, cause: :unfit, .. }
@@ -77,8 +80,7 @@ test "on any template, a key and a handout are the generated text, retitled" (se
 
 test "a student's puzzle is the same whether the atlas takes over before their turn or after it" {
   set_time_limit(120s)
-  var column = lesson("transpose")
-  for edit wanted in column.puzzle.goal[3..] { wanted = none }
+  column = lesson_in_part("transpose", 3)
   whole = choose(column, List.filled_by(30, number => Student { name: "s{number}" }), 6, 1, none)
   seeded = whole.map(each => Student { name: each.student, seed: each.seed })
 

@@ -1,17 +1,6 @@
 import random
-import ./helpers { random_grid_puzzle, random_puzzle }
-import ./lessons
-import ./packed { Packed }
-import ./puzzle { Puzzle }
-
-// Returns the levels up to this one, or as many as fit.
-fn levels_of(puzzle: Puzzle, level: Size, limit: levels.Limit) -> (Levels, Moves) {
-  var moves = Moves.new(puzzle.moves, puzzle.start.size, 1)
-  moves.study_pairs(10_000.0)
-  var grown = Levels.new(Packed.new(puzzle.start, puzzle.goal), moves, limit)
-  _ = grown.reach(level, edit moves)
-  (grown, moves)
-}
+import ./helpers { lesson, random_grid_puzzle, random_puzzle }
+import ./levels { levels_of }
 
 test "neither count is ever wrong, even with the limit right at the true number" (seed: u64) {
   var rng = random.new(seed)
@@ -44,7 +33,7 @@ test "it says just whether the levels fit, with or without families" (seed: u64)
 
 test "families settle a limit that isn't close, without growing the levels" {
   // The levels of this lesson up to the fifth have 176,083 arrangements.
-  puzzle = (lessons.find("transpose") else panic("no such lesson")).puzzle
+  puzzle = lesson("transpose").puzzle
   limit = each(130_000, 240_000)
   (start, packed_moves) = levels_of(puzzle, 2, limit)
   var grown = start, moves = packed_moves, known = Census.new()
@@ -55,7 +44,7 @@ test "families settle a limit that isn't close, without growing the levels" {
 
 test "a limit that isn't close is settled" {
   // The levels of this lesson up to the fourth have 16,579 arrangements.
-  puzzle = (lessons.find("transpose") else panic("no such lesson")).puzzle
+  puzzle = lesson("transpose").puzzle
   (roomy, moves) = levels_of(puzzle, 3, 20_000)
   expect surely_fits(roomy, 4, moves)
   expect 16_000.0 < roomy.estimate(4) < 20_000.0

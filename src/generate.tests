@@ -1,9 +1,6 @@
 import random
-import ./helpers { plain_distance }
-import ./lessons
+import ./helpers { lesson, lesson_in_part, plain_distance }
 import ./plain
-
-fn lesson(name: Str) -> Exercise { lessons.find(name) else panic("no such lesson") }
 
 // Returns what a seed gives by the search alone.
 fn searched_file(template: Exercise, steps: Steps, seed: u64, limit: Limit) -> Text? {
@@ -44,8 +41,8 @@ test "a seed gives the same puzzle whenever the atlas takes over, and whatever c
 ) {
   set_time_limit(120s)
   var rng = random.new(seed)
-  var template = lesson(["blend", "rotate", "stereo", "transpose"][rng.below(4)])
-  for edit wanted in template.puzzle.goal[rng.between(3, 4)..] { wanted = none }
+  template =
+    lesson_in_part(["blend", "rotate", "stereo", "transpose"][rng.below(4)], rng.between(3, 4))
   steps = rng.between(2, 4)
   limit = [10, 100, 1000][rng.below(3)]
   var shared = Generator { template, steps, limit, charting: :after(rng.below(4)) }
@@ -58,8 +55,7 @@ test "a seed gives the same puzzle whenever the atlas takes over, and whatever c
 test "the atlas takes over after its wait, and is turned off if the puzzle is too large" {
   set_time_limit(120s)
   (required, is_too_large) = each((4, false), (8, true))
-  var template = lesson("transpose")
-  for edit wanted in template.puzzle.goal[required..] { wanted = none }
+  template = lesson_in_part("transpose", required)
 
   var generator = Generator { template, steps: 8, limit: 1_000_000, charting: :after(1) }
   var searcher = Search.new(template.puzzle, 1_000_000)

@@ -1,8 +1,23 @@
-// Small random puzzles, and a plain search to judge the real one by.
+// Puzzles for the tests, fixed and random, and a plain search to judge the real one by.
 import random { Rng }
 import ./allowed { Grid }
 import ./exercise { Exercise }
+import ./lessons
 import ./puzzle { Move, Puzzle, zero }
+
+pub fn lesson(name: Str) -> Exercise { lessons.find(name) else panic("no such lesson") }
+
+// Returns a lesson whose goal only requires what it did of this many places at the front.
+pub fn lesson_in_part(name: Str, places: Size) -> Exercise {
+  var cut = lesson(name)
+  for edit wanted in cut.puzzle.goal[places..] { wanted = none }
+  cut
+}
+
+// Returns the text of a puzzle whose only move rotates a row by one lane.
+pub fn ring(goal: Str = "b c d e f g h a") -> Text {
+  "start x = a b c d e f g h\nallow rotate x 1\ngoal x = {goal}\n"
+}
 
 // Returns a puzzle of up to 5 bytes that matter. They're scattered among as many as 80 places, so
 // that they cross chunks. Labels repeat, moves lose and copy bytes, and the goal may be impossible.

@@ -1,11 +1,10 @@
 import random
 import ./helpers {
-  exercise_of, plain_distance, random_answer, random_exercise, random_mixed_puzzle,
+  exercise_of, lesson, plain_distance, random_answer, random_exercise, random_mixed_puzzle,
 }
-import ./lessons
 
-fn hint_for(lesson: Str, moves: Str, limit: Limit = 10_000) -> Hint {
-  loaded = lessons.find(lesson) else panic("no such lesson")
+fn hint_for(name: Str, moves: Str, limit: Limit = 10_000) -> Hint {
+  loaded = lesson(name)
   find(loaded, exercise.read_answer(loaded.puzzle, moves), limit)
 }
 

@@ -1,3 +1,4 @@
+import ./helpers { lesson }
 import ./target
 
 test "each lesson has its target" {
@@ -11,8 +12,7 @@ test "each lesson has its target" {
     ("rgba", 4),
   )
 
-  lesson = find(name) else panic("no such lesson")
-  expect target.find(lesson, [], 1_000_000) is :shortest(answer) and answer.size == length
+  expect target.find(lesson(name), [], 1_000_000) is :shortest(answer) and answer.size == length
 }
 
 test "the lessons are listed in order" {

@@ -13,8 +13,24 @@ fn puzzle_of_bytes(edit rng: Rng) -> Puzzle {
 }
 
 fn new_levels(puzzle: Puzzle, limit: Limit) -> (Levels, Moves) {
-  moves = Moves.new(puzzle.moves, puzzle.start.size, 1)
-  (Levels.new(Packed.new(puzzle.start, puzzle.goal), moves, limit), moves)
+  problem = Packed.new(puzzle.start, puzzle.goal)
+  moves = Moves.new(puzzle.moves, puzzle.start.size, problem.digits)
+  (Levels.new(problem, moves, limit), moves)
+}
+
+// Returns the levels up to this one, or as many as fit. The pairs of moves are studied first, if
+// that would pay for `study_for` arrangements.
+pub fn levels_of(
+  puzzle: Puzzle,
+  level: Size,
+  limit: Limit,
+  study_for: F64 = 10_000.0,
+) -> (Levels, Moves) {
+  (first, packed_moves) = new_levels(puzzle, limit)
+  var grown = first, moves = packed_moves
+  moves.study_pairs(study_for)
+  _ = grown.reach(level, edit moves)
+  (grown, moves)
 }
 
 fn Levels.rows_of(self, level: Size, places: Size) -> List<List<u16>> {
@@ -66,10 +82,7 @@ test "the order is the same whatever the limit, the rounds and the pairs that ar
 ) {
   var rng = random.new(seed)
   puzzle = puzzle_of_bytes(edit rng)
-  (first, packed_moves) = new_levels(puzzle, 1500)
-  var small = first, moves = packed_moves
-  moves.study_pairs(1e9)
-  _ = small.reach(6, edit moves)
+  (small, _) = levels_of(puzzle, 6, 1500, study_for: 1e9)
 
   (second, unstudied) = new_levels(puzzle, 1_000_000)
   var large = second

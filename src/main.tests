@@ -2,7 +2,7 @@
 import file_details
 import random
 import server/scenarios { CommandResult, run_command }
-import ./helpers { random_mixed_exercise }
+import ./helpers { random_mixed_exercise, ring }
 
 const ends = """
   title Clear the ends
@@ -13,8 +13,10 @@ const ends = """
   """
 
 fn with_tool(scene: fn()) {
+  ring_text = ring()
   files: List<(Str, [u8])> = [
     ("ends", ends.bytes),
+    ("ring", ring_text.bytes),
     ("mine", "# my first try\nleft x 1\nright x 2\n".bytes),
     ("broken", "start x = a\ngoal y = a".bytes),
   ]
@@ -116,12 +118,10 @@ const no_target_warning =
 
 test "generate prints a puzzle that's too deep for the search, with warnings" with scenarios {
   with_tool(() => {
-    start = "start x = a b c d e f g h"
-    scenarios.write_file("ring", "{start}\ngoal x = b c d e f g h a\nallow rotate x 1\n")
     stdout = """
       title Exercise 1
 
-      {start}
+      start x = a b c d e f g h
       goal x = f g h a b c d e
 
       allow rotate x 1
@@ -420,8 +420,6 @@ test "a roster's seed is refused if it gives no puzzle, a warning or another's g
   )
 
   with_tool(() => {
-    start = "start x = a b c d e f g h"
-    scenarios.write_file("ring", "{start}\ngoal x = b c d e f g h a\nallow rotate x 1\n")
     ran = assign_with(text, template, "hw --seed 1 {options}")
     expect ran.exit_code == 1 and ran.stdout == "" and ran.stderr.lines().size == 1
     expect ran.stderr.starts_with("shuffle: {message}")
@@ -555,7 +553,6 @@ test "an assign that fails says why, and leaves nothing" with scenarios {
     scenarios.write_file("class.txt", "ann\nbob\n")
     scenarios.write_file("twice", "# names\nann\n\nbob\nAnn\n")
     scenarios.write_file("latin1", concat(["# caf", [u8(0xe9)], "\nzo", [u8(0xeb)]]))
-    scenarios.write_file("ring", "start x = a b c d\ngoal x = b c d a\nallow rotate x 1")
     scenarios.write_file("huge", "ann: seed 1\nbob: seed 18446744073709551616\n")
     scenarios.write_file("neither", "# names\nann\nbob: 3\n")
     scenarios.write_file("both", "ann: seed 1\n\nbob: seed 3\nANN\n")
@@ -697,8 +694,7 @@ test "mark takes keys that were written by hand, at the limit that it's given" w
     ]
 
     for (name, goal, rotations) in cases {
-      key = "start x = a b c d e f g h\nallow rotate x 1\ngoal x = {goal}\n"
-      scenarios.write_file("hw/key/{name}.puzzle", key)
+      scenarios.write_file("hw/key/{name}.puzzle", ring(goal))
       scenarios.write_file("hw/answers/{name}.txt", "rotate x 1\n".repeat(rotations))
     }
 

@@ -1,7 +1,7 @@
-// Marks a puzzle whose only move rotates a row by one lane.
+import ./helpers { ring }
+
 fn line_for(goal: Str, submission: Submission, limit: Limit? = none) -> Text {
-  key = Exercise.parse("start x = a b c d e f g h\nallow rotate x 1\ngoal x = {goal}")
-  judge(key, submission, limit).line("ann")
+  judge(Exercise.parse(ring(goal)), submission, limit).line("ann")
 }
 
 fn rotations(count: Size) -> Submission { :answer(List.filled(count, 0)) }

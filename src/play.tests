@@ -1,8 +1,5 @@
 import random
-import ./helpers { random_answer, random_comment, random_exercise }
-import ./lessons
-
-fn lesson(name: Str) -> Exercise { lessons.find(name) else panic("no such lesson") }
+import ./helpers { lesson, random_answer, random_comment, random_exercise }
 
 fn Game.say(edit self, line: Str) -> Text { @respond(line) else panic("the game ended") }
 

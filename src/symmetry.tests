@@ -1,7 +1,6 @@
 import random
 import ./exercise { Exercise }
-import ./helpers { random_answer }
-import ./lessons
+import ./helpers { lesson, random_answer }
 import ./puzzle { Puzzle }
 
 fn symmetry_of(puzzle: Puzzle) -> Symmetry? {
@@ -26,8 +25,7 @@ fn parse(text: Str) -> Puzzle { Exercise.parse(text).puzzle }
 
 test "rows are alike if the moves and the needed labels treat them alike" {
   expect symmetry_of(parse(spare_row))?.family_size() == 6
-  expect symmetry_of((lessons.find("rgba") else panic("no such lesson")).puzzle)?.family_size()
-    == 24
+  expect symmetry_of(lesson("rgba").puzzle)?.family_size() == 24
   expect symmetry_of(parse("{spare_row}\nallow right y 1")) is none
   expect symmetry_of(parse(spare_row.replace("b2 c2", "b2 ?"))) is none
 }
@@ -36,11 +34,7 @@ test "a family's arrangements are sorted into one of them, and the same one if t
   seed: u64,
 ) {
   var rng = random.new(seed)
-  puzzle = if rng.chance(0.5) {
-    parse(spare_row)
-  } else {
-    (lessons.find("rgba") else panic("no such lesson")).puzzle
-  }
+  puzzle = if rng.chance(0.5) { parse(spare_row) } else { lesson("rgba").puzzle }
 
   found = symmetry_of(puzzle) else panic("its rows are alike")
 

@@ -1,6 +1,5 @@
 import random
-import ./helpers { random_answer }
-import ./lessons
+import ./helpers { lesson, random_answer }
 import ./matching
 import ./packed { Packed }
 import ./patterns { Patterns }
@@ -9,7 +8,7 @@ import ./patterns { Patterns }
 // what growing the level says.
 fn both_answers(name: Str, seed: u64) -> (List<Size>?, List<Size>)? {
   var rng = random.new(seed)
-  puzzle = (lessons.find(name) else panic("no such lesson")).puzzle
+  puzzle = lesson(name).puzzle
   length = rng.between(3, 5)
   goal: List<Text?> = puzzle.after(random_answer(edit rng, puzzle, length)).map(label => label)
   problem = Packed.new(puzzle.start, goal)

@@ -1,24 +1,12 @@
 import random { Rng }
-import ./helpers { random_mixed_puzzle }
-import ./lessons
-import ./packed { Packed }
-import ./puzzle { Puzzle }
-
-// Returns the levels up to this one, or as many as fit.
-fn levels_of(puzzle: Puzzle, level: Size, limit: levels.Limit) -> (Levels, Moves) {
-  problem = Packed.new(puzzle.start, puzzle.goal)
-  var moves = Moves.new(puzzle.moves, puzzle.start.size, problem.digits)
-  moves.study_pairs(1e9)
-  var grown = Levels.new(problem, moves, limit)
-  _ = grown.reach(level, edit moves)
-  (grown, moves)
-}
+import ./helpers { lesson, random_mixed_puzzle }
+import ./levels { levels_of }
 
 // Returns some whole levels, and the first few of them to walk from.
 fn random_levels(edit rng: Rng) -> (Levels, Levels, Moves)? {
   puzzle = random_mixed_puzzle(edit rng)
-  (whole, moves) = levels_of(puzzle, rng.between(1, 5), 1500)
-  (early, _) = levels_of(puzzle, max(whole.depth() - rng.between(1, 3), 0), 1500)
+  (whole, moves) = levels_of(puzzle, rng.between(1, 5), 1500, study_for: 1e9)
+  (early, _) = levels_of(puzzle, max(whole.depth() - rng.between(1, 3), 0), 1500, study_for: 1e9)
   if early.depth() < whole.depth() { (whole, early, moves) } else { none }
 }
 
@@ -72,7 +60,7 @@ test "a walk marks nothing but the levels' arrangements, however often it's resu
 
 test "a walk counts few repeats, and marks nearly all that it should" {
   // This lesson has 16,579 arrangements up to its fourth level. Marking starts after 13 of them.
-  puzzle = (lessons.find("transpose") else panic("no such lesson")).puzzle
+  puzzle = lesson("transpose").puzzle
   (early, moves) = levels_of(puzzle, 2, 20_000)
   var counting = Walk.new(early, moves, 4, 0, 1, none)
   var marking = Walk.new(early, moves, 4, 0, 1, Marks.new(1 << 22))
