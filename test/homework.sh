@@ -1,18 +1,13 @@
 #!/bin/sh
 # Sets and marks homework with the built program, $PROGRAM: large classes, and odd files on a real disk.
 set -eu
-
-expect_lines() { file=$1; shift; printf '%s\n' "$@" | diff - "$file"; }
-expect_seeds() { sed 's/.*: seed //' out > seeds; expect_lines seeds "$@"; }
-roster() { seq "$1" | sed 's/^/s/' > class.txt; }
+. "$(dirname "$0")/helpers.sh"
 
 # In the first run, 200 seeds in a row are skipped, and in the second, 199.
 roster 40
-code=0
-"$PROGRAM" assign blend class.txt hw --steps 2 --seed 37694 > out 2> errors || code=$?
-[ "$code" = 1 ]
+expect_exit 1 assign blend class.txt hw --steps 2 --seed 37694
 [ ! -s out ]
-grep -F 'found puzzles for only 36 of 40 students' errors
+expect_text errors 'found puzzles for only 36 of 40 students'
 roster 29
 "$PROGRAM" assign blend class.txt hw --steps 2 --seed 28004 > out
 expect_seeds 28004 28005 28006 28008 28012 28034 28035 28039 28041 28044 28046 28052 28058 28067 \
@@ -24,10 +19,8 @@ expect_seeds 28004 28005 28006 28008 28012 28034 28035 28039 28041 28044 28046 2
 diff hw/seeds.txt hw-late/seeds.txt
 roster 36
 "$PROGRAM" assign blend class.txt most --steps 2 --seed 37694 > out
-echo late >> out
-code=0
-"$PROGRAM" assign blend out most-late --steps 2 --seed 37694 2> errors || code=$?
-[ "$code" = 1 ]
+{ cat out; echo late; } > class.txt
+expect_exit 1 assign blend class.txt most-late --steps 2 --seed 37694
 grep "only 36 of 37 students. .* Try a --seed above the roster's seeds" errors
 
 printf 'ann\nbob\ncy\ndee' > class.txt

@@ -2,10 +2,7 @@
 # Runs the built program, $PROGRAM, on large inputs. This is also where the real vector instructions
 # are tried on deep searches, since the other tests run them a lane at a time.
 set -eu
-
-expect_text() {
-  grep -qF -- "$1" out || { echo "expected '$1', but got: $(tail -n 3 out)"; exit 1; }
-}
+. "$(dirname "$0")/helpers.sh"
 
 # A 16 by 16 square has more labels than a byte can number.
 awk 'BEGIN {
@@ -19,14 +16,14 @@ awk 'BEGIN {
     for (r = 0; r < 16; r++) if (int(r / gap) % 2 == 0) print "solution zip v" r " v" (r + gap)
 }' > square
 "$PROGRAM" show square > out
-expect_text 'Target: 32 moves, the best known.'
+expect_text out 'Target: 32 moves, the best known.'
 sed -n 's/^solution //p' square > answer
 "$PROGRAM" check square -a answer > out
-expect_text 'Solved in 32 moves, which matches the best known!'
+expect_text out 'Solved in 32 moves, which matches the best known!'
 "$PROGRAM" generate square --steps 3 --seed 1 > fresh
 grep -v '^solution' fresh > unsolved
 "$PROGRAM" solve unsolved > out
-expect_text 'Target: 3 moves, the shortest possible.'
+expect_text out 'Target: 3 moves, the shortest possible.'
 
 # Every mask on three rows of 16 makes 393,204 moves.
 cat > masks <<'END'
@@ -38,12 +35,12 @@ allow blend * * *
 solution blend x y 0010010010010010; blend x z 0100100100100100
 END
 "$PROGRAM" show masks > out
-expect_text 'Target: 2 moves, the shortest possible.'
+expect_text out 'Target: 2 moves, the shortest possible.'
 
 # They fit within the limit on a puzzle's size, and allowing them again adds none.
 echo 'allow blend * * *' >> masks
 "$PROGRAM" show masks > out
-expect_text 'Target: 2 moves, the shortest possible.'
+expect_text out 'Target: 2 moves, the shortest possible.'
 
 # There are 10! orders of ten bytes. With a neighbor swap for each pair, the reverse order is the
 # last of them to be reached, after 10 * 9 / 2 moves.
@@ -56,11 +53,11 @@ awk 'BEGIN {
   }
 }' > reverse
 "$PROGRAM" solve reverse > out
-expect_text 'Target: 45 moves, the shortest possible.'
+expect_text out 'Target: 45 moves, the shortest possible.'
 
 # An answer of 100,003 moves. Four zips put the rows back as they were.
 awk 'BEGIN { for (i = 0; i < 100003; i++) print "zip x y" }' > long
 "$PROGRAM" check unzip -a long > out
-expect_text 'Solved in 100,003 moves. The target is 3.'
+expect_text out 'Solved in 100,003 moves. The target is 3.'
 "$PROGRAM" hint unzip -a long 'zip x y' > out
-expect_text 'the goal is 3 moves from here'
+expect_text out 'the goal is 3 moves from here'

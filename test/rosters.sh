@@ -2,11 +2,12 @@
 # With the built program, $PROGRAM, a student's puzzle has to be the same whatever else the roster has.
 # The seeds of a run share an atlas, so this isn't proved.
 set -eu
+. "$(dirname "$0")/helpers.sh"
 
 # A seed takes hundreds or thousands of searches here, so most of each run uses the charts. In another
 # roster, they take over at another point, and are filled in another order.
-grep -v '^goal [xyz]' "$(dirname "$0")/../lessons/6-transpose.puzzle" > column
-seq 10 | sed 's/^/s/' > class.txt
+column_puzzle > column
+roster 10
 "$PROGRAM" assign column class.txt whole --steps 8 --seed 1 > out
 sort -r out > reordered.txt
 tail -n 3 out > shortened.txt

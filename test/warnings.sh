@@ -2,12 +2,13 @@
 # Tests what the built program, $PROGRAM, warns a teacher of at the default limit, which is too large
 # to search in the other tests.
 set -eu
+. "$(dirname "$0")/helpers.sh"
 
 shorter='shuffle: this puzzle may have a shorter answer. The search only ruled out fewer than'
 no_target='shuffle: without its solution line, this puzzle has no target and no first hint.'
 
 generate() { "$PROGRAM" generate "$@" > fresh 2> warnings; }
-expect_warnings() { for line; do echo "$line"; done | diff - warnings; }
+expect_warnings() { expect_lines warnings "$@"; }
 
 generate rotate --steps 6 --seed 1
 expect_warnings "$shorter 5 moves." "$no_target"
