@@ -111,6 +111,11 @@ test "comments never change a puzzle or an answer" (seed: u64) {
   expect read_answer(exercise.puzzle, written.join("")) == answer
 }
 
+test "a solution's comment may only have a control character if it follows a space" {
+  expect mistake_with("left a 1", "left a 1; #\u{1b}") == "nothing"
+  expect mistake_with("left a 1", "left a 1;#\u{1b}") == "line 9: it has a control character"
+}
+
 test "a title or a note keeps all of its text" (seed: u64) {
   var rng = random.new(seed)
   text = "Scale{random_comment(edit rng).replace("\u{1b}", "")}."

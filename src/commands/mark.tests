@@ -302,6 +302,11 @@ test "mark is refused, with the file's name, if there's no key or a bad one" wit
     ("key/notes.txt", ends, "hw/key: it has no .puzzle files"),
     ("key/z,1.puzzle", ends, "hw/key/z,1.puzzle: 'z,1' isn't a name. "),
     ("key/zed.puzzle", "junk", "hw/key/zed.puzzle: line 1: "),
+    (
+      "key/zed.puzzle",
+      "# by hand\nstart x =#a b\ngoal x = b ?\nallow rotate x 1\n",
+      "hw/key/zed.puzzle: line 2: a label can't begin with #",
+    ),
     ("key/zed.puzzle/inside", ends, "\"hw/key/zed.puzzle\": "),
   )
 

@@ -13,6 +13,45 @@ const scale = """
   solution rotate x 1 # not; swap x
   """
 
+const half_turn = "start x = a b c d\ngoal x = c d ? b\nallow rotate x 1\n"
+
+// Returns that puzzle's drawing after this many moves.
+fn half_turn_picture(step: Size) -> Text {
+  row = [" a  b  c  d ", " b  c  d  a ", "[c][d] a [b]", " d  a  b  c "][step % 4]
+  heading: Text = if step == 0 { "Start" } else { "Step {step}: rotate x 1" }
+  arrow = if step == 0 { " " } else { "→" }
+  """
+    {heading}
+         ┌────────────┐  ┌ goal ──────┐
+     {arrow} x │{row}│  │ c  d  ?  b │
+         └────────────┘  └────────────┘
+          {row.count("[")} of 3 in place
+    """
+}
+
+fn half_turn_pictures(moves: Size) -> Text {
+  List.filled_by(moves + 1, half_turn_picture).join("\n\n")
+}
+
+test "list names every lesson" with scenarios {
+  with_tool(() => {
+    expect run_command("list") == CommandResult {
+      stdout: """
+        shift       Clear the ends
+        blend       Mix two rows
+        rotate      Build a rotation
+        stereo      Make a stereo track
+        unzip       Split a stereo track
+        transpose   Transpose a square
+        rgba        Separate four color channels
+        rgb         Separate three color channels
+        transpose8  Transpose a large square
+
+        """,
+    }
+  })
+}
+
 test "show draws the puzzle, in color only on a terminal" with scenarios {
   with_tool(() => {
     shown = run_command("show ends")
@@ -36,6 +75,19 @@ test "check draws every step, and passes only a right answer" with scenarios {
   })
 }
 
+test "check draws past the goal and past comments, and goes by the last step" with scenarios {
+  with_tool(() => {
+    scenarios.write_file("half", half_turn)
+    input = "rotate x 1;#one; rotate x 1\r\n{"rotate x 1;".repeat(4)} # no line break follows"
+    expect run_command("check half --answer - 'rotate x 1'", input: input) == CommandResult {
+      stdout: "{half_turn_pictures(6)}\n\nSolved in 6 moves. The target is 2.\n",
+    }
+
+    expect run_command("check half 'rotate x 1; rotate x 1; rotate x 1'")
+      == CommandResult { exit_code: 1, stdout: "{half_turn_pictures(3)}\n\nNot solved.\n" }
+  })
+}
+
 test "solve draws an answer, or says why it has none" with scenarios {
   with_tool(() => {
     expect run_command("solve ends").stdout.count("Step") == 3
@@ -52,6 +104,20 @@ test "solve draws an answer, or says why it has none" with scenarios {
   })
 }
 
+test "a # after a semicolon begins a comment in a solution, but not in a row" with scenarios {
+  with_tool(() => {
+    solution = "solution rotate x 1;#first; rotate x 1\nsolution rotate x 1 # second\n"
+    scenarios.write_file("noted", half_turn + solution)
+    last_lines = "Target: 2 moves, the shortest possible.\nAnswer: rotate x 1; rotate x 1\n"
+    expect run_command("solve noted")
+      == CommandResult { stdout: "{half_turn_pictures(2)}\n\n{last_lines}" }
+
+    scenarios.write_file("never", "start x = a;# b c\ngoal x = b a;# c\nallow rotate x *\n")
+    expect run_command("solve never")
+      == CommandResult { exit_code: 1, stdout: "No target: these moves can't reach the goal.\n" }
+  })
+}
+
 test "hint gives a move, or says how far to go back and why" with scenarios {
   with_tool(() => {
     expect ending("hint ends") == (0, "Hint: left x 1. That way, the goal is 3 moves from here.")
@@ -63,6 +129,10 @@ test "hint gives a move, or says how far to go back and why" with scenarios {
     expect ending("hint transpose8 'zip s t' --limit 1")
       == (0, "Hint: undo 1 move. The search can't see the goal from here.")
     expect ending("hint ends --limit 1").0 == 1
+
+    scenarios.write_file("one-way", "start x = a b . .\ngoal x = ? a b ?\nallow right x *\n")
+    expect run_command("hint one-way 'right x 2'")
+      == CommandResult { stdout: "Hint: undo 1 move. The goal can't be reached from here.\n" }
   })
 }
 
@@ -73,6 +143,47 @@ test "play ends at the goal, at quit or at the end of the input" with scenarios 
     expect won.stdout.ends_with("shortest possible!\nAnswer: right x 1; left x 2; right x 1\n")
     expect ending("play ends", "quit\nright x 1; left x 2; right x 1\n").0 == 1
     expect ending("play ends", "right x 1").0 == 1
+  })
+}
+
+test "play answers a blank line with help, and a comment or a bare semicolon with nothing"
+    with scenarios {
+  with_tool(() => {
+    scenarios.write_file("half", half_turn)
+    input = "# thinking\n\n;\nrotate x 1;# half\nhint # please\nundo 2 moves\nrotate x 1\n"
+    expect run_command("play half", input: input) == CommandResult {
+      stdout: """
+        {half_turn_picture(0)}
+
+        Moves
+          rotate x 1
+
+        What they do, counting lanes from 0 at the left
+          rotate x N: shift x left by N, wrapping around
+            rotate x 1 makes x = x1 x2 x3 x0
+
+        Target: 2 moves, the shortest possible.
+        Type a move, or one of: hint, undo, undo N, restart, moves, quit.
+
+
+
+        Type a move, or one of: hint, undo, undo N, restart, moves, quit.
+
+
+
+        {half_turn_picture(1)}
+
+        Hint: rotate x 1. That way, the goal is 1 move from here.
+
+        You've only made 1 move.
+
+        {half_turn_picture(2)}
+
+        Solved in 2 moves, the shortest possible!
+        Answer: rotate x 1; rotate x 1
+
+        """,
+    }
   })
 }
 
