@@ -1,5 +1,6 @@
 // Turns a puzzle's patterns, such as "left * 1", into the list of moves that a student may make.
-import ./operations { Definition, Extra, Mistake, Operation, Write }
+import ./mistakes { Mistake }
+import ./operations { Definition, Extra, Operation, Write }
 import ./puzzle { Move }
 
 // Every move is spelled out byte by byte, and one * can stand for billions of masks. This keeps the

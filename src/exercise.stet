@@ -1,6 +1,7 @@
 // A puzzle as a teacher writes it, in the format that README.md describes.
 import ./allowed { Allowed, Grid, allows }
-import ./operations { Definition, Mistake }
+import ./mistakes { Mistake }
+import ./operations { Definition }
 import ./puzzle { Puzzle, solves, zero }
 
 // In a goal, this marks a place that may hold anything.
@@ -179,12 +180,12 @@ fn split_lines(text: Str) -> List<Line> {
 
     // A puzzle's text is printed on the terminals of the students who are given it.
     if line.chars.any(char => char != '\t' and char.is_unsafe_to_print()) {
-      fail Mistake { message: "line {number}: it has a control character" }
+      fail Mistake { message: "it has a control character" }.on_line(number)
     }
 
     word = line.words().first() else panic("a line that isn't blank has a word")
     keyword = Keyword.from_name(word)
-      else fail Mistake { message: "line {number}: a line can't begin with '{word}'" }
+      else fail Mistake { message: "a line can't begin with '{word}'" }.on_line(number)
 
     lines.push(Line { number, keyword, rest: line.trim_start()[word.size..].trim() })
   }
@@ -196,9 +197,7 @@ fn split_lines(text: Str) -> List<Line> {
 fn each_line(lines: [Line], keyword: Keyword, handle: fn(Str) fails Mistake) {
   for line in lines {
     if line.keyword != keyword { continue }
-    handle(line.rest) catch mistake {
-      fail Mistake { message: "line {line.number}: {mistake.message}" }
-    }
+    handle(line.rest) catch mistake { fail mistake.on_line(line.number) }
   }
 }
 

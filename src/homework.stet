@@ -7,7 +7,7 @@ import tasks
 import ./assign { Assignment }
 import ./exercise { Exercise }
 import ./marking { Submission }
-import ./operations { Mistake }
+import ./mistakes { Mistake }
 import ./puzzle { Puzzle }
 import ./roster
 
@@ -19,7 +19,7 @@ const max_answer_bytes = 1_000_000
 pub fn check_new(folder: Setting) {
   if io.exists("{folder}") { fail io.error("{folder}", :exists) }
   if io.stat("{folder.parent_folder()}")?.kind != :folder {
-    fail Mistake { message: "{folder}: its parent folder doesn't exist" }
+    fail Mistake { message: "its parent folder doesn't exist" }.in_file("{folder}")
   }
 }
 
@@ -75,12 +75,12 @@ pub fn students(folder: Path) -> List<Text> {
   var names = List<Text>()
   for file in visible_names(key_folder(folder)) {
     name = file.strip_suffix(puzzle_ending) else continue
-    roster.check_name(name) catch mistake { fail in_file(key_path(folder, name), mistake) }
+    roster.check_name(name) catch mistake { fail mistake.in_file("{key_path(folder, name)}") }
     names.push(name)
   }
 
   if names.is_empty() {
-    fail Mistake { message: "{folder}/key: it has no {puzzle_ending} files" }
+    fail Mistake { message: "it has no {puzzle_ending} files" }.in_file("{folder}/key")
   }
 
   // The files' order won't do, since a-2.puzzle comes before a.puzzle.
@@ -90,7 +90,7 @@ pub fn students(folder: Path) -> List<Text> {
 pub fn read_key(folder: Path, student: Str) -> Exercise {
   path = key_path(folder, student)
   text = read_file(io.open(path))
-  Exercise.parse(text) catch mistake { fail in_file(path, mistake) }
+  Exercise.parse(text) catch mistake { fail mistake.in_file("{path}") }
 }
 
 pub fn read_submission(folder: Path, student: Str, puzzle: Puzzle) -> Submission {
@@ -99,7 +99,7 @@ pub fn read_submission(folder: Path, student: Str, puzzle: Puzzle) -> Submission
   // It's isolated so that running out of memory over one answer doesn't end the run.
   tasks.isolated(() => read_answer(path, puzzle)) catch failure {
     :invalid(match failure {
-      Mistake(mistake) => in_file(path, mistake).message
+      Mistake(mistake) => mistake.in_file("{path}").message
       io.Error(error) => error.unquoted()
       tasks.StopReport(stop) => "{path}: {stop}"
     })
@@ -177,8 +177,4 @@ fn read_file(file: io.File, max_bytes: Int = system.no_limit) -> Text {
   }
 
   file.read_all(max_bytes).into_text() else fail file.error(:not_utf8)
-}
-
-fn in_file(path: Path, mistake: Mistake) -> Mistake {
-  Mistake { message: "{path}: {mistake.message}" }
 }

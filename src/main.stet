@@ -10,7 +10,7 @@ import ./hint
 import ./homework
 import ./lessons
 import ./marking
-import ./operations { Mistake }
+import ./mistakes { Mistake }
 import ./play { Game }
 import ./puzzle
 import ./levels { Limit }
@@ -260,15 +260,13 @@ fn mark_homework(folder: Path, options: Options) -> u8 {
 fn load(file: cli.File) -> Exercise {
   if lessons.find(file.text()) is some(lesson) { return lesson }
   text = read_text(io.reader(file.path()), file.text())
-  Exercise.parse(text) catch mistake {
-    fail Mistake { message: "{file.text()}: {mistake.message}" }
-  }
+  Exercise.parse(text) catch mistake { fail mistake.in_file(file.text()) }
 }
 
 // A name that isn't UTF-8 is refused like any other bad one, with its line.
 fn load_roster(file: cli.File) -> List<Student> {
   text = io.reader(file.path()).read_all().utf8_lossy()
-  roster.parse(text) catch mistake { fail Mistake { message: "{file.text()}: {mistake.message}" } }
+  roster.parse(text) catch mistake { fail mistake.in_file(file.text()) }
 }
 
 fn read_moves(loaded: Exercise, moves: [Text], file: cli.FileOrDash?) -> List<Size> {
@@ -282,7 +280,7 @@ fn read_moves(loaded: Exercise, moves: [Text], file: cli.FileOrDash?) -> List<Si
 }
 
 fn read_text(take reader: io.Reader, name: Str) -> Text {
-  reader.read_all().into_text() else fail Mistake { message: "{name}: it isn't UTF-8" }
+  reader.read_all().into_text() else fail Mistake { message: "it isn't UTF-8" }.in_file(name)
 }
 
 fn has_color() -> Bool {

@@ -1,8 +1,6 @@
 // The kinds of move, built in or defined by a teacher, apart from the rows that they're used on.
+import ./mistakes { Mistake }
 import ./puzzle { zero }
-
-// Something wrong in a puzzle or an answer, in words for the person who wrote it.
-pub data Mistake { message: Text }
 
 // What follows the rows in a move: nothing, a number of lanes, or a 0 or a 1 for each lane.
 pub type Extra = nothing | count | mask

@@ -4,10 +4,10 @@ import ./draw { Painter }
 import ./exercise { Exercise }
 import ./hint
 import ./levels { Limit }
+import ./mistakes { Mistake }
 import ./puzzle { solves }
 import ./target { Target }
 import ./wording
-import ./operations
 
 const help = "Type a move, or one of: hint, undo, undo N, restart, moves, quit."
 
@@ -96,9 +96,7 @@ fn Game.make_moves(edit self, line: Str) -> Text {
     @answer == old @answer + steps
   }
 
-  claim if exercise.read_answer(@exercise.puzzle, line) fails operations.Mistake {
-    @answer == old @answer
-  }
+  claim if exercise.read_answer(@exercise.puzzle, line) fails Mistake { @answer == old @answer }
 
   steps = exercise.read_answer(@exercise.puzzle, line) catch mistake {
     return "{printf.replace_control_chars(mistake.message)}. To list them, type moves."

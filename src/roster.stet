@@ -1,5 +1,5 @@
 // The students in a class, as a teacher lists them.
-import ./operations { Mistake }
+import ./mistakes { Mistake }
 
 const max_students = 500
 const max_name_size = 40
@@ -13,10 +13,7 @@ pub fn parse(text: Str) -> List<Student> {
   var students = List<Student>()
   for index, line in text.lines() {
     if line.is_blank() or line.trim_start().starts_with("#") { continue }
-    student = read_next(students, line.trim()) catch mistake {
-      fail Mistake { message: "line {index + 1}: {mistake.message}" }
-    }
-
+    student = read_next(students, line.trim()) catch mistake { fail mistake.on_line(index + 1) }
     students.push(student)
   }
 
