@@ -6,6 +6,7 @@ import system { Setting }
 import tasks
 import ./assign { Assignment }
 import ./exercise { Exercise }
+import ./input
 import ./marking { Submission }
 import ./mistakes { Mistake }
 import ./puzzle { Puzzle }
@@ -89,7 +90,7 @@ pub fn students(folder: Path) -> List<Text> {
 
 pub fn read_key(folder: Path, student: Str) -> Exercise {
   path = key_path(folder, student)
-  text = read_file(io.open(path))
+  text = input.read_found(io.open(path))
   Exercise.parse(text) catch mistake { fail mistake.in_file("{path}") }
 }
 
@@ -97,7 +98,7 @@ pub fn read_submission(folder: Path, student: Str, puzzle: Puzzle) -> Submission
   path = answer_path(folder, student)
 
   // It's isolated so that running out of memory over one answer doesn't end the run.
-  tasks.isolated(() => read_answer(path, puzzle)) catch failure {
+  tasks.isolated(() => open_submission(path, puzzle)) catch failure {
     :invalid(match failure {
       Mistake(mistake) => mistake.in_file("{path}").message
       io.Error(error) => error.unquoted()
@@ -106,15 +107,15 @@ pub fn read_submission(folder: Path, student: Str, puzzle: Puzzle) -> Submission
   }
 }
 
-fn read_answer(path: Path, puzzle: Puzzle) -> Submission {
+fn open_submission(path: Path, puzzle: Puzzle) -> Submission {
   // It only reads the very file that it found at the answer's name, and that wasn't a link.
   claim never uses files except [
     file_details.metadata,
     file_details.metadata_of,
     io.open,
-    read_file,
+    input.read_found,
   ]
-  claim before read_file(source, _) {
+  claim before input.read_found(source, _) {
     any file_details.metadata(own_path, follow) returned some(named) {
       own_path.bytes == path.bytes
         and not follow
@@ -136,7 +137,7 @@ fn read_answer(path: Path, puzzle: Puzzle) -> Submission {
   file = io.open(path)
   if not file_details.metadata_of(file).is_same_file(found) { fail file.error(:changed) }
 
-  :answer(exercise.read_answer(puzzle, read_file(file, max_answer_bytes)))
+  :answer(exercise.read_answer(puzzle, input.read_found(file, max_answer_bytes)))
 }
 
 // Returns a message for each file among the answers that belongs to no student, or one that says
@@ -167,14 +168,4 @@ fn answer_path(folder: Path, student: Str) -> Path {
 
 fn visible_names(folder: Path) -> List<Text> {
   io.list_names(folder).filter(name => not name.starts_with("."))
-}
-
-// A pipe or a device is refused, since it might never end.
-fn read_file(file: io.File, max_bytes: Int = system.no_limit) -> Text {
-  kind = file.stat().kind
-  if kind is not :file {
-    fail file.error(if kind is :folder { :is_folder } else { :not_file })
-  }
-
-  file.read_all(max_bytes).into_text() else fail file.error(:not_utf8)
 }

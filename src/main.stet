@@ -8,12 +8,13 @@ import ./exercise { Exercise }
 import ./generate { Generator }
 import ./hint
 import ./homework
+import ./input
 import ./lessons
+import ./levels { Limit }
 import ./marking
 import ./mistakes { Mistake }
 import ./play { Game }
 import ./puzzle
-import ./levels { Limit }
 import ./roster { Student }
 import ./search
 import ./target
@@ -83,20 +84,20 @@ fn run(options: Options) -> u8 {
       Console.print(lessons.listing())
       success
     }
-    :show(file) => show(load(file), options)
-    :play(file) => play_game(load(file), options)
+    :show(file) => show(input.load_exercise(file), options)
+    :play(file) => play_game(input.load_exercise(file), options)
     :check(file, moves, saved) => {
-      loaded = load(file)
-      check(loaded, read_moves(loaded, moves, saved.answer), options)
+      loaded = input.load_exercise(file)
+      check(loaded, input.load_answer(loaded.puzzle, moves, saved.answer), options)
     }
     :hint(file, moves, saved) => {
-      loaded = load(file)
-      give_hint(loaded, read_moves(loaded, moves, saved.answer), options)
+      loaded = input.load_exercise(file)
+      give_hint(loaded, input.load_answer(loaded.puzzle, moves, saved.answer), options)
     }
-    :solve(file) => solve(load(file), options)
-    :generate(file, wanted) => print_new_puzzle(load(file), wanted, options)
+    :solve(file) => solve(input.load_exercise(file), options)
+    :generate(file, wanted) => print_new_puzzle(input.load_exercise(file), wanted, options)
     :assign(file, names, folder, wanted) =>
-      set_homework(load(file), load_roster(names), folder, wanted, options)
+      set_homework(input.load_exercise(file), input.load_roster(names), folder, wanted, options)
     :mark(folder) => mark_homework(folder.path(), options)
   }
 }
@@ -121,11 +122,11 @@ fn play_game(exercise: Exercise, options: Options) -> u8 {
   claim before Game.farewell(game) { puzzle.solves(exercise.puzzle, game.answer) }
   claim every Game.farewell(game) returned _ { game.target.is_true_of(exercise.puzzle, []) }
 
-  var game = Game.new(exercise, options.limit_for(exercise), has_color()), input = io.stdin()
+  var game = Game.new(exercise, options.limit_for(exercise), has_color()), stdin = io.stdin()
   Console.print(game.welcome())
   while not game.is_won() {
     io.write_stdout(if Terminal.is_terminal(:input) { "\n> " } else { "\n" })
-    line = input.read_line() else return not_solved
+    line = stdin.read_line() else return not_solved
     Console.print(game.respond(line.utf8_lossy()) else return not_solved)
   }
 
@@ -254,33 +255,6 @@ fn mark_homework(folder: Path, options: Options) -> u8 {
   }
 
   success
-}
-
-// A file with the same name as a lesson can be given as ./NAME.
-fn load(file: cli.File) -> Exercise {
-  if lessons.find(file.text()) is some(lesson) { return lesson }
-  text = read_text(io.reader(file.path()), file.text())
-  Exercise.parse(text) catch mistake { fail mistake.in_file(file.text()) }
-}
-
-// A name that isn't UTF-8 is refused like any other bad one, with its line.
-fn load_roster(file: cli.File) -> List<Student> {
-  text = io.reader(file.path()).read_all().utf8_lossy()
-  roster.parse(text) catch mistake { fail mistake.in_file(file.text()) }
-}
-
-fn read_moves(loaded: Exercise, moves: [Text], file: cli.FileOrDash?) -> List<Size> {
-  saved = if file is some(named) {
-    read_text(io.reader_or_stdin(named.path()), named.text())
-  } else {
-    ""
-  }
-
-  exercise.read_answer(loaded.puzzle, ([saved] + moves).join("\n"))
-}
-
-fn read_text(take reader: io.Reader, name: Str) -> Text {
-  reader.read_all().into_text() else fail Mistake { message: "it isn't UTF-8" }.in_file(name)
 }
 
 fn has_color() -> Bool {
