@@ -1,7 +1,6 @@
 // The shuffle command. README.md says how it's used.
 import cli
 import io
-import system
 import ./assign
 import ./draw { Painter }
 import ./exercise { Exercise }
@@ -15,6 +14,7 @@ import ./marking
 import ./mistakes { Mistake }
 import ./play { Game }
 import ./puzzle
+import ./report
 import ./roster { Student }
 import ./search
 import ./target
@@ -65,7 +65,7 @@ fn main() -> u8 {
       io.Error(error) => "{error}"
     }
 
-    io.report(bad_input, "shuffle: {system.unquoted_line(message)}")
+    report.failure(bad_input, message)
   }
 }
 
@@ -193,10 +193,7 @@ fn print_new_puzzle(template: Exercise, wanted: Generating, options: Options) ->
   var generator = Generator.new(template, wanted.steps, options.limit)
   text = generator.puzzle_file(wanted.choose_seed()) else {
     length = wording.moves(wanted.steps)
-    return io.report(
-      not_found,
-      "shuffle: found no new goal that needs {system.unquoted_line(length)}. Try another --steps",
-    )
+    return report.failure(not_found, "found no new goal that needs {length}. Try another --steps")
   }
 
   io.write_stdout(text)
@@ -204,7 +201,7 @@ fn print_new_puzzle(template: Exercise, wanted: Generating, options: Options) ->
   // The default limit depends on the goal, so students may not get the template's.
   made = Exercise.parse(text)
   for each in warning.find(made, wanted.steps, options.limit_for(made)) {
-    io.print_error("shuffle: {wording.warning_text(each)}")
+    report.warning(wording.warning_text(each))
   }
 
   success
@@ -226,7 +223,7 @@ fn set_homework(
       Mistake(mistake) => fail mistake
     }
 
-    return io.report(not_found, "shuffle: {system.unquoted_line(message)}")
+    return report.failure(not_found, message)
   }
 
   listing = chosen.map(each => roster.seed_line(each.student, each.seed)).join("")
@@ -250,9 +247,7 @@ fn mark_homework(folder: Path, options: Options) -> u8 {
   }
 
   io.write_stdout(sheet)
-  for problem in problems + homework.strays(folder, students) {
-    io.print_error("shuffle: {system.unquoted_line(problem)}")
-  }
+  for problem in problems + homework.strays(folder, students) { report.warning(problem) }
 
   success
 }
