@@ -1,4 +1,5 @@
 import random
+import ./answers
 import ./helpers { random_answer, random_mixed_exercise }
 
 const sample = """
@@ -36,7 +37,7 @@ test "the introduction has the start, the goal and the moves" {
 test "a step marks the rows that changed and the bytes that are in place" {
   shift = Exercise.parse(sample)
   painter = Painter.new(shift, false)
-  answer = exercise.read_answer(shift.puzzle, "flip bb; left a 1")
+  answer = answers.parse(shift.puzzle, "flip bb; left a 1")
   expect painter.last_step(answer) == """
     Step 2: left a 1
           ┌────────────┐  ┌ goal ──────┐

@@ -1,8 +1,10 @@
 // A puzzle as a teacher writes it, in the format that README.md describes.
 import ./allowed { Allowed, Grid, allows }
+import ./answers
 import ./mistakes { Mistake }
 import ./operations { Definition }
 import ./puzzle { Puzzle, solves, zero }
+import ./syntax
 
 // In a goal, this marks a place that may hold anything.
 pub const anything = "?"
@@ -88,7 +90,7 @@ pub fn Exercise.file_text(self) -> Text {
   }
 
   for pattern in @patterns { text.add("allow {pattern}\n") }
-  if @solution is some(answer) { text.add("\nsolution {answer_text(@puzzle, answer)}\n") }
+  if @solution is some(answer) { text.add("\nsolution {answers.format(@puzzle, answer)}\n") }
   text
 }
 
@@ -99,82 +101,11 @@ fn add_rows(edit text: Text, keyword: Keyword, grid: Grid, labels: [Text]) {
   }
 }
 
-// Reads moves that are separated by semicolons or line breaks.
-pub fn read_answer(puzzle: Puzzle, text: Str) -> List<Size> {
-  // It's refused just if it names a move that the puzzle doesn't have.
-  claim succeeds == every name in move_names(text) {
-    any move in puzzle.moves { move.name == name }
-  }
-
-  claim if succeeds { is_answer_in(puzzle, text, result) }
-
-  // However long the text is, a refusal is short: 80 characters of up to 4 bytes, and a sentence.
-  claim if fails Mistake(mistake) { mistake.message.size <= 360 }
-
-  var answer = List<Size>()
-  for name in move_names(text) {
-    answer.push(puzzle.moves.find_where(move => move.name == name)
-      else fail Mistake { message: "'{shortened(name)}' isn't one of this puzzle's moves" })
-  }
-
-  answer
-}
-
-const max_quoted_chars = 80
-
-fn shortened(name: Str) -> Text {
-  start = name.first_chars(max_quoted_chars)
-  if start.size < name.size { "{start}..." } else { name }
-}
-
-// The answer has the puzzle's move for each name in the text, in order.
-pub spec fn is_answer_in(puzzle: Puzzle, text: Str, answer: [Size]) -> Bool {
-  names = move_names(text)
-  answer.size == names.size and every at, step in answer {
-    puzzle.moves.get(step) is some(move) and move.name == names[at]
-  }
-}
-
-fn move_names(text: Str) -> List<Text> {
-  var names = List<Text>()
-  for line in text.trim_prefix(byte_order_mark).lines() {
-    bare = without_comment(line, between_moves)
-    if bare.is_blank() { continue }
-    for written in bare.split(';') {
-      name = written.words().list().join(" ")
-      if not name.is_empty() { names.push(name) }
-    }
-  }
-
-  names
-}
-
-pub fn answer_text(puzzle: Puzzle, answer: [Size]) -> Text {
-  answer.map(step => puzzle.moves[step].name).join("; ")
-}
-
-const byte_order_mark = "\u{feff}"
-
-// A word ends at a space, and in a list of moves, also at a semicolon. A label may have one in it.
-const between_words = ascii_set_where(byte => byte.is_space())
-const between_moves = ascii_set_where(byte => byte.is_space() or byte == ';')
-
-// A # that begins a word begins a comment, which runs to the end of the line.
-pub fn without_comment(line: Str, separators: AsciiSet = between_words) -> Str {
-  from line
-
-  for at, byte in line.bytes {
-    if byte == '#' and (at == 0 or separators.has(line[at - 1])) { return line[..at] }
-  }
-
-  line
-}
-
 fn split_lines(text: Str) -> List<Line> {
   var lines = List<Line>()
-  for index, whole in text.trim_prefix(byte_order_mark).lines() {
+  for index, whole in syntax.lines(text) {
     is_prose = Keyword.from_name(whole.words().first() else "") is :title | :note
-    line = if is_prose { whole } else { without_comment(whole) }
+    line = if is_prose { whole } else { syntax.without_comment(whole) }
     if line.is_blank() { continue }
     number = index + 1
 
@@ -254,10 +185,12 @@ fn read_goal(lines: [Line], grid: Grid, start: [Text]) -> List<Text?> {
   goal
 }
 
-// A long solution may take several lines.
+// A long solution may take several lines. Each has lost its comment as any line of a puzzle does,
+// before the check for control characters. What's left is read just as a student's answer is, so
+// `;#` begins a comment here too, though it doesn't on the other lines.
 fn read_solution(lines: [Line], puzzle: Puzzle) -> List<Size>? {
   if not lines.any(line => line.keyword is :solution) { return none }
   var answer = List<Size>()
-  each_line(lines, :solution, text => answer.append(read_answer(puzzle, text)))
+  each_line(lines, :solution, text => answer.append(answers.parse(puzzle, text)))
   answer
 }

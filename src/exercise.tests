@@ -33,8 +33,8 @@ test "a puzzle is read" {
 
 test "a teacher's move reads every lane before it writes any" {
   puzzle = Exercise.parse(sample + "\nallow trade * *").puzzle
-  expect puzzle.after(read_answer(puzzle, "trade a b")) == ["E", "A", "A", "C", ".", "D"]
-  expect puzzle.after(read_answer(puzzle, "trade b a")) == [".", ".", "A", "B", "D", "D"]
+  expect puzzle.after(answers.parse(puzzle, "trade a b")) == ["E", "A", "A", "C", ".", "D"]
+  expect puzzle.after(answers.parse(puzzle, "trade b a")) == [".", ".", "A", "B", "D", "D"]
 }
 
 test "an exercise reads back as it's written" {
@@ -43,7 +43,8 @@ test "an exercise reads back as it's written" {
 }
 
 test "a file from Windows reads the same" {
-  expect Exercise.parse(byte_order_mark + sample.replace("\n", "\r\n")) == Exercise.parse(sample)
+  expect Exercise.parse(syntax.byte_order_mark + sample.replace("\n", "\r\n"))
+    == Exercise.parse(sample)
 }
 
 test "a mistake is reported with its line" {
@@ -73,27 +74,6 @@ test "a solution that doesn't work is refused" {
   expect mistake_with("left a 1", "left a 2") == "the solution doesn't reach the goal"
 }
 
-test "an answer may have any spacing, and only the puzzle's moves" {
-  puzzle = Exercise.parse(sample).puzzle
-  answer = read_answer(puzzle, "# mine\n left  b\t2 ;; copy a b\r\n\nleft a 1;")
-  expect answer_text(puzzle, answer) == "left b 2; copy a b; left a 1"
-  expect read_answer(puzzle, each("copy b a", "right a 1", "left a", "left a 3")) fails Mistake {
-    ..,
-  }
-}
-
-test "a wrong move is quoted whole up to 80 characters, however many bytes they take" (seed: u64) {
-  var rng = random.new(seed)
-  letters = List.filled_by(rng.between(78, 83), _ => ["a", "\u{0}", "é", "→", "𝄞"][rng.below(5)])
-  quoted = letters.first_items(80).join("") + if letters.size > 80 { "..." } else { "" }
-  _ = read_answer(Exercise.parse(sample).puzzle, "left a 1;  {letters.join("")} ") catch mistake {
-    expect mistake.message == "'{quoted}' isn't one of this puzzle's moves"
-    return
-  }
-
-  panic("it was accepted")
-}
-
 test "comments never change a puzzle or an answer" (seed: u64) {
   var rng = random.new(seed), exercise = random_mixed_exercise(edit rng)
   answer = random_answer(edit rng, exercise.puzzle, rng.below(4))
@@ -108,7 +88,7 @@ test "comments never change a puzzle or an answer" (seed: u64) {
     "{exercise.puzzle.moves[step].name}{ending}\n"
   })
 
-  expect read_answer(exercise.puzzle, written.join("")) == answer
+  expect answers.parse(exercise.puzzle, written.join("")) == answer
 }
 
 test "a solution's comment may only have a control character if it follows a space" {

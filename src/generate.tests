@@ -1,4 +1,5 @@
 import random
+import ./answers
 import ./helpers { lesson, lesson_in_part, plain_distance }
 import ./plain
 
@@ -69,14 +70,13 @@ test "the atlas takes over after its wait, and is turned off if the puzzle is to
 
 test "a move that no required byte passes through is idle" {
   blend = lesson("blend").puzzle
-  walk =
-    exercise.read_answer(blend, "left y 1; blend x y 1000; right y 1; blend x y 0010; left y 1")
+  walk = answers.parse(blend, "left y 1; blend x y 1000; right y 1; blend x y 0010; left y 1")
   expect without_idle_moves(blend, walk) == walk[..4]
 }
 
 test "moves that only come back to an earlier arrangement are left out" {
   stereo = lesson("stereo").puzzle
-  walk = exercise.read_answer(stereo, "copy t x; copy x t; copy t y; copy t x; ziplo x y")
+  walk = answers.parse(stereo, "copy t x; copy x t; copy t y; copy t x; ziplo x y")
   expect without_loops(stereo, walk) == [walk[0], walk[4]]
 }
 
@@ -89,7 +89,7 @@ test "the last check refuses a file with no solution, or with a wrong one" {
 test "it has work left for just as long as if it had paid for each search at once" {
   template = lesson("transpose")
   puzzle = template.puzzle
-  walk = exercise.read_answer(puzzle, "zip w y; zip x z; zip w x; zip y z")
+  walk = answers.parse(puzzle, "zip w y; zip x z; zip w x; zip y z")
   each_search = plain.shortest(puzzle, puzzle.start, 1000, below: 4).kept + setup_work
 
   var draft = Draft.new(puzzle, 1, 1000), searches = 0

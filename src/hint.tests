@@ -1,11 +1,12 @@
 import random
+import ./answers
 import ./helpers {
   exercise_of, lesson, plain_distance, random_answer, random_exercise, random_mixed_puzzle,
 }
 
 fn hint_for(name: Str, moves: Str, limit: Limit = 10_000) -> Hint {
   loaded = lesson(name)
-  find(loaded, exercise.read_answer(loaded.puzzle, moves), limit)
+  find(loaded, answers.parse(loaded.puzzle, moves), limit)
 }
 
 test "a hint goes on from a student's own moves" {

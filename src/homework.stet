@@ -4,6 +4,7 @@ import file_trees
 import io
 import system { Setting }
 import tasks
+import ./answers
 import ./assign { Assignment }
 import ./exercise { Exercise }
 import ./input
@@ -128,7 +129,7 @@ fn open_submission(path: Path, puzzle: Puzzle) -> Submission {
 
   // However large the file is, it takes little memory.
   claim before io.File.read_all(_, max_bytes) { max_bytes <= 1_000_000 }
-  claim before exercise.read_answer(_, text) { text.size <= 1_000_000 }
+  claim before answers.parse(_, text) { text.size <= 1_000_000 }
 
   found = file_details.metadata(path, follow: false) else return :missing
   if found.kind is :link { fail io.error(path, :link) }
@@ -137,7 +138,7 @@ fn open_submission(path: Path, puzzle: Puzzle) -> Submission {
   file = io.open(path)
   if not file_details.metadata_of(file).is_same_file(found) { fail file.error(:changed) }
 
-  :answer(exercise.read_answer(puzzle, input.read_found(file, max_answer_bytes)))
+  :answer(answers.parse(puzzle, input.read_found(file, max_answer_bytes)))
 }
 
 // Returns a message for each file among the answers that belongs to no student, or one that says

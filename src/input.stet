@@ -3,6 +3,7 @@
 import cli
 import io
 import system
+import ./answers
 import ./exercise { Exercise }
 import ./lessons
 import ./mistakes { Mistake }
@@ -30,7 +31,7 @@ pub fn load_answer(puzzle: Puzzle, moves: [Text], file: cli.FileOrDash?) -> List
     ""
   }
 
-  exercise.read_answer(puzzle, ([saved] + moves).join("\n"))
+  answers.parse(puzzle, ([saved] + moves).join("\n"))
 }
 
 // A file that the user named may be a pipe.

@@ -1,6 +1,7 @@
 // The shuffle command. README.md says how it's used.
 import cli
 import io
+import ./answers
 import ./assign
 import ./draw { Painter }
 import ./exercise { Exercise }
@@ -163,7 +164,7 @@ fn give_hint(exercise: Exercise, done: [Size], options: Options) -> u8 {
 
 fn solve(loaded: Exercise, options: Options) -> u8 {
   claim before wording.target_text(best) { best.is_true_of(loaded.puzzle, []) }
-  claim before exercise.answer_text(_, answer) { puzzle.solves(loaded.puzzle, answer) }
+  claim before answers.format(_, answer) { puzzle.solves(loaded.puzzle, answer) }
 
   best = target.find(loaded, [], options.limit_for(loaded))
   answer = best.answer() else {
@@ -173,7 +174,7 @@ fn solve(loaded: Exercise, options: Options) -> u8 {
 
   Console.print("{Painter.new(loaded, has_color()).steps(answer)}\n")
   Console.print(wording.target_text(best))
-  Console.print("Answer: {exercise.answer_text(loaded.puzzle, answer)}")
+  Console.print("Answer: {answers.format(loaded.puzzle, answer)}")
   success
 }
 

@@ -1,3 +1,4 @@
+import ./answers
 import ./exercise { Exercise }
 import ./puzzle { Puzzle }
 
@@ -11,7 +12,7 @@ fn pairs_of(lines: Str) -> (List<Text>, List<Text>) {
 fn names_of(seconds: [List<u32>], puzzle: Puzzle) -> List<Text> {
   var names = List<Text>()
   for first, own in seconds {
-    for second in own { names.push(exercise.answer_text(puzzle, [first, second])) }
+    for second in own { names.push(answers.format(puzzle, [first, second])) }
   }
 
   names

@@ -1,11 +1,13 @@
 // A puzzle that's played a line at a time.
 import printf
+import ./answers
 import ./draw { Painter }
 import ./exercise { Exercise }
 import ./hint
 import ./levels { Limit }
 import ./mistakes { Mistake }
 import ./puzzle { solves }
+import ./syntax
 import ./target { Target }
 import ./wording
 
@@ -47,13 +49,13 @@ pub fn Game.farewell(self) -> Text {
   claim result.starts_with(wording.score_text(@target, @answer.size))
 
   score = wording.score_text(@target, @answer.size)
-  "{score}\nAnswer: {exercise.answer_text(@exercise.puzzle, @answer)}"
+  "{score}\nAnswer: {answers.format(@exercise.puzzle, @answer)}"
 }
 
 // Does what the line says, and returns the reply, or none if the student is leaving. A move always
 // names a row, so only one called undo could be mistaken for a request, and that name is reserved.
 pub fn Game.respond(edit self, line: Str) -> Text? {
-  words = exercise.without_comment(line).words().list()
+  words = syntax.without_comment(line).words().list()
   match words {
     // A line that only has a comment gets an empty reply.
     [] if line.trim().is_empty() => help
@@ -92,13 +94,11 @@ fn Game.undo(edit self, count: Int) -> Text {
 
 // If any move on the line is wrong, none of them is made.
 fn Game.make_moves(edit self, line: Str) -> Text {
-  claim if exercise.read_answer(@exercise.puzzle, line) returns steps {
-    @answer == old @answer + steps
-  }
+  claim if answers.parse(@exercise.puzzle, line) returns steps { @answer == old @answer + steps }
 
-  claim if exercise.read_answer(@exercise.puzzle, line) fails Mistake { @answer == old @answer }
+  claim if answers.parse(@exercise.puzzle, line) fails Mistake { @answer == old @answer }
 
-  steps = exercise.read_answer(@exercise.puzzle, line) catch mistake {
+  steps = answers.parse(@exercise.puzzle, line) catch mistake {
     return "{printf.replace_control_chars(mistake.message)}. To list them, type moves."
   }
 

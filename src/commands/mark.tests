@@ -2,7 +2,7 @@
 import file_details
 import random
 import server/scenarios { CommandResult, run_command }
-import ../exercise
+import ../answers
 import ../helpers { random_answer, random_mixed_exercise, ring }
 import ../main { class, ending, ends, header, with_tool }
 
@@ -151,7 +151,7 @@ test "mark agrees with check and show, whatever another student hands in" (
     }
 
     scenarios.write_file("hw/answers/ann.txt", junk)
-    scenarios.write_file("hw/answers/bob.txt", exercise.answer_text(key.puzzle, answer))
+    scenarios.write_file("hw/answers/bob.txt", answers.format(key.puzzle, answer))
 
     ran = run_command("mark hw {limit}")
     expect ran.stdout == header + plain_mark("ann", limit) + plain_mark("bob", limit)
