@@ -57,8 +57,8 @@ pub fn Game.farewell(self) -> Text {
 pub fn Game.respond(edit self, line: Str) -> Text? {
   words = syntax.without_comment(line).words().list()
   match words {
-    // A line that only has a comment gets an empty reply.
     [] if line.trim().is_empty() => help
+    [] => ""  // The line only has a comment.
     ["help"] => help
     ["quit"] => none
     ["moves"] => draw.move_guide(@exercise)
