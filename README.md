@@ -271,7 +271,7 @@ src/proofs/ has the lemmas.
 
 ### Only tested
 - **Where the search stops for its limit,** and so that it finds each answer within it. This is all
-  of census.stet, walk.stet, marks.stet and symmetry.stet. It's compared with plain searches on
+  of census.stet, walk.stet, hash_bits.stet and symmetry.stet. It's compared with plain searches on
   random puzzles, one of which prunes nothing (src/unpruned.tests), and on the built program at
   limits of up to a few million (test/deep.stet).
 - **Which of several shortest answers it gives** (ties.stet).

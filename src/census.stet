@@ -7,7 +7,7 @@
 import parallel
 import ./batch
 import ./levels { Levels, Limit }
-import ./marks { Marks }
+import ./hash_bits { HashBits }
 import ./moves { Moves, Shape }
 import ./packed { Packed }
 import ./symmetry { Symmetry }
@@ -16,13 +16,13 @@ import ./walk { Walk }
 // Each worker has a set of hashes of its own, so more of them would take more memory.
 const workers = 4
 
-// With more marks for each arrangement that's needed, fewer share one. It takes the most that stay
+// With more bits for each arrangement that's needed, fewer share one. It takes the most that stay
 // in the cache, within these bounds, and more than the fewest if there may be few arrangements to
 // spare.
-const cached_marks = 1 << 23
-const fewest_marks_each = 3
-const close_marks_each = 4
-const most_marks_each = 8
+const cached_bits = 1 << 23
+const fewest_bits_each = 3
+const close_bits_each = 4
+const most_bits_each = 8
 
 // It gives up on finding enough different hashes after this many tries for each that it needs.
 const max_tries_each = 12
@@ -152,34 +152,34 @@ fn surely_overflows(levels: Levels, level: Size, moves: Moves) -> Bool {
 
   limit = levels.limit
   is_close = levels.estimated_fill(level) < 2.0
-  fewest = limit * if is_close { close_marks_each } else { fewest_marks_each }
-  bits = cached_marks.clamp(fewest, most_marks_each * limit)
+  fewest = limit * if is_close { close_bits_each } else { fewest_bits_each }
+  bits = cached_bits.clamp(fewest, most_bits_each * limit)
   var walks = parallel.filled_by(workers, worker => {
-    Walk.new(levels, moves, level, worker, workers, Marks.new(bits))
+    Walk.new(levels, moves, level, worker, workers, HashBits.new(bits))
   })
 
-  var quota = limit, made = 0, marked = 0
+  var quota = limit, made = 0, different = 0
   loop {
     walks.parallel_each((_, edit walk) => walk.run(levels, moves, quota / workers))
 
-    (made_before, marked_before) = (made, marked)
-    (made, marked) = (walks.sum(walk => walk.made), count_marks(walks))
-    if marked > limit { return true }
-    if walks.all(walk => walk.is_done()) or marked == marked_before { return false }
+    (made_before, different_before) = (made, different)
+    (made, different) = (walks.sum(walk => walk.made), count_hashes(walks))
+    if different > limit { return true }
+    if walks.all(walk => walk.is_done()) or different == different_before { return false }
 
-    // New marks come ever more slowly, so the next round allows for less than this one's rate.
-    tries_each = F64(made - made_before) / F64(marked - marked_before)
-    tries = (tries_each * F64(limit - marked)).to_int_clamped(0, max_tries_each * limit)
+    // New hashes come ever more slowly, so the next round allows for less than this one's rate.
+    tries_each = F64(made - made_before) / F64(different - different_before)
+    tries = (tries_each * F64(limit - different)).to_int_clamped(0, max_tries_each * limit)
     quota = made + tries + tries / 4 + limit / 32 + workers
     if quota > max_tries_each * limit { return false }
   }
 }
 
-fn count_marks(walks: [Walk]) -> Int {
-  var all = List<read Marks>()
+fn count_hashes(walks: [Walk]) -> Int {
+  var all = List<read HashBits>()
   for walk in walks {
-    if walk.marks is some(own) { all.push(own) }
+    if walk.hashes is some(own) { all.push(own) }
   }
 
-  parallel.filled_by(workers, part => marks.count_in_part(all, part, workers)).sum()
+  parallel.filled_by(workers, part => hash_bits.count_in_part(all, part, workers)).sum()
 }

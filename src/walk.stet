@@ -3,7 +3,7 @@
 // it comes to every one that hasn't lost a needed byte.
 import ./batch { Batch, Column, Selection }
 import ./levels { Levels }
-import ./marks { Marks }
+import ./hash_bits { HashBits }
 import ./moves { Moves }
 import ./pairs { Sequels }
 import ./sieve { Sieve }
@@ -35,8 +35,8 @@ pub type Walk {
   pub readonly made: Int = 0,
   cutoff: Int = 0,
 
-  // If it has no marks, it only counts.
-  pub readonly marks: Marks?,
+  // Without these, it only counts.
+  pub readonly hashes: HashBits?,
   sorted: Batch,
   columns: List<Column> = [],
 
@@ -51,14 +51,14 @@ pub fn Walk.new(
   level: Size,
   worker: Size,
   workers: Size,
-  take marks: Marks?,
+  take hashes: HashBits?,
 ) -> Walk {
   steps = level - levels.depth()
   Walk {
     steps,
     stages: List.filled_by(steps + 1, _ => Stage.new(levels, moves)),
     pieces: Pieces.new(levels.size_of(levels.depth()), worker, workers),
-    marks,
+    hashes,
     sorted: Batch.new(moves.row_size),
     reordered: Stage.new(levels, moves),
   }
@@ -98,11 +98,11 @@ fn Walk.load(edit self, levels: Levels, moves: Moves) {
 simd fn Walk.empty_stage(edit self, depth: Size, levels: Levels, moves: Moves) {
   if @stages[depth].batch.size == 0 { return }
 
-  @mark(depth, levels)
+  @add_hashes(depth, levels)
   if depth < @steps {
     edit stage = @stages[depth]
     stage.sieve.load(stage.batch, moves)
-    if edit @marks is some(own) { stage.sieve.leave_out(own.repeats_in(stage.batch, depth)) }
+    if edit @hashes is some(own) { stage.sieve.leave_out(own.repeats_in(stage.batch, depth)) }
     @make_children(depth, levels, moves)
   }
 
@@ -111,9 +111,9 @@ simd fn Walk.empty_stage(edit self, depth: Size, levels: Levels, moves: Moves) {
   @stages[depth].reorders.clear()
 }
 
-// Where there are families, it marks each one that's of full size as one arrangement.
-inline fn Walk.mark(edit self, depth: Size, levels: Levels) {
-  edit own = @marks else return
+// Where there are families, it hashes each one that's of full size as one arrangement.
+inline fn Walk.add_hashes(edit self, depth: Size, levels: Levels) {
+  edit own = @hashes else return
   waiting = @stages[depth].batch
   if levels.symmetry is some(alike) {
     @sorted.copy_from(waiting)
@@ -126,7 +126,7 @@ inline fn Walk.mark(edit self, depth: Size, levels: Levels) {
 
 inline fn Walk.make_children(edit self, depth: Size, levels: Levels, moves: Moves) {
   is_last = depth + 1 == @steps
-  is_counting = @marks is none
+  is_counting = @hashes is none
   for number, move in moves.list {
     stage = @stages[depth]
     allowed = stage.sieve.select(move, unless: stage.repeats.of(number))

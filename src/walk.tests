@@ -39,35 +39,35 @@ test "walks that stay within their quotas count at least all that the levels wou
   expect made >= whole.ends[whole.depth()] - early.ends[early.depth()]
 }
 
-const mark_count = 1 << 16
+const bit_count = 1 << 16
 
-test "a walk marks nothing but the levels' arrangements, however often it's resumed" (seed: u64) {
+test "a walk hashes nothing but the levels' arrangements, however often it's resumed" (seed: u64) {
   var rng = random.new(seed)
   (whole, early, moves) = random_levels(edit rng) else return
-  var walk = Walk.new(early, moves, whole.depth(), 0, 1, Marks.new(mark_count))
+  var walk = Walk.new(early, moves, whole.depth(), 0, 1, HashBits.new(bit_count))
   while not walk.is_done() { walk.run(early, moves, walk.made + rng.between(1, 500)) }
 
-  var kept = Marks.new(mark_count), one = Batch.new(moves.row_size)
+  var kept = HashBits.new(bit_count), one = Batch.new(moves.row_size)
   for index in 0..whole.ends[whole.depth()] {
     one.clear()
     one.push(whole.store.row(index))
     kept.add(one, Selection.first(1))
   }
 
-  walked = walk.marks else panic("it has marks")
-  expect marks.count_in_part([kept, walked], 0, 1) == marks.count_in_part([kept], 0, 1)
+  walked = walk.hashes else panic("it has hashes")
+  expect hash_bits.count_in_part([kept, walked], 0, 1) == hash_bits.count_in_part([kept], 0, 1)
 }
 
-test "a walk counts few repeats, and marks nearly all that it should" {
-  // This lesson has 16,579 arrangements up to its fourth level. Marking starts after 13 of them.
+test "a walk counts few repeats, and hashes nearly all that it should" {
+  // This lesson has 16,579 arrangements up to its fourth level. Hashing starts after 13 of them.
   puzzle = lesson("transpose").puzzle
   (early, moves) = levels_of(puzzle, 2, 20_000)
   var counting = Walk.new(early, moves, 4, 0, 1, none)
-  var marking = Walk.new(early, moves, 4, 0, 1, Marks.new(1 << 22))
+  var hashing = Walk.new(early, moves, 4, 0, 1, HashBits.new(1 << 22))
   counting.run(early, moves, 1_000_000)
-  marking.run(early, moves, 1_000_000)
+  hashing.run(early, moves, 1_000_000)
   expect 16_579 <= early.ends[2] + counting.made < 17_500
   expect 16_400
-    < marks.count_in_part([marking.marks else panic("it has marks")], 0, 1)
+    < hash_bits.count_in_part([hashing.hashes else panic("it has hashes")], 0, 1)
     <= 16_579 - 13
 }

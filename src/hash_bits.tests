@@ -11,7 +11,7 @@ fn batch_of(numbers: [Int]) -> Batch {
   rows
 }
 
-fn count_of(all: [read Marks], parts: Size) -> Int {
+fn count_of(all: [read HashBits], parts: Size) -> Int {
   List.filled_by(parts, part => count_in_part(all, part, parts)).sum()
 }
 
@@ -20,7 +20,7 @@ test "the count is never above the number of different arrangements, and is clos
 ) {
   var rng = random.new(seed), model = Set<Int>()
   bits = [1, 100, 5000, 200_000][rng.below(4)]
-  var own = List.filled_by(3, _ => Marks.new(bits))
+  var own = List.filled_by(3, _ => HashBits.new(bits))
   for _ in 0..12 {
     numbers = List.filled_by(rng.between(0, batch.capacity), _ => rng.below(1000))
     is_chosen = List.filled_by(batch.capacity, slot => slot < numbers.size and rng.chance(0.7))
@@ -30,16 +30,16 @@ test "the count is never above the number of different arrangements, and is clos
     }
   }
 
-  var all = List<read Marks>()
-  for marks in own { all.push(marks) }
+  var all = List<read HashBits>()
+  for hashes in own { all.push(hashes) }
   count = count_of(all, 1)
   expect count <= model.size and count == count_of(all, rng.between(2, 7))
   if bits == 200_000 { expect count >= model.size * 9 / 10 }
 }
 
 test "a repeat is an arrangement that was asked about with the same tag" {
-  var marks = Marks.new(64)
-  expect marks.repeats_in(batch_of([1, 2, 1]), 0) == Selection { low: 0b100, high: 0 }
-  expect marks.repeats_in(batch_of([3, 2]), 0) == Selection { low: 0b10, high: 0 }
-  expect marks.repeats_in(batch_of([3, 2]), 1).is_empty()
+  var hashes = HashBits.new(64)
+  expect hashes.repeats_in(batch_of([1, 2, 1]), 0) == Selection { low: 0b100, high: 0 }
+  expect hashes.repeats_in(batch_of([3, 2]), 0) == Selection { low: 0b10, high: 0 }
+  expect hashes.repeats_in(batch_of([3, 2]), 1).is_empty()
 }
