@@ -198,7 +198,7 @@ shortest answers it gives. But it seldom keeps more than a small part of those a
 - It applies each move to batches of 128 with vector byte shuffles (batch.stet, sieve.stet), on all
   cores (levels.stet, schedule.stet, task.stet, store.stet).
 - It searches from the goal too, and meets in the middle (patterns.stet, matching.stet, ties.stet).
-- It learns whether the rest would fit by counting them (census.stet, walk.stet), and only counts one
+- It learns whether the rest would fit by counting them (census.stet, descent.stet), and only counts one
   of those that differ in the order of alike rows (symmetry.stet).
 
 On four cores, a hint on a lesson takes about 10 to 30 ms, and a generated exercise of 8 steps about
@@ -271,7 +271,7 @@ src/proofs/ has the lemmas.
 
 ### Only tested
 - **Where the search stops for its limit,** and so that it finds each answer within it. This is all
-  of census.stet, walk.stet, hash_bits.stet and symmetry.stet. It's compared with plain searches on
+  of census.stet, descent.stet, hash_bits.stet and symmetry.stet. It's compared with plain searches on
   random puzzles, one of which prunes nothing (src/unpruned.tests), and on the built program at
   limits of up to a few million (test/deep.stet).
 - **Which of several shortest answers it gives** (ties.stet).

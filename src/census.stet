@@ -1,9 +1,9 @@
 // Decides whether the levels up to some depth would fit within the limit, without keeping them.
 //
-// A walk goes on depth first from the last whole level, and so comes to some arrangements more than
-// once. Counting them all gives a number that's never too small. Counting their different hashes
-// gives one that's never too large. Unless the limit is close, one of those settles it for certain.
-// The estimates and constants here only choose what to try, and can't change the answer.
+// A descent goes on depth first from the last whole level, and so comes to some arrangements more
+// than once. Counting them all gives a number that's never too small. Counting their different
+// hashes gives one that's never too large. Unless the limit is close, one of those settles it for
+// certain. The estimates and constants here only choose what to try, and can't change the answer.
 import parallel
 import ./batch
 import ./levels { Levels, Limit }
@@ -11,7 +11,7 @@ import ./hash_bits { HashBits }
 import ./moves { Moves, Shape }
 import ./packed { Packed }
 import ./symmetry { Symmetry }
-import ./walk { Walk }
+import ./descent { Descent }
 
 // Each worker has a set of hashes of its own, so more of them would take more memory.
 const workers = 4
@@ -28,17 +28,18 @@ const most_bits_each = 8
 const max_tries_each = 12
 
 // The rest are shares of the limit. A level that's likely to take no more than this is grown, since
-// a walk that starts from it has fewer repeats. That matters less for a walk of one or two steps.
+// a descent that starts from it has fewer repeats. That matters less for a descent of one or two
+// steps.
 const cheap_fill = 1.0 / 8.0
 const cheap_fill_near = 1.0 / 64.0
 
-// Estimates tend to be high. Outside these, it's worth trying a walk.
+// Estimates tend to be high. Outside these, it's worth trying a descent.
 const likely_to_fit = 0.5
 pub const likely_to_overflow = 1.25
 
-// A walk takes no more steps than this, and isn't worth it for fewer arrangements than this.
+// A descent takes no more steps than this, and isn't worth it for fewer arrangements than this.
 const max_steps = 4
-const min_walked = 200.0
+const min_descent_size = 200.0
 
 // What's known about whether one start's levels fit: they do up to `fitting`, and they don't from
 // `overflowing`. If its rows are alike, `families` is a smaller set of levels to count by.
@@ -71,7 +72,7 @@ pub fn Census.fits(
   if level <= max(@fitting, levels.depth()) { return true }
   if level >= @overflowing or levels.are_full() { return false }
 
-  if not @has_sought_families and levels.estimate(level) >= min_walked {
+  if not @has_sought_families and levels.estimate(level) >= min_descent_size {
     @has_sought_families = true
     @families = families_of(problem, moves, levels.limit)
   }
@@ -90,8 +91,8 @@ fn families_of(problem: Packed, moves: Moves, limit: Limit) -> Levels? {
   Levels.new(problem, moves, try Limit.of(limit / alike.family_size()), alike)
 }
 
-// Says whether the levels fit up to this one. Whenever a walk doesn't settle it, one more level is
-// grown. Only levels of families can leave it unsettled.
+// Says whether the levels fit up to this one. Whenever a descent doesn't settle it, one more level
+// is grown. Only levels of families can leave it unsettled.
 fn settle(edit levels: Levels, level: Size, edit moves: Moves) -> Bool? {
   proved require levels.shape == moves.shape()
   claim levels.is_from(old levels) and moves.shape() == (old moves).shape()
@@ -102,7 +103,7 @@ fn settle(edit levels: Levels, level: Size, edit moves: Moves) -> Bool? {
     levels.begin(moves)
     if levels.depth() == next or levels.are_full() { continue }
 
-    if level - levels.depth() <= max_steps and levels.estimate(level) >= min_walked {
+    if level - levels.depth() <= max_steps and levels.estimate(level) >= min_descent_size {
       fill = levels.estimated_fill(level)
       is_cheap = levels.estimated_fill(next)
         <= if level - next < 2 { cheap_fill_near } else { cheap_fill }
@@ -138,9 +139,9 @@ fn surely_fits(levels: Levels, level: Size, moves: Moves) -> Bool {
   room = levels.limit - levels.ends[levels.depth()]
   quota = (room + room / 8) / workers + batch.capacity
   counts = parallel.filled_by(workers, worker => {
-    var walk = Walk.new(levels, moves, level, worker, workers, none)
-    walk.run(levels, moves, quota)
-    if walk.made <= quota { walk.made } else { room + 1 }
+    var descent = Descent.new(levels, moves, level, worker, workers, none)
+    descent.run(levels, moves, quota)
+    if descent.made <= quota { descent.made } else { room + 1 }
   })
 
   counts.sum() <= room
@@ -154,18 +155,18 @@ fn surely_overflows(levels: Levels, level: Size, moves: Moves) -> Bool {
   is_close = levels.estimated_fill(level) < 2.0
   fewest = limit * if is_close { close_bits_each } else { fewest_bits_each }
   bits = cached_bits.clamp(fewest, most_bits_each * limit)
-  var walks = parallel.filled_by(workers, worker => {
-    Walk.new(levels, moves, level, worker, workers, HashBits.new(bits))
+  var descents = parallel.filled_by(workers, worker => {
+    Descent.new(levels, moves, level, worker, workers, HashBits.new(bits))
   })
 
   var quota = limit, made = 0, different = 0
   loop {
-    walks.parallel_each((_, edit walk) => walk.run(levels, moves, quota / workers))
+    descents.parallel_each((_, edit descent) => descent.run(levels, moves, quota / workers))
 
     (made_before, different_before) = (made, different)
-    (made, different) = (walks.sum(walk => walk.made), count_hashes(walks))
+    (made, different) = (descents.sum(descent => descent.made), count_hashes(descents))
     if different > limit { return true }
-    if walks.all(walk => walk.is_done()) or different == different_before { return false }
+    if descents.all(descent => descent.is_done()) or different == different_before { return false }
 
     // New hashes come ever more slowly, so the next round allows for less than this one's rate.
     tries_each = F64(made - made_before) / F64(different - different_before)
@@ -175,10 +176,10 @@ fn surely_overflows(levels: Levels, level: Size, moves: Moves) -> Bool {
   }
 }
 
-fn count_hashes(walks: [Walk]) -> Int {
+fn count_hashes(descents: [Descent]) -> Int {
   var all = List<read HashBits>()
-  for walk in walks {
-    if walk.hashes is some(own) { all.push(own) }
+  for descent in descents {
+    if descent.hashes is some(own) { all.push(own) }
   }
 
   parallel.filled_by(workers, part => hash_bits.count_in_part(all, part, workers)).sum()

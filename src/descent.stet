@@ -9,7 +9,7 @@ import ./pairs { Sequels }
 import ./sieve { Sieve }
 
 // A level is taken in pieces of this size, in a scattered order. Neighbors have many descendants in
-// common, so a walk that's cut short finds more that way.
+// common, so a descent that's cut short finds more that way.
 const piece_size = 16
 
 // The arrangements that are waiting at one depth.
@@ -24,7 +24,7 @@ fn Stage.new(levels: Levels, moves: Moves) -> Stage {
   }
 }
 
-pub type Walk {
+pub type Descent {
   // The last stage is `steps` moves past the level.
   steps: Size,
   stages: List<Stage>,
@@ -40,21 +40,21 @@ pub type Walk {
   sorted: Batch,
   columns: List<Column> = [],
 
-  // A walk that counts has to count the arrangements that have lost a byte too. It may not come to
-  // those in another order, so it makes the reordered children here just to see if they have.
+  // A descent that counts has to count the arrangements that have lost a byte too. It may not come
+  // to those in another order, so it makes the reordered children here just to see if they have.
   reordered: Stage,
 }
 
-pub fn Walk.new(
+pub fn Descent.new(
   levels: Levels,
   moves: Moves,
   level: Size,
   worker: Size,
   workers: Size,
   take hashes: HashBits?,
-) -> Walk {
+) -> Descent {
   steps = level - levels.depth()
-  Walk {
+  Descent {
     steps,
     stages: List.filled_by(steps + 1, _ => Stage.new(levels, moves)),
     pieces: Pieces.new(levels.size_of(levels.depth()), worker, workers),
@@ -64,11 +64,11 @@ pub fn Walk.new(
   }
 }
 
-pub fn Walk.is_done(self) -> Bool { @pieces.next >= @pieces.count }
+pub fn Descent.is_done(self) -> Bool { @pieces.next >= @pieces.count }
 
 // Goes on until it's done, or has come to more than this many arrangements in all. If it's still
 // within that number, it hasn't left any out.
-pub fn Walk.run(edit self, levels: Levels, moves: Moves, quota: Int) {
+pub fn Descent.run(edit self, levels: Levels, moves: Moves, quota: Int) {
   @cutoff = 2 * quota
   while @made <= quota and not @is_done() {
     @load(levels, moves)
@@ -79,7 +79,7 @@ pub fn Walk.run(edit self, levels: Levels, moves: Moves, quota: Int) {
   @count_reordered(moves)
 }
 
-fn Walk.load(edit self, levels: Levels, moves: Moves) {
+fn Descent.load(edit self, levels: Levels, moves: Moves) {
   var last_moves = List<u32>()
   edit first = @stages[0]
   while first.batch.size + piece_size <= batch.capacity and @pieces.take_next() is some(piece) {
@@ -95,7 +95,7 @@ fn Walk.load(edit self, levels: Levels, moves: Moves) {
 }
 
 // Passes the children of one stage on to the next, which is emptied in turn whenever it's full.
-simd fn Walk.empty_stage(edit self, depth: Size, levels: Levels, moves: Moves) {
+simd fn Descent.empty_stage(edit self, depth: Size, levels: Levels, moves: Moves) {
   if @stages[depth].batch.size == 0 { return }
 
   @add_hashes(depth, levels)
@@ -112,7 +112,7 @@ simd fn Walk.empty_stage(edit self, depth: Size, levels: Levels, moves: Moves) {
 }
 
 // Where there are families, it hashes each one that's of full size as one arrangement.
-inline fn Walk.add_hashes(edit self, depth: Size, levels: Levels) {
+inline fn Descent.add_hashes(edit self, depth: Size, levels: Levels) {
   edit own = @hashes else return
   waiting = @stages[depth].batch
   if levels.symmetry is some(alike) {
@@ -124,7 +124,7 @@ inline fn Walk.add_hashes(edit self, depth: Size, levels: Levels) {
   }
 }
 
-inline fn Walk.make_children(edit self, depth: Size, levels: Levels, moves: Moves) {
+inline fn Descent.make_children(edit self, depth: Size, levels: Levels, moves: Moves) {
   is_last = depth + 1 == @steps
   is_counting = @hashes is none
   for number, move in moves.list {
@@ -155,13 +155,19 @@ inline fn Walk.make_children(edit self, depth: Size, levels: Levels, moves: Move
   }
 }
 
-inline fn Walk.add_reordered(edit self, depth: Size, chosen: Selection, move: Size, moves: Moves) {
+inline fn Descent.add_reordered(
+  edit self,
+  depth: Size,
+  chosen: Selection,
+  move: Size,
+  moves: Moves,
+) {
   if chosen.is_empty() { return }
   if @reordered.batch.size + chosen.count() > batch.capacity { @count_reordered(moves) }
   @reordered.batch.add_children(@stages[depth].batch, chosen, moves.list[move].shuffle)
 }
 
-fn Walk.count_reordered(edit self, moves: Moves) {
+fn Descent.count_reordered(edit self, moves: Moves) {
   edit stage = @reordered
   stage.sieve.load(stage.batch, moves)
   @made += stage.batch.size - stage.sieve.intact.count()
