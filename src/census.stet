@@ -118,7 +118,7 @@ fn settle(edit levels: Levels, level: Size, edit moves: Moves) -> Bool? {
       }
     }
 
-    _ = levels.reach(next, edit moves)
+    _ = levels.grow_to(next, edit moves)
   }
 
   if levels.depth() >= level { return true }

@@ -9,7 +9,7 @@ import ./batch { Goal, shuffled }
 import ./moves { Moves, Shape, covered_child }
 import ./packed { Packed }
 import ./pairs { is_repeat }
-import ./reach { is_intact, is_needless, is_padded, is_within, needs_all }
+import ./search_spec { is_intact, is_needless, is_padded, is_within, needs_all }
 import ./store { Offer, Store, is_offered }
 import ./schedule { Schedule, covers, max_tasks }
 import ./task { Hit, Task, are_padded, last_move }
@@ -225,7 +225,7 @@ pub fn Levels.begin(edit self, moves: Moves) {
 }
 
 // Grows the levels up to this one, and says whether they fit within the limit.
-pub fn Levels.reach(edit self, level: Size, edit moves: Moves) -> Bool {
+pub fn Levels.grow_to(edit self, level: Size, edit moves: Moves) -> Bool {
   proved require @shape == moves.shape()
 
   while @depth() < level and not @are_full() {

@@ -29,7 +29,7 @@ pub fn levels_of(
   (first, packed_moves) = new_levels(puzzle, limit)
   var grown = first, moves = packed_moves
   moves.study_pairs(study_for)
-  _ = grown.reach(level, edit moves)
+  _ = grown.grow_to(level, edit moves)
   (grown, moves)
 }
 
@@ -46,7 +46,7 @@ test "a level has just the intact arrangements that take that many moves, each o
   (first, packed_moves) = new_levels(puzzle, 1_000_000)
   var grown = first, moves = packed_moves
   if rng.chance(0.7) { moves.study_pairs(1e9) }
-  expect grown.reach(reached.levels.size - 1, edit moves)
+  expect grown.grow_to(reached.levels.size - 1, edit moves)
 
   start = reached.levels[0][0]
   for level, expected in reached.levels {
@@ -64,7 +64,7 @@ test "the moves that are traced back from an arrangement lead to it" (seed: u64)
   puzzle = puzzle_of_bytes(edit rng)
   (first, packed_moves) = new_levels(puzzle, 1000)
   var grown = first, moves = packed_moves
-  _ = grown.reach(8, edit moves)
+  _ = grown.grow_to(8, edit moves)
 
   labels = Set<Text>.of([zero] + puzzle.start).keys()
   for level in 0..=grown.depth() {
@@ -99,14 +99,14 @@ test "levels fit up to the limit and no further, and no bound on them is too low
   puzzle = puzzle_of_bytes(edit rng)
   (first, packed_moves) = new_levels(puzzle, 1000)
   var whole = first, moves = packed_moves
-  _ = whole.reach(rng.between(1, 6), edit moves)
+  _ = whole.grow_to(rng.between(1, 6), edit moves)
   level = whole.depth()
   size = whole.ends[level]
 
   for limit in [max(size - 1, 1), size] {
     var grown = new_levels(puzzle, limit).0
-    _ = grown.reach(level / 2, edit moves)
+    _ = grown.grow_to(level / 2, edit moves)
     expect grown.at_most(level, 1_000_000, moves) >= size
-    expect grown.reach(level, edit moves) == (size <= limit)
+    expect grown.grow_to(level, edit moves) == (size <= limit)
   }
 }

@@ -4,7 +4,7 @@ part proofs/matching
 import masks
 import parallel
 import ./patterns { Patterns, is_pattern, matches }
-import ./reach { is_padded }
+import ./search_spec { is_padded }
 import ./store { Store }
 
 // Arrangements are indexed a block at a time. A block has up to 64 groups, of 64 each.

@@ -4,7 +4,7 @@ part proofs/moves
 import ./batch { Shuffle, chunk_size }
 import ./pairs { Pairs, are_repeats }
 import ./puzzle { Move }
-import ./reach
+import ./search_spec
 
 // Only the first this many places are checked for the last copy of a byte. So in a larger puzzle
 // the search keeps more hopeless arrangements than it could, and they count toward its limit.

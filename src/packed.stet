@@ -4,7 +4,7 @@ part proofs/packed
 import ./batch { chunk_size, shuffled }
 import ./moves { Moves }
 import ./puzzle { Move, Puzzle, solves, traced, zero }
-import ./reach { is_padded, is_within, meets, needs_all }
+import ./search_spec { is_padded, is_within, meets, needs_all }
 
 // The values from 1 to `needed` are those that the goal asks for, apart from zero. They're numbered
 // in the order that they come in the start, so two starts that only differ in how their labels are
@@ -112,7 +112,7 @@ pub fn Packed.has_levels_of(self, other: Packed) -> Bool {
 
 // Says whether the start has every value that the goal needs.
 pub fn Packed.is_intact(self) -> Bool {
-  claim result == reach.is_intact(@start, @needed)
+  claim result == search_spec.is_intact(@start, @needed)
 
   for value in 1..=Int(@needed) {
     if not @start.has(u8(value)) { return false }

@@ -8,7 +8,7 @@ part proofs/patterns
 
 import ./batch { byte_from, shuffled }
 import ./moves { Change, Moves, PackedMove, is_change_of, is_optional, nowhere, tracked_places }
-import ./reach { is_within, meets }
+import ./search_spec { is_within, meets }
 import ./seen { Candidates, Seen }
 
 const patterns_at_once = 256
@@ -112,7 +112,7 @@ pub fn Patterns.grow(edit self, moves: Moves) {
     and @ends.size == old @ends.size + 1
     and @goal == old @goal
 
-  reaches = moves.list.map(move => Reach.new(move, moves))
+  footprints = moves.list.map(move => Footprint.new(move, moves))
   var after = List.filled(2 * moves.row_size, u8(0)), before = copy after
   var found = Candidates.new()
   spec first = @seen.items
@@ -128,7 +128,7 @@ pub fn Patterns.grow(edit self, moves: Moves) {
 
     after.copy_from(@seen.row(index))
     required = place_bits(after[moves.row_size..])
-    for number, reach in reaches {
+    for number, footprint in footprints {
       invariant after == first[index] and before.size == after.size and @ends == old @ends
       invariant every done in 0..index {
         is_undone(first[done], moves.table, moves.table.size, @seen.items + found.items)
@@ -137,8 +137,8 @@ pub fn Patterns.grow(edit self, moves: Moves) {
       invariant is_undone(after, moves.table, number, @seen.items + found.items)
 
       spec known = @seen.items + found.items
-      if not reach.matters_to(required) {
-        proof gives_nothing_new(moves, number, reach, after, required, known)
+      if not footprint.matters_to(required) {
+        proof gives_nothing_new(moves, number, footprint, after, required, known)
         continue
       }
 
@@ -222,20 +222,20 @@ inline fn undo(moves: Moves, number: Size, after: [u8], edit before: [u8]) -> Bo
 
 // The places that a move writes, and those of its optional changes. Each has a bit, apart from the
 // untracked ones, which share the last.
-data Reach { written: u64, optional: u64 }
+data Footprint { written: u64, optional: u64 }
 
-fn Reach.new(move: PackedMove, moves: Moves) -> Reach {
+fn Footprint.new(move: PackedMove, moves: Moves) -> Footprint {
   claim result.is_of(move, moves.optional_changes)
 
   var written: u64 = 0, optional: u64 = 0
   for change in move.changes { written |= bit_of(change.to) }
   for number in move.optional { optional |= bit_of(moves.optional_changes[number].to) }
-  Reach { written, optional }
+  Footprint { written, optional }
 }
 
 // A move gives nothing new if it writes no required place, or if an earlier move only differs from
 // it in a place that isn't required.
-inline fn Reach.matters_to(self, required: u64) -> Bool {
+inline fn Footprint.matters_to(self, required: u64) -> Bool {
   (@written & required != 0) & (@optional & ~required == 0)
 }
 

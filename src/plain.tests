@@ -9,7 +9,7 @@ const tracked_places = 64
 
 pub data Report { outcome: Outcome, kept: Size }
 
-data Reached { arrangement: List<Text>, path: List<Size> }
+data Visit { arrangement: List<Text>, path: List<Size> }
 
 // This is only for goals with fewer than 255 different labels.
 pub fn shortest(puzzle: Puzzle, from: [Text], limit: Int, below: Size? = none) -> Report {
@@ -21,7 +21,7 @@ pub fn shortest(puzzle: Puzzle, from: [Text], limit: Int, below: Size? = none) -
   if is_goal(puzzle, start) { return Report { outcome: :found([]), kept: 1 } }
 
   var kept = Set.of([start]), length: Size = 1
-  var level: List<Reached> = [Reached { arrangement: start, path: [] }]
+  var level: List<Visit> = [Visit { arrangement: start, path: [] }]
   loop {
     if level.is_empty() { return Report { outcome: :impossible, kept: kept.size } }
     if length == below or kept.size > limit {
@@ -35,7 +35,7 @@ pub fn shortest(puzzle: Puzzle, from: [Text], limit: Int, below: Size? = none) -
       last = batch.map(parent => last_copies(parent.arrangement, needed))
       for index, move in puzzle.moves {
         children = batch.map(parent => {
-          Reached { arrangement: move.apply(parent.arrangement), path: parent.path + [index] }
+          Visit { arrangement: move.apply(parent.arrangement), path: parent.path + [index] }
         })
 
         if children.first_where(child => is_goal(puzzle, child.arrangement)) is some(child) {

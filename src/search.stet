@@ -12,7 +12,7 @@ import ./moves { Moves }
 import ./packed { Packed }
 import ./patterns { Patterns, matches, matches_any }
 import ./puzzle { Move, Puzzle, is_dead_end, leaves, solves, takes_at_least }
-import ./reach { is_within, needs_all }
+import ./search_spec { is_within, needs_all }
 import ./ties
 
 // By default the limit is as many arrangements as would take this much memory, at their size plus
@@ -228,7 +228,7 @@ fn Search.deepen(edit self, edit patterns: Patterns, length: Size) -> Bool {
   while @levels.depth() + patterns.depth() < length {
     if @should_grow(patterns) {
       patterns.grow(@moves)
-    } else if not @levels.reach(@levels.depth() + 1, edit @moves) {
+    } else if not @levels.grow_to(@levels.depth() + 1, edit @moves) {
       return false
     }
   }
@@ -280,7 +280,7 @@ fn Search.first_answer(edit self, patterns: Patterns, length: Size) -> List<Size
   proved require @is_goal_of(patterns)
 
   left = min(min(patterns.depth(), length), 2)
-  if not @levels.reach(length - left, edit @moves) { panic("the levels fit") }
+  if not @levels.grow_to(length - left, edit @moves) { panic("the levels fit") }
   nearest = @first_meeting(patterns, length, left) else panic("an answer has this length")
   goal = Goal.new(@problem.goal)
 
@@ -306,7 +306,7 @@ fn Search.count_kept(edit self, found: Size?, below: Size) -> Size {
     return @levels.size_before(hit, @moves)
   }
 
-  if @levels.reach(last_level, edit @moves) {
+  if @levels.grow_to(last_level, edit @moves) {
     @levels.ends[last_level]
   } else {
     @levels.size_by_moves()

@@ -6,7 +6,7 @@ part proofs/sieve
 
 import ./batch { Batch, Column, Selection, byte_from, shuffled }
 import ./moves { Change, Moves, PackedMove, covered_child, nowhere, tracked_places }
-import ./reach { is_intact, is_needless, is_padded }
+import ./search_spec { is_intact, is_needless, is_padded }
 
 pub type Sieve {
   // The goal needs the values from 1 to this. A move can make a zero from nothing.

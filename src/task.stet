@@ -5,7 +5,7 @@ import parallel
 import ./batch { Batch, Column, Goal, Selection, shuffled }
 import ./moves { Moves, Shape }
 import ./pairs { Sequels, is_repeat, no_move }
-import ./reach { is_intact, is_needless, is_padded }
+import ./search_spec { is_intact, is_needless, is_padded }
 import ./sieve { Sieve, holds_back_no_answer, intact_without_padding }
 import ./store { Child, Offer, Store, children_in, step_of }
 import ./symmetry { Symmetry }

@@ -15,7 +15,7 @@ fn both_answers(name: Str, seed: u64) -> (List<Size>?, List<Size>)? {
 
   var moves = Moves.new(puzzle.moves, puzzle.start.size, 1), patterns = Patterns.new(problem.goal)
   var grown = Levels.new(problem, moves, 1_000_000)
-  _ = grown.reach(length - 2, edit moves)
+  _ = grown.grow_to(length - 2, edit moves)
   for left in 0..2 {
     if grown.store.first_of(rows_of(patterns, left), 0, grown.store.size()) is not none {
       return none

@@ -29,7 +29,7 @@ pub proof fn halfway(levels: Levels, goal: [u8?], level: Int, left: Int) {
         any parent in 0..levels.ends[level - 1] { is_within(table, goal, rows[parent], left + 1) }
       }
     } by {
-      reach.within_more(table, goal, rows[index], left, left + 1)
+      search_spec.within_more(table, goal, rows[index], left, left + 1)
       prove index == 0
         or has_parent(rows, levels.ends[level - 1], table, levels.store.steps[index], rows[index])
     }
@@ -48,13 +48,13 @@ proof fn one_move_nearer(levels: Levels, goal: [u8?], level: Int, index: Int, le
 
   claim any child in 0..levels.ends[level] { is_within(table, goal, rows[child], left) }
 
-  if not reach.meets(goal, rows[index]) {
+  if not search_spec.meets(goal, rows[index]) {
     prove every sources in table {
       if is_within(table, goal, shuffled(sources, rows[index]), left) {
         any child in 0..levels.ends[level] { is_within(table, goal, rows[child], left) }
       }
     } by {
-      reach.only_intact_rows_arrive(
+      search_spec.only_intact_rows_arrive(
         table,
         goal,
         levels.needed,

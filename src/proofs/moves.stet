@@ -102,6 +102,6 @@ proof fn one_more_move(
 pub proof fn covered_child(table: [[Int?]], sources: [Int?], places: Size, row: [u8]) {
   require is_covered(table, sources, places),
     sources.size <= 1 << 56,
-    reach.is_padded(row, places, Size(sources.size))
+    search_spec.is_padded(row, places, Size(sources.size))
   claim table.has(sources) or batch.shuffled(sources, row) == row
 }

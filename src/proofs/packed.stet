@@ -77,7 +77,7 @@ proof fn within_from_start(
   if answer.last() is some(step) {
     earlier = answer[..answer.size - 1]
     before = row_after(problem, puzzle, earlier)
-    reach.within_more(table, problem.goal, before, length, length + 1)
+    search_spec.within_more(table, problem.goal, before, length, length + 1)
     if puzzle.moves.get(step) is some(move) { stays_padded(problem, packed_moves, puzzle, earlier) }
 
     within_from_start(problem, packed_moves, puzzle, earlier, length + 1)

@@ -37,7 +37,7 @@ spec fn has_bits_of(bits: u64, flags: [u8]) -> Bool {
   every place, flag in flags { flag == 0 or has_bit(bits, bit_number(place)) }
 }
 
-spec fn Reach.is_of(self, move: PackedMove, optional_changes: [Change]) -> Bool {
+spec fn Footprint.is_of(self, move: PackedMove, optional_changes: [Change]) -> Bool {
   (every change in move.changes { has_bit(@written, bit_number(change.to)) }) and every k in 0..64 {
     if has_bit(@optional, k) {
       any number in move.optional {
@@ -119,15 +119,15 @@ proof fn earlier_levels_are_undone(patterns: Patterns, goal: [u8?], table: [[Int
 proof fn gives_nothing_new(
   moves: Moves,
   number: Int,
-  reach: Reach,
+  footprint: Footprint,
   after: [u8],
   required: u64,
   known: [[u8]],
 ) {
-  require 0 <= number < moves.list.size, reach.is_of(moves.list[number], moves.optional_changes)
+  require 0 <= number < moves.list.size, footprint.is_of(moves.list[number], moves.optional_changes)
   require is_pattern(after, moves.places, moves.row_size),
     has_bits_of(required, after[moves.row_size..])
-  require reach.written & required == 0 or reach.optional & ~required != 0
+  require footprint.written & required == 0 or footprint.optional & ~required != 0
   require known.has(after), is_undone(after, moves.table, number, known)
   claim is_undone(after, moves.table, number + 1, known)
 
@@ -144,16 +144,16 @@ proof fn gives_nothing_new(
       matches_any(row, known, known.size)
     }
   } by {
-    if reach.written & required == 0 {
-      prove every k in 0..64 { not (has_bit(reach.written, k) and has_bit(required, k)) }
+    if footprint.written & required == 0 {
+      prove every k in 0..64 { not (has_bit(footprint.written, k) and has_bit(required, k)) }
       prove every place in 0..row.size {
         if requires(after, place) { sources[place] == place }
       }
 
       prove matches(row, after)
     } else {
-      bit = masks.first_set_bit(reach.optional & ~required)
-      prove has_bit(reach.optional, bit) and not has_bit(required, bit)
+      bit = masks.first_set_bit(footprint.optional & ~required)
+      prove has_bit(footprint.optional, bit) and not has_bit(required, bit)
       prove every optional in move.optional {
         if moves.optional_changes.get(optional) is some(change) and bit_number(change.to) == bit {
           matches_any(row, known, known.size)

@@ -26,7 +26,7 @@ proof fn packed_answers(problem: Packed, moves: Moves, puzzle: Puzzle) {
       }
     }
   } by {
-    reach.within_more(moves.table, problem.goal, problem.start, answer.size, length - 1)
+    search_spec.within_more(moves.table, problem.goal, problem.start, answer.size, length - 1)
   }
 }
 
@@ -76,8 +76,8 @@ proof fn never_near(searcher: Search, level: Size, length: Size) {
 
   claim every longer: Size { not searcher.is_near(longer) } by {
     (table, goal, start) = (searcher.moves.table, searcher.problem.goal, searcher.problem.start)
-    reach.within_more(table, goal, start, level, length)
-    reach.within_more(table, goal, start, longer, level + longer)
+    search_spec.within_more(table, goal, start, level, length)
+    search_spec.within_more(table, goal, start, longer, level + longer)
     nothing_beyond(searcher.levels, goal, level, longer)
   }
 }

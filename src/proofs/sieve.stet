@@ -24,7 +24,7 @@ pub proof fn holds_back_no_answer(
   move = moves.list[number]
   sources = moves.table[number]
   own = row.first_items(moves.places)
-  if not sieve.intact.has(slot) { reach.intact_parent(sources, row, sieve.needed) }
+  if not sieve.intact.has(slot) { search_spec.intact_parent(sources, row, sieve.needed) }
 
   prove every place in move.dropped {
     if sieve.last_copies.get(place) is some(chosen) and chosen.has(slot) {

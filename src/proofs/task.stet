@@ -125,7 +125,7 @@ proof fn skips_no_answer(
     may_skip(task.shape, task.needed, number, row, task.start + offset, steps)
       or any slot in chosen.slots() { task.parents.row_at(slot) == row }
   } by {
-    reach.intact_parent(moves.table[number], row, task.needed)
+    search_spec.intact_parent(moves.table[number], row, task.needed)
     intact_without_padding(row, moves.places, task.needed)
     prove any slot in 0..task.parents.size { task.indexes[slot] == task.start + offset }
   }

@@ -1,6 +1,7 @@
 // What the search's claims are stated in. It has no code.
 //
-// A row is a packed arrangement, and a table has the sources of each packed move.
+// A row is a whole packed arrangement, and not one of the puzzle's rows. A table has the sources of
+// each packed move.
 import ./batch { shuffled }
 
 pub spec fn meets(goal: [u8?], row: [u8]) -> Bool {
