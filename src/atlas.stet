@@ -9,7 +9,7 @@
 import ./batch
 import ./levels { Limit }
 import ./moves { tracked_places }
-import ./packed { Packed }
+import ./packed { Packed, has_needed }
 import ./puzzle { Puzzle }
 import ./search { Finding }
 
@@ -21,7 +21,7 @@ const max_bytes_made = 1 << 26
 data Chart { by_goal: Map<u32, Finding>, beyond: Finding }
 
 // A packed arrangement or goal means little without the number of values that the goal needs.
-data Row { bytes: List<u8>, needed: u8 }
+data Contents { bytes: List<u8>, needed: u8 }
 
 // `goal` is the number of what the required places hold, if that has every needed value.
 data Node { goal: u32?, is_intact: Bool, first_child: u32? = none }
@@ -36,8 +36,8 @@ pub type Atlas {
   pub readonly puzzle: read Puzzle,
   pub readonly below: Size,
   pub readonly limit: Limit,
-  rows: Map<Row, u32> = Map(),
-  goals: Map<Row, u32> = Map(),
+  arrangements: Map<Contents, u32> = Map(),
+  goals: Map<Contents, u32> = Map(),
   nodes: List<Node> = [],
 
   // From a node's `first_child`, this has the node that each move leads to.
@@ -64,11 +64,12 @@ pub fn Atlas.find(edit self, goal: [Text?]) -> Finding? {
 fn Atlas.look_up(edit self, problem: Packed) -> Finding {
   if problem.digits > 1 { fail TooLarge {} }
 
-  start = @number_of(Row { bytes: problem.start[..@puzzle.start.size], needed: problem.needed })
+  start =
+    @number_of(Contents { bytes: problem.start[..@puzzle.start.size], needed: problem.needed })
   if not @charts.has(start) { @charts[start] = @chart_from(start) }
 
   chart = @charts[start]
-  wanted = Row { bytes: problem.goal.filter_map(byte => byte), needed: problem.needed }
+  wanted = Contents { bytes: problem.goal.filter_map(byte => byte), needed: problem.needed }
   goal = @goals.get(wanted) else return chart.beyond
   chart.by_goal.get(goal) else chart.beyond
 }
@@ -132,40 +133,37 @@ fn Atlas.expand(edit self, node: u32) -> u32 {
     fail TooLarge {}
   }
 
-  Row { bytes, needed } = copy @rows.key_at(node)
+  Contents { bytes, needed } = copy @arrangements.key_at(node)
   last_copies = bytes.first_items(tracked_places)
     .filter(byte => 1 <= byte <= needed and bytes.count(each => each == byte) == 1)
   first = u32(@children.size)
   for move in @puzzle.moves {
     child = move.sources.map(source => if source is some(from) { bytes[from] } else { 0 })
     is_skipped = last_copies.any(byte => not child.has(byte))
-    @children.push(if is_skipped { node } else { @number_of(Row { bytes: child, needed }) })
+    @children.push(if is_skipped { node } else { @number_of(Contents { bytes: child, needed }) })
   }
 
   @nodes[node].first_child = first
   first
 }
 
-fn Atlas.number_of(edit self, take row: Row) -> u32 {
-  if @rows.get(row) is some(number) { return number }
+fn Atlas.number_of(edit self, take arrangement: Contents) -> u32 {
+  if @arrangements.get(arrangement) is some(number) { return number }
   if @nodes.size == max_arrangements { fail TooLarge {} }
 
-  var held = Row { bytes: [], needed: row.needed }
+  var held = Contents { bytes: [], needed: arrangement.needed }
   for place, wanted in @puzzle.goal {
-    if wanted is not none { held.bytes.push(row.bytes[place]) }
+    if wanted is not none { held.bytes.push(arrangement.bytes[place]) }
   }
 
-  goal: u32? = if held.is_intact() { @goals.get_or_insert(held, u32(@goals.size)) } else { none }
+  goal: u32? = if has_needed(held.bytes, held.needed) {
+    @goals.get_or_insert(held, u32(@goals.size))
+  } else {
+    none
+  }
+
   number = u32(@nodes.size)
-  @nodes.push(Node { goal, is_intact: row.is_intact() })
-  @rows[row] = number
+  @nodes.push(Node { goal, is_intact: has_needed(arrangement.bytes, arrangement.needed) })
+  @arrangements[arrangement] = number
   number
-}
-
-fn Row.is_intact(self) -> Bool {
-  for value in 1..=@needed {
-    if not @bytes.has(value) { return false }
-  }
-
-  true
 }

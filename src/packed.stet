@@ -111,11 +111,13 @@ pub fn Packed.has_levels_of(self, other: Packed) -> Bool {
 }
 
 // Says whether the start has every value that the goal needs.
-pub fn Packed.is_intact(self) -> Bool {
-  claim result == search_spec.is_intact(@start, @needed)
+pub fn Packed.is_intact(self) -> Bool { has_needed(@start, @needed) }
 
-  for value in 1..=Int(@needed) {
-    if not @start.has(u8(value)) { return false }
+pub fn has_needed(bytes: [u8], needed: u8) -> Bool {
+  claim result == search_spec.is_intact(bytes, needed)
+
+  for value in 1..=Int(needed) {
+    if not bytes.has(u8(value)) { return false }
   }
 
   true

@@ -1,8 +1,7 @@
-// Rows that can trade places without changing the puzzle's moves, as they can when it has
-// `allow zip
-// * *`. If the labels that start in them trade too, the start stays the same. So each level falls
-// into families of arrangements that only differ in the order of those rows, and it can be counted
-// by looking at just one of each.
+// Rows that can trade places without changing the puzzle's moves, as with `allow zip * *`. If the
+// labels that start in them trade too, the start stays the same. So each level falls into families
+// of arrangements that only differ in the order of those rows, and it can be counted by looking at
+// just one of each.
 //
 // Each row gets a signature that doesn't depend on that order, and the rows are sorted by it.
 import ./batch { Batch, Column, Selection }
@@ -20,7 +19,7 @@ type Table = [u8; value_count]
 
 pub type Symmetry {
   // The first place of each row, and the value that starts there. The row's other values follow it.
-  rows: List<Row>,
+  rows: List<AlikeRow>,
   width: Size,
   places: Size,
 
@@ -32,7 +31,7 @@ pub type Symmetry {
   weights: List<Table>,
 }
 
-data Row { place: Size, value: u8 }
+data AlikeRow { place: Size, value: u8 }
 
 // Returns the symmetry of the most rows, if there's one. The search doesn't know how wide the
 // puzzle's rows are, so it tries each width.
@@ -42,7 +41,7 @@ pub fn Symmetry.find(problem: Packed, moves: Moves) -> Symmetry? {
   if not is_tracked or problem.start.any(value => value >= value_count) { return none }
 
   known = Set.of(moves.list.map(move => move.changes))
-  var best = List<Row>(), best_width = 0
+  var best = List<AlikeRow>(), best_width = 0
   for width in 2..=places / min_rows {
     if places % width != 0 { continue }
     rows = alike_rows(problem, width, places, known)
@@ -54,8 +53,13 @@ pub fn Symmetry.find(problem: Packed, moves: Moves) -> Symmetry? {
 
 // Returns the first row whose values are all needed and nowhere else, and others like it that can
 // trade with it. Any order of the rows can be made from those trades.
-fn alike_rows(problem: Packed, width: Size, places: Size, known: Set<List<Change>>) -> List<Row> {
-  var rows = List<Row>()
+fn alike_rows(
+  problem: Packed,
+  width: Size,
+  places: Size,
+  known: Set<List<Change>>,
+) -> List<AlikeRow> {
+  var rows = List<AlikeRow>()
   for place in 0..places by width {
     is_own = problem.start[place..place + width].all(value => {
       1 <= value <= problem.needed and problem.start.count(other => other == value) == 1
@@ -64,7 +68,7 @@ fn alike_rows(problem: Packed, width: Size, places: Size, known: Set<List<Change
     if not is_own or rows.size == max_rows { continue }
     if rows.is_empty()
         or known.all(changes => known.has(traded(changes, rows[0].place, place, width))) {
-      rows.push(Row { place, value: problem.start[place] })
+      rows.push(AlikeRow { place, value: problem.start[place] })
     }
   }
 
@@ -90,7 +94,7 @@ fn traded_place(place: u32, first: Size, second: Size, width: Size) -> u32 {
   if second <= place < second + width { u32(place - second + first) } else { place }
 }
 
-fn Symmetry.new(rows: [Row], width: Size, places: Size) -> Symmetry {
+fn Symmetry.new(rows: [AlikeRow], width: Size, places: Size) -> Symmetry {
   var owners: Table = [max_rows; value_count]
   for number, row in rows { owners[row.value..row.value + width].fill(u8(number)) }
 

@@ -14,7 +14,7 @@ import ../src/puzzle { Puzzle, zero }
 const max_level_size = 3_000_000
 
 // Byte n stands for the label bn, and 0 for a zero.
-type Row = List<u8>
+type Arrangement = List<u8>
 
 // All but the first of each family have rows that are alike, moves that lose bytes, or both.
 const families = [
@@ -74,7 +74,7 @@ fn label(value: u8) -> Text {
 }
 
 // Moves that lose bytes get a spare row.
-fn random_template(edit rng: Rng, moves: Str) -> (Exercise, Row) {
+fn random_template(edit rng: Rng, moves: Str) -> (Exercise, Arrangement) {
   width = if moves.contains("blend") { 4 } else { rng.between(4, 6) }
   filled = rng.between(3, 4)
   rows = filled + Int(moves.contains("copy"))
@@ -89,14 +89,14 @@ fn random_template(edit rng: Rng, moves: Str) -> (Exercise, Row) {
 
 // Every goal here needs all of the labels. As the program does, this makes no move on a row that
 // has lost one, and none that drops the only copy of one.
-fn levels_from(start: Row, puzzle: Puzzle) -> List<List<Row>> {
-  var levels: List<List<Row>> = [[start]], kept = Set.of([start])
+fn levels_from(start: Arrangement, puzzle: Puzzle) -> List<List<Arrangement>> {
+  var levels: List<List<Arrangement>> = [[start]], kept = Set.of([start])
   unread = puzzle.moves.map(move => {
     List<Size>.filled_by(start.size, place => place).filter(place => not move.sources.has(place))
   })
 
   while likely_next_size(levels) <= max_level_size {
-    var children = List<Row>(), child = copy start
+    var children = List<Arrangement>(), child = copy start
     for parent in levels[levels.size - 1] {
       copies = copies_in(parent)
       if start.any(value => value != 0 and copies[value] == 0) { continue }
@@ -120,20 +120,25 @@ fn levels_from(start: Row, puzzle: Puzzle) -> List<List<Row>> {
   levels
 }
 
-fn likely_next_size(levels: [List<Row>]) -> Int {
+fn likely_next_size(levels: [List<Arrangement>]) -> Int {
   [.., before, last] = levels else return 1
   last.size * last.size / before.size
 }
 
-fn copies_in(row: Row) -> [u8; 32] {
+fn copies_in(row: Arrangement) -> [u8; 32] {
   var copies = [u8(0); 32]
   for value in row { copies[value] += 1 }
   copies
 }
 
 // Requires one copy of each label, and some of the other bytes, of a child of this level.
-fn random_goal(edit rng: Rng, level: [Row], puzzle: Puzzle, start: Row) -> List<u8?> {
-  var row = Row()
+fn random_goal(
+  edit rng: Rng,
+  level: [Arrangement],
+  puzzle: Puzzle,
+  start: Arrangement,
+) -> List<u8?> {
+  var row = Arrangement()
   while not start.all(value => value == 0 or row.has(value)) {
     parent = level[rng.below(level.size)]
     move = puzzle.moves[rng.below(puzzle.moves.size)]
@@ -147,7 +152,7 @@ fn random_goal(edit rng: Rng, level: [Row], puzzle: Puzzle, start: Row) -> List<
   })
 }
 
-fn meets(row: Row, goal: [u8?]) -> Bool {
+fn meets(row: Arrangement, goal: [u8?]) -> Bool {
   for place, wanted in goal {
     if wanted is some(value) and row[place] != value { return false }
   }
