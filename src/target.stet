@@ -44,7 +44,6 @@ pub spec fn Target.is_true_of(self, puzzle: Puzzle, done: [Size]) -> Bool {
 
 // Returns the best way on to the goal, for a student who has made the moves in `done`.
 pub fn find(exercise: Exercise, done: [Size], limit: Limit) -> Target {
-  claim if result.answer() is some(rest) { solves(exercise.puzzle, done + rest) }
   claim result.is_true_of(exercise.puzzle, done)
 
   var searcher = Search.new(exercise.puzzle, limit)
@@ -55,7 +54,6 @@ pub fn find(exercise: Exercise, done: [Size], limit: Limit) -> Target {
 pub fn find_with(edit searcher: Search, exercise: Exercise, done: [Size]) -> Target {
   proved require searcher.allowed == exercise.puzzle.moves
   claim searcher.allowed == exercise.puzzle.moves
-  claim if result.answer() is some(rest) { solves(exercise.puzzle, done + rest) }
   claim result.is_true_of(exercise.puzzle, done)
   claim if result.answer() is some(rest) { is_known_way(exercise, done, rest) }
   claim every way: List<Size> {
