@@ -9,8 +9,10 @@ import masks
 
 pub const chunk_size = 16
 
-// A batch of parents and one of children fit in the first-level cache together, up to 128 bytes an
-// arrangement.
+// This can't be tuned, since it decides which puzzle a seed gives. A level is grown a batch at a
+// time, so the size sets which shortest answer comes first, and how much work a search counts as.
+// It was chosen so that a batch of parents and one of children fit in the first-level cache
+// together, up to 128 bytes an arrangement.
 pub const capacity = 128
 
 const plane_size = capacity * chunk_size

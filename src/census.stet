@@ -6,12 +6,12 @@
 // certain. The estimates and constants here only choose what to try, and can't change the answer.
 import parallel
 import ./batch
-import ./levels { Levels, Limit }
+import ./descent { Descent }
 import ./hash_bits { HashBits }
+import ./levels { Levels, Limit }
 import ./moves { Moves, Shape }
 import ./packed { Packed }
 import ./symmetry { Symmetry }
-import ./descent { Descent }
 
 // Each worker has a set of hashes of its own, so more of them would take more memory.
 const workers = 4

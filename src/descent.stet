@@ -2,8 +2,8 @@
 // depth first, a batch at a time, and keeps none of them. So it comes to some more than once, but
 // it comes to every one that hasn't lost a needed byte.
 import ./batch { Batch, Column, Selection }
-import ./levels { Levels }
 import ./hash_bits { HashBits }
+import ./levels { Levels }
 import ./moves { Moves }
 import ./pairs { Sequels }
 import ./sieve { Sieve }

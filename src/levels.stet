@@ -9,11 +9,11 @@ import ./batch { Goal, shuffled }
 import ./moves { Moves, Shape, covered_child }
 import ./packed { Packed }
 import ./pairs { is_repeat }
+import ./schedule { Schedule, covers, max_tasks }
 import ./search_spec { is_intact, is_needless, is_padded, is_within, needs_all }
 import ./store { Offer, Store, is_offered }
-import ./schedule { Schedule, covers, max_tasks }
-import ./task { Hit, Task, are_padded, last_move }
 import ./symmetry { Symmetry }
+import ./task { Hit, Task, are_padded, last_move }
 
 // The number of arrangements that a search may keep.
 pub type Limit = Int where 1 <= it <= store.max_size

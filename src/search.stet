@@ -1,7 +1,20 @@
 // A bounded search for a shortest answer. It tries the answers of each length in turn, for as long
 // as the arrangements that shorter ones reach fit within its limit.
 //
-// To try a length it searches from both ends, and so it only has to go about half as deep.
+// To try a length it searches from both ends, and so it only has to go about half as deep. Its
+// results are those of the breadth-first search in plain.tests, down to which of several shortest
+// answers it gives, but it seldom keeps more than a small part of the arrangements.
+//
+// These modules do the work:
+// - packed and moves put the puzzle into bytes. A whole arrangement is then called a row.
+// - batch makes a move on many arrangements with vector shuffles. sieve and pairs say which moves
+//   needn't be made.
+// - levels searches from the start, on all cores, by way of schedule, task, store and seen.
+// - patterns searches from the goal, matching finds where the two ends meet, and ties picks the
+//   answer that comes first.
+// - census learns whether the levels would fit without keeping them, by way of descent, hash_bits
+//   and symmetry.
+// - search_spec has the terms that their claims are stated in, and proofs/ has the lemmas.
 part proofs/search
 
 import ./batch { Goal }
