@@ -32,7 +32,8 @@ None.
 - A puzzle is refused if its goal requires nothing or a label that isn't in the start, if its
   solution fails, or if its different moves times its bytes come to more than 2^25, as with every
   mask of a 32-byte blend.
-- A puzzle may only have control characters in a comment that begins its line or follows a space.
+- Apart from tabs, a puzzle may only have control characters in a comment that begins its line or
+  follows a space.
 - In a list of moves, a `#` right after a semicolon begins a word, and so a comment. In a row, `a;#`
   is one label, and `=#a` is refused.
 - A wrong move's 80 characters are Unicode code points, counted with one space between its words.
@@ -70,5 +71,5 @@ None.
   `assign` to that FOLDER takes over and removes. One that's killed while it removes FOLDER after a
   failed write may leave part of it.
 - A key or an answer that's a pipe or a device can't be read, and nor can a key that's a broken link
-  or an answer that doesn't fit in memory. An answer that's a hard link is read like any other file.
+  or an answer that doesn't fit in memory.
 - Keys whose names differ only in case are different students'. `.puzzle` and `.txt` are lower case.

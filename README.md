@@ -1,37 +1,63 @@
 # Shuffle Practice Puzzles
-`shuffle` teaches vector programming with puzzles. Each has rows of labeled bytes, a goal, and a few
-shifts, blends and interleaves to get there with. It draws every step of your answer, sets a target
-score and gives hints. Teachers can define moves, generate fresh exercises, and set and mark a
-class's homework.
+`shuffle` is a command that teaches vector programming with puzzles. Each puzzle has rows of labeled
+bytes, a goal, and a few shifts, blends and interleaves to get there with. The program draws every
+step of your answer, sets a target score and gives hints. Teachers can define moves, generate fresh
+exercises, and set and mark a class's homework.
 
 Build it with `stet release -o out/shuffle`, and put the folder out/ on your PATH.
 
 ## For students
-    shuffle list                        # the nine lessons, from shifts to transposing a square
-    shuffle play transpose              # type moves, or hint, undo, restart, moves or quit
-    shuffle show rgb                    # the start, the goal, the moves and the target
-    shuffle hint transpose 'zip w y'    # what to do after these moves
-    shuffle check transpose 'zip w y; zip x z; zip w x; zip y z'
-    shuffle solve stereo                # the best answer that's known
+Begin with `shuffle show shift`, which draws the first lesson and explains its moves. The task is to
+clear both ends of a row by shifting it. Here is an answer.
 
-A step looks like this. An arrow marks a row that changed, and brackets a byte that's in its place.
+    $ shuffle check shift 'left x 2; right x 3; left x 1'
+    Start
+         ┌────────────────────────┐  ┌ goal ──────────────────┐
+       x │ a  b [c][d][e][f][g] h │  │ .  .  c  d  e  f  g  . │
+         └────────────────────────┘  └────────────────────────┘
+          5 of 8 in place
 
-    Step 3: zip w x
-         ┌────────────────┐  ┌ goal ──────────┐
-     → w │[a0][b0][c0][d0]│  │ a0  b0  c0  d0 │
-     → x │[a1][b1][c1][d1]│  │ a1  b1  c1  d1 │
-       y │[a2] c2  a3  c3 │  │ a2  b2  c2  d2 │
-       z │ b2  d2  b3 [d3]│  │ a3  b3  c3  d3 │
-         └────────────────┘  └────────────────┘
-          10 of 16 in place
+    Step 1: left x 2
+         ┌────────────────────────┐  ┌ goal ──────────────────┐
+     → x │ c  d  e  f  g  h  . [.]│  │ .  .  c  d  e  f  g  . │
+         └────────────────────────┘  └────────────────────────┘
+          1 of 8 in place
 
-In `play`, type what a hint says to do, such as `zip w x` or `undo 2 moves`.
+    Step 2: right x 3
+         ┌────────────────────────┐  ┌ goal ──────────────────┐
+     → x │[.][.] .  c  d  e  f  g │  │ .  .  c  d  e  f  g  . │
+         └────────────────────────┘  └────────────────────────┘
+          2 of 8 in place
 
-A hint doesn't look beyond the search's limit. So in a puzzle with very many moves, such as every
-mask of three 16-byte rows, it may send you back when you're near the goal. A larger `--limit` sees
-further.
+    Step 3: left x 1
+         ┌────────────────────────┐  ┌ goal ──────────────────┐
+     → x │[.][.][c][d][e][f][g][.]│  │ .  .  c  d  e  f  g  . │
+         └────────────────────────┘  └────────────────────────┘
+          8 of 8 in place
 
-In place of a lesson's name, give a puzzle's file. `check` and `hint` also read moves from
+    Solved in 3 moves, the shortest possible!
+
+A period is a zero. An arrow marks a row that changed, and brackets mark a byte that's in its place.
+If you're stuck, give the moves that you've made so far and ask for a hint.
+
+    $ shuffle hint shift 'left x 2'
+    Hint: right x 3. That way, the goal is 2 moves from here.
+
+| Command | What it does |
+|-|-|
+| `shuffle list` | It lists the nine lessons, from shifts to transposing a square. |
+| `shuffle show PUZZLE` | It shows the start, the goal, the moves and the target. |
+| `shuffle play PUZZLE` | It takes a move at a time, or `hint`, `undo`, `restart`, `moves` or `quit`. |
+| `shuffle check PUZZLE MOVES` | It draws and scores your answer. |
+| `shuffle hint PUZZLE MOVES` | It says what to do after these moves. |
+| `shuffle solve PUZZLE` | It draws the best answer that's known. |
+
+In `play`, you can type just what a hint says to do, such as `right x 3` or `undo 2 moves`.
+
+Targets and hints come from a search, which can only see so far. If it can't rule out every shorter
+answer, it calls the target "the best known". A larger `--limit` lets it see further.
+
+A PUZZLE is a lesson's name or a puzzle's file. `check` and `hint` also read moves from
 `--answer FILE`, or `--answer -` for standard input, one to a line or with semicolons between them.
 Labels are in color on a terminal, unless NO_COLOR is set.
 
@@ -136,11 +162,12 @@ week1/key/, which has the solutions. Save what they hand in as week1/answers/NAM
 | `missing` | isn't there |
 
 The class is whoever has a key/NAME.puzzle, and you may write those by hand. Standard error also
-names each file in answers/ that belongs to no student. `mark` never reads what an answer's link leads
-to. The keys, the homework's folder and answers/ itself are yours, and may be links. If answers/
-can't be listed, even as a broken link or because it isn't there, `mark` says so and still marks.
+names each file in answers/ that belongs to no student. `mark` never follows an answer that's a
+symbolic link. The keys, the homework's folder and answers/ itself are yours, and may be links. If
+answers/ can't be listed, even as a broken link or because it isn't there, `mark` says so and still
+marks.
 
-A link, or an answer of more than 1,000,000 bytes, is `invalid` even if `check` would pass it.
+A symbolic link, or an answer of more than 1,000,000 bytes, is `invalid` even if `check` would pass it.
 
 `mark` exits with 0 whatever the marks. Both commands exit with 2 for bad input or a failed write.
 
@@ -188,29 +215,23 @@ student.
 If a seed in the roster gives no puzzle, one with a warning, or the same goal as another seed there,
 `assign` names the student, makes nothing and exits with 1.
 
-## The search
-It tries the answers of each length in turn, for as long as the arrangements that shorter ones reach
-fit within its limit. By default that's up to a few million, and `--limit N` sets it. A search that
-reaches its limit says which lengths it ruled out, and the target is then only "the best known".
-
-Its results are those of a plain breadth-first search (src/plain.tests), down to which of several
-shortest answers it gives. But it seldom keeps more than a small part of those arrangements:
-- It applies each move to batches of 128 with vector byte shuffles (batch.stet, sieve.stet), on all
-  cores (levels.stet, schedule.stet, task.stet, store.stet).
-- It searches from the goal too, and meets in the middle (patterns.stet, matching.stet, ties.stet).
-- It learns whether the rest would fit by counting them (census.stet, descent.stet), and only counts one
-  of those that differ in the order of alike rows (symmetry.stet).
-
-On four cores, a hint on a lesson takes about 10 to 30 ms, and a generated exercise of 8 steps about
-10 to 200 ms. The largest search in test/load.sh, at `--limit 20000000`, takes 0.4 s and 75 MB. If
-the limit is too close to the true count to tell, the arrangements are all kept, which can take about
-a second and 400 MB at the default limit. Finding a new puzzle's warnings costs as much as one
-`show` of it without its solution.
-
-With `--steps` near or above the most that any goal needs, one seed can take thousands of searches.
-If the bytes that goals ask for have up to about 130,000 arrangements, and the moves are few,
-`generate` and `assign` then chart them and look the answers up (atlas.stet). So a class of 30 takes
-seconds. In a larger puzzle, each seed can take several, and `assign` may try 30 before it gives up.
+## Limits
+- The search tries the answers of each length in turn, for as long as the arrangements that shorter
+  ones reach fit within its limit. By default that's up to a few million, and `--limit N` sets it.
+  A search that stops there says which lengths it ruled out.
+- A hint doesn't look beyond that limit. So in a puzzle with very many moves, such as every mask of
+  three 16-byte rows, it may send you back when you're near the goal.
+- A hint on a lesson usually takes well under a second, but a search at the default limit can take
+  about a second and 400 MB. A very large `--limit` can take minutes, or run out of memory.
+- A very long answer to a puzzle with very many moves is slow to mark.
+- `assign` is slowest when `--steps` is near or above the most that any goal needs. A class of 30
+  then takes seconds if the goal only requires a few bytes. In a larger puzzle, each seed can take
+  several seconds, and `assign` may try 30 before it gives up.
+- An answer has to be UTF-8, with LF or CR LF line endings, and without the word `Answer:` that
+  `play` prints.
+- `solve` answers a handout, so a mark doesn't show that the student did the work.
+- A late student can get the puzzle of one whose line was removed from the roster.
+- A hard link in answers/ is read like any other file.
 
 ## What's proved, and what isn't
 The proofs are about what the program works out, for every puzzle and at every limit. Reading your
@@ -246,17 +267,14 @@ They assume that sharing work among the cores doesn't change its result.
   That each student's key and handout hold the puzzle that was chosen is only tested.
 - **Seeds.** If `assign` succeeds, a student with a seed gets a puzzle that was generated from that
   seed, with this run's template, `--steps` and `--limit`. Nothing checks that those are the ones
-  that you used before. A run's seeds share their charts, so it's only tested that the puzzle is the
-  same whatever else the roster has.
+  that you used before. A long run saves time by reusing what it worked out for earlier seeds, so
+  it's only tested that the puzzle is the same whatever else the roster has.
 - **Your files.** `mark` changes no file. `assign` never asks to replace a folder, or to remove one
   that was there when it looked. Saving the new folder is only tested. That step also removes the
   hidden, unfinished copy of it that a killed run may have left.
 - **Marking.** Once an answer has been read, it's judged `shortest` or `solved` exactly when it passes,
   and `shortest` exactly when `check` would say so at the same limit. `mark` stops reading an
   answer once it's past 1,000,000 bytes, and only keeps a short part of a wrong move.
-
-The claims are beside the code. reach.stet has the terms that the search's are stated in, and
-src/proofs/ has the lemmas.
 
 ### Checked on every run, with a proof that the check can't be skipped
 - A puzzle file's solution passes, and so does the answer behind each target. It's only this check
@@ -270,26 +288,35 @@ src/proofs/ has the lemmas.
   tried. If one failed, the program would stop and say so.
 
 ### Only tested
-- **Where the search stops for its limit,** and so that it finds each answer within it. This is all
-  of census.stet, descent.stet, hash_bits.stet and symmetry.stet. It's compared with plain searches on
-  random puzzles, one of which prunes nothing (src/unpruned.tests), and on the built program at
-  limits of up to a few million (test/deep.stet).
-- **Which of several shortest answers it gives** (ties.stet).
-- **That the charts give just what the search would** (atlas.stet), so that they change no seed's
-  puzzle. Nothing above about solutions, targets or warnings relies on them.
-- That no result depends on the number of cores (test/cores.sh).
-- That `generate` finds a puzzle for the lessons, that the search can't solve it in fewer steps, and
-  that its goal requires the same places as the template's.
-- Which warnings `generate` gives when it gives any, and that they agree with `show`.
-- Reading a roster, which seeds `assign` finds and when it gives up, and that a handout has no
-  solution in it. That seeds.txt, given back as the roster with its options, makes the same
-  homework. That it leaves nothing after a failed write, and that two runs can't mix their folders.
-- Which files `mark` reads, that it reads them as `check` does, and the numbers and the text of its
-  lines.
-- That one student's answer can't change another's line or stop the marking.
-- That `play` takes what a hint says to do, word for word.
-- Reading a puzzle's text, including what a `define` line means and that every move of an `allow`
-  line is there, and splitting an answer's text into moves and comments.
-- The pictures of the start and the goal, and the layout of all the drawings, with their arrows and
-  colors.
-- The wording of hints and warnings, and the rest of the wording of targets and scores.
+- **The search** finds each answer that's within its limit, and stops just where a plain search
+  would. It picks the same one of several shortest answers too. No result depends on the number of
+  cores.
+- **Generating.** `generate` finds a puzzle for the lessons, the search can't solve it in fewer steps,
+  and its goal requires the same places as the template's. When it warns, it gives the right
+  warnings, and they agree with `show`.
+- **Seeds.** Reusing work in a long run changes no seed's puzzle, so a student keeps theirs in a
+  reordered or a shortened roster. Nothing above about solutions, targets or warnings relies on that.
+  A seeds.txt, given back as the roster with its options, makes the same homework.
+- **Setting homework.** `assign` reads a roster, finds its seeds and gives up as described above. A
+  handout has no solution in it. A failed write leaves nothing, and two runs can't mix their folders.
+- **Marking.** `mark` reads the right files, reads them as `check` does, and prints the right numbers
+  and text. One student's answer can't change another's line or stop the marking.
+- **Playing.** `play` takes what a hint says to do, word for word.
+- **Reading.** A puzzle's text is read as described above, including what a `define` line means, and
+  every move of an `allow` line is there. An answer's text is split into its moves and comments.
+- **Pictures and words.** The pictures of the start and the goal are right, and so is the layout of
+  all the drawings, with their arrows and colors. So is the wording of hints and warnings, and the
+  rest of the wording of targets and scores.
+
+## For programmers
+Check a change with `stet prove --thorough` and then `stet test --thorough --scripts`. NOTES.md has
+the rules that it has to keep. The claims are beside the code, and their lemmas are in src/proofs/.
+
+- src/main.stet runs the commands, and src/puzzle.stet has the rules of the game.
+- src/input.stet reads files, and src/exercise.stet, src/answers.stet and src/roster.stet parse them.
+- src/search.stet begins with a map of the search's modules. src/generate.stet makes new puzzles, and
+  src/atlas.stet holds the work that a long run reuses.
+- src/commands/ tests each command on a simulated machine. The scripts in test/ run the built program,
+  and slow/small.sh is run by hand.
+- src/plain.tests, src/unpruned.tests and test/deep.stet are slow, plain searches that the real one is
+  compared with. Keep them apart from the code that they check.
