@@ -46,6 +46,9 @@ pub spec fn Target.is_true_of(self, puzzle: Puzzle, done: [Size]) -> Bool {
 pub fn find(exercise: Exercise, done: [Size], limit: Limit) -> Target {
   claim result.is_true_of(exercise.puzzle, done)
 
+  // A puzzle that has a solution always has a target.
+  claim if done.is_empty() and exercise.solution is not none { result.answer() is not none }
+
   var searcher = Search.new(exercise.puzzle, limit)
   find_with(edit searcher, exercise, done)
 }
