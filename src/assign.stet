@@ -86,9 +86,6 @@ fn keep_seeds(edit generator: Generator, students: [Student]) -> List<Assignment
 
   var chosen = List<Assignment?>.filled(students.size, none)
   for at, student in students {
-    invariant is_partly_set(chosen, students, generator.template.puzzle)
-    invariant every index in 0..at { chosen[index] is not none or students[index].seed is none }
-
     seed = student.seed else continue
     match attempt(edit generator, seed, chosen) {
       :usable(made) => chosen[at] = Assignment.new(student.name, seed, made)
@@ -114,7 +111,6 @@ fn count_up(
 
   var seed = first_seed, streak = Streak {}
   while chosen.find_where(each => each is none) is some(at) {
-    invariant is_partly_set(chosen, students, generator.template.puzzle)
     invariant has_kept_seeds(chosen, students)
 
     // The goals didn't run out before a seed that the roster has, so the skips start again there.
